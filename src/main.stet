@@ -3,14 +3,23 @@ import cli
 import io
 import system
 import ./events { Source }
+import ./replay { Settings }
+import ./timeline
 
 // Finds the tasks that came back on the wrong screen or lost their drafts, in a phone app's logs.
 data Options {
   logs: List<cli.FileOrDash>,  // JSON Lines; standard input if there are none
-  skip_bad_lines: Bool,        // report on the rest, though a skipped submit looks like lost work
+  ignore: List<Text>,  // leave out a screen that isn't a destination, like a splash or a PIN lock
+  settle: Settle = 3s,  // how long the app may take to rebuild its screens
+  timeline: Text?,  // print this device's stack after each event, in place of the report
+  skip_bad_lines: Bool,  // report on the rest, though a skipped submit looks like lost work
 }
 
-Options is cli.Cli { logs as "LOG" }
+Options is cli.Cli {
+  logs as "LOG", ignore as "--ignore SCREEN", timeline as "--timeline DEVICE"
+}
+
+type Settle = Duration where it > 0s, "must be above zero"
 
 const exit_bad_lines: u8 = 1
 const exit_cannot_run: u8 = 2
@@ -46,6 +55,14 @@ fn stop(exit_code: u8, message: Str) -> u8 {
   exit_code
 }
 
+fn print(output: Str) -> u8 {
+  io.with_stdout(add => add(output)) catch e {
+    return stop(exit_cannot_run, "the output is incomplete: {e}")
+  }
+
+  0
+}
+
 fn main() -> u8 {
   options = cli.read<Options>("forgot") catch e { return cli.report(e) }
   Input { log, bad_lines, .. } = read_logs(options.logs) catch e {
@@ -61,9 +78,14 @@ fn main() -> u8 {
     warn("skipped {lines}")
   }
 
-  for history in log.into_histories() {
-    Console.print("{history.device}: {history.events.size.with_noun("event", "events")}")
+  histories = log.into_histories()
+  settings = Settings { settle: options.settle, ignored: options.ignore }
+  if options.timeline is some(device) {
+    history = histories.first_where(history => history.device == device)
+      else return stop(exit_cannot_run, "the logs have no device named {device}")
+
+    return print(timeline.render(history.events, settings))
   }
 
-  0
+  print(histories.map(history => "{history.device}: {history.events.size} events\n").join(""))
 }

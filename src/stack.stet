@@ -1,0 +1,60 @@
+// The screens that are open on one phone.
+import ./events { Place }
+
+pub type Presence =
+  | live     // It has been built in this process.
+  | dormant  // It isn't built now, but may be built again.
+  | closed   // It goes at the next sweep, unless it's built again first.
+
+// One stay on a screen, which lasts however often the screen is rebuilt.
+pub data Visit { place: Place, presence: Presence = :live }
+
+// The bottom comes first. No place is in it twice.
+pub data Stack { visits: List<Visit> = [] }
+
+// The position of the screen that the user sees.
+pub fn Stack.front(self) -> Int? { @visits.find_last_where(visit => visit.presence is :live) }
+
+pub fn Stack.find(self, place: Place) -> Int? { @visits.find_where(visit => visit.place == place) }
+
+pub fn Stack.find_mentioned(self, place: Place) -> Int? {
+  @visits.find_last_where(visit => place.refers_to(visit.place))
+}
+
+// How many visits lie at or beneath the front.
+pub fn Stack.depth(self) -> Int {
+  if @front() is some(at) { at + 1 } else { 0 }
+}
+
+// The way from the bottom of the stack to the front.
+pub fn Stack.path(self) -> List<Place> {
+  @visits[..@depth()].filter_map(visit => if visit.presence is :closed {
+    none
+  } else {
+    visit.place
+  })
+}
+
+// Brings a visit to the front. Those above it wait, since an app may rebuild from the bottom up.
+pub fn Stack.show(edit self, at: Int) {
+  @visits[at].presence = :live
+  for edit visit in @visits[at + 1..] {
+    if visit.presence is :live { visit.presence = :dormant }
+  }
+}
+
+pub fn Stack.close_above_front(edit self) {
+  depth = @depth()
+  for edit visit in @visits[depth..] { visit.presence = :closed }
+}
+
+pub fn Stack.close_all(edit self) {
+  for edit visit in @visits { visit.presence = :closed }
+}
+
+// Removes the closed visits, and returns them.
+pub fn Stack.sweep(edit self) -> List<Visit> {
+  closed = @visits.filter(visit => visit.presence is :closed)
+  @visits.retain(visit => visit.presence is not :closed)
+  closed
+}
