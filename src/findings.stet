@@ -1,5 +1,34 @@
 // What replaying one device's events has shown.
+import ./events { Place, Source, Via }
+
+// What became of the process while the user was away.
+pub type Absence =
+  | survived
+  | killed   // It ended in the background.
+  | crashed  // It ended with no `background` before it.
+
+pub type Outcome =
+  | unseen        // The app never showed a screen.
+  | right         // The interrupted screen came back.
+  | wrong(Place)  // This screen came up in its place.
+  | elsewhere     // The user followed a link to something else.
+
+// A launch, joined to the task that had been interrupted.
+pub data Return {
+  path: List<Place>,  // the stack that the user left
+  screen: Text,       // the screen that should come back
+  time: Moment,
+  away: Duration,
+  absence: Absence,
+  via: Via,
+  source: Source,  // the launch's line
+  was_rotated: Bool = false,
+  outcome: Outcome = :unseen,
+}
 
 pub data Findings {
   visits: Map<Text, Int> = Map(),  // by screen
+  deaths: Int = 0,
+  returns: List<Return> = [],
+  missing_launches: Int = 0,
 }

@@ -1,6 +1,7 @@
 // Follows one phone through its events.
-import ./events { Event, Place }
-import ./findings { Findings }
+import ./arrival { Arrival, leads_elsewhere }
+import ./events { Event, Place, Via }
+import ./findings { Absence, Findings, Return }
 import ./stack { Stack, Visit }
 
 pub data Settings {
@@ -10,10 +11,17 @@ pub data Settings {
   ignored: List<Text> = [],
 }
 
+// The time since the app went to the background.
+data Away { since: Moment, was_rotated: Bool = false, has_opened_a_screen: Bool = false }
+
 pub type Phone {
   settings: Settings,
   pub readonly stack: Stack = Stack {},
   pub readonly findings: Findings = Findings {},
+  // None if it isn't known, or the user quit.
+  process: Text? = none,
+  away: Away? = none,
+  arrival: Arrival? = none,
   // Until then, a screen that closes and opens again is only being turned around.
   rotating_until: Moment? = none,
 }
@@ -23,6 +31,7 @@ pub fn Phone.new(settings: Settings) -> Phone { Phone { settings } }
 pub fn replay(events: [Event], settings: Settings) -> Findings {
   var phone = Phone(settings)
   for event in events { phone.take_event(event) }
+  phone.end_log()
   phone.findings
 }
 
@@ -30,7 +39,10 @@ pub fn Phone.take_event(edit self, event: Event) {
   @pass_time(event.time)
   if not @settings.ignores(event) { @apply(event) }
   @tidy()
+  if edit @arrival is some(arrival) { arrival.observe(@stack.front_place(), event.time) }
 }
+
+pub fn Phone.end_log(edit self) { @end_arrival() }
 
 fn Settings.ignores(self, event: Event) -> Bool {
   match event.action {
@@ -43,11 +55,13 @@ fn Settings.ignores(self, event: Event) -> Bool {
 }
 
 fn Phone.apply(edit self, event: Event) {
+  now = event.time
   match event.action {
-    :launch(_, _) | :background => @end_rotation()
+    :launch(process, via) => @launch(process, via, event)
+    :background => @background(now)
     :quit => @quit()
-    :rotate => @rotating_until = event.time + @settings.settle
-    :open(place, _) => @open(place)
+    :rotate => @rotate(now)
+    :open(place, _) => @open(place, now)
     :close(place) => @close(place)
     :fields(_, _) | :save(_, _) | :submit(_) | :discard(_) => {}
   }
@@ -56,36 +70,164 @@ fn Phone.apply(edit self, event: Event) {
 // Draws the conclusions that only needed time to pass.
 fn Phone.pass_time(edit self, now: Moment) {
   if @rotating_until is some(end) and now > end { @end_rotation() }
+  if @arrival is some(arrival) and arrival.is_over(now) { @end_arrival() }
 }
 
-fn Phone.is_rebuilding(self) -> Bool { @rotating_until is not none }
-
-fn Phone.end_rotation(edit self) {
-  if @rotating_until.take() is none { return }
-  @stack.close_above_front()
-  @tidy()
-}
+fn Phone.is_rebuilding(self) -> Bool { @rotating_until is not none or @arrival is not none }
 
 fn Phone.tidy(edit self) {
   if not @is_rebuilding() { _ = @stack.sweep() }
 }
 
-fn Phone.open(edit self, place: Place) {
+fn Phone.launch(edit self, process: Str, via: Via, event: Event) {
+  is_known = @process is not none
+  has_died = @process is some(known) and known != process
+  away = @away.take()
+  absence: Absence = if not has_died {
+    :survived
+  } else if away is none {
+    :crashed
+  } else {
+    :killed
+  }
+
+  if has_died { @findings.deaths += 1 }
+  @process = process
+
+  if has_died or away is not none or not is_known {
+    @leave_screen()
+    if @arrival is none {
+      // If the old process isn't known, neither is what happened in between.
+      @begin_arrival(if is_known { @goals() } else { [] }, away, absence, via, event)
+    }
+
+    if has_died or not is_known { @lose_process(absence) }
+  }
+
+  // A link can also be delivered just after the launch that it caused.
+  if leads_elsewhere(via, if @arrival is some(arrival) { arrival.goals } else { @goals() }) {
+    @follow_link()
+  }
+}
+
+// The screens that it would be right to come back to, which are none if there's no task to resume.
+fn Phone.goals(self) -> List<Place> {
+  if @stack.front_place() is some(place) { [place] } else { [] }
+}
+
+fn Phone.begin_arrival(
+  edit self,
+  goals: [Place],
+  away: Away?,
+  absence: Absence,
+  via: Via,
+  launch: Event,
+) {
+  now = launch.time
+  var return_id: Int? = none
+  if goals.first() is some(goal) {
+    return_id = @findings.returns.size
+    @findings.returns.push(Return {
+      path: @stack.path(),
+      screen: goal.screen,
+      time: now,
+      away: now - (away?.since else now),
+      absence,
+      via,
+      source: launch.source,
+      was_rotated: away?.was_rotated else false,
+    })
+  }
+
+  @arrival = Arrival { return_id, goals, deadline: now + @settings.settle, front_since: now }
+}
+
+fn Phone.lose_process(edit self, absence: Absence) {
+  @stack.suspend()
+
+  // An arrival that showed nothing carries over to the next launch, and so to this death.
+  if @arrival?.return_id is some(id) and absence is not :survived {
+    @findings.returns[id].absence = absence
+  }
+}
+
+fn Phone.follow_link(edit self) {
+  edit arrival = @arrival else return
+  if arrival.return_id.take() is some(id) { @findings.returns[id].outcome = :elsewhere }
+}
+
+fn Phone.end_arrival(edit self) {
+  arrival = @arrival.take() else return
+  if arrival.return_id is some(id) { @findings.returns[id].outcome = arrival.outcome() }
+  @stack.close_above_front()
+  @tidy()
+}
+
+// The user stops looking, so whatever is on the screen now is what they got.
+fn Phone.leave_screen(edit self) {
+  @end_rotation()
+  if @arrival is some(arrival) and arrival.has_shown_a_screen() { @end_arrival() }
+}
+
+fn Phone.background(edit self, now: Moment) {
+  @leave_screen()
+  if @away is some(away) {
+    if not away.has_opened_a_screen { return }
+
+    // The app has been in use since it last left, so a launch is missing from the log.
+    @findings.missing_launches += 1
+    @process = none
+  }
+
+  @away = Away { since: now }
+}
+
+fn Phone.quit(edit self) {
+  @end_rotation()
+  @end_arrival()
+  @stack.close_all()
+  @process = none
+}
+
+fn Phone.rotate(edit self, now: Moment) {
+  end = now + @settings.settle
+  @rotating_until = end
+  if edit @arrival is some(arrival) { arrival.deadline = end }
+  if edit @away is some(away) {
+    away.was_rotated = true
+  } else if edit @findings.returns.last() is some(latest)
+      and now - latest.time <= @settings.settle {
+    latest.was_rotated = true
+  }
+}
+
+fn Phone.end_rotation(edit self) {
+  if @rotating_until.take() is none or @arrival is not none { return }
+  @stack.close_above_front()
+  @tidy()
+}
+
+fn Phone.open(edit self, place: Place, now: Moment) {
+  if edit @away is some(away) and @rotating_until is none { away.has_opened_a_screen = true }
+
+  // However long the app took to start, its time to settle runs from its first screen.
+  if edit @arrival is some(arrival) and not arrival.has_shown_a_screen() {
+    arrival.deadline = now + @settings.settle
+  }
+
   if @stack.find(place) is some(at) {
     @stack.show(at)
     if not @is_rebuilding() { @stack.close_above_front() }
   } else {
     @findings.visits.increment(place.screen)
-    @stack.visits.push(Visit { place })
+
+    // During an arrival it goes beneath the screens that may yet be restored.
+    at = if @arrival is none { @stack.visits.size } else { @stack.depth() }
+    @stack.visits.insert(at, Visit { place })
   }
 }
 
 fn Phone.close(edit self, place: Place) {
   at = @stack.find_mentioned(place) else return
   @stack.visits[at].presence = :closed
-}
-
-fn Phone.quit(edit self) {
-  @end_rotation()
-  @stack.close_all()
 }

@@ -1,3 +1,4 @@
+import ./findings { Outcome }
 import ./shorthand { events_of }
 
 const start = "launch 1 icon; open home; open list; open form 0"
@@ -43,7 +44,7 @@ const rotations: List<Text> = [
   "rotate; +5 close form; +5 close list; +5 close home; +5 open home; +5 open list; +5 open form",
 ]
 
-test "a rotation isn't a new visit" {
+test "a rotation isn't a death or a new visit" {
   script = "{start}; {rotations[each(0..rotations.size)]}; background"
   expect stack_after(script) == "home list form"
   expect found(script) == found("{start}; background")
@@ -52,4 +53,95 @@ test "a rotation isn't a new visit" {
 test "a screen that's left after a rotation stays closed" {
   expect visits_to("form", "{start}; rotate; +900 close form; open form") == 2
   expect visits_to("form", "{start}; rotate; +900 open home; open form") == 2
+}
+
+const killed = "{start}; background; launch 2 recents"
+const resumed = "{start}; background; launch 1 icon"
+const home = Outcome.wrong(Place { screen: "home" })
+const login = Outcome.wrong(Place { screen: "login" })
+
+fn outcomes(script: Str) -> List<Outcome> { found(script).returns.map(back => back.outcome) }
+
+test "a death is inferred from a launch in another process" {
+  expect found(start).deaths == 0
+  expect found(resumed).deaths == 0
+  expect found(killed).deaths == 1
+  expect found("{start}; background; quit; launch 2 icon").deaths == 0
+  expect found(resumed).returns[0].absence == :survived
+  expect found(killed).returns[0].absence == :killed
+  expect found("{start}; launch 2 icon").returns[0].absence == :crashed
+}
+
+test "a return is joined to the stack that was left" {
+  [back] = found("{killed}; open home").returns else panic("not one return")
+  expect back.path.map(place => place.screen) == ["home", "list", "form"]
+  expect (back.screen, back.away, back.source.line, back.outcome) == ("form", 10s, 6, home)
+}
+
+test "a restored screen is the same visit, with its stack beneath it" {
+  restore = each(
+    "open form",
+    "open splash; +900 close splash; +5 open form",
+    "open home; +50 open list; +50 open form",
+    "open pin; close pin; open form",
+    "open form; +50 rotate; +5 close form; +5 open form",
+  )
+
+  script = "{killed}; {restore}; background"
+  expect outcomes(script) == [:right]
+  expect stack_after(script) == "home list form"
+  expect visits_to("form", script) == 1
+  expect visits_to("list", "{killed}; {restore}; close form; +5 open list") == 1
+}
+
+test "the screen that the app settles on is judged" {
+  expect outcomes("{killed}; open home; open list; open form") == [home]
+  expect outcomes("{killed}; open home; +3000 open form") == [:right]
+  expect outcomes("{killed}; open home; +3001 open form") == [home]
+  expect outcomes("{killed}; open home; +900 close home; +5 background") == [home]
+  expect outcomes("{killed}; open form; +499 close form; +5 open login") == [login]
+  expect outcomes("{killed}; open form; +500 close form; +5 open login") == [:right]
+  expect outcomes("{killed}; open form#9") == [:wrong(Place { screen: "form", task: "9" })]
+  expect stack_after("{killed}; open login; background") == "login"
+}
+
+test "a process that survived can come back wrong too" {
+  expect outcomes(resumed) == [:right]
+  expect outcomes("{resumed}; +900 open next") == [:right]
+  expect outcomes("{resumed}; +80 open home") == [home]
+  expect outcomes("{resumed}; +80 open login") == [login]
+}
+
+test "a launch that shows nothing leaves the task waiting" {
+  expect outcomes(killed) == [:unseen]
+  expect outcomes("{killed}; background; launch 2 icon; open home") == [home]
+  expect outcomes("{killed}; launch 3 icon; open form") == [:right]
+}
+
+test "there's nothing to judge if the user had left every screen" {
+  leave = each("quit", "background; quit", "open home; close home; background")
+  expect outcomes("{start}; {leave}; launch 2 icon; open login") == []
+}
+
+test "a link to something else isn't a failed restoration" {
+  process = each(1, 2)
+  launch = each("link", "link offer", "link home", "link form#9", "icon; +50 launch {process} link")
+  expect outcomes("{start}; background; launch {process} {launch}; +50 open home") == [:elsewhere]
+}
+
+test "a link to the interrupted screen is a return like any other" {
+  expect outcomes("{start}; background; launch 2 link form; open form") == [:right]
+  expect outcomes("{start}; background; launch 2 link form; open home") == [home]
+}
+
+test "a return isn't judged across a gap in the log" {
+  expect outcomes("open form; background; launch 2 icon; open home") == []
+  gap = found("{start}; background; open home; open other; background; launch 2 icon")
+  expect (gap.missing_launches, gap.deaths, gap.returns.size) == (1, 0, 0)
+}
+
+test "a rotation around a return is remembered" {
+  expect found("{start}; background; rotate; launch 1 icon").returns[0].was_rotated
+  expect found("{resumed}; +900 rotate").returns[0].was_rotated
+  expect not found("{resumed}; rotate").returns[0].was_rotated
 }

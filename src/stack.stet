@@ -15,6 +15,8 @@ pub data Stack { visits: List<Visit> = [] }
 // The position of the screen that the user sees.
 pub fn Stack.front(self) -> Int? { @visits.find_last_where(visit => visit.presence is :live) }
 
+pub fn Stack.front_place(self) -> Place? { @visits[try @front()].place }
+
 pub fn Stack.find(self, place: Place) -> Int? { @visits.find_where(visit => visit.place == place) }
 
 pub fn Stack.find_mentioned(self, place: Place) -> Int? {
@@ -39,6 +41,13 @@ pub fn Stack.path(self) -> List<Place> {
 pub fn Stack.show(edit self, at: Int) {
   @visits[at].presence = :live
   for edit visit in @visits[at + 1..] {
+    if visit.presence is :live { visit.presence = :dormant }
+  }
+}
+
+// The process has ended, and its screens with it.
+pub fn Stack.suspend(edit self) {
+  for edit visit in @visits {
     if visit.presence is :live { visit.presence = :dormant }
   }
 }

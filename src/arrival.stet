@@ -1,0 +1,50 @@
+// The moments after a launch, while the app is still choosing what to show.
+import ./events { Place, Via }
+import ./findings { Outcome }
+
+// Nobody sees a screen and taps it this quickly, so a screen that lasts less was changed by the
+// app.
+const glance = 500ms
+
+pub data Arrival {
+  // The return that this will decide, if there's one to judge.
+  return_id: Int?,
+  // The screens that it would be right to come back to.
+  goals: List<Place>,
+  deadline: Moment,
+  front: Place? = none,
+  front_since: Moment,
+  // The latest other screen that was in front.
+  landing: Place? = none,
+}
+
+// A link with no known target can't be shown to lead back to the task, so it leads elsewhere.
+pub fn leads_elsewhere(via: Via, goals: [Place]) -> Bool {
+  match via {
+    :icon | :recents => false
+    :link(none) => true
+    :link(some(target)) => not goals.has(target)
+  }
+}
+
+pub fn Arrival.observe(edit self, front: Place?, now: Moment) {
+  if front == @front { return }
+  @front = front
+  @front_since = now
+  if not @is_on_goal() and front is not none { @landing = front }
+}
+
+pub fn Arrival.has_shown_a_screen(self) -> Bool { @front is not none or @landing is not none }
+
+fn Arrival.is_on_goal(self) -> Bool { @front is some(place) and @goals.has(place) }
+
+// Whether the screen in front has been there long enough for the user to act on it.
+pub fn Arrival.is_steady(self, now: Moment) -> Bool { now - @front_since >= glance }
+
+pub fn Arrival.is_over(self, now: Moment) -> Bool {
+  (@is_on_goal() and @is_steady(now)) or (@has_shown_a_screen() and now > @deadline)
+}
+
+pub fn Arrival.outcome(self) -> Outcome {
+  if @is_on_goal() { :right } else if @landing is some(place) { :wrong(place) } else { :unseen }
+}
