@@ -36,7 +36,7 @@ pub fn Arrival.observe(edit self, front: Place?, now: Moment) {
 
 pub fn Arrival.has_shown_a_screen(self) -> Bool { @front is not none or @landing is not none }
 
-fn Arrival.is_on_goal(self) -> Bool { @front is some(place) and @goals.has(place) }
+pub fn Arrival.is_on_goal(self) -> Bool { @front is some(place) and @goals.has(place) }
 
 // Whether the screen in front has been there long enough for the user to act on it.
 pub fn Arrival.is_steady(self, now: Moment) -> Bool { now - @front_since >= glance }

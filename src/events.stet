@@ -19,6 +19,11 @@ pub fn Place.refers_to(self, open: Place) -> Bool {
   @screen == open.screen and (@task is none or @task == open.task)
 }
 
+// Two screens may be steps of one task, unless the log names different tasks for them.
+pub fn Place.may_share_task(self, other: Place) -> Bool {
+  @task is none or other.task is none or @task == other.task
+}
+
 // How the user brought the app to the front. A link holds its target, if the log gives it.
 pub type Via = icon | recents | link(Place?)
 

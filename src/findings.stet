@@ -12,6 +12,7 @@ pub type Outcome =
   | right         // The interrupted screen came back.
   | wrong(Place)  // This screen came up in its place.
   | elsewhere     // The user followed a link to something else.
+  | finished      // The task was submitted or discarded before the app had settled.
 
 // A launch, joined to the task that had been interrupted.
 pub data Return {

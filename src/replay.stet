@@ -1,7 +1,7 @@
 // Follows one phone through its events.
 import ./arrival { Arrival, leads_elsewhere }
-import ./events { Event, Place, Via }
-import ./findings { Absence, Findings, Return }
+import ./events { Count, Event, Place, Via }
+import ./findings { Absence, Findings, Outcome, Return }
 import ./stack { Stack, Visit }
 
 pub data Settings {
@@ -61,9 +61,14 @@ fn Phone.apply(edit self, event: Event) {
     :background => @background(now)
     :quit => @quit()
     :rotate => @rotate(now)
-    :open(place, _) => @open(place, now)
+    :open(place, filled) => {
+      @open(place, now)
+      if filled is some(count) { @count(place, count, now) }
+    }
     :close(place) => @close(place)
-    :fields(_, _) | :save(_, _) | :submit(_) | :discard(_) => {}
+    :fields(place, filled) => @count(place, filled, now)
+    :save(_, _) => {}
+    :submit(place) | :discard(place) => @finish(place, now)
   }
 }
 
@@ -98,21 +103,16 @@ fn Phone.launch(edit self, process: Str, via: Via, event: Event) {
     @leave_screen()
     if @arrival is none {
       // If the old process isn't known, neither is what happened in between.
-      @begin_arrival(if is_known { @goals() } else { [] }, away, absence, via, event)
+      @begin_arrival(if is_known { @stack.goals() } else { [] }, away, absence, via, event)
     }
 
     if has_died or not is_known { @lose_process(absence) }
   }
 
   // A link can also be delivered just after the launch that it caused.
-  if leads_elsewhere(via, if @arrival is some(arrival) { arrival.goals } else { @goals() }) {
+  if leads_elsewhere(via, if @arrival is some(arrival) { arrival.goals } else { @stack.goals() }) {
     @follow_link()
   }
-}
-
-// The screens that it would be right to come back to, which are none if there's no task to resume.
-fn Phone.goals(self) -> List<Place> {
-  if @stack.front_place() is some(place) { [place] } else { [] }
 }
 
 fn Phone.begin_arrival(
@@ -151,14 +151,18 @@ fn Phone.lose_process(edit self, absence: Absence) {
   }
 }
 
-fn Phone.follow_link(edit self) {
+fn Phone.follow_link(edit self) { @decide(:elsewhere) }
+
+// Records the outcome of the return that's being judged, if there is one. The first outcome stands.
+fn Phone.decide(edit self, outcome: Outcome) {
   edit arrival = @arrival else return
-  if arrival.return_id.take() is some(id) { @findings.returns[id].outcome = :elsewhere }
+  if arrival.return_id.take() is some(id) { @findings.returns[id].outcome = outcome }
 }
 
 fn Phone.end_arrival(edit self) {
-  arrival = @arrival.take() else return
-  if arrival.return_id is some(id) { @findings.returns[id].outcome = arrival.outcome() }
+  arrival = @arrival else return
+  @decide(arrival.outcome())
+  @arrival = none
   @stack.close_above_front()
   @tidy()
 }
@@ -217,6 +221,7 @@ fn Phone.open(edit self, place: Place, now: Moment) {
 
   if @stack.find(place) is some(at) {
     @stack.show(at)
+    @stack.visits[at].draft.rebuild(now + @settings.settle)
     if not @is_rebuilding() { @stack.close_above_front() }
   } else {
     @findings.visits.increment(place.screen)
@@ -230,4 +235,24 @@ fn Phone.open(edit self, place: Place, now: Moment) {
 fn Phone.close(edit self, place: Place) {
   at = @stack.find_mentioned(place) else return
   @stack.visits[at].presence = :closed
+}
+
+fn Phone.count(edit self, place: Place, filled: Count, now: Moment) {
+  at = @stack.find_mentioned(place) else return
+  @stack.visits[at].draft.count(filled, now)
+}
+
+fn Phone.finish(edit self, mentioned: Place, now: Moment) {
+  place = if @stack.find_mentioned(mentioned) is some(at) {
+    @stack.visits[at].place
+  } else {
+    mentioned
+  }
+
+  @stack.finish(place, now + @settings.settle)
+
+  // The task that the app was coming back to is over, so there's no screen left to expect.
+  if @arrival is some(arrival) and arrival.goals.any(goal => goal.may_share_task(place)) {
+    @decide(if arrival.is_on_goal() { :right } else { :finished })
+  }
 }

@@ -1,4 +1,3 @@
-import ./findings { Outcome }
 import ./shorthand { events_of }
 
 const start = "launch 1 icon; open home; open list; open form 0"
@@ -144,4 +143,36 @@ test "a rotation around a return is remembered" {
   expect found("{start}; background; rotate; launch 1 icon").returns[0].was_rotated
   expect found("{resumed}; +900 rotate").returns[0].was_rotated
   expect not found("{resumed}; rotate").returns[0].was_rotated
+}
+
+fn drafts_after(script: Str) -> List<Int> {
+  var phone = Phone(Settings { ignored: ["pin"] })
+  for event in events_of(script) { phone.take_event(event) }
+  phone.stack.visits.map(visit => Int(visit.draft.unfinished()))
+}
+
+test "finishing a task finishes all of its steps, and no other task's" {
+  end = each("submit", "discard")
+  expect drafts_after("open one 3; open two 2") == [3, 2]
+  expect drafts_after("open one 3; open two 2; {end} two") == [0, 0]
+  expect drafts_after("open one 3; open two 2; close two; {end} two") == [0]
+  expect drafts_after("open one#a 3; open two#a 2; {end} two") == [0, 0]
+  expect drafts_after("open one#a 3; open two#b 2; {end} two") == [3, 0]
+  expect drafts_after("open one#a 3; open pin; {end} pin") == [3]
+  expect drafts_after("open one#a 3; open pin; {end} pin#a") == [0]
+}
+
+test "a finished task needn't come back" {
+  end = each("submit form", "discard form")
+  expect outcomes("{start}; {end}; background; launch 2 icon; open home") == []
+  expect outcomes("{start}; background; {end}; launch 2 icon; open home") == []
+  expect outcomes("{killed}; open home; +50 {end}") == [:finished]
+  expect outcomes("{killed}; open form; +50 {end}; +5 open home") == [:right]
+}
+
+test "the draft beneath a finished screen still has to come back" {
+  left = "launch 1 icon; open form#a 3; open code#b 1; submit code; background; launch 2 icon"
+  expect outcomes("{left}; open form#a") == [:right]
+  expect outcomes("{left}; open code#b") == [:right]
+  expect outcomes("{left}; open home") == [home]
 }

@@ -1,4 +1,5 @@
 // The screens that are open on one phone.
+import ./draft { Draft }
 import ./events { Place }
 
 pub type Presence =
@@ -7,7 +8,7 @@ pub type Presence =
   | closed   // It goes at the next sweep, unless it's built again first.
 
 // One stay on a screen, which lasts however often the screen is rebuilt.
-pub data Visit { place: Place, presence: Presence = :live }
+pub data Visit { place: Place, presence: Presence = :live, draft: Draft = Draft() }
 
 // The bottom comes first. No place is in it twice.
 pub data Stack { visits: List<Visit> = [] }
@@ -35,6 +36,23 @@ pub fn Stack.path(self) -> List<Place> {
   } else {
     visit.place
   })
+}
+
+// The screens that it would be right to come back to: the top one that's unfinished, and any
+// finished ones above it. There are none if the user had just finished, and left no other draft.
+pub fn Stack.goals(self) -> List<Place> {
+  shown = @visits[..@depth()]
+  top = shown.last() else return []
+  if top.draft.is_finished and shown.all(visit => visit.draft.unfinished() == 0) { return [] }
+  first = shown.find_last_where(visit => not visit.draft.is_finished) else return []
+  shown[first..].map(visit => visit.place)
+}
+
+// Finishes every screen that may be a step of this screen's task.
+pub fn Stack.finish(edit self, place: Place, settled: Moment) {
+  for edit visit in @visits {
+    if visit.place.may_share_task(place) { visit.draft.finish(settled) }
+  }
 }
 
 // Brings a visit to the front. Those above it wait, since an app may rebuild from the bottom up.

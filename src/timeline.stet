@@ -3,7 +3,7 @@ import time
 import unicode
 import ./events { Action, Event, Via }
 import ./replay { Phone, Settings }
-import ./stack { Stack }
+import ./stack { Stack, Visit }
 
 pub fn render(events: [Event], settings: Settings) -> Text {
   var phone = Phone(settings), rows: List<List<Text>> = [["Time", "Event", "Stack"]]
@@ -43,10 +43,15 @@ fn describe_via(via: Via) -> Text {
 // A screen that isn't built now is in brackets.
 fn describe_stack(stack: Stack) -> Text {
   labels = stack.visits.filter_map(visit => match visit.presence {
-    :live => visit.place.label()
-    :dormant => "[{visit.place.label()}]"
+    :live => describe_visit(visit)
+    :dormant => "[{describe_visit(visit)}]"
     :closed => none
   })
 
   if labels.is_empty() { "-" } else { labels.join(" > ") }
+}
+
+fn describe_visit(visit: Visit) -> Text {
+  fields = visit.draft.unfinished()
+  if fields == 0 { visit.place.label() } else { "{visit.place.label()} ({fields})" }
 }
