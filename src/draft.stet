@@ -1,5 +1,6 @@
 // The work on one screen, as far as its field counts show it.
 import ./events { Count }
+import ./watch { Stake, Watch, is_wipe }
 
 pub type Draft {
   filled: Count = 0,
@@ -10,6 +11,10 @@ pub type Draft {
   // Until then a count may only repeat old work: it was logged late, or the screen is being
   // refilled.
   echo_until: Moment? = none,
+  saved: Count? = none,
+  // The fields that the app cleared while it was in the background.
+  wiped: Count = 0,
+  pub readonly watch: Watch? = none,
 }
 
 pub fn Draft.new() -> Draft { Draft {} }
@@ -17,7 +22,10 @@ pub fn Draft.new() -> Draft { Draft {} }
 // The number of fields that the user would have to fill in again.
 pub fn Draft.unfinished(self) -> Count { max(@filled - @finished, 0) }
 
-pub fn Draft.count(edit self, filled: Count, now: Moment) {
+// `settled` is when the app will have had time to finish whatever it's doing now.
+pub fn Draft.count(edit self, filled: Count, now: Moment, settled: Moment) {
+  if edit @watch is some(watch) { watch.count(filled, now, settled) }
+  if filled > 0 { @wiped = 0 }
   if @echo_until is some(end) and now <= end {
     if @is_finished { @finished = max(@finished, filled) }
   } else if @filled == 0 {
@@ -28,11 +36,46 @@ pub fn Draft.count(edit self, filled: Count, now: Moment) {
   if filled > @finished { @is_finished = false }
 }
 
-pub fn Draft.rebuild(edit self, settled: Moment) { @echo_until = settled }
+pub fn Draft.count_in_background(edit self, filled: Count, now: Moment, settled: Moment) {
+  if is_wipe(@unfinished(), filled) { @wiped = @unfinished() }
+  @count(filled, now, settled)
+}
+
+pub fn Draft.save(edit self, filled: Count) { @saved = filled }
+
+pub fn Draft.rebuild(edit self, settled: Moment) {
+  @echo_until = settled
+  if edit @watch is some(watch) { watch.rebuild(settled) }
+}
+
+// The user has come back. A draft that's still unseen since an earlier return keeps that watch.
+pub fn Draft.begin_watch(edit self, return_id: Int, has_survived: Bool, settled: Moment) {
+  wiped = replace(edit @wiped, 0)
+  fields = max(@unfinished(), wiped)
+  if @watch is not none or fields == 0 { return }
+  @watch = Watch {
+    stake: Stake { return_id, fields, saved: @saved },
+    needs_refill: not has_survived,
+    deadline: settled,
+    best: if wiped > 0 { 0 } else { none },
+  }
+}
+
+pub fn Draft.end_watch(edit self) -> Watch? { @watch.take() }
+
+// The user has come back, but not in a way that can be judged. If the screen didn't survive, its
+// count is forgotten too, so that a later return isn't blamed for it.
+pub fn Draft.excuse(edit self, has_survived: Bool) {
+  @watch = none
+  @wiped = 0
+  if not has_survived { @filled = 0 }
+}
 
 // The user submitted it or threw it away.
 pub fn Draft.finish(edit self, settled: Moment) {
   @finished = @filled
   @is_finished = true
+  @wiped = 0
+  @watch = none
   @echo_until = settled
 }

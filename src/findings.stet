@@ -1,5 +1,6 @@
 // What replaying one device's events has shown.
-import ./events { Place, Source, Via }
+import ./events { Count, Place, Source, Via }
+import ./watch { Stake, Watch }
 
 // What became of the process while the user was away.
 pub type Absence =
@@ -20,16 +21,30 @@ pub data Return {
   screen: Text,       // the screen that should come back
   time: Moment,
   away: Duration,
-  absence: Absence,
+  absence: Absence = :survived,
   via: Via,
   source: Source,  // the launch's line
   was_rotated: Bool = false,
   outcome: Outcome = :unseen,
 }
 
+// Fields that the user had filled in, and didn't get back.
+pub data Loss { place: Place, stake: Stake, fields: Count }
+
 pub data Findings {
   visits: Map<Text, Int> = Map(),  // by screen
   deaths: Int = 0,
   returns: List<Return> = [],
+  losses: List<Loss> = [],
+  // Drafts whose screens logged no count after they were rebuilt, or never were rebuilt.
+  unchecked_drafts: Int = 0,
   missing_launches: Int = 0,
+}
+
+pub fn Findings.conclude(edit self, place: Place, watch: Watch) {
+  match watch.fate() {
+    :intact => {}
+    :lost(fields) => @losses.push(Loss { place, stake: watch.stake, fields })
+    :unchecked => @unchecked_drafts += 1
+  }
 }

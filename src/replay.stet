@@ -1,8 +1,9 @@
 // Follows one phone through its events.
 import ./arrival { Arrival, leads_elsewhere }
 import ./events { Count, Event, Place, Via }
-import ./findings { Absence, Findings, Outcome, Return }
+import ./findings { Findings, Outcome, Return }
 import ./stack { Stack, Visit }
+import ./watch { Watch }
 
 pub data Settings {
   // How long an app may take to rebuild its screens and fill them in.
@@ -42,7 +43,10 @@ pub fn Phone.take_event(edit self, event: Event) {
   if edit @arrival is some(arrival) { arrival.observe(@stack.front_place(), event.time) }
 }
 
-pub fn Phone.end_log(edit self) { @end_arrival() }
+pub fn Phone.end_log(edit self) {
+  @end_arrival()
+  @conclude_watches(_ => true)
+}
 
 fn Settings.ignores(self, event: Event) -> Bool {
   match event.action {
@@ -67,7 +71,7 @@ fn Phone.apply(edit self, event: Event) {
     }
     :close(place) => @close(place)
     :fields(place, filled) => @count(place, filled, now)
-    :save(_, _) => {}
+    :save(place, filled) => @save(place, filled)
     :submit(place) | :discard(place) => @finish(place, now)
   }
 }
@@ -76,37 +80,31 @@ fn Phone.apply(edit self, event: Event) {
 fn Phone.pass_time(edit self, now: Moment) {
   if @rotating_until is some(end) and now > end { @end_rotation() }
   if @arrival is some(arrival) and arrival.is_over(now) { @end_arrival() }
+  if @arrival is none { @conclude_watches(watch => watch.is_decided(now)) }
 }
+
+fn Phone.settled(self, now: Moment) -> Moment { now + @settings.settle }
 
 fn Phone.is_rebuilding(self) -> Bool { @rotating_until is not none or @arrival is not none }
 
 fn Phone.tidy(edit self) {
-  if not @is_rebuilding() { _ = @stack.sweep() }
+  if @is_rebuilding() { return }
+  var closed = @stack.sweep()
+  for edit visit in closed { visit.conclude(edit @findings) }
 }
 
 fn Phone.launch(edit self, process: Str, via: Via, event: Event) {
   is_known = @process is not none
   has_died = @process is some(known) and known != process
-  away = @away.take()
-  absence: Absence = if not has_died {
-    :survived
-  } else if away is none {
-    :crashed
-  } else {
-    :killed
-  }
-
   if has_died { @findings.deaths += 1 }
   @process = process
 
-  if has_died or away is not none or not is_known {
+  if has_died or @away is not none or not is_known {
     @leave_screen()
-    if @arrival is none {
-      // If the old process isn't known, neither is what happened in between.
-      @begin_arrival(if is_known { @stack.goals() } else { [] }, away, absence, via, event)
-    }
-
-    if has_died or not is_known { @lose_process(absence) }
+    if @arrival is none { @begin_arrival(is_known, via, event) }
+    if has_died or not is_known { @lose_process() }
+    @away = none
+    @watch_drafts(event.time)
   }
 
   // A link can also be delivered just after the launch that it caused.
@@ -115,15 +113,14 @@ fn Phone.launch(edit self, process: Str, via: Via, event: Event) {
   }
 }
 
-fn Phone.begin_arrival(
-  edit self,
-  goals: [Place],
-  away: Away?,
-  absence: Absence,
-  via: Via,
-  launch: Event,
-) {
+// If the old process isn't known, neither is what happened in between, so nothing is judged.
+fn Phone.begin_arrival(edit self, is_process_known: Bool, via: Via, launch: Event) {
+  // Screens that were never rebuilt can't have been what the user was looking at.
+  @stack.close_above_front()
+  @tidy()
+
   now = launch.time
+  goals: List<Place> = if is_process_known { @stack.goals() } else { [] }
   var return_id: Int? = none
   if goals.first() is some(goal) {
     return_id = @findings.returns.size
@@ -131,27 +128,42 @@ fn Phone.begin_arrival(
       path: @stack.path(),
       screen: goal.screen,
       time: now,
-      away: now - (away?.since else now),
-      absence,
+      away: now - (@away?.since else now),
       via,
       source: launch.source,
-      was_rotated: away?.was_rotated else false,
+      was_rotated: @away?.was_rotated else false,
     })
   }
 
-  @arrival = Arrival { return_id, goals, deadline: now + @settings.settle, front_since: now }
+  @arrival = Arrival { return_id, goals, deadline: @settled(now), front_since: now }
 }
 
-fn Phone.lose_process(edit self, absence: Absence) {
+// An arrival that showed nothing carries over to the next launch, so it may see several deaths.
+fn Phone.lose_process(edit self) {
   @stack.suspend()
-
-  // An arrival that showed nothing carries over to the next launch, and so to this death.
-  if @arrival?.return_id is some(id) and absence is not :survived {
-    @findings.returns[id].absence = absence
+  id = @arrival?.return_id else return
+  edit absence = @findings.returns[id].absence
+  if absence is :survived {
+    absence = if @away is none { :crashed } else { :killed }
   }
 }
 
-fn Phone.follow_link(edit self) { @decide(:elsewhere) }
+fn Phone.watch_drafts(edit self, now: Moment) {
+  id = @arrival?.return_id else return @stack.excuse_drafts()
+  @conclude_watches(watch => watch.fate() is not :unchecked)
+  @stack.begin_watches(id, @settled(now))
+}
+
+fn Phone.conclude_watches(edit self, is_due: fn(Watch) -> Bool) {
+  for edit visit in @stack.visits {
+    if visit.draft.watch is some(watch) and is_due(watch) { visit.conclude(edit @findings) }
+  }
+}
+
+fn Phone.follow_link(edit self) {
+  @decide(:elsewhere)
+  @stack.excuse_drafts()
+}
 
 // Records the outcome of the return that's being judged, if there is one. The first outcome stands.
 fn Phone.decide(edit self, outcome: Outcome) {
@@ -194,7 +206,7 @@ fn Phone.quit(edit self) {
 }
 
 fn Phone.rotate(edit self, now: Moment) {
-  end = now + @settings.settle
+  end = @settled(now)
   @rotating_until = end
   if edit @arrival is some(arrival) { arrival.deadline = end }
   if edit @away is some(away) {
@@ -212,16 +224,17 @@ fn Phone.end_rotation(edit self) {
 }
 
 fn Phone.open(edit self, place: Place, now: Moment) {
+  settled = @settled(now)
   if edit @away is some(away) and @rotating_until is none { away.has_opened_a_screen = true }
 
   // However long the app took to start, its time to settle runs from its first screen.
   if edit @arrival is some(arrival) and not arrival.has_shown_a_screen() {
-    arrival.deadline = now + @settings.settle
+    arrival.deadline = settled
   }
 
   if @stack.find(place) is some(at) {
     @stack.show(at)
-    @stack.visits[at].draft.rebuild(now + @settings.settle)
+    @stack.visits[at].draft.rebuild(settled)
     if not @is_rebuilding() { @stack.close_above_front() }
   } else {
     @findings.visits.increment(place.screen)
@@ -239,7 +252,18 @@ fn Phone.close(edit self, place: Place) {
 
 fn Phone.count(edit self, place: Place, filled: Count, now: Moment) {
   at = @stack.find_mentioned(place) else return
-  @stack.visits[at].draft.count(filled, now)
+  settled = @settled(now)
+  edit draft = @stack.visits[at].draft
+  if @away is none {
+    draft.count(filled, now, settled)
+  } else {
+    draft.count_in_background(filled, now, settled)
+  }
+}
+
+fn Phone.save(edit self, place: Place, filled: Count) {
+  at = @stack.find_mentioned(place) else return
+  @stack.visits[at].draft.save(filled)
 }
 
 fn Phone.finish(edit self, mentioned: Place, now: Moment) {
@@ -249,7 +273,7 @@ fn Phone.finish(edit self, mentioned: Place, now: Moment) {
     mentioned
   }
 
-  @stack.finish(place, now + @settings.settle)
+  @stack.finish(place, @settled(now))
 
   // The task that the app was coming back to is over, so there's no screen left to expect.
   if @arrival is some(arrival) and arrival.goals.any(goal => goal.may_share_task(place)) {

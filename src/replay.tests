@@ -176,3 +176,85 @@ test "the draft beneath a finished screen still has to come back" {
   expect outcomes("{left}; open code#b") == [:right]
   expect outcomes("{left}; open home") == [home]
 }
+
+const typed = "{start}; fields form 4"
+const restarted = "{typed}; background; launch 2 recents"
+const continued = "{typed}; background; launch 1 recents"
+
+fn losses(script: Str) -> Text {
+  found(script).losses
+    .map(loss => "{loss.place.label()} {loss.fields}/{loss.stake.fields}")
+    .join(", ")
+}
+
+test "a rebuilt screen is compared with the draft that was left" {
+  back = each(restarted, continued)
+  expect losses("{back}; +50 open form 0") == "form 4/4"
+  expect losses("{back}; +50 open form 3") == "form 1/4"
+  expect losses("{back}; +50 open form 4") == ""
+  expect losses("{back}; +50 open form 4; +900 fields form 0") == ""
+  expect losses("{back}; +50 open form 0; +3000 fields form 4") == ""
+  expect losses("{back}; +50 open form 0; +3001 fields form 4") == "form 4/4"
+  expect losses("{back}; +50 open form 0; +900 close form") == "form 4/4"
+}
+
+test "a screen that logs no count when it's rebuilt is judged by the first edit" {
+  expect losses("{restarted}; open form; fields form 1") == "form 3/4"
+  expect losses("{restarted}; open form; fields form 3") == ""
+  expect losses("{restarted}; open form") == ""
+  expect found("{restarted}; open form").unchecked_drafts == 1
+  expect found(continued).unchecked_drafts == 0
+}
+
+test "a form that survived is only lost if it's wiped" {
+  expect losses("{continued}; +50 fields form 0") == "form 4/4"
+  expect losses("{continued}; +900 fields form 3; +900 fields form 0") == ""
+  expect losses("{continued}; fields form 0") == ""
+  expect losses("{typed}; background; fields form 0; launch 1 icon") == "form 4/4"
+  expect losses("{typed}; background; fields form 0; launch 1 icon; +50 fields form 4") == ""
+  expect losses("{typed}; background; +50 fields form 3; launch 1 icon") == ""
+}
+
+test "a form beneath the code screen is checked when the user goes back to it" {
+  back =
+    "{typed}; open code; background; launch 2 icon; open code; background; launch 3 icon; open code"
+  expect losses("{back}; close code; +5 open form 0") == "form 4/4"
+  expect losses("{back}; close code; +5 open form 4") == ""
+  expect losses(back) == ""
+}
+
+test "a loss is counted once, and retyping doesn't undo it" {
+  lost = "{restarted}; open form 0"
+  expect losses("{lost}; +900 background; +900 launch 3 icon; open form 0") == "form 4/4"
+  expect losses("{lost}; fields form 4; submit form") == "form 4/4"
+  expect losses("{lost}; fields form 2; background; launch 3 icon; open form 0")
+    == "form 4/4, form 2/2"
+}
+
+test "finished work isn't lost" {
+  end = each("submit form", "discard form", "close form", "quit")
+  expect losses("{typed}; {end}; background; launch 2 icon; open form 0") == ""
+  expect losses("{typed}; background; {end}; launch 2 icon; open form 0") == ""
+  expect losses("{restarted}; open form; {end}; open form 0") == ""
+}
+
+test "a form that's emptied as it's finished isn't lost" {
+  end = each("submit form", "discard form")
+  expect losses("{continued}; +900 fields form 0; +5 {end}") == ""
+  expect losses("{continued}; +2999 fields form 0; +5 {end}") == ""
+  expect losses("{restarted}; open form; fields form 0; +5 {end}") == ""
+  expect losses("{typed}; background; fields form 0; +5 {end}; launch 1 icon") == ""
+}
+
+test "a draft isn't lost to a link, or to the return after it" {
+  linked = "{typed}; open code; background; launch 2 link offer; open code"
+  expect losses("{linked}; close code; +5 open form 0") == ""
+  expect losses("{linked}; background; launch 3 icon; open code; close code; +5 open form 0") == ""
+}
+
+test "a loss remembers the state that was saved" {
+  lost = found(
+    "{start}; fields form 2; save form 2; fields form 4; background; launch 2 icon; open form 2"
+  )
+  expect lost.losses[0].stake.saved == 2
+}

@@ -1,6 +1,7 @@
 // The screens that are open on one phone.
 import ./draft { Draft }
 import ./events { Place }
+import ./findings { Findings }
 
 pub type Presence =
   | live     // It has been built in this process.
@@ -9,6 +10,11 @@ pub type Presence =
 
 // One stay on a screen, which lasts however often the screen is rebuilt.
 pub data Visit { place: Place, presence: Presence = :live, draft: Draft = Draft() }
+
+// Records what the log has shown of this screen's draft, if it was being watched.
+pub fn Visit.conclude(edit self, edit findings: Findings) {
+  if @draft.end_watch() is some(watch) { findings.conclude(@place, watch) }
+}
 
 // The bottom comes first. No place is in it twice.
 pub data Stack { visits: List<Visit> = [] }
@@ -53,6 +59,16 @@ pub fn Stack.finish(edit self, place: Place, settled: Moment) {
   for edit visit in @visits {
     if visit.place.may_share_task(place) { visit.draft.finish(settled) }
   }
+}
+
+pub fn Stack.begin_watches(edit self, return_id: Int, settled: Moment) {
+  for edit visit in @visits {
+    visit.draft.begin_watch(return_id, visit.presence is :live, settled)
+  }
+}
+
+pub fn Stack.excuse_drafts(edit self) {
+  for edit visit in @visits { visit.draft.excuse(visit.presence is :live) }
 }
 
 // Brings a visit to the front. Those above it wait, since an app may rebuild from the bottom up.

@@ -1,0 +1,57 @@
+// A draft that has been through an interruption, until the log shows whether it came back.
+import ./events { Count }
+
+// What the user had when they left.
+pub data Stake {
+  return_id: Int,
+  fields: Count,
+  saved: Count?,  // the count in the screen's last saved state
+}
+
+pub data Watch {
+  stake: Stake,
+  // Whether the fields have to be put back. On a screen that survived, they're simply still there.
+  needs_refill: Bool,
+  // The app has until then to put them back.
+  deadline: Moment,
+  // The most fields seen since the return. Forms often open empty, and fill in a moment later.
+  best: Count? = none,
+}
+
+pub type Fate = intact | lost(fields: Count) | unchecked
+
+// People clear a form one field at a time, so when several go at once, the app did it.
+pub fn is_wipe(before: Count, after: Count) -> Bool { before >= 2 and after == 0 }
+
+pub fn Watch.rebuild(edit self, settled: Moment) {
+  @needs_refill = true
+  @deadline = settled
+}
+
+pub fn Watch.count(edit self, filled: Count, now: Moment, settled: Moment) {
+  if @best is some(best) {
+    @best = max(best, filled)
+  } else {
+    @best = if @may_be_an_edit(filled, now) { @stake.fields } else { filled }
+
+    // This also leaves time for the discard that follows a "clear all".
+    @deadline = settled
+  }
+}
+
+// Whether the first count since the return could be the user's own change to an intact draft.
+fn Watch.may_be_an_edit(self, filled: Count, now: Moment) -> Bool {
+  if not @needs_refill { return not is_wipe(@stake.fields, filled) }
+
+  // A screen that logged no count when it was built first logs one at an edit.
+  now > @deadline and filled >= @stake.fields - 1
+}
+
+pub fn Watch.is_decided(self, now: Moment) -> Bool {
+  now > @deadline and (@best is not none or not @needs_refill)
+}
+
+pub fn Watch.fate(self) -> Fate {
+  best = @best else return if @needs_refill { :unchecked } else { :intact }
+  if best < @stake.fields { :lost(@stake.fields - best) } else { :intact }
+}
