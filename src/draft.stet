@@ -61,6 +61,14 @@ pub fn Draft.begin_watch(edit self, return_id: Int, has_survived: Bool, settled:
   }
 }
 
+// The screen has gone, so whatever it showed before it went no longer counts.
+pub fn Draft.go_astray(edit self, return_id: Int?) {
+  edit watch = @watch else return
+  watch.best = none
+  watch.needs_refill = true
+  if return_id is some(id) { watch.stake.return_id = id }
+}
+
 pub fn Draft.end_watch(edit self) -> Watch? { @watch.take() }
 
 // The user has come back, but not in a way that can be judged. If the screen didn't survive, its

@@ -29,7 +29,13 @@ pub data Return {
 }
 
 // Fields that the user had filled in, and didn't get back.
-pub data Loss { place: Place, stake: Stake, fields: Count }
+pub data Loss {
+  place: Place,
+  stake: Stake,
+  fields: Count,
+  // False if the screen went missing, and the log never shows it again.
+  was_seen: Bool = true,
+}
 
 pub data Findings {
   visits: Map<Text, Int> = Map(),  // by screen

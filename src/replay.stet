@@ -1,8 +1,9 @@
 // Follows one phone through its events.
 import ./arrival { Arrival, leads_elsewhere }
 import ./events { Count, Event, Place, Via }
-import ./findings { Findings, Outcome, Return }
+import ./findings { Findings, Loss, Outcome, Return }
 import ./stack { Stack, Visit }
+import ./strays { Stray, Strays }
 import ./watch { Watch }
 
 pub data Settings {
@@ -22,6 +23,7 @@ pub type Phone {
   // None if it isn't known, or the user quit.
   process: Text? = none,
   away: Away? = none,
+  strays: Strays = Strays {},
   arrival: Arrival? = none,
   // Until then, a screen that closes and opens again is only being turned around.
   rotating_until: Moment? = none,
@@ -46,6 +48,15 @@ pub fn Phone.take_event(edit self, event: Event) {
 pub fn Phone.end_log(edit self) {
   @end_arrival()
   @conclude_watches(_ => true)
+  for stray in replace(edit @strays.waiting, []) {
+    watch = stray.visit.draft.watch else panic("only a watched draft goes astray")
+    @findings.losses.push(Loss {
+      place: stray.visit.place,
+      stake: watch.stake,
+      fields: watch.stake.fields,
+      was_seen: false,
+    })
+  }
 }
 
 fn Settings.ignores(self, event: Event) -> Bool {
@@ -69,7 +80,7 @@ fn Phone.apply(edit self, event: Event) {
       @open(place, now)
       if filled is some(count) { @count(place, count, now) }
     }
-    :close(place) => @close(place)
+    :close(place) => @close(place, now)
     :fields(place, filled) => @count(place, filled, now)
     :save(place, filled) => @save(place, filled)
     :submit(place) | :discard(place) => @finish(place, now)
@@ -173,10 +184,29 @@ fn Phone.decide(edit self, outcome: Outcome) {
 
 fn Phone.end_arrival(edit self) {
   arrival = @arrival else return
+  @stack.close_above_front()
+  if arrival.outcome() is :wrong(_) and arrival.return_id is some(id) {
+    @strand_drafts(id, arrival.goals)
+  }
+
   @decide(arrival.outcome())
   @arrival = none
-  @stack.close_above_front()
   @tidy()
+}
+
+// The app closed these screens or never rebuilt them, so their drafts weren't discarded.
+fn Phone.strand_drafts(edit self, return_id: Int, goals: [Place]) {
+  watched = @stack.visits.filter_map(visit => visit.draft.watch.map(_ => visit.place))
+  companions = watched + goals
+  var closed = @stack.sweep()
+  closed.retain(visit => visit.draft.watch is not none)
+  for edit visit in closed {
+    // An older watch moves to this return, unless its screen was only opened after the launch.
+    was_open = @findings.returns[return_id].path.has(visit.place)
+    visit.draft.go_astray(if was_open { return_id } else { none })
+    visit.presence = :live
+    @strays.waiting.push(Stray { visit, companions })
+  }
 }
 
 // The user stops looking, so whatever is on the screen now is what they got.
@@ -239,18 +269,36 @@ fn Phone.open(edit self, place: Place, now: Moment) {
   } else {
     @findings.visits.increment(place.screen)
 
-    // During an arrival it goes beneath the screens that may yet be restored.
-    at = if @arrival is none { @stack.visits.size } else { @stack.depth() }
-    @stack.visits.insert(at, Visit { place })
+    var visit = @strays.take_where(stray => stray == place) else Visit { place }
+    if visit.draft.watch is not none { visit.draft.rebuild(settled) }
+    @push(visit)
   }
 }
 
-fn Phone.close(edit self, place: Place) {
-  at = @stack.find_mentioned(place) else return
+// During an arrival, it goes beneath the screens that may yet be restored.
+fn Phone.push(edit self, take visit: Visit) {
+  at = if @arrival is none { @stack.visits.size } else { @stack.depth() }
+  @stack.visits.insert(at, visit)
+}
+
+fn Phone.close(edit self, place: Place, now: Moment) {
+  at = @stack.find_mentioned(place) else {
+    _ = @strays.take_where(stray => place.refers_to(stray))
+    return
+  }
+
+  // The user has seen this screen and is leaving it, so its draft mustn't go astray.
+  is_steady = @arrival is some(arrival) and arrival.is_steady(now) and @stack.front() == at
+  if is_steady and @rotating_until is none { @stack.visits[at].conclude(edit @findings) }
   @stack.visits[at].presence = :closed
 }
 
 fn Phone.count(edit self, place: Place, filled: Count, now: Moment) {
+  // A screen that had only been covered isn't opened again when the user goes back to it.
+  if @stack.find_mentioned(place) is none {
+    @push(@strays.take_where(stray => place.refers_to(stray)) else return)
+  }
+
   at = @stack.find_mentioned(place) else return
   settled = @settled(now)
   edit draft = @stack.visits[at].draft
@@ -274,6 +322,7 @@ fn Phone.finish(edit self, mentioned: Place, now: Moment) {
   }
 
   @stack.finish(place, @settled(now))
+  @strays.finish(place, @stack.path().filter(step => step.may_share_task(place)))
 
   // The task that the app was coming back to is over, so there's no screen left to expect.
   if @arrival is some(arrival) and arrival.goals.any(goal => goal.may_share_task(place)) {

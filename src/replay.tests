@@ -258,3 +258,48 @@ test "a loss remembers the state that was saved" {
   )
   expect lost.losses[0].stake.saved == 2
 }
+
+test "a draft that went missing with its screen is lost, unless the user finds it again" {
+  astray = each(
+    "{restarted}; open home",
+    "{continued}; +80 open home",
+    "{restarted}; open form 4; +50 close form; +5 open home",
+  )
+  expect losses(astray) == "form 4/4"
+  expect not found(astray).losses[0].was_seen
+  expect losses("{astray}; open form 0") == "form 4/4"
+  expect found("{astray}; open form 0").losses[0].was_seen
+  expect losses("{astray}; open form 0; +900 fields form 4") == ""
+  expect losses("{astray}; background; launch 3 icon; open home; open form 4") == ""
+  expect losses("{astray}; background; launch 3 icon; open home; open form 0") == "form 4/4"
+  expect losses("{astray}; open login; submit login; quit") == "form 4/4"
+}
+
+test "a form that was only covered isn't lost" {
+  expect losses("{continued}; +80 open login") == ""
+  expect losses("{continued}; +80 open home; close home; fields form 5") == ""
+  expect losses("{continued}; +80 open home; close home; close form") == ""
+}
+
+test "a missing draft that's finished after all isn't lost" {
+  end = each("submit", "discard")
+  back = "background; launch 2 icon; open home"
+  expect losses("{typed}; {back}; {end} form") == ""
+  expect losses("{start}; open one#a 3; {back}; {end} one") == ""
+  expect losses("{start}; open one#a 3; {back}; open drafts; {end} drafts#a") == ""
+  expect losses("{start}; open one#a 3; {back}; open one#b 3; {end} one") == "one#a 3/3"
+  expect losses("{start}; open one 3; open two 2; {back}; open two 2; open three; {end} three")
+    == ""
+}
+
+test "backing out of a restored step discards it, even on the wrong screen" {
+  wrong = "{typed}; open code; background; launch 2 icon; open form"
+  expect losses("{wrong}; +900 close form; +5 open list") == ""
+}
+
+test "a buried draft is blamed on the return that lost it" {
+  lost = found(
+    "{typed}; open code; background; launch 2 icon; open code; background; launch 3 icon; open home"
+  )
+  expect lost.losses.map(loss => loss.stake.return_id) == [1]
+}
