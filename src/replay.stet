@@ -129,6 +129,7 @@ fn Phone.begin_arrival(edit self, is_process_known: Bool, via: Via, launch: Even
   // Screens that were never rebuilt can't have been what the user was looking at.
   @stack.close_above_front()
   @tidy()
+  @conclude_watches(watch => watch.fate() is not :unchecked)
 
   now = launch.time
   goals: List<Place> = if is_process_known { @stack.goals() } else { [] }
@@ -161,7 +162,6 @@ fn Phone.lose_process(edit self) {
 
 fn Phone.watch_drafts(edit self, now: Moment) {
   id = @arrival?.return_id else return @stack.excuse_drafts()
-  @conclude_watches(watch => watch.fate() is not :unchecked)
   @stack.begin_watches(id, @settled(now))
 }
 

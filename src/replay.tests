@@ -250,6 +250,10 @@ test "a draft isn't lost to a link, or to the return after it" {
   linked = "{typed}; open code; background; launch 2 link offer; open code"
   expect losses("{linked}; close code; +5 open form 0") == ""
   expect losses("{linked}; background; launch 3 icon; open code; close code; +5 open form 0") == ""
+
+  // The form was wiped, but the user saw no screen until the link.
+  wiped = "{typed}; background; fields form 0; launch 2 icon"
+  expect losses("{wiped}; launch 3 link offer; open offer") == ""
 }
 
 test "a loss remembers the state that was saved" {
