@@ -3,7 +3,9 @@ import cli
 import io
 import system
 import ./events { Source }
+import ./ranking { Tally }
 import ./replay { Settings }
+import ./report
 import ./timeline
 
 // Finds the tasks that came back on the wrong screen or lost their drafts, in a phone app's logs.
@@ -87,5 +89,10 @@ fn main() -> u8 {
     return print(timeline.render(history.events, settings))
   }
 
-  print(histories.map(history => "{history.device}: {history.events.size} events\n").join(""))
+  var tally = Tally {}
+  for history in histories {
+    tally.add(history.device, replay.replay(history.events, settings))
+  }
+
+  print(report.render(tally.totals, ranking.rank(tally.screens.values())))
 }

@@ -10,7 +10,17 @@ fn with_tool(scene: fn()) {
 
 test "logs are read from files or standard input" with scenarios {
   with_tool(() => {
-    expect run_command("good") == CommandResult { stdout: "a: 1 events\n" }
+    expect run_command("good") == CommandResult {
+      stdout: """
+        1 device, 0 process deaths inferred
+        Returns: 0 to the right screen, 0 to the wrong one
+        Lost: 0 fields in 0 drafts
+
+        No task was seen to come back on the wrong screen or lose its draft.
+
+        """,
+    }
+
     expect run_command("", input: quit) == run_command("good")
     expect run_command("good -", input: quit) == run_command("good good")
     expect run_command("x")
@@ -49,5 +59,28 @@ test "a timeline shows the stack after each event" with scenarios {
     expect run_command("--timeline b", input: log)
       == CommandResult { exit_code: 2, stderr: "forgot: the logs have no device named b\n" }
     expect run_command("--settle 0s", input: log).exit_code == 2
+  })
+}
+
+const typed = "launch 1 icon; open home; open form 0; fields form 4"
+
+test "the report counts every kind of return, and ranks the screens" with scenarios {
+  with_tool(() => {
+    log = log_of("{typed}; background; launch 2 icon; open form 1", "a")
+      + log_of("{typed}; background; launch 2 icon; open home", "b")
+      + log_of("{typed}; background; launch 2 link offer; open offer", "c")
+      + log_of("{typed}; background; launch 2 icon", "d")
+      + log_of("{typed}; background; open home; background", "e")
+    expect run_command("", input: log).stdout.starts_with("""
+      5 devices, 4 process deaths inferred
+      Returns: 1 to the right screen, 1 to the wrong one, 1 by a link to something else, 1 not judged
+      Lost: 7 fields in 2 drafts (1 presumed lost, since the screen never came back)
+      Not checked: 1 draft with no field count after the return
+      Missing from the logs: 1 launch
+
+      #  Screen  Fields lost  Drafts lost  Wrong screen  Returns  Visits  Devices
+      1  form              7            2             1        2       5        2
+
+      """)
   })
 }

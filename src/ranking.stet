@@ -1,0 +1,92 @@
+// Adds up every device's findings, by screen.
+import ./findings { Findings, Loss, Return }
+
+// One time that a screen failed. It has no loss if it only came back as the wrong screen.
+pub data Incident { device: Text, back: Return, loss: Loss? }
+
+pub fn Incident.fields_lost(self) -> Int { @loss?.fields else 0 }
+
+pub data Screen {
+  name: Text,
+  visits: Int = 0,
+  // The judged returns for which it was somewhere in the stack.
+  returns: Int = 0,
+  fields_lost: Int = 0,
+  drafts_lost: Int = 0,
+  wrong_screens: Int = 0,
+  incidents: List<Incident> = [],
+}
+
+pub fn Screen.devices_affected(self) -> Int {
+  Set.of(@incidents.map(incident => incident.device)).size
+}
+
+pub data Totals {
+  devices: Int = 0,
+  process_deaths: Int = 0,
+  right_screen: Int = 0,
+  wrong_screen: Int = 0,
+  linked_elsewhere: Int = 0,
+  not_judged: Int = 0,
+  fields_lost: Int = 0,
+  drafts_lost: Int = 0,
+  drafts_never_seen_again: Int = 0,
+  drafts_unchecked: Int = 0,
+  missing_launches: Int = 0,
+}
+
+pub data Tally { totals: Totals = Totals {}, screens: Map<Text, Screen> = Map() }
+
+pub fn Tally.add(edit self, device: Str, findings: Findings) {
+  @totals.devices += 1
+  @totals.process_deaths += findings.deaths
+  @totals.drafts_unchecked += findings.unchecked_drafts
+  @totals.missing_launches += findings.missing_launches
+  for name, visits in findings.visits { @screen(name).visits += visits }
+  for back in findings.returns { @add_return(device, back) }
+  for loss in findings.losses {
+    @add_loss(device, findings.returns[loss.stake.return_id], loss)
+  }
+}
+
+fn Tally.screen(edit self, name: Str) -> edit Screen {
+  @screens.get_or_insert_by(name, () => Screen { name })
+}
+
+fn Tally.add_return(edit self, device: Str, back: Return) {
+  match back.outcome {
+    :right => @totals.right_screen += 1
+    :wrong(_) => {
+      @totals.wrong_screen += 1
+      edit screen = @screen(back.screen)
+      screen.wrong_screens += 1
+      screen.incidents.push(Incident { device, back, loss: none })
+    }
+    :elsewhere => @totals.linked_elsewhere += 1
+    :unseen | :finished => @totals.not_judged += 1
+  }
+
+  if back.outcome is :right | :wrong(_) {
+    for name in Set.of(back.path.map(place => place.screen)) { @screen(name).returns += 1 }
+  }
+}
+
+fn Tally.add_loss(edit self, device: Str, back: Return, loss: Loss) {
+  @totals.drafts_lost += 1
+  @totals.fields_lost += loss.fields
+  if not loss.was_seen { @totals.drafts_never_seen_again += 1 }
+
+  edit screen = @screen(loss.place.screen)
+  screen.drafts_lost += 1
+  screen.fields_lost += loss.fields
+  screen.incidents.push(Incident { device, back, loss })
+}
+
+// The screens that failed, worst first.
+pub fn rank(screens: [Screen]) -> List<Screen> {
+  var failed = screens.filter(screen => not screen.incidents.is_empty())
+  failed.sort_by(
+    screen => (-screen.fields_lost, -screen.drafts_lost, -screen.wrong_screens, screen.name[..])
+  )
+  failed
+}
