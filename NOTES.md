@@ -15,4 +15,4 @@
 4. If I come back to the wrong screen or an emptied form, it's reported against the task that I left.
 5. No draft is counted as lost twice, or for more fields than I had filled in.
 6. One phone's events never affect what's reported about another's.
-7. The screen that lost the most work comes first, and its steps are ones that someone really took.
+7. The screen that lost the most work comes first, and its steps come from a real failure.

@@ -15,6 +15,8 @@ pub type Outcome =
   | elsewhere     // The user followed a link to something else.
   | finished      // The task was submitted or discarded before the app had settled.
 
+pub type Rotation = while_away | on_return
+
 // A launch, joined to the task that had been interrupted.
 pub data Return {
   path: List<Place>,  // the stack that the user left
@@ -24,7 +26,7 @@ pub data Return {
   absence: Absence = :survived,
   via: Via,
   source: Source,  // the launch's line
-  was_rotated: Bool = false,
+  rotation: Rotation? = none,
   outcome: Outcome = :unseen,
 }
 

@@ -67,7 +67,7 @@ fn print(output: Str) -> u8 {
 
 fn main() -> u8 {
   options = cli.read<Options>("forgot") catch e { return cli.report(e) }
-  Input { log, bad_lines, .. } = read_logs(options.logs) catch e {
+  Input { log, file_names, bad_lines } = read_logs(options.logs) catch e {
     return stop(exit_cannot_run, "{e}")
   }
 
@@ -94,5 +94,5 @@ fn main() -> u8 {
     tally.add(history.device, replay.replay(history.events, settings))
   }
 
-  print(report.render(tally.totals, ranking.rank(tally.screens.values())))
+  print(report.render(tally.totals, ranking.rank(tally.screens.values()), file_names))
 }

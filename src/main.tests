@@ -84,3 +84,31 @@ test "the report counts every kind of return, and ranks the screens" with scenar
       """)
   })
 }
+
+test "each screen has a path to reproduce it" with scenarios {
+  with_tool(() => {
+    log = log_of("{typed}; save form 4; background; +95500 launch 2 recents; open form 0")
+    expect run_command("", input: log).stdout.ends_with("""
+      #1 form
+        1. Open home > form.
+        2. Fill in 4 fields.
+        3. Send the app to the background, and kill its process.
+        4. Return from recent apps.
+        Expected: form with 4 fields filled in
+        Actual:   form is empty
+        State:    saved in full, but not restored
+        Seen:     on a after 1m35.5s away, at -:7
+
+      """)
+  })
+}
+
+test "a name in the logs can't drive the terminal" with scenarios {
+  with_tool(() => {
+    log = log_of(
+      "launch 1 icon; open \u{1b}[2J 4; background; launch 2 icon; open \u{1b}c",
+      "\u{1b}",
+    )
+    expect not run_command("", input: log).stdout.contains("\u{1b}")
+  })
+}

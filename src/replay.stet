@@ -143,7 +143,7 @@ fn Phone.begin_arrival(edit self, is_process_known: Bool, via: Via, launch: Even
       away: now - (@away?.since else now),
       via,
       source: launch.source,
-      was_rotated: @away?.was_rotated else false,
+      rotation: if @away?.was_rotated == true { :while_away } else { none },
     })
   }
 
@@ -243,7 +243,7 @@ fn Phone.rotate(edit self, now: Moment) {
     away.was_rotated = true
   } else if edit @findings.returns.last() is some(latest)
       and now - latest.time <= @settings.settle {
-    latest.was_rotated = true
+    latest.rotation = latest.rotation else :on_return
   }
 }
 

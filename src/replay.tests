@@ -140,9 +140,9 @@ test "a return isn't judged across a gap in the log" {
 }
 
 test "a rotation around a return is remembered" {
-  expect found("{start}; background; rotate; launch 1 icon").returns[0].was_rotated
-  expect found("{resumed}; +900 rotate").returns[0].was_rotated
-  expect not found("{resumed}; rotate").returns[0].was_rotated
+  expect found("{start}; background; rotate; launch 1 icon").returns[0].rotation == :while_away
+  expect found("{resumed}; +900 rotate").returns[0].rotation == :on_return
+  expect found("{resumed}; rotate").returns[0].rotation is none
 }
 
 fn drafts_after(script: Str) -> List<Int> {

@@ -1,8 +1,11 @@
 // The report, as text for a terminal.
+import printf
+import time
 import unicode { Align }
 import ./ranking { Screen, Totals }
+import ./reproduction
 
-pub fn render(totals: Totals, ranked: [Screen]) -> Text {
+pub fn render(totals: Totals, ranked: [Screen], file_names: [Text]) -> Text {
   var sections: List<Text> = [summary(totals)]
   if ranked.is_empty() {
     sections.push("No task was seen to come back on the wrong screen or lose its draft.\n")
@@ -10,6 +13,7 @@ pub fn render(totals: Totals, ranked: [Screen]) -> Text {
     sections.push(league_table(ranked))
   }
 
+  for index, screen in ranked { sections.push(details(index + 1, screen, file_names)) }
   sections.join("\n")
 }
 
@@ -65,4 +69,22 @@ fn league_table(ranked: [Screen]) -> Text {
   }
 
   unicode.format_table(rows, [:right, :left] + List.filled(6, Align.right))
+}
+
+fn details(rank: Int, screen: Screen, file_names: [Text]) -> Text {
+  incident = reproduction.choose(screen.incidents) else panic("a ranked screen has an incident")
+  example = reproduction.describe(incident)
+  var lines: List<Text> = ["#{rank} {screen.name}"]
+  for index, step in example.steps { lines.push("  {index + 1}. {step}") }
+  lines.push("  Expected: {example.expected}")
+  lines.push("  Actual:   {example.actual}")
+  if example.saved_state is some(state) { lines.push("  State:    {state}") }
+
+  back = incident.back
+  away = if back.absence is :crashed { "" } else { " after {time.format_duration(back.away)} away" }
+  line = "{file_names[back.source.file]}:{back.source.line}"
+  lines.push("  Seen:     on {incident.device}{away}, at {line}")
+
+  // Names come from the logs, and mustn't be able to drive the terminal.
+  lines.map(text => printf.replace_control_chars(text) + "\n").join("")
 }
