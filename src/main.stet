@@ -3,6 +3,7 @@ import cli
 import io
 import system
 import ./events { Source }
+import ./export
 import ./ranking { Tally }
 import ./replay { Settings }
 import ./report
@@ -13,9 +14,10 @@ data Options {
   logs: List<cli.FileOrDash>,  // JSON Lines; standard input if there are none
   ignore: List<Text>,  // leave out a screen that isn't a destination, like a splash or a PIN lock
   settle: Settle = 3s,  // how long the app may take to rebuild its screens
+  json: Bool,  // print the report as JSON
   timeline: Text?,  // print this device's stack after each event, in place of the report
   skip_bad_lines: Bool,  // report on the rest, though a skipped submit looks like lost work
-}
+} where not json or timeline is none, "--timeline has no JSON form"
 
 Options is cli.Cli {
   logs as "LOG", ignore as "--ignore SCREEN", timeline as "--timeline DEVICE"
@@ -94,5 +96,10 @@ fn main() -> u8 {
     tally.add(history.device, replay.replay(history.events, settings))
   }
 
-  print(report.render(tally.totals, ranking.rank(tally.screens.values()), file_names))
+  ranked = ranking.rank(tally.screens.values())
+  if options.json {
+    return print(export.render(tally.totals, ranked, file_names))
+  }
+
+  print(report.render(tally.totals, ranked, file_names))
 }

@@ -1,4 +1,5 @@
 // These tests run the real main on a simulated machine.
+import json
 import server/scenarios { CommandResult, run_command }
 import ./shorthand { log_of }
 
@@ -110,5 +111,22 @@ test "a name in the logs can't drive the terminal" with scenarios {
       "\u{1b}",
     )
     expect not run_command("", input: log).stdout.contains("\u{1b}")
+  })
+}
+
+test "--json gives the same report" with scenarios {
+  with_tool(() => {
+    log = log_of("{typed}; background; launch 2 icon; open home")
+    report = json.parse(run_command("--json", input: log).stdout)
+    expect report.at("totals").at("process_deaths").int() == 1
+    expect report.at("screens").json()
+      == `[{"screen":"form","fields_lost":4,"drafts_lost":1,`
+        + `"wrong_screens":1,"returns":1,"visits":1,"devices":1,"reproduction":{"steps":[`
+        + `"Open home > form.","Fill in 4 fields.",`
+        + `"Send the app to the background, and kill its process.","Return by the app's icon."],`
+        + `"expected":"form with 4 fields filled in","actual":"it opens on home, and form is gone",`
+        + `"saved_state":"never saved"},"seen":{"device":"a","time":"1970-01-01T00:01:00.000Z",`
+        + `"away_ms":10000,"process":"killed","file":"-","line":6}}]`
+    expect run_command("--json --timeline a", input: log).exit_code == 2
   })
 }
