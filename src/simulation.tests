@@ -1,0 +1,204 @@
+// A simulated user and app write a log, and keep their own record of what really happened. The
+// replay, which sees only the log, has to arrive at the same record.
+import ./replay { Settings }
+import ./shorthand { events_of }
+
+type Step =
+  | go_deeper
+  | go_back
+  | type_in(Fields)
+  | erase
+  | finish(by_submitting: Bool)
+  | rotate(logs_teardown: Bool)
+  | leave(Comeback)
+
+type Fields = Int where 1 <= it <= 3
+
+type Comeback =
+  | survives
+  | restores(fills_late: Bool)
+  | restores_empty
+  | restarts(keeps_drafts: Bool)
+  | follows_link
+  | quits
+
+// Each screen has a task of its own, so finishing one leaves the others alone.
+const screens: List<Text> = ["home#h", "list#l", "form#f", "code#c"]
+
+data RealScreen {
+  filled: Int = 0,
+  // What the user expects to find there.
+  remembered: Int = 0,
+  is_built: Bool = true,
+  is_finished: Bool = false,
+}
+
+data World {
+  script: Text = "launch 0 icon; open home#h 0",
+  process: Int = 0,
+  stack: List<RealScreen> = [RealScreen {}],
+  // Drafts whose screens went missing in a restart, by depth.
+  missing: Map<Int, RealScreen> = Map(),
+  deaths: Int = 0,
+  visits: Int = 1,
+  wrong_screens: List<Text> = [],
+  losses: List<(Text, Int)> = [],
+}
+
+fn World.log(edit self, line: Str) { @script.add("; {line}") }
+
+fn World.top(self) -> Text { screens[@stack.size - 1] }
+
+fn World.take_step(edit self, step: Step) {
+  depth = @stack.size - 1
+  match step {
+    :go_deeper => if @stack.size < screens.size {
+      @stack.push(@missing.swap_remove(depth + 1) else RealScreen {})
+      @visits += 1
+      @build_top("")
+    }
+    :go_back => if depth > 0 {
+      @log("close {@top()}")
+      _ = @stack.pop()
+      if not @stack[depth - 1].is_built { @build_top("+20") }
+    }
+    :type_in(fields) => for _ in 0..fields { @edit_top(1) }
+    :erase => if @stack[depth].filled > 0 { @edit_top(-1) }
+    :finish(by_submitting) => {
+      @log("{if by_submitting { "submit" } else { "discard" }} {@top()}")
+      @stack[depth].is_finished = true
+      @stack[depth].remembered = 0
+    }
+    :rotate(logs_teardown) => {
+      @log("rotate")
+      if logs_teardown { @log("+10 close {@top()}") }
+      for edit screen in @stack { screen.is_built = false }
+      @build_top("+20", fills_late: true)
+    }
+    :leave(comeback) => @leave(comeback)
+  }
+}
+
+// The home screen has no fields, and a finished screen can't be edited.
+fn World.edit_top(edit self, change: Int) {
+  depth = @stack.size - 1
+  if depth == 0 or @stack[depth].is_finished { return }
+  @stack[depth].filled += change
+  @stack[depth].remembered = @stack[depth].filled
+  @log("fields {@top()} {@stack[depth].filled}")
+}
+
+// This is when the user finds out what's left of their draft.
+fn World.build_top(edit self, delay: Str, fills_late: Bool = false) {
+  var screen = @stack[@stack.size - 1]
+  @log("{delay} open {@top()} {if fills_late { 0 } else { screen.filled }}")
+  if fills_late { @log("+200 fields {@top()} {screen.filled}") }
+  if screen.remembered > screen.filled {
+    @losses.push((@top(), screen.remembered - screen.filled))
+    screen.remembered = screen.filled
+  }
+
+  screen.is_built = true
+  @stack[@stack.size - 1] = screen
+}
+
+fn World.leave(edit self, comeback: Comeback) {
+  @log("background")
+  if comeback is :quits { @log("quit") }
+  if comeback is not :survives {
+    @process += 1
+    if comeback is not :quits { @deaths += 1 }
+    for edit screen in @stack { screen.is_built = false }
+  }
+
+  @log("launch {@process} {if comeback is :follows_link { "link offer" } else { "icon" }}")
+  match comeback {
+    :survives => {}
+    :restores(fills_late) => @build_top("+800", fills_late)
+    :restores_empty => {
+      for edit screen in @stack { screen.filled = 0 }
+      @build_top("+800")
+    }
+    :restarts(keeps_drafts) => {
+      @strand(keeps_drafts)
+      @start_over("+800")
+    }
+    :follows_link => {
+      @log("+800 open offer; close offer")
+      @visits += 2  // The user has left the old stack behind, so even home is a new visit.
+      @start_over("+20")
+    }
+    :quits => {
+      @visits += 1
+      @start_over("+800")
+    }
+  }
+}
+
+fn World.strand(edit self, keeps_drafts: Bool) {
+  has_draft = @stack.any(screen => screen.remembered > 0)
+  if has_draft or not @stack[@stack.size - 1].is_finished {
+    if @stack.find_last_where(screen => not screen.is_finished) is some(depth) and depth > 0 {
+      @wrong_screens.push(screens[depth].cut('#').0)
+    }
+  }
+
+  for depth, screen in @stack {
+    if screen.remembered == 0 { continue }
+    @missing[depth] = RealScreen { ..screen, filled: if keeps_drafts { screen.filled } else { 0 } }
+  }
+}
+
+fn World.start_over(edit self, delay: Str) {
+  @stack = [RealScreen {}]
+  @build_top(delay)
+}
+
+fn check(steps: [Step]) {
+  var world = World {}
+  for step in steps {
+    // Home has nothing to submit.
+    if step is not :finish(_) or world.stack.size > 1 { world.take_step(step) }
+  }
+
+  never_found = world.missing.map((depth, screen) => (screens[depth], screen.remembered))
+
+  found = replay.replay(events_of(world.script), Settings {})
+  expect found.deaths == world.deaths
+  expect found.visits.values().sum() == world.visits
+  expect found.returns.filter(back => back.outcome is :wrong(_)).map(back => back.screen)
+    == world.wrong_screens
+  expect found.losses.map(loss => (loss.place.label(), Int(loss.fields))).sorted()
+    == (world.losses + never_found).sorted()
+}
+
+test "the replay finds what really happened" (steps: List<Step>) { check(steps) }
+
+test "the same, from a stack with two drafts in it" (steps: List<Step>) {
+  typed: List<Step> = [:go_deeper, :type_in(2), :go_deeper, :type_in(3), :go_deeper]
+  check(typed + steps)
+}
+
+test "the same, for every pair of interruptions and what's done after each" {
+  comebacks: List<Comeback> = [
+    :survives,
+    :restores(true),
+    :restores_empty,
+    :restarts(true),
+    :restarts(false),
+    :follows_link,
+    :quits,
+  ]
+
+  reactions: List<Step> = [:go_deeper, :go_back, :type_in(1), :finish(true), :rotate(true)]
+  for first in comebacks {
+    for second in comebacks {
+      for reaction in reactions {
+        for last in reactions {
+          typed: List<Step> = [:go_deeper, :type_in(2), :go_deeper, :type_in(3)]
+          check(typed + [:leave(first), reaction, :leave(second), last, :go_back])
+        }
+      }
+    }
+  }
+}
