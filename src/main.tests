@@ -130,3 +130,17 @@ test "--json gives the same report" with scenarios {
     expect run_command("--json --timeline a", input: log).exit_code == 2
   })
 }
+
+test "phones don't affect each other, however their lines are mixed" with scenarios {
+  with_tool(() => {
+    first =
+      log_of("{typed}; background; launch 2 icon; open home", "a").lines().map(line => "{line}\n")
+    second = log_of("{typed}; submit form; background; launch 1 link; quit", "b")
+      .lines()
+      .map(line => "{line}\n")
+    mixed = (first + second).sorted().reversed().join("")
+    expect run_command("--timeline a", input: mixed)
+      == run_command("--timeline a", input: first.join(""))
+    expect run_command("", input: mixed).stdout.contains("Lost: 4 fields in 1 draft")
+  })
+}

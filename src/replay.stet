@@ -14,7 +14,13 @@ pub data Settings {
 }
 
 // The time since the app went to the background.
-data Away { since: Moment, was_rotated: Bool = false, has_opened_a_screen: Bool = false }
+data Away {
+  since: Moment,
+  was_rotated: Bool = false,
+  has_opened_a_screen: Bool = false,
+  // A launch is missing before it, so the stack can't be trusted.
+  follows_gap: Bool = false,
+}
 
 pub type Phone {
   settings: Settings,
@@ -105,7 +111,7 @@ fn Phone.tidy(edit self) {
 }
 
 fn Phone.launch(edit self, process: Str, via: Via, event: Event) {
-  is_known = @process is not none
+  is_known = @process is not none and @away?.follows_gap != true
   has_died = @process is some(known) and known != process
   if has_died { @findings.deaths += 1 }
   @process = process
@@ -124,15 +130,15 @@ fn Phone.launch(edit self, process: Str, via: Via, event: Event) {
   }
 }
 
-// If the old process isn't known, neither is what happened in between, so nothing is judged.
-fn Phone.begin_arrival(edit self, is_process_known: Bool, via: Via, launch: Event) {
+// Nothing is judged unless the log shows how the user got here.
+fn Phone.begin_arrival(edit self, is_known: Bool, via: Via, launch: Event) {
   // Screens that were never rebuilt can't have been what the user was looking at.
   @stack.close_above_front()
   @tidy()
   @conclude_watches(watch => watch.fate() is not :unchecked)
 
   now = launch.time
-  goals: List<Place> = if is_process_known { @stack.goals() } else { [] }
+  goals: List<Place> = if is_known { @stack.goals() } else { [] }
   var return_id: Int? = none
   if goals.first() is some(goal) {
     return_id = @findings.returns.size
@@ -222,10 +228,9 @@ fn Phone.background(edit self, now: Moment) {
 
     // The app has been in use since it last left, so a launch is missing from the log.
     @findings.missing_launches += 1
-    @process = none
   }
 
-  @away = Away { since: now }
+  @away = Away { since: now, follows_gap: @away is not none }
 }
 
 fn Phone.quit(edit self) {

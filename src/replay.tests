@@ -136,7 +136,7 @@ test "a link to the interrupted screen is a return like any other" {
 test "a return isn't judged across a gap in the log" {
   expect outcomes("open form; background; launch 2 icon; open home") == []
   gap = found("{start}; background; open home; open other; background; launch 2 icon")
-  expect (gap.missing_launches, gap.deaths, gap.returns.size) == (1, 0, 0)
+  expect (gap.missing_launches, gap.deaths, gap.returns.size) == (1, 1, 0)
 }
 
 test "a rotation around a return is remembered" {
@@ -306,4 +306,10 @@ test "a buried draft is blamed on the return that lost it" {
     "{typed}; open code; background; launch 2 icon; open code; background; launch 3 icon; open home"
   )
   expect lost.losses.map(loss => loss.stake.return_id) == [1]
+}
+
+test "a rotation in the background doesn't change the count of deaths" {
+  rotation = each("", "rotate;")
+  expect found("{start}; background; {rotation} +5 open home; background; launch 2 icon").deaths
+    == 1
 }
