@@ -20,6 +20,8 @@ pub data Arrival {
 
 // A link with no known target can't be shown to lead back to the task, so it leads elsewhere.
 pub fn leads_elsewhere(via: Via, goals: [Place]) -> Bool {
+  claim result == (via is :link(target) and every goal in goals { target != goal })
+
   match via {
     :icon | :recents => false
     :link(none) => true

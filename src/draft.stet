@@ -22,6 +22,10 @@ pub fn Draft.new() -> Draft { Draft {} }
 // The number of fields that the user would have to fill in again.
 pub fn Draft.unfinished(self) -> Count { max(@filled - @finished, 0) }
 
+pub spec fn Draft.has_nothing_to_lose(self) -> Bool {
+  @filled <= @finished and @wiped == 0 and @watch is none
+}
+
 // `settled` is when the app will have had time to finish whatever it's doing now.
 pub fn Draft.count(edit self, filled: Count, now: Moment, settled: Moment) {
   if edit @watch is some(watch) { watch.count(filled, now, settled) }
@@ -50,6 +54,9 @@ pub fn Draft.rebuild(edit self, settled: Moment) {
 
 // The user has come back. A draft that's still unseen since an earlier return keeps that watch.
 pub fn Draft.begin_watch(edit self, return_id: Int, has_survived: Bool, settled: Moment) {
+  // Only a watched draft can be reported, and it's watched exactly when there's something to lose.
+  claim (@watch is none) == (old self).has_nothing_to_lose()
+
   wiped = replace(edit @wiped, 0)
   fields = max(@unfinished(), wiped)
   if @watch is not none or fields == 0 { return }
@@ -81,6 +88,8 @@ pub fn Draft.excuse(edit self, has_survived: Bool) {
 
 // The user submitted it or threw it away.
 pub fn Draft.finish(edit self, settled: Moment) {
+  claim @has_nothing_to_lose()
+
   @finished = @filled
   @is_finished = true
   @wiped = 0

@@ -84,6 +84,12 @@ fn Tally.add_loss(edit self, device: Str, back: Return, loss: Loss) {
 
 // The screens that failed, worst first.
 pub fn rank(screens: [Screen]) -> List<Screen> {
+  claim every at in 1..result.size { result[at - 1].fields_lost >= result[at].fields_lost }
+  claim result.size == screens.count(screen => screen.incidents.size > 0)
+  claim every screen in screens {
+    if screen.incidents.size > 0 { result.has(screen) }
+  }
+
   var failed = screens.filter(screen => not screen.incidents.is_empty())
   failed.sort_by(
     screen => (-screen.fields_lost, -screen.drafts_lost, -screen.wrong_screens, screen.name[..])

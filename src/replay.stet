@@ -45,6 +45,19 @@ pub fn replay(events: [Event], settings: Settings) -> Findings {
 }
 
 pub fn Phone.take_event(edit self, event: Event) {
+  // A death is a launch in a different process, and nothing else is.
+  claim @findings.deaths
+    == old @findings.deaths + match event.action {
+      :launch(process, _) if old @process is some(known) and known != process => 1
+      else => 0
+    }
+
+  // Only opening a screen can be a visit.
+  claim if event.action is not :open(_, _) { identical(@findings.visits, old @findings.visits) }
+
+  // A rotation can't make the next launch look like a death either.
+  claim if event.action is :rotate { @process == old @process }
+
   @pass_time(event.time)
   if not @settings.ignores(event) { @apply(event) }
   @tidy()
@@ -105,12 +118,22 @@ fn Phone.settled(self, now: Moment) -> Moment { now + @settings.settle }
 fn Phone.is_rebuilding(self) -> Bool { @rotating_until is not none or @arrival is not none }
 
 fn Phone.tidy(edit self) {
+  claim every visit in @stack.visits { (old @stack).holds(visit.place) }
+
   if @is_rebuilding() { return }
   var closed = @stack.sweep()
   for edit visit in closed { visit.conclude(edit @findings) }
 }
 
 fn Phone.launch(edit self, process: Str, via: Via, event: Event) {
+  // After a link to none of the screens that were left, there's nothing to judge and no draft to
+  // check.
+  claim if via is :link(target)
+      and old @arrival is none
+      and every visit in old @stack.visits { target != visit.place } {
+    @arrival?.return_id is none and every visit in @stack.visits { visit.draft.watch is none }
+  }
+
   is_known = @process is not none and @away?.follows_gap != true
   has_died = @process is some(known) and known != process
   if has_died { @findings.deaths += 1 }
@@ -132,6 +155,8 @@ fn Phone.launch(edit self, process: Str, via: Via, event: Event) {
 
 // Nothing is judged unless the log shows how the user got here.
 fn Phone.begin_arrival(edit self, is_known: Bool, via: Via, launch: Event) {
+  claim @arrival is some(arrival) and every goal in arrival.goals { (old @stack).holds(goal) }
+
   // Screens that were never rebuilt can't have been what the user was looking at.
   @stack.close_above_front()
   @tidy()
@@ -178,6 +203,11 @@ fn Phone.conclude_watches(edit self, is_due: fn(Watch) -> Bool) {
 }
 
 fn Phone.follow_link(edit self) {
+  // Nothing is left that could blame this launch: no screen to judge, and no draft to check.
+  claim @arrival?.return_id is none
+  claim every visit in @stack.visits { visit.draft.watch is none }
+  claim identical(@findings.losses, old @findings.losses)
+
   @decide(:elsewhere)
   @stack.excuse_drafts()
 }
@@ -217,6 +247,10 @@ fn Phone.strand_drafts(edit self, return_id: Int, goals: [Place]) {
 
 // The user stops looking, so whatever is on the screen now is what they got.
 fn Phone.leave_screen(edit self) {
+  claim if old @arrival is none {
+    @arrival is none and every visit in @stack.visits { (old @stack).holds(visit.place) }
+  }
+
   @end_rotation()
   if @arrival is some(arrival) and arrival.has_shown_a_screen() { @end_arrival() }
 }
@@ -259,6 +293,11 @@ fn Phone.end_rotation(edit self) {
 }
 
 fn Phone.open(edit self, place: Place, now: Moment) {
+  // Building a screen again isn't a new visit.
+  claim if (old @stack.visits).any(visit => visit.place == place) {
+    identical(@findings.visits, old @findings.visits)
+  }
+
   settled = @settled(now)
   if edit @away is some(away) and @rotating_until is none { away.has_opened_a_screen = true }
 

@@ -19,6 +19,10 @@ pub fn Visit.conclude(edit self, edit findings: Findings) {
 // The bottom comes first. No place is in it twice.
 pub data Stack { visits: List<Visit> = [] }
 
+pub spec fn Stack.holds(self, place: Place) -> Bool {
+  any visit in @visits { visit.place == place }
+}
+
 // The position of the screen that the user sees.
 pub fn Stack.front(self) -> Int? { @visits.find_last_where(visit => visit.presence is :live) }
 
@@ -47,6 +51,8 @@ pub fn Stack.path(self) -> List<Place> {
 // The screens that it would be right to come back to: the top one that's unfinished, and any
 // finished ones above it. There are none if the user had just finished, and left no other draft.
 pub fn Stack.goals(self) -> List<Place> {
+  claim every goal in result { @holds(goal) }
+
   shown = @visits[..@depth()]
   top = shown.last() else return []
   if top.draft.is_finished and shown.all(visit => visit.draft.unfinished() == 0) { return [] }
@@ -56,6 +62,15 @@ pub fn Stack.goals(self) -> List<Place> {
 
 // Finishes every screen that may be a step of this screen's task.
 pub fn Stack.finish(edit self, place: Place, settled: Moment) {
+  claim @visits.size == old @visits.size
+  claim every at, before in old @visits {
+    if before.place.task is some(one) and place.task is some(other) and one != other {
+      identical(@visits[at], before)
+    } else {
+      @visits[at].draft.has_nothing_to_lose()
+    }
+  }
+
   for edit visit in @visits {
     if visit.place.may_share_task(place) { visit.draft.finish(settled) }
   }

@@ -52,6 +52,10 @@ pub fn Watch.is_decided(self, now: Moment) -> Bool {
 }
 
 pub fn Watch.fate(self) -> Fate {
+  // Nobody loses more than they had, and a draft that was seen whole isn't lost.
+  claim if result is :lost(fields) { 1 <= fields <= @stake.fields }
+  claim (result is :lost(_)) == (@best is some(seen) and seen < @stake.fields)
+
   best = @best else return if @needs_refill { :unchecked } else { :intact }
   if best < @stake.fields { :lost(@stake.fields - best) } else { :intact }
 }
