@@ -29,7 +29,7 @@ pub type Phone {
   // None if it isn't known, or the user quit.
   process: Text? = none,
   away: Away? = none,
-  strays: Strays = Strays {},
+  strays: Strays = Strays(),
   arrival: Arrival? = none,
   // Until then, a screen that closes and opens again is only being turned around.
   rotating_until: Moment? = none,
@@ -67,10 +67,10 @@ pub fn Phone.take_event(edit self, event: Event) {
 pub fn Phone.end_log(edit self) {
   @end_arrival()
   @conclude_watches(_ => true)
-  for stray in replace(edit @strays.waiting, []) {
-    watch = stray.visit.draft.watch else panic("only a watched draft goes astray")
+  for visit in @strays.remove_all() {
+    watch = visit.draft.watch else panic("only a watched draft goes astray")
     @findings.losses.push(Loss {
-      place: stray.visit.place,
+      place: visit.place,
       stake: watch.stake,
       fields: watch.stake.fields,
       was_seen: false,
@@ -241,7 +241,7 @@ fn Phone.strand_drafts(edit self, return_id: Int, goals: [Place]) {
     was_open = @findings.returns[return_id].path.has(visit.place)
     visit.draft.go_astray(if was_open { return_id } else { none })
     visit.presence = :live
-    @strays.waiting.push(Stray { visit, companions })
+    @strays.add(Stray { visit, companions })
   }
 }
 
@@ -313,7 +313,7 @@ fn Phone.open(edit self, place: Place, now: Moment) {
   } else {
     @findings.visits.increment(place.screen)
 
-    var visit = @strays.take_where(stray => stray == place) else Visit { place }
+    var visit = @strays.remove(place) else Visit { place }
     if visit.draft.watch is not none { visit.draft.rebuild(settled) }
     @push(visit)
   }
@@ -327,7 +327,7 @@ fn Phone.push(edit self, take visit: Visit) {
 
 fn Phone.close(edit self, place: Place, now: Moment) {
   at = @stack.find_mentioned(place) else {
-    _ = @strays.take_where(stray => place.refers_to(stray))
+    _ = @strays.remove_mentioned(place)
     return
   }
 
@@ -339,9 +339,7 @@ fn Phone.close(edit self, place: Place, now: Moment) {
 
 fn Phone.count(edit self, place: Place, filled: Count, now: Moment) {
   // A screen that had only been covered isn't opened again when the user goes back to it.
-  if @stack.find_mentioned(place) is none {
-    @push(@strays.take_where(stray => place.refers_to(stray)) else return)
-  }
+  if @stack.find_mentioned(place) is none { @push(@strays.remove_mentioned(place) else return) }
 
   at = @stack.find_mentioned(place) else return
   settled = @settled(now)

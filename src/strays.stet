@@ -9,17 +9,68 @@ pub data Stray {
   companions: List<Place>,
 }
 
-pub data Strays { waiting: List<Stray> = [] }
+// What a submit or a discard can look a stray up by.
+type Clue = task(Text?) | companion(Place) | companion_screen(Text)
 
-pub fn Strays.take_where(edit self, matches: fn(Place) -> Bool) -> Visit? {
-  at = try @waiting.find_last_where(stray => matches(stray.visit.place))
-  @waiting.remove(at).visit
+fn Stray.clues(self) -> List<Clue> {
+  var clues: List<Clue> = [:task(@visit.place.task)]
+  for place in @companions {
+    clues += [:companion(place), :companion_screen(place.screen)]
+  }
+
+  clues
+}
+
+// Strays pile up for as long as the log lasts, so no event may have to search them all.
+pub type Strays {
+  waiting: Map<Place, Stray> = Map(),
+  by_clue: Map<Clue, Set<Place>> = Map(),
+  latest_by_screen: Map<Text, Place> = Map(),
+}
+
+pub fn Strays.new() -> Strays { Strays {} }
+
+pub fn Strays.add(edit self, take stray: Stray) {
+  place = stray.visit.place
+  for clue in stray.clues() { @by_clue.get_or_insert(clue, Set()).add(place) }
+  @latest_by_screen[place.screen] = place
+  @waiting[place] = stray
+}
+
+pub fn Strays.remove(edit self, place: Place) -> Visit? {
+  stray = try @waiting.swap_remove(place)
+  for clue in stray.clues() {
+    edit places = @by_clue.get(clue) else panic("a stray is listed under each of its clues")
+    _ = places.swap_remove(place)
+  }
+
+  stray.visit
+}
+
+// A line that leaves out the task is about the screen's latest stray.
+pub fn Strays.remove_mentioned(edit self, place: Place) -> Visit? {
+  @remove(if place.task is none { try @latest_by_screen.get(place.screen) } else { place })
+}
+
+pub fn Strays.remove_all(edit self) -> List<Visit> {
+  replace(edit self, Strays()).waiting.map((_, stray) => stray.visit)
 }
 
 // Forgets the drafts that may have been steps of a task that's now finished. `steps` are the task's
 // screens. Signing in on the wrong screen finishes none, since it wasn't one of their companions.
 pub fn Strays.finish(edit self, place: Place, steps: [Place]) {
-  @waiting.retain(stray => not stray.is_finished_by(place, steps))
+  clues: List<Clue> = if place.task is none {
+    steps.map(step => Clue.companion(step)) + [:companion_screen(place.screen)]
+  } else {
+    [:task(place.task), :task(none)]
+  }
+
+  for clue in clues {
+    for candidate in @by_clue.get(clue)?.keys() else [] {
+      stray = @waiting.get(candidate) else panic("only a waiting stray is listed")
+      if stray.is_finished_by(place, steps) { _ = @remove(candidate) }
+    }
+  }
 }
 
 fn Stray.is_finished_by(self, place: Place, steps: [Place]) -> Bool {

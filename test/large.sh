@@ -1,0 +1,44 @@
+#!/bin/sh
+# Runs the built program on logs of a million lines, whose answers are known.
+set -e
+
+# Writes $1 returns for each of $2 devices. Each loses a draft of 4 fields, for a task of its own,
+# and is followed by another task that's submitted.
+write_log() {
+  awk -v returns="$1" -v devices="$2" '
+    function line(rest) { printf "{\"time\":%.0f,\"device\":\"d%d\",%s}\n", now += 5000, d, rest }
+    function on(event, screen, rest) {
+      line("\"event\":\"" event "\",\"screen\":\"" screen "\"" rest)
+    }
+    BEGIN {
+      for (r = 0; r < returns; r++) for (d = 0; d < devices; d++) {
+        if (r == 0) {
+          line("\"event\":\"launch\",\"process\":0,\"via\":\"icon\"")
+          on("open", "home", "")
+        }
+        on("open", "form", ",\"task\":" r ",\"filled\":0")
+        on("fields", "form", ",\"filled\":4")
+        line("\"event\":\"rotate\"")
+        on("save", "form", ",\"filled\":4")
+        line("\"event\":\"background\"")
+        line("\"event\":\"launch\",\"process\":" r + 1 ",\"via\":\"recents\"")
+        on("open", "home", "")
+        on("open", "search", ",\"task\":\"s\",\"filled\":1")
+        on("submit", "search", "")
+        on("close", "search", "")
+      }
+    }'
+}
+
+check() {
+  write_log "$1" "$2" > log.jsonl
+  timeout 50 "$PROGRAM" log.jsonl > report.txt
+  grep -q ', 100,000 process deaths inferred$' report.txt
+  grep -q '^Lost: 400,000 fields in 100,000 drafts' report.txt
+  grep -q '^  1. Open home > form.$' report.txt
+}
+
+check 10 10000
+check 100000 1
+"$PROGRAM" --json < log.jsonl | grep -q '"fields_lost": 400000'
+test "$("$PROGRAM" --timeline d0 log.jsonl | wc -l)" -eq 1000003
