@@ -23,18 +23,20 @@ fn summary(totals: Totals) -> Text {
   var text = "{devices}, {deaths} inferred\n"
 
   text.add(
-    "Returns: {totals.right_screen} to the right screen, {totals.wrong_screen} to the wrong one"
+    "Returns: {totals.right_screen.with_commas()} to the right screen, {totals.wrong_screen.with_commas()} to the wrong one"
   )
   if totals.linked_elsewhere > 0 {
-    text.add(", {totals.linked_elsewhere} by a link to something else")
+    text.add(", {totals.linked_elsewhere.with_commas()} by a link to something else")
   }
 
-  if totals.not_judged > 0 { text.add(", {totals.not_judged} not judged") }
+  if totals.not_judged > 0 { text.add(", {totals.not_judged.with_commas()} not judged") }
 
   fields = totals.fields_lost.with_noun("field", "fields")
   text.add("\nLost: {fields} in {totals.drafts_lost.with_noun("draft", "drafts")}")
   if totals.drafts_never_seen_again > 0 {
-    text.add(" ({totals.drafts_never_seen_again} presumed lost, since the screen never came back)")
+    text.add(
+      " ({totals.drafts_never_seen_again.with_commas()} presumed lost, since the screen never came back)"
+    )
   }
 
   if totals.drafts_unchecked > 0 {
@@ -65,7 +67,7 @@ fn league_table(ranked: [Screen]) -> Text {
       screen.devices_affected(),
     ]
 
-    rows.push(["{index + 1}", screen.name] + numbers.map(number => "{number}"))
+    rows.push(["{index + 1}", screen.name] + numbers.map(number => number.with_commas()))
   }
 
   unicode.format_table(rows, [:right, :left] + List.filled(6, Align.right))
