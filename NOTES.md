@@ -16,3 +16,46 @@
 5. No draft is counted as lost twice, or for more fields than I had filled in.
 6. One phone's events never affect what's reported about another's.
 7. The screen that lost the most work comes first, and its steps come from a real failure.
+
+## Other rules
+Where the log could mean either lost work or finished work, it's read as finished.
+
+**The stack**
+- A screen and its task are in the stack once. Opening it again goes back to it, and closes what was
+  above it.
+- For the settling time after a rotation or a launch, a screen that closes and reopens is the same visit.
+- A restored screen is taken to have its old stack beneath it.
+- A line about a screen that isn't open is ignored, unless it's a submit or a discard, or its draft is missing.
+- An ignored screen's submit or discard only counts if it names a task.
+- Each device's events are sorted by time, and ties keep the order in which they were read.
+
+**Returns**
+- A death with no `background` before it is taken for a crash. It's counted and judged like any other.
+- The settling time runs from the first screen that's shown. If the user leaves or the log ends
+  sooner, the screen that was showing is judged.
+- A launch that shows no screen isn't judged, and the task waits for the next launch.
+- Nothing has to come back if the top screen was submitted or discarded, and no other has a draft.
+  A receipt that opens after the submit is expected back, like any screen, unless it's ignored.
+- A link with no target leads elsewhere. A link that's delivered while a launch is settling belongs to it.
+- The first launch in a device's log isn't judged. Nor is one after a missing launch, which shows as
+  two `background` lines with an `open` between them.
+
+**Drafts**
+- `close` and `quit` discard a draft, even in the background. The exception is a screen that the app
+  closes on its way to the wrong screen.
+- After a submit or a discard, only fields beyond those are new work, until the form has been empty.
+- A submit or a discard within the settling time of a low count cancels that loss. Retyping later doesn't.
+- A screen that wasn't rebuilt only loses its draft if two or more fields all go at once, in the
+  background or while the return is settling.
+- If a rebuilt screen logs no count until it has settled, its first count may be one lower without a loss.
+- A rotation that empties a form isn't reported, unless it comes in the background or while a return is settling.
+- A missing draft is finished by a submit or a discard of its task, or of a screen that was being
+  worked on with it.
+
+**The report**
+- Screens are ranked by fields lost, then drafts lost, then wrong screens, then name.
+- A wrong screen counts against the screen that should have come back, and a loss against the screen
+  that held the draft.
+- A screen's reproduction is its shortest failure of the kind (killed, crashed or survived) that lost
+  the most. It has a lost draft if any of them does.
+- Only the first ten bad lines are listed. An unknown event is a bad line, and a blank one isn't.

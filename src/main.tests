@@ -144,3 +144,12 @@ test "phones don't affect each other, however their lines are mixed" with scenar
     expect run_command("", input: mixed).stdout.contains("Lost: 4 fields in 1 draft")
   })
 }
+
+const example_log: [u8] = embed "../examples/agency.jsonl"
+const example_report: [u8] = embed "../examples/agency.txt"
+
+test "the README's example" with scenarios {
+  scenarios.run(main, autostart: false, files: [("examples/agency.jsonl", example_log)], () => {
+    expect run_command("examples/agency.jsonl").stdout.bytes == example_report
+  })
+}

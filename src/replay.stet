@@ -52,6 +52,8 @@ pub fn Phone.take_event(edit self, event: Event) {
       else => 0
     }
 
+  claim if event.action is :launch(process, _) { @process == process }
+
   // Only opening a screen can be a visit.
   claim if event.action is not :open(_, _) { identical(@findings.visits, old @findings.visits) }
 
