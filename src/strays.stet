@@ -47,9 +47,10 @@ pub fn Strays.remove(edit self, place: Place) -> Visit? {
   stray.visit
 }
 
-// A line that leaves out the task is about the screen's latest stray.
+// A line with no task is about the screen's stray that has none, or else its latest one.
 pub fn Strays.remove_mentioned(edit self, place: Place) -> Visit? {
-  @remove(if place.task is none { try @latest_by_screen.get(place.screen) } else { place })
+  is_loose = place.task is none and not @waiting.has(place)
+  @remove(if is_loose { try @latest_by_screen.get(place.screen) } else { place })
 }
 
 pub fn Strays.remove_all(edit self) -> List<Visit> {

@@ -38,3 +38,13 @@ test "the index finds what a search of every stray would" (steps: List<Step>) {
   expect Set.of(strays.remove_all().map(visit => visit.place))
     == Set.of(plain.map(stray => stray.visit.place))
 }
+
+test "a line with no task finds the stray that has none before a later one that has" {
+  var strays = Strays()
+  for place in [Place { screen: "form" }, Place { screen: "form", task: "7" }] {
+    strays.add(Stray { visit: Visit { place }, companions: [place] })
+  }
+
+  expect strays.remove_mentioned(Place { screen: "form" })?.place == Place { screen: "form" }
+  expect strays.remove_mentioned(Place { screen: "form" })?.place.task == "7"
+}
