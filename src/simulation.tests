@@ -22,8 +22,21 @@ type Comeback =
   | follows_link
   | quits
 
-// Each screen has a task of its own, so finishing one leaves the others alone.
-const screens: List<Text> = ["home#h", "list#l", "form#f", "code#c"]
+// The app's screens, from the bottom up. Those with the same task, or with none, are one piece of
+// work.
+table App   | screens: Text {
+  own_tasks | "home#h list#l form#f code#c"
+  wizard    | "home#h list#w form#w code#c"
+  no_tasks  | "home list form code"
+}
+
+const max_depth = 3
+
+fn App.label(self, depth: Int) -> Text { @screens.words().list()[depth] }
+
+fn App.name(self, depth: Int) -> Text { @label(depth).cut('#').0 }
+
+fn App.task(self, depth: Int) -> Text? { @label(depth).cut('#').1 }
 
 data RealScreen {
   filled: Int = 0,
@@ -33,27 +46,38 @@ data RealScreen {
   is_finished: Bool = false,
 }
 
+data MissingDraft {
+  screen: RealScreen,
+  // The depth of the lowest screen that the user was working on when it went missing.
+  worked_from: Int,
+}
+
 data World {
-  script: Text = "launch 0 icon; open home#h 0",
+  app: App,
+  script: Text,
   process: Int = 0,
   stack: List<RealScreen> = [RealScreen {}],
   // Drafts whose screens went missing in a restart, by depth.
-  missing: Map<Int, RealScreen> = Map(),
+  missing: Map<Int, MissingDraft> = Map(),
   deaths: Int = 0,
   visits: Int = 1,
   wrong_screens: List<Text> = [],
   losses: List<(Text, Int)> = [],
 }
 
+fn World.new(app: App) -> World {
+  World { app, script: "launch 0 icon; open {app.label(0)} 0" }
+}
+
 fn World.log(edit self, line: Str) { @script.add("; {line}") }
 
-fn World.top(self) -> Text { screens[@stack.size - 1] }
+fn World.top(self) -> Text { @app.label(@stack.size - 1) }
 
 fn World.take_step(edit self, step: Step) {
   depth = @stack.size - 1
   match step {
-    :go_deeper => if @stack.size < screens.size {
-      @stack.push(@missing.swap_remove(depth + 1) else RealScreen {})
+    :go_deeper => if depth < max_depth {
+      @stack.push(@missing.swap_remove(depth + 1)?.screen else RealScreen {})
       @visits += 1
       @build_top("")
     }
@@ -64,11 +88,8 @@ fn World.take_step(edit self, step: Step) {
     }
     :type_in(fields) => for _ in 0..fields { @edit_top(1) }
     :erase => if @stack[depth].filled > 0 { @edit_top(-1) }
-    :finish(by_submitting) => {
-      @log("{if by_submitting { "submit" } else { "discard" }} {@top()}")
-      @stack[depth].is_finished = true
-      @stack[depth].remembered = 0
-    }
+    // Home has nothing to submit.
+    :finish(by_submitting) => if depth > 0 { @finish(by_submitting) }
     :rotate(logs_teardown) => {
       @log("rotate")
       if logs_teardown { @log("+10 close {@top()}") }
@@ -77,6 +98,24 @@ fn World.take_step(edit self, step: Step) {
     }
     :leave(comeback) => @leave(comeback)
   }
+}
+
+fn World.finish(edit self, by_submitting: Bool) {
+  top = @stack.size - 1
+  @log("{if by_submitting { "submit" } else { "discard" }} {@top()}")
+  task = @app.task(top)
+  for depth, edit screen in @stack {
+    if @app.task(depth) != task { continue }
+    screen.is_finished = true
+    screen.remembered = 0
+  }
+
+  // With no task to go by, a missing draft belongs with the screens that were being worked on.
+  @missing.retain((depth, draft) => if task is none {
+    top < draft.worked_from
+  } else {
+    @app.task(depth) != task
+  })
 }
 
 // The home screen has no fields, and a finished screen can't be edited.
@@ -137,15 +176,16 @@ fn World.leave(edit self, comeback: Comeback) {
 
 fn World.strand(edit self, keeps_drafts: Bool) {
   has_draft = @stack.any(screen => screen.remembered > 0)
-  if has_draft or not @stack[@stack.size - 1].is_finished {
-    if @stack.find_last_where(screen => not screen.is_finished) is some(depth) and depth > 0 {
-      @wrong_screens.push(screens[depth].cut('#').0)
-    }
-  }
+  if not has_draft and @stack[@stack.size - 1].is_finished { return }
+  goal =
+    @stack.find_last_where(screen => not screen.is_finished) else panic("nothing is unfinished")
+  if goal > 0 { @wrong_screens.push(@app.name(goal)) }
 
+  worked_from = @stack.find_where(screen => screen.remembered > 0) else return
   for depth, screen in @stack {
     if screen.remembered == 0 { continue }
-    @missing[depth] = RealScreen { ..screen, filled: if keeps_drafts { screen.filled } else { 0 } }
+    filled = if keeps_drafts { screen.filled } else { 0 }
+    @missing[depth] = MissingDraft { screen: RealScreen { ..screen, filled }, worked_from }
   }
 }
 
@@ -154,14 +194,11 @@ fn World.start_over(edit self, delay: Str) {
   @build_top(delay)
 }
 
-fn check(steps: [Step]) {
-  var world = World {}
-  for step in steps {
-    // Home has nothing to submit.
-    if step is not :finish(_) or world.stack.size > 1 { world.take_step(step) }
-  }
+fn check(app: App, steps: [Step]) {
+  var world = World(app)
+  for step in steps { world.take_step(step) }
 
-  never_found = world.missing.map((depth, screen) => (screens[depth], screen.remembered))
+  never_found = world.missing.map((depth, draft) => (app.label(depth), draft.screen.remembered))
 
   found = replay.replay(events_of(world.script), Settings {})
   expect found.deaths == world.deaths
@@ -172,14 +209,15 @@ fn check(steps: [Step]) {
     == (world.losses + never_found).sorted()
 }
 
-test "the replay finds what really happened" (steps: List<Step>) { check(steps) }
+test "the replay finds what really happened" (app: App, steps: List<Step>) { check(app, steps) }
 
-test "the same, from a stack with two drafts in it" (steps: List<Step>) {
+test "the same, from a stack with two drafts in it" (app: App, steps: List<Step>) {
   typed: List<Step> = [:go_deeper, :type_in(2), :go_deeper, :type_in(3), :go_deeper]
-  check(typed + steps)
+  check(app, typed + steps)
 }
 
 test "the same, for every pair of interruptions and what's done after each" {
+  app = each(App.all)
   comebacks: List<Comeback> = [
     :survives,
     :restores(true),
@@ -196,7 +234,7 @@ test "the same, for every pair of interruptions and what's done after each" {
       for reaction in reactions {
         for last in reactions {
           typed: List<Step> = [:go_deeper, :type_in(2), :go_deeper, :type_in(3)]
-          check(typed + [:leave(first), reaction, :leave(second), last, :go_back])
+          check(app, typed + [:leave(first), reaction, :leave(second), last, :go_back])
         }
       }
     }
