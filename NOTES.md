@@ -44,6 +44,8 @@ Where the log could mean either lost work or finished work, it's read as finishe
 - `close` and `quit` discard a draft, even in the background. The exception is a screen that the app
   closes on its way to the wrong screen.
 - After a submit or a discard, only fields beyond those are new work, until the form has been empty.
+  A count within the settling time of the submit, or of a rebuild, is taken to repeat the finished work.
+- If a form held both finished and new fields, and only some come back, those are taken for the new ones.
 - A submit or a discard within the settling time of a low count cancels that loss. Retyping later doesn't.
 - A screen that wasn't rebuilt only loses its draft if two or more fields all go at once, in the
   background or while the return is settling.
@@ -58,4 +60,5 @@ Where the log could mean either lost work or finished work, it's read as finishe
   that held the draft.
 - A screen's reproduction is its shortest failure of the kind (killed, crashed or survived) that lost
   the most. It has a lost draft if any of them does.
+- Its counts, of fields and of saved state, leave out the fields that were already submitted or discarded.
 - Only the first ten bad lines are listed. An unknown event is a bad line, and a blank one isn't.

@@ -3,7 +3,11 @@ import ./events { Count }
 import ./watch { Stake, Watch, is_wipe }
 
 pub type Draft {
+  // The latest count.
   filled: Count = 0,
+  // A return that wasn't judged may have cleared those fields, so there's nothing to lose until
+  // they're counted again.
+  is_stale: Bool = false,
   // How many of those were submitted or discarded, though the screen may still show them.
   finished: Count = 0,
   // True from a submit or a discard until the user fills in something more.
@@ -11,6 +15,9 @@ pub type Draft {
   // Until then a count may only repeat old work: it was logged late, or the screen is being
   // refilled.
   echo_until: Moment? = none,
+  // What the form held before it was emptied, while the app may still put that back.
+  emptied_from: Count? = none,
+  // How many unfinished fields were in the last saved state.
   saved: Count? = none,
   // The fields that the app cleared while it was in the background.
   wiped: Count = 0,
@@ -20,10 +27,12 @@ pub type Draft {
 pub fn Draft.new() -> Draft { Draft {} }
 
 // The number of fields that the user would have to fill in again.
-pub fn Draft.unfinished(self) -> Count { max(@filled - @finished, 0) }
+pub fn Draft.unfinished(self) -> Count {
+  if @is_stale { 0 } else { max(@filled - @finished, 0) }
+}
 
 pub spec fn Draft.has_nothing_to_lose(self) -> Bool {
-  @filled <= @finished and @wiped == 0 and @watch is none
+  (@is_stale or @filled <= @finished) and @wiped == 0 and @watch is none
 }
 
 // `settled` is when the app will have had time to finish whatever it's doing now.
@@ -32,11 +41,19 @@ pub fn Draft.count(edit self, filled: Count, now: Moment, settled: Moment) {
   if filled > 0 { @wiped = 0 }
   if @echo_until is some(end) and now <= end {
     if @is_finished { @finished = max(@finished, filled) }
-  } else if @filled == 0 {
-    @finished = 0  // The form had been emptied, so this is the start of a new draft.
+  } else if @emptied_from.take() is not none {
+    // What the app didn't put back is gone, so any more is the start of a new draft.
+    @finished = min(@finished, @filled)
+  }
+
+  if filled == 0 {
+    @emptied_from = @emptied_from else @filled
+  } else if @emptied_from is some(before) and filled >= before {
+    @emptied_from = none
   }
 
   @filled = filled
+  @is_stale = false
   if filled > @finished { @is_finished = false }
 }
 
@@ -45,7 +62,7 @@ pub fn Draft.count_in_background(edit self, filled: Count, now: Moment, settled:
   @count(filled, now, settled)
 }
 
-pub fn Draft.save(edit self, filled: Count) { @saved = filled }
+pub fn Draft.save(edit self, filled: Count) { @saved = max(filled - @finished, 0) }
 
 pub fn Draft.rebuild(edit self, settled: Moment) {
   @echo_until = settled
@@ -79,11 +96,11 @@ pub fn Draft.go_astray(edit self, return_id: Int?) {
 pub fn Draft.end_watch(edit self) -> Watch? { @watch.take() }
 
 // The user has come back, but not in a way that can be judged. If the screen didn't survive, its
-// count is forgotten too, so that a later return isn't blamed for it.
+// count is no longer trusted, so that a later return isn't blamed for it.
 pub fn Draft.excuse(edit self, has_survived: Bool) {
   @watch = none
   @wiped = 0
-  if not has_survived { @filled = 0 }
+  if not has_survived { @is_stale = true }
 }
 
 // The user submitted it or threw it away.
@@ -92,6 +109,8 @@ pub fn Draft.finish(edit self, settled: Moment) {
 
   @finished = @filled
   @is_finished = true
+  @emptied_from = none
+  @saved = none
   @wiped = 0
   @watch = none
   @echo_until = settled

@@ -45,3 +45,13 @@ test "an emptied form begins a new draft" {
   draft.count_at(3, 60)
   expect draft.unfinished() == 3
 }
+
+test "a form that's refilled in full hasn't begun a new draft" {
+  var draft = submitted()
+  draft.count_at(2, 30)
+  draft.rebuild(at(63))
+  draft.count_at(0, 60)
+  draft.count_at(2, 61)
+  draft.count_at(4, 90)
+  expect draft.unfinished() == 0
+}

@@ -238,6 +238,24 @@ test "finished work isn't lost" {
   expect losses("{restarted}; open form; {end}; open form 0") == ""
 }
 
+test "finished fields aren't new work when a screen that was rebuilt with no count logs them" {
+  launch = each("icon", "link offer")
+  rebuilt = "{typed}; submit form; background; launch 2 {launch}; open form; fields form 4"
+  expect losses("{rebuilt}; background; launch 3 icon; open form 0") == ""
+  expect losses("{rebuilt}; fields form 5; background; launch 3 icon; open form 0") == "form 1/1"
+}
+
+test "a new draft that's begun just after the form was cleared can be lost" {
+  again = "{typed}; discard form; +5 fields form 0; +2000 fields form 1; fields form 3"
+  expect losses("{again}; background; launch 2 icon; open form 0") == "form 2/2"
+}
+
+test "if finished and new fields are mixed, the finished ones are taken to have gone first" {
+  mixed = "{typed}; submit form; fields form 6; background; launch 2 icon"
+  expect losses("{mixed}; open form 2") == ""
+  expect losses("{mixed}; open form 1") == "form 1/2"
+}
+
 test "a form that's emptied as it's finished isn't lost" {
   end = each("submit form", "discard form")
   expect losses("{continued}; +900 fields form 0; +5 {end}") == ""
@@ -261,6 +279,14 @@ test "a loss remembers the state that was saved" {
     "{start}; fields form 2; save form 2; fields form 4; background; launch 2 icon; open form 2"
   )
   expect lost.losses[0].stake.saved == 2
+}
+
+test "the saved state of finished work isn't taken for a new draft's" {
+  sent = "{typed}; save form 4; submit form"
+  lost = "background; launch 2 icon; open form 0"
+  expect found("{sent}; fields form 0; fields form 3; {lost}").losses[0].stake.saved is none
+  expect found("{sent}; fields form 5; save form 5; fields form 7; {lost}").losses[0].stake.saved
+    == 1
 }
 
 test "a draft that went missing with its screen is lost, unless the user finds it again" {

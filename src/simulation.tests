@@ -8,15 +8,20 @@ type Step =
   | go_back
   | type_in(Fields)
   | erase
-  | finish(by_submitting: Bool)
+  | finish(by_submitting: Bool, Aftermath)
   | rotate(logs_teardown: Bool)
   | leave(Comeback)
 
 type Fields = Int where 1 <= it <= 3
 
+type Aftermath = keeps_fields | clears | clears_and_user_types_at_once
+
+// How a rebuilt screen logs its fields. Only one with nothing to lose may keep quiet about them.
+type Refill = at_once | late | quietly
+
 type Comeback =
   | survives
-  | restores(fills_late: Bool)
+  | restores(Refill)
   | restores_empty
   | restarts(keeps_drafts: Bool)
   | follows_link
@@ -40,11 +45,15 @@ fn App.task(self, depth: Int) -> Text? { @label(depth).cut('#').1 }
 
 data RealScreen {
   filled: Int = 0,
-  // What the user expects to find there.
+  // How many of those were submitted or discarded.
+  sent: Int = 0,
+  // The unsent fields that the user expects to find there.
   remembered: Int = 0,
   is_built: Bool = true,
   is_finished: Bool = false,
 }
+
+fn RealScreen.empty(edit self) { (@filled, @sent) = (0, 0) }
 
 data MissingDraft {
   screen: RealScreen,
@@ -89,25 +98,37 @@ fn World.take_step(edit self, step: Step) {
     :type_in(fields) => for _ in 0..fields { @edit_top(1) }
     :erase => if @stack[depth].filled > 0 { @edit_top(-1) }
     // Home has nothing to submit.
-    :finish(by_submitting) => if depth > 0 { @finish(by_submitting) }
+    :finish(by_submitting, aftermath) => if depth > 0 { @finish(by_submitting, aftermath) }
     :rotate(logs_teardown) => {
       @log("rotate")
       if logs_teardown { @log("+10 close {@top()}") }
       for edit screen in @stack { screen.is_built = false }
-      @build_top("+20", fills_late: true)
+      @build_top("+20", :late)
     }
     :leave(comeback) => @leave(comeback)
   }
 }
 
-fn World.finish(edit self, by_submitting: Bool) {
+fn World.finish(edit self, by_submitting: Bool, aftermath: Aftermath) {
   top = @stack.size - 1
   @log("{if by_submitting { "submit" } else { "discard" }} {@top()}")
   task = @app.task(top)
   for depth, edit screen in @stack {
     if @app.task(depth) != task { continue }
     screen.is_finished = true
+    screen.sent = screen.filled
     screen.remembered = 0
+  }
+
+  if aftermath is not :keeps_fields {
+    @stack[top].empty()
+    @log("+5 fields {@top()} 0")
+  }
+
+  // So soon after, one field can't be told from old work that was logged late.
+  if aftermath is :clears_and_user_types_at_once {
+    (@stack[top].filled, @stack[top].sent) = (1, 1)
+    @log("+2000 fields {@top()} 1")
   }
 
   // With no task to go by, a missing draft belongs with the screens that were being worked on.
@@ -118,20 +139,29 @@ fn World.finish(edit self, by_submitting: Bool) {
   })
 }
 
-// The home screen has no fields, and a finished screen can't be edited.
+// The home screen has no fields.
 fn World.edit_top(edit self, change: Int) {
   depth = @stack.size - 1
-  if depth == 0 or @stack[depth].is_finished { return }
-  @stack[depth].filled += change
-  @stack[depth].remembered = @stack[depth].filled
+  if depth == 0 { return }
+  edit screen = @stack[depth]
+  screen.filled += change
+  if screen.filled == 0 { screen.empty() }
+  screen.remembered = max(screen.filled - screen.sent, 0)
+  if screen.remembered > 0 { screen.is_finished = false }
   @log("fields {@top()} {@stack[depth].filled}")
 }
 
 // This is when the user finds out what's left of their draft.
-fn World.build_top(edit self, delay: Str, fills_late: Bool = false) {
+fn World.build_top(edit self, delay: Str, refill: Refill = :at_once) {
   var screen = @stack[@stack.size - 1]
-  @log("{delay} open {@top()} {if fills_late { 0 } else { screen.filled }}")
-  if fills_late { @log("+200 fields {@top()} {screen.filled}") }
+  @log(
+    "{delay} open {@top()} " + match refill {
+      :late => "0; +200 fields {@top()} {screen.filled}"
+      :quietly if screen.filled > 0 and screen.remembered == 0 => ""
+      :at_once | :quietly => "{screen.filled}"
+    }
+  )
+
   if screen.remembered > screen.filled {
     @losses.push((@top(), screen.remembered - screen.filled))
     screen.remembered = screen.filled
@@ -153,9 +183,9 @@ fn World.leave(edit self, comeback: Comeback) {
   @log("launch {@process} {if comeback is :follows_link { "link offer" } else { "icon" }}")
   match comeback {
     :survives => {}
-    :restores(fills_late) => @build_top("+800", fills_late)
+    :restores(refill) => @build_top("+800", refill)
     :restores_empty => {
-      for edit screen in @stack { screen.filled = 0 }
+      for edit screen in @stack { screen.empty() }
       @build_top("+800")
     }
     :restarts(keeps_drafts) => {
@@ -184,8 +214,9 @@ fn World.strand(edit self, keeps_drafts: Bool) {
   worked_from = @stack.find_where(screen => screen.remembered > 0) else return
   for depth, screen in @stack {
     if screen.remembered == 0 { continue }
-    filled = if keeps_drafts { screen.filled } else { 0 }
-    @missing[depth] = MissingDraft { screen: RealScreen { ..screen, filled }, worked_from }
+    var draft = MissingDraft { screen, worked_from }
+    if not keeps_drafts { draft.screen.empty() }
+    @missing[depth] = draft
   }
 }
 
@@ -220,7 +251,7 @@ test "the same, for every pair of interruptions and what's done after each" {
   app = each(App.all)
   comebacks: List<Comeback> = [
     :survives,
-    :restores(true),
+    :restores(:late),
     :restores_empty,
     :restarts(true),
     :restarts(false),
@@ -228,7 +259,13 @@ test "the same, for every pair of interruptions and what's done after each" {
     :quits,
   ]
 
-  reactions: List<Step> = [:go_deeper, :go_back, :type_in(1), :finish(true), :rotate(true)]
+  reactions: List<Step> = [
+    :go_deeper,
+    :go_back,
+    :type_in(1),
+    :finish(true, :keeps_fields),
+    :rotate(true),
+  ]
   for first in comebacks {
     for second in comebacks {
       for reaction in reactions {
@@ -236,6 +273,27 @@ test "the same, for every pair of interruptions and what's done after each" {
           typed: List<Step> = [:go_deeper, :type_in(2), :go_deeper, :type_in(3)]
           check(app, typed + [:leave(first), reaction, :leave(second), last, :go_back])
         }
+      }
+    }
+  }
+}
+
+test "the same, for every way to go on with a form that was just finished" {
+  (app, aftermath) = (each(App.all), each(Aftermath.all))
+  moves: List<Step> = [
+    :type_in(1),
+    :erase,
+    :rotate(true),
+    :leave(:restores(:late)),
+    :leave(:restores(:quietly)),
+    :leave(:restarts(true)),
+  ]
+
+  for first in moves {
+    for second in moves {
+      for last in [Comeback.restores_empty, :restarts(false)] {
+        finished: List<Step> = [:go_deeper, :type_in(3), :finish(true, aftermath)]
+        check(app, finished + [first, second, :type_in(1), :leave(last)])
       }
     }
   }

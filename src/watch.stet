@@ -5,7 +5,7 @@ import ./events { Count }
 pub data Stake {
   return_id: Int,
   fields: Count,
-  saved: Count?,  // the count in the screen's last saved state
+  saved: Count?,  // how many of them were in the screen's last saved state
 }
 
 pub data Watch {
