@@ -37,6 +37,8 @@ Where the log could mean either lost work or finished work, it's read as finishe
 - Nothing has to come back if the top screen was submitted or discarded, and no other has a draft.
   A receipt that opens after the submit is expected back, like any screen, unless it's ignored.
 - A link with no target leads elsewhere. A link that's delivered while a launch is settling belongs to it.
+- A link to something else ends the check on every open draft, even one that's unseen since an earlier
+  death, since the link may be what cleared it.
 - The first launch in a device's log isn't judged. Nor is one after a missing launch, which shows as
   two `background` lines with an `open` between them.
 

@@ -1,5 +1,7 @@
 // A simulated user and app write a log, and keep their own record of what really happened. The
 // replay, which sees only the log, has to arrive at the same record.
+import ./events { Place }
+import ./findings { Absence, Outcome }
 import ./replay { Settings }
 import ./shorthand { events_of }
 
@@ -10,7 +12,9 @@ type Step =
   | erase
   | finish(by_submitting: Bool, Aftermath)
   | rotate(logs_teardown: Bool)
-  | leave(Comeback)
+  | leave(Comeback, Trip)
+  | tap_link  // to something else, while the app is in front
+  | tap_link_home
 
 type Fields = Int where 1 <= it <= 3
 
@@ -24,8 +28,16 @@ type Comeback =
   | restores(Refill)
   | restores_empty
   | restarts(keeps_drafts: Bool)
-  | follows_link
+  | follows_link(is_late: Bool)  // to something else, in a new process
+  | takes_link(is_late: Bool)    // the same, in the living process
   | quits
+
+// What shouldn't make any difference to what's lost.
+data Trip { crashes: Bool = false, way_back: WayBack = :icon, asks_for_pin: Bool = false }
+
+type WayBack = icon | recents | link_to_task
+
+fn leave(comeback: Comeback) -> Step { :leave(comeback, Trip {}) }
 
 // The app's screens, from the bottom up. Those with the same task, or with none, are one piece of
 // work.
@@ -43,6 +55,8 @@ fn App.name(self, depth: Int) -> Text { @label(depth).cut('#').0 }
 
 fn App.task(self, depth: Int) -> Text? { @label(depth).cut('#').1 }
 
+fn App.place(self, depth: Int) -> Place { Place { screen: @name(depth), task: @task(depth) } }
+
 data RealScreen {
   filled: Int = 0,
   // How many of those were submitted or discarded.
@@ -50,6 +64,8 @@ data RealScreen {
   // The unsent fields that the user expects to find there.
   remembered: Int = 0,
   is_built: Bool = true,
+  // It hasn't been built since its process died.
+  is_unchecked: Bool = false,
   is_finished: Bool = false,
 }
 
@@ -70,7 +86,8 @@ data World {
   missing: Map<Int, MissingDraft> = Map(),
   deaths: Int = 0,
   visits: Int = 1,
-  wrong_screens: List<Text> = [],
+  // The screen that should have come back each time, and what happened.
+  returns: List<(Text, Absence, Outcome)> = [],
   losses: List<(Text, Int)> = [],
 }
 
@@ -105,7 +122,16 @@ fn World.take_step(edit self, step: Step) {
       for edit screen in @stack { screen.is_built = false }
       @build_top("+20", :late)
     }
-    :leave(comeback) => @leave(comeback)
+    :leave(comeback, trip) => @leave(comeback, trip)
+    :tap_link => {
+      @log("launch {@process} link offer")
+      @show_offer()
+    }
+    :tap_link_home => {
+      @log("launch {@process} link {@app.label(0)}")
+      @stack.truncate(1)
+      @build_top("+50")
+    }
   }
 }
 
@@ -162,25 +188,73 @@ fn World.build_top(edit self, delay: Str, refill: Refill = :at_once) {
     }
   )
 
-  if screen.remembered > screen.filled {
-    @losses.push((@top(), screen.remembered - screen.filled))
-    screen.remembered = screen.filled
-  }
+  if screen.remembered > screen.filled { @losses.push((@top(), screen.remembered - screen.filled)) }
 
-  screen.is_built = true
+  screen.remembered = max(screen.filled - screen.sent, 0)
+  (screen.is_built, screen.is_unchecked) = (true, false)
   @stack[@stack.size - 1] = screen
 }
 
-fn World.leave(edit self, comeback: Comeback) {
-  @log("background")
-  if comeback is :quits { @log("quit") }
-  if comeback is not :survives {
-    @process += 1
-    if comeback is not :quits { @deaths += 1 }
-    for edit screen in @stack { screen.is_built = false }
+fn World.leave(edit self, comeback: Comeback, trip: Trip) {
+  goal = @goal()
+  absence: Absence = match comeback {
+    :survives | :takes_link(_) => :survived
+    else => if trip.crashes { :crashed } else { :killed }
   }
 
-  @log("launch {@process} {if comeback is :follows_link { "link offer" } else { "icon" }}")
+  if absence is not :crashed { @log("background") }
+  if comeback is :quits { @log("quit") }
+  if absence is not :survived {
+    @process += 1
+    if comeback is not :quits { @deaths += 1 }
+    for edit screen in @stack { (screen.is_built, screen.is_unchecked) = (false, true) }
+  }
+
+  @launch(comeback, trip)
+  if goal is some(depth) and comeback is not :quits {
+    @returns.push(
+      (
+        @app.name(depth),
+        absence,
+        match comeback {
+          :follows_link(_) | :takes_link(_) => Outcome.elsewhere
+          :restarts(_) if depth > 0 => :wrong(@app.place(0))
+          else => :right
+        },
+      )
+    )
+  }
+
+  @come_back(comeback)
+}
+
+// The depth of the screen that the user expects to come back to.
+fn World.goal(self) -> Int? {
+  has_draft = @stack.any(screen => screen.remembered > 0)
+  if not has_draft and @stack[@stack.size - 1].is_finished { return none }
+  @stack.find_last_where(screen => not screen.is_finished)
+}
+
+fn World.launch(edit self, comeback: Comeback, trip: Trip) {
+  launch = "launch {@process}"
+  match comeback {
+    :follows_link(is_late) | :takes_link(is_late) => {
+      if is_late { @log("{launch} icon") }
+      @log("+50 {launch} link offer")
+    }
+    else => @log(match trip.way_back {
+      :icon => "{launch} icon"
+      :recents => "{launch} recents"
+      :link_to_task => "{launch} link {@top()}"
+    })
+  }
+
+  if trip.asks_for_pin {
+    @log("+100 open pin 0; fields pin 1; submit pin; +5 close pin")
+  }
+}
+
+fn World.come_back(edit self, comeback: Comeback) {
   match comeback {
     :survives => {}
     :restores(refill) => @build_top("+800", refill)
@@ -190,27 +264,28 @@ fn World.leave(edit self, comeback: Comeback) {
     }
     :restarts(keeps_drafts) => {
       @strand(keeps_drafts)
-      @start_over("+800")
+      @stack.truncate(1)
+      @build_top("+800")
     }
-    :follows_link => {
-      @log("+800 open offer; close offer")
-      @visits += 2  // The user has left the old stack behind, so even home is a new visit.
+    :follows_link(_) => {
+      @show_offer()
       @start_over("+20")
     }
-    :quits => {
-      @visits += 1
-      @start_over("+800")
-    }
+    :takes_link(_) => @show_offer()
+    :quits => @start_over("+800")
+  }
+}
+
+// If a draft hasn't been seen since a death, the link may be what cleared it, so it isn't judged.
+fn World.show_offer(edit self) {
+  @log("+800 open offer; close offer")
+  @visits += 1
+  for edit screen in @stack {
+    if screen.is_unchecked { screen.remembered = 0 }
   }
 }
 
 fn World.strand(edit self, keeps_drafts: Bool) {
-  has_draft = @stack.any(screen => screen.remembered > 0)
-  if not has_draft and @stack[@stack.size - 1].is_finished { return }
-  goal =
-    @stack.find_last_where(screen => not screen.is_finished) else panic("nothing is unfinished")
-  if goal > 0 { @wrong_screens.push(@app.name(goal)) }
-
   worked_from = @stack.find_where(screen => screen.remembered > 0) else return
   for depth, screen in @stack {
     if screen.remembered == 0 { continue }
@@ -220,7 +295,9 @@ fn World.strand(edit self, keeps_drafts: Bool) {
   }
 }
 
+// The user has left the old stack behind, so even home is a new visit.
 fn World.start_over(edit self, delay: Str) {
+  @visits += 1
   @stack = [RealScreen {}]
   @build_top(delay)
 }
@@ -231,11 +308,10 @@ fn check(app: App, steps: [Step]) {
 
   never_found = world.missing.map((depth, draft) => (app.label(depth), draft.screen.remembered))
 
-  found = replay.replay(events_of(world.script), Settings {})
+  found = replay.replay(events_of(world.script), Settings { ignored: ["pin"] })
   expect found.deaths == world.deaths
   expect found.visits.values().sum() == world.visits
-  expect found.returns.filter(back => back.outcome is :wrong(_)).map(back => back.screen)
-    == world.wrong_screens
+  expect found.returns.map(back => (back.screen, back.absence, back.outcome)) == world.returns
   expect found.losses.map(loss => (loss.place.label(), Int(loss.fields))).sorted()
     == (world.losses + never_found).sorted()
 }
@@ -249,13 +325,15 @@ test "the same, from a stack with two drafts in it" (app: App, steps: List<Step>
 
 test "the same, for every pair of interruptions and what's done after each" {
   app = each(App.all)
+  trip = each(Trip {}, Trip { crashes: true, way_back: :link_to_task, asks_for_pin: true })
   comebacks: List<Comeback> = [
     :survives,
     :restores(:late),
     :restores_empty,
     :restarts(true),
     :restarts(false),
-    :follows_link,
+    :follows_link(false),
+    :takes_link(true),
     :quits,
   ]
 
@@ -271,7 +349,7 @@ test "the same, for every pair of interruptions and what's done after each" {
       for reaction in reactions {
         for last in reactions {
           typed: List<Step> = [:go_deeper, :type_in(2), :go_deeper, :type_in(3)]
-          check(app, typed + [:leave(first), reaction, :leave(second), last, :go_back])
+          check(app, typed + [:leave(first, trip), reaction, leave(second), last, :go_back])
         }
       }
     }
@@ -284,16 +362,16 @@ test "the same, for every way to go on with a form that was just finished" {
     :type_in(1),
     :erase,
     :rotate(true),
-    :leave(:restores(:late)),
-    :leave(:restores(:quietly)),
-    :leave(:restarts(true)),
+    leave(:restores(:late)),
+    leave(:restores(:quietly)),
+    leave(:restarts(true)),
   ]
 
   for first in moves {
     for second in moves {
       for last in [Comeback.restores_empty, :restarts(false)] {
         finished: List<Step> = [:go_deeper, :type_in(3), :finish(true, aftermath)]
-        check(app, finished + [first, second, :type_in(1), :leave(last)])
+        check(app, finished + [first, second, :type_in(1), leave(last)])
       }
     }
   }
