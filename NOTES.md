@@ -26,6 +26,7 @@ Where the log could mean either lost work or finished work, it's read as finishe
 - For the settling time after a rotation or a launch, a screen that closes and reopens is the same visit.
 - A restored screen is taken to have its old stack beneath it.
 - A line about a screen that isn't open is ignored, unless it's a submit or a discard, or its draft is missing.
+- If a screen is open for several tasks, a line with no task is about the top one that's built.
 - An ignored screen's submit or discard only counts if it names a task.
 - Each device's events are sorted by time, and ties keep the order in which they were read.
 

@@ -34,6 +34,17 @@ test "a task tells two visits to one screen apart" {
   expect stack_after("{two}; close item#1") == "item#2"
 }
 
+test "a line with no task is about the screen that's showing, before one that's hidden or closed" {
+  two = "launch 1 icon; open home; open item#1 3; open item#2 2"
+  lost = "background; launch 2 icon; open home"
+  expect losses("{two}; rotate; +900 close item; +900 close item; {lost}") == ""
+  expect losses("{two}; rotate; +900 close item; +900 submit item; {lost}") == ""
+
+  refill = "open item#1 0; +5 fields item 3; +5 open item#2 0; +5 fields item 2"
+  expect losses("{two}; background; launch 2 icon; {refill}") == ""
+  expect drafts_after("open item 1; open item#2 2; open item 3") == [3]
+}
+
 // The ways that apps log a rotation.
 const rotations: List<Text> = [
   "rotate",

@@ -26,6 +26,7 @@ type Refill = at_once | late | quietly
 type Comeback =
   | survives
   | restores(Refill)
+  | restores_every_screen
   | restores_empty
   | restarts(keeps_drafts: Bool)
   | follows_link(is_late: Bool)  // to something else, in a new process
@@ -45,6 +46,7 @@ table App   | screens: Text {
   own_tasks | "home#h list#l form#f code#c"
   wizard    | "home#h list#w form#w code#c"
   no_tasks  | "home list form code"
+  twins     | "home#h item#1 item#2 code#c"
 }
 
 const max_depth = 3
@@ -99,6 +101,11 @@ fn World.log(edit self, line: Str) { @script.add("; {line}") }
 
 fn World.top(self) -> Text { @app.label(@stack.size - 1) }
 
+// How a line that isn't an `open` names the top screen. One of the apps leaves out the task.
+fn World.mention(self) -> Text {
+  if @app is :twins { @app.name(@stack.size - 1) } else { @top() }
+}
+
 fn World.take_step(edit self, step: Step) {
   depth = @stack.size - 1
   match step {
@@ -108,7 +115,7 @@ fn World.take_step(edit self, step: Step) {
       @build_top("")
     }
     :go_back => if depth > 0 {
-      @log("close {@top()}")
+      @log("close {@mention()}")
       _ = @stack.pop()
       if not @stack[depth - 1].is_built { @build_top("+20") }
     }
@@ -118,7 +125,7 @@ fn World.take_step(edit self, step: Step) {
     :finish(by_submitting, aftermath) => if depth > 0 { @finish(by_submitting, aftermath) }
     :rotate(logs_teardown) => {
       @log("rotate")
-      if logs_teardown { @log("+10 close {@top()}") }
+      if logs_teardown { @log("+10 close {@mention()}") }
       for edit screen in @stack { screen.is_built = false }
       @build_top("+20", :late)
     }
@@ -137,7 +144,7 @@ fn World.take_step(edit self, step: Step) {
 
 fn World.finish(edit self, by_submitting: Bool, aftermath: Aftermath) {
   top = @stack.size - 1
-  @log("{if by_submitting { "submit" } else { "discard" }} {@top()}")
+  @log("{if by_submitting { "submit" } else { "discard" }} {@mention()}")
   task = @app.task(top)
   for depth, edit screen in @stack {
     if @app.task(depth) != task { continue }
@@ -148,13 +155,13 @@ fn World.finish(edit self, by_submitting: Bool, aftermath: Aftermath) {
 
   if aftermath is not :keeps_fields {
     @stack[top].empty()
-    @log("+5 fields {@top()} 0")
+    @log("+5 fields {@mention()} 0")
   }
 
   // So soon after, one field can't be told from old work that was logged late.
   if aftermath is :clears_and_user_types_at_once {
     (@stack[top].filled, @stack[top].sent) = (1, 1)
-    @log("+2000 fields {@top()} 1")
+    @log("+2000 fields {@mention()} 1")
   }
 
   // With no task to go by, a missing draft belongs with the screens that were being worked on.
@@ -174,7 +181,7 @@ fn World.edit_top(edit self, change: Int) {
   if screen.filled == 0 { screen.empty() }
   screen.remembered = max(screen.filled - screen.sent, 0)
   if screen.remembered > 0 { screen.is_finished = false }
-  @log("fields {@top()} {@stack[depth].filled}")
+  @log("fields {@mention()} {@stack[depth].filled}")
 }
 
 // This is when the user finds out what's left of their draft.
@@ -182,7 +189,7 @@ fn World.build_top(edit self, delay: Str, refill: Refill = :at_once) {
   var screen = @stack[@stack.size - 1]
   @log(
     "{delay} open {@top()} " + match refill {
-      :late => "0; +200 fields {@top()} {screen.filled}"
+      :late => "0; +200 fields {@mention()} {screen.filled}"
       :quietly if screen.filled > 0 and screen.remembered == 0 => ""
       :at_once | :quietly => "{screen.filled}"
     }
@@ -258,6 +265,10 @@ fn World.come_back(edit self, comeback: Comeback) {
   match comeback {
     :survives => {}
     :restores(refill) => @build_top("+800", refill)
+    :restores_every_screen => for screen in replace(edit @stack, []) {
+      @stack.push(screen)
+      @build_top("+20", :late)
+    }
     :restores_empty => {
       for edit screen in @stack { screen.empty() }
       @build_top("+800")
@@ -329,6 +340,7 @@ test "the same, for every pair of interruptions and what's done after each" {
   comebacks: List<Comeback> = [
     :survives,
     :restores(:late),
+    :restores_every_screen,
     :restores_empty,
     :restarts(true),
     :restarts(false),

@@ -30,8 +30,13 @@ pub fn Stack.front_place(self) -> Place? { @visits[try @front()].place }
 
 pub fn Stack.find(self, place: Place) -> Int? { @visits.find_where(visit => visit.place == place) }
 
+// A line with no task may fit several visits. It's about the top one that's built, if there is one.
 pub fn Stack.find_mentioned(self, place: Place) -> Int? {
-  @visits.find_last_where(visit => place.refers_to(visit.place))
+  @visits.find_last_where(visit => visit.presence is :live and place.refers_to(visit.place))
+    else @visits.find_last_where(
+      visit => visit.presence is :dormant and place.refers_to(visit.place)
+    )
+    else @visits.find_last_where(visit => place.refers_to(visit.place))
 }
 
 // How many visits lie at or beneath the front.
