@@ -34,6 +34,7 @@ Where the log could mean either lost work or finished work, it's read as finishe
 - A death with no `background` before it is taken for a crash. It's counted and judged like any other.
 - The settling time runs from the first screen that's shown. If the user leaves or the log ends
   sooner, the screen that was showing is judged.
+- A rotation while a return is settling starts its settling time again.
 - A launch that shows no screen isn't judged, and the task waits for the next launch.
 - Nothing has to come back if the top screen was submitted or discarded, and no other has a draft.
   A receipt that opens after the submit is expected back, like any screen, unless it's ignored.

@@ -1,62 +1,12 @@
 // Real logs have lines missing, doubled and out of order. These rules hold for any events at all.
-import ./events { Action, Event, Place, Source, Via }
+import ./arbitrary { Line, events_from, settings }
+import ./events { Action, Event, Place, Via }
 import ./findings { Findings }
 import ./ranking { Tally }
-import ./replay { Settings }
+import ./replay { Phone }
 import ./reproduction
 
-// There are few screens, processes and delays, so that events often concern each other.
-type Small = Int where 0 <= it <= 3
-
-const places: List<Place> = [
-  Place { screen: "home" },
-  Place { screen: "form" },
-  Place { screen: "form", task: "7" },
-  Place { screen: "code", task: "7" },
-]
-
-const delays = [0ms, 100ms, 1s, 10s]
-
-type Kind = launch | link | restart | background | quit | rotate | open | close | fields | submit
-
-data Line { kind: Kind, place: Small, number: Small, delay: Small }
-
-fn Line.actions(self, index: Int) -> List<Action> {
-  place = places[@place]
-  match @kind {
-    :launch => [:launch("{@number}", :icon)]
-    :link => [:launch("{@number}", :link(place))]
-    // A whole return, which single lines would seldom add up to.
-    :restart => [:background, :launch("new {index}", :recents), :open(place, @number)]
-    :background => [:background]
-    :quit => [:quit]
-    :rotate => [:rotate]
-    :open => [:open(place, if @number == 0 { none } else { @number })]
-    :close => [:close(place)]
-    :fields => [:fields(place, @number)]
-    :submit => [:submit(place)]
-  }
-}
-
-fn events_from(lines: [Line]) -> List<Event> {
-  opening: List<Line> = [
-    Line { kind: :launch, place: 0, number: 0, delay: 0 },
-    Line { kind: :open, place: 0, number: 0, delay: 3 },
-    Line { kind: :open, place: 1, number: 3, delay: 3 },
-  ]
-
-  var made = List<Event>(), time = Moment.epoch()
-  for index, line in opening + lines {
-    time = time + delays[line.delay]
-    for action in line.actions(index) {
-      made.push(Event { time, action, source: Source { file: 0, line: made.size + 1 } })
-    }
-  }
-
-  made
-}
-
-fn found(made: [Event]) -> Findings { replay.replay(made, Settings {}) }
+fn found(made: [Event]) -> Findings { replay.replay(made, settings) }
 
 test "any log can be reported, and no draft is lost twice" (lines: List<Line>) {
   result = found(events_from(lines))
@@ -76,6 +26,62 @@ test "any log can be reported, and no draft is lost twice" (lines: List<Line>) {
 test "rotations change no count of deaths" (lines: List<Line>) {
   made = events_from(lines)
   expect found(made).deaths == found(made.filter(event => event.action is not :rotate)).deaths
+}
+
+test "the first difference that rotations make to the visits is to spare a rebuilt screen" (
+  lines: List<Line>,
+) {
+  var turned = Phone(settings), still = Phone(settings), rotated_at: Moment? = none
+  for event in events_from(lines) {
+    if event.action is :rotate {
+      // This one would give a return longer to settle, and so may fairly change what came back.
+      if turned.arrival is not none { continue }
+      rotated_at = event.time
+    } else {
+      still.take_event(event)
+    }
+
+    turned.take_event(event)
+
+    // A count may be from a screen that's being torn down, or else from a missing one that's back.
+    if event.action is :fields(_, _) and turned.stack.path() != still.stack.path() { return }
+
+    // In the background, a screen that opens with no rotation means that a launch is missing.
+    if turned.findings.missing_launches < still.findings.missing_launches { return }
+
+    if turned.findings.visits == still.findings.visits { continue }
+    expect turned.findings.visits.values().sum() == still.findings.visits.values().sum() - 1
+    expect rotated_at is some(time) and event.time - time <= settings.settle
+    return
+  }
+}
+
+test "screens that a rotation rebuilds keep their visits and their stack" (
+  lines: List<Line>,
+  tears_down: Bool,
+  rebuilds_all: Bool,
+) {
+  made = events_from(lines)
+  var phone = Phone(settings)
+  for event in made { phone.take_event(event) }
+
+  built =
+    phone.stack.visits.filter_map(visit => if visit.presence is :live { visit.place } else { none })
+  rebuilt = if rebuilds_all { built } else { built.last_items(1) }
+  var actions: List<Action> = [:rotate]
+  if tears_down {
+    actions += rebuilt.reversed().map(place => Action.close(place))
+  }
+
+  actions += rebuilt.map(place => Action.open(place, none))
+
+  // Going to the background settles whatever is still undecided.
+  last = made[made.size - 1]
+  var turned = copy phone
+  for action in actions + [:background] { turned.take_event(Event { ..last, action }) }
+  phone.take_event(Event { ..last, action: :background })
+  expect turned.findings.visits == phone.findings.visits
+  expect turned.stack.path() == phone.stack.path()
 }
 
 test "if every launch is a link to something else, nothing has failed" (lines: List<Line>) {

@@ -30,7 +30,7 @@ pub type Phone {
   process: Text? = none,
   away: Away? = none,
   strays: Strays = Strays(),
-  arrival: Arrival? = none,
+  pub readonly arrival: Arrival? = none,
   // Until then, a screen that closes and opens again is only being turned around.
   rotating_until: Moment? = none,
 }
@@ -289,9 +289,7 @@ fn Phone.rotate(edit self, now: Moment) {
 }
 
 fn Phone.end_rotation(edit self) {
-  if @rotating_until.take() is none or @arrival is not none { return }
-  @stack.close_above_front()
-  @tidy()
+  if @rotating_until.take() is not none { @tidy() }
 }
 
 fn Phone.open(edit self, place: Place, now: Moment) {
@@ -311,7 +309,6 @@ fn Phone.open(edit self, place: Place, now: Moment) {
   if @stack.find(place) is some(at) {
     @stack.show(at)
     @stack.visits[at].draft.rebuild(settled)
-    if not @is_rebuilding() { @stack.close_above_front() }
   } else {
     @findings.visits.increment(place.screen)
 
@@ -321,9 +318,9 @@ fn Phone.open(edit self, place: Place, now: Moment) {
   }
 }
 
-// During an arrival, it goes beneath the screens that may yet be restored.
+// It goes beneath the screens that may yet be restored or turned around.
 fn Phone.push(edit self, take visit: Visit) {
-  at = if @arrival is none { @stack.visits.size } else { @stack.depth() }
+  at = if @arrival is none { @stack.height() } else { @stack.depth() }
   @stack.visits.insert(at, visit)
 }
 

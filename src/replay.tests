@@ -65,6 +65,21 @@ test "a screen that's left after a rotation stays closed" {
   expect visits_to("form", "{start}; rotate; +900 open home; open form") == 2
 }
 
+test "a rotation doesn't close the screens that are waiting to be rebuilt" {
+  expect visits_to("list", "{killed}; open form; rotate; +2999 close form; +5 open list") == 1
+}
+
+test "a rotation gives a return longer to settle" {
+  expect outcomes("{killed}; open home; +2000 rotate; +2000 open form") == [:right]
+  expect visits_to("form", "{killed}; open home; +2000 rotate; +2000 open form") == 1
+}
+
+test "a screen that's left after a rotation doesn't stay beneath the next one" {
+  away = "{typed}; rotate; +900 open home; +900 open other; background"
+  expect stack_after(away) == "home other"
+  expect losses("{away}; launch 2 icon; open home") == ""
+}
+
 const killed = "{start}; background; launch 2 recents"
 const resumed = "{start}; background; launch 1 icon"
 const home = Outcome.wrong(Place { screen: "home" })

@@ -6,7 +6,11 @@ import ./findings { Findings }
 pub type Presence =
   | live     // It has been built in this process.
   | dormant  // It isn't built now, but may be built again.
-  | closed   // It goes at the next sweep, unless it's built again first.
+  // A screen beneath it was built. It's closed, unless the app goes on to build upward.
+  | displaced
+  | closed  // It goes at the next sweep, unless it's built again first.
+
+fn Presence.stays(self) -> Bool { self is :live | :dormant }
 
 // One stay on a screen, which lasts however often the screen is rebuilt.
 pub data Visit { place: Place, presence: Presence = :live, draft: Draft = Draft() }
@@ -42,6 +46,11 @@ pub fn Stack.find_mentioned(self, place: Place) -> Int? {
 // How many visits lie at or beneath the front.
 pub fn Stack.depth(self) -> Int {
   if @front() is some(at) { at + 1 } else { 0 }
+}
+
+// The same, but counting the dormant visits above the front, which the user may be going back to.
+pub fn Stack.height(self) -> Int {
+  if @visits.find_last_where(visit => visit.presence.stays()) is some(at) { at + 1 } else { 0 }
 }
 
 // The way from the bottom of the stack to the front.
@@ -93,9 +102,14 @@ pub fn Stack.excuse_drafts(edit self) {
 
 // Brings a visit to the front. Those above it wait, since an app may rebuild from the bottom up.
 pub fn Stack.show(edit self, at: Int) {
-  @visits[at].presence = :live
-  for edit visit in @visits[at + 1..] {
-    if visit.presence is :live { visit.presence = :dormant }
+  for position, edit visit in @visits {
+    if position == at {
+      visit.presence = :live
+    } else if position > at and visit.presence.stays() {
+      visit.presence = :displaced
+    } else if position < at and visit.presence is :displaced {
+      visit.presence = :dormant
+    }
   }
 }
 
@@ -115,9 +129,9 @@ pub fn Stack.close_all(edit self) {
   for edit visit in @visits { visit.presence = :closed }
 }
 
-// Removes the closed visits, and returns them.
+// Removes the closed and displaced visits, and returns them.
 pub fn Stack.sweep(edit self) -> List<Visit> {
-  closed = @visits.filter(visit => visit.presence is :closed)
-  @visits.retain(visit => visit.presence is not :closed)
+  closed = @visits.filter(visit => not visit.presence.stays())
+  @visits.retain(visit => visit.presence.stays())
   closed
 }

@@ -44,7 +44,7 @@ fn describe_via(via: Via) -> Text {
 fn describe_stack(stack: Stack) -> Text {
   labels = stack.visits.filter_map(visit => match visit.presence {
     :live => describe_visit(visit)
-    :dormant => "[{describe_visit(visit)}]"
+    :dormant | :displaced => "[{describe_visit(visit)}]"
     :closed => none
   })
 

@@ -1,0 +1,76 @@
+// Arbitrary events, for generated tests. There are few screens, processes and delays, so that they
+// often concern each other.
+import ./events { Action, Event, Place, Source }
+import ./replay { Settings }
+
+pub const settings = Settings { ignored: ["pin"] }
+
+pub const places: List<Place> = [
+  Place { screen: "home" },
+  Place { screen: "form" },
+  Place { screen: "form", task: "7" },
+  Place { screen: "code", task: "7" },
+  Place { screen: "form", task: "8" },
+  Place { screen: "pin" },
+]
+
+// Two of the middle ones add up to a time on either side of the settling time.
+const delays = [0ms, 100ms, 1s, 10s, 2950ms]
+
+type Small = Int where 0 <= it <= 3
+type PlaceIndex = Int where 0 <= it <= 5
+type DelayIndex = Int where 0 <= it <= 4
+
+type Kind =
+  | launch
+  | link
+  | restart
+  | background
+  | quit
+  | rotate
+  | open
+  | close
+  | fields
+  | save
+  | submit
+  | discard
+
+pub type Line { kind: Kind, place: PlaceIndex, number: Small, delay: DelayIndex }
+
+fn Line.actions(self, index: Int) -> List<Action> {
+  place = places[@place]
+  match @kind {
+    :launch => [:launch("{@number}", :icon)]
+    :link => [:launch("{@number}", :link(place))]
+    // A whole return, which single lines would seldom add up to.
+    :restart => [:background, :launch("new {index}", :recents), :open(place, @number)]
+    :background => [:background]
+    :quit => [:quit]
+    :rotate => [:rotate]
+    :open => [:open(place, if @number == 0 { none } else { @number })]
+    :close => [:close(place)]
+    :fields => [:fields(place, @number)]
+    :save => [:save(place, @number)]
+    :submit => [:submit(place)]
+    :discard => [:discard(place)]
+  }
+}
+
+// The log begins with a draft, so that there's something to lose.
+pub fn events_from(lines: [Line]) -> List<Event> {
+  opening: List<Line> = [
+    Line { kind: :launch, place: 0, number: 0, delay: 0 },
+    Line { kind: :open, place: 0, number: 0, delay: 3 },
+    Line { kind: :open, place: 1, number: 3, delay: 3 },
+  ]
+
+  var made = List<Event>(), time = Moment.epoch()
+  for index, line in opening + lines {
+    time = time + delays[line.delay]
+    for action in line.actions(index) {
+      made.push(Event { time, action, source: Source { file: 0, line: made.size + 1 } })
+    }
+  }
+
+  made
+}
