@@ -50,7 +50,8 @@ Where the log could mean either lost work or finished work, it's read as finishe
 - After a submit or a discard, only fields beyond those are new work, until the form has been empty.
   A count within the settling time of the submit, or of a rebuild, is taken to repeat the finished work.
 - If a form held both finished and new fields, and only some come back, those are taken for the new ones.
-- A submit or a discard within the settling time of a low count cancels that loss. Retyping later doesn't.
+- A submit or a discard within the settling time of a low count cancels that loss, even if the screen
+  has closed by then. Retyping later doesn't.
 - A screen that wasn't rebuilt only loses its draft if two or more fields all go at once, in the
   background or while the return is settling.
 - If a rebuilt screen logs no count until it has settled, its first count may be one lower without a loss.

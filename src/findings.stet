@@ -39,11 +39,16 @@ pub data Loss {
   was_seen: Bool = true,
 }
 
+// A loss that a submit or a discard may yet explain, since apps often clear a form first.
+pub data Doubt { loss: Loss, until: Moment }
+
 pub data Findings {
   visits: Map<Text, Int> = Map(),  // by screen
   deaths: Int = 0,
   returns: List<Return> = [],
   losses: List<Loss> = [],
+  // There are none once the log has ended.
+  doubts: List<Doubt> = [],
   // Drafts whose screens logged no count after they were rebuilt, or never were rebuilt.
   unchecked_drafts: Int = 0,
   missing_launches: Int = 0,
@@ -52,7 +57,18 @@ pub data Findings {
 pub fn Findings.conclude(edit self, place: Place, watch: Watch) {
   match watch.fate() {
     :intact => {}
-    :lost(fields) => @losses.push(Loss { place, stake: watch.stake, fields })
+    :lost(fields) => @doubts.push(Doubt {
+      loss: Loss { place, stake: watch.stake, fields },
+      until: watch.deadline,
+    })
     :unchecked => @unchecked_drafts += 1
   }
+}
+
+// Counts the oldest doubts as losses, as far as the first one that isn't due.
+pub fn Findings.confirm_doubts(edit self, is_due: fn(Doubt) -> Bool) {
+  due = @doubts.find_where(doubt => not is_due(doubt)) else @doubts.size
+  if due == 0 { return }
+  @losses += @doubts[..due].map(doubt => doubt.loss)
+  @doubts.remove_range(0, due)
 }

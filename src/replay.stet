@@ -69,6 +69,7 @@ pub fn Phone.take_event(edit self, event: Event) {
 pub fn Phone.end_log(edit self) {
   @end_arrival()
   @conclude_watches(_ => true)
+  @findings.confirm_doubts(_ => true)
   for visit in @strays.remove_all() {
     watch = visit.draft.watch else panic("only a watched draft goes astray")
     @findings.losses.push(Loss {
@@ -112,7 +113,9 @@ fn Phone.apply(edit self, event: Event) {
 fn Phone.pass_time(edit self, now: Moment) {
   if @rotating_until is some(end) and now > end { @end_rotation() }
   if @arrival is some(arrival) and arrival.is_over(now) { @end_arrival() }
-  if @arrival is none { @conclude_watches(watch => watch.is_decided(now)) }
+  if @arrival is not none { return }
+  @conclude_watches(watch => watch.is_decided(now))
+  @findings.confirm_doubts(doubt => now > doubt.until)
 }
 
 fn Phone.settled(self, now: Moment) -> Moment { now + @settings.settle }
@@ -209,6 +212,10 @@ fn Phone.follow_link(edit self) {
   claim @arrival?.return_id is none
   claim every visit in @stack.visits { visit.draft.watch is none }
   claim identical(@findings.losses, old @findings.losses)
+
+  if @arrival?.return_id is some(id) {
+    @findings.doubts.retain(doubt => doubt.loss.stake.return_id != id)
+  }
 
   @decide(:elsewhere)
   @stack.excuse_drafts()
@@ -363,6 +370,7 @@ fn Phone.finish(edit self, mentioned: Place, now: Moment) {
   }
 
   @stack.finish(place, @settled(now))
+  @findings.doubts.retain(doubt => now > doubt.until or not doubt.loss.place.may_share_task(place))
   @strays.finish(place, @stack.path().filter(step => step.may_share_task(place)))
 
   // The task that the app was coming back to is over, so there's no screen left to expect.

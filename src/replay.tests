@@ -290,6 +290,30 @@ test "a form that's emptied as it's finished isn't lost" {
   expect losses("{typed}; background; fields form 0; +5 {end}; launch 1 icon") == ""
 }
 
+test "the same, if the screen closes or the user leaves in between" {
+  end = each("submit form", "discard form")
+  between = each("close form", "open home", "quit", "background; +5 launch 2 icon")
+  emptied = "{restarted}; open form; fields form 0; +5 {between}"
+  expect losses("{emptied}; +2000 {end}") == ""
+  expect losses("{emptied}; +3000 {end}") == "form 4/4"
+}
+
+test "finishing another task doesn't cancel a loss" {
+  emptied = "launch 1 icon; open one#a 3; background; launch 2 icon; open one#a 0; +900 close one"
+  expect losses("{emptied}; +5 submit one#b") == "one#a 3/3"
+}
+
+test "a link that's delivered late isn't blamed for a form that was shown before it" {
+  shown = "{typed}; open code; background; launch 2 icon; open form 0; +900 close form"
+  expect losses(shown) == "form 4/4"
+  expect outcomes("{shown}; +50 launch 2 link offer") == [:elsewhere]
+  expect losses("{shown}; +50 launch 2 link offer") == ""
+}
+
+test "a link doesn't undo the loss that an earlier return was seen to cause" {
+  expect losses("{restarted}; open form 0; +900 background; +5 launch 2 link offer") == "form 4/4"
+}
+
 test "a draft isn't lost to a link, or to the return after it" {
   linked = "{typed}; open code; background; launch 2 link offer; open code"
   expect losses("{linked}; close code; +5 open form 0") == ""
