@@ -28,6 +28,7 @@ type Kind =
   | background
   | quit
   | rotate
+  | rebuild
   | open
   | close
   | fields
@@ -47,6 +48,7 @@ fn Line.actions(self, index: Int) -> List<Action> {
     :background => [:background]
     :quit => [:quit]
     :rotate => [:rotate]
+    :rebuild => [:rotate, :close(place), :open(place, @number)]
     :open => [:open(place, if @number == 0 { none } else { @number })]
     :close => [:close(place)]
     :fields => [:fields(place, @number)]

@@ -58,7 +58,9 @@ pub fn Draft.count(edit self, filled: Count, now: Moment, settled: Moment) {
 }
 
 pub fn Draft.count_in_background(edit self, filled: Count, now: Moment, settled: Moment) {
-  if is_wipe(@unfinished(), filled) { @wiped = @unfinished() }
+  // A watch that's waiting for its first count will report this one, so the next return mustn't.
+  is_awaited = @watch is some(watch) and watch.best is none
+  if is_wipe(@unfinished(), filled) and not is_awaited { @wiped = @unfinished() }
   @count(filled, now, settled)
 }
 

@@ -105,3 +105,26 @@ test "if every count is submitted at once, nothing is lost" (lines: List<Line>) 
 
   expect found(made).losses.is_empty()
 }
+
+test "a screen never loses more fields than were filled in on it" (lines: List<Line>) {
+  made = events_from(lines)
+  losses = found(made).losses
+  for place in arbitrary.places {
+    // A rise in the count may be typing, and so may a screen's whole count once it's been built
+    // anew.
+    var typed = 0, latest = 0
+    for event in made {
+      if event.action is :open(opened, _) and opened == place { latest = 0 }
+      if event.action is :open(named, some(filled)) | :fields(named, filled)
+          and named.screen == place.screen {
+        typed += max(filled - latest, 0)
+
+        // Only a line with a task is certain to be about this visit.
+        is_certain = named == place and place.task is not none
+        latest = if is_certain { filled } else { min(latest, filled) }
+      }
+    }
+
+    expect losses.sum(loss => if loss.place == place { Int(loss.fields) } else { 0 }) <= typed
+  }
+}

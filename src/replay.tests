@@ -257,6 +257,13 @@ test "a loss is counted once, and retyping doesn't undo it" {
     == "form 4/4, form 2/2"
 }
 
+test "a form that's wiped in the background while it's still being checked is lost once" {
+  wiped = "+900 background; +5 fields form 0; launch 3 icon; open form 0"
+  expect losses("{restarted}; open form; {wiped}") == "form 4/4"
+  expect losses("{restarted}; open form 4; {wiped}") == "form 4/4"
+  expect losses("{restarted}; open form 3; {wiped}") == "form 1/4, form 3/3"
+}
+
 test "finished work isn't lost" {
   end = each("submit form", "discard form", "close form", "quit")
   expect losses("{typed}; {end}; background; launch 2 icon; open form 0") == ""
