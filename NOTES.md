@@ -63,6 +63,8 @@ Where the log could mean either lost work or finished work, it's read as finishe
 - Screens are ranked by fields lost, then drafts lost, then wrong screens, then name.
 - A wrong screen counts against the screen that should have come back, and a loss against the screen
   that held the draft.
+- A buried draft's loss is put down to the first return since it was last seen, or to the one at which
+  its screen went missing.
 - A screen's reproduction is its shortest failure of the kind (killed, crashed or survived) that lost
   the most. It has a lost draft if any of them does.
 - Its counts, of fields and of saved state, leave out the fields that were already submitted or discarded.

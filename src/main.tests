@@ -1,7 +1,9 @@
 // These tests run the real main on a simulated machine.
 import json
 import server/scenarios { CommandResult, run_command }
+import ./expected { Failure, failures_of }
 import ./shorthand { log_of }
+import ./simulation { App, Step, simulate_app }
 
 const quit = `{"time":0,"device":"a","event":"quit"}`
 
@@ -142,6 +144,38 @@ test "phones don't affect each other, however their lines are mixed" with scenar
     expect run_command("--timeline a", input: mixed)
       == run_command("--timeline a", input: first.join(""))
     expect run_command("", input: mixed).stdout.contains("Lost: 4 fields in 1 draft")
+  })
+}
+
+test "each screen's numbers are real, and its steps, counts and line are one real failure's" (
+  app: App,
+  first: List<Step>,
+  second: List<Step>,
+) with scenarios {
+  drafts: List<Step> = [:go_deeper, :type_in(2), :go_deeper, :type_in(3)]
+  phones = [("a", simulate_app(app, drafts + first)), ("b", simulate_app(app, drafts + second))]
+
+  // The lines are dealt into two files, last line first.
+  lines = phones
+    .flat_map(((device, world)) => log_of(world.script, device).lines().map(line => Text(line)))
+    .reversed()
+  var files: List<Text> = ["", ""], failures = List<Failure>(), later_lines = lines.size
+  for index, line in lines { files[index % 2].add("{line}\n") }
+  for (device, world) in phones {
+    for failure in failures_of(device, world, line => {
+      index = later_lines - 1 - line
+      ("log{index % 2}", index / 2 + 1)
+    }) {
+      failures.push(failure)
+    }
+
+    later_lines -= world.script.count(";") + 1
+  }
+
+  scenarios.run(main, autostart: false, files: [("log0", files[0]), ("log1", files[1])], () => {
+    text = run_command("--ignore pin log0 log1").stdout
+    report = json.parse(run_command("--ignore pin --json log0 log1").stdout)
+    expected.check_report(text, report.at("screens"), failures)
   })
 }
 

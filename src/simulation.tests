@@ -5,7 +5,7 @@ import ./findings { Absence, Outcome }
 import ./replay { Settings }
 import ./shorthand { events_of }
 
-type Step =
+pub type Step =
   | go_deeper
   | go_back
   | type_in(Fields)
@@ -16,14 +16,14 @@ type Step =
   | tap_link  // to something else, while the app is in front
   | tap_link_home
 
-type Fields = Int where 1 <= it <= 3
+pub type Fields = Int where 1 <= it <= 3
 
-type Aftermath = keeps_fields | clears | clears_and_user_types_at_once
+pub type Aftermath = keeps_fields | clears | clears_and_user_types_at_once
 
 // How a rebuilt screen logs its fields. Only one with nothing to lose may keep quiet about them.
-type Refill = at_once | late | quietly
+pub type Refill = at_once | late | quietly
 
-type Comeback =
+pub type Comeback =
   | survives
   | restores(Refill)
   | restores_every_screen
@@ -34,19 +34,25 @@ type Comeback =
   | quits
 
 // What shouldn't make any difference to what's lost.
-data Trip { crashes: Bool = false, way_back: WayBack = :icon, asks_for_pin: Bool = false }
+pub data Trip {
+  saves_state: Bool = false,
+  crashes: Bool = false,
+  rotates_while_away: Bool = false,
+  way_back: WayBack = :icon,
+  asks_for_pin: Bool = false,
+}
 
-type WayBack = icon | recents | link_to_task
+pub type WayBack = icon | recents | link_to_task
 
 fn leave(comeback: Comeback) -> Step { :leave(comeback, Trip {}) }
 
 // The app's screens, from the bottom up. Those with the same task, or with none, are one piece of
 // work.
-table App   | screens: Text {
-  own_tasks | "home#h list#l form#f code#c"
-  wizard    | "home#h list#w form#w code#c"
-  no_tasks  | "home list form code"
-  twins     | "home#h item#1 item#2 code#c"
+pub table App | screens: Text {
+  own_tasks   | "home#h list#l form#f code#c"
+  wizard      | "home#h list#w form#w code#c"
+  no_tasks    | "home list form code"
+  twins       | "home#h item#1 item#2 code#c"
 }
 
 const max_depth = 3
@@ -59,7 +65,7 @@ fn App.task(self, depth: Int) -> Text? { @label(depth).cut('#').1 }
 
 fn App.place(self, depth: Int) -> Place { Place { screen: @name(depth), task: @task(depth) } }
 
-data RealScreen {
+pub data RealScreen {
   filled: Int = 0,
   // How many of those were submitted or discarded.
   sent: Int = 0,
@@ -69,17 +75,42 @@ data RealScreen {
   // It hasn't been built since its process died.
   is_unchecked: Bool = false,
   is_finished: Bool = false,
+  // The unsent fields in its saved state.
+  saved: Int? = none,
+  // The return to blame if its draft turns out to be lost: the first since it was last seen, or the
+  // one at which it went missing.
+  blame: Int? = none,
 }
 
 fn RealScreen.empty(edit self) { (@filled, @sent) = (0, 0) }
 
-data MissingDraft {
+pub data MissingDraft {
   screen: RealScreen,
   // The depth of the lowest screen that the user was working on when it went missing.
   worked_from: Int,
 }
 
-data World {
+pub data RealReturn {
+  path: List<Text>,
+  goal: Int,  // the depth of the screen that should have come back
+  trip: Trip,
+  absence: Absence,
+  outcome: Outcome,
+  line: Int,  // the launch's position in the log, from 0
+  away: Duration,
+}
+
+pub data RealLoss {
+  blame: Int,
+  depth: Int,
+  had: Int,
+  left: Int?,  // none if the screen was never seen again
+  saved: Int?,
+}
+
+pub fn RealLoss.fields(self) -> Int { @had - (@left else 0) }
+
+pub data World {
   app: App,
   script: Text,
   process: Int = 0,
@@ -88,9 +119,8 @@ data World {
   missing: Map<Int, MissingDraft> = Map(),
   deaths: Int = 0,
   visits: Int = 1,
-  // The screen that should have come back each time, and what happened.
-  returns: List<(Text, Absence, Outcome)> = [],
-  losses: List<(Text, Int)> = [],
+  returns: List<RealReturn> = [],
+  losses: List<RealLoss> = [],
 }
 
 fn World.new(app: App) -> World {
@@ -150,6 +180,7 @@ fn World.finish(edit self, by_submitting: Bool, aftermath: Aftermath) {
     if @app.task(depth) != task { continue }
     screen.is_finished = true
     screen.sent = screen.filled
+    screen.saved = none
     screen.remembered = 0
   }
 
@@ -195,11 +226,18 @@ fn World.build_top(edit self, delay: Str, refill: Refill = :at_once) {
     }
   )
 
-  if screen.remembered > screen.filled { @losses.push((@top(), screen.remembered - screen.filled)) }
+  if screen.remembered > screen.filled {
+    @record_loss(@stack.size - 1, screen, left: screen.filled)
+  }
 
   screen.remembered = max(screen.filled - screen.sent, 0)
-  (screen.is_built, screen.is_unchecked) = (true, false)
+  (screen.is_built, screen.is_unchecked, screen.blame) = (true, false, none)
   @stack[@stack.size - 1] = screen
+}
+
+fn World.record_loss(edit self, depth: Int, screen: RealScreen, left: Int?) {
+  blame = screen.blame else panic("a draft is only lost at a return")
+  @losses.push(RealLoss { blame, depth, had: screen.remembered, left, saved: screen.saved })
 }
 
 fn World.leave(edit self, comeback: Comeback, trip: Trip) {
@@ -209,7 +247,15 @@ fn World.leave(edit self, comeback: Comeback, trip: Trip) {
     else => if trip.crashes { :crashed } else { :killed }
   }
 
+  if trip.saves_state {
+    edit top = @stack[@stack.size - 1]
+    top.saved = top.remembered
+    @log("save {@mention()} {@stack[@stack.size - 1].filled}")
+  }
+
   if absence is not :crashed { @log("background") }
+  is_rotated = absence is not :crashed and trip.rotates_while_away
+  if is_rotated { @log("rotate") }
   if comeback is :quits { @log("quit") }
   if absence is not :survived {
     @process += 1
@@ -217,19 +263,25 @@ fn World.leave(edit self, comeback: Comeback, trip: Trip) {
     for edit screen in @stack { (screen.is_built, screen.is_unchecked) = (false, true) }
   }
 
+  line = @script.count(";") + 1
+  away = if is_rotated { 20s } else { 10s }
   @launch(comeback, trip)
   if goal is some(depth) and comeback is not :quits {
-    @returns.push(
-      (
-        @app.name(depth),
-        absence,
-        match comeback {
-          :follows_link(_) | :takes_link(_) => Outcome.elsewhere
-          :restarts(_) if depth > 0 => :wrong(@app.place(0))
-          else => :right
-        },
-      )
-    )
+    outcome: Outcome = match comeback {
+      :follows_link(_) | :takes_link(_) => :elsewhere
+      :restarts(_) if depth > 0 => :wrong(@app.place(0))
+      else => :right
+    }
+
+    for edit screen in @stack {
+      is_in_doubt = screen.is_unchecked and screen.remembered > 0
+      if is_in_doubt and (screen.blame is none or outcome is :wrong(_)) {
+        screen.blame = @returns.size
+      }
+    }
+
+    path = List.filled_by(@stack.size, at => @app.name(at))
+    @returns.push(RealReturn { path, goal: depth, trip, absence, outcome, line, away })
   }
 
   @come_back(comeback)
@@ -313,18 +365,24 @@ fn World.start_over(edit self, delay: Str) {
   @build_top(delay)
 }
 
-fn check(app: App, steps: [Step]) {
+pub fn simulate_app(app: App, steps: [Step]) -> World {
   var world = World(app)
   for step in steps { world.take_step(step) }
+  for depth, draft in copy world.missing { world.record_loss(depth, draft.screen, left: none) }
+  world
+}
 
-  never_found = world.missing.map((depth, draft) => (app.label(depth), draft.screen.remembered))
-
+fn check(app: App, steps: [Step]) {
+  world = simulate_app(app, steps)
   found = replay.replay(events_of(world.script), Settings { ignored: ["pin"] })
   expect found.deaths == world.deaths
   expect found.visits.values().sum() == world.visits
-  expect found.returns.map(back => (back.screen, back.absence, back.outcome)) == world.returns
-  expect found.losses.map(loss => (loss.place.label(), Int(loss.fields))).sorted()
-    == (world.losses + never_found).sorted()
+  expect found.returns.map(back => (back.screen, back.absence, back.outcome))
+    == world.returns.map(back => (back.path[back.goal], back.absence, back.outcome))
+  expect found.losses
+      .map(loss => (loss.stake.return_id, loss.place.label(), Int(loss.fields)))
+      .sorted()
+    == world.losses.map(loss => (loss.blame, app.label(loss.depth), loss.fields())).sorted()
 }
 
 test "the replay finds what really happened" (app: App, steps: List<Step>) { check(app, steps) }
