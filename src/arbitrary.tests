@@ -1,5 +1,6 @@
 // Arbitrary events, for generated tests. There are few screens, processes and delays, so that they
 // often concern each other.
+import json
 import ./events { Action, Event, Place, Source }
 import ./replay { Settings }
 
@@ -75,4 +76,42 @@ pub fn events_from(lines: [Line]) -> List<Event> {
   }
 
   made
+}
+
+// The event as a line of the log.
+pub fn line_of(device: Str, event: Event) -> Text {
+  (name, place, filled): (Str, Place?, Int?) = match event.action {
+    :launch(_, :link(target)) => ("launch", target, none)
+    :launch(_, _) => ("launch", none, none)
+    :background => ("background", none, none)
+    :quit => ("quit", none, none)
+    :rotate => ("rotate", none, none)
+    :open(place, filled) => ("open", place, filled)
+    :close(place) => ("close", place, none)
+    :fields(place, filled) => ("fields", place, filled)
+    :save(place, filled) => ("save", place, filled)
+    :submit(place) => ("submit", place, none)
+    :discard(place) => ("discard", place, none)
+  }
+
+  var line = json.object().put("time", event.time.ms()).put("device", device).put("event", name)
+  if place is some(named) {
+    line = line.put("screen", named.screen).put("task", named.task)
+  }
+
+  if event.action is :launch(process, via) {
+    line = line.put("process", process).put("via", match via {
+      :icon => "icon"
+      :recents => "recents"
+      :link(_) => "link"
+    })
+  }
+
+  "{line.put("filled", filled).finish()}\n"
+}
+
+test "an arbitrary event reads back from its line" (lines: List<Line>) {
+  for event in events_from(lines) {
+    expect events.parse(line_of("a", event), event.source) == ("a", event)
+  }
 }

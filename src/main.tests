@@ -1,6 +1,7 @@
 // These tests run the real main on a simulated machine.
 import json
 import server/scenarios { CommandResult, run_command }
+import ./arbitrary { Line, events_from, line_of }
 import ./expected { Failure, failures_of }
 import ./shorthand { log_of }
 import ./simulation { App, Step, simulate_app }
@@ -144,6 +145,55 @@ test "phones don't affect each other, however their lines are mixed" with scenar
     expect run_command("--timeline a", input: mixed)
       == run_command("--timeline a", input: first.join(""))
     expect run_command("", input: mixed).stdout.contains("Lost: 4 fields in 1 draft")
+  })
+}
+
+// Deals two phones' lines into one log, taking the first phone's next line for each true turn. The
+// other two logs each have one phone's lines blanked out, so that the line numbers stay the same.
+fn mix(first: [Line], second: [Line], turns: [Bool]) -> (Text, Text, Text) {
+  var a = events_from(first).reversed(), b = events_from(second).reversed()
+  var both = "", only_a = "", only_b = ""
+  for turn in 0..a.size + b.size {
+    if (turns.get(turn) == true or b.is_empty()) and a.pop() is some(event) {
+      (both, only_a, only_b) =
+        (both + line_of("a", event), only_a + line_of("a", event), only_b + "\n")
+    } else {
+      line = if b.pop() is some(event) { line_of("b", event) } else { panic("no lines are left") }
+      (both, only_a, only_b) = (both + line, only_a + "\n", only_b + line)
+    }
+  }
+
+  (both, only_a, only_b)
+}
+
+test "any two phones' report is the sum of their own" (
+  first: List<Line>,
+  second: List<Line>,
+  turns: List<Bool>,
+) with scenarios {
+  (both, only_a, only_b) = mix(first, second, turns)
+  with_tool(() => {
+    for (device, own) in [("a", only_a), ("b", only_b)] {
+      expect run_command("--timeline {device}", input: both)
+        == run_command("--timeline {device}", input: own)
+    }
+
+    outputs = [both, only_a, only_b].map(log => run_command("--json", input: log).stdout)
+    (whole, a, b) = (json.parse(outputs[0]), json.parse(outputs[1]), json.parse(outputs[2]))
+    for total in whole.at("totals").entries() {
+      expect total.value.int()
+        == a.at("totals").at(total.name).int() + b.at("totals").at(total.name).int()
+    }
+
+    own_entries = a.at("screens").items().list() + b.at("screens").items().list()
+    names = whole.at("screens").list(entry => entry.at("screen").text())
+    expect Set.of(names) == Set.of(own_entries.map(entry => entry.at("screen").text()))
+    for entry in whole.at("screens").items() {
+      parts = own_entries.filter(part => part.at("screen").equals(entry.at("screen")))
+      for key in ["fields_lost", "drafts_lost", "wrong_screens", "devices"] {
+        expect entry.at(key).int() == parts.sum(part => part.at(key).int())
+      }
+    }
   })
 }
 
