@@ -1,5 +1,5 @@
 // What replaying one device's events has shown.
-import ./events { Count, Place, Source, Via }
+import ./events { Count, Event, Place, Source, Via }
 import ./watch { Stake, Watch }
 
 // What became of the process while the user was away.
@@ -30,6 +30,20 @@ pub data Return {
   outcome: Outcome = :unseen,
 }
 
+pub spec fn Return.is_launched_by(self, event: Event) -> Bool {
+  event.action is :launch(_, via) and @via == via and @source == event.source
+}
+
+// The launch came from a link that names neither the screen that should come back, nor one above
+// it.
+pub spec fn Return.is_by_other_link(self) -> Bool {
+  @via is :link(target) and every at, step in @path {
+    if target == step {
+      every below in 0..at + 1 { @path[below].screen != @screen }
+    }
+  }
+}
+
 // Fields that the user had filled in, and didn't get back.
 pub data Loss {
   place: Place,
@@ -52,6 +66,28 @@ pub data Findings {
   // Drafts whose screens logged no count after they were rebuilt, or never were rebuilt.
   unchecked_drafts: Int = 0,
   missing_launches: Int = 0,
+}
+
+// The stake is that of a return which wasn't by a link to something else.
+pub spec fn Findings.may_blame(self, stake: Stake) -> Bool {
+  0 <= stake.return_id < @returns.size and @returns[stake.return_id].outcome is not :elsewhere
+}
+
+pub spec fn Findings.excuses_links(self) -> Bool {
+  every back in @returns {
+    if back.is_by_other_link() { back.outcome is :elsewhere }
+  }
+}
+
+pub spec fn Findings.keeps_returns(self, before: Findings) -> Bool {
+  @returns.size >= before.returns.size and every id, was in before.returns {
+    back = @returns[id]
+    back.path == was.path
+      and back.screen == was.screen
+      and back.via == was.via
+      and back.source == was.source
+      and (was.outcome is :unseen or back.outcome == was.outcome)
+  }
 }
 
 pub fn Findings.conclude(edit self, place: Place, watch: Watch) {

@@ -34,12 +34,50 @@ pub type Phone {
   // Until then, a screen that closes and opens again is only being turned around.
   rotating_until: Moment? = none,
 }
+  // Only a return with no outcome is being judged.
+  claim if @arrival?.return_id is some(id) {
+    0 <= id < @findings.returns.size and @findings.returns[id].outcome is :unseen
+  }
+  // No draft is lost to a link to something else, or is being watched for one.
+  claim every visit in @stack.visits {
+    if visit.draft.watch is some(watch) { @findings.may_blame(watch.stake) }
+  }
+  claim every doubt in @findings.doubts { @findings.may_blame(doubt.loss.stake) }
+  // What a link can't take back is only put down to a return that has been judged.
+  claim every _, stray in @strays.waiting {
+    if stray.visit.draft.watch is some(watch) {
+      @findings.may_blame(watch.stake) and @arrival?.return_id != watch.stake.return_id
+    }
+  }
+  claim every loss in @findings.losses {
+    @findings.may_blame(loss.stake) and @arrival?.return_id != loss.stake.return_id
+  }
+  // A return keeps its facts, and its outcome once it has one.
+  claim every method { @findings.keeps_returns(old @findings) }
 
 pub fn Phone.new(settings: Settings) -> Phone { Phone { settings } }
 
 pub fn replay(events: [Event], settings: Settings) -> Findings {
+  // A return by a link to something else is never the wrong screen, and no draft is lost to it,
+  // whatever comes before or after it.
+  claim result.excuses_links()
+  claim every loss in result.losses { not result.returns[loss.stake.return_id].is_by_other_link() }
+
+  // Each return is a launch in the log, and has its line.
+  claim every back in result.returns {
+    any event in events { back.is_launched_by(event) }
+  }
+
   var phone = Phone(settings)
-  for event in events { phone.take_event(event) }
+  for event in events {
+    invariant phone.findings.excuses_links()
+    invariant every back in phone.findings.returns {
+      any launch in events { back.is_launched_by(launch) }
+    }
+
+    phone.take_event(event)
+  }
+
   phone.end_log()
   phone.findings
 }
@@ -59,6 +97,22 @@ pub fn Phone.take_event(edit self, event: Event) {
 
   // A rotation can't make the next launch look like a death either.
   claim if event.action is :rotate { @process == old @process }
+
+  claim if (old @findings).excuses_links() { @findings.excuses_links() }
+  claim every id in (old @findings.returns.size)..@findings.returns.size {
+    @findings.returns[id].is_launched_by(event)
+  }
+
+  // A link to something else that's delivered while a launch is settling belongs to that launch.
+  claim if event.action is :launch(process, :link(target))
+      and old @process == process
+      and old @away is none
+      and old @arrival is some(arrival)
+      and not arrival.is_over(event.time)
+      and arrival.return_id is some(id)
+      and every goal in arrival.goals { target != goal } {
+    @findings.returns[id].outcome is :elsewhere
+  }
 
   @pass_time(event.time)
   if not @settings.ignores(event) { @apply(event) }
@@ -139,6 +193,8 @@ fn Phone.launch(edit self, process: Str, via: Via, event: Event) {
     @arrival?.return_id is none and every visit in @stack.visits { visit.draft.watch is none }
   }
 
+  claim if (old @findings).excuses_links() { @findings.excuses_links() }
+
   is_known = @process is not none and @away?.follows_gap != true
   has_died = @process is some(known) and known != process
   if has_died { @findings.deaths += 1 }
@@ -160,12 +216,23 @@ fn Phone.launch(edit self, process: Str, via: Via, event: Event) {
 
 // Nothing is judged unless the log shows how the user got here.
 fn Phone.begin_arrival(edit self, is_known: Bool, via: Via, launch: Event) {
+  proved require @arrival is none and @rotating_until is none
+  claim @findings.returns.size == old @findings.returns.size
+    or (@findings.returns.size == old @findings.returns.size + 1
+      and @arrival is some(arrival)
+      and arrival.return_id == old @findings.returns.size
+      and if @findings.returns[old @findings.returns.size].is_by_other_link() {
+        leads_elsewhere(via, arrival.goals)
+      })
+
   claim @arrival is some(arrival) and every goal in arrival.goals { (old @stack).holds(goal) }
 
   // Screens that were never rebuilt can't have been what the user was looking at.
   @stack.close_above_front()
   @tidy()
   @conclude_watches(watch => watch.fate() is not :unchecked)
+
+  prove every visit in @stack.visits { visit.presence is not :closed }
 
   now = launch.time
   goals: List<Place> = if is_known { @stack.goals() } else { [] }
@@ -181,6 +248,14 @@ fn Phone.begin_arrival(edit self, is_known: Bool, via: Via, launch: Event) {
       source: launch.source,
       rotation: if @away?.was_rotated == true { :while_away } else { none },
     })
+  }
+
+  prove if return_id is some(id) {
+    back = @findings.returns[id]
+    first = back.path.size - goals.size
+    first >= 0
+      and back.path[first].screen == back.screen
+      and every at, goal in goals { back.path[first + at] == goal }
   }
 
   @arrival = Arrival { return_id, goals, deadline: @settled(now), front_since: now }
@@ -213,16 +288,17 @@ fn Phone.follow_link(edit self) {
   claim every visit in @stack.visits { visit.draft.watch is none }
   claim identical(@findings.losses, old @findings.losses)
 
-  if @arrival?.return_id is some(id) {
-    @findings.doubts.retain(doubt => doubt.loss.stake.return_id != id)
-  }
-
-  @decide(:elsewhere)
   @stack.excuse_drafts()
+  edit arrival = @arrival else return
+  id = arrival.return_id.take() else return
+  @findings.returns[id].outcome = :elsewhere
+  @findings.doubts.retain(doubt => doubt.loss.stake.return_id != id)
 }
 
 // Records the outcome of the return that's being judged, if there is one. The first outcome stands.
 fn Phone.decide(edit self, outcome: Outcome) {
+  proved require outcome is not :elsewhere
+
   edit arrival = @arrival else return
   if arrival.return_id.take() is some(id) { @findings.returns[id].outcome = outcome }
 }
@@ -230,17 +306,21 @@ fn Phone.decide(edit self, outcome: Outcome) {
 fn Phone.end_arrival(edit self) {
   arrival = @arrival else return
   @stack.close_above_front()
+  @decide(arrival.outcome())
+  @arrival = none
   if arrival.outcome() is :wrong(_) and arrival.return_id is some(id) {
     @strand_drafts(id, arrival.goals)
   }
 
-  @decide(arrival.outcome())
-  @arrival = none
   @tidy()
 }
 
 // The app closed these screens or never rebuilt them, so their drafts weren't discarded.
 fn Phone.strand_drafts(edit self, return_id: Int, goals: [Place]) {
+  proved require @arrival is none
+  proved require 0 <= return_id < @findings.returns.size
+    and @findings.returns[return_id].outcome is :wrong(_)
+
   watched = @stack.visits.filter_map(visit => visit.draft.watch.map(_ => visit.place))
   companions = watched + goals
   var closed = @stack.sweep()
@@ -327,6 +407,8 @@ fn Phone.open(edit self, place: Place, now: Moment) {
 
 // It goes beneath the screens that may yet be restored or turned around.
 fn Phone.push(edit self, take visit: Visit) {
+  proved require if visit.draft.watch is some(watch) { @findings.may_blame(watch.stake) }
+
   at = if @arrival is none { @stack.height() } else { @stack.depth() }
   @stack.visits.insert(at, visit)
 }

@@ -55,6 +55,10 @@ pub fn Stack.height(self) -> Int {
 
 // The way from the bottom of the stack to the front.
 pub fn Stack.path(self) -> List<Place> {
+  claim if every visit in @visits { visit.presence is not :closed } {
+    result.size == @depth() and every at, step in result { step == @visits[at].place }
+  }
+
   @visits[..@depth()].filter_map(visit => if visit.presence is :closed {
     none
   } else {
@@ -66,6 +70,8 @@ pub fn Stack.path(self) -> List<Place> {
 // finished ones above it. There are none if the user had just finished, and left no other draft.
 pub fn Stack.goals(self) -> List<Place> {
   claim every goal in result { @holds(goal) }
+  claim result.size <= @depth()
+  claim every at, goal in result { goal == @visits[@depth() - result.size + at].place }
 
   shown = @visits[..@depth()]
   top = shown.last() else return []

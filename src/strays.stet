@@ -23,7 +23,7 @@ fn Stray.clues(self) -> List<Clue> {
 
 // Strays pile up for as long as the log lasts, so no event may have to search them all.
 pub type Strays {
-  waiting: Map<Place, Stray> = Map(),
+  pub readonly waiting: Map<Place, Stray> = Map(),
   by_clue: Map<Clue, Set<Place>> = Map(),
   latest_by_screen: Map<Text, Place> = Map(),
 }
@@ -60,6 +60,8 @@ pub fn Strays.remove_all(edit self) -> List<Visit> {
 // Forgets the drafts that may have been steps of a task that's now finished. `steps` are the task's
 // screens. Signing in on the wrong screen finishes none, since it wasn't one of their companions.
 pub fn Strays.finish(edit self, place: Place, steps: [Place]) {
+  claim every key, stray in @waiting { (old @waiting).get(key) == stray }
+
   clues: List<Clue> = if place.task is none {
     steps.map(step => Clue.companion(step)) + [:companion_screen(place.screen)]
   } else {
