@@ -4,7 +4,7 @@ import ./watch { Stake, Watch, is_wipe }
 
 pub type Draft {
   // The latest count.
-  filled: Count = 0,
+  pub readonly filled: Count = 0,
   // A return that wasn't judged may have cleared those fields, so there's nothing to lose until
   // they're counted again.
   is_stale: Bool = false,
@@ -33,6 +33,20 @@ pub fn Draft.unfinished(self) -> Count {
 
 pub spec fn Draft.has_nothing_to_lose(self) -> Bool {
   (@is_stale or @filled <= @finished) and @wiped == 0 and @watch is none
+}
+
+// Finished work that a screen still shows, and how long a count may be taken to repeat it.
+pub data Sent { shown: Count, echo_until: Moment }
+
+// It has nothing to lose, and if `sent` is given, it remembers that as finished.
+pub spec fn Draft.is_only(self, sent: Sent?) -> Bool {
+  @has_nothing_to_lose()
+    and if sent is some(work) {
+      @is_finished
+        and work.shown <= @filled <= @finished
+        and @echo_until is some(end)
+        and work.echo_until <= end
+    }
 }
 
 // `settled` is when the app will have had time to finish whatever it's doing now.
@@ -108,6 +122,7 @@ pub fn Draft.excuse(edit self, has_survived: Bool) {
 // The user submitted it or threw it away.
 pub fn Draft.finish(edit self, settled: Moment) {
   claim @has_nothing_to_lose()
+  claim @is_only(Sent { shown: old @filled, echo_until: settled })
 
   @finished = @filled
   @is_finished = true

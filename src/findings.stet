@@ -90,6 +90,17 @@ pub spec fn Findings.keeps_returns(self, before: Findings) -> Bool {
   }
 }
 
+// The drafts that a screen has lost, or that may yet be confirmed as lost.
+pub fn Findings.losses_on(self, place: Place) -> Int {
+  @losses.count(loss => loss.place == place) + @doubts.count(doubt => doubt.loss.place == place)
+}
+
+pub fn Findings.visits_to(self, place: Place) -> Int { @visits.get(place.screen) else 0 }
+
+pub spec fn Findings.counts_a_visit(self, before: Findings, place: Place) -> Bool {
+  @visits_to(place) == before.visits_to(place).saturating_add(1)
+}
+
 pub fn Findings.conclude(edit self, place: Place, watch: Watch) {
   match watch.fate() {
     :intact => {}

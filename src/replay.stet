@@ -1,5 +1,8 @@
 // Follows one phone through its events.
+part pledge
+
 import ./arrival { Arrival, leads_elsewhere }
+import ./draft { Sent }
 import ./events { Count, Event, Place, Via }
 import ./findings { Findings, Loss, Outcome, Return }
 import ./stack { Stack, Visit }
@@ -52,6 +55,16 @@ pub type Phone {
   claim every loss in @findings.losses {
     @findings.may_blame(loss.stake) and @arrival?.return_id != loss.stake.return_id
   }
+  // A draft is only followed once: no screen is in the stack twice, or both there and missing.
+  claim @stack.has_no_repeats()
+  claim every visit in @stack.visits { not @strays.waiting.has(visit.place) }
+  // Nothing but a count or a new visit can give a screen something to lose.
+  claim every method except [take_event, apply, open, push, count, finish] {
+    every pledge: Pledge {
+      if (old self).keeps(pledge) { @keeps(pledge) }
+    }
+  }
+  claim every method { @settings == old @settings }
   // A return keeps its facts, and its outcome once it has one.
   claim every method { @findings.keeps_returns(old @findings) }
 
@@ -103,6 +116,15 @@ pub fn Phone.take_event(edit self, event: Event) {
     @findings.returns[id].is_launched_by(event)
   }
 
+  // A screen with nothing to lose stays that way, unless this is new work on it.
+  claim @keeps_pledges(old self, event)
+
+  // A submit or a discard leaves nothing to lose, on its screen or on any other step of its task.
+  claim @makes_pledges(old self, event)
+
+  // Nor does a link to something else that starts a new process.
+  claim if event.action is :launch(process, via) and old @process != process { @is_excused_by(via) }
+
   // A link to something else that's delivered while a launch is settling belongs to that launch.
   claim if event.action is :launch(process, :link(target))
       and old @process == process
@@ -115,6 +137,10 @@ pub fn Phone.take_event(edit self, event: Event) {
   }
 
   @pass_time(event.time)
+  prove every pledge: Pledge {
+    if (old self).is_pledged_by(event, pledge) { @is_pledged_by(event, pledge) }
+  }
+
   if not @settings.ignores(event) { @apply(event) }
   @tidy()
   if edit @arrival is some(arrival) { arrival.observe(@stack.front_place(), event.time) }
@@ -146,6 +172,13 @@ fn Settings.ignores(self, event: Event) -> Bool {
 }
 
 fn Phone.apply(edit self, event: Event) {
+  proved require not @settings.ignores(event)
+  claim if event.action is :launch(process, via) and old @process != process { @is_excused_by(via) }
+
+  claim @makes_pledges(old self, event)
+
+  claim @keeps_pledges(old self, event)
+
   now = event.time
   match event.action {
     :launch(process, via) => @launch(process, via, event)
@@ -165,6 +198,9 @@ fn Phone.apply(edit self, event: Event) {
 
 // Draws the conclusions that only needed time to pass.
 fn Phone.pass_time(edit self, now: Moment) {
+  claim if old @arrival is none { @arrival is none and identical(@strays, old @strays) }
+  claim @stack.is_within(old @stack)
+
   if @rotating_until is some(end) and now > end { @end_rotation() }
   if @arrival is some(arrival) and arrival.is_over(now) { @end_arrival() }
   if @arrival is not none { return }
@@ -177,7 +213,9 @@ fn Phone.settled(self, now: Moment) -> Moment { now + @settings.settle }
 fn Phone.is_rebuilding(self) -> Bool { @rotating_until is not none or @arrival is not none }
 
 fn Phone.tidy(edit self) {
-  claim every visit in @stack.visits { (old @stack).holds(visit.place) }
+  claim if (old self).is_rebuilding() { identical(self, old self) }
+
+  claim @stack.is_within(old @stack)
 
   if @is_rebuilding() { return }
   var closed = @stack.sweep()
@@ -194,6 +232,23 @@ fn Phone.launch(edit self, process: Str, via: Via, event: Event) {
   }
 
   claim if (old @findings).excuses_links() { @findings.excuses_links() }
+
+  claim if old @process != process { @is_excused_by(via) }
+
+  claim @process == process
+  claim @findings.deaths
+    == old @findings.deaths + if old @process is some(known) and known != process { 1 } else { 0 }
+  claim every id in (old @findings.returns.size)..@findings.returns.size {
+    @findings.returns[id].via == via and @findings.returns[id].source == event.source
+  }
+
+  claim if old @process == process
+      and old @away is none
+      and old @arrival is some(arrival)
+      and arrival.return_id is some(id)
+      and leads_elsewhere(via, arrival.goals) {
+    @findings.returns[id].outcome is :elsewhere
+  }
 
   is_known = @process is not none and @away?.follows_gap != true
   has_died = @process is some(known) and known != process
@@ -263,6 +318,8 @@ fn Phone.begin_arrival(edit self, is_known: Bool, via: Via, launch: Event) {
 
 // An arrival that showed nothing carries over to the next launch, so it may see several deaths.
 fn Phone.lose_process(edit self) {
+  claim @stack.is_unbuilt()
+
   @stack.suspend()
   id = @arrival?.return_id else return
   edit absence = @findings.returns[id].absence
@@ -272,11 +329,15 @@ fn Phone.lose_process(edit self) {
 }
 
 fn Phone.watch_drafts(edit self, now: Moment) {
+  claim if (old @stack).is_unbuilt() { @stack.is_unbuilt() }
+
   id = @arrival?.return_id else return @stack.excuse_drafts()
   @stack.begin_watches(id, @settled(now))
 }
 
 fn Phone.conclude_watches(edit self, is_due: fn(Watch) -> Bool) {
+  claim @stack.is_within(old @stack)
+
   for edit visit in @stack.visits {
     if visit.draft.watch is some(watch) and is_due(watch) { visit.conclude(edit @findings) }
   }
@@ -287,6 +348,11 @@ fn Phone.follow_link(edit self) {
   claim @arrival?.return_id is none
   claim every visit in @stack.visits { visit.draft.watch is none }
   claim identical(@findings.losses, old @findings.losses)
+  claim if (old @stack).is_unbuilt() {
+    every visit in @stack.visits { visit.draft.has_nothing_to_lose() }
+  }
+
+  claim @arrival?.goals == old @arrival?.goals
 
   @stack.excuse_drafts()
   edit arrival = @arrival else return
@@ -304,6 +370,8 @@ fn Phone.decide(edit self, outcome: Outcome) {
 }
 
 fn Phone.end_arrival(edit self) {
+  claim @stack.is_within(old @stack)
+
   arrival = @arrival else return
   @stack.close_above_front()
   @decide(arrival.outcome())
@@ -320,6 +388,7 @@ fn Phone.strand_drafts(edit self, return_id: Int, goals: [Place]) {
   proved require @arrival is none
   proved require 0 <= return_id < @findings.returns.size
     and @findings.returns[return_id].outcome is :wrong(_)
+  claim @stack.is_within(old @stack)
 
   watched = @stack.visits.filter_map(visit => visit.draft.watch.map(_ => visit.place))
   companions = watched + goals
@@ -385,6 +454,20 @@ fn Phone.open(edit self, place: Place, now: Moment) {
     identical(@findings.visits, old @findings.visits)
   }
 
+  claim every pledge: Pledge {
+    if (old self).keeps(pledge) and place != pledge.place { @keeps(pledge) }
+  }
+
+  claim every pledge: Pledge {
+    if (old self).keeps(pledge) and place == pledge.place and (old @stack).holds(place) {
+      @keeps(pledge.rebuilt(@settled(now)))
+    }
+  }
+
+  claim if not (old @stack).holds(place) { @findings.counts_a_visit(old @findings, place) }
+
+  claim every visit in @stack.visits { visit.place == place or (old @stack).holds(visit.place) }
+
   settled = @settled(now)
   if edit @away is some(away) and @rotating_until is none { away.has_opened_a_screen = true }
 
@@ -408,6 +491,7 @@ fn Phone.open(edit self, place: Place, now: Moment) {
 // It goes beneath the screens that may yet be restored or turned around.
 fn Phone.push(edit self, take visit: Visit) {
   proved require if visit.draft.watch is some(watch) { @findings.may_blame(watch.stake) }
+  proved require not @stack.holds(visit.place) and not @strays.waiting.has(visit.place)
 
   at = if @arrival is none { @stack.height() } else { @stack.depth() }
   @stack.visits.insert(at, visit)
@@ -426,6 +510,19 @@ fn Phone.close(edit self, place: Place, now: Moment) {
 }
 
 fn Phone.count(edit self, place: Place, filled: Count, now: Moment) {
+  claim every pledge: Pledge {
+    if (old self).keeps(pledge) and not place.refers_to(pledge.place) { @keeps(pledge) }
+  }
+
+  claim every pledge: Pledge {
+    if (old self).keeps(pledge)
+        and place.refers_to(pledge.place)
+        and not (old self).is_ambiguous(place, pledge.place)
+        and pledge.counted(filled, now) is some(next) {
+      @keeps(next)
+    }
+  }
+
   // A screen that had only been covered isn't opened again when the user goes back to it.
   if @stack.find_mentioned(place) is none { @push(@strays.remove_mentioned(place) else return) }
 
@@ -445,6 +542,27 @@ fn Phone.save(edit self, place: Place, filled: Count) {
 }
 
 fn Phone.finish(edit self, mentioned: Place, now: Moment) {
+  claim every place: Place {
+    if (old self).is_ended_by(mentioned, place) {
+      not @strays.waiting.has(place) and every at, visit in @stack.visits {
+        if visit.place == place {
+          visit.draft.is_only(Sent {
+            shown: (old @stack).visits[at].draft.filled,
+            echo_until: @settled(now),
+          })
+        }
+      }
+    }
+  }
+
+  claim @stack.visits.size == old @stack.visits.size
+  claim every pledge: Pledge {
+    if (old self).keeps(pledge)
+        and not (pledge.sent is some(sent) and @settled(now) < sent.echo_until) {
+      @keeps(pledge)
+    }
+  }
+
   place = if @stack.find_mentioned(mentioned) is some(at) {
     @stack.visits[at].place
   } else {

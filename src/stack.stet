@@ -1,5 +1,5 @@
 // The screens that are open on one phone.
-import ./draft { Draft }
+import ./draft { Draft, Sent }
 import ./events { Place }
 import ./findings { Findings }
 
@@ -25,6 +25,25 @@ pub data Stack { visits: List<Visit> = [] }
 
 pub spec fn Stack.holds(self, place: Place) -> Bool {
   any visit in @visits { visit.place == place }
+}
+
+// No screen has been added, and no count has changed.
+pub spec fn Stack.is_within(self, before: Stack) -> Bool {
+  every visit in @visits {
+    any was in before.visits {
+      was.place == visit.place and was.draft.filled == visit.draft.filled
+    }
+  }
+}
+
+pub spec fn Stack.is_unbuilt(self) -> Bool {
+  every visit in @visits { visit.presence is not :live }
+}
+
+pub spec fn Stack.has_no_repeats(self) -> Bool {
+  every at, visit in @visits {
+    every below in 0..at { @visits[below].place != visit.place }
+  }
 }
 
 // The position of the screen that the user sees.
@@ -83,11 +102,13 @@ pub fn Stack.goals(self) -> List<Place> {
 // Finishes every screen that may be a step of this screen's task.
 pub fn Stack.finish(edit self, place: Place, settled: Moment) {
   claim @visits.size == old @visits.size
+  claim every at, before in old @visits { @visits[at].place == before.place }
   claim every at, before in old @visits {
     if before.place.task is some(one) and place.task is some(other) and one != other {
       identical(@visits[at], before)
     } else {
       @visits[at].draft.has_nothing_to_lose()
+        and @visits[at].draft.is_only(Sent { shown: before.draft.filled, echo_until: settled })
     }
   }
 

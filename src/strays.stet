@@ -13,8 +13,14 @@ pub data Stray {
 type Clue = task(Text?) | companion(Place) | companion_screen(Text)
 
 fn Stray.clues(self) -> List<Clue> {
+  claim result.has(:task(@visit.place.task))
+  claim every place in @companions { result.has(:companion_screen(place.screen)) }
+
   var clues: List<Clue> = [:task(@visit.place.task)]
-  for place in @companions {
+  for at, place in @companions {
+    invariant clues.has(:task(@visit.place.task))
+    invariant every done in @companions[..at] { clues.has(:companion_screen(done.screen)) }
+
     clues += [:companion(place), :companion_screen(place.screen)]
   }
 
@@ -27,12 +33,37 @@ pub type Strays {
   by_clue: Map<Clue, Set<Place>> = Map(),
   latest_by_screen: Map<Text, Place> = Map(),
 }
+  claim every place, stray in @waiting { stray.visit.place == place }
+  // A stray can be found by its own task, and by its own screen.
+  claim every place, stray in @waiting {
+    stray.companions.has(place)
+      and is_listed(@by_clue, :task(place.task), place)
+      and is_listed(@by_clue, :companion_screen(place.screen), place)
+  }
+  claim every screen, place in @latest_by_screen { place.screen == screen }
+
+spec fn is_listed(by_clue: Map<Clue, Set<Place>>, clue: Clue, place: Place) -> Bool {
+  by_clue.get(clue) is some(places) and places.has(place)
+}
 
 pub fn Strays.new() -> Strays { Strays {} }
 
 pub fn Strays.add(edit self, take stray: Stray) {
+  proved require stray.companions.has(stray.visit.place)
+
   place = stray.visit.place
-  for clue in stray.clues() { @by_clue.get_or_insert(clue, Set()).add(place) }
+  clues = stray.clues()
+  for at, clue in clues {
+    invariant every done in clues[..at] { is_listed(@by_clue, done, place) }
+    invariant every other: Clue {
+      every key: Place {
+        if is_listed(old @by_clue, other, key) { is_listed(@by_clue, other, key) }
+      }
+    }
+
+    @by_clue.get_or_insert(clue, Set()).add(place)
+  }
+
   @latest_by_screen[place.screen] = place
   @waiting[place] = stray
 }
@@ -57,10 +88,15 @@ pub fn Strays.remove_all(edit self) -> List<Visit> {
   replace(edit self, Strays()).waiting.map((_, stray) => stray.visit)
 }
 
+pub spec fn is_named_by(finished: Place, place: Place) -> Bool {
+  if finished.task is none { place.screen == finished.screen } else { place.task == finished.task }
+}
+
 // Forgets the drafts that may have been steps of a task that's now finished. `steps` are the task's
 // screens. Signing in on the wrong screen finishes none, since it wasn't one of their companions.
 pub fn Strays.finish(edit self, place: Place, steps: [Place]) {
   claim every key, stray in @waiting { (old @waiting).get(key) == stray }
+  claim every key, _ in @waiting { not is_named_by(place, key) }
 
   clues: List<Clue> = if place.task is none {
     steps.map(step => Clue.companion(step)) + [:companion_screen(place.screen)]
@@ -68,8 +104,27 @@ pub fn Strays.finish(edit self, place: Place, steps: [Place]) {
     [:task(place.task), :task(none)]
   }
 
-  for clue in clues {
-    for candidate in @by_clue.get(clue)?.keys() else [] {
+  spec own_clue: Clue = if place.task is none {
+    :companion_screen(place.screen)
+  } else {
+    :task(place.task)
+  }
+
+  for done, clue in clues {
+    invariant every key, stray in @waiting { (old @waiting).get(key) == stray }
+    invariant if clues[..done].has(own_clue) {
+      every key, _ in @waiting { not is_named_by(place, key) }
+    }
+
+    candidates = @by_clue.get(clue)?.keys() else []
+    for at, candidate in candidates {
+      invariant every key, stray in @waiting { (old @waiting).get(key) == stray }
+      invariant every key, _ in @waiting {
+        if is_named_by(place, key) {
+          not clues[..done].has(own_clue) and if clue == own_clue { candidates[at..].has(key) }
+        }
+      }
+
       stray = @waiting.get(candidate) else panic("only a waiting stray is listed")
       if stray.is_finished_by(place, steps) { _ = @remove(candidate) }
     }
