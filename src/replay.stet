@@ -1,5 +1,5 @@
 // Follows one phone through its events.
-part pledge
+part pledge, turning
 
 import ./arrival { Arrival, leads_elsewhere }
 import ./draft { Sent }
@@ -111,6 +111,13 @@ pub fn Phone.take_event(edit self, event: Event) {
   // A rotation can't make the next launch look like a death either.
   claim if event.action is :rotate { @process == old @process }
 
+  // The screens that are built outlast a rotation, and its settling time.
+  claim if event.action is :rotate {
+    @is_turning_until(@settled(event.time)) and @stack.keeps_built(old @stack)
+  }
+
+  claim @keeps_turning(old self, event)
+
   claim if (old @findings).excuses_links() { @findings.excuses_links() }
   claim every id in (old @findings.returns.size)..@findings.returns.size {
     @findings.returns[id].is_launched_by(event)
@@ -173,6 +180,11 @@ fn Settings.ignores(self, event: Event) -> Bool {
 
 fn Phone.apply(edit self, event: Event) {
   proved require not @settings.ignores(event)
+  claim if event.action is :rotate {
+    @is_turning_until(@settled(event.time)) and identical(@stack, old @stack)
+  }
+
+  claim @keeps_turning(old self, event)
   claim if event.action is :launch(process, via) and old @process != process { @is_excused_by(via) }
 
   claim @makes_pledges(old self, event)
@@ -198,6 +210,13 @@ fn Phone.apply(edit self, event: Event) {
 
 // Draws the conclusions that only needed time to pass.
 fn Phone.pass_time(edit self, now: Moment) {
+  claim @stack.keeps_built(old @stack)
+  claim every end: Moment {
+    if (old self).is_turning_until(end) and now <= end {
+      @is_turning_until(end) and @stack.covers(old @stack)
+    }
+  }
+
   claim if old @arrival is none { @arrival is none and identical(@strays, old @strays) }
   claim @stack.is_within(old @stack)
 
@@ -213,6 +232,7 @@ fn Phone.settled(self, now: Moment) -> Moment { now + @settings.settle }
 fn Phone.is_rebuilding(self) -> Bool { @rotating_until is not none or @arrival is not none }
 
 fn Phone.tidy(edit self) {
+  claim @stack.keeps_built(old @stack)
   claim if (old self).is_rebuilding() { identical(self, old self) }
 
   claim @stack.is_within(old @stack)
@@ -336,6 +356,8 @@ fn Phone.watch_drafts(edit self, now: Moment) {
 }
 
 fn Phone.conclude_watches(edit self, is_due: fn(Watch) -> Bool) {
+  claim @stack.keeps_built(old @stack)
+  claim @stack.covers(old @stack)
   claim @stack.is_within(old @stack)
 
   for edit visit in @stack.visits {
@@ -370,6 +392,13 @@ fn Phone.decide(edit self, outcome: Outcome) {
 }
 
 fn Phone.end_arrival(edit self) {
+  claim @stack.keeps_built(old @stack)
+  claim if old @rotating_until is not none
+      and old @arrival is some(arrival)
+      and arrival.is_on_goal() {
+    @stack.covers(old @stack)
+  }
+
   claim @stack.is_within(old @stack)
 
   arrival = @arrival else return
@@ -388,6 +417,7 @@ fn Phone.strand_drafts(edit self, return_id: Int, goals: [Place]) {
   proved require @arrival is none
   proved require 0 <= return_id < @findings.returns.size
     and @findings.returns[return_id].outcome is :wrong(_)
+  claim @stack.keeps_built(old @stack)
   claim @stack.is_within(old @stack)
 
   watched = @stack.visits.filter_map(visit => visit.draft.watch.map(_ => visit.place))
@@ -449,6 +479,8 @@ fn Phone.end_rotation(edit self) {
 }
 
 fn Phone.open(edit self, place: Place, now: Moment) {
+  claim @stack.covers(old @stack)
+
   // Building a screen again isn't a new visit.
   claim if (old @stack.visits).any(visit => visit.place == place) {
     identical(@findings.visits, old @findings.visits)
@@ -510,6 +542,7 @@ fn Phone.close(edit self, place: Place, now: Moment) {
 }
 
 fn Phone.count(edit self, place: Place, filled: Count, now: Moment) {
+  claim @stack.covers(old @stack)
   claim every pledge: Pledge {
     if (old self).keeps(pledge) and not place.refers_to(pledge.place) { @keeps(pledge) }
   }

@@ -36,6 +36,18 @@ pub spec fn Stack.is_within(self, before: Stack) -> Bool {
   }
 }
 
+pub spec fn Stack.covers(self, before: Stack) -> Bool {
+  every visit in before.visits { @holds(visit.place) }
+}
+
+pub spec fn Stack.keeps_built(self, before: Stack) -> Bool {
+  every was in before.visits {
+    if was.presence is :live {
+      any visit in @visits { visit.place == was.place and visit.presence is :live }
+    }
+  }
+}
+
 pub spec fn Stack.is_unbuilt(self) -> Bool {
   every visit in @visits { visit.presence is not :live }
 }
