@@ -23,6 +23,7 @@ pub type Draft {
   wiped: Count = 0,
   pub readonly watch: Watch? = none,
 }
+  claim if @watch is some(watch) { watch.stake.fields >= 1 }
 
 pub fn Draft.new() -> Draft { Draft {} }
 

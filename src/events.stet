@@ -101,6 +101,13 @@ fn read_time(value: json.Node) -> Moment {
 pub data Log { devices: Map<Text, List<Event>> = Map() }
 
 pub fn Log.add_line(edit self, line: [u8], source: Source) {
+  // A line is added to the device that it names, and to no other.
+  claim if succeeds and not line.trim().is_empty() and parse(line, source) returns (device, event) {
+    @devices.get(device) == ((old @devices).get(device) else []) + [event] and every other: Text {
+      other == device or @devices.get(other) == (old @devices).get(other)
+    }
+  }
+
   if line.trim().is_empty() { return }
   (device, event) = parse(line, source)
   @devices.get_or_insert(device, []).push(event)

@@ -53,6 +53,8 @@ pub data Loss {
   was_seen: Bool = true,
 }
 
+pub spec fn Loss.is_within_stake(self) -> Bool { 1 <= @fields <= @stake.fields }
+
 // A loss that a submit or a discard may yet explain, since apps often clear a form first.
 pub data Doubt { loss: Loss, until: Moment }
 

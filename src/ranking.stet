@@ -37,14 +37,60 @@ pub data Totals {
 
 pub data Tally { totals: Totals = Totals {}, screens: Map<Text, Screen> = Map() }
 
+spec fn Tally.fields_lost(self, name: Text) -> Int { @screens.get(name)?.fields_lost else 0 }
+
+spec fn Tally.wrong_screens(self, name: Text) -> Int { @screens.get(name)?.wrong_screens else 0 }
+
+spec fn fields_on(loss: Loss, name: Text) -> Int {
+  if loss.place.screen == name { loss.fields } else { 0 }
+}
+
+spec fn is_wrong_for(back: Return, name: Text) -> Bool {
+  back.outcome is :wrong(_) and back.screen == name
+}
+
 pub fn Tally.add(edit self, device: Str, findings: Findings) {
+  // A phone adds its own failures to each screen, whatever the other phones have added.
+  claim every name: Text {
+    @fields_lost(name)
+      == (old self).fields_lost(name) + findings.losses.sum(loss => fields_on(loss, name))
+  }
+
+  claim every name: Text {
+    @wrong_screens(name)
+      == (old self).wrong_screens(name) + findings.returns.count(back => is_wrong_for(back, name))
+  }
+
+  claim @totals.process_deaths == old @totals.process_deaths + findings.deaths
+
   @totals.devices += 1
   @totals.process_deaths += findings.deaths
   @totals.drafts_unchecked += findings.unchecked_drafts
   @totals.missing_launches += findings.missing_launches
-  for name, visits in findings.visits { @screen(name).visits += visits }
-  for back in findings.returns { @add_return(device, back) }
-  for loss in findings.losses {
+  for screen, visits in findings.visits { @screen(screen).visits += visits }
+  for at, back in findings.returns {
+    invariant every name: Text {
+      @wrong_screens(name)
+        == (old self).wrong_screens(name)
+          + findings.returns[..at].count(done => is_wrong_for(done, name))
+    }
+
+    invariant every name: Text { @fields_lost(name) == (old self).fields_lost(name) }
+
+    @add_return(device, back)
+  }
+
+  for at, loss in findings.losses {
+    invariant every name: Text {
+      @wrong_screens(name)
+        == (old self).wrong_screens(name) + findings.returns.count(done => is_wrong_for(done, name))
+    }
+
+    invariant every name: Text {
+      @fields_lost(name)
+        == (old self).fields_lost(name) + findings.losses[..at].sum(done => fields_on(done, name))
+    }
+
     @add_loss(device, findings.returns[loss.stake.return_id], loss)
   }
 }
@@ -54,6 +100,11 @@ fn Tally.screen(edit self, name: Str) -> edit Screen {
 }
 
 fn Tally.add_return(edit self, device: Str, back: Return) {
+  claim every name: Text {
+    @wrong_screens(name)
+      == (old self).wrong_screens(name) + if is_wrong_for(back, name) { 1 } else { 0 }
+  }
+
   match back.outcome {
     :right => @totals.right_screen += 1
     :wrong(_) => {
@@ -67,7 +118,12 @@ fn Tally.add_return(edit self, device: Str, back: Return) {
   }
 
   if back.outcome is :right | :wrong(_) {
-    for name in Set.of(back.path.map(place => place.screen)) { @screen(name).returns += 1 }
+    spec before = self
+    for screen in Set.of(back.path.map(place => place.screen)) {
+      invariant every name: Text { @wrong_screens(name) == before.wrong_screens(name) }
+
+      @screen(screen).returns += 1
+    }
   }
 }
 

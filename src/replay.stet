@@ -55,6 +55,8 @@ pub type Phone {
   claim every loss in @findings.losses {
     @findings.may_blame(loss.stake) and @arrival?.return_id != loss.stake.return_id
   }
+  claim every loss in @findings.losses { loss.is_within_stake() }
+  claim every doubt in @findings.doubts { doubt.loss.is_within_stake() }
   // A draft is only followed once: no screen is in the stack twice, or both there and missing.
   claim @stack.has_no_repeats()
   claim every visit in @stack.visits { not @strays.waiting.has(visit.place) }
@@ -75,6 +77,10 @@ pub fn replay(events: [Event], settings: Settings) -> Findings {
   // whatever comes before or after it.
   claim result.excuses_links()
   claim every loss in result.losses { not result.returns[loss.stake.return_id].is_by_other_link() }
+
+  // Every loss is of at least one field, and at most what was at stake. None is left in doubt.
+  claim every loss in result.losses { loss.is_within_stake() }
+  claim result.doubts.is_empty()
 
   // Each return is a launch in the log, and has its line.
   claim every back in result.returns {
@@ -154,6 +160,8 @@ pub fn Phone.take_event(edit self, event: Event) {
 }
 
 pub fn Phone.end_log(edit self) {
+  claim @findings.doubts.is_empty()
+
   @end_arrival()
   @conclude_watches(_ => true)
   @findings.confirm_doubts(_ => true)

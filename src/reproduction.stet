@@ -4,6 +4,12 @@ import ./ranking { Incident }
 
 // The shortest incident of the kind that did the most harm. It has a lost draft if any does.
 pub fn choose(incidents: [Incident]) -> read Incident? {
+  claim (result is none) == incidents.is_empty()
+  claim if result is some(chosen) {
+    incidents.has(chosen)
+      and (chosen.loss is not none or every other in incidents { other.loss is none })
+  }
+
   harm = Absence.all.map(absence => harm_of(incidents, absence))
   incidents.min_by(incident => {
     (fields, times) = harm[Int(incident.back.absence)]
