@@ -135,7 +135,16 @@ pub fn Phone.take_event(edit self, event: Event) {
   // A submit or a discard leaves nothing to lose, on its screen or on any other step of its task.
   claim @makes_pledges(old self, event)
 
-  // Nor does a link to something else that starts a new process.
+  // Quitting discards every open draft. So does Back, unless the app may be rebuilding the screen.
+  claim if event.action is :quit { @stack.visits.is_empty() }
+  claim if event.action is :close(place)
+      and not (old self).is_rebuilding()
+      and not @settings.ignores(event)
+      and not (old self).is_ambiguous(place, place) {
+    not @stack.holds(place) and not @strays.waiting.has(place)
+  }
+
+  // A link to something else that starts a new process leaves no open screen with anything to lose.
   claim if event.action is :launch(process, via) and old @process != process { @is_excused_by(via) }
 
   // A link to something else that's delivered while a launch is settling belongs to that launch.
@@ -240,6 +249,12 @@ fn Phone.settled(self, now: Moment) -> Moment { now + @settings.settle }
 fn Phone.is_rebuilding(self) -> Bool { @rotating_until is not none or @arrival is not none }
 
 fn Phone.tidy(edit self) {
+  claim if not (old self).is_rebuilding() {
+    every visit in @stack.visits {
+      any was in old @stack.visits { was.place == visit.place and was.presence is not :closed }
+    }
+  }
+
   claim @stack.keeps_built(old @stack)
   claim if (old self).is_rebuilding() { identical(self, old self) }
 
@@ -464,6 +479,8 @@ fn Phone.background(edit self, now: Moment) {
 }
 
 fn Phone.quit(edit self) {
+  claim not @is_rebuilding() and every visit in @stack.visits { visit.presence is :closed }
+
   @end_rotation()
   @end_arrival()
   @stack.close_all()
@@ -538,6 +555,11 @@ fn Phone.push(edit self, take visit: Visit) {
 }
 
 fn Phone.close(edit self, place: Place, now: Moment) {
+  claim if not (old self).is_ambiguous(place, place) {
+    not @strays.waiting.has(place)
+      and every visit in @stack.visits { visit.place != place or visit.presence is :closed }
+  }
+
   at = @stack.find_mentioned(place) else {
     _ = @strays.remove_mentioned(place)
     return
