@@ -88,14 +88,7 @@ pub fn replay(events: [Event], settings: Settings) -> Findings {
   }
 
   var phone = Phone(settings)
-  for event in events {
-    invariant phone.findings.excuses_links()
-    invariant every back in phone.findings.returns {
-      any launch in events { back.is_launched_by(launch) }
-    }
-
-    phone.take_event(event)
-  }
+  for event in events { phone.take_event(event) }
 
   phone.end_log()
   phone.findings

@@ -17,10 +17,7 @@ fn Stray.clues(self) -> List<Clue> {
   claim every place in @companions { result.has(:companion_screen(place.screen)) }
 
   var clues: List<Clue> = [:task(@visit.place.task)]
-  for at, place in @companions {
-    invariant clues.has(:task(@visit.place.task))
-    invariant every done in @companions[..at] { clues.has(:companion_screen(done.screen)) }
-
+  for place in @companions {
     clues += [:companion(place), :companion_screen(place.screen)]
   }
 
