@@ -74,11 +74,8 @@ fn Phone.pledge_after(self, event: Event, pledge: Pledge) -> Pledge? {
       if @is_ambiguous(named, pledge.place) { none } else { rebuilt.counted(count, event.time) }
     }
     :open(named, some(_)) if named.refers_to(pledge.place) => none
-    :fields(named, count) if named.refers_to(pledge.place) => if @is_ambiguous(
-      named, pledge.place,
-    ) {
-      none
-    } else {
+    :fields(named, count) if named.refers_to(pledge.place) => {
+      if @is_ambiguous(named, pledge.place) { return none }
       pledge.counted(count, event.time)
     }
     else => pledge
@@ -156,7 +153,7 @@ pub fn finished_work_stays_finished(
 }
 
 // If a link to something else starts a new process, no later return is blamed for a draft that was
-// open before it, until the log shows fields on that screen again.
+// open before it, until that screen has fields again or a new visit.
 pub fn linked_work_stays_excused(
   take before: Phone,
   link: Event,

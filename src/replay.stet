@@ -598,6 +598,11 @@ fn Phone.save(edit self, place: Place, filled: Count) {
 }
 
 fn Phone.finish(edit self, mentioned: Place, now: Moment) {
+  // Finishing work never records a loss.
+  claim every place: Place {
+    @findings.losses_on(place) <= (old @findings).losses_on(place)
+  }
+
   claim every place: Place {
     if (old self).is_ended_by(mentioned, place) {
       not @strays.waiting.has(place) and every at, visit in @stack.visits {

@@ -154,6 +154,13 @@ test "a link to something else isn't a failed restoration" {
   expect outcomes("{start}; background; launch {process} {launch}; +50 open home") == [:elsewhere]
 }
 
+test "nor is a link to the same screen, buried, for another task" {
+  linked =
+    "launch 1 icon; open item#1 3; open item#2 2; background; launch 2 link item#1; open item#1 0"
+  expect outcomes(linked) == [:elsewhere]
+  expect losses(linked) == ""
+}
+
 test "a link to the interrupted screen is a return like any other" {
   expect outcomes("{start}; background; launch 2 link form; open form") == [:right]
   expect outcomes("{start}; background; launch 2 link form; open home") == [home]
