@@ -7,6 +7,9 @@
   agency's app log that?
 - Is a return after several days still expected to restore the screen? For now it is, however long
   the user was away.
+- A link to something else ends the check on every open draft, even one that's been unseen since an
+  earlier death, since the link may be what cleared it. That puts rule 3 before rule 4, and can hide a
+  real loss. Is that the right way round?
 
 ## Rules that must always hold
 1. Rotating the screen never counts as a process death or a new visit.
@@ -39,8 +42,6 @@ Where the log could mean either lost work or finished work, it's read as finishe
 - Nothing has to come back if the top screen was submitted or discarded, and no other has a draft.
   A receipt that opens after the submit is expected back, like any screen, unless it's ignored.
 - A link with no target leads elsewhere. A link that's delivered while a launch is settling belongs to it.
-- A link to something else ends the check on every open draft, even one that's unseen since an earlier
-  death, since the link may be what cleared it.
 - The first launch in a device's log isn't judged. Nor is one after a missing launch, which shows as
   two `background` lines with an `open` between them.
 
@@ -48,7 +49,8 @@ Where the log could mean either lost work or finished work, it's read as finishe
 - `close` and `quit` discard a draft, even in the background. The exception is a screen that the app
   closes on its way to the wrong screen.
 - After a submit or a discard, only fields beyond those are new work, until the form has been empty.
-  A count within the settling time of the submit, or of a rebuild, is taken to repeat the finished work.
+  Until there's new work, a count within the settling time of the submit, or of a rebuild, is taken to
+  repeat the finished work.
 - If a form held both finished and new fields, and only some come back, those are taken for the new ones.
 - A submit or a discard within the settling time of a low count cancels that loss, even if the screen
   has closed by then. Retyping later doesn't.
