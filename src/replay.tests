@@ -285,6 +285,16 @@ test "finished fields aren't new work when a screen that was rebuilt with no cou
   expect losses("{rebuilt}; fields form 5; background; launch 3 icon; open form 0") == "form 1/1"
 }
 
+test "a finished task's fields aren't new work when its screen is opened again" {
+  end = each("submit form", "discard form")
+  away = each("close form", "quit; launch 2 icon", "background; launch 2 icon; open login#9")
+  refill = each("open form#7 4", "open form#7 0; +200 fields form 4")
+  again = "launch 1 icon; open home; open form#7 4; {end}; {away}; {refill}"
+  lost = "background; launch 3 icon; open form#7 0"
+  expect losses("{again}; {lost}") == ""
+  expect losses("{again}; fields form 5; {lost}") == "form#7 1/1"
+}
+
 test "a new draft that's begun just after the form was cleared can be lost" {
   again = "{typed}; discard form; +5 fields form 0; +2000 fields form 1; fields form 3"
   expect losses("{again}; background; launch 2 icon; open form 0") == "form 2/2"
