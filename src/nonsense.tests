@@ -106,6 +106,24 @@ test "if every count is submitted at once, nothing is lost" (lines: List<Line>) 
   expect found(made).losses.is_empty()
 }
 
+test "a finished task loses nothing more, wherever the user goes, unless they type in it" (
+  earlier: List<Line>,
+  later: List<Line>,
+  is_submitted: Bool,
+) {
+  cut = events_from(earlier).size
+  made = events_from(earlier + later)
+  form = Place { screen: "form", task: "7" }
+  end = Event { ..made[cut - 1], action: if is_submitted { :submit(form) } else { :discard(form) } }
+  finished = made[..cut] + [end]
+  untyped = made[cut..].filter(
+    event => not (event.action is :fields(place, _) and place.may_share_task(form))
+  )
+
+  expect found(finished + untyped).losses.count(loss => loss.place.task == form.task)
+    == found(finished).losses.count(loss => loss.place.task == form.task)
+}
+
 test "a screen never loses more fields than were filled in on it" (lines: List<Line>) {
   made = events_from(lines)
   losses = found(made).losses
