@@ -50,7 +50,7 @@ Where the log could mean either lost work or finished work, it's read as finishe
   closes on its way to the wrong screen.
 - After a submit or a discard, only fields beyond those are new work, until the form has been empty.
   Until there's new work, a count within the settling time of the submit, or of a rebuild, is taken to
-  repeat the finished work.
+  repeat the finished work. That goes for a new visit too, if it names the finished task.
 - If a form held both finished and new fields, and only some come back, those are taken for the new ones.
 - A submit or a discard within the settling time of a low count cancels that loss, even if the screen
   has closed by then. Retyping later doesn't.

@@ -79,6 +79,11 @@ pub fn Draft.count_in_background(edit self, filled: Count, now: Moment, settled:
   @count(filled, now, settled)
 }
 
+// The screen's task is over, so any fields that it's built with are the ones that were finished.
+pub fn Draft.expect_finished(edit self, filled: Count, now: Moment) {
+  if filled > 0 and @echo_until is some(end) and now <= end { @is_finished = true }
+}
+
 pub fn Draft.save(edit self, filled: Count) { @saved = max(filled - @finished, 0) }
 
 pub fn Draft.rebuild(edit self, settled: Moment) {

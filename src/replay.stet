@@ -33,6 +33,8 @@ pub type Phone {
   process: Text? = none,
   away: Away? = none,
   strays: Strays = Strays(),
+  // The tasks that were submitted or discarded, and have had no new work since.
+  finished_tasks: Set<Text> = Set(),
   pub readonly arrival: Arrival? = none,
   // Until then, a screen that closes and opens again is only being turned around.
   rotating_until: Moment? = none,
@@ -533,7 +535,7 @@ fn Phone.open(edit self, place: Place, now: Moment) {
     @findings.visits.increment(place.screen)
 
     var visit = @strays.remove(place) else Visit { place }
-    if visit.draft.watch is not none { visit.draft.rebuild(settled) }
+    visit.draft.rebuild(settled)
     @push(visit)
   }
 }
@@ -584,12 +586,16 @@ fn Phone.count(edit self, place: Place, filled: Count, now: Moment) {
 
   at = @stack.find_mentioned(place) else return
   settled = @settled(now)
+  task = @stack.visits[at].place.task
   edit draft = @stack.visits[at].draft
+  if task is some(name) and @finished_tasks.has(name) { draft.expect_finished(filled, now) }
   if @away is none {
     draft.count(filled, now, settled)
   } else {
     draft.count_in_background(filled, now, settled)
   }
+
+  if task is some(name) and draft.unfinished() > 0 { _ = @finished_tasks.swap_remove(name) }
 }
 
 fn Phone.save(edit self, place: Place, filled: Count) {
@@ -631,6 +637,7 @@ fn Phone.finish(edit self, mentioned: Place, now: Moment) {
   }
 
   @stack.finish(place, @settled(now))
+  if place.task is some(name) { @finished_tasks.add(name) }
   @findings.doubts.retain(doubt => now > doubt.until or not doubt.loss.place.may_share_task(place))
   @strays.finish(place, @stack.path().filter(step => step.may_share_task(place)))
 
