@@ -45,6 +45,24 @@ test "a line with no task is about the screen that's showing, before one that's 
   expect drafts_after("open item 1; open item#2 2; open item 3") == [3]
 }
 
+test "a line with no task is about the screen that has just closed, and no other task" {
+  form = "launch 1 icon; open home; open form#7 4"
+  emptied = "background; launch 2 icon; open form#7 0"
+  expect losses("{form}; open code#c 1; close code; +5 submit code; {emptied}") == "form#7 4/4"
+
+  again = "{form}; background; launch 2 icon; open home; open form#8 2"
+  expect losses("{again}; close form; +5 submit form") == "form#7 4/4"
+  expect losses("{again}; open home; +5 close form") == "form#7 4/4"
+  expect stack_after("{again}; close form; +5 fields form 0") == "home"
+}
+
+test "backing out of two covered visits to one screen discards both" {
+  two = "launch 1 icon; open home; open item#1 3; open item#2 2"
+  covered = "{two}; background; launch 1 icon; +80 open home; close home"
+  expect losses("{covered}; close item") == "item#1 3/3"
+  expect losses("{covered}; close item; close item") == ""
+}
+
 // The ways that apps log a rotation.
 const rotations: List<Text> = [
   "rotate",
