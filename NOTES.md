@@ -30,6 +30,8 @@ Where the log could mean either lost work or finished work, it's read as finishe
 - A restored screen is taken to have its old stack beneath it.
 - A line about a screen that isn't open is ignored, unless it's a submit or a discard, or its draft is missing.
 - If a screen is open for several tasks, a line with no task is about the top one that's built.
+- If it isn't open, the line is about the visit that closed last. But if the screen has a missing draft,
+  it's about the latest of those, unless it comes within half a second of that close.
 - An ignored screen's submit or discard only counts if it names a task.
 - Each device's events are sorted by time, and ties keep the order in which they were read.
 

@@ -4,7 +4,7 @@ import ./findings { Outcome }
 
 // Nobody sees a screen and taps it this quickly, so a screen that lasts less was changed by the
 // app.
-const glance = 500ms
+pub const glance = 500ms
 
 pub data Arrival {
   // The return that this will decide, if there's one to judge.

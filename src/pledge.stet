@@ -46,9 +46,20 @@ spec fn Phone.is_excused_by(self, via: Via) -> Bool {
 // Whether a submit or a discard that names one screen is certain to finish another.
 fn Phone.is_ended_by(self, named: Place, place: Place) -> Bool {
   (named.task is not none and named.task == place.task)
-    or (named.refers_to(place) and not @is_ambiguous(named, place))
-    // While a return is settling, an open screen may be about to go missing.
-    or (place.task is none and @arrival is none and not @strays.waiting.has(place))
+    or (named.refers_to(place)
+      and not @is_ambiguous(named, place)
+      and not (@may_be_missing(place) and @has_left_twin(place)))
+    or (place.task is none and not @may_be_missing(place))
+}
+
+// While a return is settling, an open screen may be about to go missing.
+fn Phone.may_be_missing(self, place: Place) -> Bool {
+  @arrival is not none or @strays.waiting.has(place)
+}
+
+// The screen was last closed for another task, so a line with no task may be about that one.
+fn Phone.has_left_twin(self, place: Place) -> Bool {
+  @departures.get(place.screen) is some(left) and left.place != place
 }
 
 // The event is a submit or a discard that finishes the work which the pledge's screen shows.

@@ -1,7 +1,7 @@
 // Follows one phone through its events.
 part pledge, turning
 
-import ./arrival { Arrival, leads_elsewhere }
+import ./arrival { Arrival, glance, leads_elsewhere }
 import ./draft { Sent }
 import ./events { Count, Event, Place, Via }
 import ./findings { Findings, Loss, Outcome, Return }
@@ -25,6 +25,9 @@ data Away {
   follows_gap: Bool = false,
 }
 
+// When a screen was closed, or the user went back to one beneath it.
+data Departure { place: Place, time: Moment }
+
 pub type Phone {
   settings: Settings,
   pub readonly stack: Stack = Stack {},
@@ -33,6 +36,8 @@ pub type Phone {
   process: Text? = none,
   away: Away? = none,
   strays: Strays = Strays(),
+  // The latest for each screen, unless it has been opened since.
+  departures: Map<Text, Departure> = Map(),
   // The tasks that were submitted or discarded, and have had no new work since.
   finished_tasks: Set<Text> = Set(),
   pub readonly arrival: Arrival? = none,
@@ -528,7 +533,14 @@ fn Phone.open(edit self, place: Place, now: Moment) {
     arrival.deadline = settled
   }
 
+  _ = @departures.swap_remove(place.screen)
   if @stack.find(place) is some(at) {
+    for above in @stack.visits[at + 1..] {
+      if above.presence is :live {
+        @departures[above.place.screen] = Departure { place: above.place, time: now }
+      }
+    }
+
     @stack.show(at)
     @stack.visits[at].draft.rebuild(settled)
   } else {
@@ -549,6 +561,16 @@ fn Phone.push(edit self, take visit: Visit) {
   @stack.visits.insert(at, visit)
 }
 
+// The closed visit that a line with no task is about, when its screen is no longer in the stack. If
+// the screen has a missing draft too, the line is about that, unless it comes at once.
+fn Phone.departed(self, named: Place, now: Moment) -> Place? {
+  if named.task is not none or @strays.waiting.has(named) { return none }
+  left = try @departures.get(named.screen)
+  if @strays.waiting.has(left.place) { return none }
+  if @strays.latest(named.screen) is not none and now - left.time >= glance { return none }
+  left.place
+}
+
 fn Phone.close(edit self, place: Place, now: Moment) {
   claim if not (old self).is_ambiguous(place, place) {
     not @strays.waiting.has(place)
@@ -556,14 +578,16 @@ fn Phone.close(edit self, place: Place, now: Moment) {
   }
 
   at = @stack.find_mentioned(place) else {
-    _ = @strays.remove_mentioned(place)
+    if @departed(place, now) is none { _ = @strays.remove_mentioned(place) }
     return
   }
 
   // The user has seen this screen and is leaving it, so its draft mustn't go astray.
   is_steady = @arrival is some(arrival) and arrival.is_steady(now) and @stack.front() == at
   if is_steady and @rotating_until is none { @stack.visits[at].conclude(edit @findings) }
-  @stack.visits[at].presence = :closed
+  edit visit = @stack.visits[at]
+  visit.presence = :closed
+  @departures[place.screen] = Departure { place: visit.place, time: now }
 }
 
 fn Phone.count(edit self, place: Place, filled: Count, now: Moment) {
@@ -582,7 +606,10 @@ fn Phone.count(edit self, place: Place, filled: Count, now: Moment) {
   }
 
   // A screen that had only been covered isn't opened again when the user goes back to it.
-  if @stack.find_mentioned(place) is none { @push(@strays.remove_mentioned(place) else return) }
+  if @stack.find_mentioned(place) is none {
+    if @departed(place, now) is not none { return }
+    @push(@strays.remove_mentioned(place) else return)
+  }
 
   at = @stack.find_mentioned(place) else return
   settled = @settled(now)
@@ -633,7 +660,7 @@ fn Phone.finish(edit self, mentioned: Place, now: Moment) {
   place = if @stack.find_mentioned(mentioned) is some(at) {
     @stack.visits[at].place
   } else {
-    mentioned
+    @departed(mentioned, now) else mentioned
   }
 
   @stack.finish(place, @settled(now))

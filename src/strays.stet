@@ -28,7 +28,8 @@ fn Stray.clues(self) -> List<Clue> {
 pub type Strays {
   pub readonly waiting: Map<Place, Stray> = Map(),
   by_clue: Map<Clue, Set<Place>> = Map(),
-  latest_by_screen: Map<Text, Place> = Map(),
+  // Oldest first. Only the last in each list is certain to be still waiting.
+  by_screen: Map<Text, List<Place>> = Map(),
 }
   claim every place, stray in @waiting { stray.visit.place == place }
   // A stray can be found by its own task, and by its own screen.
@@ -37,7 +38,9 @@ pub type Strays {
       and is_listed(@by_clue, :task(place.task), place)
       and is_listed(@by_clue, :companion_screen(place.screen), place)
   }
-  claim every screen, place in @latest_by_screen { place.screen == screen }
+  claim every screen, places in @by_screen {
+    every place in places { place.screen == screen }
+  }
 
 spec fn is_listed(by_clue: Map<Clue, Set<Place>>, clue: Clue, place: Place) -> Bool {
   by_clue.get(clue) is some(places) and places.has(place)
@@ -61,7 +64,7 @@ pub fn Strays.add(edit self, take stray: Stray) {
     @by_clue.get_or_insert(clue, Set()).add(place)
   }
 
-  @latest_by_screen[place.screen] = place
+  @by_screen.get_or_insert(place.screen, []).push(place)
   @waiting[place] = stray
 }
 
@@ -72,13 +75,18 @@ pub fn Strays.remove(edit self, place: Place) -> Visit? {
     _ = places.swap_remove(place)
   }
 
+  edit twins = @by_screen.get(place.screen) else panic("a stray is listed under its screen")
+  while twins.last() is some(twin) and not @waiting.has(twin) { _ = twins.pop() }
+
   stray.visit
 }
+
+pub fn Strays.latest(self, screen: Str) -> Place? { @by_screen.get(screen)?.last() }
 
 // A line with no task is about the screen's stray that has none, or else its latest one.
 pub fn Strays.remove_mentioned(edit self, place: Place) -> Visit? {
   is_loose = place.task is none and not @waiting.has(place)
-  @remove(if is_loose { try @latest_by_screen.get(place.screen) } else { place })
+  @remove(if is_loose { try @latest(place.screen) } else { place })
 }
 
 pub fn Strays.remove_all(edit self) -> List<Visit> {
