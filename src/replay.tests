@@ -419,6 +419,12 @@ test "backing out of a restored step discards it, even on the wrong screen" {
   expect losses("{wrong}; +900 close form; +5 open list") == ""
 }
 
+test "the same, just after a rotation" {
+  wrong = "{typed}; open code; background; launch 2 icon; open form 4"
+  rebuild = each("", "; +5 open form 4", "; +5 close form; +5 open form 4")
+  expect losses("{wrong}; +1000 rotate{rebuild}; +1500 close form; +5 open list") == ""
+}
+
 test "a buried draft is blamed on the return that lost it" {
   lost = found(
     "{typed}; open code; background; launch 2 icon; open code; background; launch 3 icon; open home"
