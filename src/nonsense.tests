@@ -124,6 +124,30 @@ test "a finished task loses nothing more, wherever the user goes, unless they ty
     == found(finished).losses.count(loss => loss.place.task == form.task)
 }
 
+test "a screen that the user has looked at and backed out of never goes missing" (
+  lines: List<Line>,
+  tears_down: List<Bool>,
+) {
+  place = each(arbitrary.places[..5])
+  var made = events_from(lines)
+  last = made[made.size - 1]
+
+  // The user does something each second, so the return is still settling when they leave.
+  var seconds: List<List<Action>> = [[:background, :launch("last", :icon), :open(place, none)]]
+  for closes in tears_down {
+    seconds.push(if closes { [:rotate, :close(place), :open(place, none)] } else { [:rotate] })
+  }
+
+  seconds.push([:close(place), :open(Place { screen: "menu" }, none)])
+  for second, actions in seconds {
+    for action in actions {
+      made.push(Event { ..last, time: last.time + 1s * second, action })
+    }
+  }
+
+  expect found(made).losses.all(loss => loss.place != place or loss.was_seen)
+}
+
 test "a screen never loses more fields than were filled in on it" (lines: List<Line>) {
   made = events_from(lines)
   losses = found(made).losses
