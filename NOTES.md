@@ -49,7 +49,7 @@ Where the log could mean either lost work or finished work, it's read as finishe
 
 **Drafts**
 - `close` and `quit` discard a draft, even in the background. The exception is a screen that the app
-  closes on its way to the wrong screen.
+  closes on its way to the wrong screen, within half a second of showing it or of a rotation.
 - After a submit or a discard, only fields beyond those are new work, until the form has been empty.
   Until there's new work, a count within the settling time of the submit, or of a rebuild, is taken to
   repeat the finished work. That goes for a new visit too, if it names the finished task.

@@ -248,6 +248,11 @@ fn Phone.settled(self, now: Moment) -> Moment { now + @settings.settle }
 
 fn Phone.is_rebuilding(self) -> Bool { @rotating_until is not none or @arrival is not none }
 
+// A screen that closes this soon after a rotation is being torn down, and not left by the user.
+fn Phone.has_just_rotated(self, now: Moment) -> Bool {
+  @rotating_until is some(end) and @settled(now) - end < glance
+}
+
 fn Phone.tidy(edit self) {
   claim if not (old self).is_rebuilding() {
     every visit in @stack.visits {
@@ -584,7 +589,7 @@ fn Phone.close(edit self, place: Place, now: Moment) {
 
   // The user has seen this screen and is leaving it, so its draft mustn't go astray.
   is_steady = @arrival is some(arrival) and arrival.is_steady(now) and @stack.front() == at
-  if is_steady and @rotating_until is none { @stack.visits[at].conclude(edit @findings) }
+  if is_steady and not @has_just_rotated(now) { @stack.visits[at].conclude(edit @findings) }
   edit visit = @stack.visits[at]
   visit.presence = :closed
   @departures[place.screen] = Departure { place: visit.place, time: now }
