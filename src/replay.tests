@@ -78,6 +78,30 @@ test "a rotation isn't a death or a new visit" {
   expect found(script) == found("{start}; background")
 }
 
+test "nor is one that overlaps leaving the app or coming back, and it's no wrong screen" {
+  turn = each(
+    "rotate; +5 background; +5 close form; +5 open form; launch 1 icon",
+    "rotate; +5 close form; +5 background; +5 open form; launch 1 icon",
+    "background; rotate; +5 close form; +5 launch 1 icon; +5 open form",
+    "background; rotate; +5 launch 1 icon; +600 close form; +5 open form",
+    "background; launch 1 icon; +100 rotate; +5 close form; +5 background; +5 open form",
+  )
+
+  expect visits_to("form", "{start}; {turn}") == 1
+  expect outcomes("{start}; {turn}") == [:right]
+}
+
+test "a screen that's left between a rotation and a return stays closed" {
+  leave = each(
+    "rotate; +900 close form; +500 background",
+    "rotate; +900 close form; +500 background; +900 rotate",
+  )
+
+  expect losses("{typed}; {leave}; +100 launch 1 icon; +900 open form 0") == ""
+  expect losses("{typed}; background; rotate; +300 close form; +900 launch 1 icon; open form 0")
+    == ""
+}
+
 test "a screen that's left after a rotation stays closed" {
   expect visits_to("form", "{start}; rotate; +900 close form; open form") == 2
   expect visits_to("form", "{start}; rotate; +900 open home; open form") == 2
