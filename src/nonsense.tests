@@ -56,6 +56,18 @@ test "the first difference that rotations make to the visits is to spare a rebui
   }
 }
 
+fn rotation_of(phone: Phone, tears_down: Bool, rebuilds_all: Bool) -> List<Action> {
+  built =
+    phone.stack.visits.filter_map(visit => if visit.presence is :live { visit.place } else { none })
+  rebuilt = if rebuilds_all { built } else { built.last_items(1) }
+  var actions: List<Action> = [:rotate]
+  if tears_down {
+    actions += rebuilt.reversed().map(place => Action.close(place))
+  }
+
+  actions + rebuilt.map(place => Action.open(place, none))
+}
+
 test "screens that a rotation rebuilds keep their visits and their stack" (
   lines: List<Line>,
   tears_down: Bool,
@@ -65,15 +77,7 @@ test "screens that a rotation rebuilds keep their visits and their stack" (
   var phone = Phone(settings)
   for event in made { phone.take_event(event) }
 
-  built =
-    phone.stack.visits.filter_map(visit => if visit.presence is :live { visit.place } else { none })
-  rebuilt = if rebuilds_all { built } else { built.last_items(1) }
-  var actions: List<Action> = [:rotate]
-  if tears_down {
-    actions += rebuilt.reversed().map(place => Action.close(place))
-  }
-
-  actions += rebuilt.map(place => Action.open(place, none))
+  actions = rotation_of(phone, tears_down, rebuilds_all)
 
   // Going to the background settles whatever is still undecided.
   last = made[made.size - 1]
@@ -82,6 +86,48 @@ test "screens that a rotation rebuilds keep their visits and their stack" (
   phone.take_event(Event { ..last, action: :background })
   expect turned.findings.visits == phone.findings.visits
   expect turned.stack.path() == phone.stack.path()
+}
+
+// Plays the actions a minute after the last event, and gives the app time to settle on either side.
+fn settled_after(take phone: Phone, last: Event, actions: [Action]) -> Phone {
+  wait = Action.save(Place { screen: "pin" }, 0)
+  var later = phone
+  for minute, batch in [[wait], actions, [wait]] {
+    for action in batch {
+      later.take_event(Event { ..last, time: last.time + 1m * (minute + 1), action })
+    }
+  }
+
+  later
+}
+
+test "the same, and every return is judged the same, if the user leaves and returns partway" (
+  lines: List<Line>,
+  tears_down: Bool,
+  rebuilds_all: Bool,
+) {
+  made = events_from(lines)
+  last = made[made.size - 1]
+  var phone = Phone(settings)
+  for event in made { phone.take_event(event) }
+
+  back = Action.launch("last", :icon)
+  phone =
+    settled_after(phone, last, [back] + phone.stack.path().map(place => Action.open(place, none)))
+  now = Event { ..last, time: last.time + 1h }
+  still = settled_after(phone, now, [:background, back])
+
+  turn = rotation_of(phone, tears_down, rebuilds_all)
+  for leaves in 0..=turn.size {
+    for returns in leaves..=turn.size {
+      actions = turn[..leaves] + [:background] + turn[leaves..returns] + [back] + turn[returns..]
+      turned = settled_after(phone, now, actions)
+      expect turned.findings.visits == still.findings.visits
+      expect turned.stack.path() == still.stack.path()
+      expect turned.findings.returns.map(one => one.outcome)
+        == still.findings.returns.map(one => one.outcome)
+    }
+  }
 }
 
 test "if every launch is a link to something else, nothing has failed" (lines: List<Line>) {

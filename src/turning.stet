@@ -8,10 +8,10 @@ spec fn Phone.is_turning_until(self, end: Moment) -> Bool {
     and if @arrival is some(arrival) { end <= arrival.deadline }
 }
 
-// The event comes in the settling time that runs until `end`, with the user still where they were.
+// The event comes in the settling time that runs until `end`, and doesn't start the app or stop it.
 fn Phone.is_part_of_turn(self, event: Event, end: Moment) -> Bool {
   event.time <= end <= @settled(event.time)
-    and event.action is not :launch(_, _) | :background | :quit
+    and event.action is not :launch(_, _) | :quit
 }
 
 spec fn Phone.keeps_turning(self, before: Phone, event: Event) -> Bool {
