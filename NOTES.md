@@ -26,7 +26,9 @@ Where the log could mean either lost work or finished work, it's read as finishe
 **The stack**
 - A screen and its task are in the stack once. Opening it again goes back to it, and closes what was
   above it.
-- For the settling time after a rotation or a launch, a screen that closes and reopens is the same visit.
+- While a rotation or a return is settling, a screen that closes and reopens is the same visit.
+- A rotation goes on settling in the background, and after a return to the same process. But a screen
+  that's closed at that return stays closed, unless the rotation was in the last half second.
 - A restored screen is taken to have its old stack beneath it.
 - A line about a screen that isn't open is ignored, unless it's a submit or a discard, or its draft is missing.
 - If a screen is open for several tasks, a line with no task is about the top one that's built.
@@ -38,7 +40,7 @@ Where the log could mean either lost work or finished work, it's read as finishe
 **Returns**
 - A death with no `background` before it is taken for a crash. It's counted and judged like any other.
 - The settling time runs from the first screen that's shown. If the user leaves or the log ends
-  sooner, the screen that was showing is judged.
+  sooner, the screen that was showing is judged. The right screen settles a return in half a second.
 - A rotation while a return is settling starts its settling time again.
 - A launch that shows no screen isn't judged, and the task waits for the next launch.
 - Nothing has to come back if the top screen was submitted or discarded, and no other has a draft.

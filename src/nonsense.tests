@@ -79,11 +79,12 @@ test "screens that a rotation rebuilds keep their visits and their stack" (
 
   actions = rotation_of(phone, tears_down, rebuilds_all)
 
-  // Going to the background settles whatever is still undecided.
+  // A minute in the background settles whatever is still undecided.
   last = made[made.size - 1]
   var turned = copy phone
   for action in actions + [:background] { turned.take_event(Event { ..last, action }) }
   phone.take_event(Event { ..last, action: :background })
+  (turned, phone) = (settled_after(turned, last, []), settled_after(phone, last, []))
   expect turned.findings.visits == phone.findings.visits
   expect turned.stack.path() == phone.stack.path()
 }

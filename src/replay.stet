@@ -43,6 +43,8 @@ pub type Phone {
   pub readonly arrival: Arrival? = none,
   // Until then, a screen that closes and opens again is only being turned around.
   rotating_until: Moment? = none,
+  // The way to the front when the phone was last turned.
+  turned_path: List<Place> = [],
 }
   // Only a return with no outcome is being judged.
   claim if @arrival?.return_id is some(id) {
@@ -304,9 +306,14 @@ fn Phone.launch(edit self, process: Str, via: Via, event: Event) {
   @process = process
 
   if has_died or @away is not none or not is_known {
+    // A process that survived may be partway through a rotation, which goes on after the launch.
+    has_survived = is_known and not has_died
+    if has_survived and @has_just_rotated(event.time) { @stack.reinstate(@turned_path) }
+    rotating_until = @rotating_until
+
     @leave_screen()
     if @arrival is none { @begin_arrival(is_known, via, event) }
-    if has_died or not is_known { @lose_process() }
+    if has_survived { @rotating_until = rotating_until } else { @lose_process() }
     @away = none
     @watch_drafts(event.time)
   }
@@ -472,7 +479,8 @@ fn Phone.leave_screen(edit self) {
 }
 
 fn Phone.background(edit self, now: Moment) {
-  @leave_screen()
+  // An app that's being turned around finishes that in the background.
+  if @rotating_until is none { @leave_screen() }
   if @away is some(away) {
     if not away.has_opened_a_screen { return }
 
@@ -493,6 +501,7 @@ fn Phone.quit(edit self) {
 }
 
 fn Phone.rotate(edit self, now: Moment) {
+  if not @has_just_rotated(now) { @turned_path = @stack.path() }
   end = @settled(now)
   @rotating_until = end
   if edit @arrival is some(arrival) { arrival.deadline = end }

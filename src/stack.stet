@@ -152,6 +152,15 @@ pub fn Stack.show(edit self, at: Int) {
   }
 }
 
+// Puts back the screens on a path that the app has torn down, and is about to build again.
+pub fn Stack.reinstate(edit self, path: [Place]) {
+  for edit visit in @visits {
+    if not visit.presence.stays() and path.has(visit.place) {
+      visit.presence = if visit.place == path.last() { :live } else { :dormant }
+    }
+  }
+}
+
 // The process has ended, and its screens with it.
 pub fn Stack.suspend(edit self) {
   for edit visit in @visits {
