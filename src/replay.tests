@@ -298,6 +298,22 @@ test "a form beneath the code screen is checked when the user goes back to it" {
   expect losses(back) == ""
 }
 
+test "the same, if the process survived and the form is rebuilt" {
+  back = each(
+    "{typed}; open code; background; launch 1 icon",
+    "{typed}; background; launch 1 icon; +80 open code",
+  )
+
+  expect losses("{back}; close code; +5 open form 0") == "form 4/4"
+  expect losses("{back}; close code; +5 open form 4") == ""
+  expect losses("{back}; close code; fields form 0") == ""
+  expect losses("{back}; rotate; +5 open code; close code; +5 open form 0") == ""
+  expect found(back).unchecked_drafts == 0
+
+  later = found("{back}; background; fields form 0; launch 1 icon")
+  expect later.losses.map(loss => loss.stake.return_id) == [1]
+}
+
 test "a loss is counted once, and retyping doesn't undo it" {
   lost = "{restarted}; open form 0"
   expect losses("{lost}; +900 background; +900 launch 3 icon; open form 0") == "form 4/4"
