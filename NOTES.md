@@ -60,6 +60,8 @@ Where the log could mean either lost work or finished work, it's read as finishe
   has closed by then. Retyping later doesn't.
 - A screen that wasn't rebuilt only loses its draft if two or more fields all go at once, in the
   background or while the return is settling.
+- A buried screen that survived a return is checked if it's rebuilt before it next logs a count, the
+  phone is turned or the user leaves again.
 - If a rebuilt screen logs no count until it has settled, its first count may be one lower without a loss.
 - A rotation that empties a form isn't reported, unless it comes in the background or while a return is settling.
 - A missing draft is finished by a submit or a discard of its task, or of a screen that was being
@@ -69,8 +71,8 @@ Where the log could mean either lost work or finished work, it's read as finishe
 - Screens are ranked by fields lost, then drafts lost, then wrong screens, then name.
 - A wrong screen counts against the screen that should have come back, and a loss against the screen
   that held the draft.
-- A buried draft's loss is put down to the first return since it was last seen, or to the one at which
-  its screen went missing.
+- A buried draft's loss is put down to the first death since it was last seen, or if there was none,
+  to the latest return. If its screen went missing, it's put down to that return.
 - A screen's reproduction is its shortest failure of the kind (killed, crashed or survived) that lost
   the most. It has a lost draft if any of them does.
 - Its counts, of fields and of saved state, leave out the fields that were already submitted or discarded.

@@ -115,6 +115,10 @@ pub fn Draft.go_astray(edit self, return_id: Int?) {
   if return_id is some(id) { watch.stake.return_id = id }
 }
 
+pub fn Draft.cover(edit self) {
+  if edit @watch is some(watch) { watch.is_covered = true }
+}
+
 pub fn Draft.end_watch(edit self) -> Watch? { @watch.take() }
 
 // The user has come back, but not in a way that can be judged. If the screen didn't survive, its

@@ -200,7 +200,7 @@ fn Settings.ignores(self, event: Event) -> Bool {
 fn Phone.apply(edit self, event: Event) {
   proved require not @settings.ignores(event)
   claim if event.action is :rotate {
-    @is_turning_until(@settled(event.time)) and identical(@stack, old @stack)
+    @is_turning_until(@settled(event.time)) and @stack.keeps_built(old @stack)
   }
 
   claim @keeps_turning(old self, event)
@@ -400,6 +400,9 @@ fn Phone.conclude_watches(edit self, is_due: fn(Watch) -> Bool) {
   }
 }
 
+// These drafts came through the last return, so it isn't to blame for what happens to them next.
+fn Phone.release_intact_drafts(edit self) { @conclude_watches(watch => watch.fate() is :intact) }
+
 fn Phone.follow_link(edit self) {
   // Nothing is left that could blame this launch: no screen to judge, and no draft to check.
   claim @arrival?.return_id is none
@@ -427,6 +430,7 @@ fn Phone.decide(edit self, outcome: Outcome) {
 }
 
 fn Phone.end_arrival(edit self) {
+  claim @arrival is none and @rotating_until == old @rotating_until
   claim @stack.keeps_built(old @stack)
   claim if old @rotating_until is not none
       and old @arrival is some(arrival)
@@ -438,6 +442,7 @@ fn Phone.end_arrival(edit self) {
 
   arrival = @arrival else return
   @stack.close_above_front()
+  @stack.cover_drafts()
   @decide(arrival.outcome())
   @arrival = none
   if arrival.outcome() is :wrong(_) and arrival.return_id is some(id) {
@@ -481,6 +486,7 @@ fn Phone.leave_screen(edit self) {
 fn Phone.background(edit self, now: Moment) {
   // An app that's being turned around finishes that in the background.
   if @rotating_until is none { @leave_screen() }
+  @release_intact_drafts()
   if @away is some(away) {
     if not away.has_opened_a_screen { return }
 
@@ -510,6 +516,8 @@ fn Phone.rotate(edit self, now: Moment) {
   } else if edit @findings.returns.last() is some(latest)
       and now - latest.time <= @settings.settle {
     latest.rotation = latest.rotation else :on_return
+  } else if @arrival is none {
+    @release_intact_drafts()
   }
 }
 

@@ -135,6 +135,14 @@ pub fn Stack.begin_watches(edit self, return_id: Int, settled: Moment) {
   }
 }
 
+// Marks the drafts that the user can't see until they go back to them.
+pub fn Stack.cover_drafts(edit self) {
+  front = @front() else return
+  for at, edit visit in @visits {
+    if at < front { visit.draft.cover() }
+  }
+}
+
 pub fn Stack.excuse_drafts(edit self) {
   for edit visit in @visits { visit.draft.excuse(visit.presence is :live) }
 }

@@ -12,6 +12,8 @@ pub data Watch {
   stake: Stake,
   // Whether the fields have to be put back. On a screen that survived, they're simply still there.
   needs_refill: Bool,
+  // Another screen was on top once the return had settled, so this one may yet be rebuilt.
+  is_covered: Bool = false,
   // The app has until then to put them back.
   deadline: Moment,
   // The most fields seen since the return. Forms often open empty, and fill in a moment later.
@@ -41,14 +43,16 @@ pub fn Watch.count(edit self, filled: Count, now: Moment, settled: Moment) {
 
 // Whether the first count since the return could be the user's own change to an intact draft.
 fn Watch.may_be_an_edit(self, filled: Count, now: Moment) -> Bool {
-  if not @needs_refill { return not is_wipe(@stake.fields, filled) }
+  if not @needs_refill {
+    return not is_wipe(@stake.fields, filled) or (@is_covered and now > @deadline)
+  }
 
   // A screen that logged no count when it was built first logs one at an edit.
   now > @deadline and filled >= @stake.fields - 1
 }
 
 pub fn Watch.is_decided(self, now: Moment) -> Bool {
-  now > @deadline and (@best is not none or not @needs_refill)
+  now > @deadline and (@best is not none or not (@needs_refill or @is_covered))
 }
 
 pub fn Watch.fate(self) -> Fate {
