@@ -267,10 +267,33 @@ test "a rebuilt screen is compared with the draft that was left" {
   expect losses("{back}; +50 open form 0") == "form 4/4"
   expect losses("{back}; +50 open form 3") == "form 1/4"
   expect losses("{back}; +50 open form 4") == ""
-  expect losses("{back}; +50 open form 4; +900 fields form 0") == ""
+  expect losses("{back}; +50 open form 4; +3001 fields form 0") == ""
   expect losses("{back}; +50 open form 0; +3000 fields form 4") == ""
   expect losses("{back}; +50 open form 0; +3001 fields form 4") == "form 4/4"
   expect losses("{back}; +50 open form 0; +900 close form") == "form 4/4"
+}
+
+test "a form that's restored, and then wiped before it has settled, is lost" {
+  shown = "{each(restarted, continued)}; +50 open form 4"
+  wipe = each("+900 fields form 0", "+50 open form 0", "+900 rotate; +5 close form; +5 open form 0")
+  expect losses("{shown}; {wipe}") == "form 4/4"
+  expect losses("{shown}; {wipe}; +2000 fields form 4") == ""
+  expect losses("{shown}; {wipe}; +5 discard form") == ""
+}
+
+test "a restored form that the user empties or leaves isn't" {
+  shown = "{restarted}; +50 open form 4"
+  expect losses("{shown}; +900 fields form 3; +900 fields form 0") == ""
+  expect losses("{restarted}; open form; fields form 4; +900 fields form 0") == ""
+
+  leave = each("close form", "open home")
+  expect losses("{shown}; +600 rotate; +5 open form 4; +900 {leave}; +900 open form 0") == ""
+}
+
+test "a rotation is part of a return for as long after its first screen as after its launch" {
+  lost = found("{restarted}; +2500 open form 4; +1000 rotate; +50 open form 0")
+  expect (lost.losses.size, lost.returns[0].rotation) == (1, :on_return)
+  expect losses("{restarted}; +2500 open form 4; +3001 rotate; +50 open form 0") == ""
 }
 
 test "a screen that logs no count when it's rebuilt is judged by the first edit" {
