@@ -4,17 +4,21 @@ import ./shorthand { events_of }
 
 type Fields = Int where 2 <= it <= 9
 type Pause = Int where 0 <= it <= 600_000  // in milliseconds
+type Settling = Int where 0 <= it <= 3000
 
 // What's on top of the form when the user leaves.
 type Cover = nothing | code_screen
 
-type Fault = rebuilds_with_fewer(missing: Fields)
+type Fault =
+  | rebuilds_with_fewer(missing: Fields)
+  | restores_then_wipes(after: Settling, by_rebuilding: Bool)
 
 data Trip { had: Fields, cover: Cover, is_killed: Bool, time_on_cover: Pause, fault: Fault }
 
 fn Trip.fields_lost(self) -> Int {
   match @fault {
     :rebuilds_with_fewer(missing) => min(missing, @had)
+    :restores_then_wipes(_, _) => @had
   }
 }
 
@@ -29,6 +33,8 @@ fn Trip.script(self) -> Text {
 
   script + match @fault {
     :rebuilds_with_fewer(_) => "; +50 open form#7 {@had - @fields_lost()}"
+    :restores_then_wipes(after, by_rebuilding) =>
+      "; +50 open form#7 {@had}; +{after} {if by_rebuilding { "open" } else { "fields" }} form#7 0"
   }
 }
 
