@@ -60,10 +60,13 @@ Where the log could mean either lost work or finished work, it's read as finishe
   has closed by then. Retyping later doesn't.
 - A screen that wasn't rebuilt only loses its draft if two or more fields all go at once, in the
   background or while the return is settling.
+- A rebuilt screen loses its draft in the same way, within its settling time, even if it was first
+  shown whole. That's unless the user has already cleared a field.
 - A buried screen that survived a return is checked if it's rebuilt before it next logs a count, the
   phone is turned or the user leaves again.
 - If a rebuilt screen logs no count until it has settled, its first count may be one lower without a loss.
-- A rotation that empties a form isn't reported, unless it comes in the background or while a return is settling.
+- A rotation that empties a form isn't reported, unless it comes in the background or in the settling
+  time after a return.
 - A missing draft is finished by a submit or a discard of its task, or of a screen that was being
   worked on with it.
 

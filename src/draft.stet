@@ -50,11 +50,13 @@ pub spec fn Draft.is_only(self, sent: Sent?) -> Bool {
     }
 }
 
+fn Draft.is_settling(self, now: Moment) -> Bool { @echo_until is some(end) and now <= end }
+
 // `settled` is when the app will have had time to finish whatever it's doing now.
 pub fn Draft.count(edit self, filled: Count, now: Moment, settled: Moment) {
   if edit @watch is some(watch) { watch.count(filled, now, settled) }
   if filled > 0 { @wiped = 0 }
-  if @echo_until is some(end) and now <= end {
+  if @is_settling(now) {
     if @is_finished { @finished = max(@finished, filled) }
   } else if @emptied_from.take() is not none {
     // What the app didn't put back is gone, so any more is the start of a new draft.
@@ -72,6 +74,14 @@ pub fn Draft.count(edit self, filled: Count, now: Moment, settled: Moment) {
   if filled > @finished { @is_finished = false }
 }
 
+pub fn Draft.count_in_front(edit self, filled: Count, now: Moment, settled: Moment) {
+  // Fields that are wiped as the screen settles didn't come back, unless the user had got to them.
+  is_wiped = @watch?.best == @filled and is_wipe(@filled, filled) and @is_settling(now)
+  if is_wiped and edit @watch is some(watch) { watch.best = none }
+
+  @count(filled, now, settled)
+}
+
 pub fn Draft.count_in_background(edit self, filled: Count, now: Moment, settled: Moment) {
   // A watch that's waiting for its first count will report this one, so the next return mustn't.
   is_awaited = @watch is some(watch) and watch.best is none
@@ -81,7 +91,7 @@ pub fn Draft.count_in_background(edit self, filled: Count, now: Moment, settled:
 
 // The screen's task is over, so any fields that it's built with are the ones that were finished.
 pub fn Draft.expect_finished(edit self, filled: Count, now: Moment) {
-  if filled > 0 and @echo_until is some(end) and now <= end { @is_finished = true }
+  if filled > 0 and @is_settling(now) { @is_finished = true }
 }
 
 pub fn Draft.save(edit self, filled: Count) { @saved = max(filled - @finished, 0) }

@@ -22,6 +22,7 @@ pub data Return {
   path: List<Place>,  // the stack that the user left
   screen: Text,       // the screen that should come back
   time: Moment,
+  shown: Moment,  // when its first screen came up, or else its time
   away: Duration,
   absence: Absence = :survived,
   via: Via,

@@ -353,6 +353,7 @@ fn Phone.begin_arrival(edit self, is_known: Bool, via: Via, launch: Event) {
       path: @stack.path(),
       screen: goal.screen,
       time: now,
+      shown: now,
       away: now - (@away?.since else now),
       via,
       source: launch.source,
@@ -514,7 +515,7 @@ fn Phone.rotate(edit self, now: Moment) {
   if edit @away is some(away) {
     away.was_rotated = true
   } else if edit @findings.returns.last() is some(latest)
-      and now - latest.time <= @settings.settle {
+      and now - latest.shown <= @settings.settle {
     latest.rotation = latest.rotation else :on_return
   } else if @arrival is none {
     @release_intact_drafts()
@@ -553,10 +554,19 @@ fn Phone.open(edit self, place: Place, now: Moment) {
   // However long the app took to start, its time to settle runs from its first screen.
   if edit @arrival is some(arrival) and not arrival.has_shown_a_screen() {
     arrival.deadline = settled
+    if arrival.return_id is some(id) { @findings.returns[id].shown = now }
   }
 
-  _ = @departures.swap_remove(place.screen)
+  left = @departures.swap_remove(place.screen)
   if @stack.find(place) is some(at) {
+    // The user got their draft back and left it, so they're starting afresh.
+    if left is some(departure)
+        and departure.place == place
+        and now - departure.time >= glance
+        and @stack.visits[at].draft.watch?.was_seen_whole() == true {
+      @stack.visits[at].conclude(edit @findings)
+    }
+
     for above in @stack.visits[at + 1..] {
       if above.presence is :live {
         @departures[above.place.screen] = Departure { place: above.place, time: now }
@@ -639,7 +649,7 @@ fn Phone.count(edit self, place: Place, filled: Count, now: Moment) {
   edit draft = @stack.visits[at].draft
   if task is some(name) and @finished_tasks.has(name) { draft.expect_finished(filled, now) }
   if @away is none {
-    draft.count(filled, now, settled)
+    draft.count_in_front(filled, now, settled)
   } else {
     draft.count_in_background(filled, now, settled)
   }

@@ -16,7 +16,8 @@ pub data Watch {
   is_covered: Bool = false,
   // The app has until then to put them back.
   deadline: Moment,
-  // The most fields seen since the return. Forms often open empty, and fill in a moment later.
+  // The most fields seen since the return, or since a wipe. Forms often open empty, and fill in a
+  // moment later.
   best: Count? = none,
 }
 
@@ -54,6 +55,8 @@ fn Watch.may_be_an_edit(self, filled: Count, now: Moment) -> Bool {
 pub fn Watch.is_decided(self, now: Moment) -> Bool {
   now > @deadline and (@best is not none or not (@needs_refill or @is_covered))
 }
+
+pub fn Watch.was_seen_whole(self) -> Bool { @best is some(seen) and seen >= @stake.fields }
 
 pub fn Watch.fate(self) -> Fate {
   // Nobody loses more than they had, and a draft that was seen whole isn't lost.
