@@ -313,6 +313,11 @@ test "a form that survived is only lost if it's wiped" {
   expect losses("{typed}; background; +50 fields form 3; launch 1 icon") == ""
 }
 
+test "a form that's wiped beneath a finished screen is lost too" {
+  left = "launch 1 icon; open form#a 3; open code#b 1; submit code; background"
+  expect losses("{left}; fields form 0; launch 1 icon") == "form#a 3/3"
+}
+
 test "a form beneath the code screen is checked when the user goes back to it" {
   back =
     "{typed}; open code; background; launch 2 icon; open code; background; launch 3 icon; open code"
