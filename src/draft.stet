@@ -32,6 +32,9 @@ pub fn Draft.unfinished(self) -> Count {
   if @is_stale { 0 } else { max(@filled - @finished, 0) }
 }
 
+// The number that the user expects to find, even if the app has cleared them while they were away.
+pub fn Draft.left_behind(self) -> Count { max(@unfinished(), @wiped) }
+
 pub spec fn Draft.has_nothing_to_lose(self) -> Bool {
   (@is_stale or @filled <= @finished) and @wiped == 0 and @watch is none
 }
@@ -106,8 +109,8 @@ pub fn Draft.begin_watch(edit self, return_id: Int, has_survived: Bool, settled:
   // Only a watched draft can be reported, and it's watched exactly when there's something to lose.
   claim (@watch is none) == (old self).has_nothing_to_lose()
 
+  fields = @left_behind()
   wiped = replace(edit @wiped, 0)
-  fields = max(@unfinished(), wiped)
   if @watch is not none or fields == 0 { return }
   @watch = Watch {
     stake: Stake { return_id, fields, saved: @saved },

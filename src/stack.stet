@@ -106,7 +106,7 @@ pub fn Stack.goals(self) -> List<Place> {
 
   shown = @visits[..@depth()]
   top = shown.last() else return []
-  if top.draft.is_finished and shown.all(visit => visit.draft.unfinished() == 0) { return [] }
+  if top.draft.is_finished and shown.all(visit => visit.draft.left_behind() == 0) { return [] }
   first = shown.find_last_where(visit => not visit.draft.is_finished) else return []
   shown[first..].map(visit => visit.place)
 }
