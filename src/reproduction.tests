@@ -64,6 +64,14 @@ test "a rotation is a step, on the side of the return where it happened" {
   expect after.steps[3..] == ["Return by the app's icon.", "Rotate the phone at once."]
 }
 
+test "the steps and the line are those of the launch that failed, not of one that showed nothing" {
+  back = "{start} 4; background; launch 2 recents; background; launch 2 icon"
+  incident = chosen(["{back}; {each("open home", "open form#7 0")}"])
+  expect describe(incident).steps[2..]
+    == ["Send the app to the background, and kill its process.", "Return by the app's icon."]
+  expect (incident.back.source.line, incident.back.away) == (7, 30s)
+}
+
 test "the example is the shortest of the most harmful kind" {
   long = "launch 1 icon; open home; open list; open form 9; background; launch 2 icon; open form 0"
   short = "launch 1 icon; open home; open form 1; background; launch 2 icon; open form 0"
