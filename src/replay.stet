@@ -131,6 +131,13 @@ pub fn Phone.take_event(edit self, event: Event) {
     @findings.returns[id].is_launched_by(event)
   }
 
+  // When the app comes to the front, it's that launch that gets judged, and never an earlier one.
+  claim if event.action is :launch(process, _)
+      and (old @away is not none or old @process != process)
+      and @arrival?.return_id is some(id) {
+    @findings.returns[id].is_launched_by(event)
+  }
+
   // A screen with nothing to lose stays that way, unless this is new work on it.
   claim @keeps_pledges(old self, event)
 
