@@ -128,6 +128,12 @@ pub fn Draft.go_astray(edit self, return_id: Int?) {
   if return_id is some(id) { watch.stake.return_id = id }
 }
 
+pub fn Draft.move_watch(edit self, from_return: Int, to_return: Int) {
+  if edit @watch is some(watch) and watch.stake.return_id == from_return {
+    watch.stake.return_id = to_return
+  }
+}
+
 pub fn Draft.cover(edit self) {
   if edit @watch is some(watch) { watch.is_covered = true }
 }

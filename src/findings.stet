@@ -35,6 +35,14 @@ pub spec fn Return.is_launched_by(self, event: Event) -> Bool {
   event.action is :launch(_, via) and @via == via and @source == event.source
 }
 
+// The goals are the screen that should come back, and those above it.
+pub spec fn Return.is_aimed_at(self, goals: List<Place>) -> Bool {
+  first = @path.size - goals.size
+  0 <= first < @path.size
+    and @path[first].screen == @screen
+    and every at, goal in goals { @path[first + at] == goal }
+}
+
 // The launch came from a link that names neither the screen that should come back, nor one above
 // it.
 pub spec fn Return.is_by_other_link(self) -> Bool {

@@ -50,6 +50,9 @@ pub type Phone {
   claim if @arrival?.return_id is some(id) {
     0 <= id < @findings.returns.size and @findings.returns[id].outcome is :unseen
   }
+  claim if @arrival is some(arrival) and arrival.return_id is some(id) {
+    @findings.returns[id].is_aimed_at(arrival.goals)
+  }
   // No draft is lost to a link to something else, or is being watched for one.
   claim every visit in @stack.visits {
     if visit.draft.watch is some(watch) { @findings.may_blame(watch.stake) }
@@ -299,6 +302,10 @@ fn Phone.launch(edit self, process: Str, via: Via, event: Event) {
     @findings.returns[id].via == via and @findings.returns[id].source == event.source
   }
 
+  claim if (old @away is not none or old @process != process) and @arrival?.return_id is some(id) {
+    id >= old @findings.returns.size
+  }
+
   claim if old @process == process
       and old @away is none
       and old @arrival is some(arrival)
@@ -319,7 +326,7 @@ fn Phone.launch(edit self, process: Str, via: Via, event: Event) {
     rotating_until = @rotating_until
 
     @leave_screen()
-    if @arrival is none { @begin_arrival(is_known, via, event) }
+    if @arrival is none { @begin_arrival(is_known, via, event) } else { @retry_return(via, event) }
     if has_survived { @rotating_until = rotating_until } else { @lose_process() }
     @away = none
     @watch_drafts(event.time)
@@ -331,17 +338,22 @@ fn Phone.launch(edit self, process: Str, via: Via, event: Event) {
   }
 }
 
+// Either nothing is being judged, or it's one new return, for this launch.
+spec fn Phone.adds_return(self, before: Phone, via: Via, launch: Event) -> Bool {
+  id = before.findings.returns.size
+  (@findings.returns.size == id and @arrival?.return_id is none)
+    or (@findings.returns.size == id + 1
+      and @arrival is some(arrival)
+      and arrival.return_id == id
+      and @findings.returns[id].via == via
+      and @findings.returns[id].source == launch.source
+      and if @findings.returns[id].is_by_other_link() { leads_elsewhere(via, arrival.goals) })
+}
+
 // Nothing is judged unless the log shows how the user got here.
 fn Phone.begin_arrival(edit self, is_known: Bool, via: Via, launch: Event) {
   proved require @arrival is none and @rotating_until is none
-  claim @findings.returns.size == old @findings.returns.size
-    or (@findings.returns.size == old @findings.returns.size + 1
-      and @arrival is some(arrival)
-      and arrival.return_id == old @findings.returns.size
-      and if @findings.returns[old @findings.returns.size].is_by_other_link() {
-        leads_elsewhere(via, arrival.goals)
-      })
-
+  claim @adds_return(old self, via, launch)
   claim @arrival is some(arrival) and every goal in arrival.goals { (old @stack).holds(goal) }
 
   // Screens that were never rebuilt can't have been what the user was looking at.
@@ -368,18 +380,36 @@ fn Phone.begin_arrival(edit self, is_known: Bool, via: Via, launch: Event) {
     })
   }
 
-  prove if return_id is some(id) {
-    back = @findings.returns[id]
-    first = back.path.size - goals.size
-    first >= 0
-      and back.path[first].screen == back.screen
-      and every at, goal in goals { back.path[first + at] == goal }
-  }
+  prove if return_id is some(id) { @findings.returns[id].is_aimed_at(goals) }
 
   @arrival = Arrival { return_id, goals, deadline: @settled(now), front_since: now }
 }
 
-// An arrival that showed nothing carries over to the next launch, so it may see several deaths.
+// The last launch showed nothing, so it stays unjudged and this one takes over its task.
+fn Phone.retry_return(edit self, via: Via, launch: Event) {
+  claim @adds_return(old self, via, launch)
+  claim @arrival?.goals == old @arrival?.goals
+
+  is_rotated = @away?.was_rotated == true
+  edit arrival = @arrival else return
+  earlier_id = arrival.return_id else return
+  earlier = @findings.returns[earlier_id]
+  (id, now) = (@findings.returns.size, launch.time)
+  @findings.returns.push(Return {
+    ..earlier,
+    time: now,
+    shown: now,
+    away: earlier.away + (now - earlier.time),
+    via,
+    source: launch.source,
+    rotation: if is_rotated or earlier.rotation is not none { :while_away } else { none },
+  })
+
+  arrival.return_id = id
+  for edit visit in @stack.visits { visit.draft.move_watch(earlier_id, id) }
+}
+
+// A return that was retried keeps the way that its process first ended.
 fn Phone.lose_process(edit self) {
   claim @stack.is_unbuilt()
 

@@ -181,8 +181,8 @@ test "a process that survived can come back wrong too" {
 
 test "a launch that shows nothing leaves the task waiting" {
   expect outcomes(killed) == [:unseen]
-  expect outcomes("{killed}; background; launch 2 icon; open home") == [home]
-  expect outcomes("{killed}; launch 3 icon; open form") == [:right]
+  expect outcomes("{killed}; background; launch 2 icon; open home") == [:unseen, home]
+  expect outcomes("{killed}; launch 3 icon; open form") == [:unseen, :right]
 }
 
 test "there's nothing to judge if the user had left every screen" {
