@@ -471,6 +471,12 @@ test "a form that was only covered isn't lost" {
   expect losses("{continued}; +80 open home; close home; close form") == ""
 }
 
+test "a covered form that's wiped in the background isn't the screen that should come back" {
+  wiped = "{continued}; +80 open home; background; fields form 0; launch 2 icon; open home"
+  expect outcomes(wiped) == [home, :right]
+  expect losses(wiped) == "form 4/4"
+}
+
 test "a missing draft that's finished after all isn't lost" {
   end = each("submit", "discard")
   back = "background; launch 2 icon; open home"
