@@ -660,6 +660,11 @@ fn Phone.close(edit self, place: Place, now: Moment) {
 }
 
 fn Phone.count(edit self, place: Place, filled: Count, now: Moment) {
+  // A user who's away can't move to another screen.
+  claim if old @away is not none and (old @stack).front_place() is some(front) {
+    @stack.front_place() == front
+  }
+
   claim @stack.covers(old @stack)
   claim every pledge: Pledge {
     if (old self).keeps(pledge) and not place.refers_to(pledge.place) { @keeps(pledge) }
