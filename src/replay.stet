@@ -679,10 +679,16 @@ fn Phone.count(edit self, place: Place, filled: Count, now: Moment) {
     }
   }
 
-  // A screen that had only been covered isn't opened again when the user goes back to it.
+  // A screen that had only been covered isn't opened again when the user goes back to it. While
+  // they're away, it's still covered.
   if @stack.find_mentioned(place) is none {
     if @departed(place, now) is not none { return }
-    @push(@strays.remove_mentioned(place) else return)
+    visit = @strays.remove_mentioned(place) else return
+    if @away is not none and @stack.front() is some(front) {
+      @stack.visits.insert(front, visit)
+    } else {
+      @push(visit)
+    }
   }
 
   at = @stack.find_mentioned(place) else return
