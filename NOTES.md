@@ -10,6 +10,24 @@
 - A link to something else ends the check on every open draft, even one that's been unseen since an
   earlier death, since the link may be what cleared it. That puts rule 3 before rule 4, and can hide a
   real loss. Is that the right way round?
+- A link to a form that's buried under the code screen counts as a link to something else, so it isn't
+  reported if that form comes up empty. Should a link to any open screen be judged?
+- The settling time doesn't wait for an ignored PIN lock. An app that sends the user home after the PIN
+  isn't reported, and one that shows home under the PIN and restores the form after it is. Should it wait?
+- If Back from a restored code screen leads home, and the form between is never rebuilt, that draft is
+  only "not checked", since the user may have chosen to go home. Should it be presumed lost?
+- A form that the app closes in the background, or clears there one field at a time, isn't reported.
+  Does the agency's app do either, as when a session times out?
+- A sign-in with no task that's submitted while a return is settling finishes the interrupted task,
+  which hides its failure. Can that screen be given a task, or be ignored?
+- A form that's rebuilt empty is lost, even if it's refilled once the user goes back to it, or just
+  after a brief trip to the background. Does the agency's app fill its forms in that late?
+- A `close` after a rotation in the background is a discard, if the screen isn't rebuilt until a later
+  return. That return is then a new visit and a wrong screen. Does the app log such a `close`?
+- If a screen is open for two tasks, a submit with no task that follows the top one's `close` finishes
+  the one beneath. Can the app name the task on every submit?
+- A submitted form with no task that's opened again with its fields filled in is new work, and can be
+  reported as lost. Does the app count fields that were already sent?
 
 ## Rules that must always hold
 1. Rotating the screen never counts as a process death or a new visit.
@@ -32,8 +50,9 @@ Where the log could mean either lost work or finished work, it's read as finishe
 - A restored screen is taken to have its old stack beneath it.
 - A line about a screen that isn't open is ignored, unless it's a submit or a discard, or its draft is missing.
 - If a screen is open for several tasks, a line with no task is about the top one that's built.
-- If it isn't open, the line is about the visit that closed last. But if the screen has a missing draft,
-  it's about the latest of those, unless it comes within half a second of that close.
+- If it isn't open, the line is about the visit that closed last. But if the screen has missing drafts,
+  it's about those, unless it comes within half a second of that close.
+- A count for a missing draft means that the user has gone back to it, unless it comes in the background.
 - An ignored screen's submit or discard only counts if it names a task.
 - Each device's events are sorted by time, and ties keep the order in which they were read.
 
@@ -51,7 +70,8 @@ Where the log could mean either lost work or finished work, it's read as finishe
 
 **Drafts**
 - `close` and `quit` discard a draft, even in the background. The exception is a screen that the app
-  closes on its way to the wrong screen, within half a second of showing it or of a rotation.
+  closes on its way to the wrong screen. It's the user who closed it if it had been in front for half
+  a second, with no rotation in that time.
 - After a submit or a discard, only fields beyond those are new work, until the form has been empty.
   Until there's new work, a count within the settling time of the submit, or of a rebuild, is taken to
   repeat the finished work. That goes for a new visit too, if it names the finished task.

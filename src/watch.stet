@@ -59,7 +59,7 @@ pub fn Watch.is_decided(self, now: Moment) -> Bool {
 pub fn Watch.was_seen_whole(self) -> Bool { @best is some(seen) and seen >= @stake.fields }
 
 pub fn Watch.fate(self) -> Fate {
-  // Nobody loses more than they had, and a draft that was seen whole isn't lost.
+  // Nobody loses more than they had, and a draft isn't lost if its best count was whole.
   claim if result is :lost(fields) { 1 <= fields <= @stake.fields }
   claim (result is :lost(_)) == (@best is some(seen) and seen < @stake.fields)
 
