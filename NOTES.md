@@ -12,8 +12,6 @@
   real loss. Is that the right way round?
 - A link to a form that's buried under the code screen counts as a link to something else, so it isn't
   reported if that form comes up empty. Should a link to any open screen be judged?
-- The settling time doesn't wait for an ignored PIN lock. An app that sends the user home after the PIN
-  isn't reported, and one that shows home under the PIN and restores the form after it is. Should it wait?
 - If Back from a restored code screen leads home, and the form between is never rebuilt, that draft is
   only "not checked", since the user may have chosen to go home. Should it be presumed lost?
 - A form that the app closes in the background, or clears there one field at a time, isn't reported.
@@ -37,6 +35,7 @@
 5. No draft is counted as lost twice, or for more fields than I had filled in.
 6. One phone's events never affect what's reported about another's.
 7. The screen that lost the most work comes first, and its steps come from a real failure.
+8. How long I take over an ignored lock never changes the verdict on the return that it covers.
 
 ## Other rules
 Where the log could mean either lost work or finished work, it's read as finished.
@@ -67,6 +66,18 @@ Where the log could mean either lost work or finished work, it's read as finishe
 - A link with no target leads elsewhere. A link that's delivered while a launch is settling belongs to it.
 - The first launch in a device's log isn't judged. Nor is one after a missing launch, which shows as
   two `background` lines with an `open` between them.
+
+**Locks**
+- An ignored screen doesn't cover a fresh start: the first launch, or one after `quit` or a missing launch.
+- A second ignored screen takes the place of the first, and the cover ends when the second closes.
+- A rotation's settling time starts again after the cover too, and so does the time in which a submit
+  or a discard cancels a low count.
+- A launch that ends in a crash or `quit` while it's covered isn't judged either.
+- A launch that was left while covered waits for the next, even if the lock closes in the background.
+- If only a draft is covered when the user leaves, it goes on settling at the next launch. A low count
+  that's still covered when the log ends is "not checked".
+- If the user leaves a link to something else while it's covered, their next launch in that process
+  belongs to the link.
 
 **Drafts**
 - `close` and `quit` discard a draft, even in the background. The exception is a screen that the app

@@ -7,6 +7,8 @@ import ./findings { Outcome }
 pub const glance = 500ms
 
 pub data Arrival {
+  // False for a fresh start, or if the log doesn't show what came before.
+  is_return: Bool,
   // The return that this will decide, if there's one to judge.
   return_id: Int?,
   // The screens that it would be right to come back to.

@@ -35,6 +35,9 @@ pub fn Draft.unfinished(self) -> Count {
 // The number that the user expects to find, even if the app has cleared them while they were away.
 pub fn Draft.left_behind(self) -> Count { max(@unfinished(), @wiped) }
 
+// The user has work here, even if the screen has come up empty and is yet to settle.
+pub fn Draft.holds_work(self) -> Bool { @left_behind() > 0 or @watch is not none }
+
 pub spec fn Draft.has_nothing_to_lose(self) -> Bool {
   (@is_stale or @filled <= @finished) and @wiped == 0 and @watch is none
 }
@@ -120,11 +123,32 @@ pub fn Draft.begin_watch(edit self, return_id: Int, has_survived: Bool, settled:
   }
 }
 
-// The screen has gone, so whatever it showed before it went no longer counts.
+// The same, for a draft that was still being watched beneath a lock when they left.
+pub fn Draft.resume_watch(edit self, has_survived: Bool) {
+  edit watch = @watch else return
+  was_wiped = replace(edit @wiped, 0) > 0
+  if not has_survived {
+    watch.forget_counts()
+  } else if watch.was_seen_whole() and not was_wiped {
+    (watch.best, watch.needs_refill) = (none, false)
+  } else if watch.best is not none {
+    watch.best = @filled
+  }
+}
+
+// Whatever was still settling at `since` has until `settled`.
+pub fn Draft.restart_clocks(edit self, since: Moment, settled: Moment) {
+  if edit @echo_until is some(end) and end >= since { end = max(end, settled) }
+  if edit @watch is some(watch) and watch.deadline >= since { watch.deadline = settled }
+}
+
+pub fn Draft.forget_low_count(edit self) {
+  if edit @watch is some(watch) and watch.fate() is :lost(_) { watch.forget_counts() }
+}
+
 pub fn Draft.go_astray(edit self, return_id: Int?) {
   edit watch = @watch else return
-  watch.best = none
-  watch.needs_refill = true
+  watch.forget_counts()
   if return_id is some(id) { watch.stake.return_id = id }
 }
 

@@ -1,5 +1,5 @@
 // Follows one phone through its events.
-part pledge, turning
+part locking, pledge, turning
 
 import ./arrival { Arrival, glance, leads_elsewhere }
 import ./draft { Sent }
@@ -41,8 +41,11 @@ pub type Phone {
   // The tasks that were submitted or discarded, and have had no new work since.
   finished_tasks: Set<Text> = Set(),
   pub readonly arrival: Arrival? = none,
+  // Nothing settles while there's one.
+  lock: Lock? = none,
   // Until then, a screen that closes and opens again is only being turned around.
   rotating_until: Moment? = none,
+  rotated_at: Moment? = none,
   // The way to the front when the phone was last turned.
   turned_path: List<Place> = [],
 }
@@ -175,6 +178,7 @@ pub fn Phone.take_event(edit self, event: Event) {
     if (old self).is_pledged_by(event, pledge) { @is_pledged_by(event, pledge) }
   }
 
+  @follow_lock(event)
   if not @settings.ignores(event) { @apply(event) }
   @tidy()
   if edit @arrival is some(arrival) { arrival.observe(@stack.front_place(), event.time) }
@@ -183,6 +187,7 @@ pub fn Phone.take_event(edit self, event: Event) {
 pub fn Phone.end_log(edit self) {
   claim @findings.doubts.is_empty()
 
+  @abandon_lock()
   @end_arrival()
   @conclude_watches(_ => true)
   @findings.confirm_doubts(_ => true)
@@ -249,6 +254,12 @@ fn Phone.pass_time(edit self, now: Moment) {
   claim if old @arrival is none { @arrival is none and identical(@strays, old @strays) }
   claim @stack.is_within(old @stack)
 
+  // However long a lock stays up, the return beneath it doesn't settle.
+  claim if old @lock is not none and old @arrival is not none and @settled(now) >= now {
+    @arrival is not none and @arrival?.return_id == old @arrival?.return_id
+  }
+
+  if @lock?.since is some(since) { @restart_clocks(since, now) }
   if @rotating_until is some(end) and now > end { @end_rotation() }
   if @arrival is some(arrival) and arrival.is_over(now) { @end_arrival() }
   if @arrival is not none { return }
@@ -262,7 +273,7 @@ fn Phone.is_rebuilding(self) -> Bool { @rotating_until is not none or @arrival i
 
 // A screen that closes this soon after a rotation is being torn down, and not left by the user.
 fn Phone.has_just_rotated(self, now: Moment) -> Bool {
-  @rotating_until is some(end) and @settled(now) - end < glance
+  @rotating_until is not none and @rotated_at is some(time) and now - time < glance
 }
 
 fn Phone.tidy(edit self) {
@@ -325,11 +336,18 @@ fn Phone.launch(edit self, process: Str, via: Via, event: Event) {
     if has_survived and @has_just_rotated(event.time) { @stack.reinstate(@turned_path) }
     rotating_until = @rotating_until
 
+    // A lock with no return to judge behind it has no task to hand on to a new process.
+    if not has_survived and @arrival is some(arrival) and arrival.return_id is none {
+      @abandon_lock()
+    }
+
     @leave_screen()
+    are_drafts_waiting = @lock is not none and @arrival?.return_id is not none
     if @arrival is none { @begin_arrival(is_known, via, event) } else { @retry_return(via, event) }
     if has_survived { @rotating_until = rotating_until } else { @lose_process() }
     @away = none
-    @watch_drafts(event.time)
+    if @lock is not none { @return_to_lock(has_survived) }
+    if not are_drafts_waiting { @watch_drafts(event.time) }
   }
 
   // A link can also be delivered just after the launch that it caused.
@@ -359,7 +377,12 @@ fn Phone.begin_arrival(edit self, is_known: Bool, via: Via, launch: Event) {
   // Screens that were never rebuilt can't have been what the user was looking at.
   @stack.close_above_front()
   @tidy()
-  @conclude_watches(watch => watch.fate() is not :unchecked)
+  is_locked = @lock is not none
+  @conclude_watches(watch => match watch.fate() {
+    :intact => true
+    :lost(_) => not is_locked
+    :unchecked => false
+  })
 
   prove every visit in @stack.visits { visit.presence is not :closed }
 
@@ -382,16 +405,24 @@ fn Phone.begin_arrival(edit self, is_known: Bool, via: Via, launch: Event) {
 
   prove if return_id is some(id) { @findings.returns[id].is_aimed_at(goals) }
 
-  @arrival = Arrival { return_id, goals, deadline: @settled(now), front_since: now }
+  @arrival = Arrival {
+    is_return: is_known,
+    return_id,
+    goals,
+    deadline: @settled(now),
+    front_since: now,
+  }
 }
 
-// The last launch showed nothing, so it stays unjudged and this one takes over its task.
+// The last launch showed nothing but perhaps a lock, so it stays unjudged and this one takes over
+// its task.
 fn Phone.retry_return(edit self, via: Via, launch: Event) {
   claim @adds_return(old self, via, launch)
   claim @arrival?.goals == old @arrival?.goals
 
   is_rotated = @away?.was_rotated == true
   edit arrival = @arrival else return
+  (arrival.front, arrival.landing) = (none, none)
   earlier_id = arrival.return_id else return
   earlier = @findings.returns[earlier_id]
   (id, now) = (@findings.returns.size, launch.time)
@@ -439,7 +470,10 @@ fn Phone.conclude_watches(edit self, is_due: fn(Watch) -> Bool) {
 }
 
 // These drafts came through the last return, so it isn't to blame for what happens to them next.
-fn Phone.release_intact_drafts(edit self) { @conclude_watches(watch => watch.fate() is :intact) }
+fn Phone.release_intact_drafts(edit self) {
+  if @lock is not none and @arrival is not none { return }
+  @conclude_watches(watch => watch.fate() is :intact)
+}
 
 fn Phone.follow_link(edit self) {
   // Nothing is left that could blame this launch: no screen to judge, and no draft to check.
@@ -511,17 +545,19 @@ fn Phone.strand_drafts(edit self, return_id: Int, goals: [Place]) {
   }
 }
 
-// The user stops looking, so whatever is on the screen now is what they got.
+// The user stops looking, so whatever is on the screen now is what they got, unless it's locked.
 fn Phone.leave_screen(edit self) {
   claim if old @arrival is none {
     @arrival is none and every visit in @stack.visits { (old @stack).holds(visit.place) }
   }
 
   @end_rotation()
-  if @arrival is some(arrival) and arrival.has_shown_a_screen() { @end_arrival() }
+  if @lock is none and @arrival is some(arrival) and arrival.has_shown_a_screen() { @end_arrival() }
 }
 
 fn Phone.background(edit self, now: Moment) {
+  if @away?.has_opened_a_screen == true { @abandon_lock() }
+
   // An app that's being turned around finishes that in the background.
   if @rotating_until is none { @leave_screen() }
   @release_intact_drafts()
@@ -538,6 +574,7 @@ fn Phone.background(edit self, now: Moment) {
 fn Phone.quit(edit self) {
   claim not @is_rebuilding() and every visit in @stack.visits { visit.presence is :closed }
 
+  @abandon_lock()
   @end_rotation()
   @end_arrival()
   @stack.close_all()
@@ -548,6 +585,7 @@ fn Phone.rotate(edit self, now: Moment) {
   if not @has_just_rotated(now) { @turned_path = @stack.path() }
   end = @settled(now)
   @rotating_until = end
+  @rotated_at = now
   if edit @arrival is some(arrival) { arrival.deadline = end }
   if edit @away is some(away) {
     away.was_rotated = true

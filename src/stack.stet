@@ -106,7 +106,7 @@ pub fn Stack.goals(self) -> List<Place> {
 
   shown = @visits[..@depth()]
   top = shown.last() else return []
-  if top.draft.is_finished and shown.all(visit => visit.draft.left_behind() == 0) { return [] }
+  if top.draft.is_finished and not shown.any(visit => visit.draft.holds_work()) { return [] }
   first = shown.find_last_where(visit => not visit.draft.is_finished) else return []
   shown[first..].map(visit => visit.place)
 }
@@ -173,6 +173,17 @@ pub fn Stack.reinstate(edit self, path: [Place]) {
 pub fn Stack.suspend(edit self) {
   for edit visit in @visits {
     if visit.presence is :live { visit.presence = :dormant }
+  }
+}
+
+// Goes back to the path that the user left, after a process that only changed it beneath a lock.
+pub fn Stack.rewind(edit self, path: [Place]) {
+  for edit visit in @visits {
+    if not path.has(visit.place) {
+      visit.presence = :closed
+    } else if visit.draft.watch is not none {
+      visit.presence = :dormant
+    }
   }
 }
 

@@ -31,6 +31,12 @@ pub fn Watch.rebuild(edit self, settled: Moment) {
   @deadline = settled
 }
 
+// The screen has gone, or the user never saw it, so whatever it showed no longer counts.
+pub fn Watch.forget_counts(edit self) {
+  @best = none
+  @needs_refill = true
+}
+
 pub fn Watch.count(edit self, filled: Count, now: Moment, settled: Moment) {
   if @best is some(best) {
     @best = max(best, filled)

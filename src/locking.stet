@@ -1,0 +1,74 @@
+// An ignored screen, such as a PIN lock, that covers the app while something is settling.
+part of replay
+
+data Lock {
+  screen: Text,
+  since: Moment,
+  // It went while the user was away. The return that they left still waits for their next launch.
+  is_lifted: Bool = false,
+}
+
+fn Phone.follow_lock(edit self, event: Event) {
+  match event.action {
+    :open(place, _) => if not @settings.ignores(event) {
+      @lift_lock()
+    } else if @lock is not none or @is_settling(event.time) {
+      @lock = Lock { screen: place.screen, since: event.time }
+    }
+    :close(place) if @lock?.screen == place.screen => @lift_lock()
+    else => {}
+  }
+}
+
+fn Phone.is_settling(self, now: Moment) -> Bool {
+  @arrival?.is_return == true
+    or @stack.visits.any(visit => visit.draft.watch is some(watch) and now <= watch.deadline)
+}
+
+fn Phone.lift_lock(edit self) {
+  if @away is none or @arrival is none { @lock = none }
+  if edit @lock is some(lock) { lock.is_lifted = true }
+}
+
+// Starts again every time that was still running when the lock came up. This is done at each event
+// beneath the lock, including the one that ends it.
+fn Phone.restart_clocks(edit self, since: Moment, now: Moment) {
+  settled = @settled(now)
+  if edit @arrival is some(arrival) {
+    arrival.deadline = max(arrival.deadline, settled)
+    arrival.front_since = now
+  }
+
+  if edit @rotating_until is some(end) { end = max(end, settled) }
+  if edit @findings.returns.last() is some(latest) and since - latest.shown <= @settings.settle {
+    latest.shown = now
+  }
+
+  for edit doubt in @findings.doubts {
+    if doubt.until >= since { doubt.until = settled }
+  }
+
+  for edit visit in @stack.visits {
+    visit.draft.restart_clocks(since, settled)
+    if edit @departures.get(visit.place.screen) is some(left) and since - left.time < glance {
+      left.time = now
+    }
+  }
+}
+
+// The user is back, after leaving while the lock was up. It ends with its process.
+fn Phone.return_to_lock(edit self, has_survived: Bool) {
+  if not has_survived and @arrival?.return_id is some(id) {
+    @stack.rewind(@findings.returns[id].path)
+  }
+
+  for edit visit in @stack.visits { visit.draft.resume_watch(visit.presence is :live) }
+  if not has_survived or @lock?.is_lifted == true { @lock = none }
+}
+
+// The log doesn't show the user getting past the lock, so what lay beneath it isn't judged.
+fn Phone.abandon_lock(edit self) {
+  if @lock.take() is none { return }
+  if edit @arrival is some(arrival) { arrival.return_id = none }
+  for edit visit in @stack.visits { visit.draft.forget_low_count() }
+}
