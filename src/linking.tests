@@ -1,0 +1,78 @@
+// A link may name any screen in the stack. The user's own work is judged, and nothing else is.
+import ./events { Place }
+import ./findings { Outcome }
+import ./ranking { Tally }
+import ./replay { Settings }
+import ./reproduction
+import ./shorthand { events_of }
+
+type Fields = Int where 0 <= it <= 3
+type Position = Int where 0 <= it <= 3
+
+data Form { had: Fields, comes_back_empty: Bool }
+
+type Landing = linked_screen | interrupted_screen | home
+
+// The user leaves with four forms open over home, and comes back by a link to one of them.
+data Trip { forms: [Form; 4], target: Position, is_killed: Bool, is_late: Bool, landing: Landing }
+
+const top = 3
+
+// The forms that the user sees as they back out after the return, from the top down.
+fn Trip.seen(self) -> List<Int> {
+  count = match @landing {
+    :linked_screen => @target + 1
+    :interrupted_screen => top + 1
+    :home => 0
+  }
+
+  List.filled_by(count, at => at).reversed()
+}
+
+fn Trip.script(self) -> Text {
+  var script = "launch 1 icon; open home"
+  for at, form in @forms { script.add("; open form{at}#{at} {form.had}") }
+
+  launch = "launch {if @is_killed { 2 } else { 1 }}"
+  script.add("; background")
+  if @is_late { script.add("; {launch} icon") }
+  script.add("; +50 {launch} link form{@target}#{@target}")
+  if @landing is :home { script.add("; +50 open home") }
+  for at in @seen() {
+    form = @forms[at]
+    filled = if form.comes_back_empty { 0 } else { form.had }
+    script.add("; +50 open form{at}#{at} {filled}; close form{at}")
+  }
+
+  script
+}
+
+test "a link to the top screen or to a draft is judged, down from that screen" (trip: Trip) {
+  found = replay.replay(events_of(trip.script()), Settings {})
+  if trip.target < top and trip.forms[trip.target].had == 0 {
+    expect found.returns.map(back => back.outcome) == [:elsewhere] and found.losses.is_empty()
+    return
+  }
+
+  is_wrong = trip.landing is :home
+  verdict: Outcome = if is_wrong { :wrong(Place { screen: "home" }) } else { :right }
+  expect found.returns.map(back => back.outcome) == [verdict]
+
+  var tally = Tally {}
+  tally.add("a", found)
+  for at, form in trip.forms {
+    screen = tally.screens["form{at}"]
+    is_lost = at <= trip.target and (is_wrong or form.comes_back_empty)
+    expect screen.fields_lost == if is_lost { form.had } else { 0 }
+    expect screen.wrong_screens == if is_wrong and at == trip.target { 1 } else { 0 }
+
+    for incident in screen.incidents {
+      example = reproduction.describe(incident)
+      expect example.expected.starts_with(screen.name)
+      expect example.steps.has("Return by a link to form{trip.target}.")
+        == (trip.target < top or not trip.is_late)
+      expect example.steps.has("Go back to {screen.name}.")
+        == (trip.seen().has(at) and trip.seen()[0] != at)
+    }
+  }
+}
