@@ -10,8 +10,6 @@
 - A link to something else ends the check on every open draft, even one that's been unseen since an
   earlier death, since the link may be what cleared it. That puts rule 3 before rule 4, and can hide a
   real loss. Is that the right way round?
-- A link to a form that's buried under the code screen counts as a link to something else, so it isn't
-  reported if that form comes up empty. Should a link to any open screen be judged?
 - If Back from a restored code screen leads home, and the form between is never rebuilt, that draft is
   only "not checked", since the user may have chosen to go home. Should it be presumed lost?
 - A form that the app closes in the background, or clears there one field at a time, isn't reported.
@@ -64,6 +62,9 @@ Where the log could mean either lost work or finished work, it's read as finishe
 - Nothing has to come back if the top screen was submitted or discarded, and no other has a draft.
   A receipt that opens after the submit is expected back, like any screen, unless it's ignored.
 - A link with no target leads elsewhere. A link that's delivered while a launch is settling belongs to it.
+- If a link to a buried draft is delivered while a launch is settling, the steps name the link, and the
+  line is the launch's. One that comes later, with the app in front, is no return, but leaves that draft
+  and those beneath it to be checked.
 - The first launch in a device's log isn't judged. Nor is one after a missing launch, which shows as
   two `background` lines with an `open` between them.
 

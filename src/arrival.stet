@@ -13,6 +13,8 @@ pub data Arrival {
   return_id: Int?,
   // The screens that it would be right to come back to.
   goals: List<Place>,
+  // A buried draft that a link has asked for. It's right to come back to that too.
+  linked: Place? = none,
   deadline: Moment,
   front: Place? = none,
   front_since: Moment,
@@ -40,7 +42,15 @@ pub fn Arrival.observe(edit self, front: Place?, now: Moment) {
 
 pub fn Arrival.has_shown_a_screen(self) -> Bool { @front is not none or @landing is not none }
 
-pub fn Arrival.is_on_goal(self) -> Bool { @front is some(place) and @goals.has(place) }
+pub fn Arrival.is_on_goal(self) -> Bool {
+  @front is some(place) and (@goals.has(place) or @linked == place)
+}
+
+// Whether finishing this screen's task may leave no screen to expect.
+pub fn Arrival.is_ended_by(self, finished: Place) -> Bool {
+  if @linked is some(place) { return place.may_share_task(finished) }
+  @goals.any(goal => goal.may_share_task(finished))
+}
 
 // Whether the screen in front has been there long enough for the user to act on it.
 pub fn Arrival.is_steady(self, now: Moment) -> Bool { now - @front_since >= glance }

@@ -10,32 +10,41 @@ pub type Absence =
 
 pub type Outcome =
   | unseen        // The app never showed a screen.
-  | right         // The interrupted screen came back.
+  | right         // The interrupted screen came back, or the draft that a link named.
   | wrong(Place)  // This screen came up in its place.
   | elsewhere     // The user followed a link to something else.
   | finished      // The task was submitted or discarded before the app had settled.
 
 pub type Rotation = while_away | on_return
 
+// A link to one of the user's drafts, beneath the screen that they left.
+pub data DraftLink { target: Place, was_opened: Bool = false }
+
 // A launch, joined to the task that had been interrupted.
 pub data Return {
-  path: List<Place>,  // the stack that the user left
-  screen: Text,       // the screen that should come back
+  path: List<Place>,           // the stack that the user left
+  screen: Text,                // the screen that was interrupted
+  buried_drafts: List<Place>,  // the screens beneath the top one that held unfinished work
   time: Moment,
   shown: Moment,  // when its first screen came up, or else its time
   away: Duration,
   absence: Absence = :survived,
   via: Via,
+  // This may have been delivered just after the launch.
+  link: DraftLink? = none,
   source: Source,  // the launch's line
   rotation: Rotation? = none,
   outcome: Outcome = :unseen,
 }
 
+// The screen that should come back.
+pub fn Return.expected(self) -> Text { @link?.target.screen else @screen }
+
 pub spec fn Return.is_launched_by(self, event: Event) -> Bool {
   event.action is :launch(_, via) and @via == via and @source == event.source
 }
 
-// The goals are the screen that should come back, and those above it.
+// The goals are the interrupted screen, and those above it.
 pub spec fn Return.is_aimed_at(self, goals: List<Place>) -> Bool {
   first = @path.size - goals.size
   0 <= first < @path.size
@@ -43,14 +52,16 @@ pub spec fn Return.is_aimed_at(self, goals: List<Place>) -> Bool {
     and every at, goal in goals { @path[first + at] == goal }
 }
 
-// The launch came from a link that names neither the screen that should come back, nor one above
-// it.
+// The launch came from a link that doesn't name the interrupted screen, one above it or a buried
+// draft.
 pub spec fn Return.is_by_other_link(self) -> Bool {
-  @via is :link(target) and every at, step in @path {
-    if target == step {
-      every below in 0..at + 1 { @path[below].screen != @screen }
+  @via is :link(target)
+    and (every draft in @buried_drafts { target != draft })
+    and every at, step in @path {
+      if target == step {
+        every below in 0..at + 1 { @path[below].screen != @screen }
+      }
     }
-  }
 }
 
 // Fields that the user had filled in, and didn't get back.
@@ -95,6 +106,7 @@ pub spec fn Findings.keeps_returns(self, before: Findings) -> Bool {
     back = @returns[id]
     back.path == was.path
       and back.screen == was.screen
+      and back.buried_drafts == was.buried_drafts
       and back.via == was.via
       and back.source == was.source
       and (was.outcome is :unseen or back.outcome == was.outcome)

@@ -46,7 +46,7 @@ spec fn fields_on(loss: Loss, name: Text) -> Int {
 }
 
 spec fn is_wrong_for(back: Return, name: Text) -> Bool {
-  back.outcome is :wrong(_) and back.screen == name
+  back.outcome is :wrong(_) and back.expected() == name
 }
 
 pub fn Tally.add(edit self, device: Str, findings: Findings) {
@@ -109,7 +109,7 @@ fn Tally.add_return(edit self, device: Str, back: Return) {
     :right => @totals.right_screen += 1
     :wrong(_) => {
       @totals.wrong_screen += 1
-      edit screen = @screen(back.screen)
+      edit screen = @screen(back.expected())
       screen.wrong_screens += 1
       screen.incidents.push(Incident { device, back, loss: none })
     }

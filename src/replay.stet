@@ -4,7 +4,7 @@ part locking, pledge, turning
 import ./arrival { Arrival, glance, leads_elsewhere }
 import ./draft { Sent }
 import ./events { Count, Event, Place, Via }
-import ./findings { Findings, Loss, Outcome, Return }
+import ./findings { DraftLink, Findings, Loss, Outcome, Return }
 import ./stack { Stack, Visit }
 import ./strays { Stray, Strays }
 import ./watch { Watch }
@@ -351,9 +351,23 @@ fn Phone.launch(edit self, process: Str, via: Via, event: Event) {
   }
 
   // A link can also be delivered just after the launch that it caused.
-  if leads_elsewhere(via, if @arrival is some(arrival) { arrival.goals } else { @stack.goals() }) {
-    @follow_link()
+  if via is :link(some(target)) and @linked_draft(target) is some(at) {
+    @follow_link_to_draft(at)
+  } else if leads_elsewhere(
+    via,
+    if @arrival is some(arrival) { arrival.goals } else { @stack.goals() },
+  ) {
+    @follow_link_elsewhere()
   }
+}
+
+// The position of the draft that a link leads to. On a return, it's one that the user left buried.
+fn Phone.linked_draft(self, target: Place) -> Int? {
+  if @arrival?.return_id is some(id) and not @findings.returns[id].buried_drafts.has(target) {
+    return none
+  }
+
+  @stack.visits.find_where(visit => visit.place == target and visit.draft.holds_work())
 }
 
 // Either nothing is being judged, or it's one new return, for this launch.
@@ -394,6 +408,7 @@ fn Phone.begin_arrival(edit self, is_known: Bool, via: Via, launch: Event) {
     @findings.returns.push(Return {
       path: @stack.path(),
       screen: goal.screen,
+      buried_drafts: @stack.buried_drafts(),
       time: now,
       shown: now,
       away: now - (@away?.since else now),
@@ -432,6 +447,7 @@ fn Phone.retry_return(edit self, via: Via, launch: Event) {
     shown: now,
     away: earlier.away + (now - earlier.time),
     via,
+    link: none,
     source: launch.source,
     rotation: if is_rotated or earlier.rotation is not none { :while_away } else { none },
   })
@@ -475,7 +491,17 @@ fn Phone.release_intact_drafts(edit self) {
   @conclude_watches(watch => watch.fate() is :intact)
 }
 
-fn Phone.follow_link(edit self) {
+// The link may fairly close the screens above its own.
+fn Phone.follow_link_to_draft(edit self, at: Int) {
+  @stack.excuse_drafts_above(at)
+  target = @stack.visits[at].place
+  edit arrival = @arrival else return
+  id = arrival.return_id else return
+  arrival.linked = target
+  @findings.returns[id].link = DraftLink { target }
+}
+
+fn Phone.follow_link_elsewhere(edit self) {
   // Nothing is left that could blame this launch: no screen to judge, and no draft to check.
   claim @arrival?.return_id is none
   claim every visit in @stack.visits { visit.draft.watch is none }
@@ -498,7 +524,10 @@ fn Phone.decide(edit self, outcome: Outcome) {
   proved require outcome is not :elsewhere
 
   edit arrival = @arrival else return
-  if arrival.return_id.take() is some(id) { @findings.returns[id].outcome = outcome }
+  id = arrival.return_id.take() else return
+  edit back = @findings.returns[id]
+  back.outcome = outcome
+  if edit back.link is some(link) { link.was_opened = arrival.front == link.target }
 }
 
 fn Phone.end_arrival(edit self) {
@@ -787,7 +816,7 @@ fn Phone.finish(edit self, mentioned: Place, now: Moment) {
   @strays.finish(place, @stack.path().filter(step => step.may_share_task(place)))
 
   // The task that the app was coming back to is over, so there's no screen left to expect.
-  if @arrival is some(arrival) and arrival.goals.any(goal => goal.may_share_task(place)) {
+  if @arrival is some(arrival) and arrival.is_ended_by(place) {
     @decide(if arrival.is_on_goal() { :right } else { :finished })
   }
 }

@@ -196,11 +196,12 @@ test "a link to something else isn't a failed restoration" {
   expect outcomes("{start}; background; launch {process} {launch}; +50 open home") == [:elsewhere]
 }
 
-test "nor is a link to the same screen, buried, for another task" {
-  linked =
-    "launch 1 icon; open item#1 3; open item#2 2; background; launch 2 link item#1; open item#1 0"
-  expect outcomes(linked) == [:elsewhere]
-  expect losses(linked) == ""
+test "nor is a link to the same screen, buried, for another task, unless it holds a draft" {
+  linked = "open item#2 2; background; launch 2 link item#1; open item#1 0"
+  expect outcomes("launch 1 icon; open item#1 0; {linked}") == [:elsewhere]
+  expect losses("launch 1 icon; open item#1 0; {linked}") == ""
+  expect outcomes("launch 1 icon; open item#1 3; {linked}") == [:right]
+  expect losses("launch 1 icon; open item#1 3; {linked}") == "item#1 3/3"
 }
 
 test "a link to the interrupted screen is a return like any other" {
@@ -584,6 +585,33 @@ test "a link to something else still isn't judged if the user leaves at its lock
 
   // The link is gone with its process.
   expect losses("{left}; launch 2 icon; open form 0") == "form 4/4"
+}
+
+const buried = "launch 1 icon; open home; open form#a 4; open help#h; open code#b 2"
+
+test "a link to a buried screen is only judged for an unfinished draft of the same task" {
+  expect outcomes("{buried}; background; launch 2 link form; open home") == [:elsewhere]
+  expect outcomes("{buried}; submit form; background; launch 2 link form#a; open home")
+    == [:elsewhere]
+  expect outcomes("{buried}; background; launch 2 link form#a; open help#h")
+    == [:wrong(Place { screen: "help", task: "h" })]
+}
+
+test "a linked draft is still expected if the screen above it is discarded" {
+  linked = "{buried}; background; launch 2 link form#a; open home"
+  expect outcomes("{linked}; +5 discard code#b") == [home]
+  expect outcomes("{linked}; +5 discard form#a") == [:finished]
+}
+
+test "a link to a buried draft is judged behind a lock, and when the user comes back to that" {
+  left = "{buried}; background; launch 2 link form#a; open form#a 0; +50 open pin; background"
+  back = "{left}; launch 2 {each("icon", "link form#a")}; close pin"
+  expect (outcomes(back), losses(back)) == ([:unseen, :right], "form#a 4/4")
+}
+
+test "a link to a buried draft that comes while the app is in front doesn't excuse it" {
+  back = "{buried}; background; launch 2 icon; open code#b 2"
+  expect losses("{back}; launch 2 link form#a; +50 open form#a 0") == "form#a 4/4"
 }
 
 // Whether the proofs in pledge.stet still cover the form after these events.

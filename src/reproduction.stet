@@ -1,4 +1,5 @@
 // Turns one of a screen's real failures into steps that a developer can follow.
+import ./events { Via }
 import ./findings { Absence, Loss, Return }
 import ./ranking { Incident }
 
@@ -40,7 +41,7 @@ pub fn describe(incident: Incident) -> Reproduction {
   if incident.loss is some(loss) { return describe_loss(back, loss) }
   Reproduction {
     steps: ["Open {route(back, 0, back.path.size)}."] + interruption(back),
-    expected: back.screen,
+    expected: back.expected(),
     actual: wrong_landing(back) else panic("an incident without a loss is a wrong screen"),
   }
 }
@@ -57,9 +58,10 @@ fn describe_loss(back: Return, loss: Loss) -> Reproduction {
   steps += interruption(back)
 
   landing = wrong_landing(back)
+  was_opened_by_link = back.link is some(link) and link.was_opened and link.target == loss.place
   if loss.was_seen and landing is not none {
     steps.push("Open {screen} again.")
-  } else if loss.was_seen and is_buried {
+  } else if loss.was_seen and is_buried and not was_opened_by_link {
     steps.push("Go back to {screen}.")
   }
 
@@ -92,7 +94,8 @@ fn interruption(back: Return) -> List<Text> {
   }
 
   if back.rotation is some(:while_away) { steps.push("Rotate the phone.") }
-  steps.push(match back.via {
+  via: Via = if back.link is some(link) { :link(link.target) } else { back.via }
+  steps.push(match via {
     :icon => "Return by the app's icon."
     :recents => "Return from recent apps."
     :link(some(target)) => "Return by a link to {target.screen}."
@@ -106,7 +109,7 @@ fn interruption(back: Return) -> List<Text> {
 fn wrong_landing(back: Return) -> Text? {
   :wrong(landing) = back.outcome else return none
   "it opens on {landing.screen}"
-    + if landing.screen == back.screen { " for another task" } else { "" }
+    + if landing.screen == back.expected() { " for another task" } else { "" }
 }
 
 // Tells a bug in saving from a bug in restoring.

@@ -31,6 +31,11 @@ test "a buried draft's steps go on to the top screen, and come back" {
   }
 }
 
+test "there's no going back to a form that a link opened from beneath a submitted screen" {
+  script = "{start} 4; open code#c 1; submit code; background; launch 2 link form#7; open form#7 0"
+  expect describe(chosen([script])).steps.last() == "Return by a link to form."
+}
+
 test "a wrong screen without a draft" {
   expect describe(chosen(["{start}; launch 2 link form#7; open form#8"])) == Reproduction {
     steps: [

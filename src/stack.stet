@@ -111,6 +111,11 @@ pub fn Stack.goals(self) -> List<Place> {
   shown[first..].map(visit => visit.place)
 }
 
+pub fn Stack.buried_drafts(self) -> List<Place> {
+  front = @front() else return []
+  @visits[..front].filter_map(visit => if visit.draft.holds_work() { visit.place } else { none })
+}
+
 // Finishes every screen that may be a step of this screen's task.
 pub fn Stack.finish(edit self, place: Place, settled: Moment) {
   claim @visits.size == old @visits.size
@@ -145,6 +150,10 @@ pub fn Stack.cover_drafts(edit self) {
 
 pub fn Stack.excuse_drafts(edit self) {
   for edit visit in @visits { visit.draft.excuse(visit.presence is :live) }
+}
+
+pub fn Stack.excuse_drafts_above(edit self, at: Int) {
+  for edit visit in @visits[at + 1..] { visit.draft.excuse(visit.presence is :live) }
 }
 
 // Brings a visit to the front. Those above it wait, since an app may rebuild from the bottom up.
