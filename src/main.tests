@@ -378,3 +378,36 @@ test "a link to home or to another task isn't, and a draft above the linked form
 
     """)
 }
+
+test "a later link doesn't hide the loss at an earlier death" with scenarios {
+  phones: List<List<Text>> = [
+    [
+      "{six_fields}; +5000 open code#b 0; +5000 background",
+      "+5000 launch 2 recents; +500 open code#b 0; +5000 background",
+      "+5000 launch 2 link news; +100 open news; +5000 close news; +5000 close code",
+      "+30 open form#a 0; +5000 background",
+    ],
+  ]
+
+  expect_report("", phones, """
+    1 device, 1 process death inferred
+    Returns: 1 to the right screen, 0 to the wrong one, 1 by a link to something else
+    Lost: 6 fields in 1 draft
+
+    #  Screen  Fields lost  Drafts lost  Wrong screen  Returns  Visits  Devices
+    1  form              6            1             0        1       1        1
+
+    #1 form
+      1. Open home > form.
+      2. Fill in 6 fields.
+      3. Go on to code.
+      4. Send the app to the background, and kill its process.
+      5. Return from recent apps.
+      6. Go back to form.
+      Expected: form with 6 fields filled in
+      Actual:   form is empty
+      State:    never saved
+      Seen:     on a after 5s away, at -:7
+
+    """)
+}
