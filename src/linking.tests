@@ -76,3 +76,32 @@ test "a link to the top screen or to a draft is judged, down from that screen" (
     }
   }
 }
+
+// What the user does with the code screen on top, before they go back to the form.
+type Errand = returns | dies | link_in_front | link_from_background | link_at_lock | link_restarts
+
+test "an emptied form is put down to the first death, unless a link started a process" (
+  errands: List<Errand>,
+  are_links_late: Bool,
+) {
+  var script = "launch 0 icon; open home; open form#7 4; open code#c 0", process = 0
+  for errand in [Errand.dies] + errands {
+    if errand is :dies | :link_restarts { process += 1 }
+    launch = "launch {process}"
+    link = (if are_links_late { "{launch} icon; +50 " } else { "" }) + "{launch} link offer"
+    offer = "+50 open offer; close offer"
+    script += match errand {
+      :returns => "; background; {launch} icon"
+      :dies => "; background; {launch} icon; +50 open code#c 0"
+      :link_in_front => "; {link}; {offer}"
+      :link_from_background => "; background; {link}; {offer}"
+      :link_at_lock => "; background; {link}; +50 open pin; background; {launch} icon; {offer}"
+      :link_restarts => "; background; {link}; +50 open code#c 0; {offer}"
+    }
+  }
+
+  script.add("; close code; +50 open form#7 0")
+  found = replay.replay(events_of(script), Settings { ignored: ["pin"] })
+  expect found.losses.map(loss => (loss.stake.return_id, Int(loss.fields)))
+    == if errands.has(:link_restarts) { [] } else { [(0, 4)] }
+}

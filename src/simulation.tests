@@ -339,13 +339,9 @@ fn World.come_back(edit self, comeback: Comeback) {
   }
 }
 
-// If a draft hasn't been seen since a death, the link may be what cleared it, so it isn't judged.
 fn World.show_offer(edit self) {
   @log("+800 open offer; close offer")
   @visits += 1
-  for edit screen in @stack {
-    if screen.is_unchecked { screen.remembered = 0 }
-  }
 }
 
 fn World.strand(edit self, keeps_drafts: Bool) {
