@@ -7,9 +7,6 @@
   agency's app log that?
 - Is a return after several days still expected to restore the screen? For now it is, however long
   the user was away.
-- A link to something else ends the check on every open draft, even one that's been unseen since an
-  earlier death, since the link may be what cleared it. That puts rule 3 before rule 4, and can hide a
-  real loss. Is that the right way round?
 - If Back from a restored code screen leads home, and the form between is never rebuilt, that draft is
   only "not checked", since the user may have chosen to go home. Should it be presumed lost?
 - A form that the app closes in the background, or clears there one field at a time, isn't reported.
@@ -28,7 +25,8 @@
 ## Rules that must always hold
 1. Rotating the screen never counts as a process death or a new visit.
 2. Work that I submitted or discarded is never reported as lost.
-3. A launch from a link to something else is never treated as a failed restoration.
+3. A launch from a link to something else is never treated as a failed restoration, and no loss is put
+   down to it.
 4. If I come back to the wrong screen or an emptied form, it's reported against the task that I left.
 5. No draft is counted as lost twice, or for more fields than I had filled in.
 6. One phone's events never affect what's reported about another's.

@@ -9,6 +9,7 @@ pub const glance = 500ms
 pub data Arrival {
   // False for a fresh start, or if the log doesn't show what came before.
   is_return: Bool,
+  is_in_new_process: Bool = false,
   // The return that this will decide, if there's one to judge.
   return_id: Int?,
   // The screens that it would be right to come back to.

@@ -118,6 +118,10 @@ pub fn Findings.losses_on(self, place: Place) -> Int {
   @losses.count(loss => loss.place == place) + @doubts.count(doubt => doubt.loss.place == place)
 }
 
+pub fn Findings.is_unseen_since_death(self, watch: Watch) -> Bool {
+  watch.fate() is :unchecked and @returns[watch.stake.return_id].absence is not :survived
+}
+
 pub fn Findings.visits_to(self, place: Place) -> Int { @visits.get(place.screen) else 0 }
 
 pub spec fn Findings.counts_a_visit(self, before: Findings, place: Place) -> Bool {

@@ -56,6 +56,9 @@ pub type Phone {
   claim if @arrival is some(arrival) and arrival.return_id is some(id) {
     @findings.returns[id].is_aimed_at(arrival.goals)
   }
+  claim if @arrival is some(arrival) and arrival.return_id is some(id) {
+    @findings.returns[id].absence is :survived or arrival.is_in_new_process
+  }
   // No draft is lost to a link to something else, or is being watched for one.
   claim every visit in @stack.visits {
     if visit.draft.watch is some(watch) { @findings.may_blame(watch.stake) }
@@ -294,12 +297,12 @@ fn Phone.tidy(edit self) {
 }
 
 fn Phone.launch(edit self, process: Str, via: Via, event: Event) {
-  // After a link to none of the screens that were left, there's nothing to judge and no draft to
-  // check.
+  // After a link to none of the screens that were left, there's nothing to judge, and no draft to
+  // check but for an earlier death.
   claim if via is :link(target)
       and old @arrival is none
       and every visit in old @stack.visits { target != visit.place } {
-    @arrival?.return_id is none and every visit in @stack.visits { visit.draft.watch is none }
+    @arrival?.return_id is none and @only_watches_deaths_before(old @findings.returns.size)
   }
 
   claim if (old @findings).excuses_links() { @findings.excuses_links() }
@@ -368,6 +371,14 @@ fn Phone.linked_draft(self, target: Place) -> Int? {
   }
 
   @stack.visits.find_where(visit => visit.place == target and visit.draft.holds_work())
+}
+
+spec fn Phone.only_watches_deaths_before(self, id: Int) -> Bool {
+  every visit in @stack.visits {
+    if visit.draft.watch is some(watch) {
+      watch.stake.return_id < id and @findings.is_unseen_since_death(watch)
+    }
+  }
 }
 
 // Either nothing is being judged, or it's one new return, for this launch.
@@ -461,7 +472,9 @@ fn Phone.lose_process(edit self) {
   claim @stack.is_unbuilt()
 
   @stack.suspend()
-  id = @arrival?.return_id else return
+  edit arrival = @arrival else return
+  arrival.is_in_new_process = true
+  id = arrival.return_id else return
   edit absence = @findings.returns[id].absence
   if absence is :survived {
     absence = if @away is none { :crashed } else { :killed }
@@ -471,8 +484,23 @@ fn Phone.lose_process(edit self) {
 fn Phone.watch_drafts(edit self, now: Moment) {
   claim if (old @stack).is_unbuilt() { @stack.is_unbuilt() }
 
-  id = @arrival?.return_id else return @stack.excuse_drafts()
+  id = @arrival?.return_id else return @excuse_drafts()
   @stack.begin_watches(id, @settled(now))
+}
+
+// A launch that isn't judged may have cleared any draft. But if it found the process alive, one
+// that's been unseen since a death is still that death's to answer for.
+fn Phone.excuse_drafts(edit self) {
+  has_survived = @arrival?.is_in_new_process != true
+  for edit visit in @stack.visits {
+    if has_survived
+        and visit.draft.watch is some(watch)
+        and @findings.is_unseen_since_death(watch) {
+      continue
+    }
+
+    visit.draft.excuse(visit.presence is :live)
+  }
 }
 
 fn Phone.conclude_watches(edit self, is_due: fn(Watch) -> Bool) {
@@ -502,17 +530,18 @@ fn Phone.follow_link_to_draft(edit self, at: Int) {
 }
 
 fn Phone.follow_link_elsewhere(edit self) {
-  // Nothing is left that could blame this launch: no screen to judge, and no draft to check.
+  // Nothing is left that could blame this launch: no screen to judge, and no draft to check
+  // but for an earlier death.
   claim @arrival?.return_id is none
-  claim every visit in @stack.visits { visit.draft.watch is none }
+  claim @only_watches_deaths_before(old @arrival?.return_id else @findings.returns.size)
   claim identical(@findings.losses, old @findings.losses)
-  claim if (old @stack).is_unbuilt() {
+  claim if (old @stack).is_unbuilt() and old @arrival?.is_in_new_process == true {
     every visit in @stack.visits { visit.draft.has_nothing_to_lose() }
   }
 
   claim @arrival?.goals == old @arrival?.goals
 
-  @stack.excuse_drafts()
+  @excuse_drafts()
   edit arrival = @arrival else return
   id = arrival.return_id.take() else return
   @findings.returns[id].outcome = :elsewhere

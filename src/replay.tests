@@ -435,6 +435,20 @@ test "a draft isn't lost to a link, or to the return after it" {
   expect losses("{wiped}; launch 3 link offer; open offer") == ""
 }
 
+test "a link excuses a draft while the return from its death is settling, and not after" {
+  back = "{typed}; open code; background; launch 2 icon; open code"
+  emptied = "launch 2 link offer; close code; +5 open form 0"
+  expect losses("{back}; +499 {emptied}") == ""
+  expect losses("{back}; +500 {emptied}") == "form 4/4"
+  expect losses("{back}; +5 open pin; {emptied}") == ""
+}
+
+test "a link still excuses a draft that has been through no death, or has been seen since" {
+  survived = "{typed}; open code; background; launch 1 icon"
+  expect losses("{survived}; launch 1 link offer; close code; +5 open form 0") == ""
+  expect losses("{restarted}; open form 0; +900 launch 2 link offer") == ""
+}
+
 test "a loss remembers the state that was saved" {
   lost = found(
     "{start}; fields form 2; save form 2; fields form 4; background; launch 2 icon; open form 2"

@@ -148,10 +148,6 @@ pub fn Stack.cover_drafts(edit self) {
   }
 }
 
-pub fn Stack.excuse_drafts(edit self) {
-  for edit visit in @visits { visit.draft.excuse(visit.presence is :live) }
-}
-
 pub fn Stack.excuse_drafts_above(edit self, at: Int) {
   for edit visit in @visits[at + 1..] { visit.draft.excuse(visit.presence is :live) }
 }
