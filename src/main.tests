@@ -411,3 +411,34 @@ test "a later link doesn't hide the loss at an earlier death" with scenarios {
 
     """)
 }
+
+test "a form that's cleared field by field in the background is lost" with scenarios {
+  phones: List<List<Text>> = [
+    [
+      "launch 1 icon; +400 open home; +5000 open form#a 0; +5000 fields form 4",
+      "+5000 background; +20 fields form 3; +54978 fields form 2; +1 fields form 1",
+      "+1 fields form 0",
+      "+5000 launch 1 recents; +5000 background",
+    ],
+  ]
+
+  expect_report("", phones, """
+    1 device, 0 process deaths inferred
+    Returns: 1 to the right screen, 0 to the wrong one
+    Lost: 3 fields in 1 draft
+
+    #  Screen  Fields lost  Drafts lost  Wrong screen  Returns  Visits  Devices
+    1  form              3            1             0        1       1        1
+
+    #1 form
+      1. Open home > form.
+      2. Fill in 3 fields.
+      3. Send the app to the background.
+      4. Return from recent apps.
+      Expected: form with 3 fields filled in
+      Actual:   form is empty
+      State:    never saved
+      Seen:     on a after 1m0s away, at -:10
+
+    """)
+}
