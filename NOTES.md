@@ -9,8 +9,8 @@
   the user was away.
 - If Back from a restored code screen leads home, and the form between is never rebuilt, that draft is
   only "not checked", since the user may have chosen to go home. Should it be presumed lost?
-- A form that the app closes in the background, or clears there one field at a time, isn't reported.
-  Does the agency's app do either, as when a session times out?
+- A form that the app closes in the background isn't reported. Does the agency's app do that, as when
+  a session times out?
 - A sign-in with no task that's submitted while a return is settling finishes the interrupted task,
   which hides its failure. Can that screen be given a task, or be ignored?
 - A form that's rebuilt empty is lost, even if it's refilled once the user goes back to it, or just
@@ -90,6 +90,8 @@ Where the log could mean either lost work or finished work, it's read as finishe
   has closed by then. Retyping later doesn't.
 - A screen that wasn't rebuilt only loses its draft if two or more fields all go at once, in the
   background or while the return is settling.
+- In the background, falling counts that are each less than half a second after the last go at once.
+  They're judged as one drop, from the count before the first. A rise ends them, and a repeat doesn't.
 - A rebuilt screen loses its draft in the same way, within its settling time, even if it was first
   shown whole. That's unless the user has already cleared a field.
 - A buried screen that survived a return is checked if it's rebuilt before it next logs a count, the

@@ -1,6 +1,15 @@
 // The work on one screen, as far as its field counts show it.
+import ./arrival { glance }
 import ./events { Count }
 import ./watch { Stake, Watch, is_wipe }
+
+// Counts that fall in the background, each within a glance of the last. They're judged as one drop.
+data Fall {
+  fields: Count,  // the unfinished fields before the first
+  // The watch's deadline before the first, if it was waiting for a count.
+  awaited_until: Moment?,
+  latest: Moment,
+}
 
 pub type Draft {
   // The latest count.
@@ -21,6 +30,7 @@ pub type Draft {
   saved: Count? = none,
   // The fields that the app cleared while it was in the background.
   wiped: Count = 0,
+  fall: Fall? = none,
   pub readonly watch: Watch? = none,
 }
   claim if @watch is some(watch) { watch.stake.fields >= 1 }
@@ -38,8 +48,12 @@ pub fn Draft.left_behind(self) -> Count { max(@unfinished(), @wiped) }
 // The user has work here, even if the screen has come up empty and is yet to settle.
 pub fn Draft.holds_work(self) -> Bool { @left_behind() > 0 or @watch is not none }
 
-pub spec fn Draft.has_nothing_to_lose(self) -> Bool {
+spec fn Draft.has_nothing_to_watch(self) -> Bool {
   (@is_stale or @filled <= @finished) and @wiped == 0 and @watch is none
+}
+
+pub spec fn Draft.has_nothing_to_lose(self) -> Bool {
+  @has_nothing_to_watch() and if @fall is some(fall) { fall.fields == 0 }
 }
 
 // Finished work that a screen still shows, and how long a count may be taken to repeat it.
@@ -85,14 +99,38 @@ pub fn Draft.count_in_front(edit self, filled: Count, now: Moment, settled: Mome
   is_wiped = @watch?.best == @filled and is_wipe(@filled, filled) and @is_settling(now)
   if is_wiped and edit @watch is some(watch) { watch.best = none }
 
+  @fall = none
   @count(filled, now, settled)
 }
 
 pub fn Draft.count_in_background(edit self, filled: Count, now: Moment, settled: Moment) {
-  // A watch that's waiting for its first count will report this one, so the next return mustn't.
-  is_awaited = @watch is some(watch) and watch.best is none
-  if is_wipe(@unfinished(), filled) and not is_awaited { @wiped = @unfinished() }
+  if filled > @filled { @fall = none }
+  if filled < @filled {
+    fall = @continue_fall(now)
+      else Fall { fields: @unfinished(), awaited_until: @awaited_until(), latest: now }
+
+    // A watch that's waiting for its first count will report this one, so the next return mustn't.
+    if is_wipe(fall.fields, filled) and @awaited_until() is none { @wiped = fall.fields }
+    @fall = fall
+  }
+
   @count(filled, now, settled)
+}
+
+fn Draft.awaited_until(self) -> Moment? {
+  if @watch is some(watch) and watch.best is none { watch.deadline } else { none }
+}
+
+// If a fall is still going on, this takes back what its earlier counts told the watch.
+fn Draft.continue_fall(edit self, now: Moment) -> Fall? {
+  fall = try @fall
+  if now - fall.latest >= glance { return none }
+  if fall.awaited_until is some(deadline) {
+    edit watch = @watch else return none
+    (watch.best, watch.deadline) = (none, deadline)
+  }
+
+  Fall { ..fall, latest: now }
 }
 
 // The screen's task is over, so any fields that it's built with are the ones that were finished.
@@ -110,7 +148,7 @@ pub fn Draft.rebuild(edit self, settled: Moment) {
 // The user has come back. A draft that's still unseen since an earlier return keeps that watch.
 pub fn Draft.begin_watch(edit self, return_id: Int, has_survived: Bool, settled: Moment) {
   // Only a watched draft can be reported, and it's watched exactly when there's something to lose.
-  claim (@watch is none) == (old self).has_nothing_to_lose()
+  claim (@watch is none) == (old self).has_nothing_to_watch()
 
   fields = @left_behind()
   wiped = replace(edit @wiped, 0)
@@ -169,6 +207,7 @@ pub fn Draft.end_watch(edit self) -> Watch? { @watch.take() }
 pub fn Draft.excuse(edit self, has_survived: Bool) {
   @watch = none
   @wiped = 0
+  @fall = none
   if not has_survived { @is_stale = true }
 }
 
@@ -182,6 +221,7 @@ pub fn Draft.finish(edit self, settled: Moment) {
   @emptied_from = none
   @saved = none
   @wiped = 0
+  @fall = none
   @watch = none
   @echo_until = settled
 }

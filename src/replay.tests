@@ -314,6 +314,16 @@ test "a form that survived is only lost if it's wiped" {
   expect losses("{typed}; background; +50 fields form 3; launch 1 icon") == ""
 }
 
+test "counts only fall at once in the background, and less than half a second apart" {
+  falling = "{typed}; background; fields form 3; +499 fields form 1"
+  expect losses("{falling}; +499 fields form 0; launch 1 icon") == "form 4/4"
+  expect losses("{falling}; +5 fields form 1; +5 fields form 0; launch 1 icon") == "form 4/4"
+  expect losses("{falling}; +500 fields form 0; launch 1 icon") == ""
+  expect losses("{falling}; +5 fields form 2; +5 fields form 0; launch 1 icon") == "form 2/2"
+  expect losses("{falling}; +5 discard form; +5 fields form 0; launch 1 icon") == ""
+  expect losses("{typed}; fields form 1; +5 background; +5 fields form 0; launch 1 icon") == ""
+}
+
 test "a form that's wiped beneath a finished screen is lost too" {
   left = "launch 1 icon; open form#a 3; open code#b 1; submit code; background"
   expect losses("{left}; fields form 0; launch 1 icon") == "form#a 3/3"
