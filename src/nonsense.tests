@@ -131,6 +131,42 @@ test "the same, and every return is judged the same, if the user leaves and retu
   }
 }
 
+fn found_after_an_hour(phone: Phone, last: Event, away: [Action], back: [Action]) -> Findings {
+  left = settled_after(phone, Event { ..last, time: last.time + 1h }, [Action.background] + away)
+  var returned = settled_after(left, Event { ..last, time: last.time + 2h }, back)
+  returned.end_log()
+  returned.findings
+}
+
+type Number = Int where 0 <= it <= 3
+
+test "a rotation while the user is away changes nothing, whenever its screens are rebuilt" (
+  lines: List<Line>,
+  tears_down: Bool,
+  rebuilds_all: Bool,
+  is_killed: Bool,
+  filled: Number,
+) {
+  made = events_from(lines)
+  last = made[made.size - 1]
+  var phone = Phone(settings)
+  for event in made { phone.take_event(event) }
+
+  shown = phone.stack.path().map(place => Action.open(place, none))
+  phone = settled_after(phone, last, [Action.launch("last", :icon)] + shown)
+  top = phone.stack.front_place() else return
+
+  back: List<Action> = [:launch(if is_killed { "next" } else { "last" }, :icon), :open(top, filled)]
+  still = found_after_an_hour(phone, last, [], back)
+  turn = rotation_of(phone, tears_down, rebuilds_all)
+  for done in 1..=turn.size {
+    turned = found_after_an_hour(phone, last, turn[..done], back)
+    expect (turned.visits, turned.losses) == (still.visits, still.losses)
+    expect turned.returns.map(one => (one.path, one.outcome))
+      == still.returns.map(one => (one.path, one.outcome))
+  }
+}
+
 test "if every launch is a link to something else, nothing has failed" (lines: List<Line>) {
   var made = events_from(lines)
   for edit event in made {

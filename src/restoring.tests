@@ -90,3 +90,33 @@ test "counts that fall at once in the background are judged as one drop" (
   at_once = replay.replay(events_of("{left}; +{gap} fields form {last}; {back}"), Settings {})
   expect by_steps.losses == at_once.losses
 }
+
+type Some = Int where 0 <= it <= 4
+
+test "a form that a rotation tears down in the background loses what doesn't come back" (
+  had: Some,
+  left: Some,
+  closes_after: Glance,
+  is_rebuilt_away: Bool,
+  fills_in_late: Bool,
+  is_killed: Bool,
+  time_away: Pause,
+  time_to_build: Pause,
+) {
+  rebuild = if fills_in_late {
+    "open form#7 0; +200 fields form {left}"
+  } else {
+    "open form#7 {left}"
+  }
+
+  var script = "launch 1 icon; open home; open form#7 {had}; background"
+  script.add("; rotate; +{closes_after} close form")
+  if is_rebuilt_away { script.add("; +5 {rebuild}") }
+  script.add("; +{time_away} launch {if is_killed { 2 } else { 1 }} recents")
+  if is_killed or not is_rebuilt_away { script.add("; +{time_to_build} {rebuild}") }
+
+  found = replay.replay(events_of(script), Settings {})
+  expect found.returns.map(back => (back.screen, back.outcome)) == [("form", :right)]
+  expect found.visits.get("form") == 1
+  expect found.losses.map(loss => Int(loss.fields)) == if left < had { [had - left] } else { [] }
+}
