@@ -15,8 +15,6 @@
   which hides its failure. Can that screen be given a task, or be ignored?
 - A form that's rebuilt empty is lost, even if it's refilled once the user goes back to it, or just
   after a brief trip to the background. Does the agency's app fill its forms in that late?
-- A `close` after a rotation in the background is a discard, if the screen isn't rebuilt until a later
-  return. That return is then a new visit and a wrong screen. Does the app log such a `close`?
 - If a screen is open for two tasks, a submit with no task that follows the top one's `close` finishes
   the one beneath. Can the app name the task on every submit?
 - A submitted form with no task that's opened again with its fields filled in is new work, and can be
@@ -32,6 +30,7 @@
 6. One phone's events never affect what's reported about another's.
 7. The screen that lost the most work comes first, and its steps come from a real failure.
 8. How long I take over an ignored lock never changes the verdict on the return that it covers.
+9. Rotating the phone while I'm away never makes a new visit or hides a lost draft.
 
 ## Other rules
 Where the log could mean either lost work or finished work, it's read as finished.
@@ -42,6 +41,9 @@ Where the log could mean either lost work or finished work, it's read as finishe
 - While a rotation or a return is settling, a screen that closes and reopens is the same visit.
 - A rotation goes on settling in the background, and after a return to the same process. But a screen
   that's closed at that return stays closed, unless the rotation was in the last half second.
+- A screen that a rotation rebuilds in the background doesn't close those above it.
+- If a rotation in the background closed the top screen, the return has shown nothing until a screen
+  opens, or that one logs a count.
 - A restored screen is taken to have its old stack beneath it.
 - A line about a screen that isn't open is ignored, unless it's a submit or a discard, or its draft is missing.
 - If a screen is open for several tasks, a line with no task is about the top one that's built.
@@ -79,9 +81,9 @@ Where the log could mean either lost work or finished work, it's read as finishe
   belongs to the link.
 
 **Drafts**
-- `close` and `quit` discard a draft, even in the background. The exception is a screen that the app
-  closes on its way to the wrong screen. It's the user who closed it if it had been in front for half
-  a second, with no rotation in that time.
+- `close` and `quit` discard a draft, even in the background. The exceptions are a rotation's own `close`,
+  and a screen that the app closes on its way to the wrong screen. It's the user who closed that if it
+  had been in front for half a second, with no rotation in that time.
 - After a submit or a discard, only fields beyond those are new work, until the form has been empty.
   Until there's new work, a count within the settling time of the submit, or of a rebuild, is taken to
   repeat the finished work. That goes for a new visit too, if it names the finished task.
@@ -98,7 +100,7 @@ Where the log could mean either lost work or finished work, it's read as finishe
   phone is turned or the user leaves again.
 - If a rebuilt screen logs no count until it has settled, its first count may be one lower without a loss.
 - A rotation that empties a form isn't reported, unless it comes in the background or in the settling
-  time after a return.
+  time after a return. A form that it rebuilds in the background loses every field that isn't put back.
 - A missing draft is finished by a submit or a discard of its task, or of a screen that was being
   worked on with it.
 

@@ -31,6 +31,8 @@ pub type Draft {
   // The fields that the app cleared while it was in the background.
   wiped: Count = 0,
   fall: Fall? = none,
+  // The unfinished fields that it had when a rotation rebuilt it there, until they're all back.
+  turned_with: Count = 0,
   pub readonly watch: Watch? = none,
 }
   claim if @watch is some(watch) { watch.stake.fields >= 1 }
@@ -43,13 +45,13 @@ pub fn Draft.unfinished(self) -> Count {
 }
 
 // The number that the user expects to find, even if the app has cleared them while they were away.
-pub fn Draft.left_behind(self) -> Count { max(@unfinished(), @wiped) }
+pub fn Draft.left_behind(self) -> Count { max(@unfinished(), max(@wiped, @turned_with)) }
 
 // The user has work here, even if the screen has come up empty and is yet to settle.
 pub fn Draft.holds_work(self) -> Bool { @left_behind() > 0 or @watch is not none }
 
 spec fn Draft.has_nothing_to_watch(self) -> Bool {
-  (@is_stale or @filled <= @finished) and @wiped == 0 and @watch is none
+  (@is_stale or @filled <= @finished) and @wiped == 0 and @turned_with == 0 and @watch is none
 }
 
 pub spec fn Draft.has_nothing_to_lose(self) -> Bool {
@@ -76,6 +78,7 @@ fn Draft.is_settling(self, now: Moment) -> Bool { @echo_until is some(end) and n
 pub fn Draft.count(edit self, filled: Count, now: Moment, settled: Moment) {
   if edit @watch is some(watch) { watch.count(filled, now, settled) }
   if filled > 0 { @wiped = 0 }
+  if filled >= @turned_with { @turned_with = 0 }
   if @is_settling(now) {
     if @is_finished { @finished = max(@finished, filled) }
   } else if @emptied_from.take() is not none {
@@ -145,29 +148,42 @@ pub fn Draft.rebuild(edit self, settled: Moment) {
   if edit @watch is some(watch) { watch.rebuild(settled) }
 }
 
+// A rotation is rebuilding the screen while the user is away, so it has to put every field back.
+pub fn Draft.turn_in_background(edit self) {
+  if @awaited_until() is none { @turned_with = @left_behind() }
+}
+
+// Returns whether the app took any fields while the user was away.
+fn Draft.end_absence(edit self) -> Bool {
+  has_shrunk = @wiped > 0 or @filled < @turned_with
+  (@wiped, @turned_with) = (0, 0)
+  has_shrunk
+}
+
 // The user has come back. A draft that's still unseen since an earlier return keeps that watch.
 pub fn Draft.begin_watch(edit self, return_id: Int, has_survived: Bool, settled: Moment) {
   // Only a watched draft can be reported, and it's watched exactly when there's something to lose.
   claim (@watch is none) == (old self).has_nothing_to_watch()
 
   fields = @left_behind()
-  wiped = replace(edit @wiped, 0)
+  has_shrunk = @end_absence()
   if @watch is not none or fields == 0 { return }
   @watch = Watch {
     stake: Stake { return_id, fields, saved: @saved },
     needs_refill: not has_survived,
     deadline: settled,
-    best: if wiped > 0 { 0 } else { none },
+    best: if has_shrunk and (has_survived or @filled == 0) { @filled } else { none },
   }
 }
 
 // The same, for a draft that was still being watched beneath a lock when they left.
 pub fn Draft.resume_watch(edit self, has_survived: Bool) {
+  if @watch is none { return }
+  has_shrunk = @end_absence()
   edit watch = @watch else return
-  was_wiped = replace(edit @wiped, 0) > 0
   if not has_survived {
     watch.forget_counts()
-  } else if watch.was_seen_whole() and not was_wiped {
+  } else if watch.was_seen_whole() and not has_shrunk {
     (watch.best, watch.needs_refill) = (none, false)
   } else if watch.best is not none {
     watch.best = @filled
@@ -206,7 +222,7 @@ pub fn Draft.end_watch(edit self) -> Watch? { @watch.take() }
 // count is no longer trusted, so that a later return isn't blamed for it.
 pub fn Draft.excuse(edit self, has_survived: Bool) {
   @watch = none
-  @wiped = 0
+  (@wiped, @turned_with) = (0, 0)
   @fall = none
   if not has_survived { @is_stale = true }
 }
@@ -220,7 +236,7 @@ pub fn Draft.finish(edit self, settled: Moment) {
   @is_finished = true
   @emptied_from = none
   @saved = none
-  @wiped = 0
+  (@wiped, @turned_with) = (0, 0)
   @fall = none
   @watch = none
   @echo_until = settled

@@ -11,11 +11,13 @@ data Lock {
 fn Phone.follow_lock(edit self, event: Event) {
   match event.action {
     :open(place, _) => if not @settings.ignores(event) {
-      @lift_lock()
+      if not @is_rebuilt_by_turn_away(place) { @lift_lock() }
     } else if @lock is not none or @is_settling(event.time) {
       @lock = Lock { screen: place.screen, since: event.time }
     }
-    :close(place) if @lock?.screen == place.screen => @lift_lock()
+    :close(place) => if @lock?.screen == place.screen and not @has_just_turned_away(event.time) {
+      @lift_lock()
+    }
     else => {}
   }
 }

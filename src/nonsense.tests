@@ -32,11 +32,14 @@ test "the first difference that rotations make to the visits is to spare a rebui
   lines: List<Line>,
 ) {
   var turned = Phone(settings), still = Phone(settings), rotated_at: Moment? = none
+  var is_away = false, was_turned_away = false
   for event in events_from(lines) {
+    if event.action is :background | :launch(_, _) { is_away = event.action is :background }
     if event.action is :rotate {
       // This one would give a return longer to settle, and so may fairly change what came back.
       if turned.arrival is not none { continue }
       rotated_at = event.time
+      if is_away { was_turned_away = true }
     } else {
       still.take_event(event)
     }
@@ -51,7 +54,9 @@ test "the first difference that rotations make to the visits is to spare a rebui
 
     if turned.findings.visits == still.findings.visits { continue }
     expect turned.findings.visits.values().sum() == still.findings.visits.values().sum() - 1
-    expect rotated_at is some(time) and event.time - time <= settings.settle
+
+    // A rotation in the background keeps its screens however long the user is away.
+    expect was_turned_away or rotated_at is some(time) and event.time - time <= settings.settle
     return
   }
 }

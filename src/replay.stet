@@ -157,6 +157,7 @@ pub fn Phone.take_event(edit self, event: Event) {
   claim if event.action is :quit { @stack.visits.is_empty() }
   claim if event.action is :close(place)
       and not (old self).is_rebuilding()
+      and not (old self).has_just_turned_away(event.time)
       and not @settings.ignores(event)
       and not (old self).is_ambiguous(place, place) {
     not @stack.holds(place) and not @strays.waiting.has(place)
@@ -184,7 +185,13 @@ pub fn Phone.take_event(edit self, event: Event) {
   @follow_lock(event)
   if not @settings.ignores(event) { @apply(event) }
   @tidy()
-  if edit @arrival is some(arrival) { arrival.observe(@stack.front_place(), event.time) }
+  @observe_front(event.time)
+}
+
+fn Phone.observe_front(edit self, now: Moment) {
+  edit arrival = @arrival else return
+  if @stack.front() is some(at) and @stack.visits[at].is_torn_down { return }
+  arrival.observe(@stack.front_place(), now)
 }
 
 pub fn Phone.end_log(edit self) {
@@ -277,6 +284,19 @@ fn Phone.is_rebuilding(self) -> Bool { @rotating_until is not none or @arrival i
 // A screen that closes this soon after a rotation is being torn down, and not left by the user.
 fn Phone.has_just_rotated(self, now: Moment) -> Bool {
   @rotating_until is not none and @rotated_at is some(time) and now - time < glance
+}
+
+// The same, for a rotation in the background. The screen is then kept however long the user is
+// away.
+fn Phone.has_just_turned_away(self, now: Moment) -> Bool {
+  @away?.was_rotated == true and @rotated_at is some(time) and now - time < glance
+}
+
+// Whether opening this screen is only the work of a rotation in the background.
+fn Phone.is_rebuilt_by_turn_away(self, place: Place) -> Bool {
+  @away?.was_rotated == true
+    and @stack.find(place) is some(at)
+    and (@rotating_until is not none or @stack.visits[at].is_torn_down)
 }
 
 fn Phone.tidy(edit self) {
@@ -700,13 +720,13 @@ fn Phone.open(edit self, place: Place, now: Moment) {
       @stack.visits[at].conclude(edit @findings)
     }
 
-    for above in @stack.visits[at + 1..] {
-      if above.presence is :live {
-        @departures[above.place.screen] = Departure { place: above.place, time: now }
-      }
+    if @is_rebuilt_by_turn_away(place) {
+      @stack.visits[at].draft.turn_in_background()
+    } else {
+      @go_back_to(at, now)
     }
 
-    @stack.show(at)
+    @stack.build(at)
     @stack.visits[at].draft.rebuild(settled)
   } else {
     @findings.visits.increment(place.screen)
@@ -715,6 +735,16 @@ fn Phone.open(edit self, place: Place, now: Moment) {
     visit.draft.rebuild(settled)
     @push(visit)
   }
+}
+
+fn Phone.go_back_to(edit self, at: Int, now: Moment) {
+  for above in @stack.visits[at + 1..] {
+    if above.presence is :live {
+      @departures[above.place.screen] = Departure { place: above.place, time: now }
+    }
+  }
+
+  @stack.displace_above(at)
 }
 
 // It goes beneath the screens that may yet be restored or turned around.
@@ -737,9 +767,14 @@ fn Phone.departed(self, named: Place, now: Moment) -> Place? {
 }
 
 fn Phone.close(edit self, place: Place, now: Moment) {
-  claim if not (old self).is_ambiguous(place, place) {
+  claim if not (old self).is_ambiguous(place, place) and not (old self).has_just_turned_away(now) {
     not @strays.waiting.has(place)
       and every visit in @stack.visits { visit.place != place or visit.presence is :closed }
+  }
+
+  if @has_just_turned_away(now) {
+    if @stack.find_mentioned(place) is some(at) { @stack.visits[at].is_torn_down = true }
+    return
   }
 
   at = @stack.find_mentioned(place) else {
@@ -790,6 +825,7 @@ fn Phone.count(edit self, place: Place, filled: Count, now: Moment) {
   at = @stack.find_mentioned(place) else return
   settled = @settled(now)
   task = @stack.visits[at].place.task
+  if @away is none { @stack.visits[at].is_torn_down = false }
   edit draft = @stack.visits[at].draft
   if task is some(name) and @finished_tasks.has(name) { draft.expect_finished(filled, now) }
   if @away is none {

@@ -98,8 +98,37 @@ test "a screen that's left between a rotation and a return stays closed" {
   )
 
   expect losses("{typed}; {leave}; +100 launch 1 icon; +900 open form 0") == ""
-  expect losses("{typed}; background; rotate; +300 close form; +900 launch 1 icon; open form 0")
+  expect losses("{typed}; background; rotate; +500 close form; +900 launch 1 icon; open form 0")
     == ""
+}
+
+const torn_down = "{typed}; background; rotate; +499 close form"
+
+test "a screen that a rotation closes in the background has to come back" {
+  back = "{torn_down}; launch {each(1, 2)} icon"
+  expect losses("{typed}; background; rotate; +300 close form; +900 launch 1 icon; open form 0")
+    == "form 4/4"
+  expect (outcomes("{back}; open home"), losses("{back}; open home")) == ([home], "form 4/4")
+  expect outcomes("{back}; background; launch 3 icon; open form") == [:unseen, :right]
+  expect stack_after("{torn_down}; launch 1 link offer; +50 open offer; close offer")
+    == "home list form"
+}
+
+test "it can still be finished" {
+  end = each("submit form", "discard form", "quit", "close form")
+  expect losses("{torn_down}; {end}; launch {each(1, 2)} icon; open form 0") == ""
+}
+
+test "a rotation in front doesn't keep a screen that's closed in the background" {
+  expect losses("{typed}; rotate; +5 background; +5 close form; launch 2 icon; open form 0") == ""
+}
+
+test "a rotation in the background doesn't discard a missing draft, or lift a lock" {
+  expect losses("{continued}; +80 open home; background; rotate; +5 close form") == "form 4/4"
+
+  turned = "rotate; +5 close pin; +5 close form; +5 open form 0"
+  locked = "{restarted}; open form 0; +900 open pin; background; {turned}"
+  expect losses("{locked}; launch 2 icon; +50 open pin; close pin; +50 fields form 4") == ""
 }
 
 test "a screen that's left after a rotation stays closed" {

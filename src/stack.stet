@@ -13,7 +13,16 @@ pub type Presence =
 fn Presence.stays(self) -> Bool { self is :live | :dormant }
 
 // One stay on a screen, which lasts however often the screen is rebuilt.
-pub data Visit { place: Place, presence: Presence = :live, draft: Draft = Draft() }
+pub data Visit {
+  place: Place,
+  presence: Presence = :live,
+  // A rotation in the background closed it. It keeps its place, but can't be seen until it's
+  // rebuilt.
+  is_torn_down: Bool = false,
+  draft: Draft = Draft(),
+}
+
+pub fn Visit.is_built(self) -> Bool { @presence is :live and not @is_torn_down }
 
 // Records what the log has shown of this screen's draft, if it was being watched.
 pub fn Visit.conclude(edit self, edit findings: Findings) {
@@ -67,10 +76,8 @@ pub fn Stack.find(self, place: Place) -> Int? { @visits.find_where(visit => visi
 
 // A line with no task may fit several visits. It's about the top one that's built, if there is one.
 pub fn Stack.find_mentioned(self, place: Place) -> Int? {
-  @visits.find_last_where(visit => visit.presence is :live and place.refers_to(visit.place))
-    else @visits.find_last_where(
-      visit => visit.presence is :dormant and place.refers_to(visit.place)
-    )
+  @visits.find_last_where(visit => visit.is_built() and place.refers_to(visit.place))
+    else @visits.find_last_where(visit => visit.presence.stays() and place.refers_to(visit.place))
     else @visits.find_last_where(visit => place.refers_to(visit.place))
 }
 
@@ -152,13 +159,18 @@ pub fn Stack.excuse_drafts_above(edit self, at: Int) {
   for edit visit in @visits[at + 1..] { visit.draft.excuse(visit.presence is :live) }
 }
 
-// Brings a visit to the front. Those above it wait, since an app may rebuild from the bottom up.
-pub fn Stack.show(edit self, at: Int) {
+// Clears the way back to a visit. Those above it wait, since an app may rebuild from the bottom up.
+pub fn Stack.displace_above(edit self, at: Int) {
+  for edit visit in @visits[at + 1..] {
+    if visit.presence.stays() { visit.presence = :displaced }
+  }
+}
+
+pub fn Stack.build(edit self, at: Int) {
   for position, edit visit in @visits {
     if position == at {
       visit.presence = :live
-    } else if position > at and visit.presence.stays() {
-      visit.presence = :displaced
+      visit.is_torn_down = false
     } else if position < at and visit.presence is :displaced {
       visit.presence = :dormant
     }
