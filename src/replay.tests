@@ -609,6 +609,11 @@ test "a process that ends at a lock leaves the stack as the user left it" {
   expect losses("{back}; close code; +5 open form 0") == "form 4/4"
 }
 
+test "only the drafts that the user left are at stake, however many launches show nothing" {
+  died = "{restarted}; open home; +5 open other 1; +5 open pin; launch 3 icon"
+  expect losses("{died}; background; launch 4 icon; open home") == "form 4/4"
+}
+
 test "a draft that's left at a lock waits too, though its return has settled" {
   left = "{restarted}; open form 0; +900 open pin; background"
   expect (outcomes(left), losses(left)) == ([:right], "")
