@@ -10,6 +10,8 @@ pub data Arrival {
   // False for a fresh start, or if the log doesn't show what came before.
   is_return: Bool,
   is_in_new_process: Bool = false,
+  // The user left an earlier launch at a lock, and its drafts are still being watched.
+  was_left_locked: Bool = false,
   // The return that this will decide, if there's one to judge.
   return_id: Int?,
   // The screens that it would be right to come back to.

@@ -365,12 +365,11 @@ fn Phone.launch(edit self, process: Str, via: Via, event: Event) {
     }
 
     @leave_screen()
-    are_drafts_waiting = @lock is not none and @arrival?.return_id is not none
     if @arrival is none { @begin_arrival(is_known, via, event) } else { @retry_return(via, event) }
     if has_survived { @rotating_until = rotating_until } else { @lose_process() }
     @away = none
-    if @lock is not none { @return_to_lock(has_survived) }
-    if not are_drafts_waiting { @watch_drafts(event.time) }
+    if @lock is not none or @arrival?.was_left_locked == true { @return_to_lock(has_survived) }
+    @watch_drafts(event.time)
   }
 
   // A link can also be delivered just after the launch that it caused.
@@ -469,6 +468,7 @@ fn Phone.retry_return(edit self, via: Via, launch: Event) {
   is_rotated = @away?.was_rotated == true
   edit arrival = @arrival else return
   (arrival.front, arrival.landing) = (none, none)
+  if @lock is not none { arrival.was_left_locked = true }
   earlier_id = arrival.return_id else return
   earlier = @findings.returns[earlier_id]
   (id, now) = (@findings.returns.size, launch.time)
@@ -505,7 +505,7 @@ fn Phone.watch_drafts(edit self, now: Moment) {
   claim if (old @stack).is_unbuilt() { @stack.is_unbuilt() }
 
   id = @arrival?.return_id else return @excuse_drafts()
-  @stack.begin_watches(id, @settled(now))
+  if @arrival?.was_left_locked != true { @stack.begin_watches(id, @settled(now)) }
 }
 
 // A launch that isn't judged may have cleared any draft. But if it found the process alive, one
@@ -535,7 +535,7 @@ fn Phone.conclude_watches(edit self, is_due: fn(Watch) -> Bool) {
 
 // These drafts came through the last return, so it isn't to blame for what happens to them next.
 fn Phone.release_intact_drafts(edit self) {
-  if @lock is not none and @arrival is not none { return }
+  if @arrival is some(arrival) and (@lock is not none or arrival.was_left_locked) { return }
   @conclude_watches(watch => watch.fate() is :intact)
 }
 
