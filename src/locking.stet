@@ -9,6 +9,8 @@ data Lock {
 }
 
 fn Phone.follow_lock(edit self, event: Event) {
+  claim identical(self, Phone { ..old self, lock: @lock })
+
   match event.action {
     :open(place, _) => if not @settings.ignores(event) {
       if not @is_rebuilt_by_turn_away(place) { @lift_lock() }
@@ -35,6 +37,8 @@ fn Phone.lift_lock(edit self) {
 // Starts again every time that was still running when the lock came up. This is done at each event
 // beneath the lock, including the one that ends it.
 fn Phone.restart_clocks(edit self, since: Moment, now: Moment) {
+  claim @stack.is_arranged_as(old @stack) and @stack.is_within(old @stack)
+
   settled = @settled(now)
   if edit @arrival is some(arrival) {
     arrival.deadline = max(arrival.deadline, settled)
@@ -60,6 +64,10 @@ fn Phone.restart_clocks(edit self, since: Moment, now: Moment) {
 
 // The user is back, after leaving while the lock was up. It ends with its process.
 fn Phone.return_to_lock(edit self, has_survived: Bool) {
+  claim (old @stack).covers(@stack)
+  claim identical(@arrival, old @arrival)
+  claim if (old @stack).is_unbuilt() { @stack.is_unbuilt() }
+
   if not has_survived and @arrival?.return_id is some(id) {
     @stack.rewind(@findings.returns[id].path)
   }
@@ -70,6 +78,8 @@ fn Phone.return_to_lock(edit self, has_survived: Bool) {
 
 // The log doesn't show the user getting past the lock, so what lay beneath it isn't judged.
 fn Phone.abandon_lock(edit self) {
+  claim @stack.is_arranged_as(old @stack)
+
   if @lock.take() is none { return }
   if edit @arrival is some(arrival) { arrival.return_id = none }
   for edit visit in @stack.visits { visit.draft.forget_low_count() }

@@ -38,9 +38,13 @@ spec fn Phone.makes_pledges(self, before: Phone, event: Event) -> Bool {
 
 spec fn Phone.is_excused_by(self, via: Via) -> Bool {
   @arrival is some(arrival)
-    and if leads_elsewhere(via, arrival.goals) {
+    and if leads_elsewhere(via, arrival.goals) and not @leads_to_work(via) {
       every visit in @stack.visits { visit.draft.has_nothing_to_lose() }
     }
+}
+
+fn Phone.leads_to_work(self, via: Via) -> Bool {
+  via is :link(some(target)) and @stack.has_work_at(target)
 }
 
 // Whether a submit or a discard that names one screen is certain to finish another.
@@ -180,7 +184,9 @@ pub fn linked_work_stays_excused(
   phone.take_event(link)
   arrival = phone.arrival else return false
 
+  if not leads_elsewhere(via, arrival.goals) or phone.leads_to_work(via) { return true }
+
   // A draft that's missing was lost by an earlier return.
-  if not leads_elsewhere(via, arrival.goals) or phone.strays.waiting.has(place) { return true }
+  if phone.strays.waiting.has(place) { return true }
   phone.holds_to(Pledge { place, losses: phone.findings.losses_on(place) }, later)
 }

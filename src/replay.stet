@@ -167,13 +167,13 @@ pub fn Phone.take_event(edit self, event: Event) {
   claim if event.action is :launch(process, via) and old @process != process { @is_excused_by(via) }
 
   // A link to something else that's delivered while a launch is settling belongs to that launch.
-  claim if event.action is :launch(process, :link(target))
+  claim if event.action is :launch(process, via)
       and old @process == process
       and old @away is none
       and old @arrival is some(arrival)
       and not arrival.is_over(event.time)
       and arrival.return_id is some(id)
-      and every goal in arrival.goals { target != goal } {
+      and (old self).is_led_elsewhere(via) {
     @findings.returns[id].outcome is :elsewhere
   }
 
@@ -183,12 +183,20 @@ pub fn Phone.take_event(edit self, event: Event) {
   }
 
   @follow_lock(event)
+  prove if event.action is :close(place) and not (old self).is_ambiguous(place, place) {
+    not @is_ambiguous(place, place)
+  }
+
+  prove @has_just_turned_away(event.time) == (old self).has_just_turned_away(event.time)
   if not @settings.ignores(event) { @apply(event) }
   @tidy()
+  prove if event.action is :quit { @stack.visits.is_empty() }
   @observe_front(event.time)
 }
 
 fn Phone.observe_front(edit self, now: Moment) {
+  claim identical(@stack, old @stack) and @arrival?.return_id == old @arrival?.return_id
+
   edit arrival = @arrival else return
   if @stack.front() is some(at) and @stack.visits[at].is_torn_down { return }
   arrival.observe(@stack.front_place(), now)
@@ -230,6 +238,21 @@ fn Phone.apply(edit self, event: Event) {
 
   claim @keeps_turning(old self, event)
   claim if event.action is :launch(process, via) and old @process != process { @is_excused_by(via) }
+  claim if event.action is :launch(process, via)
+      and (old @away is not none or old @process != process)
+      and @arrival?.return_id is some(id) {
+    @findings.returns[id].via == via and @findings.returns[id].source == event.source
+  }
+
+  claim if event.action is :quit {
+    not @is_rebuilding() and every visit in @stack.visits { visit.presence is :closed }
+  }
+
+  claim if event.action is :close(place)
+      and not (old self).has_just_turned_away(event.time)
+      and not (old self).is_ambiguous(place, place) {
+    @is_rebuilding() == (old self).is_rebuilding() and @has_closed(place)
+  }
 
   claim @makes_pledges(old self, event)
 
@@ -263,6 +286,11 @@ fn Phone.pass_time(edit self, now: Moment) {
 
   claim if old @arrival is none { @arrival is none and identical(@strays, old @strays) }
   claim @stack.is_within(old @stack)
+
+  claim if not (old self).is_rebuilding() { not @is_rebuilding() }
+  claim if old @arrival is some(arrival) and not arrival.is_over(now) {
+    @arrival?.return_id == arrival.return_id and @arrival?.goals == arrival.goals
+  }
 
   // However long a lock stays up, the return beneath it doesn't settle.
   claim if old @lock is not none and old @arrival is not none and @settled(now) >= now {
@@ -322,7 +350,7 @@ fn Phone.launch(edit self, process: Str, via: Via, event: Event) {
   claim if via is :link(target)
       and old @arrival is none
       and every visit in old @stack.visits { target != visit.place } {
-    @arrival?.return_id is none and @only_watches_deaths_before(old @findings.returns.size)
+    @arrival?.return_id is none and @only_watches_deaths()
   }
 
   claim if (old @findings).excuses_links() { @findings.excuses_links() }
@@ -342,9 +370,8 @@ fn Phone.launch(edit self, process: Str, via: Via, event: Event) {
 
   claim if old @process == process
       and old @away is none
-      and old @arrival is some(arrival)
-      and arrival.return_id is some(id)
-      and leads_elsewhere(via, arrival.goals) {
+      and old @arrival?.return_id is some(id)
+      and (old self).is_led_elsewhere(via) {
     @findings.returns[id].outcome is :elsewhere
   }
 
@@ -354,33 +381,89 @@ fn Phone.launch(edit self, process: Str, via: Via, event: Event) {
   @process = process
 
   if has_died or @away is not none or not is_known {
-    // A process that survived may be partway through a rotation, which goes on after the launch.
-    has_survived = is_known and not has_died
-    if has_survived and @has_just_rotated(event.time) { @stack.reinstate(@turned_path) }
-    rotating_until = @rotating_until
-
-    // A lock with no return to judge behind it has no task to hand on to a new process.
-    if not has_survived and @arrival is some(arrival) and arrival.return_id is none {
-      @abandon_lock()
-    }
-
-    @leave_screen()
-    if @arrival is none { @begin_arrival(is_known, via, event) } else { @retry_return(via, event) }
-    if has_survived { @rotating_until = rotating_until } else { @lose_process() }
-    @away = none
-    if @lock is not none or @arrival?.was_left_locked == true { @return_to_lock(has_survived) }
-    @watch_drafts(event.time)
+    @come_to_front(is_known, is_known and not has_died, via, event)
   }
 
   // A link can also be delivered just after the launch that it caused.
+  @follow_link(via)
+}
+
+fn Phone.come_to_front(edit self, is_known: Bool, has_survived: Bool, via: Via, launch: Event) {
+  claim @adds_return(old self, via, launch)
+  claim @arrival is not none
+  claim if not has_survived { @stack.is_unbuilt() and @arrival?.is_in_new_process == true }
+  claim if old @arrival is none {
+    (every visit in @stack.visits { (old @stack).holds(visit.place) })
+      and @arrival is some(arrival)
+      and every goal in arrival.goals { (old @stack).holds(goal) }
+  }
+
+  // A process that survived may be partway through a rotation, which goes on after the launch.
+  if has_survived and @has_just_rotated(launch.time) { @stack.reinstate(@turned_path) }
+  rotating_until = @rotating_until
+
+  // A lock with no return to judge behind it has no task to hand on to a new process.
+  if not has_survived and @arrival is some(arrival) and arrival.return_id is none {
+    @abandon_lock()
+  }
+
+  @leave_screen()
+  if @arrival is none { @begin_arrival(is_known, via, launch) } else { @retry_return(via, launch) }
+  prove if old @arrival is none { (old @stack).covers(@stack) }
+  if has_survived { @rotating_until = rotating_until } else { @lose_process() }
+  prove if old @arrival is none { (old @stack).covers(@stack) }
+  @away = none
+  if @lock is not none or @arrival?.was_left_locked == true { @return_to_lock(has_survived) }
+  prove if old @arrival is none { (old @stack).covers(@stack) }
+  prove if not has_survived { @stack.is_unbuilt() }
+  @watch_drafts(launch.time)
+}
+
+fn Phone.follow_link(edit self, via: Via) {
+  claim @findings.returns.size == old @findings.returns.size
+  claim @arrival?.goals == old @arrival?.goals
+  claim @arrival?.return_id is none or @arrival?.return_id == old @arrival?.return_id
+  claim if (old self).is_led_elsewhere(via) and old @arrival?.return_id is some(id) {
+    @findings.returns[id].outcome is :elsewhere
+  }
+
+  claim if via is :link(target)
+      and old @arrival is some(arrival)
+      and leads_elsewhere(via, arrival.goals)
+      and every visit in old @stack.visits { target != visit.place } {
+    @arrival?.return_id is none and @only_watches_deaths()
+  }
+
+  claim if (old @stack).is_unbuilt() and old @arrival?.is_in_new_process == true {
+    @is_excused_by(via)
+  }
+
+  // A link to a draft that the user left buried is judged, and it's that screen which is expected.
+  claim if via is :link(some(target))
+      and old @arrival?.return_id is some(id)
+      and (old @findings).returns[id].buried_drafts.has(target)
+      and (old @stack).has_work_at(target) {
+    @arrival?.return_id == id and @findings.returns[id].expected() == target.screen
+  }
+
   if via is :link(some(target)) and @linked_draft(target) is some(at) {
-    @follow_link_to_draft(at)
-  } else if leads_elsewhere(
-    via,
-    if @arrival is some(arrival) { arrival.goals } else { @stack.goals() },
-  ) {
+    return @follow_link_to_draft(at)
+  }
+
+  if leads_elsewhere(via, if @arrival is some(arrival) { arrival.goals } else { @stack.goals() }) {
     @follow_link_elsewhere()
   }
+}
+
+// The link names none of the goals of the return that's being judged, and none of its buried
+// drafts.
+spec fn Phone.is_led_elsewhere(self, via: Via) -> Bool {
+  via is :link(target)
+    and @arrival is some(arrival)
+    and arrival.return_id is some(id)
+    and 0 <= id < @findings.returns.size
+    and (every goal in arrival.goals { target != goal })
+    and every draft in @findings.returns[id].buried_drafts { target != draft }
 }
 
 // The position of the draft that a link leads to. On a return, it's one that the user left buried.
@@ -392,11 +475,9 @@ fn Phone.linked_draft(self, target: Place) -> Int? {
   @stack.visits.find_where(visit => visit.place == target and visit.draft.holds_work())
 }
 
-spec fn Phone.only_watches_deaths_before(self, id: Int) -> Bool {
+spec fn Phone.only_watches_deaths(self) -> Bool {
   every visit in @stack.visits {
-    if visit.draft.watch is some(watch) {
-      watch.stake.return_id < id and @findings.is_unseen_since_death(watch)
-    }
+    if visit.draft.watch is some(watch) { @findings.is_unseen_since_death(watch) }
   }
 }
 
@@ -417,6 +498,7 @@ fn Phone.begin_arrival(edit self, is_known: Bool, via: Via, launch: Event) {
   proved require @arrival is none and @rotating_until is none
   claim @adds_return(old self, via, launch)
   claim @arrival is some(arrival) and every goal in arrival.goals { (old @stack).holds(goal) }
+  claim (old @stack).covers(@stack)
 
   // Screens that were never rebuilt can't have been what the user was looking at.
   @stack.close_above_front()
@@ -489,7 +571,8 @@ fn Phone.retry_return(edit self, via: Via, launch: Event) {
 
 // A return that was retried keeps the way that its process first ended.
 fn Phone.lose_process(edit self) {
-  claim @stack.is_unbuilt()
+  claim @stack.is_unbuilt() and (old @stack).covers(@stack)
+  claim if old @arrival is not none { @arrival?.is_in_new_process == true }
 
   @stack.suspend()
   edit arrival = @arrival else return
@@ -502,7 +585,8 @@ fn Phone.lose_process(edit self) {
 }
 
 fn Phone.watch_drafts(edit self, now: Moment) {
-  claim if (old @stack).is_unbuilt() { @stack.is_unbuilt() }
+  claim @stack.is_arranged_as(old @stack)
+  claim identical(@arrival, old @arrival)
 
   id = @arrival?.return_id else return @excuse_drafts()
   if @arrival?.was_left_locked != true { @stack.begin_watches(id, @settled(now)) }
@@ -553,7 +637,7 @@ fn Phone.follow_link_elsewhere(edit self) {
   // Nothing is left that could blame this launch: no screen to judge, and no draft to check
   // but for an earlier death.
   claim @arrival?.return_id is none
-  claim @only_watches_deaths_before(old @arrival?.return_id else @findings.returns.size)
+  claim @only_watches_deaths()
   claim identical(@findings.losses, old @findings.losses)
   claim if (old @stack).is_unbuilt() and old @arrival?.is_in_new_process == true {
     every visit in @stack.visits { visit.draft.has_nothing_to_lose() }
@@ -766,10 +850,14 @@ fn Phone.departed(self, named: Place, now: Moment) -> Place? {
   left.place
 }
 
+spec fn Phone.has_closed(self, place: Place) -> Bool {
+  not @strays.waiting.has(place)
+    and every visit in @stack.visits { visit.place != place or visit.presence is :closed }
+}
+
 fn Phone.close(edit self, place: Place, now: Moment) {
   claim if not (old self).is_ambiguous(place, place) and not (old self).has_just_turned_away(now) {
-    not @strays.waiting.has(place)
-      and every visit in @stack.visits { visit.place != place or visit.presence is :closed }
+    @has_closed(place)
   }
 
   if @has_just_turned_away(now) {

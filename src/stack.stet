@@ -45,6 +45,12 @@ pub spec fn Stack.is_within(self, before: Stack) -> Bool {
   }
 }
 
+pub spec fn Stack.is_arranged_as(self, before: Stack) -> Bool {
+  @visits.size == before.visits.size and every at, was in before.visits {
+    @visits[at].place == was.place and @visits[at].presence == was.presence
+  }
+}
+
 pub spec fn Stack.covers(self, before: Stack) -> Bool {
   every visit in before.visits { @holds(visit.place) }
 }
@@ -118,7 +124,17 @@ pub fn Stack.goals(self) -> List<Place> {
   shown[first..].map(visit => visit.place)
 }
 
+pub fn Stack.has_work_at(self, place: Place) -> Bool {
+  @visits.any(visit => visit.place == place and visit.draft.holds_work())
+}
+
 pub fn Stack.buried_drafts(self) -> List<Place> {
+  claim every place in result {
+    any visit in @visits {
+      visit.place == place and not visit.draft.has_nothing_to_lose()
+    }
+  }
+
   front = @front() else return []
   @visits[..front].filter_map(visit => if visit.draft.holds_work() { visit.place } else { none })
 }
@@ -179,6 +195,8 @@ pub fn Stack.build(edit self, at: Int) {
 
 // Puts back the screens on a path that the app has torn down, and is about to build again.
 pub fn Stack.reinstate(edit self, path: [Place]) {
+  claim (old self).covers(self)
+
   for edit visit in @visits {
     if not visit.presence.stays() and path.has(visit.place) {
       visit.presence = if visit.place == path.last() { :live } else { :dormant }
