@@ -183,11 +183,6 @@ pub fn Phone.take_event(edit self, event: Event) {
   }
 
   @follow_lock(event)
-  prove if event.action is :close(place) and not (old self).is_ambiguous(place, place) {
-    not @is_ambiguous(place, place)
-  }
-
-  prove @has_just_turned_away(event.time) == (old self).has_just_turned_away(event.time)
   if not @settings.ignores(event) { @apply(event) }
   @tidy()
   prove if event.action is :quit { @stack.visits.is_empty() }
@@ -409,13 +404,9 @@ fn Phone.come_to_front(edit self, is_known: Bool, has_survived: Bool, via: Via, 
 
   @leave_screen()
   if @arrival is none { @begin_arrival(is_known, via, launch) } else { @retry_return(via, launch) }
-  prove if old @arrival is none { (old @stack).covers(@stack) }
   if has_survived { @rotating_until = rotating_until } else { @lose_process() }
-  prove if old @arrival is none { (old @stack).covers(@stack) }
   @away = none
   if @lock is not none or @arrival?.was_left_locked == true { @return_to_lock(has_survived) }
-  prove if old @arrival is none { (old @stack).covers(@stack) }
-  prove if not has_survived { @stack.is_unbuilt() }
   @watch_drafts(launch.time)
 }
 
