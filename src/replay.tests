@@ -628,6 +628,11 @@ test "a form that's wiped while the user is away from its lock is lost once" {
   expect losses("{wiped}; close pin; background; launch 2 icon") == "form 4/4"
 }
 
+test "a missing draft's first count means the same after any time at a lock" {
+  locked = "{restarted}; +5 open home; +5 background; +5 launch 2 icon; +5 open pin"
+  expect losses("{locked}; +{each(5, 6000)} close pin; +900 fields form 3") == ""
+}
+
 test "finished work isn't lost behind a lock" {
   refilled = "{typed}; submit form; background; launch 2 icon; open form 0; +900 open pin"
   expect losses("{refilled}; close pin; +5 fields form 4; background; launch 3 icon; open form 0")
