@@ -203,6 +203,8 @@ pub fn Draft.forget_low_count(edit self) {
 pub fn Draft.go_astray(edit self, return_id: Int?) {
   edit watch = @watch else return
   watch.forget_counts()
+  watch.is_astray = true
+  @echo_until = none
   if return_id is some(id) { watch.stake.return_id = id }
 }
 
