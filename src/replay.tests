@@ -114,7 +114,16 @@ test "a screen that a rotation closes in the background has to come back" {
     == "home list form"
 }
 
-test "it can still be finished" {
+test "a line with no task is about the visit that a rotation in the background has just rebuilt" {
+  two = "launch 1 icon; open item#1 3; open item#2 2; background; rotate"
+  refill = "+5 open item#1 0; +5 fields item 3; +5 open item#2 0; +5 fields item 2"
+  expect losses("{two}; {refill}; launch 1 icon") == ""
+
+  sent = "launch 1 icon; open item 3; open item#1 0; submit item#1; background; rotate"
+  expect drafts_after("{sent}; +5 open item 3") == [0, 0]
+}
+
+test "a screen that a rotation has torn down can still be finished" {
   end = each("submit form", "discard form", "quit", "close form")
   expect losses("{torn_down}; {end}; launch {each(1, 2)} icon; open form 0") == ""
 }
