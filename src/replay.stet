@@ -796,7 +796,7 @@ fn Phone.open(edit self, place: Place, now: Moment) {
     }
 
     if @is_rebuilt_by_turn_away(place) {
-      @stack.visits[at].draft.turn_in_background()
+      @stack.turn_in_background(at)
     } else {
       @go_back_to(at, now)
     }

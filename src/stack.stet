@@ -182,6 +182,16 @@ pub fn Stack.displace_above(edit self, at: Int) {
   }
 }
 
+// A rotation is rebuilding this visit while the user is away, so those above it stay. Any that are
+// on the same screen have yet to be rebuilt, and mustn't be given its counts.
+pub fn Stack.turn_in_background(edit self, at: Int) {
+  @visits[at].draft.turn_in_background()
+  screen = @visits[at].place.screen
+  for edit visit in @visits[at + 1..] {
+    if visit.place.screen == screen { visit.is_torn_down = true }
+  }
+}
+
 pub fn Stack.build(edit self, at: Int) {
   for position, edit visit in @visits {
     if position == at {
