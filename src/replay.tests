@@ -123,6 +123,12 @@ test "a line with no task is about the visit that a rotation in the background h
   expect drafts_after("{sent}; +5 open item 3") == [0, 0]
 }
 
+test "a line with no task that ends a visit is about the top one, even if it's torn down" {
+  two = "launch 1 icon; open item#1 3; open item#2 2; background; rotate; +5 close item"
+  expect stack_after("{two}; launch 1 icon; close item") == "item#1"
+  expect drafts_after("{two}; submit item") == [3, 0]
+}
+
 test "a screen that a rotation has torn down can still be finished" {
   end = each("submit form", "discard form", "quit", "close form")
   expect losses("{torn_down}; {end}; launch {each(1, 2)} icon; open form 0") == ""
