@@ -852,7 +852,7 @@ fn Phone.close(edit self, place: Place, now: Moment) {
   }
 
   if @has_just_turned_away(now) {
-    if @stack.find_mentioned(place) is some(at) { @stack.visits[at].is_torn_down = true }
+    if @stack.find_standing(place) is some(at) { @stack.visits[at].is_torn_down = true }
     return
   }
 
@@ -901,7 +901,8 @@ fn Phone.count(edit self, place: Place, filled: Count, now: Moment) {
     }
   }
 
-  at = @stack.find_mentioned(place) else return
+  found = if @away is none { @stack.find_mentioned(place) } else { @stack.find_standing(place) }
+  at = found else return
   settled = @settled(now)
   task = @stack.visits[at].place.task
   if @away is none { @stack.visits[at].is_torn_down = false }

@@ -82,9 +82,18 @@ pub fn Stack.find(self, place: Place) -> Int? { @visits.find_where(visit => visi
 
 // A line with no task may fit several visits. It's about the top one that's built, if there is one.
 pub fn Stack.find_mentioned(self, place: Place) -> Int? {
-  @visits.find_last_where(visit => visit.is_built() and place.refers_to(visit.place))
-    else @visits.find_last_where(visit => visit.presence.stays() and place.refers_to(visit.place))
+  @visits.find_last_where(visit => visit.presence is :live and place.refers_to(visit.place))
+    else @visits.find_last_where(
+      visit => visit.presence is :dormant and place.refers_to(visit.place)
+    )
     else @visits.find_last_where(visit => place.refers_to(visit.place))
+}
+
+// The same, for a line that a visit logs about itself in the background, which one that's torn down
+// can't.
+pub fn Stack.find_standing(self, place: Place) -> Int? {
+  @visits.find_last_where(visit => visit.is_built() and place.refers_to(visit.place))
+    else @find_mentioned(place)
 }
 
 // How many visits lie at or beneath the front.

@@ -43,7 +43,7 @@ fn describe_via(via: Via) -> Text {
 // A screen that isn't built now is in brackets.
 fn describe_stack(stack: Stack) -> Text {
   labels = stack.visits.filter_map(visit => match visit.presence {
-    :live if not visit.is_torn_down => describe_visit(visit)
+    :live if visit.is_built() => describe_visit(visit)
     :live | :dormant | :displaced => "[{describe_visit(visit)}]"
     :closed => none
   })
