@@ -32,15 +32,30 @@ test "the first difference that rotations make to the visits is to spare a rebui
   lines: List<Line>,
 ) {
   var turned = Phone(settings), still = Phone(settings), rotated_at: Moment? = none
-  var is_away = false, was_turned_away = false
+  var own_closes_until = Moment.epoch()
+  var is_away = false, was_turned_away = false, locked_at: Moment? = none
   for event in events_from(lines) {
-    if event.action is :background | :launch(_, _) { is_away = event.action is :background }
+    // A rotation that was settling when the lock came up starts again once it has gone.
+    if locked_at is some(since) and rotated_at is some(time) and since - time <= settings.settle {
+      rotated_at = event.time
+    }
+
+    match event.action {
+      :open(place, _) => locked_at = if place.screen == "pin" { event.time } else { none }
+      :close(place) if place.screen == "pin" => locked_at = none
+      else => {}
+    }
+
+    if event.action is :background { is_away = true }
+    if event.action is :launch(_, _) { (is_away, own_closes_until) = (false, event.time) }
     if event.action is :rotate {
       // This one would give a return longer to settle, and so may fairly change what came back.
       if turned.arrival is not none { continue }
       rotated_at = event.time
-      if is_away { was_turned_away = true }
-    } else {
+      if is_away {
+        (was_turned_away, own_closes_until) = (true, event.time + 500ms)
+      }
+    } else if not (event.action is :close(_) and event.time < own_closes_until) {
       still.take_event(event)
     }
 
@@ -55,8 +70,10 @@ test "the first difference that rotations make to the visits is to spare a rebui
     if turned.findings.visits == still.findings.visits { continue }
     expect turned.findings.visits.values().sum() == still.findings.visits.values().sum() - 1
 
-    // A rotation in the background keeps its screens however long the user is away.
-    expect was_turned_away or rotated_at is some(time) and event.time - time <= settings.settle
+    // A rotation in the background keeps its screens however long the user is away. A return that's
+    // left in the middle of a rotation goes on settling.
+    if was_turned_away or (turned.arrival is not none and still.arrival is none) { return }
+    expect rotated_at is some(time) and event.time - time <= settings.settle
     return
   }
 }
