@@ -129,6 +129,11 @@ test "a line with no task that ends a visit is about the top one, even if it's t
   expect drafts_after("{two}; submit item") == [3, 0]
 }
 
+test "the right screen has to stay, even if the one beneath it is torn down" {
+  back = "{typed}; open code; background; rotate; +5 close code; +5 close form; launch 1 icon"
+  expect outcomes("{back}; +50 open code; +50 close code; +900 open home") == [home]
+}
+
 test "a screen that a rotation has torn down can still be finished" {
   end = each("submit form", "discard form", "quit", "close form")
   expect losses("{torn_down}; {end}; launch {each(1, 2)} icon; open form 0") == ""
