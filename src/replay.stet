@@ -189,12 +189,16 @@ pub fn Phone.take_event(edit self, event: Event) {
   @observe_front(event.time)
 }
 
+// A screen that's torn down shows nothing, but that can't undo what the user saw before they left.
 fn Phone.observe_front(edit self, now: Moment) {
   claim identical(@stack, old @stack) and @arrival?.return_id == old @arrival?.return_id
 
   edit arrival = @arrival else return
-  if @stack.front() is some(at) and @stack.visits[at].is_torn_down { return }
-  arrival.observe(@stack.front_place(), now)
+  if not (@stack.front() is some(at) and @stack.visits[at].is_torn_down) {
+    arrival.observe(@stack.front_place(), now)
+  } else if @away is none {
+    arrival.observe(none, now)
+  }
 }
 
 pub fn Phone.end_log(edit self) {
