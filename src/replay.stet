@@ -725,7 +725,11 @@ fn Phone.background(edit self, now: Moment) {
     @findings.missing_launches += 1
   }
 
-  @away = Away { since: now, follows_gap: @away is not none }
+  @away = Away {
+    since: now,
+    was_rotated: @away?.was_rotated == true,
+    follows_gap: @away is not none,
+  }
 }
 
 fn Phone.quit(edit self) {

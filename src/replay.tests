@@ -139,6 +139,11 @@ test "a screen that a rotation has torn down can still be finished" {
   expect losses("{torn_down}; {end}; launch {each(1, 2)} icon; open form 0") == ""
 }
 
+test "a rotation's own close is still its own across a gap in the log" {
+  gap = "{start}; background; open other; rotate; +5 background"
+  expect visits_to("other", "{gap}; +5 close other; open other") == 1
+}
+
 test "a rotation in front doesn't keep a screen that's closed in the background" {
   expect losses("{typed}; rotate; +5 background; +5 close form; launch 2 icon; open form 0") == ""
 }
