@@ -139,6 +139,19 @@ test "a screen that a rotation has torn down can still be finished" {
   expect losses("{torn_down}; {end}; launch {each(1, 2)} icon; open form 0") == ""
 }
 
+test "a torn-down screen that went missing is seen when it's opened again" {
+  missing = "{torn_down}; launch 2 icon; open home"
+  expect outcomes("{missing}; background; launch 3 icon; open form")[1]
+    == :wrong(Place { screen: "form" })
+}
+
+test "a draft that turns up while a torn-down screen is awaited isn't at stake in that return" {
+  awaited = "{continued}; +80 open home; background; rotate; +5 close home; launch 1 icon"
+  back = "{awaited}; background; fields form 4; background; launch 2 icon; open form 0"
+  expect found(back).losses
+    .all(loss => found(back).returns[loss.stake.return_id].path.has(loss.place))
+}
+
 test "a rotation's own close is still its own across a gap in the log" {
   gap = "{start}; background; open other; rotate; +5 background"
   expect visits_to("other", "{gap}; +5 close other; open other") == 1
