@@ -584,7 +584,9 @@ fn Phone.watch_drafts(edit self, now: Moment) {
   claim identical(@arrival, old @arrival)
 
   id = @arrival?.return_id else return @excuse_drafts()
-  if @arrival?.was_left_locked != true { @stack.begin_watches(id, @settled(now)) }
+  if @arrival?.was_left_locked != true {
+    @stack.begin_watches(id, @findings.returns[id].path, @settled(now))
+  }
 }
 
 // A launch that isn't judged may have cleared any draft. But if it found the process alive, one
@@ -697,7 +699,7 @@ fn Phone.strand_drafts(edit self, return_id: Int, goals: [Place]) {
     // An older watch moves to this return, unless its screen was only opened after the launch.
     was_open = @findings.returns[return_id].path.has(visit.place)
     visit.draft.go_astray(if was_open { return_id } else { none })
-    visit.presence = :live
+    (visit.presence, visit.is_torn_down) = (:live, false)
     @strays.add(Stray { visit, companions })
   }
 }

@@ -166,8 +166,12 @@ pub fn Stack.finish(edit self, place: Place, settled: Moment) {
   }
 }
 
-pub fn Stack.begin_watches(edit self, return_id: Int, settled: Moment) {
+// Only the path that the user left is at stake. A return that's retried may have gained other
+// visits.
+pub fn Stack.begin_watches(edit self, return_id: Int, path: [Place], settled: Moment) {
+  has_gained = @visits.size > path.size
   for edit visit in @visits {
+    if has_gained and not path.has(visit.place) { continue }
     visit.draft.begin_watch(return_id, visit.presence is :live, settled)
   }
 }
