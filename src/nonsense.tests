@@ -28,37 +28,55 @@ test "rotations change no count of deaths" (lines: List<Line>) {
   expect found(made).deaths == found(made.filter(event => event.action is not :rotate)).deaths
 }
 
+// What a log has shown of its rotations so far.
+data Turns {
+  is_away: Bool = false,
+  locked_at: Moment? = none,
+  settles_at: Moment? = none,
+  // Half a second after the latest.
+  tears_down_until: Moment = Moment.epoch(),
+  // The latest came in the background, and the user is still away.
+  is_unseen: Bool = false,
+  // One came in the background, or just before a return, so its screens are kept indefinitely.
+  keeps_screens: Bool = false,
+}
+
+fn Turns.note(edit self, event: Event) {
+  now = event.time
+  if @locked_at is some(since) and @settles_at is some(end) and since <= end {
+    @settles_at = now + settings.settle
+  }
+
+  match event.action {
+    :rotate => {
+      (@settles_at, @tears_down_until) = (now + settings.settle, now + 500ms)
+      if @is_away { (@is_unseen, @keeps_screens) = (true, true) }
+    }
+    :background => @is_away = true
+    :launch(_, _) => {
+      if @is_away and now < @tears_down_until { @keeps_screens = true }
+      (@is_away, @is_unseen) = (false, false)
+    }
+    :open(place, _) => @locked_at = if place.screen == "pin" { now } else { none }
+    :close(place) if place.screen == "pin" => @locked_at = none
+    else => {}
+  }
+}
+
+fn Turns.owns(self, event: Event) -> Bool {
+  event.action is :rotate
+    or (event.action is :close(_) and @is_unseen and event.time < @tears_down_until)
+}
+
 test "the first difference that rotations make to the visits is to spare a rebuilt screen" (
   lines: List<Line>,
 ) {
-  var turned = Phone(settings), still = Phone(settings), rotated_at: Moment? = none
-  var own_closes_until = Moment.epoch()
-  var is_away = false, was_turned_away = false, locked_at: Moment? = none
+  var turned = Phone(settings), still = Phone(settings), turns = Turns {}
   for event in events_from(lines) {
-    // A rotation that was settling when the lock came up starts again once it has gone.
-    if locked_at is some(since) and rotated_at is some(time) and since - time <= settings.settle {
-      rotated_at = event.time
-    }
-
-    match event.action {
-      :open(place, _) => locked_at = if place.screen == "pin" { event.time } else { none }
-      :close(place) if place.screen == "pin" => locked_at = none
-      else => {}
-    }
-
-    if event.action is :background { is_away = true }
-    if event.action is :launch(_, _) { (is_away, own_closes_until) = (false, event.time) }
-    if event.action is :rotate {
-      // This one would give a return longer to settle, and so may fairly change what came back.
-      if turned.arrival is not none { continue }
-      rotated_at = event.time
-      if is_away {
-        (was_turned_away, own_closes_until) = (true, event.time + 500ms)
-      }
-    } else if not (event.action is :close(_) and event.time < own_closes_until) {
-      still.take_event(event)
-    }
-
+    // This one would give a return longer to settle, and so may fairly change what came back.
+    if event.action is :rotate and turned.arrival is not none { continue }
+    turns.note(event)
+    if not turns.owns(event) { still.take_event(event) }
     turned.take_event(event)
 
     // A count may be from a screen that's being torn down, or else from a missing one that's back.
@@ -67,13 +85,19 @@ test "the first difference that rotations make to the visits is to spare a rebui
     // In the background, a screen that opens with no rotation means that a launch is missing.
     if turned.findings.missing_launches < still.findings.missing_launches { return }
 
-    if turned.findings.visits == still.findings.visits { continue }
+    if turned.findings.visits == still.findings.visits {
+      // Without its rotation, a screen that's rebuilt in the background closes those above it.
+      if turns.is_unseen and turned.stack.path() != still.stack.path() { return }
+      continue
+    }
+
     expect turned.findings.visits.values().sum() == still.findings.visits.values().sum() - 1
 
-    // A rotation in the background keeps its screens however long the user is away. A return that's
-    // left in the middle of a rotation goes on settling.
-    if was_turned_away or (turned.arrival is not none and still.arrival is none) { return }
-    expect rotated_at is some(time) and event.time - time <= settings.settle
+    // A return that's left in the middle of a rotation goes on settling.
+    is_prolonged = turned.arrival is not none and still.arrival is none
+    expect turns.keeps_screens
+      or is_prolonged
+      or (turns.settles_at is some(end) and event.time <= end)
     return
   }
 }
