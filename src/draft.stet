@@ -196,6 +196,14 @@ pub fn Draft.restart_clocks(edit self, since: Moment, settled: Moment) {
   if edit @watch is some(watch) and watch.deadline >= since { watch.deadline = settled }
 }
 
+// Ends a settling time that would have run out by then.
+pub fn Draft.stop_clocks(edit self, by: Moment) {
+  edit watch = @watch else return
+  if watch.deadline > by { return }
+  watch.is_overdue = true
+  @echo_until = none
+}
+
 pub fn Draft.forget_low_count(edit self) {
   if edit @watch is some(watch) and watch.fate() is :lost(_) { watch.forget_counts() }
 }
@@ -203,8 +211,6 @@ pub fn Draft.forget_low_count(edit self) {
 pub fn Draft.go_astray(edit self, return_id: Int?) {
   edit watch = @watch else return
   watch.forget_counts()
-  watch.is_astray = true
-  @echo_until = none
   if return_id is some(id) { watch.stake.return_id = id }
 }
 

@@ -40,6 +40,7 @@ fn Phone.restart_clocks(edit self, since: Moment, now: Moment) {
   claim @stack.is_arranged_as(old @stack) and @stack.is_within(old @stack)
 
   settled = @settled(now)
+  @last_locked = now
   if edit @arrival is some(arrival) {
     arrival.deadline = max(arrival.deadline, settled)
     arrival.front_since = now

@@ -43,6 +43,7 @@ pub type Phone {
   pub readonly arrival: Arrival? = none,
   // Nothing settles while there's one.
   lock: Lock? = none,
+  last_locked: Moment? = none,
   // Until then, a screen that closes and opens again is only being turned around.
   rotating_until: Moment? = none,
   rotated_at: Moment? = none,
@@ -903,7 +904,11 @@ fn Phone.count(edit self, place: Place, filled: Count, now: Moment) {
   // they're away, it's still covered.
   if @stack.find_mentioned(place) is none {
     if @departed(place, now) is not none { return }
-    visit = @strays.remove_mentioned(place) else return
+    var visit = @strays.remove_mentioned(place) else return
+
+    // A lock can't restart every missing draft's settling time, so however brief it is, it ends
+    // them.
+    if @last_locked is some(time) { visit.draft.stop_clocks(@settled(time)) }
     if @away is not none and @stack.front() is some(front) {
       @stack.visits.insert(front, visit)
     } else {

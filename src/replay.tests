@@ -669,6 +669,7 @@ test "a form that's wiped while the user is away from its lock is lost once" {
 test "a missing draft's first count means the same after any time at a lock" {
   locked = "{restarted}; +5 open home; +5 background; +5 launch 2 icon; +5 open pin"
   expect losses("{locked}; +{each(5, 6000)} close pin; +900 fields form 3") == ""
+  expect losses("{restarted}; +5 open home; +5 background; +900 fields form 3") == "form 1/4"
 }
 
 test "finished work isn't lost behind a lock" {

@@ -14,8 +14,8 @@ pub data Watch {
   needs_refill: Bool,
   // Another screen was on top once the return had settled, so this one may yet be rebuilt.
   is_covered: Bool = false,
-  // Its screen went missing, which ends its settling time until it's rebuilt.
-  is_astray: Bool = false,
+  // Its settling time has been cut short, until it's rebuilt.
+  is_overdue: Bool = false,
   // The app has until then to put them back.
   deadline: Moment,
   // The most fields seen since the return, or since a wipe. Forms often open empty, and fill in a
@@ -30,7 +30,7 @@ pub fn is_wipe(before: Count, after: Count) -> Bool { before >= 2 and after == 0
 
 pub fn Watch.rebuild(edit self, settled: Moment) {
   @needs_refill = true
-  @is_astray = false
+  @is_overdue = false
   @deadline = settled
 }
 
@@ -58,7 +58,7 @@ fn Watch.may_be_an_edit(self, filled: Count, now: Moment) -> Bool {
   }
 
   // A screen that logged no count when it was built first logs one at an edit.
-  (@is_astray or now > @deadline) and filled >= @stake.fields - 1
+  (@is_overdue or now > @deadline) and filled >= @stake.fields - 1
 }
 
 pub fn Watch.is_decided(self, now: Moment) -> Bool {
