@@ -1,25 +1,5 @@
 # Notes
 
-## Open questions
-- SPEC.md gives no log format, so README.md defines one, in JSON Lines. The agency's logs have to be
-  converted to it.
-- A user who swipes the app away looks just like a death, unless the app logs `quit`. Can the
-  agency's app log that?
-- Is a return after several days still expected to restore the screen? For now it is, however long
-  the user was away.
-- If Back from a restored code screen leads home, and the form between is never rebuilt, that draft is
-  only "not checked", since the user may have chosen to go home. Should it be presumed lost?
-- A form that the app closes in the background isn't reported. Does the agency's app do that, as when
-  a session times out?
-- A sign-in with no task that's submitted while a return is settling finishes the interrupted task,
-  which hides its failure. Can that screen be given a task, or be ignored?
-- A form that's rebuilt empty is lost, even if it's refilled once the user goes back to it, or just
-  after a brief trip to the background. Does the agency's app fill its forms in that late?
-- If a screen is open for two tasks, a submit with no task that follows the top one's `close` finishes
-  the one beneath. Can the app name the task on every submit?
-- A submitted form with no task that's opened again with its fields filled in is new work, and can be
-  reported as lost. Does the app count fields that were already sent?
-
 ## Rules that must always hold
 1. Rotating the screen never counts as a process death or a new visit.
 2. Work that I submitted or discarded is never reported as lost.
@@ -46,7 +26,9 @@ Where the log could mean either lost work or finished work, it's read as finishe
   opens, or that one logs a count.
 - A restored screen is taken to have its old stack beneath it.
 - A line about a screen that isn't open is ignored, unless it's a submit or a discard, or its draft is missing.
-- If a screen is open for several tasks, a line with no task is about the top one that's built.
+- If a screen is open for several tasks, a line with no task is about the top one that's built. One that
+  a rotation tore down in the background counts as built, except for counts and that rotation's
+  closes while the user is away.
 - If it isn't open, the line is about the visit that closed last. But if the screen has missing drafts,
   it's about those, unless it comes within half a second of that close.
 - A count for a missing draft means that the user has gone back to it, unless it comes in the background.
@@ -77,6 +59,7 @@ Where the log could mean either lost work or finished work, it's read as finishe
 - A launch that was left while covered waits for the next, even if the lock closes in the background.
 - If only a draft is covered when the user leaves, it goes on settling at the next launch. A low count
   that's still covered when the log ends is "not checked".
+- A missing draft that was still settling when a lock came up is taken to have settled.
 - If the user leaves a link to something else while it's covered, their next launch in that process
   belongs to the link.
 
