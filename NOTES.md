@@ -1,5 +1,12 @@
 # Notes
 
+## Open questions
+- **Can one death settle a row?** A screen that's open for ten tasks gives ten whole drafts at one death.
+  The ticket's list would call that `fixed`, but it also says that nothing is fixed if too few deaths
+  have tested it. For now, a row that would be `fixed` is `too few` until ten deaths have tested it.
+- **Is a malformed `release`, such as `4.1` with no quotes, a bad line?** A malformed `task` is, but
+  the ticket says that nothing changes without its options. For now, it's only read with `--release`.
+
 ## Rules that must always hold
 1. Rotating the screen never counts as a process death or a new visit.
 2. Work that I submitted or discarded is never reported as lost.
@@ -11,6 +18,10 @@
 7. The screen that lost the most work comes first, and its steps come from a real failure.
 8. How long I take over an ignored lock never changes the verdict on the return that it covers.
 9. Rotating the phone while I'm away never makes a new visit or hides a lost draft.
+10. No release is blamed or credited for another's return, or for an update. Each failure within a
+    release is in its report exactly once.
+11. Nothing is called fixed if the new release still shows that failure, or if too few deaths have put
+    it to the test.
 
 ## Other rules
 Where the log could mean either lost work or finished work, it's read as finished.
@@ -97,3 +108,15 @@ Where the log could mean either lost work or finished work, it's read as finishe
   the most. It has a lost draft if any of them does.
 - Its counts, of fields and of saved state, leave out the fields that were already submitted or discarded.
 - Only the first ten bad lines are listed. An unknown event is a bad line, and a blank one isn't.
+
+**Releases**
+- A launch with the last launch's `process` is in the same process, and keeps its release, even after `quit`.
+- A launch that takes over from one that showed nothing, or was left at a lock, has the task as it was
+  first left. Only that release and its own decide where it belongs.
+- A return comes back in its own launch's release, whatever a link just after it names.
+- A draft that's seen whole and then finished counts as whole, even in the settling time. One that a link
+  excuses in that time doesn't, and nor does one whose low count is cancelled by a submit or a discard.
+- A draft isn't found whole by a launch that shows nothing, or that never gets past its lock.
+- If a draft's loss would be put down to a return that its process survived, it's only found whole if a
+  death came before it was seen, and the first such death's return belongs to the same release.
+- The releases that the logs have are listed in the order of their text.
