@@ -42,10 +42,10 @@ pub type Line { kind: Kind, place: PlaceIndex, number: Small, delay: DelayIndex 
 fn Line.actions(self, index: Int) -> List<Action> {
   place = places[@place]
   match @kind {
-    :launch => [:launch("{@number}", :icon)]
-    :link => [:launch("{@number}", :link(place))]
+    :launch => [:launch("{@number}", :icon, none)]
+    :link => [:launch("{@number}", :link(place), none)]
     // A whole return, which single lines would seldom add up to.
-    :restart => [:background, :launch("new {index}", :recents), :open(place, @number)]
+    :restart => [:background, :launch("new {index}", :recents, none), :open(place, @number)]
     :background => [:background]
     :quit => [:quit]
     :rotate => [:rotate]
@@ -81,8 +81,8 @@ pub fn events_from(lines: [Line]) -> List<Event> {
 // The event as a line of the log.
 pub fn line_of(device: Str, event: Event) -> Text {
   (name, place, filled): (Str, Place?, Int?) = match event.action {
-    :launch(_, :link(target)) => ("launch", target, none)
-    :launch(_, _) => ("launch", none, none)
+    :launch(_, :link(target), _) => ("launch", target, none)
+    :launch(_, _, _) => ("launch", none, none)
     :background => ("background", none, none)
     :quit => ("quit", none, none)
     :rotate => ("rotate", none, none)
@@ -99,8 +99,8 @@ pub fn line_of(device: Str, event: Event) -> Text {
     line = line.put("screen", named.screen).put("task", named.task)
   }
 
-  if event.action is :launch(process, via) {
-    line = line.put("process", process).put("via", match via {
+  if event.action is :launch(process, via, release) {
+    line = line.put("process", process).put("release", release).put("via", match via {
       :icon => "icon"
       :recents => "recents"
       :link(_) => "link"
@@ -112,6 +112,6 @@ pub fn line_of(device: Str, event: Event) -> Text {
 
 test "an arbitrary event reads back from its line" (lines: List<Line>) {
   for event in events_from(lines) {
-    expect events.parse(line_of("a", event), event.source) == ("a", event)
+    expect events.parse(line_of("a", event), event.source, reads_release: true) == ("a", event)
   }
 }

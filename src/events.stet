@@ -28,7 +28,7 @@ pub fn Place.may_share_task(self, other: Place) -> Bool {
 pub type Via = icon | recents | link(Place?)
 
 pub type Action =
-  | launch(process: Text, via: Via)
+  | launch(process: Text, via: Via, release: Text?)
   | background
   | quit
   | rotate
@@ -43,18 +43,24 @@ pub type Action =
 pub data Source { file: Size, line: Int }
 pub data Event { time: Moment, action: Action, source: Source }
 
-// Returns the device's name and its event.
-pub fn parse(line: [u8], source: Source) -> (Text, Event) {
+// Returns the device's name and its event. Unless it's asked for, a launch's release is ignored
+// like any unknown member, since an app may already log something else by that name.
+pub fn parse(line: [u8], source: Source, reads_release: Bool = false) -> (Text, Event) {
   document = json.parse(line)
   record = document.root()
   device = read_id(record.at("device"))
-  (device, Event { time: read_time(record.at("time")), action: read_action(record), source })
+  at = read_time(record.at("time"))
+  (device, Event { time: at, action: read_action(record, reads_release), source })
 }
 
-fn read_action(record: json.Node) -> Action {
+fn read_action(record: json.Node, reads_release: Bool) -> Action {
   filled = record.at("filled")
   match record.at("event").text() {
-    "launch" => :launch(read_id(record.at("process")), read_via(record))
+    "launch" => :launch(
+      read_id(record.at("process")),
+      read_via(record),
+      if reads_release { read_optional_id(record.at("release")) } else { none },
+    )
     "background" => :background
     "quit" => :quit
     "rotate" => :rotate
@@ -81,11 +87,11 @@ fn read_via(record: json.Node) -> Via {
 }
 
 fn read_place(record: json.Node) -> Place {
-  task = record.at("task")
-  Place {
-    screen: record.at("screen").text(min: 1),
-    task: if task.has_value() { read_id(task) } else { none },
-  }
+  Place { screen: record.at("screen").text(min: 1), task: read_optional_id(record.at("task")) }
+}
+
+fn read_optional_id(value: json.Node) -> Text? {
+  if value.has_value() { read_id(value) } else { none }
 }
 
 fn read_id(value: json.Node) -> Text {
@@ -98,18 +104,20 @@ fn read_time(value: json.Node) -> Moment {
 }
 
 // Each device's events, in the order that they were read.
-pub data Log { devices: Map<Text, List<Event>> = Map() }
+pub data Log { devices: Map<Text, List<Event>> = Map(), reads_releases: Bool = false }
 
 pub fn Log.add_line(edit self, line: [u8], source: Source) {
   // A line is added to the device that it names, and to no other.
-  claim if succeeds and not line.trim().is_empty() and parse(line, source) returns (device, event) {
+  claim if succeeds
+      and not line.trim().is_empty()
+      and parse(line, source, @reads_releases) returns (device, event) {
     @devices.get(device) == ((old @devices).get(device) else []) + [event] and every other: Text {
       other == device or @devices.get(other) == (old @devices).get(other)
     }
   }
 
   if line.trim().is_empty() { return }
-  (device, event) = parse(line, source)
+  (device, event) = parse(line, source, @reads_releases)
   @devices.get_or_insert(device, []).push(event)
 }
 

@@ -2,15 +2,15 @@ const first_line = Source { file: 0, line: 1 }
 const form = Place { screen: "form" }
 
 fn action_of(members: Str) -> Action {
-  parse(`{"time":0,"device":"a",` + members + "}", first_line).1.action
+  parse(`{"time":0,"device":"a",` + members + "}", first_line, reads_release: true).1.action
 }
 
 test "each kind of event is read" {
-  expect action_of(`"event":"launch","process":41,"via":"icon"`) == :launch("41", :icon)
-  expect action_of(`"event":"launch","process":"x","via":"recents"`) == :launch("x", :recents)
-  expect action_of(`"event":"launch","process":1,"via":"link"`) == :launch("1", :link(none))
+  expect action_of(`"event":"launch","process":41,"via":"icon"`) == :launch("41", :icon, none)
+  expect action_of(`"event":"launch","process":"x","via":"recents"`) == :launch("x", :recents, none)
+  expect action_of(`"event":"launch","process":1,"via":"link"`) == :launch("1", :link(none), none)
   expect action_of(`"event":"launch","process":1,"via":"link","screen":"form"`)
-    == :launch("1", :link(form))
+    == :launch("1", :link(form), none)
   expect action_of(`"event":"background","battery":12`) == :background
   expect action_of(`"event":"quit"`) == :quit
   expect action_of(`"event":"rotate"`) == :rotate
@@ -22,6 +22,22 @@ test "each kind of event is read" {
   expect action_of(`"event":"save","screen":"form","filled":0`) == :save(form, 0)
   expect action_of(`"event":"submit","screen":"form"`) == :submit(form)
   expect action_of(`"event":"discard","screen":"form"`) == :discard(form)
+}
+
+const launch = `"event":"launch","process":1,"via":"icon"`
+
+test "a launch names its release as it would a task" {
+  expect action_of(launch + `,"release":"4.10"`) == :launch("1", :icon, "4.10")
+  expect action_of(launch + `,"release":42`) == :launch("1", :icon, "42")
+  expect action_of(launch + `,"release":null`) == :launch("1", :icon, none)
+  expect action_of(`"event":"quit","release":[]`) == :quit
+}
+
+test "a malformed release is only a mistake if releases are asked for" {
+  members = launch + `,"release":` + each("4.1", `""`, "true", `{"name":"4.1"}`)
+  expect action_of(members) fails json.Error { path: "release", .. }
+  expect parse(`{"time":0,"device":"a",` + members + "}", first_line).1.action
+    == :launch("1", :icon, none)
 }
 
 test "a mistake is refused, by the name of its member" {

@@ -41,7 +41,7 @@ pub data Return {
 pub fn Return.expected(self) -> Text { @link?.target.screen else @screen }
 
 pub spec fn Return.is_launched_by(self, event: Event) -> Bool {
-  event.action is :launch(_, via) and @via == via and @source == event.source
+  event.action is :launch(_, via, _) and @via == via and @source == event.source
 }
 
 // The goals are the interrupted screen, and those above it.

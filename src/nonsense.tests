@@ -53,7 +53,7 @@ fn Turns.note(edit self, event: Event) {
       if @is_away { (@is_unseen, @keeps_screens) = (true, true) }
     }
     :background => @is_away = true
-    :launch(_, _) => {
+    :launch(_, _, _) => {
       if @is_away and now < @tears_down_until { @keeps_screens = true }
       (@is_away, @is_unseen) = (false, false)
     }
@@ -158,7 +158,7 @@ test "the same, and every return is judged the same, if the user leaves and retu
   var phone = Phone(settings)
   for event in made { phone.take_event(event) }
 
-  back = Action.launch("last", :icon)
+  back = Action.launch("last", :icon, none)
   phone =
     settled_after(phone, last, [back] + phone.stack.path().map(place => Action.open(place, none)))
   now = Event { ..last, time: last.time + 1h }
@@ -199,10 +199,13 @@ test "a rotation while the user is away changes nothing, whenever its screens ar
   for event in made { phone.take_event(event) }
 
   shown = phone.stack.path().map(place => Action.open(place, none))
-  phone = settled_after(phone, last, [Action.launch("last", :icon)] + shown)
+  phone = settled_after(phone, last, [Action.launch("last", :icon, none)] + shown)
   top = phone.stack.front_place() else return
 
-  back: List<Action> = [:launch(if is_killed { "next" } else { "last" }, :icon), :open(top, filled)]
+  back: List<Action> = [
+    :launch(if is_killed { "next" } else { "last" }, :icon, none),
+    :open(top, filled),
+  ]
   still = found_after_an_hour(phone, last, [], back)
   turn = rotation_of(phone, tears_down, rebuilds_all)
   for done in 1..=turn.size {
@@ -216,7 +219,7 @@ test "a rotation while the user is away changes nothing, whenever its screens ar
 test "if every launch is a link to something else, nothing has failed" (lines: List<Line>) {
   var made = events_from(lines)
   for edit event in made {
-    if edit event.action is :launch(_, via) { via = Via.link(Place { screen: "offer" }) }
+    if edit event.action is :launch(_, via, _) { via = Via.link(Place { screen: "offer" }) }
   }
 
   result = found(made)
@@ -262,7 +265,9 @@ test "a screen that the user has looked at and backed out of never goes missing"
   last = made[made.size - 1]
 
   // The user does something each second, so the return is still settling when they leave.
-  var seconds: List<List<Action>> = [[:background, :launch("last", :icon), :open(place, none)]]
+  var seconds: List<List<Action>> = [
+    [:background, :launch("last", :icon, none), :open(place, none)],
+  ]
   for closes in tears_down {
     seconds.push(if closes { [:rotate, :close(place), :open(place, none)] } else { [:rotate] })
   }

@@ -177,7 +177,7 @@ pub fn linked_work_stays_excused(
 ) -> Bool {
   claim result
 
-  :launch(process, via) = link.action else return true
+  :launch(process, via, _) = link.action else return true
   if before.process == process { return true }
 
   var phone = before

@@ -117,11 +117,11 @@ pub fn Phone.take_event(edit self, event: Event) {
   // A death is a launch in a different process, and nothing else is.
   claim @findings.deaths
     == old @findings.deaths + match event.action {
-      :launch(process, _) if old @process is some(known) and known != process => 1
+      :launch(process, _, _) if old @process is some(known) and known != process => 1
       else => 0
     }
 
-  claim if event.action is :launch(process, _) { @process == process }
+  claim if event.action is :launch(process, _, _) { @process == process }
 
   // Only opening a screen can be a visit.
   claim if event.action is not :open(_, _) { identical(@findings.visits, old @findings.visits) }
@@ -142,7 +142,7 @@ pub fn Phone.take_event(edit self, event: Event) {
   }
 
   // When the app comes to the front, it's that launch that gets judged, and never an earlier one.
-  claim if event.action is :launch(process, _)
+  claim if event.action is :launch(process, _, _)
       and (old @away is not none or old @process != process)
       and @arrival?.return_id is some(id) {
     @findings.returns[id].is_launched_by(event)
@@ -165,10 +165,12 @@ pub fn Phone.take_event(edit self, event: Event) {
   }
 
   // A link to something else that starts a new process leaves no open screen with anything to lose.
-  claim if event.action is :launch(process, via) and old @process != process { @is_excused_by(via) }
+  claim if event.action is :launch(process, via, _) and old @process != process {
+    @is_excused_by(via)
+  }
 
   // A link to something else that's delivered while a launch is settling belongs to that launch.
-  claim if event.action is :launch(process, via)
+  claim if event.action is :launch(process, via, _)
       and old @process == process
       and old @away is none
       and old @arrival is some(arrival)
@@ -226,7 +228,7 @@ fn Settings.ignores(self, event: Event) -> Bool {
       @ignored.has(place.screen)
     // Submitting a PIN doesn't finish the form beneath it, but naming the form's task does.
     :submit(place) | :discard(place) => @ignored.has(place.screen) and place.task is none
-    :launch(_, _) | :background | :quit | :rotate => false
+    :launch(_, _, _) | :background | :quit | :rotate => false
   }
 }
 
@@ -237,8 +239,11 @@ fn Phone.apply(edit self, event: Event) {
   }
 
   claim @keeps_turning(old self, event)
-  claim if event.action is :launch(process, via) and old @process != process { @is_excused_by(via) }
-  claim if event.action is :launch(process, via)
+  claim if event.action is :launch(process, via, _) and old @process != process {
+    @is_excused_by(via)
+  }
+
+  claim if event.action is :launch(process, via, _)
       and (old @away is not none or old @process != process)
       and @arrival?.return_id is some(id) {
     @findings.returns[id].via == via and @findings.returns[id].source == event.source
@@ -260,7 +265,7 @@ fn Phone.apply(edit self, event: Event) {
 
   now = event.time
   match event.action {
-    :launch(process, via) => @launch(process, via, event)
+    :launch(process, via, _) => @launch(process, via, event)
     :background => @background(now)
     :quit => @quit()
     :rotate => @rotate(now)

@@ -1,5 +1,6 @@
 // A shorthand for logs, as in "launch 1 icon; open form#7 0; +50 fields form 4". Events are ten
-// seconds apart, unless one begins with its delay in milliseconds.
+// seconds apart, unless one begins with its delay in milliseconds. A launch names its release as
+// in "launch 1 icon @4.1".
 import json
 import ./events { Event, Source }
 
@@ -14,7 +15,9 @@ pub fn log_of(script: Str, device: Str = "a") -> Text {
     is_launch = words[0] == "launch"
     if is_launch { line = line.put("process", words[1]).put("via", words[2]) }
     for word in words[if is_launch { 3 } else { 1 }..] {
-      if word.to_int() is some(filled) {
+      if word.strip_prefix("@") is some(release) {
+        line = line.put("release", release)
+      } else if word.to_int() is some(filled) {
         line = line.put("filled", filled)
       } else {
         (screen, task) = word.cut('#')
@@ -32,7 +35,7 @@ pub fn log_of(script: Str, device: Str = "a") -> Text {
 pub fn events_of(script: Str) -> List<Event> {
   var parsed = List<Event>()
   for index, line in log_of(script).lines() {
-    parsed.push(events.parse(line, Source { file: 0, line: index + 1 }).1)
+    parsed.push(events.parse(line, Source { file: 0, line: index + 1 }, reads_release: true).1)
   }
 
   parsed

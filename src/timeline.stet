@@ -17,7 +17,7 @@ pub fn render(events: [Event], settings: Settings) -> Text {
 
 fn describe(action: Action) -> Text {
   match action {
-    :launch(_, via) => "launch from {describe_via(via)}"
+    :launch(_, via, _) => "launch from {describe_via(via)}"
     :background => "background"
     :quit => "quit"
     :rotate => "rotate"

@@ -10,7 +10,7 @@ spec fn Phone.is_turning_until(self, end: Moment) -> Bool {
 
 // The event comes in the settling time that runs until `end`, and doesn't start the app or stop it.
 fn Phone.is_part_of_turn(self, event: Event, end: Moment) -> Bool {
-  event.time <= end <= @settled(event.time) and event.action is not :launch(_, _) | :quit
+  event.time <= end <= @settled(event.time) and event.action is not :launch(_, _, _) | :quit
 }
 
 spec fn Phone.keeps_turning(self, before: Phone, event: Event) -> Bool {

@@ -70,8 +70,8 @@ test "whatever the app does before, beneath and after the lock, its length chang
   unlocked = events_from(earlier + at_launch + beneath).size
   (start, pin) = (made[launched - 1], Place { screen: "pin" })
 
-  var actions: List<Action> = [:launch("last", :icon), :open(Place { screen: "form" }, 3)]
-  actions += [:background, :launch(if is_killed { "next" } else { "last" }, :icon)]
+  var actions: List<Action> = [:launch("last", :icon, none), :open(Place { screen: "form" }, 3)]
+  actions += [:background, :launch(if is_killed { "next" } else { "last" }, :icon, none)]
   actions += made[launched..locked]
     .map(event => event.action)
     .filter(action => action is :open(_, _) | :close(_) | :fields(_, _) | :rotate)
