@@ -33,6 +33,9 @@ pub data Return {
   // This may have been delivered just after the launch.
   link: DraftLink? = none,
   source: Source,  // the launch's line
+  // The releases that were running when the task was left, and from this launch.
+  left_in: Text?,
+  came_back_in: Text?,
   rotation: Rotation? = none,
   outcome: Outcome = :unseen,
 }
@@ -78,6 +81,9 @@ pub spec fn Loss.is_within_stake(self) -> Bool { 1 <= @fields <= @stake.fields }
 // A loss that a submit or a discard may yet explain, since apps often clear a form first.
 pub data Doubt { loss: Loss, until: Moment }
 
+// One release's share of the counts that aren't tied to a return.
+pub data Usage { visits: Map<Text, Int> = Map(), deaths: Int = 0, missing_launches: Int = 0 }
+
 pub data Findings {
   visits: Map<Text, Int> = Map(),  // by screen
   deaths: Int = 0,
@@ -88,6 +94,12 @@ pub data Findings {
   // Drafts whose screens logged no count after they were rebuilt, or never were rebuilt.
   unchecked_drafts: Int = 0,
   missing_launches: Int = 0,
+  // Every release that the phone has launched.
+  releases: Map<Text, Usage> = Map(),
+}
+
+pub fn Findings.usage_of(edit self, release: Str) -> edit Usage {
+  @releases.get_or_insert_by(release, () => Usage {})
 }
 
 // The stake is that of a return which wasn't by a link to something else.

@@ -1,5 +1,5 @@
 // Follows one phone through its events.
-part locking, pledge, turning
+part locking, pledge, turning, updating
 
 import ./arrival { Arrival, glance, leads_elsewhere }
 import ./draft { Sent }
@@ -34,6 +34,8 @@ pub type Phone {
   pub readonly findings: Findings = Findings {},
   // None if it isn't known, or the user quit.
   process: Text? = none,
+  // This outlasts a quit, which the process may too.
+  run: Run? = none,
   away: Away? = none,
   strays: Strays = Strays(),
   // The latest for each screen, unless it has been opened since.
@@ -389,6 +391,8 @@ fn Phone.launch(edit self, process: Str, via: Via, event: Event) {
     @come_to_front(is_known, is_known and not has_died, via, event)
   }
 
+  @follow_release(process, has_died, event)
+
   // A link can also be delivered just after the launch that it caused.
   @follow_link(via)
 }
@@ -527,6 +531,8 @@ fn Phone.begin_arrival(edit self, is_known: Bool, via: Via, launch: Event) {
       away: now - (@away?.since else now),
       via,
       source: launch.source,
+      left_in: @release(),
+      came_back_in: @release_after(launch),
       rotation: if @away?.was_rotated == true { :while_away } else { none },
     })
   }
@@ -549,6 +555,7 @@ fn Phone.retry_return(edit self, via: Via, launch: Event) {
   claim @arrival?.goals == old @arrival?.goals
 
   is_rotated = @away?.was_rotated == true
+  came_back_in = @release_after(launch)
   edit arrival = @arrival else return
   (arrival.front, arrival.landing) = (none, none)
   if @lock is not none { arrival.was_left_locked = true }
@@ -563,6 +570,7 @@ fn Phone.retry_return(edit self, via: Via, launch: Event) {
     via,
     link: none,
     source: launch.source,
+    came_back_in,
     rotation: if is_rotated or earlier.rotation is not none { :while_away } else { none },
   })
 
@@ -731,6 +739,7 @@ fn Phone.background(edit self, now: Moment) {
 
     // The app has been in use since it last left, so a launch is missing from the log.
     @findings.missing_launches += 1
+    if @run?.release is some(name) { @findings.usage_of(name).missing_launches += 1 }
   }
 
   @away = Away {
@@ -821,6 +830,7 @@ fn Phone.open(edit self, place: Place, now: Moment) {
     @stack.visits[at].draft.rebuild(settled)
   } else {
     @findings.visits.increment(place.screen)
+    if @run?.release is some(name) { @findings.usage_of(name).visits.increment(place.screen) }
 
     var visit = @strays.remove(place) else Visit { place }
     visit.draft.rebuild(settled)

@@ -1,0 +1,24 @@
+// Which release of the app is running. Nothing is judged by it: it only labels the findings.
+part of replay
+
+// The process and the release of the latest launch.
+data Run { process: Text, release: Text? }
+
+fn Phone.release(self) -> Text? { @run?.release }
+
+// The release that will be running once this event has been taken.
+fn Phone.release_after(self, event: Event) -> Text? {
+  :launch(process, _, named) = event.action else return @release()
+  if named is none and @run?.process == process { @release() } else { named }
+}
+
+fn Phone.follow_release(edit self, process: Str, has_died: Bool, launch: Event) {
+  release = @release_after(launch)
+  if release is some(name) {
+    // This lists the release, even if nothing is ever counted for it.
+    edit usage = @findings.usage_of(name)
+    if has_died and @run?.release == name { usage.deaths += 1 }
+  }
+
+  @run = Run { process, release }
+}
