@@ -131,3 +131,15 @@ pub fn Log.into_histories(take self) -> List<History> {
   histories.sort_by(history => history.device[..])
   histories
 }
+
+// Every release that a launch names, in order.
+pub fn releases_in(histories: [History]) -> List<Text> {
+  var releases = Set<Text>()
+  for history in histories {
+    for event in history.events {
+      if event.action is :launch(_, _, some(release)) { releases.add(release) }
+    }
+  }
+
+  releases.keys().sorted()
+}

@@ -1,10 +1,10 @@
 // The report, as JSON for a dashboard or a script.
 import json { Json }
 import ./findings { Absence }
-import ./ranking { Screen, Totals }
+import ./ranking { Screen, Tally, Totals }
 import ./reproduction { Reproduction }
 
-data Report is Json { totals: Totals, screens: List<Entry> }
+data Report is Json { release: Text?, totals: Totals, screens: List<Entry> }
 
 data Entry {
   screen: Text,
@@ -21,8 +21,13 @@ data Entry {
 // The return that the reproduction was taken from.
 data Sighting { device: Text, time: Moment, away_ms: Int, process: Absence, file: Text, line: Int }
 
-pub fn render(totals: Totals, ranked: [Screen], file_names: [Text]) -> Text {
-  report = Report { totals, screens: ranked.map(screen => entry(screen, file_names)) }
+pub fn render(tally: Tally, file_names: [Text]) -> Text {
+  report = Report {
+    release: tally.release,
+    totals: tally.totals,
+    screens: tally.ranked().map(screen => entry(screen, file_names)),
+  }
+
   json.pretty(json.encode(report)) + "\n"
 }
 

@@ -43,6 +43,10 @@ pub data Return {
 // The screen that should come back.
 pub fn Return.expected(self) -> Text { @link?.target.screen else @screen }
 
+pub fn Return.belongs_to(self, release: Text) -> Bool {
+  @left_in == release and @came_back_in == release
+}
+
 pub spec fn Return.is_launched_by(self, event: Event) -> Bool {
   event.action is :launch(_, via, _) and @via == via and @source == event.source
 }
@@ -92,7 +96,7 @@ pub data Findings {
   // There are none once the log has ended.
   doubts: List<Doubt> = [],
   // Drafts whose screens logged no count after they were rebuilt, or never were rebuilt.
-  unchecked_drafts: Int = 0,
+  unchecked_drafts: List<Stake> = [],
   missing_launches: Int = 0,
   // Every release that the phone has launched.
   releases: Map<Text, Usage> = Map(),
@@ -147,7 +151,7 @@ pub fn Findings.conclude(edit self, place: Place, watch: Watch) {
       loss: Loss { place, stake: watch.stake, fields },
       until: watch.deadline,
     })
-    :unchecked => @unchecked_drafts += 1
+    :unchecked => @unchecked_drafts.push(watch.stake)
   }
 }
 

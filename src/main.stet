@@ -2,7 +2,7 @@
 import cli
 import io
 import system
-import ./events { Source }
+import ./events { History, Source }
 import ./export
 import ./ranking { Tally }
 import ./replay { Settings }
@@ -14,13 +14,19 @@ data Options {
   logs: List<cli.FileOrDash>,  // JSON Lines; standard input if there are none
   ignore: List<Text>,  // leave out a screen that isn't a destination, like a splash or a PIN lock
   settle: Settle = 3s,  // how long the app may take to rebuild its screens
+  release: Text?,  // report on this release alone
   json: Bool,  // print the report as JSON
   timeline: Text?,  // print this device's stack after each event, in place of the report
   skip_bad_lines: Bool,  // report on the rest, though a skipped submit looks like lost work
-} where not json or timeline is none, "--timeline has no JSON form"
+}
+  where not json or timeline is none, "--timeline has no JSON form",
+    release is none or timeline is none, "--timeline can't be limited to a release"
 
 Options is cli.Cli {
-  logs as "LOG", ignore as "--ignore SCREEN", timeline as "--timeline DEVICE"
+  logs as "LOG",
+  ignore as "--ignore SCREEN",
+  release as "--release R",
+  timeline as "--timeline DEVICE"
 }
 
 type Settle = Duration where it > 0s, "must be above zero"
@@ -30,7 +36,7 @@ const exit_cannot_run: u8 = 2
 const bad_lines_shown = 10
 
 // All that has been read so far.
-type Input { log: events.Log = events.Log {}, file_names: List<Text> = [], bad_lines: Int = 0 }
+type Input { log: events.Log, file_names: List<Text> = [], bad_lines: Int = 0 }
 
 fn Input.read(edit self, name: Str, path: Path?) {
   file = @file_names.size
@@ -45,11 +51,20 @@ fn Input.read(edit self, name: Str, path: Path?) {
   })
 }
 
-fn read_logs(logs: [cli.FileOrDash]) -> Input {
-  var input = Input {}
+fn read_logs(logs: [cli.FileOrDash], reads_releases: Bool) -> Input {
+  var input = Input { log: events.Log { reads_releases } }
   if logs.is_empty() { input.read("-", none) }
   for log in logs { input.read(log.text(), log.path()) }
   input
+}
+
+// What to say if no launch names this release.
+fn complaint_about(release: Text?, histories: [History]) -> Text? {
+  name = try release
+  known = events.releases_in(histories)
+  if known.has(name) { return none }
+  others = if known.is_empty() { "none" } else { known.join(", ") }
+  "the logs have no release named {name}; they have {others}"
 }
 
 fn warn(message: Str) { Log.line("forgot: {system.unquoted_line(message)}") }
@@ -69,7 +84,10 @@ fn print(output: Str) -> u8 {
 
 fn main() -> u8 {
   options = cli.read<Options>("forgot") catch e { return cli.report(e) }
-  Input { log, file_names, bad_lines } = read_logs(options.logs) catch e {
+  Input { log, file_names, bad_lines } = read_logs(
+    options.logs,
+    options.release is not none,
+  ) catch e {
     return stop(exit_cannot_run, "{e}")
   }
 
@@ -91,15 +109,11 @@ fn main() -> u8 {
     return print(timeline.render(history.events, settings))
   }
 
-  var tally = Tally {}
-  for history in histories {
-    tally.add(history.device, replay.replay(history.events, settings))
+  if complaint_about(options.release, histories) is some(complaint) {
+    return stop(exit_cannot_run, complaint)
   }
 
-  ranked = ranking.rank(tally.screens.values())
-  if options.json {
-    return print(export.render(tally.totals, ranked, file_names))
-  }
-
-  print(report.render(tally.totals, ranked, file_names))
+  tally = Tally.of(histories, settings, options.release)
+  if options.json { return print(export.render(tally, file_names)) }
+  print(report.render(tally, file_names))
 }

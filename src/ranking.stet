@@ -1,5 +1,7 @@
-// Adds up every device's findings, by screen.
+// Adds up every device's findings by screen, either in all or for one release.
+import ./events { History }
 import ./findings { Findings, Loss, Return }
+import ./replay { Settings }
 
 // One time that a screen failed. It has no loss if it only came back as the wrong screen.
 pub data Incident { device: Text, back: Return, loss: Loss? }
@@ -33,46 +35,82 @@ pub data Totals {
   drafts_never_seen_again: Int = 0,
   drafts_unchecked: Int = 0,
   missing_launches: Int = 0,
+  // Returns that came back in the release, but weren't left in it. None if no release was chosen.
+  across_updates: Int? = none,
 }
 
-pub data Tally { totals: Totals = Totals {}, screens: Map<Text, Screen> = Map() }
+pub data Tally {
+  // None if every release is counted.
+  release: Text? = none,
+  totals: Totals = Totals {},
+  screens: Map<Text, Screen> = Map(),
+}
+
+pub fn Tally.of(histories: [History], settings: Settings, release: Text?) -> Tally {
+  var tally = Tally { release, totals: Totals { across_updates: release.map(_ => 0) } }
+  for history in histories {
+    tally.add(history.device, replay.replay(history.events, settings))
+  }
+
+  tally
+}
+
+fn Tally.includes(self, back: Return) -> Bool {
+  if @release is some(release) { back.belongs_to(release) } else { true }
+}
 
 spec fn Tally.fields_lost(self, name: Text) -> Int { @screens.get(name)?.fields_lost else 0 }
 
 spec fn Tally.wrong_screens(self, name: Text) -> Int { @screens.get(name)?.wrong_screens else 0 }
 
-spec fn fields_on(loss: Loss, name: Text) -> Int {
-  if loss.place.screen == name { loss.fields } else { 0 }
+spec fn is_within(back: Return, release: Text?) -> Bool {
+  release is none or (back.left_in == release and back.came_back_in == release)
 }
 
-spec fn is_wrong_for(back: Return, name: Text) -> Bool {
-  back.outcome is :wrong(_) and back.expected() == name
+spec fn fields_on(loss: Loss, name: Text, returns: [Return], release: Text?) -> Int {
+  is_own = returns.get(loss.stake.return_id) is some(back) and is_within(back, release)
+  if is_own and loss.place.screen == name { loss.fields } else { 0 }
+}
+
+spec fn is_wrong_for(back: Return, name: Text, release: Text?) -> Bool {
+  back.outcome is :wrong(_) and back.expected() == name and is_within(back, release)
 }
 
 pub fn Tally.add(edit self, device: Str, findings: Findings) {
-  // A phone adds its own failures to each screen, whatever the other phones have added.
+  // A phone adds its own failures to each screen, whatever the other phones have added. A release
+  // gets each of those that lie within it once, and no others.
   claim every name: Text {
     @fields_lost(name)
-      == (old self).fields_lost(name) + findings.losses.sum(loss => fields_on(loss, name))
+      == (old self).fields_lost(name)
+        + findings.losses.sum(loss => fields_on(loss, name, findings.returns, @release))
   }
 
   claim every name: Text {
     @wrong_screens(name)
-      == (old self).wrong_screens(name) + findings.returns.count(back => is_wrong_for(back, name))
+      == (old self).wrong_screens(name)
+        + findings.returns.count(back => is_wrong_for(back, name, @release))
   }
 
-  claim @totals.process_deaths == old @totals.process_deaths + findings.deaths
+  claim @totals.process_deaths
+    == old @totals.process_deaths + match @release {
+      none => findings.deaths
+      some(release) => findings.releases.get(release)?.deaths else 0
+    }
 
-  @totals.devices += 1
-  @totals.process_deaths += findings.deaths
-  @totals.drafts_unchecked += findings.unchecked_drafts
-  @totals.missing_launches += findings.missing_launches
-  for screen, visits in findings.visits { @screen(screen).visits += visits }
+  if @release is none {
+    @add_usage(findings.visits, findings.deaths, findings.missing_launches)
+  } else if @release is some(release) and findings.releases.get(release) is some(usage) {
+    @add_usage(usage.visits, usage.deaths, usage.missing_launches)
+  }
+
+  @totals.drafts_unchecked += findings.unchecked_drafts.count(
+    stake => @includes(findings.returns[stake.return_id])
+  )
   for at, back in findings.returns {
     invariant every name: Text {
       @wrong_screens(name)
         == (old self).wrong_screens(name)
-          + findings.returns[..at].count(done => is_wrong_for(done, name))
+          + findings.returns[..at].count(done => is_wrong_for(done, name, @release))
     }
 
     invariant every name: Text { @fields_lost(name) == (old self).fields_lost(name) }
@@ -83,16 +121,25 @@ pub fn Tally.add(edit self, device: Str, findings: Findings) {
   for at, loss in findings.losses {
     invariant every name: Text {
       @wrong_screens(name)
-        == (old self).wrong_screens(name) + findings.returns.count(done => is_wrong_for(done, name))
+        == (old self).wrong_screens(name)
+          + findings.returns.count(done => is_wrong_for(done, name, @release))
     }
 
     invariant every name: Text {
       @fields_lost(name)
-        == (old self).fields_lost(name) + findings.losses[..at].sum(done => fields_on(done, name))
+        == (old self).fields_lost(name)
+          + findings.losses[..at].sum(done => fields_on(done, name, findings.returns, @release))
     }
 
     @add_loss(device, findings.returns[loss.stake.return_id], loss)
   }
+}
+
+fn Tally.add_usage(edit self, visits: Map<Text, Int>, deaths: Int, missing_launches: Int) {
+  @totals.devices += 1
+  @totals.process_deaths += deaths
+  @totals.missing_launches += missing_launches
+  for screen, count in visits { @screen(screen).visits += count }
 }
 
 fn Tally.screen(edit self, name: Str) -> edit Screen {
@@ -102,7 +149,12 @@ fn Tally.screen(edit self, name: Str) -> edit Screen {
 fn Tally.add_return(edit self, device: Str, back: Return) {
   claim every name: Text {
     @wrong_screens(name)
-      == (old self).wrong_screens(name) + if is_wrong_for(back, name) { 1 } else { 0 }
+      == (old self).wrong_screens(name) + if is_wrong_for(back, name, @release) { 1 } else { 0 }
+  }
+
+  if not @includes(back) {
+    if back.came_back_in == @release and edit @totals.across_updates is some(count) { count += 1 }
+    return
   }
 
   match back.outcome {
@@ -128,6 +180,7 @@ fn Tally.add_return(edit self, device: Str, back: Return) {
 }
 
 fn Tally.add_loss(edit self, device: Str, back: Return, loss: Loss) {
+  if not @includes(back) { return }
   @totals.drafts_lost += 1
   @totals.fields_lost += loss.fields
   if not loss.was_seen { @totals.drafts_never_seen_again += 1 }
@@ -137,6 +190,8 @@ fn Tally.add_loss(edit self, device: Str, back: Return, loss: Loss) {
   screen.fields_lost += loss.fields
   screen.incidents.push(Incident { device, back, loss })
 }
+
+pub fn Tally.ranked(self) -> List<Screen> { rank(@screens.values()) }
 
 // The screens that failed, worst first.
 pub fn rank(screens: [Screen]) -> List<Screen> {

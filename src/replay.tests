@@ -368,8 +368,8 @@ test "a screen that logs no count when it's rebuilt is judged by the first edit"
   expect losses("{restarted}; open form; fields form 1") == "form 3/4"
   expect losses("{restarted}; open form; fields form 3") == ""
   expect losses("{restarted}; open form") == ""
-  expect found("{restarted}; open form").unchecked_drafts == 1
-  expect found(continued).unchecked_drafts == 0
+  expect found("{restarted}; open form").unchecked_drafts.size == 1
+  expect found(continued).unchecked_drafts.size == 0
 }
 
 test "a form that survived is only lost if it's wiped" {
@@ -414,7 +414,7 @@ test "the same, if the process survived and the form is rebuilt" {
   expect losses("{back}; close code; +5 open form 4") == ""
   expect losses("{back}; close code; fields form 0") == ""
   expect losses("{back}; rotate; +5 open code; close code; +5 open form 0") == ""
-  expect found(back).unchecked_drafts == 0
+  expect found(back).unchecked_drafts.size == 0
 
   later = found("{back}; background; fields form 0; launch 1 icon")
   expect later.losses.map(loss => loss.stake.return_id) == [1]

@@ -2,11 +2,13 @@
 import printf
 import time
 import unicode { Align }
-import ./ranking { Screen, Totals }
+import ./ranking { Screen, Tally, Totals }
 import ./reproduction
 
-pub fn render(totals: Totals, ranked: [Screen], file_names: [Text]) -> Text {
-  var sections: List<Text> = [summary(totals)]
+pub fn render(tally: Tally, file_names: [Text]) -> Text {
+  ranked = tally.ranked()
+  title = tally.release.map(name => "Release {printf.replace_control_chars(name)}\n") else ""
+  var sections: List<Text> = [title + summary(tally.totals)]
   if ranked.is_empty() {
     sections.push("No task was seen to come back on the wrong screen or lose its draft.\n")
   } else {
@@ -47,6 +49,10 @@ fn summary(totals: Totals) -> Text {
   if totals.missing_launches > 0 {
     launches = totals.missing_launches.with_noun("launch", "launches")
     text.add("\nMissing from the logs: {launches}")
+  }
+
+  if totals.across_updates is some(count) and count > 0 {
+    text.add("\nLeft out: {count.with_noun("return", "returns")} across an update")
   }
 
   text + "\n"
