@@ -220,6 +220,10 @@ pub fn Draft.move_watch(edit self, from_return: Int, to_return: Int) {
   }
 }
 
+pub fn Draft.lose_process(edit self) {
+  if edit @watch is some(watch) { watch.is_counted = false }
+}
+
 pub fn Draft.cover(edit self) {
   if edit @watch is some(watch) { watch.is_covered = true }
 }

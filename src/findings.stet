@@ -85,6 +85,16 @@ pub spec fn Loss.is_within_stake(self) -> Bool { 1 <= @fields <= @stake.fields }
 // A loss that a submit or a discard may yet explain, since apps often clear a form first.
 pub data Doubt { loss: Loss, until: Moment }
 
+// A draft that was seen to have all of its fields, at some time after a return.
+pub data Whole {
+  screen: Text,
+  return_id: Int,  // the return that its loss would have been put down to
+  returns_so_far: Int,
+}
+
+// A whole draft that had been through a death. `death_id` is the return from the first one.
+pub data Survivor { screen: Text, return_id: Int, death_id: Int }
+
 // One release's share of the counts that aren't tied to a return.
 pub data Usage { visits: Map<Text, Int> = Map(), deaths: Int = 0, missing_launches: Int = 0 }
 
@@ -93,6 +103,7 @@ pub data Findings {
   deaths: Int = 0,
   returns: List<Return> = [],
   losses: List<Loss> = [],
+  whole_drafts: List<Whole> = [],
   // There are none once the log has ended.
   doubts: List<Doubt> = [],
   // Drafts whose screens logged no count after they were rebuilt, or never were rebuilt.
@@ -146,13 +157,39 @@ pub spec fn Findings.counts_a_visit(self, before: Findings, place: Place) -> Boo
 
 pub fn Findings.conclude(edit self, place: Place, watch: Watch) {
   match watch.fate() {
-    :intact => {}
+    :intact => @note_if_whole(place, watch)
     :lost(fields) => @doubts.push(Doubt {
       loss: Loss { place, stake: watch.stake, fields },
       until: watch.deadline,
     })
     :unchecked => @unchecked_drafts.push(watch.stake)
   }
+}
+
+pub fn Findings.note_if_whole(edit self, place: Place, watch: Watch) {
+  if not watch.is_found_whole() { return }
+  @whole_drafts.push(Whole {
+    screen: place.screen,
+    return_id: watch.stake.return_id,
+    returns_so_far: @returns.size,
+  })
+}
+
+// This has to wait for the end of the log, since a link or a lock can still leave a return unjudged
+// after one of its drafts has been seen.
+pub fn Findings.survivors(self) -> List<Survivor> {
+  var deaths = List<Int>()
+  for id, back in @returns {
+    if back.absence is not :survived and back.outcome is not :unseen | :elsewhere {
+      deaths.push(id)
+    }
+  }
+
+  @whole_drafts.filter_map(whole => {
+    death_id = try deaths.get(deaths.partition_point(id => id < whole.return_id))
+    if death_id >= whole.returns_so_far { return none }
+    Survivor { screen: whole.screen, return_id: whole.return_id, death_id }
+  })
 }
 
 // Counts the oldest doubts as losses, as far as the first one that isn't due.

@@ -985,6 +985,13 @@ fn Phone.finish(edit self, mentioned: Place, now: Moment) {
     @departed(mentioned, now) else mentioned
   }
 
+  // A draft that has been seen whole came back, however soon it's finished.
+  for visit in @stack.visits {
+    if visit.place.may_share_task(place) and visit.draft.watch is some(watch) {
+      @findings.note_if_whole(visit.place, watch)
+    }
+  }
+
   @stack.finish(place, @settled(now))
   if place.task is some(name) { @finished_tasks.add(name) }
   @findings.doubts.retain(doubt => now > doubt.until or not doubt.loss.place.may_share_task(place))

@@ -231,6 +231,7 @@ pub fn Stack.reinstate(edit self, path: [Place]) {
 pub fn Stack.suspend(edit self) {
   for edit visit in @visits {
     if visit.presence is :live { visit.presence = :dormant }
+    visit.draft.lose_process()
   }
 }
 

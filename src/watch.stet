@@ -21,6 +21,8 @@ pub data Watch {
   // The most fields seen since the return, or since a wipe. Forms often open empty, and fill in a
   // moment later.
   best: Count? = none,
+  // It has logged a count in this process, and hasn't gone missing since.
+  is_counted: Bool = false,
 }
 
 pub type Fate = intact | lost(fields: Count) | unchecked
@@ -37,10 +39,12 @@ pub fn Watch.rebuild(edit self, settled: Moment) {
 // The screen has gone, or the user never saw it, so whatever it showed no longer counts.
 pub fn Watch.forget_counts(edit self) {
   @best = none
+  @is_counted = false
   @needs_refill = true
 }
 
 pub fn Watch.count(edit self, filled: Count, now: Moment, settled: Moment) {
+  @is_counted = true
   if @best is some(best) {
     @best = max(best, filled)
   } else {
@@ -75,3 +79,6 @@ pub fn Watch.fate(self) -> Fate {
   best = @best else return if @needs_refill { :unchecked } else { :intact }
   if best < @stake.fields { :lost(@stake.fields - best) } else { :intact }
 }
+
+// A draft on a screen that survived is taken to be intact, but only a count shows that it is.
+pub fn Watch.is_found_whole(self) -> Bool { @is_counted and @fate() is :intact }
