@@ -17,6 +17,11 @@ pub data Screen {
   drafts_lost: Int = 0,
   wrong_screens: Int = 0,
   incidents: List<Incident> = [],
+  // Its drafts that were found whole after a death, and how many deaths those came from.
+  whole_drafts: Int = 0,
+  deaths_with_whole_drafts: Int = 0,
+  // The right returns after a death at which it was the expected screen.
+  right_after_death: Int = 0,
 }
 
 pub fn Screen.devices_affected(self) -> Int {
@@ -133,6 +138,8 @@ pub fn Tally.add(edit self, device: Str, findings: Findings) {
 
     @add_loss(device, findings.returns[loss.stake.return_id], loss)
   }
+
+  @add_survivors(findings)
 }
 
 fn Tally.add_usage(edit self, visits: Map<Text, Int>, deaths: Int, missing_launches: Int) {
@@ -158,7 +165,10 @@ fn Tally.add_return(edit self, device: Str, back: Return) {
   }
 
   match back.outcome {
-    :right => @totals.right_screen += 1
+    :right => {
+      @totals.right_screen += 1
+      if back.absence is not :survived { @screen(back.expected()).right_after_death += 1 }
+    }
     :wrong(_) => {
       @totals.wrong_screen += 1
       edit screen = @screen(back.expected())
@@ -189,6 +199,17 @@ fn Tally.add_loss(edit self, device: Str, back: Return, loss: Loss) {
   screen.drafts_lost += 1
   screen.fields_lost += loss.fields
   screen.incidents.push(Incident { device, back, loss })
+}
+
+fn Tally.add_survivors(edit self, findings: Findings) {
+  var deaths = Set<(Text, Int)>()
+  for draft in findings.survivors() {
+    (back, death) = (findings.returns[draft.return_id], findings.returns[draft.death_id])
+    if not (@includes(back) and @includes(death)) { continue }
+    edit screen = @screen(draft.screen)
+    screen.whole_drafts += 1
+    if deaths.add((draft.screen, draft.death_id)) { screen.deaths_with_whole_drafts += 1 }
+  }
 }
 
 pub fn Tally.ranked(self) -> List<Screen> { rank(@screens.values()) }
