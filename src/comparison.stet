@@ -9,6 +9,9 @@ pub table Failure | label: Str {
 
 pub data Row { screen: Text, failure: Failure, before: Rate, after: Rate, change: Change }
 
+// `against` names the earlier release.
+pub data Comparison { against: Text, rows: List<Row> }
+
 // Screens come as the later release ranks them, and then the rest as the earlier one does.
 pub fn compare(before: Tally, after: Tally) -> List<Row> {
   names = Set.of((after.ranked() + before.ranked()).map(screen => screen.name))

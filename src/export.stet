@@ -1,10 +1,18 @@
 // The report, as JSON for a dashboard or a script.
 import json { Json }
+import ./change { Rate }
+import ./comparison { Comparison, Row }
 import ./findings { Absence }
 import ./ranking { Screen, Tally, Totals }
 import ./reproduction { Reproduction }
 
-data Report is Json { release: Text?, totals: Totals, screens: List<Entry> }
+data Report is Json {
+  release: Text?,
+  against: Text?,
+  totals: Totals,
+  screens: List<Entry>,
+  comparison: List<RowEntry>?,
+}
 
 data Entry {
   screen: Text,
@@ -21,11 +29,15 @@ data Entry {
 // The return that the reproduction was taken from.
 data Sighting { device: Text, time: Moment, away_ms: Int, process: Absence, file: Text, line: Int }
 
-pub fn render(tally: Tally, file_names: [Text]) -> Text {
+data RowEntry { screen: Text, failure: Text, before: Rate, after: Rate, change: Text }
+
+pub fn render(tally: Tally, compared: Comparison?, file_names: [Text]) -> Text {
   report = Report {
     release: tally.release,
+    against: compared?.against,
     totals: tally.totals,
     screens: tally.ranked().map(screen => entry(screen, file_names)),
+    comparison: compared?.rows.map(row => row_entry(row)),
   }
 
   json.pretty(json.encode(report)) + "\n"
@@ -51,5 +63,15 @@ fn entry(screen: Screen, file_names: [Text]) -> Entry {
       file: file_names[back.source.file],
       line: back.source.line,
     },
+  }
+}
+
+fn row_entry(row: Row) -> RowEntry {
+  RowEntry {
+    screen: row.screen,
+    failure: row.failure.label,
+    before: row.before,
+    after: row.after,
+    change: row.change.label,
   }
 }

@@ -2,6 +2,7 @@
 import cli
 import io
 import system
+import ./comparison { Comparison }
 import ./events { History, Source }
 import ./export
 import ./ranking { Tally }
@@ -15,17 +16,22 @@ data Options {
   ignore: List<Text>,  // leave out a screen that isn't a destination, like a splash or a PIN lock
   settle: Settle = 3s,  // how long the app may take to rebuild its screens
   release: Text?,  // report on this release alone
+  against: Text?,  // compare how often each screen failed in it, and in this earlier release
   json: Bool,  // print the report as JSON
   timeline: Text?,  // print this device's stack after each event, in place of the report
   skip_bad_lines: Bool,  // report on the rest, though a skipped submit looks like lost work
 }
   where not json or timeline is none, "--timeline has no JSON form",
-    release is none or timeline is none, "--timeline can't be limited to a release"
+    release is none or timeline is none, "--timeline can't be limited to a release",
+    against is none or release is not none, "--against needs --release",
+    against is none or against != release,
+    "--against has to name a different release from --release"
 
 Options is cli.Cli {
   logs as "LOG",
   ignore as "--ignore SCREEN",
   release as "--release R",
+  against as "--against OLD",
   timeline as "--timeline DEVICE"
 }
 
@@ -109,11 +115,16 @@ fn main() -> u8 {
     return print(timeline.render(history.events, settings))
   }
 
-  if complaint_about(options.release, histories) is some(complaint) {
-    return stop(exit_cannot_run, complaint)
-  }
+  complaint =
+    complaint_about(options.release, histories) else complaint_about(options.against, histories)
+  if complaint is some(message) { return stop(exit_cannot_run, message) }
 
   tally = Tally.of(histories, settings, options.release)
-  if options.json { return print(export.render(tally, file_names)) }
-  print(report.render(tally, file_names))
+  compared = options.against.map(against => Comparison {
+    against,
+    rows: comparison.compare(Tally.of(histories, settings, against), tally),
+  })
+
+  if options.json { return print(export.render(tally, compared, file_names)) }
+  print(report.render(tally, compared, file_names))
 }

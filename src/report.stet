@@ -2,10 +2,12 @@
 import printf
 import time
 import unicode { Align }
+import ./change { Rate }
+import ./comparison { Comparison }
 import ./ranking { Screen, Tally, Totals }
 import ./reproduction
 
-pub fn render(tally: Tally, file_names: [Text]) -> Text {
+pub fn render(tally: Tally, compared: Comparison?, file_names: [Text]) -> Text {
   ranked = tally.ranked()
   title = tally.release.map(name => "Release {printf.replace_control_chars(name)}\n") else ""
   var sections: List<Text> = [title + summary(tally.totals)]
@@ -16,6 +18,11 @@ pub fn render(tally: Tally, file_names: [Text]) -> Text {
   }
 
   for index, screen in ranked { sections.push(details(index + 1, screen, file_names)) }
+  if compared is some(both) {
+    release = tally.release else panic("only one release is compared with another")
+    sections.push(comparison_table(both, release))
+  }
+
   sections.join("\n")
 }
 
@@ -95,4 +102,25 @@ fn details(rank: Int, screen: Screen, file_names: [Text]) -> Text {
 
   // Names come from the logs, and mustn't be able to drive the terminal.
   lines.map(text => printf.replace_control_chars(text) + "\n").join("")
+}
+
+fn comparison_table(compared: Comparison, release: Text) -> Text {
+  if compared.rows.is_empty() { return "Neither release was seen to fail.\n" }
+  var rows: List<List<Text>> = [["Screen", "Failure", compared.against, release, "Change"]]
+  for row in compared.rows {
+    rows.push([
+      row.screen,
+      row.failure.label,
+      describe(row.before),
+      describe(row.after),
+      row.change.label,
+    ])
+  }
+
+  unicode.format_table(rows, [:left, :left, :right, :right, :left])
+}
+
+fn describe(rate: Rate) -> Text {
+  counts = "{rate.failed.with_commas()} of {rate.out_of.with_commas()}"
+  if rate.percent() is some(percent) { "{counts} ({percent}%)" } else { counts }
 }
