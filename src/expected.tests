@@ -157,3 +157,73 @@ pub fn check_report(text: Str, entries: json.Node, failures: [Failure]) {
     }
   }
 }
+
+fn RealReturn.is_within(self, release: Text) -> Bool {
+  @left_in == release and @came_back_in == release
+}
+
+// The screen of each lost draft or each wrong screen in a release, and of each that was right.
+fn trials(world: World, release: Text, failure: Str) -> (List<Text>, List<Text>) {
+  var failed = List<Text>(), passed = List<Text>()
+  for id, back in world.returns {
+    if not back.is_within(release) { continue }
+    if failure == "draft lost" {
+      for loss in world.losses {
+        if loss.blame == id { failed.push(back.path[loss.depth]) }
+      }
+
+      for (blame, depth) in world.survivors {
+        if blame == id { passed.push(back.path[depth]) }
+      }
+    } else if back.outcome is :wrong(_) {
+      failed.push(back.path[back.goal])
+    } else if back.outcome is :right and back.absence is not :survived {
+      passed.push(back.path[back.goal])
+    }
+  }
+
+  (failed, passed)
+}
+
+// `report` is the JSON for one phone's release, against another.
+pub fn check_comparison(report: json.Node, world: World, release: Text, against: Text) {
+  totals = ["process_deaths", "right_screen", "wrong_screen", "fields_lost", "across_updates"]
+  expect totals.map(key => report.at("totals").at(key).int()) == [
+    world.deaths_in.count(running => running == release),
+    world.returns.count(back => back.is_within(release) and back.outcome is :right),
+    world.returns.count(back => back.is_within(release) and back.outcome is :wrong(_)),
+    world.losses.sum(loss => if world.returns[loss.blame].is_within(release) {
+      loss.fields()
+    } else {
+      0
+    }),
+    world.returns.count(back => back.came_back_in == release and back.left_in != release),
+  ]
+
+  var rows = List<(Text, Text, List<Int>)>()
+  for screen in Set.of(world.returns.flat_map(back => back.path)) {
+    for failure in ["draft lost", "wrong screen"] {
+      var counts = List<Int>()
+      for name in [against, release] {
+        (failed, passed) = trials(world, name, failure)
+        counts += [
+          failed.count(one => one == screen),
+          (failed + passed).count(one => one == screen),
+        ]
+      }
+
+      if counts[0] + counts[2] > 0 { rows.push((screen, failure, counts)) }
+    }
+  }
+
+  shown = report.at("comparison").list(row => {
+    var counts = List<Int>()
+    for side in ["before", "after"] {
+      counts += [row.at(side).at("failed").int(), row.at(side).at("out_of").int()]
+    }
+
+    (Text(row.at("screen").text()), Text(row.at("failure").text()), counts)
+  })
+
+  expect shown.sorted() == rows.sorted()
+}

@@ -87,13 +87,13 @@ pub data Doubt { loss: Loss, until: Moment }
 
 // A draft that was seen to have all of its fields, at some time after a return.
 pub data Whole {
-  screen: Text,
+  place: Place,
   return_id: Int,  // the return that its loss would have been put down to
   returns_so_far: Int,
 }
 
 // A whole draft that had been through a death. `death_id` is the return from the first one.
-pub data Survivor { screen: Text, return_id: Int, death_id: Int }
+pub data Survivor { place: Place, return_id: Int, death_id: Int }
 
 // One release's share of the counts that aren't tied to a return.
 pub data Usage { visits: Map<Text, Int> = Map(), deaths: Int = 0, missing_launches: Int = 0 }
@@ -169,7 +169,7 @@ pub fn Findings.conclude(edit self, place: Place, watch: Watch) {
 pub fn Findings.note_if_whole(edit self, place: Place, watch: Watch) {
   if not watch.is_found_whole() { return }
   @whole_drafts.push(Whole {
-    screen: place.screen,
+    place,
     return_id: watch.stake.return_id,
     returns_so_far: @returns.size,
   })
@@ -188,7 +188,7 @@ pub fn Findings.survivors(self) -> List<Survivor> {
   @whole_drafts.filter_map(whole => {
     death_id = try deaths.get(deaths.partition_point(id => id < whole.return_id))
     if death_id >= whole.returns_so_far { return none }
-    Survivor { screen: whole.screen, return_id: whole.return_id, death_id }
+    Survivor { place: whole.place, return_id: whole.return_id, death_id }
   })
 }
 

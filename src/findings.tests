@@ -9,7 +9,7 @@ const buried = "{typed}; open code#b; background; launch 2 icon; open code#b"
 fn survivors(script: Str) -> Text {
   replay.replay(events_of(script), Settings { ignored: ["pin"] })
     .survivors()
-    .map(draft => "{draft.screen} {draft.return_id} {draft.death_id}")
+    .map(draft => "{draft.place.screen} {draft.return_id} {draft.death_id}")
     .join(", ")
 }
 

@@ -16,7 +16,7 @@ data Options {
   ignore: List<Text>,  // leave out a screen that isn't a destination, like a splash or a PIN lock
   settle: Settle = 3s,  // how long the app may take to rebuild its screens
   release: Text?,  // report on this release alone
-  against: Text?,  // compare how often each screen failed in it, and in this earlier release
+  against: Text?,  // compare how often each screen failed in this release and in R
   json: Bool,  // print the report as JSON
   timeline: Text?,  // print this device's stack after each event, in place of the report
   skip_bad_lines: Bool,  // report on the rest, though a skipped submit looks like lost work

@@ -4,7 +4,7 @@ import server/scenarios { CommandResult, run_command }
 import ./arbitrary { Line, events_from, line_of }
 import ./expected { Failure, failures_of }
 import ./shorthand { log_of }
-import ./simulation { App, Step, simulate_app }
+import ./simulation { App, Step, Trip, simulate_app }
 
 const quit = `{"time":0,"device":"a","event":"quit"}`
 
@@ -879,5 +879,24 @@ test "a release's name can't drive the terminal" with scenarios {
     report = run_command("--release {after} --against {before}", input: log).stdout
     expect report.contains("too few") and not report.contains("\u{1b}")
     expect not run_command("--release 1", input: log).stderr.contains("\u{1b}")
+  })
+}
+
+test "a comparison's counts are what really happened in each release" (
+  app: App,
+  before: List<Step>,
+  after: List<Step>,
+) with scenarios {
+  drafts: List<Step> = [:go_deeper, :type_in(2), :go_deeper, :type_in(3)]
+
+  // This makes sure that the log names both releases.
+  update = Step.leave(:restores(:at_once), Trip { updates: true })
+  world = simulate_app(app, drafts + before + [update] + drafts + after)
+  with_tool(() => {
+    for (release, against) in [("1", "2"), ("2", "1")] {
+      args = "--ignore pin --json --release {release} --against {against}"
+      report = json.parse(run_command(args, input: log_of(world.script)).stdout)
+      expected.check_comparison(report.root(), world, release, against)
+    }
   })
 }

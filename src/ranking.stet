@@ -206,9 +206,9 @@ fn Tally.add_survivors(edit self, findings: Findings) {
   for draft in findings.survivors() {
     (back, death) = (findings.returns[draft.return_id], findings.returns[draft.death_id])
     if not (@includes(back) and @includes(death)) { continue }
-    edit screen = @screen(draft.screen)
+    edit screen = @screen(draft.place.screen)
     screen.whole_drafts += 1
-    if deaths.add((draft.screen, draft.death_id)) { screen.deaths_with_whole_drafts += 1 }
+    if deaths.add((draft.place.screen, draft.death_id)) { screen.deaths_with_whole_drafts += 1 }
   }
 }
 

@@ -40,7 +40,12 @@ pub data Trip {
   rotates_while_away: Bool = false,
   way_back: WayBack = :icon,
   asks_for_pin: Bool = false,
+  // A new process runs the next release.
+  updates: Bool = false,
 }
+
+// The app goes round these in turn.
+const releases: List<Text?> = ["1", "2", none]
 
 pub type WayBack = icon | recents | link_to_task
 
@@ -98,6 +103,8 @@ pub data RealReturn {
   outcome: Outcome,
   line: Int,  // the launch's position in the log, from 0
   away: Duration,
+  left_in: Text?,
+  came_back_in: Text?,
 }
 
 pub data RealLoss {
@@ -118,16 +125,25 @@ pub data World {
   // Drafts whose screens went missing in a restart, by depth.
   missing: Map<Int, MissingDraft> = Map(),
   deaths: Int = 0,
-  visits: Int = 1,
   returns: List<RealReturn> = [],
   losses: List<RealLoss> = [],
+  // The return and the depth of each draft that was all there after a death.
+  survivors: List<(Int, Int)> = [],
+  updates: Int = 0,
+  // The release that was running, for each visit and for each death that wasn't an update.
+  visits_in: List<Text?> = [releases[0]],
+  deaths_in: List<Text?> = [],
 }
 
 fn World.new(app: App) -> World {
-  World { app, script: "launch 0 icon; open {app.label(0)} 0" }
+  World { app, script: "launch 0 icon @1; open {app.label(0)} 0" }
 }
 
 fn World.log(edit self, line: Str) { @script.add("; {line}") }
+
+fn World.release(self) -> Text? { releases[@updates % releases.size] }
+
+fn World.count_visit(edit self) { @visits_in.push(@release()) }
 
 fn World.top(self) -> Text { @app.label(@stack.size - 1) }
 
@@ -141,7 +157,7 @@ fn World.take_step(edit self, step: Step) {
   match step {
     :go_deeper => if depth < max_depth {
       @stack.push(@missing.swap_remove(depth + 1)?.screen else RealScreen {})
-      @visits += 1
+      @count_visit()
       @build_top("")
     }
     :go_back => if depth > 0 {
@@ -228,6 +244,8 @@ fn World.build_top(edit self, delay: Str, refill: Refill = :at_once) {
 
   if screen.remembered > screen.filled {
     @record_loss(@stack.size - 1, screen, left: screen.filled)
+  } else if screen.remembered > 0 and screen.blame is some(blame) {
+    @survivors.push((blame, @stack.size - 1))
   }
 
   screen.remembered = max(screen.filled - screen.sent, 0)
@@ -257,9 +275,12 @@ fn World.leave(edit self, comeback: Comeback, trip: Trip) {
   is_rotated = absence is not :crashed and trip.rotates_while_away
   if is_rotated { @log("rotate") }
   if comeback is :quits { @log("quit") }
+  left_in = @release()
   if absence is not :survived {
     @process += 1
+    if trip.updates { @updates += 1 }
     if comeback is not :quits { @deaths += 1 }
+    if comeback is not :quits and not trip.updates { @deaths_in.push(left_in) }
     for edit screen in @stack { (screen.is_built, screen.is_unchecked) = (false, true) }
   }
 
@@ -281,7 +302,17 @@ fn World.leave(edit self, comeback: Comeback, trip: Trip) {
     }
 
     path = List.filled_by(@stack.size, at => @app.name(at))
-    @returns.push(RealReturn { path, goal: depth, trip, absence, outcome, line, away })
+    @returns.push(RealReturn {
+      path,
+      goal: depth,
+      trip,
+      absence,
+      outcome,
+      line,
+      away,
+      left_in,
+      came_back_in: @release(),
+    })
   }
 
   @come_back(comeback)
@@ -296,15 +327,19 @@ fn World.goal(self) -> Int? {
 
 fn World.launch(edit self, comeback: Comeback, trip: Trip) {
   launch = "launch {@process}"
+
+  // The app only names its release when a process starts.
+  is_new = comeback is not :survives | :takes_link(_)
+  release = if is_new and @release() is some(name) { "@{name}" } else { "" }
   match comeback {
     :follows_link(is_late) | :takes_link(is_late) => {
-      if is_late { @log("{launch} icon") }
-      @log("+50 {launch} link offer")
+      if is_late { @log("{launch} icon {release}") }
+      @log("+50 {launch} link offer {if is_late { "" } else { release }}")
     }
     else => @log(match trip.way_back {
-      :icon => "{launch} icon"
-      :recents => "{launch} recents"
-      :link_to_task => "{launch} link {@top()}"
+      :icon => "{launch} icon {release}"
+      :recents => "{launch} recents {release}"
+      :link_to_task => "{launch} link {@top()} {release}"
     })
   }
 
@@ -341,7 +376,7 @@ fn World.come_back(edit self, comeback: Comeback) {
 
 fn World.show_offer(edit self) {
   @log("+800 open offer; close offer")
-  @visits += 1
+  @count_visit()
 }
 
 fn World.strand(edit self, keeps_drafts: Bool) {
@@ -356,7 +391,7 @@ fn World.strand(edit self, keeps_drafts: Bool) {
 
 // The user has left the old stack behind, so even home is a new visit.
 fn World.start_over(edit self, delay: Str) {
-  @visits += 1
+  @count_visit()
   @stack = [RealScreen {}]
   @build_top(delay)
 }
@@ -372,13 +407,21 @@ fn check(app: App, steps: [Step]) {
   world = simulate_app(app, steps)
   found = replay.replay(events_of(world.script), Settings { ignored: ["pin"] })
   expect found.deaths == world.deaths
-  expect found.visits.values().sum() == world.visits
+  expect found.visits.values().sum() == world.visits_in.size
   expect found.returns.map(back => (back.screen, back.absence, back.outcome))
     == world.returns.map(back => (back.path[back.goal], back.absence, back.outcome))
   expect found.losses
       .map(loss => (loss.stake.return_id, loss.place.label(), Int(loss.fields)))
       .sorted()
     == world.losses.map(loss => (loss.blame, app.label(loss.depth), loss.fields())).sorted()
+  expect found.returns.map(back => (back.left_in, back.came_back_in))
+    == world.returns.map(back => (back.left_in, back.came_back_in))
+  for name, usage in found.releases {
+    expect usage.visits.values().sum() == world.visits_in.count(running => running == name)
+  }
+
+  expect found.survivors().map(draft => (draft.return_id, draft.place.label())).sorted()
+    == world.survivors.map(((blame, depth)) => (blame, app.label(depth))).sorted()
 }
 
 test "the replay finds what really happened" (app: App, steps: List<Step>) { check(app, steps) }
@@ -390,7 +433,10 @@ test "the same, from a stack with two drafts in it" (app: App, steps: List<Step>
 
 test "the same, for every pair of interruptions and what's done after each" {
   app = each(App.all)
-  trip = each(Trip {}, Trip { crashes: true, way_back: :link_to_task, asks_for_pin: true })
+  trip = each(
+    Trip {},
+    Trip { crashes: true, way_back: :link_to_task, asks_for_pin: true, updates: true },
+  )
   comebacks: List<Comeback> = [
     :survives,
     :restores(:late),
