@@ -42,3 +42,17 @@ check 10 10000
 check 100000 1
 "$PROGRAM" --json < log.jsonl | grep -q '"fields_lost": 400000'
 test "$("$PROGRAM" --timeline d0 log.jsonl | wc -l)" -eq 1000003
+
+# One phone, with 250,000 deaths in each of two releases. The first loses every other draft.
+awk '
+  function line(rest) { printf "{\"time\":%.0f,\"device\":\"d\",%s}\n", now += 5000, rest }
+  BEGIN {
+    for (release = 1; release <= 2; release++) for (r = 0; r <= 250000; r++) {
+      line("\"event\":\"launch\",\"process\":" ++process ",\"via\":\"icon\",\"release\":" release)
+      line("\"event\":\"open\",\"screen\":\"form\",\"filled\":" (release == 1 && r % 2 ? 3 : 4))
+    }
+  }' > log.jsonl
+timeout 50 "$PROGRAM" --release 2 --against 1 log.jsonl > report.txt
+grep -q '^1 device, 250,000 process deaths inferred$' report.txt
+grep -q '^Left out: 1 return across an update$' report.txt
+grep -q '^form    draft lost  125,000 of 250,000 (50%)  0 of 250,000 (0%)  fixed$' report.txt
