@@ -1,6 +1,6 @@
 // Sets two releases' failures side by side, screen by screen.
 import ./change { Change, Rate, change_between }
-import ./ranking { Tally }
+import ./ranking { Screen, Tally }
 
 pub table Failure | label: Str {
   draft_lost      | "draft lost"
@@ -12,8 +12,22 @@ pub data Row { screen: Text, failure: Failure, before: Rate, after: Rate, change
 // `against` names the earlier release.
 pub data Comparison { against: Text, rows: List<Row> }
 
+spec fn is_mended(screen: Screen, failure: Failure) -> Bool {
+  match failure {
+    :draft_lost => screen.drafts_lost == 0 and screen.deaths_with_whole_drafts >= 10
+    :wrong_screen => screen.wrong_screens == 0 and screen.right_after_death >= 10
+  }
+}
+
 // Screens come as the later release ranks them, and then the rest as the earlier one does.
 pub fn compare(before: Tally, after: Tally) -> List<Row> {
+  // Nothing is called fixed while the later release still fails that way, or before ten deaths.
+  claim every row in result {
+    if row.change is :fixed {
+      after.screens.get(row.screen) is some(screen) and is_mended(screen, row.failure)
+    }
+  }
+
   names = Set.of((after.ranked() + before.ranked()).map(screen => screen.name))
   var rows = List<Row>()
   for name in names {

@@ -136,6 +136,8 @@ pub spec fn Findings.keeps_returns(self, before: Findings) -> Bool {
       and back.buried_drafts == was.buried_drafts
       and back.via == was.via
       and back.source == was.source
+      and back.left_in == was.left_in
+      and back.came_back_in == was.came_back_in
       and (was.outcome is :unseen or back.outcome == was.outcome)
   }
 }

@@ -1,6 +1,6 @@
 // Adds up every device's findings by screen, either in all or for one release.
 import ./events { History }
-import ./findings { Findings, Loss, Return }
+import ./findings { Findings, Loss, Return, Survivor }
 import ./replay { Settings }
 
 // One time that a screen failed. It has no loss if it only came back as the wrong screen.
@@ -68,13 +68,35 @@ spec fn Tally.fields_lost(self, name: Text) -> Int { @screens.get(name)?.fields_
 
 spec fn Tally.wrong_screens(self, name: Text) -> Int { @screens.get(name)?.wrong_screens else 0 }
 
+spec fn Tally.whole_drafts(self, name: Text) -> Int { @screens.get(name)?.whole_drafts else 0 }
+
+spec fn Tally.has_failures_of(self, before: Tally) -> Bool {
+  every name: Text {
+    @fields_lost(name) == before.fields_lost(name)
+      and @wrong_screens(name) == before.wrong_screens(name)
+  }
+}
+
 spec fn is_within(back: Return, release: Text?) -> Bool {
   release is none or (back.left_in == release and back.came_back_in == release)
 }
 
-spec fn fields_on(loss: Loss, name: Text, returns: [Return], release: Text?) -> Int {
-  is_own = returns.get(loss.stake.return_id) is some(back) and is_within(back, release)
-  if is_own and loss.place.screen == name { loss.fields } else { 0 }
+spec fn is_own(return_id: Int, all_returns: [Return], release: Text?) -> Bool {
+  all_returns.get(return_id) is some(back) and is_within(back, release)
+}
+
+spec fn fields_on(loss: Loss, name: Text, all_returns: [Return], release: Text?) -> Int {
+  if loss.place.screen == name and is_own(loss.stake.return_id, all_returns, release) {
+    loss.fields
+  } else {
+    0
+  }
+}
+
+spec fn is_whole_on(draft: Survivor, name: Text, all_returns: [Return], release: Text?) -> Bool {
+  draft.place.screen == name
+    and is_own(draft.return_id, all_returns, release)
+    and is_own(draft.death_id, all_returns, release)
 }
 
 spec fn is_wrong_for(back: Return, name: Text, release: Text?) -> Bool {
@@ -111,7 +133,9 @@ pub fn Tally.add(edit self, device: Str, findings: Findings) {
   @totals.drafts_unchecked += findings.unchecked_drafts.count(
     stake => @includes(findings.returns[stake.return_id])
   )
+  spec deaths = @totals.process_deaths
   for at, back in findings.returns {
+    invariant @totals.process_deaths == deaths
     invariant every name: Text {
       @wrong_screens(name)
         == (old self).wrong_screens(name)
@@ -124,6 +148,7 @@ pub fn Tally.add(edit self, device: Str, findings: Findings) {
   }
 
   for at, loss in findings.losses {
+    invariant @totals.process_deaths == deaths
     invariant every name: Text {
       @wrong_screens(name)
         == (old self).wrong_screens(name)
@@ -139,14 +164,21 @@ pub fn Tally.add(edit self, device: Str, findings: Findings) {
     @add_loss(device, findings.returns[loss.stake.return_id], loss)
   }
 
-  @add_survivors(findings)
+  @add_survivors(findings.survivors(), findings.returns)
 }
 
 fn Tally.add_usage(edit self, visits: Map<Text, Int>, deaths: Int, missing_launches: Int) {
+  claim @has_failures_of(old self)
+  claim @totals.process_deaths == old @totals.process_deaths + deaths
+
   @totals.devices += 1
   @totals.process_deaths += deaths
   @totals.missing_launches += missing_launches
-  for screen, count in visits { @screen(screen).visits += count }
+  for screen, count in visits {
+    invariant @has_failures_of(old self)
+
+    @screen(screen).visits += count
+  }
 }
 
 fn Tally.screen(edit self, name: Str) -> edit Screen {
@@ -158,6 +190,12 @@ fn Tally.add_return(edit self, device: Str, back: Return) {
     @wrong_screens(name)
       == (old self).wrong_screens(name) + if is_wrong_for(back, name, @release) { 1 } else { 0 }
   }
+
+  claim every name: Text { @fields_lost(name) == (old self).fields_lost(name) }
+  claim @totals.process_deaths == old @totals.process_deaths
+
+  // Another release's return, or one across an update, counts neither for a screen nor against it.
+  claim if not is_within(back, @release) { identical(@screens, old @screens) }
 
   if not @includes(back) {
     if back.came_back_in == @release and edit @totals.across_updates is some(count) { count += 1 }
@@ -190,6 +228,8 @@ fn Tally.add_return(edit self, device: Str, back: Return) {
 }
 
 fn Tally.add_loss(edit self, device: Str, back: Return, loss: Loss) {
+  claim if not is_within(back, @release) { identical(self, old self) }
+
   if not @includes(back) { return }
   @totals.drafts_lost += 1
   @totals.fields_lost += loss.fields
@@ -201,11 +241,29 @@ fn Tally.add_loss(edit self, device: Str, back: Return, loss: Loss) {
   screen.incidents.push(Incident { device, back, loss })
 }
 
-fn Tally.add_survivors(edit self, findings: Findings) {
+fn Tally.add_survivors(edit self, survivors: [Survivor], all_returns: [Return]) {
+  claim @has_failures_of(old self) and @totals == old @totals
+
+  // A release is only credited with a draft if both the return and the death were its own.
+  claim every name: Text {
+    @whole_drafts(name)
+      == (old self).whole_drafts(name)
+        + survivors.count(draft => is_whole_on(draft, name, all_returns, @release))
+  }
+
   var deaths = Set<(Text, Int)>()
-  for draft in findings.survivors() {
-    (back, death) = (findings.returns[draft.return_id], findings.returns[draft.death_id])
-    if not (@includes(back) and @includes(death)) { continue }
+  for at, draft in survivors {
+    invariant @has_failures_of(old self)
+    invariant every name: Text {
+      @whole_drafts(name)
+        == (old self).whole_drafts(name)
+          + survivors[..at].count(done => is_whole_on(done, name, all_returns, @release))
+    }
+
+    if not (@includes(all_returns[draft.return_id]) and @includes(all_returns[draft.death_id])) {
+      continue
+    }
+
     edit screen = @screen(draft.place.screen)
     screen.whole_drafts += 1
     if deaths.add((draft.place.screen, draft.death_id)) { screen.deaths_with_whole_drafts += 1 }

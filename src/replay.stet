@@ -125,6 +125,13 @@ pub fn Phone.take_event(edit self, event: Event) {
 
   claim if event.action is :launch(process, _, _) { @process == process }
 
+  // A launch runs the release that it names, or else keeps the last one's in the same process.
+  claim @release() == match event.action {
+    :launch(_, _, some(named)) => named
+    :launch(process, _, none) if old @run?.process != process => none
+    else => (old self).release()
+  }
+
   // Only opening a screen can be a visit.
   claim if event.action is not :open(_, _) { identical(@findings.visits, old @findings.visits) }
 
@@ -264,6 +271,7 @@ fn Phone.apply(edit self, event: Event) {
   claim @makes_pledges(old self, event)
 
   claim @keeps_pledges(old self, event)
+  claim @release() == (old self).release_after(event)
 
   now = event.time
   match event.action {
@@ -365,6 +373,7 @@ fn Phone.launch(edit self, process: Str, via: Via, event: Event) {
   claim if old @process != process { @is_excused_by(via) }
 
   claim @process == process
+  claim @release() == (old self).release_after(event)
   claim @findings.deaths
     == old @findings.deaths + if old @process is some(known) and known != process { 1 } else { 0 }
   claim every id in (old @findings.returns.size)..@findings.returns.size {
@@ -729,6 +738,10 @@ fn Phone.leave_screen(edit self) {
 }
 
 fn Phone.background(edit self, now: Moment) {
+  claim every end: Moment {
+    if (old self).is_turning_until(end) { @is_turning_until(end) }
+  }
+
   if @away?.has_opened_a_screen == true { @abandon_lock() }
 
   // An app that's being turned around finishes that in the background.
