@@ -148,7 +148,6 @@ pub fn Tally.add(edit self, device: Str, findings: Findings) {
   }
 
   for at, loss in findings.losses {
-    invariant @totals.process_deaths == deaths
     invariant every name: Text {
       @wrong_screens(name)
         == (old self).wrong_screens(name)

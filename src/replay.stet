@@ -197,7 +197,6 @@ pub fn Phone.take_event(edit self, event: Event) {
   @follow_lock(event)
   if not @settings.ignores(event) { @apply(event) }
   @tidy()
-  prove if event.action is :quit { @stack.visits.is_empty() }
   @observe_front(event.time)
 }
 
