@@ -163,7 +163,8 @@ pub fn Tally.add(edit self, device: Str, findings: Findings) {
     @add_loss(device, findings.returns[loss.stake.return_id], loss)
   }
 
-  @add_survivors(findings.survivors(), findings.returns)
+  // These are only needed to compare one release with another.
+  if @release is not none { @add_survivors(findings.survivors(), findings.returns) }
 }
 
 fn Tally.add_usage(edit self, visits: Map<Text, Int>, deaths: Int, missing_launches: Int) {
