@@ -238,6 +238,16 @@ test "the README's example" with scenarios {
   })
 }
 
+const releases_log: [u8] = embed "../examples/releases.jsonl"
+const releases_report: [u8] = embed "../examples/releases.txt"
+
+test "the README's comparison" with scenarios {
+  scenarios.run(main, autostart: false, files: [("examples/releases.jsonl", releases_log)], () => {
+    expect run_command("--release 4.2 --against 4.1 examples/releases.jsonl").stdout.bytes
+      == releases_report
+  })
+}
+
 const six_fields = "launch 1 icon; +400 open home; +5000 open form#a 0; +5000 fields form 6"
 
 // Each phone's script is given in pieces. The phones are named a, b, c and so on.
