@@ -1,11 +1,10 @@
 # Notes
 
 ## Open questions
-- **Can one death settle a row?** A screen that's open for ten tasks gives ten whole drafts at one death.
-  The ticket's list would call that `fixed`, but it also says that nothing is fixed if too few deaths
-  have tested it. For now, a row that would be `fixed` is `too few` until ten deaths have tested it.
-- **Is a malformed `release`, such as `4.1` with no quotes, a bad line?** A malformed `task` is, but
-  the ticket says that nothing changes without its options. For now, it's only read with `--release`.
+- **How long was the user away, if they came back to a lock and left again?** The report's "after … away"
+  runs from when they first left, and so includes their time at the lock. Going by that, a slow PIN could
+  make a return late, against rule 8. For now, `--max-away` adds up only the times in the background, so a
+  reproduction can show more time away than the limit. The same goes for a launch that shows nothing.
 
 ## Rules that must always hold
 1. Rotating the screen never counts as a process death or a new visit.
@@ -22,6 +21,9 @@
     release is in its report exactly once.
 11. Nothing is called fixed if the new release still shows that failure, or if too few deaths have put
     it to the test.
+12. Unfinished work is expected back however long I was away, so `--max-away` never changes the fields
+    or drafts that are lost.
+13. A return within that limit is judged just as it is without one.
 
 ## Other rules
 Where the log could mean either lost work or finished work, it's read as finished.
@@ -60,6 +62,15 @@ Where the log could mean either lost work or finished work, it's read as finishe
   and those beneath it to be checked.
 - The first launch in a device's log isn't judged. Nor is one after a missing launch, which shows as
   two `background` lines with an `open` between them.
+
+**Late returns**
+- A draft that the app wiped in the background was still left unfinished, and so was a buried one that's
+  unseen since a death. One that was finished or closed in the background wasn't. Nor was one that had
+  already gone missing, or that a link to something else had excused by starting a new process.
+- A launch that takes over from one that showed nothing, or was left at a lock, isn't late if a draft was
+  open at either. It follows a crash if that's how the process first ended. The time before a later
+  crash's next launch doesn't count as time away.
+- A late return's death still tests a draft that had gone missing before it.
 
 **Locks**
 - An ignored screen doesn't cover a fresh start: the first launch, or one after `quit` or a missing launch.
