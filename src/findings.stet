@@ -25,9 +25,12 @@ pub data Return {
   path: List<Place>,           // the stack that the user left
   screen: Text,                // the screen that was interrupted
   buried_drafts: List<Place>,  // the screens beneath the top one that held unfinished work
+  has_draft: Bool,             // whether any open screen did, including the top one
   time: Moment,
   shown: Moment,  // when its first screen came up, or else its time
   away: Duration,
+  // The same, less the time spent on earlier launches that showed nothing or were left at a lock.
+  in_background: Duration,
   absence: Absence = :survived,
   via: Via,
   // This may have been delivered just after the launch.
@@ -42,6 +45,12 @@ pub data Return {
 
 // The screen that should come back.
 pub fn Return.expected(self) -> Text { @link?.target.screen else @screen }
+
+// The user was away for so long that the app may fairly start afresh. Unfinished work is always
+// expected back, and a crash doesn't show when they left.
+pub fn Return.is_late(self, max_away: Duration) -> Bool {
+  @in_background > max_away and not @has_draft and @absence is not :crashed
+}
 
 pub fn Return.belongs_to(self, release: Text) -> Bool {
   @left_in == release and @came_back_in == release

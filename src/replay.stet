@@ -321,6 +321,8 @@ fn Phone.pass_time(edit self, now: Moment) {
 
 fn Phone.settled(self, now: Moment) -> Moment { now + @settings.settle }
 
+fn Phone.time_away(self, now: Moment) -> Duration { now - (@away?.since else now) }
+
 fn Phone.is_rebuilding(self) -> Bool { @rotating_until is not none or @arrival is not none }
 
 // A screen that closes this soon after a rotation is being torn down, and not left by the user.
@@ -534,9 +536,11 @@ fn Phone.begin_arrival(edit self, is_known: Bool, via: Via, launch: Event) {
       path: @stack.path(),
       screen: goal.screen,
       buried_drafts: @stack.buried_drafts(),
+      has_draft: @stack.has_work(),
       time: now,
       shown: now,
-      away: now - (@away?.since else now),
+      away: @time_away(now),
+      in_background: @time_away(now),
       via,
       source: launch.source,
       left_in: @release(),
@@ -564,6 +568,7 @@ fn Phone.retry_return(edit self, via: Via, launch: Event) {
 
   is_rotated = @away?.was_rotated == true
   came_back_in = @release_after(launch)
+  time_away = @time_away(launch.time)
   edit arrival = @arrival else return
   (arrival.front, arrival.landing) = (none, none)
   if @lock is not none { arrival.was_left_locked = true }
@@ -572,9 +577,11 @@ fn Phone.retry_return(edit self, via: Via, launch: Event) {
   (id, now) = (@findings.returns.size, launch.time)
   @findings.returns.push(Return {
     ..earlier,
+    has_draft: earlier.has_draft or @stack.has_work(),
     time: now,
     shown: now,
     away: earlier.away + (now - earlier.time),
+    in_background: earlier.in_background + time_away,
     via,
     link: none,
     source: launch.source,

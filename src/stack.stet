@@ -133,6 +133,8 @@ pub fn Stack.goals(self) -> List<Place> {
   shown[first..].map(visit => visit.place)
 }
 
+pub fn Stack.has_work(self) -> Bool { @visits.any(visit => visit.draft.holds_work()) }
+
 pub fn Stack.has_work_at(self, place: Place) -> Bool {
   @visits.any(visit => visit.place == place and visit.draft.holds_work())
 }
