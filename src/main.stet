@@ -14,7 +14,8 @@ import ./timeline
 data Options {
   logs: List<cli.FileOrDash>,  // JSON Lines; standard input if there are none
   ignore: List<Text>,  // leave out a screen that isn't a destination, like a splash or a PIN lock
-  settle: Settle = 3s,  // how long the app may take to rebuild its screens
+  settle: Period = 3s,  // how long the app may take to rebuild its screens
+  max_away: Period?,  // after longer away than this, only expect a screen back if there's a draft
   release: Text?,  // report on this release alone
   against: Text?,  // compare how often each screen failed in this release and in R
   json: Bool,  // print the report as JSON
@@ -23,6 +24,7 @@ data Options {
 }
   where not json or timeline is none, "--timeline has no JSON form",
     release is none or timeline is none, "--timeline can't be limited to a release",
+    max_away is none or timeline is none, "--max-away doesn't apply to --timeline",
     against is none or release is not none, "--against needs --release",
     against is none or against != release,
     "--against has to name a different release from --release"
@@ -35,7 +37,7 @@ Options is cli.Cli {
   timeline as "--timeline DEVICE"
 }
 
-type Settle = Duration where it > 0s, "must be above zero"
+type Period = Duration where it > 0s, "must be above zero"
 
 const exit_bad_lines: u8 = 1
 const exit_cannot_run: u8 = 2
@@ -119,10 +121,10 @@ fn main() -> u8 {
     complaint_about(options.release, histories) else complaint_about(options.against, histories)
   if complaint is some(message) { return stop(exit_cannot_run, message) }
 
-  tally = Tally.of(histories, settings, options.release)
+  tally = Tally.of(histories, settings, options.release, options.max_away)
   compared = options.against.map(against => Comparison {
     against,
-    rows: comparison.compare(Tally.of(histories, settings, against), tally),
+    rows: comparison.compare(Tally.of(histories, settings, against, options.max_away), tally),
   })
 
   if options.json { return print(export.render(tally, compared, file_names)) }

@@ -35,6 +35,8 @@ pub data Totals {
   wrong_screen: Int = 0,
   linked_elsewhere: Int = 0,
   not_judged: Int = 0,
+  // Late returns that would have been right or wrong. None if there's no limit.
+  too_long_away: Int? = none,
   fields_lost: Int = 0,
   drafts_lost: Int = 0,
   drafts_never_seen_again: Int = 0,
@@ -47,12 +49,20 @@ pub data Totals {
 pub data Tally {
   // None if every release is counted.
   release: Text? = none,
+  // None if a screen is expected back however long the user was away.
+  max_away: Duration? = none,
   totals: Totals = Totals {},
   screens: Map<Text, Screen> = Map(),
 }
 
-pub fn Tally.of(histories: [History], settings: Settings, release: Text?) -> Tally {
-  var tally = Tally { release, totals: Totals { across_updates: release.map(_ => 0) } }
+pub fn Tally.of(
+  histories: [History],
+  settings: Settings,
+  release: Text?,
+  max_away: Duration? = none,
+) -> Tally {
+  totals = Totals { too_long_away: max_away.map(_ => 0), across_updates: release.map(_ => 0) }
+  var tally = Tally { release, max_away, totals }
   for history in histories {
     tally.add(history.device, replay.replay(history.events, settings))
   }
@@ -199,6 +209,12 @@ fn Tally.add_return(edit self, device: Str, back: Return) {
 
   if not @includes(back) {
     if back.came_back_in == @release and edit @totals.across_updates is some(count) { count += 1 }
+    return
+  }
+
+  if back.outcome is :right | :wrong(_) and @max_away is some(limit) and back.is_late(limit) {
+    edit count = @totals.too_long_away else panic("a tally with a limit counts its late returns")
+    count += 1
     return
   }
 

@@ -39,6 +39,9 @@ fn summary(totals: Totals) -> Text {
   }
 
   if totals.not_judged > 0 { text.add(", {totals.not_judged.with_commas()} not judged") }
+  if totals.too_long_away is some(count) and count > 0 {
+    text.add(", {count.with_commas()} after too long away")
+  }
 
   fields = totals.fields_lost.with_noun("field", "fields")
   text.add("\nLost: {fields} in {totals.drafts_lost.with_noun("draft", "drafts")}")
