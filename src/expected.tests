@@ -42,6 +42,11 @@ fn fields(count: Int) -> Text {
   if count == 1 { "1 field" } else { "{count} fields" }
 }
 
+// The simulated user is away for some seconds, or for a day and some seconds.
+fn spell(away: Duration) -> Text {
+  if away < 24h { "{away.seconds()}s" } else { "24h0m{(away - 24h).seconds()}s" }
+}
+
 fn Failure.steps(self) -> List<Text> {
   path = @back.path
   depth = @loss?.depth else path.size - 1
@@ -94,7 +99,7 @@ fn Failure.as_text(self) -> Text {
   (wanted, actual, state) = @verdict()
   text.add("  Expected: {wanted}\n  Actual:   {actual}\n")
   if state is some(saved) { text.add("  State:    {saved}\n") }
-  away = if @back.absence is :killed { " after {@back.away} away" } else { "" }
+  away = if @back.absence is :killed { " after {spell(@back.away)} away" } else { "" }
   text + "  Seen:     on {@device}{away}, at {@file}:{@line}\n"
 }
 
@@ -162,8 +167,12 @@ fn RealReturn.is_within(self, release: Text) -> Bool {
   @left_in == release and @came_back_in == release
 }
 
+fn RealReturn.is_let_off(self, has_limit: Bool) -> Bool {
+  has_limit and @is_late and @outcome is :right | :wrong(_)
+}
+
 // The screen of each lost draft or each wrong screen in a release, and of each that was right.
-fn trials(world: World, release: Text, failure: Str) -> (List<Text>, List<Text>) {
+fn trials(world: World, release: Text, failure: Str, has_limit: Bool) -> (List<Text>, List<Text>) {
   var failed = List<Text>(), passed = List<Text>()
   for id, back in world.returns {
     if not back.is_within(release) { continue }
@@ -175,6 +184,8 @@ fn trials(world: World, release: Text, failure: Str) -> (List<Text>, List<Text>)
       for (blame, depth) in world.survivors {
         if blame == id { passed.push(back.path[depth]) }
       }
+    } else if back.is_let_off(has_limit) {
+      continue
     } else if back.outcome is :wrong(_) {
       failed.push(back.path[back.goal])
     } else if back.outcome is :right and back.absence is not :survived {
@@ -185,13 +196,25 @@ fn trials(world: World, release: Text, failure: Str) -> (List<Text>, List<Text>)
   (failed, passed)
 }
 
-// `report` is the JSON for one phone's release, against another.
-pub fn check_comparison(report: json.Node, world: World, release: Text, against: Text) {
+// `report` is the JSON for one phone's release, against another. `has_limit` is whether it was made
+// with a --max-away of under a day.
+pub fn check_comparison(
+  report: json.Node,
+  world: World,
+  release: Text,
+  against: Text,
+  has_limit: Bool,
+) {
+  own = world.returns.filter(back => back.is_within(release))
+  judged = own.filter(back => not back.is_let_off(has_limit))
+  expect report.at("totals").at("too_long_away").opt_int()
+    == if has_limit { own.size - judged.size } else { none }
+
   totals = ["process_deaths", "right_screen", "wrong_screen", "fields_lost", "across_updates"]
   expect totals.map(key => report.at("totals").at(key).int()) == [
     world.deaths_in.count(running => running == release),
-    world.returns.count(back => back.is_within(release) and back.outcome is :right),
-    world.returns.count(back => back.is_within(release) and back.outcome is :wrong(_)),
+    judged.count(back => back.outcome is :right),
+    judged.count(back => back.outcome is :wrong(_)),
     world.losses.sum(loss => if world.returns[loss.blame].is_within(release) {
       loss.fields()
     } else {
@@ -205,7 +228,7 @@ pub fn check_comparison(report: json.Node, world: World, release: Text, against:
     for failure in ["draft lost", "wrong screen"] {
       var counts = List<Int>()
       for name in [against, release] {
-        (failed, passed) = trials(world, name, failure)
+        (failed, passed) = trials(world, name, failure, has_limit)
         counts += [
           failed.count(one => one == screen),
           (failed + passed).count(one => one == screen),

@@ -1,5 +1,7 @@
-// Which returns come after too long away.
-import ./arbitrary { settings }
+// Which returns come after too long away, and what a limit may change for any events at all.
+import ./arbitrary { Line, events_from, settings }
+import ./events { Event, History }
+import ./ranking { Incident, Tally, Totals }
 import ./replay
 import ./shorthand { events_of }
 
@@ -86,4 +88,72 @@ test "it isn't late if a draft was open at either launch" {
 
 test "a crash at startup doesn't undo a long absence" {
   expect is_late("{idle}; background; {next_day} launch 2 icon; launch 3 icon; open home")
+}
+
+// Arbitrary events are at most ten seconds apart, so these are on either side of many absences.
+const short_limits = [1ms, 100ms, 10s]
+
+// An arbitrary log begins with a draft, which an idle one leaves out.
+fn absences_from(lines: [Line], is_idle: Bool) -> List<Event> {
+  var made = events_from(lines)
+  if is_idle { made[2].action = :open(arbitrary.places[1], none) }
+
+  // A whole return comes all at once, so give each `background` some time away.
+  var delay = 0s
+  for edit event in made {
+    event.time = event.time + delay
+    if event.action is :background { delay = delay + 100ms }
+  }
+
+  made
+}
+
+fn tally(made: [Event], max_away: Duration?) -> Tally {
+  Tally.of([History { device: "a", events: made }], settings, none, max_away)
+}
+
+fn failures(counted: Tally) -> List<Incident> {
+  counted.screens.values().flat_map(screen => screen.incidents)
+}
+
+test "a limit only moves right and wrong returns, and changes no other total" (
+  lines: List<Line>,
+  is_idle: Bool,
+) {
+  made = absences_from(lines, is_idle)
+  (all, limited) = (tally(made, none).totals, tally(made, each(short_limits)).totals)
+  expect limited == Totals {
+    ..all,
+    right_screen: limited.right_screen,
+    wrong_screen: limited.wrong_screen,
+    too_long_away: all.right_screen
+      + all.wrong_screen
+      - limited.right_screen
+      - limited.wrong_screen,
+  }
+}
+
+test "a limit hides no loss and no failure within it, and a late return gives no reproduction" (
+  lines: List<Line>,
+  is_idle: Bool,
+) {
+  (made, max_away) = (absences_from(lines, is_idle), each(short_limits))
+  (all, kept) = (failures(tally(made, none)), failures(tally(made, max_away)))
+  expect kept.all(incident => all.has(incident) and not incident.back.is_late(max_away))
+  for incident in all {
+    back = incident.back
+    has_lost_work = all.any(other => other.back == back and other.loss is not none)
+    if has_lost_work or back.away <= max_away or back.absence is :crashed {
+      expect kept.has(incident)
+    }
+  }
+}
+
+test "a limit that no absence is over changes nothing on any screen" (
+  lines: List<Line>,
+  is_idle: Bool,
+) {
+  made = absences_from(lines, is_idle)
+  longest = replay.replay(made, settings).returns.map(back => back.away).max() else return
+  expect tally(made, longest).screens == tally(made, none).screens
 }

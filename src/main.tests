@@ -904,9 +904,11 @@ test "a comparison's counts are what really happened in each release" (
   world = simulate_app(app, drafts + before + [update] + drafts + after)
   with_tool(() => {
     for (release, against) in [("1", "2"), ("2", "1")] {
-      args = "--ignore pin --json --release {release} --against {against}"
-      report = json.parse(run_command(args, input: log_of(world.script)).stdout)
-      expected.check_comparison(report.root(), world, release, against)
+      for limit in ["", "--max-away 30m"] {
+        args = "--ignore pin --json --release {release} --against {against} {limit}"
+        report = json.parse(run_command(args, input: log_of(world.script)).stdout)
+        expected.check_comparison(report.root(), world, release, against, has_limit: limit != "")
+      }
     }
   })
 }

@@ -38,6 +38,8 @@ pub data Trip {
   saves_state: Bool = false,
   crashes: Bool = false,
   rotates_while_away: Bool = false,
+  // The user doesn't come back until the next day.
+  stays_away: Bool = false,
   way_back: WayBack = :icon,
   asks_for_pin: Bool = false,
   // A new process runs the next release.
@@ -103,6 +105,8 @@ pub data RealReturn {
   outcome: Outcome,
   line: Int,  // the launch's position in the log, from 0
   away: Duration,
+  // They stayed away, with no unfinished work and no crash.
+  is_late: Bool,
   left_in: Text?,
   came_back_in: Text?,
 }
@@ -285,8 +289,9 @@ fn World.leave(edit self, comeback: Comeback, trip: Trip) {
   }
 
   line = @script.count(";") + 1
-  away = if is_rotated { 20s } else { 10s }
-  @launch(comeback, trip)
+  delay = if trip.stays_away { 24h } else { 10s }
+  away = if is_rotated { delay + 10s } else { delay }
+  @launch(comeback, trip, delay)
   if goal is some(depth) and comeback is not :quits {
     outcome: Outcome = match comeback {
       :follows_link(_) | :takes_link(_) => :elsewhere
@@ -310,6 +315,7 @@ fn World.leave(edit self, comeback: Comeback, trip: Trip) {
       outcome,
       line,
       away,
+      is_late: trip.stays_away and absence is not :crashed and not @has_draft(),
       left_in,
       came_back_in: @release(),
     })
@@ -318,15 +324,16 @@ fn World.leave(edit self, comeback: Comeback, trip: Trip) {
   @come_back(comeback)
 }
 
+fn World.has_draft(self) -> Bool { @stack.any(screen => screen.remembered > 0) }
+
 // The depth of the screen that the user expects to come back to.
 fn World.goal(self) -> Int? {
-  has_draft = @stack.any(screen => screen.remembered > 0)
-  if not has_draft and @stack[@stack.size - 1].is_finished { return none }
+  if not @has_draft() and @stack[@stack.size - 1].is_finished { return none }
   @stack.find_last_where(screen => not screen.is_finished)
 }
 
-fn World.launch(edit self, comeback: Comeback, trip: Trip) {
-  launch = "launch {@process}"
+fn World.launch(edit self, comeback: Comeback, trip: Trip, delay: Duration) {
+  launch = "+{delay.ms()} launch {@process}"
 
   // The app only names its release when a process starts.
   is_new = comeback is not :survives | :takes_link(_)
@@ -334,7 +341,8 @@ fn World.launch(edit self, comeback: Comeback, trip: Trip) {
   match comeback {
     :follows_link(is_late) | :takes_link(is_late) => {
       if is_late { @log("{launch} icon {release}") }
-      @log("+50 {launch} link offer {if is_late { "" } else { release }}")
+      link_delay = if trip.stays_away and not is_late { delay } else { 50ms }
+      @log("+{link_delay.ms()} launch {@process} link offer {if is_late { "" } else { release }}")
     }
     else => @log(match trip.way_back {
       :icon => "{launch} icon {release}"
@@ -410,6 +418,7 @@ fn check(app: App, steps: [Step]) {
   expect found.visits.values().sum() == world.visits_in.size
   expect found.returns.map(back => (back.screen, back.absence, back.outcome))
     == world.returns.map(back => (back.path[back.goal], back.absence, back.outcome))
+  expect found.returns.map(back => back.is_late(30m)) == world.returns.map(back => back.is_late)
   expect found.losses
       .map(loss => (loss.stake.return_id, loss.place.label(), Int(loss.fields)))
       .sorted()

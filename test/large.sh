@@ -56,3 +56,18 @@ timeout 50 "$PROGRAM" --release 2 --against 1 log.jsonl > report.txt
 grep -q '^1 device, 250,000 process deaths inferred$' report.txt
 grep -q '^Left out: 1 return across an update$' report.txt
 grep -q '^form    draft lost  125,000 of 250,000 (50%)  0 of 250,000 (0%)  fixed$' report.txt
+
+# One phone, with 333,333 returns to the wrong screen. Every third is quick, and the rest take a day.
+awk '
+  function line(rest) { printf "{\"time\":%.0f,\"device\":\"d\",%s}\n", now += 5000, rest }
+  BEGIN {
+    for (r = 0; r <= 333333; r++) {
+      if (r % 3) now += 86400000
+      line("\"event\":\"launch\",\"process\":" r ",\"via\":\"icon\"")
+      line("\"event\":\"open\",\"screen\":\"" (r % 2 ? "help" : "home") "\"")
+      line("\"event\":\"background\"")
+    }
+  }' > log.jsonl
+timeout 50 "$PROGRAM" --max-away 30m log.jsonl > report.txt
+grep -q '^1 device, 333,333 process deaths inferred$' report.txt
+grep -q '^Returns: 0 to the right screen, 111,111 to the wrong one, 222,222 after too long away$' report.txt
