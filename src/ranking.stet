@@ -76,6 +76,8 @@ fn Tally.includes(self, back: Return) -> Bool {
 
 spec fn Tally.fields_lost(self, name: Text) -> Int { @screens.get(name)?.fields_lost else 0 }
 
+spec fn Tally.drafts_lost(self, name: Text) -> Int { @screens.get(name)?.drafts_lost else 0 }
+
 spec fn Tally.wrong_screens(self, name: Text) -> Int { @screens.get(name)?.wrong_screens else 0 }
 
 spec fn Tally.whole_drafts(self, name: Text) -> Int { @screens.get(name)?.whole_drafts else 0 }
@@ -83,6 +85,7 @@ spec fn Tally.whole_drafts(self, name: Text) -> Int { @screens.get(name)?.whole_
 spec fn Tally.has_failures_of(self, before: Tally) -> Bool {
   every name: Text {
     @fields_lost(name) == before.fields_lost(name)
+      and @drafts_lost(name) == before.drafts_lost(name)
       and @wrong_screens(name) == before.wrong_screens(name)
   }
 }
@@ -96,11 +99,11 @@ spec fn is_own(return_id: Int, all_returns: [Return], release: Text?) -> Bool {
 }
 
 spec fn fields_on(loss: Loss, name: Text, all_returns: [Return], release: Text?) -> Int {
-  if loss.place.screen == name and is_own(loss.stake.return_id, all_returns, release) {
-    loss.fields
-  } else {
-    0
-  }
+  if is_lost_on(loss, name, all_returns, release) { loss.fields } else { 0 }
+}
+
+spec fn is_lost_on(loss: Loss, name: Text, all_returns: [Return], release: Text?) -> Bool {
+  loss.place.screen == name and is_own(loss.stake.return_id, all_returns, release)
 }
 
 spec fn is_whole_on(draft: Survivor, name: Text, all_returns: [Return], release: Text?) -> Bool {
@@ -109,13 +112,22 @@ spec fn is_whole_on(draft: Survivor, name: Text, all_returns: [Return], release:
     and is_own(draft.death_id, all_returns, release)
 }
 
-spec fn is_wrong_for(back: Return, name: Text, release: Text?) -> Bool {
-  back.outcome is :wrong(_) and back.expected() == name and is_within(back, release)
+spec fn is_expected_back(back: Return, max_away: Duration?) -> Bool {
+  limit = max_away else return true
+  back.in_background <= limit or back.has_draft or back.absence is :crashed
+}
+
+spec fn is_wrong_for(back: Return, name: Text, release: Text?, max_away: Duration?) -> Bool {
+  back.outcome is :wrong(_)
+    and back.expected() == name
+    and is_within(back, release)
+    and is_expected_back(back, max_away)
 }
 
 pub fn Tally.add(edit self, device: Str, findings: Findings) {
   // A phone adds its own failures to each screen, whatever the other phones have added. A release
-  // gets each of those that lie within it once, and no others.
+  // gets each of those that lie within it once, and no others. The limit on time away has no part
+  // in what's lost.
   claim every name: Text {
     @fields_lost(name)
       == (old self).fields_lost(name)
@@ -123,9 +135,15 @@ pub fn Tally.add(edit self, device: Str, findings: Findings) {
   }
 
   claim every name: Text {
+    @drafts_lost(name)
+      == (old self).drafts_lost(name)
+        + findings.losses.count(loss => is_lost_on(loss, name, findings.returns, @release))
+  }
+
+  claim every name: Text {
     @wrong_screens(name)
       == (old self).wrong_screens(name)
-        + findings.returns.count(back => is_wrong_for(back, name, @release))
+        + findings.returns.count(back => is_wrong_for(back, name, @release, @max_away))
   }
 
   claim @totals.process_deaths
@@ -149,10 +167,11 @@ pub fn Tally.add(edit self, device: Str, findings: Findings) {
     invariant every name: Text {
       @wrong_screens(name)
         == (old self).wrong_screens(name)
-          + findings.returns[..at].count(done => is_wrong_for(done, name, @release))
+          + findings.returns[..at].count(done => is_wrong_for(done, name, @release, @max_away))
     }
 
     invariant every name: Text { @fields_lost(name) == (old self).fields_lost(name) }
+    invariant every name: Text { @drafts_lost(name) == (old self).drafts_lost(name) }
 
     @add_return(device, back)
   }
@@ -161,13 +180,19 @@ pub fn Tally.add(edit self, device: Str, findings: Findings) {
     invariant every name: Text {
       @wrong_screens(name)
         == (old self).wrong_screens(name)
-          + findings.returns.count(done => is_wrong_for(done, name, @release))
+          + findings.returns.count(done => is_wrong_for(done, name, @release, @max_away))
     }
 
     invariant every name: Text {
       @fields_lost(name)
         == (old self).fields_lost(name)
           + findings.losses[..at].sum(done => fields_on(done, name, findings.returns, @release))
+    }
+
+    invariant every name: Text {
+      @drafts_lost(name)
+        == (old self).drafts_lost(name)
+          + findings.losses[..at].count(done => is_lost_on(done, name, findings.returns, @release))
     }
 
     @add_loss(device, findings.returns[loss.stake.return_id], loss)
@@ -198,14 +223,34 @@ fn Tally.screen(edit self, name: Str) -> edit Screen {
 fn Tally.add_return(edit self, device: Str, back: Return) {
   claim every name: Text {
     @wrong_screens(name)
-      == (old self).wrong_screens(name) + if is_wrong_for(back, name, @release) { 1 } else { 0 }
+      == (old self).wrong_screens(name)
+        + if is_wrong_for(back, name, @release, @max_away) { 1 } else { 0 }
   }
 
   claim every name: Text { @fields_lost(name) == (old self).fields_lost(name) }
+  claim every name: Text { @drafts_lost(name) == (old self).drafts_lost(name) }
   claim @totals.process_deaths == old @totals.process_deaths
 
   // Another release's return, or one across an update, counts neither for a screen nor against it.
   claim if not is_within(back, @release) { identical(@screens, old @screens) }
+
+  // Nor does a late one.
+  claim if not is_expected_back(back, @max_away) { identical(@screens, old @screens) }
+
+  // Each of a release's returns adds one to the total for its kind, and changes no other.
+  claim if is_within(back, @release) {
+    was = old @totals
+    @totals == match back.outcome {
+      :right | :wrong(_) if not is_expected_back(back, @max_away) => Totals {
+        ..was,
+        too_long_away: was.too_long_away.map(count => count + 1),
+      }
+      :right => Totals { ..was, right_screen: was.right_screen + 1 }
+      :wrong(_) => Totals { ..was, wrong_screen: was.wrong_screen + 1 }
+      :elsewhere => Totals { ..was, linked_elsewhere: was.linked_elsewhere + 1 }
+      :unseen | :finished => Totals { ..was, not_judged: was.not_judged + 1 }
+    }
+  }
 
   if not @includes(back) {
     if back.came_back_in == @release and edit @totals.across_updates is some(count) { count += 1 }
