@@ -65,11 +65,11 @@ Where the log could mean either lost work or finished work, it's read as finishe
 
 **Late returns**
 - A draft that the app wiped in the background was still left unfinished, and so was a buried one that's
-  unseen since a death. One that was finished or closed in the background wasn't. Nor was one that had
-  already gone missing, or that a link to something else had excused by starting a new process.
+  unseen since a death. One that was finished, closed or edited away in the background wasn't. Nor was
+  one that had already gone missing, or that a link to something else had excused by starting a new process.
 - A launch that takes over from one that showed nothing, or was left at a lock, isn't late if a draft was
-  open at either. It follows a crash if that's how the process first ended. The time before a later
-  crash's next launch doesn't count as time away.
+  open at either. It follows a crash if that's how the process first ended. If the earlier launch crashed,
+  the time since then doesn't count as time away.
 - A late return's death still tests a draft that had gone missing before it.
 
 **Locks**
