@@ -82,3 +82,88 @@ behind all but the last.
   `launch 1 icon; open home; open item#1 3; open item#2 2; close item; background; launch 2 icon;
   open item#1 0` loses 3 fields. Twice, it loses none, and home gets a wrong screen. The two example logs
   give the same report either way.
+
+## 2027-01-09, of ecfc45e
+
+The code is the same as at the review above, so its three bugs are still open. The shorthand is the same too.
+
+**Tried,** on the built program, looking where that review didn't: logs that start partway through a process
+or lack a launch; what the user does in the first seconds of a wrong return; links to missing drafts; stacked
+and rotated locks; odd times, ids, JSON and option values, a 70 MB line, and the report piped back in; 75,000
+random phones with ignored screens, most also with `--settle` of 100ms and 1h (no panic); and single phones
+with 100,000 deaths (a second). The slowest was one phone that lost 20,000 screens of different names (9 seconds).
+
+### Bugs, worst first
+
+**4. If a phone's log starts partway through a process, a later death can lose a form unreported.** Any one
+day's log can start like that.
+
+    open home; open form#7 0; background; launch 1 icon; fields form 4;
+    background; launch 2 icon; +50 open form#7 0
+
+- Right: a right screen and `Lost: 4 fields in 1 draft`. NOTES.md only leaves the first launch unjudged. This
+  is the second, and the fields were all typed after the first. With `launch 1 icon` put in front, the
+  program does report the loss.
+- Seen: `1 process death inferred`, `0 to the right screen, 0 to the wrong one` and `Lost: 0 fields in 0
+  drafts`. Nothing is "not judged" or "not checked". A wrong screen is missed too, if the log ends with
+  `open home`, and so is any number of returns until a screen opens.
+- If the user goes on to a code screen, the form is dropped from the stack. Replace the second line by `open
+  code#c; background; launch 2 icon; +50 open code#c; close code; open form#7 0`, and nothing is lost.
+  `--timeline` shows `code#c` alone once they've left.
+- It does the same after a missing launch. Put `launch 1 icon;` in front, and `background;` after `open home;`.
+  The report names one missing launch, but the second launch after it isn't judged either.
+
+**5. Signing in or sending a code just after a wrong return hides the loss of a form with another task.**
+
+    FORM; open code#c; background; launch 2 icon; +100 open home; +1000 submit code#c; open form#7 0
+
+- Right: 4 fields lost on the form. Task 7 was never finished, and is seen empty. README.md says that giving
+  the code screen and the form different tasks prevents just this. The program reports the loss if the submit
+  comes at `+4000`. An app that reads the code from a text message can submit it sooner.
+- Seen: `1 not judged`, `Lost: 0 fields in 0 drafts`, and "Not checked: 1 draft with no field count after the
+  return", though the last line is that count.
+- A sign-in does it too, even with the task that README.md asks for, if the top screen has none: `FORM; open
+  help; background; launch 2 icon; +100 open login#s; +1000 submit login#s; +50 close login; +50 open home;
+  open form#7 0`. With `+4000`, that's a wrong screen and 4 lost fields.
+- If the process survived, there's no "Not checked" either: `FORM; open help; background; launch 1 icon;
+  +50 close help; +0 close form; +0 open login#s; +1000 submit login#s; +50 close login; open form#7 0`.
+
+**6. A form that came back whole, and that the user then left by Back, is reported as lost,** if the screen
+beneath is built before the form logs its `close`.
+
+    FORM; open code#c; background; launch 2 recents; +100 open form#7 4; +1500 open home; +20 close form
+
+- Right: a wrong screen against the code screen, which "opens on form", and nothing lost. By NOTES.md, it's the
+  user who closed a screen that had been in front for half a second, and SPEC.md never reports discarded work.
+  The program prints that with `+1500 close form; +20 open home`, or with `+3500` in place of `+1500`.
+- Seen: `Lost: 4 fields in 1 draft (1 presumed lost, since the screen never came back)`. The form is ranked
+  first, with "Actual: it opens on home, and form is gone", though the log shows it back with all 4 fields.
+
+### For the owner to decide
+
+Each was tried, and gives no warning. None is in the list above.
+
+- **Times in seconds since 1970 are read as milliseconds,** so a day passes in a minute and a half, and failures
+  vanish. `FORM; background; launch 2 icon; +1000 open home; open form#7 0; fields form 1; fields form 4` is
+  then a right screen with nothing lost. All of such a log's dates are in January 1970, so it could be refused.
+- **A screen that's built beneath a lock ends the cover,** as README.md says, so a slow PIN changes the verdict
+  despite rule 8. With `--ignore pin`, `FORM; background; launch 2 icon; +50 open pin; +50 open form#7 0;
+  +20000 close pin; +100 fields form 4` loses 4 fields, and with `+1000` none. A rotation at the lock does the
+  same, if it rebuilds the screen beneath after the lock.
+- **A link can erase a loss that's already been seen,** within the settling time: `FORM; background; launch 2
+  icon; +50 open form#7 0; +2000 launch 2 link promo`. So can a link to the missing form itself, which counts
+  as a link to something else: `FORM; background; launch 2 icon; +50 open home; background; launch 3 icon;
+  +50 open form#7 0; +100 launch 3 link form#7`. Both lose 4 fields without the link.
+- **A missing draft that's reopened with no count is only "not checked",** though README.md presumes it lost
+  until it's shown intact: `FORM; background; launch 2 icon; +50 open home; open form#7`.
+- **A slow `close` on the way to the wrong screen reads as a discard.** `FORM; background; launch 1 icon;
+  +50 open home; +4000 close form; open form#7 0` loses nothing, and with `+1000` it loses 4 fields.
+- **A return from the camera is a wrong screen** if the app shows the result at once: `FORM; background;
+  launch 1 icon; +100 open crop`.
+- **"State: saved in full, but not restored" can come from a save before an earlier death,** though nothing was
+  saved this time: `FORM; save form 4; background; launch 2 icon; +50 open form#7 4; fields form 0;
+  fields form 3; background; launch 3 icon; +50 open form#7 0`. That points at restoring, and not at saving.
+- **A phone's clock that's set back can make submitted work look lost,** since the submit is then sorted before
+  the typing.
+- **The order of the files matters,** though README.md allows any, if they part a `launch` from an `open` in the
+  same millisecond. In reverse, a right return became "not judged".
