@@ -1,10 +1,7 @@
 # Notes
 
 ## Open questions
-- **How long was the user away, if they came back to a lock and left again?** The report's "after … away"
-  runs from when they first left, and so includes their time at the lock. Going by that, a slow PIN could
-  make a return late, against rule 8. For now, `--max-away` adds up only the times in the background, so a
-  reproduction can show more time away than the limit. The same goes for a launch that shows nothing.
+None.
 
 ## Rules that must always hold
 1. Rotating the screen never counts as a process death or a new visit.
@@ -64,6 +61,8 @@ Where the log could mean either lost work or finished work, it's read as finishe
   two `background` lines with an `open` between them.
 
 **Late returns**
+- `--max-away` adds up only the times in the background, while the report's "after … away" runs from when
+  the user first left. So after a lock, or a launch that showed nothing, it can show more than the limit.
 - A draft that the app wiped in the background was still left unfinished, and so was a buried one that's
   unseen since a death. One that was finished, closed or edited away in the background wasn't. Nor was
   one that had already gone missing, or that a link to something else had excused by starting a new process.
