@@ -1,0 +1,135 @@
+// However an app tears its screens down for a rotation in front, and wherever that's interrupted,
+// the user's forms are still theirs to come back to.
+import ./events { Place }
+import ./findings { Absence, Outcome }
+import ./replay { Settings }
+import ./shorthand { events_of }
+
+type Fields = Int where 0 <= it <= 3
+type Pause = Int where 0 <= it <= 600_000  // in milliseconds
+type Gap = Int where 0 <= it <= 55         // so that nine lines take under half a second
+type LineCount = Int where 0 <= it <= 8
+
+data Form { had: Fields, comes_back_with: Fields }
+
+// The screens that the app closes and opens, and in what order.
+type Style = top_only | all_then_top | all_then_all | each_upward | each_downward
+
+// The user has three forms open over home when the phone turns.
+data Trip {
+  forms: [Form; 3],
+  // They're one screen, open for three tasks, and only an `open` says which.
+  are_twins: Bool,
+  style: Style,
+  gap: Gap,
+  // How many of the rotation's lines come at all, and how many before the user leaves.
+  lines_logged: LineCount,
+  lines_in_front: LineCount,
+  time_to_leave: Pause,
+  absence: Absence,
+  time_away: Pause,
+  lands_on_home: Bool,
+}
+
+// Home is at depth 0.
+const depths: List<Int> = [0, 1, 2, 3]
+const top = 3
+
+fn Trip.screen(self, depth: Int) -> Text {
+  if depth == 0 { "home" } else if @are_twins { "form" } else { "form{depth}" }
+}
+
+fn Trip.label(self, depth: Int) -> Text { "{@screen(depth)}#{depth}" }
+
+fn Trip.open(self, depth: Int) -> Text {
+  "open {@label(depth)} {if depth == 0 { 0 } else { @forms[depth - 1].had }}"
+}
+
+fn Trip.rotation(self) -> List<Text> {
+  closes = depths.reversed().map(depth => "close {@screen(depth)}")
+  in_turn = depths.map(depth => ["close {@label(depth)}", @open(depth)]).map(pair => copy pair[..])
+  match @style {
+    :top_only => [closes[0], @open(top)]
+    :all_then_top => closes + [@open(top)]
+    :all_then_all => closes + depths.map(depth => @open(depth))
+    :each_upward => in_turn.flat_map(pair => pair)
+    :each_downward => in_turn.reversed().flat_map(pair => pair)
+  }
+}
+
+fn Trip.script(self) -> Text {
+  var turn = @rotation().first_items(@lines_logged).map(line => "+{@gap} {line}")
+  if @absence is not :crashed {
+    delay = if @lines_in_front < turn.size { @gap } else { @time_to_leave }
+    turn.insert(min(@lines_in_front, turn.size), "+{delay} background")
+  }
+
+  var lines: List<Text> = ["launch 1 icon"] + depths.map(depth => @open(depth))
+  lines += ["rotate"] + turn
+  lines.push("+{500 + @time_away} launch {if @absence is :survived { 1 } else { 2 }} recents")
+  if @lands_on_home { lines += ["+50 {@open(0)}", "save home 0"] }
+
+  // The user goes back through the forms, or opens each from home.
+  for depth in reverse 1..=top {
+    lines.push("+50 open {@label(depth)} {@forms[depth - 1].comes_back_with}")
+    lines.push("close {@screen(depth)}")
+  }
+
+  lines.join("; ")
+}
+
+test "the screens that a rotation closes keep their places, their drafts and their visits" (
+  trip: Trip,
+) {
+  found = replay.replay(events_of(trip.script()), Settings {})
+  verdict: Outcome = if trip.lands_on_home {
+    :wrong(Place { screen: "home", task: "0" })
+  } else {
+    :right
+  }
+
+  [back] = found.returns else panic("not one return")
+  expect back.path.map(place => place.label()) == depths.map(depth => trip.label(depth))
+  expect (back.outcome, back.has_draft) == (verdict, trip.forms.any(form => form.had > 0))
+
+  // Only a form that the user has to open again from home has a second visit.
+  expect found.visits.values().sum() == depths.size + if trip.lands_on_home { top } else { 0 }
+  for at, form in trip.forms {
+    lost = found.losses.filter(loss => loss.place.label() == trip.label(at + 1))
+    expect lost.map(loss => Int(loss.fields))
+      == if form.comes_back_with < form.had { [form.had - form.comes_back_with] } else { [] }
+  }
+}
+
+test "with no return, they're the same visits whenever they're rebuilt, and nothing is lost" (
+  trip: Trip,
+  time_to_build: Pause,
+) {
+  var lines: List<Text> = ["launch 1 icon"] + depths.map(depth => trip.open(depth))
+  lines += ["rotate"] + trip.rotation().first_items(trip.lines_logged).map(line => "+5 {line}")
+  for depth in reverse 1..=top {
+    lines.push("+{time_to_build} open {trip.label(depth)} {trip.forms[depth - 1].comes_back_with}")
+    lines.push("close {trip.screen(depth)}")
+  }
+
+  found = replay.replay(events_of(lines.join("; ")), Settings {})
+  expect found.visits.values().sum() == depths.size and found.losses.is_empty()
+}
+
+test "a rotation that's interrupted just after a return hides nothing that either death lost" (
+  had: Fields,
+  first: Fields,
+  second: Fields,
+  gap: Gap,
+  is_left: Bool,
+) {
+  shown = "launch 1 icon; open home; open form#7 {had}; launch 2 icon; open form#7 {first}"
+  back = "{if is_left { "+{gap} background;" } else { "" }} launch 3 icon; open form#7 {second}"
+  turned = "{shown}; +{gap} rotate; +{gap} close form; {back}"
+
+  found = replay.replay(events_of(turned), Settings {})
+  expect found.returns.map(one => (one.screen, one.outcome)) == [("form", :right), ("form", :right)]
+  expect found.visits.get("form") == 1
+  expect found.losses.map(loss => Int(loss.fields))
+    == [had - first, first - second].filter(fields => fields > 0)
+}
