@@ -1,7 +1,10 @@
 # Notes
 
 ## Open questions
-None.
+- **Is a `close` the rotation's own if an ignored lock comes or goes just after the `rotate`?** Going by the
+  clock alone, a quick PIN could get another verdict than a slow one, against rule 8. So for now, in front,
+  the lock's own `close` always ends the cover, and the half second ends when a lock opens. If the phone was
+  turned at the lock, and that hasn't been rebuilt since, the half second runs from the end of the cover.
 
 ## Rules that must always hold
 1. Rotating the screen never counts as a process death or a new visit.
@@ -13,7 +16,8 @@ None.
 6. One phone's events never affect what's reported about another's.
 7. The screen that lost the most work comes first, and its steps come from a real failure.
 8. How long I take over an ignored lock never changes the verdict on the return that it covers.
-9. Rotating the phone while I'm away never makes a new visit or hides a lost draft.
+9. Rotating the phone while I'm away never makes a new visit or hides a lost draft. In front too, a
+   rotation's own `close` never makes a new visit, or hides what a death lost.
 10. No release is blamed or credited for another's return, or for an update. Each failure within a
     release is in its report exactly once.
 11. Nothing is called fixed if the new release still shows that failure, or if too few deaths have put
@@ -31,14 +35,17 @@ Where the log could mean either lost work or finished work, it's read as finishe
 - While a rotation or a return is settling, a screen that closes and reopens is the same visit.
 - A rotation goes on settling in the background, and after a return to the same process. But a screen
   that's closed at that return stays closed, unless the rotation was in the last half second.
-- A screen that a rotation rebuilds in the background doesn't close those above it.
-- If a rotation in the background closed the top screen, the return has shown nothing until a screen
-  opens, or that one logs a count.
+- A screen that a rotation rebuilds in the background doesn't close those above it. Nor does one that it
+  closed and rebuilds in front, within its half second or while the top screen is still closed, unless a
+  return is settling. Opening any other screen beneath is going back to it.
+- If a rotation closed the top screen before a return, that has shown nothing until a screen opens, or
+  that one logs a count. If the return had already shown it, it's still the screen that's judged, but it
+  has to be rebuilt to stay for its half second.
 - A restored screen is taken to have its old stack beneath it.
 - A line about a screen that isn't open is ignored, unless it's a submit or a discard, or its draft is missing.
 - If a screen is open for several tasks, a line with no task is about the top one that's built. One that
-  a rotation tore down in the background counts as built, except for counts and that rotation's
-  closes while the user is away.
+  a rotation tore down counts as built, except for that rotation's closes, and for counts unless a return
+  is settling in front.
 - If it isn't open, the line is about the visit that closed last. But if the screen has missing drafts,
   it's about those, unless it comes within half a second of that close.
 - A count for a missing draft means that the user has gone back to it, unless it comes in the background.
@@ -104,7 +111,8 @@ Where the log could mean either lost work or finished work, it's read as finishe
   phone is turned or the user leaves again.
 - If a rebuilt screen logs no count until it has settled, its first count may be one lower without a loss.
 - A rotation that empties a form isn't reported, unless it comes in the background or in the settling
-  time after a return. A form that it rebuilds in the background loses every field that isn't put back.
+  time after a return, or the form isn't rebuilt until the user has left. A form that it rebuilds in the
+  background loses every field that isn't put back.
 - A missing draft is finished by a submit or a discard of its task, or of a screen that was being
   worked on with it.
 

@@ -21,6 +21,8 @@ pub data Arrival {
   deadline: Moment,
   front: Place? = none,
   front_since: Moment,
+  // A rotation has torn that screen down since the user saw it.
+  is_blank: Bool = false,
   // The latest other screen that was in front.
   landing: Place? = none,
 }
@@ -37,10 +39,14 @@ pub fn leads_elsewhere(via: Via, goals: [Place]) -> Bool {
 }
 
 pub fn Arrival.observe(edit self, front: Place?, now: Moment) {
-  if front == @front { return }
-  @front = front
-  @front_since = now
+  if front == @front and not @is_blank { return }
+  (@front, @front_since, @is_blank) = (front, now, false)
   if not @is_on_goal() and front is not none { @landing = front }
+}
+
+// The screen in front is torn down. If the user had seen it, it's still what they got.
+pub fn Arrival.observe_blank(edit self, front: Place?, now: Moment) {
+  if front == @front { @is_blank = true } else { @observe(none, now) }
 }
 
 pub fn Arrival.has_shown_a_screen(self) -> Bool { @front is not none or @landing is not none }
@@ -56,7 +62,9 @@ pub fn Arrival.is_ended_by(self, finished: Place) -> Bool {
 }
 
 // Whether the screen in front has been there long enough for the user to act on it.
-pub fn Arrival.is_steady(self, now: Moment) -> Bool { now - @front_since >= glance }
+pub fn Arrival.is_steady(self, now: Moment) -> Bool {
+  not @is_blank and now - @front_since >= glance
+}
 
 pub fn Arrival.is_over(self, now: Moment) -> Bool {
   (@is_on_goal() and @is_steady(now)) or (@has_shown_a_screen() and now > @deadline)

@@ -1,25 +1,33 @@
 // An ignored screen, such as a PIN lock, that covers the app while something is settling.
 part of replay
 
-data Lock {
+pub data Lock {
   screen: Text,
   since: Moment,
   // It went while the user was away. The return that they left still waits for their next launch.
   is_lifted: Bool = false,
+  // The user has turned the phone at it, so its `close` may be the first of the rotation's.
+  was_turned: Bool = false,
 }
 
+// How long the user takes over a lock mustn't decide whether a `close` is a rotation's own. So in
+// front, the lock's `close` always ends it, and a rotation's half second never runs across its
+// coming or going.
 fn Phone.follow_lock(edit self, event: Event) {
-  claim identical(self, Phone { ..old self, lock: @lock })
+  claim identical(self, Phone { ..old self, lock: @lock, rotated_at: @rotated_at })
 
+  (now, is_in_front) = (event.time, @away is none)
   match event.action {
     :open(place, _) => if not @settings.ignores(event) {
-      if not @is_rebuilt_by_turn_away(place) { @lift_lock() }
-    } else if @lock is not none or @is_settling(event.time) {
-      @lock = Lock { screen: place.screen, since: event.time }
+      if is_in_front or not @is_rebuilt_by_turn(place, now) { @lift_lock(now) }
+    } else if @lock is not none or @is_settling(now) {
+      @lock = Lock { screen: place.screen, since: now }
+      if is_in_front { @rotated_at = none }
     }
-    :close(place) => if @lock?.screen == place.screen and not @has_just_turned_away(event.time) {
-      @lift_lock()
+    :close(place) => if @lock?.screen == place.screen {
+      if is_in_front or not @has_just_rotated(now) { @lift_lock(now) }
     }
+    :rotate => if edit @lock is some(lock) { lock.was_turned = is_in_front }
     else => {}
   }
 }
@@ -29,7 +37,11 @@ fn Phone.is_settling(self, now: Moment) -> Bool {
     or @stack.visits.any(visit => visit.draft.watch is some(watch) and now <= watch.deadline)
 }
 
-fn Phone.lift_lock(edit self) {
+fn Phone.lift_lock(edit self, now: Moment) {
+  if @away is none and @lock is some(lock) {
+    @rotated_at = if lock.was_turned { now } else { none }
+  }
+
   if @away is none or @arrival is none { @lock = none }
   if edit @lock is some(lock) { lock.is_lifted = true }
 }

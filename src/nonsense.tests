@@ -3,7 +3,7 @@ import ./arbitrary { Line, events_from, settings }
 import ./events { Action, Event, Place, Via }
 import ./findings { Findings }
 import ./ranking { Tally }
-import ./replay { Phone }
+import ./replay { Lock, Phone }
 import ./reproduction
 
 fn found(made: [Event]) -> Findings { replay.replay(made, settings) }
@@ -63,9 +63,24 @@ fn Turns.note(edit self, event: Event) {
   }
 }
 
+// A lock that comes or goes in front ends the half second, or starts it again if it was turned.
+fn Turns.note_lock(edit self, event: Event, before: Lock?, after: Lock?) {
+  if @is_away or before == after or event.action is not :open(_, _) | :close(_) { return }
+  is_restarted = after is none and before?.was_turned == true
+  @tears_down_until = event.time + if is_restarted { 500ms } else { 0ms }
+}
+
 fn Turns.owns(self, event: Event) -> Bool {
-  event.action is :rotate
-    or (event.action is :close(_) and @is_unseen and event.time < @tears_down_until)
+  match event.action {
+    :rotate => true
+    // In front, a lock's `close` always ends it.
+    :close(place) => event.time < @tears_down_until and (@is_away or place.screen != "pin")
+    else => false
+  }
+}
+
+fn open_screens(phone: Phone) -> List<Place> {
+  phone.stack.visits.filter(visit => visit.presence is :live | :dormant).map(visit => visit.place)
 }
 
 test "the first difference that rotations make to the visits is to spare a rebuilt screen" (
@@ -76,8 +91,13 @@ test "the first difference that rotations make to the visits is to spare a rebui
     // This one would give a return longer to settle, and so may fairly change what came back.
     if event.action is :rotate and turned.arrival is not none { continue }
     turns.note(event)
+    is_rebuild = event.action is :open(place, _)
+      and ((turns.is_away and turned.stack.is_blank())
+        or turned.stack.visits.any(visit => visit.place == place and visit.is_torn_down))
     if not turns.owns(event) { still.take_event(event) }
+    lock = turned.lock
     turned.take_event(event)
+    turns.note_lock(event, lock, turned.lock)
 
     // A count may be from a screen that's being torn down, or else from a missing one that's back.
     if event.action is :fields(_, _) and turned.stack.path() != still.stack.path() { return }
@@ -85,16 +105,20 @@ test "the first difference that rotations make to the visits is to spare a rebui
     // In the background, a screen that opens with no rotation means that a launch is missing.
     if turned.findings.missing_launches < still.findings.missing_launches { return }
 
+    // A return that's left in the middle of a rotation goes on settling, so it's judged by what
+    // the app closes meanwhile.
+    is_prolonged = turned.arrival is not none and still.arrival is none
+    if is_prolonged and event.action is :close(_) and not turns.owns(event) { return }
+
     if turned.findings.visits == still.findings.visits {
-      // Without its rotation, a screen that's rebuilt in the background closes those above it.
+      // Without its rotation, a screen that's rebuilt closes those above it.
       if turns.is_unseen and turned.stack.path() != still.stack.path() { return }
+      if is_rebuild and open_screens(turned) != open_screens(still) { return }
       continue
     }
 
     expect turned.findings.visits.values().sum() == still.findings.visits.values().sum() - 1
 
-    // A return that's left in the middle of a rotation goes on settling.
-    is_prolonged = turned.arrival is not none and still.arrival is none
     expect turns.keeps_screens
       or is_prolonged
       or (turns.settles_at is some(end) and event.time <= end)

@@ -44,10 +44,11 @@ pub type Phone {
   finished_tasks: Set<Text> = Set(),
   pub readonly arrival: Arrival? = none,
   // Nothing settles while there's one.
-  lock: Lock? = none,
+  pub readonly lock: Lock? = none,
   last_locked: Moment? = none,
   // Until then, a screen that closes and opens again is only being turned around.
   rotating_until: Moment? = none,
+  // For half a second from then, a screen that closes is only being torn down.
   rotated_at: Moment? = none,
   // The way to the front when the phone was last turned.
   turned_path: List<Place> = [],
@@ -167,7 +168,7 @@ pub fn Phone.take_event(edit self, event: Event) {
   claim if event.action is :quit { @stack.visits.is_empty() }
   claim if event.action is :close(place)
       and not (old self).is_rebuilding()
-      and not (old self).has_just_turned_away(event.time)
+      and not (old self).has_just_rotated(event.time)
       and not @settings.ignores(event)
       and not (old self).is_ambiguous(place, place) {
     not @stack.holds(place) and not @strays.waiting.has(place)
@@ -205,10 +206,10 @@ fn Phone.observe_front(edit self, now: Moment) {
   claim identical(@stack, old @stack) and @arrival?.return_id == old @arrival?.return_id
 
   edit arrival = @arrival else return
-  if not (@stack.front() is some(at) and @stack.visits[at].is_torn_down) {
+  if not @stack.is_blank() {
     arrival.observe(@stack.front_place(), now)
   } else if @away is none {
-    arrival.observe(none, now)
+    arrival.observe_blank(@stack.front_place(), now)
   }
 }
 
@@ -262,7 +263,7 @@ fn Phone.apply(edit self, event: Event) {
   }
 
   claim if event.action is :close(place)
-      and not (old self).has_just_turned_away(event.time)
+      and not (old self).has_just_rotated(event.time)
       and not (old self).is_ambiguous(place, place) {
     @is_rebuilding() == (old self).is_rebuilding() and @has_closed(place)
   }
@@ -327,20 +328,19 @@ fn Phone.is_rebuilding(self) -> Bool { @rotating_until is not none or @arrival i
 
 // A screen that closes this soon after a rotation is being torn down, and not left by the user.
 fn Phone.has_just_rotated(self, now: Moment) -> Bool {
-  @rotating_until is not none and @rotated_at is some(time) and now - time < glance
+  @rotated_at is some(time) and now - time < glance
 }
 
-// The same, for a rotation in the background. The screen is then kept however long the user is
-// away.
-fn Phone.has_just_turned_away(self, now: Moment) -> Bool {
-  @away?.was_rotated == true and @rotated_at is some(time) and now - time < glance
-}
+// Whether opening this screen is only the work of a rotation, and not a move back to it.
+fn Phone.is_rebuilt_by_turn(self, place: Place, now: Moment) -> Bool {
+  at = @stack.find(place) else return false
+  is_torn_down = @stack.visits[at].is_torn_down
+  if @away is some(away) and (away.was_rotated or @stack.is_blank()) {
+    return is_torn_down or @rotating_until is not none
+  }
 
-// Whether opening this screen is only the work of a rotation in the background.
-fn Phone.is_rebuilt_by_turn_away(self, place: Place) -> Bool {
-  @away?.was_rotated == true
-    and @stack.find(place) is some(at)
-    and (@rotating_until is not none or @stack.visits[at].is_torn_down)
+  // A return is judged by what it opens, even if that had been torn down.
+  @arrival is none and is_torn_down and (@stack.is_blank() or @has_just_rotated(now))
 }
 
 fn Phone.tidy(edit self) {
@@ -839,8 +839,9 @@ fn Phone.open(edit self, place: Place, now: Moment) {
       @stack.visits[at].conclude(edit @findings)
     }
 
-    if @is_rebuilt_by_turn_away(place) {
-      @stack.turn_in_background(at)
+    if @is_rebuilt_by_turn(place, now) {
+      @stack.turn(at)
+      if @away is not none { @stack.visits[at].draft.turn_in_background() }
     } else {
       @go_back_to(at, now)
     }
@@ -892,11 +893,11 @@ spec fn Phone.has_closed(self, place: Place) -> Bool {
 }
 
 fn Phone.close(edit self, place: Place, now: Moment) {
-  claim if not (old self).is_ambiguous(place, place) and not (old self).has_just_turned_away(now) {
+  claim if not (old self).is_ambiguous(place, place) and not (old self).has_just_rotated(now) {
     @has_closed(place)
   }
 
-  if @has_just_turned_away(now) {
+  if @has_just_rotated(now) {
     if @stack.find_standing(place) is some(at) { @stack.visits[at].is_torn_down = true }
     return
   }
@@ -908,7 +909,7 @@ fn Phone.close(edit self, place: Place, now: Moment) {
 
   // The user has seen this screen and is leaving it, so its draft mustn't go astray.
   is_steady = @arrival is some(arrival) and arrival.is_steady(now) and @stack.front() == at
-  if is_steady and not @has_just_rotated(now) { @stack.visits[at].conclude(edit @findings) }
+  if is_steady { @stack.visits[at].conclude(edit @findings) }
   edit visit = @stack.visits[at]
   visit.presence = :closed
   @departures[place.screen] = Departure { place: visit.place, time: now }
@@ -950,7 +951,9 @@ fn Phone.count(edit self, place: Place, filled: Count, now: Moment) {
     }
   }
 
-  found = if @away is none { @stack.find_mentioned(place) } else { @stack.find_standing(place) }
+  // A return may show a torn-down screen by logging its count.
+  is_arriving = @away is none and @arrival is not none
+  found = if is_arriving { @stack.find_mentioned(place) } else { @stack.find_standing(place) }
   at = found else return
   settled = @settled(now)
   task = @stack.visits[at].place.task

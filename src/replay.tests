@@ -157,8 +157,10 @@ test "a rotation's own close is still its own across a gap in the log" {
   expect visits_to("other", "{gap}; +5 close other; open other") == 1
 }
 
-test "a rotation in front doesn't keep a screen that's closed in the background" {
-  expect losses("{typed}; rotate; +5 background; +5 close form; launch 2 icon; open form 0") == ""
+test "a rotation in front only keeps a screen that's closed in the background for half a second" {
+  (left, back) = ("{typed}; rotate; +5 background", "launch 2 icon; open form 0")
+  expect losses("{left}; +494 close form; {back}") == "form 4/4"
+  expect losses("{left}; +495 close form; {back}") == ""
 }
 
 test "a rotation in the background doesn't discard a missing draft, or lift a lock" {
@@ -167,6 +169,44 @@ test "a rotation in the background doesn't discard a missing draft, or lift a lo
   turned = "rotate; +5 close pin; +5 close form; +5 open form 0"
   locked = "{restarted}; open form 0; +900 open pin; background; {turned}"
   expect losses("{locked}; launch 2 icon; +50 open pin; close pin; +50 fields form 4") == ""
+}
+
+test "a rotation's own close is the same in front, and across a quick trip to the background" {
+  turn = each("rotate; +499", "rotate; +5 background; +5 launch 1 icon; +489")
+  expect visits_to("form", "{typed}; {turn} close form; open form 4") == 1
+  expect losses("{typed}; {turn} close form; launch 2 icon; open form 1") == "form 3/4"
+}
+
+test "it doesn't depend on the settling time" {
+  log = events_of("{typed}; rotate; +499 close form; launch 2 icon; open form 0")
+  expect replay(log, Settings { settle: 100ms }).losses.size == 1
+}
+
+test "going back past a screen that a rotation closed still closes it" {
+  expect stack_after("{typed}; rotate; +300 close form; +20 open list; background") == "home list"
+
+  turned = "{typed}; open code; rotate; +5 close code; +5 close form; +5 close list; +5 open code"
+  expect stack_after("{turned}; +500 open list; background") == "home list"
+}
+
+test "a form that a rotation closes in front, and rebuilds in the background, has to be whole" {
+  turned = "{typed}; rotate; +5 close form; +{each(5, 900)} background"
+  expect losses("{turned}; +5 open form 3; launch 1 icon") == "form 1/4"
+  expect losses("{turned}; +5 open form 4; launch 1 icon") == ""
+}
+
+test "a return that a rotation sends to another screen is still wrong" {
+  turned = "{continued}; +100 rotate; +5 close form; +5 close list; +5 close home"
+  back = "{turned}; +{each(5, 900)} open home"
+  expect (outcomes(back), losses(back)) == ([home], "form 4/4")
+}
+
+test "a rotation at a lock keeps the screens beneath it, and the lock's close still ends it" {
+  locked = "{typed}; open code; background; launch 1 icon; +50 open pin; rotate"
+  turned = "{locked}; +5 close pin; +5 close code; +5 close form; +5 open pin; close pin"
+  expect losses("{turned}; +5 open code; close code; +5 open form 0") == "form 4/4"
+  expect stack_after("{turned}; +5 close code; background") == "home list form"
+  expect outcomes("{locked}; +{each(200, 6000)} close pin; background") == [:right]
 }
 
 test "a screen that's left after a rotation stays closed" {

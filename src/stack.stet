@@ -16,8 +16,7 @@ fn Presence.stays(self) -> Bool { self is :live | :dormant }
 pub data Visit {
   place: Place,
   presence: Presence = :live,
-  // A rotation in the background closed it. It keeps its place, but can't be seen until it's
-  // rebuilt.
+  // A rotation closed it. It keeps its place, but can't be seen until it's rebuilt.
   is_torn_down: Bool = false,
   draft: Draft = Draft(),
 }
@@ -78,6 +77,9 @@ pub fn Stack.front(self) -> Int? { @visits.find_last_where(visit => visit.presen
 
 pub fn Stack.front_place(self) -> Place? { @visits[try @front()].place }
 
+// The screen in front has been torn down, so the user sees nothing.
+pub fn Stack.is_blank(self) -> Bool { @front() is some(at) and @visits[at].is_torn_down }
+
 pub fn Stack.find(self, place: Place) -> Int? { @visits.find_where(visit => visit.place == place) }
 
 // A line with no task may fit several visits. It's about the top one that's built, if there is one.
@@ -89,8 +91,7 @@ pub fn Stack.find_mentioned(self, place: Place) -> Int? {
     else @visits.find_last_where(visit => place.refers_to(visit.place))
 }
 
-// The same, for a line that a visit logs about itself in the background, which one that's torn down
-// can't.
+// The same, for a line that a visit logs about itself, which one that's torn down can't.
 pub fn Stack.find_standing(self, place: Place) -> Int? {
   @visits.find_last_where(visit => visit.is_built() and place.refers_to(visit.place))
     else @find_mentioned(place)
@@ -197,10 +198,9 @@ pub fn Stack.displace_above(edit self, at: Int) {
   }
 }
 
-// A rotation is rebuilding this visit while the user is away, so those above it stay. Any that are
-// on the same screen have yet to be rebuilt, and mustn't be given its counts.
-pub fn Stack.turn_in_background(edit self, at: Int) {
-  @visits[at].draft.turn_in_background()
+// A rotation is rebuilding this visit, so those above it stay. Any that are on the same screen have
+// yet to be rebuilt, and mustn't be given its counts.
+pub fn Stack.turn(edit self, at: Int) {
   screen = @visits[at].place.screen
   for edit visit in @visits[at + 1..] {
     if visit.place.screen == screen { visit.is_torn_down = true }
