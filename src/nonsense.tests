@@ -283,6 +283,7 @@ test "a finished task loses nothing more, wherever the user goes, unless they ty
 test "a screen that the user has looked at and backed out of never goes missing" (
   lines: List<Line>,
   tears_down: List<Bool>,
+  closes_first: Bool,
 ) {
   place = each(arbitrary.places[..5])
   var made = events_from(lines)
@@ -296,7 +297,8 @@ test "a screen that the user has looked at and backed out of never goes missing"
     seconds.push(if closes { [:rotate, :close(place), :open(place, none)] } else { [:rotate] })
   }
 
-  seconds.push([:close(place), :open(Place { screen: "menu" }, none)])
+  back: List<Action> = [:close(place), :open(Place { screen: "menu" }, none)]
+  seconds.push(if closes_first { back } else { back.reversed() })
   for second, actions in seconds {
     for action in actions {
       made.push(Event { ..last, time: last.time + 1s * second, action })
