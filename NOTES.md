@@ -8,7 +8,8 @@
 
 ## Rules that must always hold
 1. Rotating the screen never counts as a process death or a new visit.
-2. Work that I submitted or discarded is never reported as lost.
+2. Work that I submitted or discarded is never reported as lost. Nor is work that I left by Back, whichever
+   of its lines comes first.
 3. A launch from a link to something else is never treated as a failed restoration, and no loss is put
    down to it.
 4. If I come back to the wrong screen or an emptied form, it's reported against the task that I left.
@@ -46,6 +47,8 @@ Where the log could mean either lost work or finished work, it's read as finishe
 - If a screen is open for several tasks, a line with no task is about the top one that's built. One that
   a rotation tore down counts as built, except for that rotation's closes, and for counts unless a return
   is settling in front.
+- While a return is settling, a `close` with no task is about the visit that the user went back from, if
+  the one in front has been there for less than half a second.
 - If it isn't open, the line is about the visit that closed last. But if the screen has missing drafts,
   it's about those, unless it comes within half a second of that close.
 - A count for a missing draft means that the user has gone back to it, unless it comes in the background.
@@ -94,7 +97,8 @@ Where the log could mean either lost work or finished work, it's read as finishe
 **Drafts**
 - `close` and `quit` discard a draft, even in the background. The exceptions are a rotation's own `close`,
   and a screen that the app closes on its way to the wrong screen. It's the user who closed that if it
-  had been in front for half a second, with no rotation in that time.
+  had been in front for half a second, with no rotation in that time, whether its `close` or the next
+  screen's `open` comes first. If it never logs a `close`, it has gone missing.
 - After a submit or a discard, only fields beyond those are new work, until the form has been empty.
   Until there's new work, a count within the settling time of the submit, or of a rebuild, is taken to
   repeat the finished work. That goes for a new visit too, if it names the finished task.

@@ -25,6 +25,9 @@ pub data Arrival {
   is_blank: Bool = false,
   // The latest other screen that was in front.
   landing: Place? = none,
+  // The screens that the user had time to act on before the next one opened. An app may log Back
+  // that way, with the `close` still to come.
+  left: List<Place> = [],
 }
 
 // A link with no known target can't be shown to lead back to the task, so it leads elsewhere.
@@ -47,6 +50,11 @@ pub fn Arrival.observe(edit self, front: Place?, now: Moment) {
 // The screen in front is torn down. If the user had seen it, it's still what they got.
 pub fn Arrival.observe_blank(edit self, front: Place?, now: Moment) {
   if front == @front { @is_blank = true } else { @observe(none, now) }
+}
+
+pub fn Arrival.note_open(edit self, place: Place, is_front_steady: Bool) {
+  if is_front_steady and @front is some(front) { @left.push(front) }
+  @left.retain(screen => screen != place)
 }
 
 pub fn Arrival.has_shown_a_screen(self) -> Bool { @front is not none or @landing is not none }

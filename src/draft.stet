@@ -208,10 +208,12 @@ pub fn Draft.forget_low_count(edit self) {
   if edit @watch is some(watch) and watch.fate() is :lost(_) { watch.forget_counts() }
 }
 
-pub fn Draft.go_astray(edit self, return_id: Int?) {
-  edit watch = @watch else return
-  watch.forget_counts()
-  if return_id is some(id) { watch.stake.return_id = id }
+pub fn Draft.forget_counts(edit self) {
+  if edit @watch is some(watch) { watch.forget_counts() }
+}
+
+pub fn Draft.go_astray(edit self, return_id: Int) {
+  if edit @watch is some(watch) { watch.stake.return_id = return_id }
 }
 
 pub fn Draft.move_watch(edit self, from_return: Int, to_return: Int) {

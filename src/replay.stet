@@ -570,7 +570,7 @@ fn Phone.retry_return(edit self, via: Via, launch: Event) {
   came_back_in = @release_after(launch)
   time_away = @time_away(launch.time)
   edit arrival = @arrival else return
-  (arrival.front, arrival.landing) = (none, none)
+  (arrival.front, arrival.landing, arrival.left) = (none, none, [])
   if @lock is not none { arrival.was_left_locked = true }
   earlier_id = arrival.return_id else return
   earlier = @findings.returns[earlier_id]
@@ -706,14 +706,14 @@ fn Phone.end_arrival(edit self) {
   @decide(arrival.outcome())
   @arrival = none
   if arrival.outcome() is :wrong(_) and arrival.return_id is some(id) {
-    @strand_drafts(id, arrival.goals)
+    @strand_drafts(id, arrival.goals, arrival.left)
   }
 
   @tidy()
 }
 
 // The app closed these screens or never rebuilt them, so their drafts weren't discarded.
-fn Phone.strand_drafts(edit self, return_id: Int, goals: [Place]) {
+fn Phone.strand_drafts(edit self, return_id: Int, goals: [Place], left: [Place]) {
   proved require @arrival is none
   proved require 0 <= return_id < @findings.returns.size
     and @findings.returns[return_id].outcome is :wrong(_)
@@ -727,7 +727,10 @@ fn Phone.strand_drafts(edit self, return_id: Int, goals: [Place]) {
   for edit visit in closed {
     // An older watch moves to this return, unless its screen was only opened after the launch.
     was_open = @findings.returns[return_id].path.has(visit.place)
-    visit.draft.go_astray(if was_open { return_id } else { none })
+    if was_open { visit.draft.go_astray(return_id) }
+
+    // What the user saw of a screen stands, if its `close` goes on to show that they left it.
+    if not left.has(visit.place) { visit.draft.forget_counts() }
     (visit.presence, visit.is_torn_down) = (:live, false)
     @strays.add(Stray { visit, companions })
   }
@@ -829,6 +832,9 @@ fn Phone.open(edit self, place: Place, now: Moment) {
     if arrival.return_id is some(id) { @findings.returns[id].shown = now }
   }
 
+  is_steady = @is_front_steady(now)
+  if edit @arrival is some(arrival) { arrival.note_open(place, is_steady) }
+
   left = @departures.swap_remove(place.screen)
   if @stack.find(place) is some(at) {
     // The user got their draft back and left it, so they're starting afresh.
@@ -853,6 +859,7 @@ fn Phone.open(edit self, place: Place, now: Moment) {
     if @run?.release is some(name) { @findings.usage_of(name).visits.increment(place.screen) }
 
     var visit = @strays.remove(place) else Visit { place }
+    visit.draft.forget_counts()
     visit.draft.rebuild(settled)
     @push(visit)
   }
@@ -902,17 +909,40 @@ fn Phone.close(edit self, place: Place, now: Moment) {
     return
   }
 
-  at = @stack.find_mentioned(place) else {
-    if @departed(place, now) is none { _ = @strays.remove_mentioned(place) }
-    return
-  }
+  at = @find_closing(place, now) else return @close_missing(place, now)
 
   // The user has seen this screen and is leaving it, so its draft mustn't go astray.
-  is_steady = @arrival is some(arrival) and arrival.is_steady(now) and @stack.front() == at
-  if is_steady { @stack.visits[at].conclude(edit @findings) }
+  was_left = @arrival is some(arrival) and arrival.left.has(@stack.visits[at].place)
+  if was_left or (@stack.front() == at and @is_front_steady(now)) {
+    @stack.visits[at].conclude(edit @findings)
+  }
+
   edit visit = @stack.visits[at]
   visit.presence = :closed
   @departures[place.screen] = Departure { place: visit.place, time: now }
+}
+
+// Whether a return has shown the screen in front for long enough, with no rotation, that it's the
+// user who leaves it.
+fn Phone.is_front_steady(self, now: Moment) -> Bool {
+  @arrival is some(arrival) and arrival.is_steady(now) and not @has_just_rotated(now)
+}
+
+// If the user has just gone back from one visit of a screen to another, it's the first that closes.
+fn Phone.find_closing(self, place: Place, now: Moment) -> Int? {
+  arrival = @arrival else return @stack.find_mentioned(place)
+  left = @stack.visits.find_last_where(visit => {
+    visit.presence is :displaced and place.refers_to(visit.place) and arrival.left.has(visit.place)
+  })
+
+  if left is none or arrival.is_steady(now) { @stack.find_mentioned(place) } else { left }
+}
+
+// This discards a missing draft, but doesn't undo a loss that the user saw before they left it.
+fn Phone.close_missing(edit self, place: Place, now: Moment) {
+  if @departed(place, now) is not none { return }
+  var visit = @strays.remove_mentioned(place) else return
+  if visit.draft.watch?.fate() is some(:lost(_)) { visit.conclude(edit @findings) }
 }
 
 fn Phone.count(edit self, place: Place, filled: Count, now: Moment) {
@@ -940,6 +970,7 @@ fn Phone.count(edit self, place: Place, filled: Count, now: Moment) {
   if @stack.find_mentioned(place) is none {
     if @departed(place, now) is not none { return }
     var visit = @strays.remove_mentioned(place) else return
+    visit.draft.forget_counts()
 
     // A lock can't restart every missing draft's settling time, so however brief it is, it ends
     // them.

@@ -631,6 +631,29 @@ test "the same, just after a rotation" {
   expect losses("{wrong}; +1000 rotate{rebuild}; +1500 close form; +5 open list") == ""
 }
 
+const on_step = "{typed}; open code; background; launch 2 icon; open form 4"
+
+test "the same, if the next screen opens first, after half a second with no rotation" {
+  next = each("open list", "open menu")
+  expect losses("{on_step}; +500 {next}; +20 close form") == ""
+  expect losses("{on_step}; +499 {next}; +20 close form") == "form 4/4"
+  expect losses("{on_step}; +900 rotate; +500 {next}; +20 close form") == ""
+  expect losses("{on_step}; +900 rotate; +499 {next}; +20 close form") == "form 4/4"
+  expect losses("{on_step}; +500 {next}; +5 open form 4; +5 close form; +5 open list") == "form 4/4"
+}
+
+test "a step that never closes has still gone missing, and is checked afresh if it turns up" {
+  expect losses("{on_step}; +500 open list") == "form 4/4"
+  expect losses("{on_step}; +500 open list; open form 3") == "form 1/4"
+  expect losses("{on_step}; +500 open list; fields form 1") == "form 3/4"
+}
+
+test "a close with no task is about the visit that the user has just gone back from" {
+  two = "launch 1 icon; open item#1 3; open item#2 2; open code; background; launch 2 icon"
+  back = "{two}; open item#2 2; +900 open item#1 3; +20 close item"
+  expect (losses(back), stack_after(back)) == ("", "item#1")
+}
+
 test "a buried draft is blamed on the return that lost it" {
   lost = found(
     "{typed}; open code; background; launch 2 icon; open code; background; launch 3 icon; open home"
