@@ -69,6 +69,9 @@ Where the log could mean either lost work or finished work, it's read as finishe
   and those beneath it to be checked.
 - The first launch in a device's log isn't judged. Nor is one after a missing launch, which shows as
   two `background` lines with an `open` between them.
+- If any count, a `background` or a crash follows such a launch before an `open`, the screens are still
+  open, even if the process is a new one. An ignored screen's lines don't decide that. If the launch is a
+  link to something else, it still excuses their drafts.
 
 **Late returns**
 - `--max-away` adds up only the times in the background, while the report's "after … away" runs from when

@@ -10,6 +10,9 @@ pub data Arrival {
   // False for a fresh start, or if the log doesn't show what came before.
   is_return: Bool,
   is_in_new_process: Bool = false,
+  // If it can't be judged, the screens that were built before it, which may still be there. There
+  // are none once it has opened a screen.
+  in_doubt: List<Place> = [],
   // The user left an earlier launch at a lock, and its drafts are still being watched.
   was_left_locked: Bool = false,
   // The return that this will decide, if there's one to judge.

@@ -63,6 +63,7 @@ pub type Phone {
   claim if @arrival is some(arrival) and arrival.return_id is some(id) {
     @findings.returns[id].absence is :survived or arrival.is_in_new_process
   }
+  claim if @is_in_doubt() { @arrival?.return_id is none }
   // No draft is lost to a link to something else, or is being watched for one.
   claim every visit in @stack.visits {
     if visit.draft.watch is some(watch) { @findings.may_blame(watch.stake) }
@@ -284,7 +285,10 @@ fn Phone.apply(edit self, event: Event) {
       if filled is some(count) { @count(place, count, now) }
     }
     :close(place) => @close(place, now)
-    :fields(place, filled) => @count(place, filled, now)
+    :fields(place, filled) => {
+      @resume_screens()
+      @count(place, filled, now)
+    }
     :save(place, filled) => @save(place, filled)
     :submit(place) | :discard(place) => @finish(place, now)
   }
@@ -417,6 +421,8 @@ fn Phone.come_to_front(edit self, is_known: Bool, has_survived: Bool, via: Via, 
       and every goal in arrival.goals { (old @stack).holds(goal) }
   }
 
+  @resume_screens()
+
   // A process that survived may be partway through a rotation, which goes on after the launch.
   if has_survived and @has_just_rotated(launch.time) { @stack.reinstate(@turned_path) }
   rotating_until = @rotating_until
@@ -528,9 +534,9 @@ fn Phone.begin_arrival(edit self, is_known: Bool, via: Via, launch: Event) {
   prove every visit in @stack.visits { visit.presence is not :closed }
 
   now = launch.time
-  goals: List<Place> = if is_known { @stack.goals() } else { [] }
+  goals = @stack.goals()
   var return_id: Int? = none
-  if goals.first() is some(goal) {
+  if is_known and goals.first() is some(goal) {
     return_id = @findings.returns.size
     @findings.returns.push(Return {
       path: @stack.path(),
@@ -553,11 +559,32 @@ fn Phone.begin_arrival(edit self, is_known: Bool, via: Via, launch: Event) {
 
   @arrival = Arrival {
     is_return: is_known,
+    in_doubt: if is_known { [] } else { @stack.live_places() },
     return_id,
     goals,
     deadline: @settled(now),
     front_since: now,
   }
+}
+
+fn Phone.is_in_doubt(self) -> Bool {
+  @arrival is some(arrival) and not arrival.in_doubt.is_empty()
+}
+
+// A launch that can't be judged has opened nothing, so it found the screens as they were left.
+fn Phone.resume_screens(edit self) {
+  arrival = @arrival else return
+  if arrival.in_doubt.is_empty() { return }
+  @stack.resume(arrival.in_doubt)
+  @arrival = none
+}
+
+// Or else it opens a screen first, and may have cleared any draft.
+fn Phone.start_afresh(edit self) {
+  edit arrival = @arrival else return
+  if arrival.in_doubt.is_empty() { return }
+  (arrival.in_doubt, arrival.goals) = ([], [])
+  @excuse_drafts()
 }
 
 // The last launch showed nothing but perhaps a lock, so it stays unjudged and this one takes over
@@ -612,7 +639,7 @@ fn Phone.watch_drafts(edit self, now: Moment) {
   claim @stack.is_arranged_as(old @stack)
   claim identical(@arrival, old @arrival)
 
-  id = @arrival?.return_id else return @excuse_drafts()
+  id = @arrival?.return_id else return @excuse_drafts(may_be_standing: @is_in_doubt())
   if @arrival?.was_left_locked != true {
     @stack.begin_watches(id, @findings.returns[id].path, @settled(now))
   }
@@ -620,8 +647,8 @@ fn Phone.watch_drafts(edit self, now: Moment) {
 
 // A launch that isn't judged may have cleared any draft. But if it found the process alive, one
 // that's been unseen since a death is still that death's to answer for.
-fn Phone.excuse_drafts(edit self) {
-  has_survived = @arrival?.is_in_new_process != true
+fn Phone.excuse_drafts(edit self, may_be_standing: Bool = false) {
+  has_survived = may_be_standing or @arrival?.is_in_new_process != true
   for edit visit in @stack.visits {
     if has_survived
         and visit.draft.watch is some(watch)
@@ -629,7 +656,7 @@ fn Phone.excuse_drafts(edit self) {
       continue
     }
 
-    visit.draft.excuse(visit.presence is :live)
+    visit.draft.excuse(may_be_standing or visit.presence is :live)
   }
 }
 
@@ -751,6 +778,7 @@ fn Phone.background(edit self, now: Moment) {
     if (old self).is_turning_until(end) { @is_turning_until(end) }
   }
 
+  @resume_screens()
   if @away?.has_opened_a_screen == true { @abandon_lock() }
 
   // An app that's being turned around finishes that in the background.
@@ -823,6 +851,7 @@ fn Phone.open(edit self, place: Place, now: Moment) {
 
   claim every visit in @stack.visits { visit.place == place or (old @stack).holds(visit.place) }
 
+  @start_afresh()
   settled = @settled(now)
   if edit @away is some(away) and @rotating_until is none { away.has_opened_a_screen = true }
 

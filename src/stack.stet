@@ -237,6 +237,17 @@ pub fn Stack.suspend(edit self) {
   }
 }
 
+pub fn Stack.live_places(self) -> List<Place> {
+  @visits.filter_map(visit => if visit.presence is :live { visit.place } else { none })
+}
+
+// These screens were suspended, but their process hadn't ended after all.
+pub fn Stack.resume(edit self, places: [Place]) {
+  for edit visit in @visits {
+    if visit.presence is :dormant and places.has(visit.place) { visit.presence = :live }
+  }
+}
+
 // Goes back to the path that the user left, after a process that only changed it beneath a lock.
 pub fn Stack.rewind(edit self, path: [Place]) {
   for edit visit in @visits {
