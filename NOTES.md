@@ -26,6 +26,7 @@
 12. Unfinished work is expected back however long I was away, so `--max-away` never changes the fields
     or drafts that are lost.
 13. A return within that limit is judged just as it is without one.
+14. Finishing one task never hides the loss of another's draft.
 
 ## Other rules
 Where the log could mean either lost work or finished work, it's read as finished.
@@ -63,6 +64,9 @@ Where the log could mean either lost work or finished work, it's read as finishe
 - A launch that shows no screen isn't judged, and the task waits for the next launch.
 - Nothing has to come back if the top screen was submitted or discarded, and no other has a draft.
   A receipt that opens after the submit is expected back, like any screen, unless it's ignored.
+- If finishing the expected screen leaves several drafts, the return is judged by the top one. The finished
+  screen has to stay for half a second too. If it leaves none, the return is right if that screen or
+  another right one was showing, and otherwise isn't judged.
 - A link with no target leads elsewhere. A link that's delivered while a launch is settling belongs to it.
 - If a link to a buried draft is delivered while a launch is settling, the steps name the link, and the
   line is the launch's. One that comes later, with the app in front, is no return, but leaves that draft

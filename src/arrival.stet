@@ -21,6 +21,8 @@ pub data Arrival {
   goals: List<Place>,
   // A buried draft that a link has asked for. It's right to come back to that too.
   linked: Place? = none,
+  // So it is to the top draft that's left once the expected screen is finished, and those above it.
+  fallbacks: List<Place> = [],
   deadline: Moment,
   front: Place? = none,
   front_since: Moment,
@@ -63,11 +65,12 @@ pub fn Arrival.note_open(edit self, place: Place, is_front_steady: Bool) {
 pub fn Arrival.has_shown_a_screen(self) -> Bool { @front is not none or @landing is not none }
 
 pub fn Arrival.is_on_goal(self) -> Bool {
-  @front is some(place) and (@goals.has(place) or @linked == place)
+  @front is some(place) and (@goals.has(place) or @linked == place or @fallbacks.has(place))
 }
 
 // Whether finishing this screen's task may leave no screen to expect.
 pub fn Arrival.is_ended_by(self, finished: Place) -> Bool {
+  if @fallbacks.any(place => place.may_share_task(finished)) { return true }
   if @linked is some(place) { return place.may_share_task(finished) }
   @goals.any(goal => goal.may_share_task(finished))
 }

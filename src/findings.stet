@@ -13,7 +13,7 @@ pub type Outcome =
   | right         // The interrupted screen came back, or the draft that a link named.
   | wrong(Place)  // This screen came up in its place.
   | elsewhere     // The user followed a link to something else.
-  | finished      // The task was submitted or discarded before the app had settled.
+  | finished      // The task was finished before the app had settled, and left no other draft.
 
 pub type Rotation = while_away | on_return
 

@@ -1079,8 +1079,18 @@ fn Phone.finish(edit self, mentioned: Place, now: Moment) {
   @findings.doubts.retain(doubt => now > doubt.until or not doubt.loss.place.may_share_task(place))
   @strays.finish(place, @stack.path().filter(step => step.may_share_task(place)))
 
-  // The task that the app was coming back to is over, so there's no screen left to expect.
-  if @arrival is some(arrival) and arrival.is_ended_by(place) {
+  if @arrival is some(arrival) and arrival.is_ended_by(place) { @expect_other_draft() }
+}
+
+// The task that the app was coming back to is over. Unless that leaves another's draft, there's no
+// screen left to expect.
+fn Phone.expect_other_draft(edit self) {
+  edit arrival = @arrival else return
+  id = arrival.return_id else return
+  fallbacks = @stack.from_top_draft(@findings.returns[id].path)
+  if fallbacks.is_empty() {
     @decide(if arrival.is_on_goal() { :right } else { :finished })
+  } else {
+    arrival.fallbacks = fallbacks
   }
 }

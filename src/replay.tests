@@ -384,6 +384,25 @@ test "the draft beneath a finished screen still has to come back" {
   expect outcomes("{left}; open home") == [home]
 }
 
+test "a return is judged until its last draft is finished too" {
+  left = "launch 1 icon; open home; open form#a 3; open code#b; background; launch 2 icon"
+  sent = "+50 submit code#b"
+  expect outcomes("{left}; open home; {sent}") == [home]
+  expect outcomes("{left}; open home; {sent}; +50 submit form#a") == [:finished]
+  expect outcomes("{left}; open form#a; {sent}; +50 submit form#a; +5 open home") == [:right]
+  expect outcomes("{left}; open form#a; +900 close form; +5 open home; {sent}") == [:finished]
+  expect outcomes("{left}; {sent}; background; launch 3 icon; open form#a") == [:unseen, :right]
+}
+
+test "the same, if the screen that's finished was a linked draft, or had been finished already" {
+  two = "launch 1 icon; open home; open one#a 3; open two#b 2; open code#c"
+  linked = "{two}; background; launch 2 link two#b; open home; +50 discard two#b"
+  expect (outcomes(linked), losses(linked)) == ([home], "one#a 3/3")
+
+  again = "{two}; submit code; background; launch 2 icon; open home; +50 submit code#c"
+  expect (outcomes(again), losses(again)) == ([home], "one#a 3/3, two#b 2/2")
+}
+
 const typed = "{start}; fields form 4"
 const restarted = "{typed}; background; launch 2 recents"
 const continued = "{typed}; background; launch 1 recents"

@@ -23,6 +23,11 @@ pub data Visit {
 
 pub fn Visit.is_built(self) -> Bool { @presence is :live and not @is_torn_down }
 
+// It holds work that the user hasn't left. One that the app has closed is still being watched.
+fn Visit.is_at_stake(self) -> Bool {
+  @draft.watch is not none or (@presence.stays() and @draft.holds_work())
+}
+
 // Records what the log has shown of this screen's draft, if it was being watched.
 pub fn Visit.conclude(edit self, edit findings: Findings) {
   if @draft.end_watch() is some(watch) { findings.conclude(@place, watch) }
@@ -132,6 +137,13 @@ pub fn Stack.goals(self) -> List<Place> {
   if top.draft.is_finished and not shown.any(visit => visit.draft.holds_work()) { return [] }
   first = shown.find_last_where(visit => not visit.draft.is_finished) else return []
   shown[first..].map(visit => visit.place)
+}
+
+// The end of a path, from the top screen whose draft is still at stake. It's empty if none is.
+pub fn Stack.from_top_draft(self, path: [Place]) -> List<Place> {
+  drafts = @visits.filter_map(visit => if visit.is_at_stake() { visit.place } else { none })
+  first = path.find_last_where(place => drafts.has(place)) else return []
+  path[first..]
 }
 
 pub fn Stack.has_work(self) -> Bool { @visits.any(visit => visit.draft.holds_work()) }
