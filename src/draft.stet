@@ -212,8 +212,11 @@ pub fn Draft.forget_counts(edit self) {
   if edit @watch is some(watch) { watch.forget_counts() }
 }
 
-pub fn Draft.go_astray(edit self, return_id: Int) {
-  if edit @watch is some(watch) { watch.stake.return_id = return_id }
+// If the user may have left it by Back, what they saw of it is kept, in case its `close` comes.
+pub fn Draft.go_astray(edit self, return_id: Int?, may_be_left: Bool) {
+  edit watch = @watch else return
+  if not may_be_left { watch.forget_counts() }
+  if return_id is some(id) { watch.stake.return_id = id }
 }
 
 pub fn Draft.move_watch(edit self, from_return: Int, to_return: Int) {

@@ -15,6 +15,9 @@ pub data Lock {
 // coming or going.
 fn Phone.follow_lock(edit self, event: Event) {
   claim identical(self, Phone { ..old self, lock: @lock, rotated_at: @rotated_at })
+  claim if event.action is :close(_) and not @settings.ignores(event) {
+    @rotated_at == old @rotated_at
+  }
 
   (now, is_in_front) = (event.time, @away is none)
   match event.action {
@@ -24,7 +27,7 @@ fn Phone.follow_lock(edit self, event: Event) {
       @lock = Lock { screen: place.screen, since: now }
       if is_in_front { @rotated_at = none }
     }
-    :close(place) => if @lock?.screen == place.screen {
+    :close(place) => if @settings.ignores(event) and @lock?.screen == place.screen {
       if is_in_front or not @has_just_rotated(now) { @lift_lock(now) }
     }
     :rotate => if edit @lock is some(lock) { lock.was_turned = is_in_front }

@@ -317,6 +317,10 @@ fn Phone.pass_time(edit self, now: Moment) {
   }
 
   if @lock?.since is some(since) { @restart_clocks(since, now) }
+  prove every end: Moment {
+    if (old self).is_turning_until(end) { @is_turning_until(end) }
+  }
+
   if @rotating_until is some(end) and now > end { @end_rotation() }
   if @arrival is some(arrival) and arrival.is_over(now) { @end_arrival() }
   if @arrival is not none { return }
@@ -581,6 +585,9 @@ fn Phone.resume_screens(edit self) {
 
 // Or else it opens a screen first, and may have cleared any draft.
 fn Phone.start_afresh(edit self) {
+  claim @stack.is_arranged_as(old @stack)
+  claim @arrival?.deadline == old @arrival?.deadline
+
   edit arrival = @arrival else return
   if arrival.in_doubt.is_empty() { return }
   (arrival.in_doubt, arrival.goals) = ([], [])
@@ -751,13 +758,16 @@ fn Phone.strand_drafts(edit self, return_id: Int, goals: [Place], left: [Place])
   companions = watched + goals
   var closed = @stack.sweep()
   closed.retain(visit => visit.draft.watch is not none)
+  prove every pledge: Pledge {
+    if (old self).keeps(pledge) {
+      every visit in closed { visit.place != pledge.place }
+    }
+  }
+
   for edit visit in closed {
     // An older watch moves to this return, unless its screen was only opened after the launch.
     was_open = @findings.returns[return_id].path.has(visit.place)
-    if was_open { visit.draft.go_astray(return_id) }
-
-    // What the user saw of a screen stands, if its `close` goes on to show that they left it.
-    if not left.has(visit.place) { visit.draft.forget_counts() }
+    visit.draft.go_astray(if was_open { return_id } else { none }, left.has(visit.place))
     (visit.presence, visit.is_torn_down) = (:live, false)
     @strays.add(Stray { visit, companions })
   }
@@ -831,6 +841,9 @@ fn Phone.end_rotation(edit self) {
 
 fn Phone.open(edit self, place: Place, now: Moment) {
   claim @stack.covers(old @stack)
+  claim every end: Moment {
+    if (old self).is_turning_until(end) and end <= @settled(now) { @is_turning_until(end) }
+  }
 
   // Building a screen again isn't a new visit.
   claim if (old @stack.visits).any(visit => visit.place == place) {
@@ -931,6 +944,13 @@ spec fn Phone.has_closed(self, place: Place) -> Bool {
 fn Phone.close(edit self, place: Place, now: Moment) {
   claim if not (old self).is_ambiguous(place, place) and not (old self).has_just_rotated(now) {
     @has_closed(place)
+  }
+
+  // A rotation's own close leaves every screen where it was, with its draft, and settles nothing.
+  claim if (old self).has_just_rotated(now) {
+    @stack.is_arranged_as(old @stack)
+      and (every at, was in old @stack.visits { identical(@stack.visits[at].draft, was.draft) })
+      and identical(self, Phone { ..old self, stack: @stack })
   }
 
   if @has_just_rotated(now) {
@@ -1049,6 +1069,21 @@ fn Phone.finish(edit self, mentioned: Place, now: Moment) {
             echo_until: @settled(now),
           })
         }
+      }
+    }
+  }
+
+  // It doesn't end the check on another task's draft, or the judging of a return that has one.
+  claim every at, was in old @stack.visits {
+    if was.place.task is some(one) and mentioned.task is some(other) and one != other {
+      identical(@stack.visits[at], was)
+    }
+  }
+
+  claim if old @arrival?.return_id is some(id) {
+    every visit in @stack.visits {
+      if visit.draft.watch is not none and (old @findings).returns[id].path.has(visit.place) {
+        @arrival?.return_id == id
       }
     }
   }
