@@ -5,6 +5,10 @@
   clock alone, a quick PIN could get another verdict than a slow one, against rule 8. So for now, in front,
   the lock's own `close` always ends the cover, and the half second ends when a lock opens. If the phone was
   turned at the lock, and that hasn't been rebuilt since, the half second runs from the end of the cover.
+- **Should a submit with no task finish a missing draft through a screen that's only lying beneath it?** If
+  home has a field filled in, submitting anything with no task finishes home, and so the drafts that went
+  missing from above it (bug 3 in REVIEWS.md). That may break rule 14, but the log doesn't show that it's
+  another task, and a wizard's last step looks the same. For now rule 2 wins, and it's read as finished.
 
 ## Rules that must always hold
 1. Rotating the screen never counts as a process death or a new visit.
