@@ -21,7 +21,8 @@ pub data Arrival {
   goals: List<Place>,
   // A buried draft that a link has asked for. It's right to come back to that too.
   linked: Place? = none,
-  // So it is to the top draft that's left once the expected screen is finished, and those above it.
+  // Once the expected screen is finished, the top draft that's left and the screens above it are
+  // right too.
   fallbacks: List<Place> = [],
   deadline: Moment,
   front: Place? = none,

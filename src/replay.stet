@@ -653,7 +653,8 @@ fn Phone.watch_drafts(edit self, now: Moment) {
 }
 
 // A launch that isn't judged may have cleared any draft. But if it found the process alive, one
-// that's been unseen since a death is still that death's to answer for.
+// that's been unseen since a death is still that death's to answer for. The counts of screens that
+// may yet be resumed stay trusted.
 fn Phone.excuse_drafts(edit self, may_be_standing: Bool = false) {
   has_survived = may_be_standing or @arrival?.is_in_new_process != true
   for edit visit in @stack.visits {
