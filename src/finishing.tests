@@ -50,7 +50,8 @@ fn Trip.script(self) -> Text {
   lines.push(match @timing {
     :before_any_screen => "+50 {end}; +50 {land}"
     :on_top_screen(delay) => "+50 {@reopen(top)}; +{delay} {end}; +{delay} {land}"
-    :after_landing(delay) => "+50 {land}; +{delay} {end}"
+    // In a process that survived, the settling time runs from the launch.
+    :after_landing(delay) => "+0 {land}; +{delay} {end}"
   })
 
   // The user backs out as far as home, and never looks for the forms that the app left out.
