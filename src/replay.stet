@@ -323,6 +323,10 @@ fn Phone.pass_time(edit self, now: Moment) {
 
   if @rotating_until is some(end) and now > end { @end_rotation() }
   if @arrival is some(arrival) and arrival.is_over(now) { @end_arrival() }
+  prove every pledge: Pledge {
+    if (old self).keeps(pledge) { @keeps(pledge) }
+  }
+
   if @arrival is not none { return }
   @conclude_watches(watch => watch.is_decided(now))
   @findings.confirm_doubts(doubt => now > doubt.until)
