@@ -691,6 +691,11 @@ test "a step that never closes has still gone missing, and is checked afresh if 
   expect losses("{on_step}; +500 open list; fields form 1") == "form 3/4"
 }
 
+test "a form that survived is checked if Back uncovers it just as a wrong return settles" {
+  wrong = "{typed}; open help; open code; background; launch 1 icon; +0 open help"
+  expect losses("{wrong}; +{each(2000, 2999, 4000)} close help; +5 open form 0") == "form 4/4"
+}
+
 test "a close with no task is about the visit that the user has just gone back from" {
   two = "launch 1 icon; open item#1 3; open item#2 2; open code; background; launch 2 icon"
   back = "{two}; open item#2 2; +900 open item#1 3; +20 close item"
