@@ -965,10 +965,12 @@ fn Phone.close(edit self, place: Place, now: Moment) {
 
   at = @find_closing(place, now) else return @close_missing(place, now)
 
-  // The user has seen this screen and is leaving it, so its draft mustn't go astray.
+  // The user has seen this screen and is leaving it, so its draft mustn't go astray. Those beneath
+  // it have been hidden until now, and may yet be rebuilt.
   was_left = @arrival is some(arrival) and arrival.left.has(@stack.visits[at].place)
   if was_left or (@stack.front() == at and @is_front_steady(now)) {
     @stack.visits[at].conclude(edit @findings)
+    @stack.cover_drafts()
   }
 
   edit visit = @stack.visits[at]

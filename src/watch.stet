@@ -12,7 +12,7 @@ pub data Watch {
   stake: Stake,
   // Whether the fields have to be put back. On a screen that survived, they're simply still there.
   needs_refill: Bool,
-  // Another screen was on top once the return had settled, so this one may yet be rebuilt.
+  // Another screen was on top once the user could act, so this one may yet be rebuilt.
   is_covered: Bool = false,
   // Its settling time has been cut short, until it's rebuilt.
   is_overdue: Bool = false,
