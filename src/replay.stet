@@ -964,18 +964,21 @@ fn Phone.close(edit self, place: Place, now: Moment) {
   }
 
   at = @find_closing(place, now) else return @close_missing(place, now)
-
-  // The user has seen this screen and is leaving it, so its draft mustn't go astray. Those beneath
-  // it have been hidden until now, and may yet be rebuilt.
   was_left = @arrival is some(arrival) and arrival.left.has(@stack.visits[at].place)
-  if was_left or (@stack.front() == at and @is_front_steady(now)) {
-    @stack.visits[at].conclude(edit @findings)
-    @stack.cover_drafts()
-  }
+  if was_left or (@stack.front() == at and @is_front_steady(now)) { @back_out_of(at) }
 
   edit visit = @stack.visits[at]
   visit.presence = :closed
   @departures[place.screen] = Departure { place: visit.place, time: now }
+}
+
+// The user has seen this screen and is leaving it, so its draft mustn't go astray. Those beneath it
+// have been hidden until now, and may yet be rebuilt.
+fn Phone.back_out_of(edit self, at: Int) {
+  claim @stack.is_arranged_as(old @stack) and @stack.is_within(old @stack)
+
+  @stack.cover_drafts()
+  @stack.visits[at].conclude(edit @findings)
 }
 
 // Whether a return has shown the screen in front for long enough, with no rotation, that it's the
