@@ -1,14 +1,7 @@
 # Notes
 
 ## Open questions
-- **Is a `close` the rotation's own if an ignored lock comes or goes just after the `rotate`?** Going by the
-  clock alone, a quick PIN could get another verdict than a slow one, against rule 8. So for now, in front,
-  the lock's own `close` always ends the cover, and the half second ends when a lock opens. If the phone was
-  turned at the lock, and that hasn't been rebuilt since, the half second runs from the end of the cover.
-- **Should a submit with no task finish a missing draft through a screen that's only lying beneath it?** If
-  home has a field filled in, submitting anything with no task finishes home, and so the drafts that went
-  missing from above it (bug 3 in REVIEWS.md). That may break rule 14, but the log doesn't show that it's
-  another task, and a wizard's last step looks the same. For now rule 2 wins, and it's read as finished.
+None.
 
 ## Rules that must always hold
 1. Rotating the screen never counts as a process death or a new visit.
@@ -97,6 +90,9 @@ Where the log could mean either lost work or finished work, it's read as finishe
 - A second ignored screen takes the place of the first, and the cover ends when the second closes.
 - A rotation's settling time starts again after the cover too, and so does the time in which a submit
   or a discard cancels a low count.
+- In front, a lock's own `close` always ends the cover, and a rotation's half second ends when a lock opens.
+  If the phone was turned at the lock, and that hasn't been rebuilt since, the half second runs from the end
+  of the cover.
 - A launch that ends in a crash or `quit` while it's covered isn't judged either.
 - A launch that was left while covered waits for the next, even if the lock closes in the background.
 - If only a draft is covered when the user leaves, it goes on settling at the next launch. A low count
@@ -129,7 +125,7 @@ Where the log could mean either lost work or finished work, it's read as finishe
   time after a return, or the form isn't rebuilt until the user has left. A form that it rebuilds in the
   background loses every field that isn't put back.
 - A missing draft is finished by a submit or a discard of its task, or of a screen that was being
-  worked on with it.
+  worked on with it. For a submit with no task, that includes a screen with a draft that only lay beneath it.
 
 **The report**
 - Screens are ranked by fields lost, then drafts lost, then wrong screens, then name.
