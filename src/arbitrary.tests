@@ -30,8 +30,10 @@ type Kind =
   | quit
   | rotate
   | rebuild
+  | rebuild_top
   | open
   | close
+  | go_back
   | fields
   | save
   | submit
@@ -39,7 +41,7 @@ type Kind =
 
 pub type Line { kind: Kind, place: PlaceIndex, number: Small, delay: DelayIndex }
 
-fn Line.actions(self, index: Int) -> List<Action> {
+fn Line.actions(self, index: Int, previous: Place) -> List<Action> {
   place = places[@place]
   match @kind {
     :launch => [:launch("{@number}", :icon, none)]
@@ -50,8 +52,13 @@ fn Line.actions(self, index: Int) -> List<Action> {
     :quit => [:quit]
     :rotate => [:rotate]
     :rebuild => [:rotate, :close(place), :open(place, @number)]
+    // A rotation on a screen that has just opened, which closes every one and rebuilds only that.
+    :rebuild_top => [Action.open(place, @number), Action.rotate]
+      + places[..5].reversed().map(open => Action.close(open))
+      + [Action.open(place, @number)]
     :open => [:open(place, if @number == 0 { none } else { @number })]
     :close => [:close(place)]
+    :go_back => [:close(previous), :open(place, none)]
     :fields => [:fields(place, @number)]
     :save => [:save(place, @number)]
     :submit => [:submit(place)]
@@ -67,12 +74,14 @@ pub fn events_from(lines: [Line]) -> List<Event> {
     Line { kind: :open, place: 1, number: 3, delay: 3 },
   ]
 
-  var made = List<Event>(), time = Moment.epoch()
+  var made = List<Event>(), time = Moment.epoch(), previous = places[0]
   for index, line in opening + lines {
     time = time + delays[line.delay]
-    for action in line.actions(index) {
+    for action in line.actions(index, previous) {
       made.push(Event { time, action, source: Source { file: 0, line: made.size + 1 } })
     }
+
+    previous = places[line.place]
   }
 
   made

@@ -5,6 +5,7 @@ import ./findings { Findings }
 import ./ranking { Tally }
 import ./replay { Lock, Phone }
 import ./reproduction
+import ./stack { Stack }
 
 fn found(made: [Event]) -> Findings { replay.replay(made, settings) }
 
@@ -39,9 +40,14 @@ data Turns {
   is_unseen: Bool = false,
   // One came in the background, or just before a return, so its screens are kept indefinitely.
   keeps_screens: Bool = false,
+  // The screen that the user was on, and whether it has been opened since the latest.
+  front: Place? = none,
+  is_rebuilt: Bool = true,
+  // When each screen was last opened.
+  opened: Map<Place, Moment> = Map(),
 }
 
-fn Turns.note(edit self, event: Event) {
+fn Turns.note(edit self, event: Event, front: Place?) {
   now = event.time
   if @locked_at is some(since) and @settles_at is some(end) and since <= end {
     @settles_at = now + settings.settle
@@ -49,6 +55,8 @@ fn Turns.note(edit self, event: Event) {
 
   match event.action {
     :rotate => {
+      if now >= @tears_down_until { @front = front }
+      @is_rebuilt = false
       (@settles_at, @tears_down_until) = (now + settings.settle, now + 500ms)
       if @is_away { (@is_unseen, @keeps_screens) = (true, true) }
     }
@@ -57,7 +65,11 @@ fn Turns.note(edit self, event: Event) {
       if @is_away and now < @tears_down_until { @keeps_screens = true }
       (@is_away, @is_unseen) = (false, false)
     }
-    :open(place, _) => @locked_at = if place.screen == "pin" { now } else { none }
+    :open(place, _) => {
+      @locked_at = if place.screen == "pin" { now } else { none }
+      if @front == place { @is_rebuilt = true }
+      @opened[place] = now
+    }
     :close(place) if place.screen == "pin" => @locked_at = none
     else => {}
   }
@@ -79,6 +91,25 @@ fn Turns.owns(self, event: Event) -> Bool {
   }
 }
 
+// A rotation may rebuild its screens in any order in its half second, until it has got to the one
+// that the user was on, and while they're away.
+fn Turns.may_rebuild(self, stack: Stack, event: Event) -> Bool {
+  :open(place, _) = event.action else return false
+  if @is_away and stack.is_blank() { return true }
+  stack.visits.any(visit => visit.place == place and visit.is_torn_down)
+    and (event.time < @tears_down_until or not @is_rebuilt or (@is_away and @is_unseen))
+}
+
+// A screen that a rotation closed opens less than half a second after one beneath it.
+fn Turns.is_built_up_to(self, stack: Stack, event: Event) -> Bool {
+  :open(place, _) = event.action else return false
+  at = stack.find(place) else return false
+  stack.visits[at].is_torn_down
+    and stack.visits[..at].any(
+      visit => @opened.get(visit.place) is some(time) and event.time - time < 500ms
+    )
+}
+
 fn open_screens(phone: Phone) -> List<Place> {
   phone.stack.visits.filter(visit => visit.presence is :live | :dormant).map(visit => visit.place)
 }
@@ -90,10 +121,9 @@ test "the first difference that rotations make to the visits is to spare a rebui
   for event in events_from(lines) {
     // This one would give a return longer to settle, and so may fairly change what came back.
     if event.action is :rotate and turned.arrival is not none { continue }
-    turns.note(event)
-    is_rebuild = event.action is :open(place, _)
-      and ((turns.is_away and turned.stack.is_blank())
-        or turned.stack.visits.any(visit => visit.place == place and visit.is_torn_down))
+    is_rebuild = turns.may_rebuild(turned.stack, event)
+    is_built_up_to = turns.is_built_up_to(turned.stack, event)
+    turns.note(event, turned.stack.front_place())
     if not turns.owns(event) { still.take_event(event) }
     lock = turned.lock
     turned.take_event(event)
@@ -114,12 +144,19 @@ test "the first difference that rotations make to the visits is to spare a rebui
       // Without its rotation, a screen that's rebuilt closes those above it.
       if turns.is_unseen and turned.stack.path() != still.stack.path() { return }
       if is_rebuild and open_screens(turned) != open_screens(still) { return }
+
+      // Any other that the user opens is the one that they're on.
+      if event.action is :open(place, _) and place.screen != "pin" and not turns.is_away {
+        expect turned.stack.front_place() == place
+      }
+
       continue
     }
 
     expect turned.findings.visits.values().sum() == still.findings.visits.values().sum() - 1
 
     expect turns.keeps_screens
+      or is_built_up_to
       or is_prolonged
       or (turns.settles_at is some(end) and event.time <= end)
     return

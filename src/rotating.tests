@@ -133,3 +133,95 @@ test "a rotation that's interrupted just after a return hides nothing that eithe
   expect found.losses.map(loss => Int(loss.fields))
     == [had - first, first - second].filter(fields => fields > 0)
 }
+
+type Depth = Int where 0 <= it <= 2
+type Moments = Int where 0 <= it <= 4000  // in milliseconds, on either side of the settling time
+
+// Where the user is when the phone turns, and when they go back.
+type Setting = in_front | left_at_once | turned_while_away | all_while_away
+
+// The order in which going back is logged.
+type Order = close_first | open_first | open_only
+
+// A whole rotation, after which the user goes straight back from the top form to a lower screen.
+data Retreat { trip: Trip, setting: Setting, order: Order, wait: Moments, depth: Depth }
+
+fn Retreat.lines(self) -> List<Text> {
+  var lines: List<Text> = ["launch 1 icon"] + depths.map(depth => @trip.open(depth))
+  if @setting is :turned_while_away | :all_while_away { lines.push("background") }
+  lines.push("rotate")
+  if @setting is :left_at_once { lines.push("+0 background") }
+  lines += @trip.rotation().map(line => "+{@trip.gap} {line}")
+  if @setting is :left_at_once | :turned_while_away {
+    lines += ["+{500 + @trip.time_away} launch 1 recents", "+50 {@trip.open(top)}"]
+  }
+
+  (wait, close, open) = (500 + @wait, "close {@trip.label(top)}", @trip.open(@depth))
+  match @order {
+    :close_first => lines + ["+{wait} {close}", "+{@trip.gap} {open}"]
+    // In the background, it takes a `close` to tell this from the rest of the rotation.
+    :open_only if @setting is not :all_while_away => lines + ["+{wait} {open}"]
+    :open_first | :open_only => lines + ["+{wait} {open}", "+{@trip.gap} {close}"]
+  }
+}
+
+test "the forms that the user goes back past after a rotation are closed, and never lost" (
+  retreat: Retreat,
+  time_to_leave: Moments,
+) {
+  (trip, depth) = (retreat.trip, retreat.depth)
+  var lines = retreat.lines()
+  if retreat.setting is not :all_while_away { lines.push("+{time_to_leave} background") }
+  lines.push("+{trip.time_away} launch {if trip.absence is :survived { 1 } else { 2 }} recents")
+
+  // Every form is empty now, but only those that were still open have lost anything.
+  lines.push("+50 open {trip.label(depth)} 0")
+  lines += depths.reversed().filter(at => at < depth).map(at => "open {trip.label(at)} 0")
+  lines += depths.filter(at => at > depth).map(at => "open {trip.label(at)} 0")
+
+  found = replay.replay(events_of(lines.join("; ")), Settings {})
+  back = found.returns.last() else panic("no return")
+  expect back.path.map(place => place.label()) == depths[..=depth].map(at => trip.label(at))
+  expect found.returns.all(one => one.outcome is :right)
+  expect back.has_draft == trip.forms[..depth].any(form => form.had > 0)
+  expect found.losses.sum(loss => Int(loss.fields))
+    == trip.forms[..depth].sum(form => Int(form.had))
+}
+
+test "a form that the user goes back past and opens again has no draft, however soon after a rotation" (
+  retreat: Retreat,
+  time_to_reopen: Moments,
+  skips_ahead: Bool,
+) {
+  (trip, depth) = (retreat.trip, retreat.depth)
+  reopened = trip.label(if skips_ahead and depth == 0 { 2 } else { depth + 1 })
+  lines =
+    retreat.lines() + ["+{500 + time_to_reopen} open {reopened}", "launch 2 icon", "open menu"]
+
+  found = replay.replay(events_of(lines.join("; ")), Settings {})
+  back = found.returns.last() else panic("no return")
+  expect back.path.map(place => place.label())
+    == depths[..=depth].map(at => trip.label(at)) + [reopened]
+  expect found.losses.sum(loss => Int(loss.fields))
+    == trip.forms[..depth].sum(form => Int(form.had))
+}
+
+type Step = Int where 0 <= it <= 600  // in milliseconds, on either side of half a second
+
+test "an app may build its way up to a form that a rotation closed, at under half a second a step" (
+  trip: Trip,
+  closes_top: Bool,
+  steps: [Step; 2],
+) {
+  var lines: List<Text> = ["launch 1 icon"] + depths.map(depth => trip.open(depth))
+  lines += ["rotate"] + Trip { ..trip, style: :all_then_top }.rotation().map(line => "+5 {line}")
+  if closes_top { lines.push("close {trip.label(top)}") }
+  lines.push(trip.open(0))
+  for at, step in steps { lines.push("+{step} open {trip.label(at + 1)}") }
+  lines += ["launch 2 icon", "open menu"]
+
+  kept = steps.find_where(step => step >= 500) else steps.size
+  found = replay.replay(events_of(lines.join("; ")), Settings {})
+  expect found.visits.values().sum() == depths.size + (steps.size - kept) + 1
+  expect found.losses.sum(loss => Int(loss.fields)) == trip.forms[..kept].sum(form => Int(form.had))
+}
