@@ -1,12 +1,17 @@
 # Notes
 
 ## Open questions
-None.
+- **Is an `open` in the background ever going back, if nothing closes?** Once a rotation there has rebuilt the
+  top screen, it may still be rebuilding those beneath, and closing them would break rule 9. So for now it's
+  only going back if the top screen also closes, before that `open` or less than half a second after it.
+- **Is a screen a new visit if I go back past it, and open it again, all in a rotation's settling time?** It
+  would be without the rotation, but the app may only be slow, and rule 1 comes first. So for now it's the
+  same visit. Its draft is still discarded after the half second.
 
 ## Rules that must always hold
 1. Rotating the screen never counts as a process death or a new visit.
 2. Work that I submitted or discarded is never reported as lost. Nor is work that I left by Back, whichever
-   of its lines comes first.
+   of its lines comes first, or by going back past it, whether or not I'd turned the phone.
 3. A launch from a link to something else is never treated as a failed restoration, and no loss is put
    down to it.
 4. If I come back to the wrong screen or an emptied form, it's reported against the task that I left.
@@ -34,9 +39,11 @@ Where the log could mean either lost work or finished work, it's read as finishe
 - While a rotation or a return is settling, a screen that closes and reopens is the same visit.
 - A rotation goes on settling in the background, and after a return to the same process. But a screen
   that's closed at that return stays closed, unless the rotation was in the last half second.
-- A screen that a rotation rebuilds in the background doesn't close those above it. Nor does one that it
-  closed and rebuilds in front, within its half second or while the top screen is still closed, unless a
-  return is settling. Opening any other screen beneath is going back to it.
+- A screen that a rotation rebuilds in the background doesn't close those above it, until the top screen
+  has been rebuilt and has closed. Nor does one that it closed and rebuilds in front, within its half second
+  or while the user's screen has yet to be rebuilt, unless a return is settling. Opening any other screen
+  beneath is going back to it.
+- If an app builds its way up to a screen that a rotation closed, the others that it closed stay beneath it.
 - If a rotation closed the top screen before a return, that has shown nothing until a screen opens, or
   that one logs a count. If the return had already shown it, it's still the screen that's judged, but it
   has to be rebuilt to stay for its half second.
@@ -89,7 +96,7 @@ Where the log could mean either lost work or finished work, it's read as finishe
 - An ignored screen doesn't cover a fresh start: the first launch, or one after `quit` or a missing launch.
 - A second ignored screen takes the place of the first, and the cover ends when the second closes.
 - A rotation's settling time starts again after the cover too, and so does the time in which a submit
-  or a discard cancels a low count.
+  or a discard cancels a low count, and the half second in which an app may build its way up.
 - In front, a lock's own `close` always ends the cover, and a rotation's half second ends when a lock opens.
   If the phone was turned at the lock, and that hasn't been rebuilt since, the half second runs from the end
   of the cover.

@@ -244,6 +244,12 @@ pub fn Draft.excuse(edit self, has_survived: Bool) {
   if not has_survived { @is_stale = true }
 }
 
+// The user went back past it. If its screen opens again, only what's counted then is at stake.
+pub fn Draft.abandon(edit self) {
+  @excuse(has_survived: false)
+  @saved = none
+}
+
 // The user submitted it or threw it away.
 pub fn Draft.finish(edit self, settled: Moment) {
   claim @has_nothing_to_lose()

@@ -62,6 +62,7 @@ fn Phone.restart_clocks(edit self, since: Moment, now: Moment) {
   }
 
   if edit @rotating_until is some(end) { end = max(end, settled) }
+  if edit @reopening is some(latest) { latest.time = now }
   if edit @findings.returns.last() is some(latest) and since - latest.shown <= @settings.settle {
     latest.shown = now
   }

@@ -1,5 +1,5 @@
 // Follows one phone through its events.
-part locking, pledge, turning, updating
+part locking, passing, pledge, turning, updating
 
 import ./arrival { Arrival, glance, leads_elsewhere }
 import ./draft { Sent }
@@ -52,6 +52,8 @@ pub type Phone {
   rotated_at: Moment? = none,
   // The way to the front when the phone was last turned.
   turned_path: List<Place> = [],
+  turned_screen: TurnedScreen = TurnedScreen {},
+  reopening: Reopening? = none,
 }
   // Only a return with no outcome is being judged.
   claim if @arrival?.return_id is some(id) {
@@ -321,6 +323,7 @@ fn Phone.pass_time(edit self, now: Moment) {
     if (old self).is_turning_until(end) { @is_turning_until(end) }
   }
 
+  if @reopening is some(latest) and now - latest.time >= glance { @end_reopening() }
   if @rotating_until is some(end) and now > end { @end_rotation() }
   if @arrival is some(arrival) and arrival.is_over(now) { @end_arrival() }
   prove every pledge: Pledge {
@@ -343,18 +346,6 @@ fn Phone.has_just_rotated(self, now: Moment) -> Bool {
   @rotated_at is some(time) and now - time < glance
 }
 
-// Whether opening this screen is only the work of a rotation, and not a move back to it.
-fn Phone.is_rebuilt_by_turn(self, place: Place, now: Moment) -> Bool {
-  at = @stack.find(place) else return false
-  is_torn_down = @stack.visits[at].is_torn_down
-  if @away is some(away) and (away.was_rotated or @stack.is_blank()) {
-    return is_torn_down or @rotating_until is not none
-  }
-
-  // A return is judged by what it opens, even if that had been torn down.
-  @arrival is none and is_torn_down and (@stack.is_blank() or @has_just_rotated(now))
-}
-
 fn Phone.tidy(edit self) {
   claim if not (old self).is_rebuilding() {
     every visit in @stack.visits {
@@ -368,7 +359,7 @@ fn Phone.tidy(edit self) {
   claim @stack.is_within(old @stack)
 
   if @is_rebuilding() { return }
-  var closed = @stack.sweep()
+  var closed = @stack.sweep(spares_torn_down: @reopening is not none)
   for edit visit in closed { visit.conclude(edit @findings) }
 }
 
@@ -826,6 +817,7 @@ fn Phone.quit(edit self) {
 
 fn Phone.rotate(edit self, now: Moment) {
   if not @has_just_rotated(now) { @turned_path = @stack.path() }
+  @turned_screen = TurnedScreen {}
   end = @settled(now)
   @rotating_until = end
   @rotated_at = now
@@ -892,15 +884,9 @@ fn Phone.open(edit self, place: Place, now: Moment) {
       @stack.visits[at].conclude(edit @findings)
     }
 
-    if @is_rebuilt_by_turn(place, now) {
-      @stack.turn(at)
-      if @away is not none { @stack.visits[at].draft.turn_in_background() }
-    } else {
-      @go_back_to(at, now)
-    }
-
-    @stack.build(at)
+    @reopen(at, now)
     @stack.visits[at].draft.rebuild(settled)
+    if place == @turned_path.last() { @turned_screen = TurnedScreen { is_rebuilt: true } }
   } else {
     @findings.visits.increment(place.screen)
     if @run?.release is some(name) { @findings.usage_of(name).visits.increment(place.screen) }
@@ -910,16 +896,6 @@ fn Phone.open(edit self, place: Place, now: Moment) {
     visit.draft.rebuild(settled)
     @push(visit)
   }
-}
-
-fn Phone.go_back_to(edit self, at: Int, now: Moment) {
-  for above in @stack.visits[at + 1..] {
-    if above.presence is :live {
-      @departures[above.place.screen] = Departure { place: above.place, time: now }
-    }
-  }
-
-  @stack.displace_above(at)
 }
 
 // It goes beneath the screens that may yet be restored or turned around.
@@ -965,10 +941,12 @@ fn Phone.close(edit self, place: Place, now: Moment) {
 
   at = @find_closing(place, now) else return @close_missing(place, now)
   was_left = @arrival is some(arrival) and arrival.left.has(@stack.visits[at].place)
-  if was_left or (@stack.front() == at and @is_front_steady(now)) { @back_out_of(at) }
+  is_front = @stack.front() == at
+  if was_left or (is_front and @is_front_steady(now)) { @back_out_of(at) }
+  if is_front { @leave_front(@stack.visits[at], now) }
 
   edit visit = @stack.visits[at]
-  visit.presence = :closed
+  if visit.presence is :passed { visit.abandon(edit @findings) } else { visit.presence = :closed }
   @departures[place.screen] = Departure { place: visit.place, time: now }
 }
 
@@ -1047,7 +1025,13 @@ fn Phone.count(edit self, place: Place, filled: Count, now: Moment) {
   at = found else return
   settled = @settled(now)
   task = @stack.visits[at].place.task
-  if @away is none { @stack.visits[at].is_torn_down = false }
+  if @stack.visits[at].presence is :passed {
+    // The user has left it, so its count shows nothing about a return.
+    @stack.visits[at].conclude(edit @findings)
+  } else if @away is none {
+    @stack.visits[at].is_torn_down = false
+  }
+
   edit draft = @stack.visits[at].draft
   if task is some(name) and @finished_tasks.has(name) { draft.expect_finished(filled, now) }
   if @away is none {

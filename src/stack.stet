@@ -8,6 +8,8 @@ pub type Presence =
   | dormant  // It isn't built now, but may be built again.
   // A screen beneath it was built. It's closed, unless the app goes on to build upward.
   | displaced
+  // The same, but it's the user who has gone back, so the app only has half a second to do that.
+  | passed
   | closed  // It goes at the next sweep, unless it's built again first.
 
 fn Presence.stays(self) -> Bool { self is :live | :dormant }
@@ -23,6 +25,9 @@ pub data Visit {
 
 pub fn Visit.is_built(self) -> Bool { @presence is :live and not @is_torn_down }
 
+// A rotation closed it, and the app may be building its way up to it.
+fn Visit.may_be_built_up_to(self) -> Bool { @is_torn_down and @presence is :displaced | :passed }
+
 // It holds work that the user hasn't left. One that the app has closed is still being watched.
 fn Visit.is_at_stake(self) -> Bool {
   @draft.watch is not none or (@presence.stays() and @draft.holds_work())
@@ -31,6 +36,13 @@ fn Visit.is_at_stake(self) -> Bool {
 // Records what the log has shown of this screen's draft, if it was being watched.
 pub fn Visit.conclude(edit self, edit findings: Findings) {
   if @draft.end_watch() is some(watch) { findings.conclude(@place, watch) }
+}
+
+// The user has gone back past it. That doesn't undo a loss that they'd already seen.
+pub fn Visit.abandon(edit self, edit findings: Findings) {
+  @conclude(edit findings)
+  @draft.abandon()
+  @presence = :closed
 }
 
 // The bottom comes first. No place is in it twice.
@@ -224,7 +236,7 @@ pub fn Stack.build(edit self, at: Int) {
     if position == at {
       visit.presence = :live
       visit.is_torn_down = false
-    } else if position < at and visit.presence is :displaced {
+    } else if position < at and visit.presence is :displaced | :passed {
       visit.presence = :dormant
     }
   }
@@ -280,9 +292,13 @@ pub fn Stack.close_all(edit self) {
   for edit visit in @visits { visit.presence = :closed }
 }
 
-// Removes the closed and displaced visits, and returns them.
-pub fn Stack.sweep(edit self) -> List<Visit> {
-  closed = @visits.filter(visit => not visit.presence.stays())
-  @visits.retain(visit => visit.presence.stays())
+fn Visit.outlasts_sweep(self, spares_torn_down: Bool) -> Bool {
+  @presence.stays() or (spares_torn_down and @may_be_built_up_to())
+}
+
+// Removes the visits that have closed or been gone back past, and returns them.
+pub fn Stack.sweep(edit self, spares_torn_down: Bool = false) -> List<Visit> {
+  closed = @visits.filter(visit => not visit.outlasts_sweep(spares_torn_down))
+  @visits.retain(visit => visit.outlasts_sweep(spares_torn_down))
   closed
 }
