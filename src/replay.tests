@@ -263,6 +263,25 @@ test "a rotation at a lock keeps the screens beneath it, and the lock's close st
   expect outcomes("{locked}; +{each(200, 6000)} close pin; background") == [:right]
 }
 
+const left_turning =
+  "{typed}; launch 2 icon; open form 4; rotate; +900 background; +5 launch 2 icon"
+
+test "a return that's left while a rotation settles isn't judged by what closes afterward" {
+  closed = "{left_turning}; +5 background; +5 close form"
+  expect outcomes(
+    "{start}; rotate; +900 background; +5 launch 1 icon; +5 background; +5 close form"
+  ) == [:right]
+  expect visits_to("list", "{closed}; open list") == 1
+  expect stack_after("{closed}; +5 open news; save news 0") == "home list news"
+}
+
+test "nor does a wrong one forget the screens beneath" {
+  wrong =
+    "{typed}; open code; launch 2 icon; open form 4; +100 rotate; +900 background; +5 close form"
+  expect outcomes(wrong) == [:wrong(Place { screen: "form" })]
+  expect visits_to("list", "{wrong}; open list") == 1
+}
+
 test "a screen that's left after a rotation stays closed" {
   expect visits_to("form", "{start}; rotate; +900 close form; open form") == 2
   expect visits_to("form", "{start}; rotate; +900 open home; open form") == 2
