@@ -19,7 +19,7 @@ pub const places: List<Place> = [
 const delays = [0ms, 100ms, 1s, 10s, 2950ms]
 
 type Small = Int where 0 <= it <= 3
-type PlaceIndex = Int where 0 <= it <= 5
+pub type PlaceIndex = Int where 0 <= it <= 5
 type DelayIndex = Int where 0 <= it <= 4
 
 type Kind =

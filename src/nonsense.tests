@@ -1,5 +1,5 @@
 // Real logs have lines missing, doubled and out of order. These rules hold for any events at all.
-import ./arbitrary { Line, events_from, settings }
+import ./arbitrary { Line, PlaceIndex, events_from, settings }
 import ./events { Action, Event, Place, Via }
 import ./findings { Findings }
 import ./ranking { Tally }
@@ -135,11 +135,6 @@ test "the first difference that rotations make to the visits is to spare a rebui
     // In the background, a screen that opens with no rotation means that a launch is missing.
     if turned.findings.missing_launches < still.findings.missing_launches { return }
 
-    // A return that's left in the middle of a rotation goes on settling, so it's judged by what
-    // the app closes meanwhile.
-    is_prolonged = turned.arrival is not none and still.arrival is none
-    if is_prolonged and event.action is :close(_) and not turns.owns(event) { return }
-
     if turned.findings.visits == still.findings.visits {
       // Without its rotation, a screen that's rebuilt closes those above it.
       if turns.is_unseen and turned.stack.path() != still.stack.path() { return }
@@ -155,6 +150,8 @@ test "the first difference that rotations make to the visits is to spare a rebui
 
     expect turned.findings.visits.values().sum() == still.findings.visits.values().sum() - 1
 
+    // A return that's left in the middle of a rotation goes on settling.
+    is_prolonged = turned.arrival is not none and still.arrival is none
     expect turns.keeps_screens
       or is_built_up_to
       or is_prolonged
@@ -236,6 +233,42 @@ test "the same, and every return is judged the same, if the user leaves and retu
         == still.findings.returns.map(one => one.outcome)
     }
   }
+}
+
+test "a rotation that rebuilds nothing changes no verdict or screen, whatever closes once it's left" (
+  lines: List<Line>,
+  is_killed: Bool,
+  shown_at: PlaceIndex,
+  closed: List<PlaceIndex>,
+) {
+  shown = arbitrary.places[shown_at]
+  made = events_from(lines)
+  last = made[made.size - 1]
+  var phone = Phone(settings)
+  for event in made { phone.take_event(event) }
+
+  opens = phone.stack.path().map(place => Action.open(place, none))
+  phone = settled_after(phone, last, [Action.launch("last", :icon, none)] + opens)
+  now = Event { ..last, time: last.time + 1h }
+  back = Action.launch(if is_killed { "next" } else { "last" }, :icon, none)
+  for action in [:background, back, :open(shown, none)] {
+    phone.take_event(Event { ..now, action })
+  }
+
+  var twins = [phone, phone]
+  twins[0].take_event(Event { ..now, action: :rotate })
+  for edit twin in twins {
+    twin.take_event(Event { ..now, action: :background })
+    for at in closed {
+      twin.take_event(Event { ..now, time: now.time + 1s, action: :close(arbitrary.places[at]) })
+    }
+
+    twin = settled_after(twin, now, [])
+  }
+
+  expect open_screens(twins[0]) == open_screens(twins[1])
+  expect twins[0].findings.returns.map(one => one.outcome)
+    == twins[1].findings.returns.map(one => one.outcome)
 }
 
 fn found_after_an_hour(phone: Phone, last: Event, away: [Action], back: [Action]) -> Findings {
