@@ -64,7 +64,8 @@ Where the log could mean either lost work or finished work, it's read as finishe
 - A death with no `background` before it is taken for a crash. It's counted and judged like any other.
 - The settling time runs from the first screen that's shown. If the user leaves or the log ends
   sooner, the screen that was showing is judged. The right screen settles a return in half a second.
-- A rotation while a return is settling starts its settling time again.
+- A rotation while a return is settling starts its settling time again. If the user leaves while a rotation
+  is settling, a screen that then opens can still change the verdict, but one that only closes can't.
 - A launch that shows no screen isn't judged, and the task waits for the next launch.
 - Nothing has to come back if the top screen was submitted or discarded, and no other has a draft.
   A receipt that opens after the submit is expected back, like any screen, unless it's ignored.

@@ -15,6 +15,8 @@ pub data Arrival {
   in_doubt: List<Place> = [],
   // The user left an earlier launch at a lock, and its drafts are still being watched.
   was_left_locked: Bool = false,
+  // The user has left, and it only goes on so that a rotation can finish opening its screens.
+  is_left: Bool = false,
   // The return that this will decide, if there's one to judge.
   return_id: Int?,
   // The screens that it would be right to come back to.

@@ -57,7 +57,7 @@ fn Phone.go_back_to(edit self, at: Int, now: Moment) {
   // A return has its settling time to build upward, and so has a rotation that isn't yet done.
   is_turn_done = @turned_screen.is_rebuilt and not @has_just_rotated(now)
   if @arrival is not none or (@rotating_until is not none and not is_turn_done) {
-    return @stack.displace_above(at)
+    return @stack.displace_from(at + 1)
   }
 
   for edit visit in @stack.visits[at + 1..] {

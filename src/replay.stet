@@ -201,7 +201,7 @@ pub fn Phone.take_event(edit self, event: Event) {
   @follow_lock(event)
   if not @settings.ignores(event) { @apply(event) }
   @tidy()
-  @observe_front(event.time)
+  if @arrival?.is_left != true or event.action is :open(_, _) { @observe_front(event.time) }
 }
 
 // A screen that's torn down shows nothing, but that can't undo what the user saw before they left.
@@ -599,7 +599,7 @@ fn Phone.retry_return(edit self, via: Via, launch: Event) {
   came_back_in = @release_after(launch)
   time_away = @time_away(launch.time)
   edit arrival = @arrival else return
-  (arrival.front, arrival.landing, arrival.left) = (none, none, [])
+  (arrival.front, arrival.landing, arrival.left, arrival.is_left) = (none, none, [], false)
   if @lock is not none { arrival.was_left_locked = true }
   earlier_id = arrival.return_id else return
   earlier = @findings.returns[earlier_id]
@@ -731,7 +731,7 @@ fn Phone.end_arrival(edit self) {
   claim @stack.is_within(old @stack)
 
   arrival = @arrival else return
-  @stack.close_above_front()
+  if not arrival.is_left { @stack.close_above_front() }
   @stack.cover_drafts()
   @decide(arrival.outcome())
   @arrival = none
@@ -779,6 +779,15 @@ fn Phone.leave_screen(edit self) {
   if @lock is none and @arrival is some(arrival) and arrival.has_shown_a_screen() { @end_arrival() }
 }
 
+// The same, while a rotation may yet build upward. Whatever closes from now on, the screens beneath
+// the one that the user saw stay.
+fn Phone.leave_turning_screen(edit self) {
+  edit arrival = @arrival else return
+  if @lock is not none or arrival.is_left or not arrival.has_shown_a_screen() { return }
+  arrival.is_left = true
+  @stack.displace_from(@stack.depth())
+}
+
 fn Phone.background(edit self, now: Moment) {
   claim every end: Moment {
     if (old self).is_turning_until(end) { @is_turning_until(end) }
@@ -788,7 +797,7 @@ fn Phone.background(edit self, now: Moment) {
   if @away?.has_opened_a_screen == true { @abandon_lock() }
 
   // An app that's being turned around finishes that in the background.
-  if @rotating_until is none { @leave_screen() }
+  if @rotating_until is none { @leave_screen() } else { @leave_turning_screen() }
   @release_intact_drafts()
   if @away is some(away) {
     if not away.has_opened_a_screen { return }
@@ -903,7 +912,7 @@ fn Phone.push(edit self, take visit: Visit) {
   proved require if visit.draft.watch is some(watch) { @findings.may_blame(watch.stake) }
   proved require not @stack.holds(visit.place) and not @strays.waiting.has(visit.place)
 
-  at = if @arrival is none { @stack.height() } else { @stack.depth() }
+  at = if @arrival?.is_left == false { @stack.depth() } else { @stack.height() }
   @stack.visits.insert(at, visit)
 }
 

@@ -215,9 +215,9 @@ pub fn Stack.excuse_drafts_above(edit self, at: Int) {
   for edit visit in @visits[at + 1..] { visit.draft.excuse(visit.presence is :live) }
 }
 
-// Clears the way back to a visit. Those above it wait, since an app may rebuild from the bottom up.
-pub fn Stack.displace_above(edit self, at: Int) {
-  for edit visit in @visits[at + 1..] {
+// Clears the way back to a lower visit. These wait, since an app may rebuild from the bottom up.
+pub fn Stack.displace_from(edit self, first: Int) {
+  for edit visit in @visits[first..] {
     if visit.presence.stays() { visit.presence = :displaced }
   }
 }
