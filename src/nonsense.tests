@@ -43,11 +43,11 @@ data Turns {
   // The screen that the user was on, and whether it has been opened since the latest.
   front: Place? = none,
   is_rebuilt: Bool = true,
-  // When each screen was last opened.
-  opened: Map<Place, Moment> = Map(),
+  // For each screen, when one beneath it last opened.
+  approached: Map<Place, Moment> = Map(),
 }
 
-fn Turns.note(edit self, event: Event, front: Place?) {
+fn Turns.note(edit self, event: Event, stack: Stack) {
   now = event.time
   if @locked_at is some(since) and @settles_at is some(end) and since <= end {
     @settles_at = now + settings.settle
@@ -55,7 +55,7 @@ fn Turns.note(edit self, event: Event, front: Place?) {
 
   match event.action {
     :rotate => {
-      if now >= @tears_down_until { @front = front }
+      if now >= @tears_down_until { @front = stack.front_place() }
       @is_rebuilt = false
       (@settles_at, @tears_down_until) = (now + settings.settle, now + 500ms)
       if @is_away { (@is_unseen, @keeps_screens) = (true, true) }
@@ -68,7 +68,9 @@ fn Turns.note(edit self, event: Event, front: Place?) {
     :open(place, _) => {
       @locked_at = if place.screen == "pin" { now } else { none }
       if @front == place { @is_rebuilt = true }
-      @opened[place] = now
+      if stack.find(place) is some(at) {
+        for above in stack.visits[at + 1..] { @approached[above.place] = now }
+      }
     }
     :close(place) if place.screen == "pin" => @locked_at = none
     else => {}
@@ -96,18 +98,18 @@ fn Turns.owns(self, event: Event) -> Bool {
 fn Turns.may_rebuild(self, stack: Stack, event: Event) -> Bool {
   :open(place, _) = event.action else return false
   if @is_away and stack.is_blank() { return true }
-  stack.visits.any(visit => visit.place == place and visit.is_torn_down)
+  is_torn_down(stack, place)
     and (event.time < @tears_down_until or not @is_rebuilt or (@is_away and @is_unseen))
 }
 
 // A screen that a rotation closed opens less than half a second after one beneath it.
 fn Turns.is_built_up_to(self, stack: Stack, event: Event) -> Bool {
   :open(place, _) = event.action else return false
-  at = stack.find(place) else return false
-  stack.visits[at].is_torn_down
-    and stack.visits[..at].any(
-      visit => @opened.get(visit.place) is some(time) and event.time - time < 500ms
-    )
+  is_torn_down(stack, place) and @approached.get(place) is some(time) and event.time - time < 500ms
+}
+
+fn is_torn_down(stack: Stack, place: Place) -> Bool {
+  stack.visits.any(visit => visit.place == place and visit.is_torn_down)
 }
 
 fn open_screens(phone: Phone) -> List<Place> {
@@ -123,7 +125,7 @@ test "the first difference that rotations make to the visits is to spare a rebui
     if event.action is :rotate and turned.arrival is not none { continue }
     is_rebuild = turns.may_rebuild(turned.stack, event)
     is_built_up_to = turns.is_built_up_to(turned.stack, event)
-    turns.note(event, turned.stack.front_place())
+    turns.note(event, turned.stack)
     if not turns.owns(event) { still.take_event(event) }
     lock = turned.lock
     turned.take_event(event)

@@ -233,6 +233,7 @@ const unseen_form =
 test "a form that's unseen since a death is checked if it's built up to, and not if it's left" {
   back = "{unseen_form}; +{each(600, 2800, 9000)} close code; +5 open home"
   expect losses("{back}; +499 open form 0") == "form 4/4"
+  expect losses("{back}; +5 close home; +5 open form 0") == "form 4/4"
   expect losses("{back}; +500 open form 0") == ""
   expect losses("{back}; +5 fields form 0") == ""
 }
