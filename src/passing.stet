@@ -33,6 +33,15 @@ fn Phone.is_rebuilt_by_turn(self, place: Place, now: Moment) -> Bool {
 }
 
 fn Phone.reopen(edit self, at: Int, now: Moment) {
+  // Once a rotation is done, a user who opens a screen is on it, and has left every one above it.
+  claim if old @turned_screen.is_rebuilt
+      and not (old self).has_just_rotated(now)
+      and old @away is none
+      and old @arrival is none {
+    @stack.visits[at].is_built()
+      and every above in @stack.visits[at + 1..] { above.presence is :passed | :closed }
+  }
+
   place = copy @stack.visits[at].place
   is_torn_down = @stack.visits[at].is_torn_down
   is_turned = @is_rebuilt_by_turn(place, now)
@@ -48,6 +57,12 @@ fn Phone.reopen(edit self, at: Int, now: Moment) {
 }
 
 fn Phone.go_back_to(edit self, at: Int, now: Moment) {
+  claim if old @turned_screen.is_rebuilt
+      and not (old self).has_just_rotated(now)
+      and old @arrival is none {
+    every above in at + 1..@stack.visits.size { @stack.visits[above].presence is :passed | :closed }
+  }
+
   for above in @stack.visits[at + 1..] {
     if above.presence is :live {
       @departures[above.place.screen] = Departure { place: above.place, time: now }
@@ -79,6 +94,18 @@ fn Phone.leave_front(edit self, front: Visit, now: Moment) {
 
 // The app didn't go on upward, so the user has left the screens that they went back past.
 fn Phone.end_reopening(edit self) {
+  claim @stack.keeps_built(old @stack) and @stack.is_within(old @stack)
+  claim if (old self).is_rebuilding() { @stack.covers(old @stack) }
+  claim every was in old @stack.visits {
+    if was.presence is :passed {
+      every visit in @stack.visits {
+        if visit.place == was.place {
+          visit.presence is :closed and visit.draft.has_nothing_to_lose()
+        }
+      }
+    }
+  }
+
   @reopening = none
   for edit visit in @stack.visits {
     if visit.presence is :passed { visit.abandon(edit @findings) }

@@ -330,7 +330,15 @@ fn Phone.pass_time(edit self, now: Moment) {
     if (old self).keeps(pledge) { @keeps(pledge) }
   }
 
-  if @arrival is not none { return }
+  if @arrival is none { @settle_drafts(now) }
+}
+
+fn Phone.settle_drafts(edit self, now: Moment) {
+  proved require @arrival is none
+  claim @stack.keeps_built(old @stack)
+    and @stack.covers(old @stack)
+    and @stack.is_within(old @stack)
+
   @conclude_watches(watch => watch.is_decided(now))
   @findings.confirm_doubts(doubt => now > doubt.until)
 }

@@ -232,6 +232,10 @@ pub fn Stack.turn(edit self, at: Int) {
 }
 
 pub fn Stack.build(edit self, at: Int) {
+  claim every above in 0..@visits.size {
+    if above > at { @visits[above].presence == (old @visits)[above].presence }
+  }
+
   for position, edit visit in @visits {
     if position == at {
       visit.presence = :live
