@@ -43,6 +43,8 @@ Where the log could mean either lost work or finished work, it's read as finishe
   has been rebuilt and has closed. Nor does one that it closed and rebuilds in front, within its half second
   or while the user's screen has yet to be rebuilt, unless a return is settling. Opening any other screen
   beneath is going back to it.
+- A rotation is no longer waiting for the user's screen once one that's showing in front closes, as when it
+  never tore the top screen down, or showed another in its place.
 - If an app builds its way up to a screen that a rotation closed, the others that it closed stay beneath it.
 - If a rotation closed the top screen before a return, that has shown nothing until a screen opens, or
   that one logs a count. If the return had already shown it, it's still the screen that's judged, but it

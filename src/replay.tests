@@ -207,6 +207,8 @@ test "until the user's screen is rebuilt, a rotation keeps every screen however 
 test "the user can go back from a screen that a rotation left standing, or that only logs a count" {
   turn = each("rotate; +5 close form; +5 close home", "{tear_down}; +5 fields code 1")
   expect stack_after("{typed}; open code; {turn}; close code; +5 open home; background") == "home"
+  expect stack_after("{typed}; open code; {tear_down}; +5 open wide; close wide; +5 open home")
+    == "home"
 }
 
 test "going back a step at a time, and then past the rest, closes them all" {
