@@ -326,9 +326,6 @@ fn Phone.pass_time(edit self, now: Moment) {
   if @reopening is some(latest) and now - latest.time >= glance { @end_reopening() }
   if @rotating_until is some(end) and now > end { @end_rotation() }
   if @arrival is some(arrival) and arrival.is_over(now) { @end_arrival() }
-  prove every pledge: Pledge {
-    if (old self).keeps(pledge) { @keeps(pledge) }
-  }
 
   if @arrival is none { @settle_drafts(now) }
 }
