@@ -38,7 +38,8 @@ data Turns {
   tears_down_until: Moment = Moment.epoch(),
   // The latest came in the background, and the user is still away.
   is_unseen: Bool = false,
-  // One came in the background, or just before a return, so its screens are kept indefinitely.
+  // One came in the background or just before a return, or left a return with nothing to show, so
+  // its screens are kept indefinitely.
   keeps_screens: Bool = false,
   // The screen that the user was on, and whether it has been opened since the latest.
   front: Place? = none,
@@ -130,6 +131,12 @@ test "the first difference that rotations make to the visits is to spare a rebui
     lock = turned.lock
     turned.take_event(event)
     turns.note_lock(event, lock, turned.lock)
+
+    // A return that has only uncovered a torn-down screen has shown nothing, so it goes on
+    // settling.
+    if turned.stack.is_blank() and turned.arrival?.has_shown_a_screen() == false {
+      turns.keeps_screens = true
+    }
 
     // A count may be from a screen that's being torn down, or else from a missing one that's back.
     if event.action is :fields(_, _) and turned.stack.path() != still.stack.path() { return }

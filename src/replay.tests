@@ -285,6 +285,12 @@ test "nor does a wrong one forget the screens beneath" {
   expect visits_to("list", "{wrong}; open list") == 1
 }
 
+test "a return that only uncovers a screen that a rotation closed has shown nothing" {
+  back = "{code_rebuilt}; background; launch 1 icon; +5 close code"
+  expect outcomes("{back}; launch 2 icon; open code") == [:unseen, :right]
+  expect visits_to("form", "{back}; +5 close form; launch 2 icon; open form") == 1
+}
+
 test "a screen that's left after a rotation stays closed" {
   expect visits_to("form", "{start}; rotate; +900 close form; open form") == 2
   expect visits_to("form", "{start}; rotate; +900 open home; open form") == 2
