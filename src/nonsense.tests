@@ -141,6 +141,14 @@ test "the first difference that rotations make to the visits is to spare a rebui
     // A count may be from a screen that's being torn down, or else from a missing one that's back.
     if event.action is :fields(_, _) and turned.stack.path() != still.stack.path() { return }
 
+    // A form that a rotation empties in the background still has a draft for a link to lead to.
+    if turned.arrival?.linked is some(form)
+        and turned.stack.has_work_at(form)
+        and not still.stack.has_work_at(form)
+        and event.action is :launch(_, _, _) {
+      return
+    }
+
     // In the background, a screen that opens with no rotation means that a launch is missing.
     if turned.findings.missing_launches < still.findings.missing_launches { return }
 

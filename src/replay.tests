@@ -291,6 +291,13 @@ test "a return that only uncovers a screen that a rotation closed has shown noth
   expect visits_to("form", "{back}; +5 close form; launch 2 icon; open form") == 1
 }
 
+test "a link to a form that a rotation emptied in the background leads to its draft" {
+  away = "{start}; fields form 1; open code; background"
+  back = "launch 2 link form; +5 open form 0"
+  expect outcomes("{away}; rotate; +5 open form 0; {back}") == [:right]
+  expect outcomes("{away}; fields form 0; {back}") == [:elsewhere]
+}
+
 test "a screen that's left after a rotation stays closed" {
   expect visits_to("form", "{start}; rotate; +900 close form; open form") == 2
   expect visits_to("form", "{start}; rotate; +900 open home; open form") == 2
