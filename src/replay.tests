@@ -298,6 +298,12 @@ test "a link to a form that a rotation emptied in the background leads to its dr
   expect outcomes("{away}; fields form 0; {back}") == [:elsewhere]
 }
 
+test "a line with no task is about the visit that closed last, even while a rotation settles" {
+  two = "launch 1 icon; open home; open item#1; open item#2; {each("save home 0", "rotate")}"
+  ended = "{two}; +50 open item#2; +900 open item#1; +5 close item#1; +5 discard item"
+  expect losses("{ended}; open item#2 1; launch 2 icon; open item#2 0") == "item#2 1/1"
+}
+
 test "a screen that's left after a rotation stays closed" {
   expect visits_to("form", "{start}; rotate; +900 close form; open form") == 2
   expect visits_to("form", "{start}; rotate; +900 open home; open form") == 2
