@@ -1104,7 +1104,7 @@ fn Phone.finish(edit self, mentioned: Place, now: Moment) {
     }
   }
 
-  place = if @stack.find_mentioned(mentioned) is some(at) {
+  place = if @find_finishing(mentioned, now) is some(at) {
     @stack.visits[at].place
   } else {
     @departed(mentioned, now) else mentioned
@@ -1123,6 +1123,14 @@ fn Phone.finish(edit self, mentioned: Place, now: Moment) {
   @strays.finish(place, @stack.path().filter(step => step.may_share_task(place)))
 
   if @arrival is some(arrival) and arrival.is_ended_by(place) { @expect_other_draft() }
+}
+
+// A rotation keeps the visits that the user has left, but a line is still about the last to close.
+fn Phone.find_finishing(self, place: Place, now: Moment) -> Int? {
+  at = try @stack.find_mentioned(place)
+  if @arrival is not none or @stack.visits[at].presence.stays() { return at }
+  left = @departed(place, now) else return at
+  @stack.visits.find_where(visit => visit.place == left and place.refers_to(left)) else at
 }
 
 // The task that the app was coming back to is over. Unless that leaves another's draft, there's no

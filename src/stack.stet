@@ -12,7 +12,7 @@ pub type Presence =
   | passed
   | closed  // It goes at the next sweep, unless it's built again first.
 
-fn Presence.stays(self) -> Bool { self is :live | :dormant }
+pub fn Presence.stays(self) -> Bool { self is :live | :dormant }
 
 // One stay on a screen, which lasts however often the screen is rebuilt.
 pub data Visit {
