@@ -41,7 +41,7 @@ data Turns {
   // One came in the background or just before a return, or left a return with nothing to show, so
   // its screens are kept indefinitely.
   keeps_screens: Bool = false,
-  // The screen that the user was on, and whether it has been opened since the latest.
+  // The screen that the user was on, and whether it has been rebuilt since the latest.
   front: Place? = none,
   is_rebuilt: Bool = true,
   // For each screen, when one beneath it last opened.
@@ -68,8 +68,8 @@ fn Turns.note(edit self, event: Event, stack: Stack) {
     }
     :open(place, _) => {
       @locked_at = if place.screen == "pin" { now } else { none }
-      if @front == place { @is_rebuilt = true }
       if stack.find(place) is some(at) {
+        if @front == place { @is_rebuilt = true }
         for above in stack.visits[at + 1..] { @approached[above.place] = now }
       }
     }

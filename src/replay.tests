@@ -202,6 +202,9 @@ test "until the user's screen is rebuilt, a rotation keeps every screen however 
   expect stack_after("{turned}; open home; open list; background") == "home list form code"
   expect stack_after("{turned}; close code; +5 open home; background") == "home list form"
   expect stack_after("{code_rebuilt}; {tear_down}; open home; background") == "home list form code"
+
+  anew = "open home; rotate; +5 quit; +5 open home; +5 open form; +5 close form; +5 close home"
+  expect stack_after("{anew}; open home; background") == "home form"
 }
 
 test "the user can go back from a screen that a rotation left standing, or that only logs a count" {
