@@ -128,7 +128,7 @@ test "the first difference that rotations make to the visits is to spare a rebui
     is_built_up_to = turns.is_built_up_to(turned.stack, event)
     turns.note(event, turned.stack)
     if not turns.owns(event) { still.take_event(event) }
-    lock = turned.lock
+    (lock, has_shown_nothing) = (turned.lock, turned.arrival?.has_shown_a_screen() == false)
     turned.take_event(event)
     turns.note_lock(event, lock, turned.lock)
 
@@ -140,6 +140,14 @@ test "the first difference that rotations make to the visits is to spare a rebui
 
     // A count may be from a screen that's being torn down, or else from a missing one that's back.
     if event.action is :fields(_, _) and turned.stack.path() != still.stack.path() { return }
+
+    // The next launch takes over from it, and so isn't judged if that one wasn't.
+    if has_shown_nothing
+        and event.action is :launch(_, _, _)
+        and turned.arrival?.return_id is none
+        and still.arrival?.return_id is not none {
+      return
+    }
 
     // A form that a rotation empties in the background still has a draft for a link to lead to.
     if turned.arrival?.linked is some(form)

@@ -294,6 +294,12 @@ test "a return that only uncovers a screen that a rotation closed has shown noth
   expect visits_to("form", "{back}; +5 close form; launch 2 icon; open form") == 1
 }
 
+test "the launch that takes over from a link which showed nothing isn't judged either" {
+  linked = "launch 1 link offer; launch 2 icon; open home"
+  expect outcomes("{torn_down}; {linked}") == [:elsewhere]
+  expect outcomes("{typed}; background; {linked}") == [:elsewhere, home]
+}
+
 test "a link to a form that a rotation emptied in the background leads to its draft" {
   away = "{start}; fields form 1; open code; background"
   back = "launch 2 link form; +5 open form 0"
