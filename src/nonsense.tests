@@ -126,6 +126,10 @@ test "the first difference that rotations make to the visits is to spare a rebui
     if event.action is :rotate and turned.arrival is not none { continue }
     is_rebuild = turns.may_rebuild(turned.stack, event)
     is_built_up_to = turns.is_built_up_to(turned.stack, event)
+    has_emptied_draft = turns.is_away and turned.stack.visits.any(visit => {
+      visit.draft.holds_work() and not still.stack.has_work_at(visit.place)
+    })
+
     turns.note(event, turned.stack)
     if not turns.owns(event) { still.take_event(event) }
     (lock, has_shown_nothing) = (turned.lock, turned.arrival?.has_shown_a_screen() == false)
@@ -149,13 +153,10 @@ test "the first difference that rotations make to the visits is to spare a rebui
       return
     }
 
-    // A form that a rotation empties in the background still has a draft for a link to lead to.
-    if turned.arrival?.linked is some(form)
-        and turned.stack.has_work_at(form)
-        and not still.stack.has_work_at(form)
-        and event.action is :launch(_, _, _) {
-      return
-    }
+    // A form that a rotation empties in the background is still a draft, for a return to expect.
+    expects_more = turned.arrival?.goals != still.arrival?.goals
+      or turned.arrival?.linked != still.arrival?.linked
+    if has_emptied_draft and expects_more and event.action is :launch(_, _, _) { return }
 
     // In the background, a screen that opens with no rotation means that a launch is missing.
     if turned.findings.missing_launches < still.findings.missing_launches { return }

@@ -300,11 +300,15 @@ test "the launch that takes over from a link which showed nothing isn't judged e
   expect outcomes("{typed}; background; {linked}") == [:elsewhere, home]
 }
 
-test "a link to a form that a rotation emptied in the background leads to its draft" {
+test "a form that a rotation emptied in the background is still a draft, for a link or a return" {
   away = "{start}; fields form 1; open code; background"
   back = "launch 2 link form; +5 open form 0"
   expect outcomes("{away}; rotate; +5 open form 0; {back}") == [:right]
   expect outcomes("{away}; fields form 0; {back}") == [:elsewhere]
+
+  sent = "launch 1 icon; open form#7 1; open code#c; submit code#c; background"
+  expect outcomes("{sent}; rotate; +5 open form#7 0; launch 2 icon; open home") == [home]
+  expect outcomes("{sent}; fields form 0; launch 2 icon; open home") == []
 }
 
 test "a line with no task is about the visit that closed last, even while a rotation settles" {
