@@ -103,6 +103,14 @@ fn Turns.may_rebuild(self, stack: Stack, event: Event) -> Bool {
     and (event.time < @tears_down_until or not @is_rebuilt or (@is_away and @is_unseen))
 }
 
+// A lock starts the half second to build upward again.
+fn Turns.restart_approaches(edit self, lock: Lock?, now: Moment) {
+  since = lock?.since else return
+  for place, time in copy @approached {
+    if since - time < 500ms { @approached[place] = now }
+  }
+}
+
 // A screen that a rotation closed opens less than half a second after one beneath it.
 fn Turns.is_built_up_to(self, stack: Stack, event: Event) -> Bool {
   :open(place, _) = event.action else return false
@@ -125,6 +133,7 @@ test "the first difference that rotations make to the visits is to spare a rebui
     // This one would give a return longer to settle, and so may fairly change what came back.
     if event.action is :rotate and turned.arrival is not none { continue }
     is_rebuild = turns.may_rebuild(turned.stack, event)
+    turns.restart_approaches(turned.lock, event.time)
     is_built_up_to = turns.is_built_up_to(turned.stack, event)
     has_emptied_draft = turns.is_away and turned.stack.visits.any(visit => {
       visit.draft.holds_work() and not still.stack.has_work_at(visit.place)
