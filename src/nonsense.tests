@@ -125,6 +125,22 @@ fn open_screens(phone: Phone) -> List<Place> {
   phone.stack.visits.filter(visit => visit.presence is :live | :dormant).map(visit => visit.place)
 }
 
+// Two rules let a rotation change what the next launch has to bring back. A torn-down screen shows
+// nothing, so the last launch's task still waits. And a form that it empties is still a draft.
+fn leaves_other_task(turned: Phone, still: Phone) -> Bool {
+  is_waiting = turned.arrival?.has_shown_a_screen() == false
+  (is_waiting and still.arrival?.has_shown_a_screen() != false)
+    or turned.stack.visits.any(visit => {
+      visit.draft.left_behind() > visit.draft.unfinished()
+        and not still.stack.has_work_at(visit.place)
+    })
+}
+
+// Whether a launch is being judged, and the screens that would be right.
+fn expectation(phone: Phone) -> (Bool, List<Place>?, Place?) {
+  (phone.arrival?.return_id is not none, phone.arrival?.goals, phone.arrival?.linked)
+}
+
 test "the first difference that rotations make to the visits is to spare a rebuilt screen" (
   lines: List<Line>,
 ) {
@@ -135,13 +151,10 @@ test "the first difference that rotations make to the visits is to spare a rebui
     is_rebuild = turns.may_rebuild(turned.stack, event)
     turns.restart_approaches(turned.lock, event.time)
     is_built_up_to = turns.is_built_up_to(turned.stack, event)
-    has_emptied_draft = turns.is_away and turned.stack.visits.any(visit => {
-      visit.draft.holds_work() and not still.stack.has_work_at(visit.place)
-    })
-
+    may_expect_otherwise = event.action is :launch(_, _, _) and leaves_other_task(turned, still)
     turns.note(event, turned.stack)
     if not turns.owns(event) { still.take_event(event) }
-    (lock, has_shown_nothing) = (turned.lock, turned.arrival?.has_shown_a_screen() == false)
+    lock = turned.lock
     turned.take_event(event)
     turns.note_lock(event, lock, turned.lock)
 
@@ -154,18 +167,7 @@ test "the first difference that rotations make to the visits is to spare a rebui
     // A count may be from a screen that's being torn down, or else from a missing one that's back.
     if event.action is :fields(_, _) and turned.stack.path() != still.stack.path() { return }
 
-    // The next launch takes over from it, and so isn't judged if that one wasn't.
-    if has_shown_nothing
-        and event.action is :launch(_, _, _)
-        and turned.arrival?.return_id is none
-        and still.arrival?.return_id is not none {
-      return
-    }
-
-    // A form that a rotation empties in the background is still a draft, for a return to expect.
-    expects_more = turned.arrival?.goals != still.arrival?.goals
-      or turned.arrival?.linked != still.arrival?.linked
-    if has_emptied_draft and expects_more and event.action is :launch(_, _, _) { return }
+    if may_expect_otherwise and expectation(turned) != expectation(still) { return }
 
     // In the background, a screen that opens with no rotation means that a launch is missing.
     if turned.findings.missing_launches < still.findings.missing_launches { return }

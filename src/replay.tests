@@ -294,10 +294,12 @@ test "a return that only uncovers a screen that a rotation closed has shown noth
   expect visits_to("form", "{back}; +5 close form; launch 2 icon; open form") == 1
 }
 
-test "the launch that takes over from a link which showed nothing isn't judged either" {
+test "the launch that takes over from an unjudged one which showed nothing isn't judged either" {
   linked = "launch 1 link offer; launch 2 icon; open home"
   expect outcomes("{torn_down}; {linked}") == [:elsewhere]
   expect outcomes("{typed}; background; {linked}") == [:elsewhere, home]
+  expect outcomes("{torn_down}; launch 1 icon; discard form; launch 2 icon; open home")
+    == [:finished]
 }
 
 test "a form that a rotation emptied in the background is still a draft, for a link or a return" {
