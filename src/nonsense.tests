@@ -32,7 +32,6 @@ test "rotations change no count of deaths" (lines: List<Line>) {
 // What a log has shown of its rotations so far.
 data Turns {
   is_away: Bool = false,
-  locked_at: Moment? = none,
   settles_at: Moment? = none,
   // Half a second after the latest.
   tears_down_until: Moment = Moment.epoch(),
@@ -50,10 +49,6 @@ data Turns {
 
 fn Turns.note(edit self, event: Event, stack: Stack) {
   now = event.time
-  if @locked_at is some(since) and @settles_at is some(end) and since <= end {
-    @settles_at = now + settings.settle
-  }
-
   match event.action {
     :rotate => {
       if now >= @tears_down_until { @front = stack.front_place() }
@@ -66,14 +61,10 @@ fn Turns.note(edit self, event: Event, stack: Stack) {
       if @is_away and now < @tears_down_until { @keeps_screens = true }
       (@is_away, @is_unseen) = (false, false)
     }
-    :open(place, _) => {
-      @locked_at = if place.screen == "pin" { now } else { none }
-      if stack.find(place) is some(at) {
-        if @front == place { @is_rebuilt = true }
-        for above in stack.visits[at + 1..] { @approached[above.place] = now }
-      }
+    :open(place, _) => if stack.find(place) is some(at) {
+      if @front == place { @is_rebuilt = true }
+      for above in stack.visits[at + 1..] { @approached[above.place] = now }
     }
-    :close(place) if place.screen == "pin" => @locked_at = none
     else => {}
   }
 }
@@ -103,9 +94,10 @@ fn Turns.may_rebuild(self, stack: Stack, event: Event) -> Bool {
     and (event.time < @tears_down_until or not @is_rebuilt or (@is_away and @is_unseen))
 }
 
-// A lock starts the half second to build upward again.
-fn Turns.restart_approaches(edit self, lock: Lock?, now: Moment) {
+// A lock starts the settling time again, and the half second to build upward.
+fn Turns.restart_clocks(edit self, lock: Lock?, now: Moment) {
   since = lock?.since else return
+  if @settles_at is some(end) and since <= end { @settles_at = now + settings.settle }
   for place, time in copy @approached {
     if since - time < 500ms { @approached[place] = now }
   }
@@ -149,7 +141,7 @@ test "the first difference that rotations make to the visits is to spare a rebui
     // This one would give a return longer to settle, and so may fairly change what came back.
     if event.action is :rotate and turned.arrival is not none { continue }
     is_rebuild = turns.may_rebuild(turned.stack, event)
-    turns.restart_approaches(turned.lock, event.time)
+    turns.restart_clocks(turned.lock, event.time)
     is_built_up_to = turns.is_built_up_to(turned.stack, event)
     may_expect_otherwise = event.action is :launch(_, _, _) and leaves_other_task(turned, still)
     turns.note(event, turned.stack)
