@@ -140,6 +140,10 @@ test "the first difference that rotations make to the visits is to spare a rebui
   for event in events_from(lines) {
     // This one would give a return longer to settle, and so may fairly change what came back.
     if event.action is :rotate and turned.arrival is not none { continue }
+
+    // So would an earlier one's `close`, since what the return has shown then has to be rebuilt.
+    is_shown = turned.arrival?.has_shown_a_screen() == true and not turns.is_away
+    if is_shown and turns.owns(event) { continue }
     is_rebuild = turns.may_rebuild(turned.stack, event)
     turns.restart_clocks(turned.lock, event.time)
     is_built_up_to = turns.is_built_up_to(turned.stack, event)

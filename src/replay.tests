@@ -288,6 +288,12 @@ test "nor does a wrong one forget the screens beneath" {
   expect visits_to("list", "{wrong}; open list") == 1
 }
 
+test "a rotation's own close keeps a return settling, even if the rotation came before the launch" {
+  back = "{typed}; rotate; +5 launch 2 icon; +5 open form 4"
+  expect outcomes("{back}; +5 close form; +900 open home") == [home]
+  expect outcomes("{back}; +905 open home") == [:right]
+}
+
 test "a return that only uncovers a screen that a rotation closed has shown nothing" {
   back = "{code_rebuilt}; background; launch 1 icon; +5 close code"
   expect outcomes("{back}; launch 2 icon; open code") == [:unseen, :right]
