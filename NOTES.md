@@ -50,7 +50,8 @@ Where the log could mean either lost work or finished work, it's read as finishe
   that one logs a count. If the return had already shown it, it's still the screen that's judged, but it
   has to be rebuilt to stay for its half second.
 - A restored screen is taken to have its old stack beneath it.
-- A line about a screen that isn't open is ignored, unless it's a submit or a discard, or its draft is missing.
+- A line about a screen that isn't open is ignored, unless it's a submit or a discard, its draft is missing,
+  or it may still reopen as the same visit.
 - If a screen is open for several tasks, a line with no task is about the top one that's built. One that
   a rotation tore down counts as built, except for that rotation's closes, and for counts unless a return
   is settling in front.

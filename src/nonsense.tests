@@ -117,6 +117,10 @@ fn open_screens(phone: Phone) -> List<Place> {
   phone.stack.visits.filter(visit => visit.presence is :live | :dormant).map(visit => visit.place)
 }
 
+fn counted(phone: Phone, place: Place) -> Place? {
+  phone.stack.visits[try phone.stack.find_standing(place)].place
+}
+
 // Two rules let a rotation change what the next launch has to bring back. A torn-down screen shows
 // nothing, so the last launch's task still waits. And a form that it empties is still a draft.
 fn leaves_other_task(turned: Phone, still: Phone) -> Bool {
@@ -144,6 +148,12 @@ test "the first difference that rotations make to the visits is to spare a rebui
     // So would an earlier one's `close`, since what the return has shown then has to be rebuilt.
     is_shown = turned.arrival?.has_shown_a_screen() == true and not turns.is_away
     if is_shown and turns.owns(event) { continue }
+
+    // A count skips a torn-down visit, and may be from one that has closed and is reopening.
+    if event.action is :fields(place, _) and counted(turned, place) != counted(still, place) {
+      continue
+    }
+
     is_rebuild = turns.may_rebuild(turned.stack, event)
     turns.restart_clocks(turned.lock, event.time)
     is_built_up_to = turns.is_built_up_to(turned.stack, event)

@@ -294,6 +294,13 @@ test "a rotation's own close keeps a return settling, even if the rotation came 
   expect outcomes("{back}; +905 open home") == [:right]
 }
 
+test "a count with no task skips a torn-down visit, and one that's about to reopen keeps its own" {
+  two = "launch 1 icon; open item#1; open item#2; rotate"
+  expect drafts_after("{two}; +5 close item; +5 fields item 1") == [1, 0]
+  expect drafts_after("{start}; rotate; +900 close form; +5 fields form 1; +5 open form")
+    == [0, 0, 1]
+}
+
 test "a return that only uncovers a screen that a rotation closed has shown nothing" {
   back = "{code_rebuilt}; background; launch 1 icon; +5 close code"
   expect outcomes("{back}; launch 2 icon; open code") == [:unseen, :right]
