@@ -1,13 +1,5 @@
 # Notes
 
-## Open questions
-- **Is an `open` in the background ever going back, if nothing closes?** Once a rotation there has rebuilt the
-  top screen, it may still be rebuilding those beneath, and closing them would break rule 9. So for now it's
-  only going back if the top screen also closes, before that `open` or less than half a second after it.
-- **Is a screen a new visit if I go back past it, and open it again, all in a rotation's settling time?** It
-  would be without the rotation, but the app may only be slow, and rule 1 comes first. So for now it's the
-  same visit. Its draft is still discarded after the half second.
-
 ## Rules that must always hold
 1. Rotating the screen never counts as a process death or a new visit.
 2. Work that I submitted or discarded is never reported as lost. Nor is work that I left by Back, whichever
@@ -36,12 +28,15 @@ Where the log could mean either lost work or finished work, it's read as finishe
 **The stack**
 - A screen and its task are in the stack once. Opening it again goes back to it, and closes what was
   above it.
-- While a rotation or a return is settling, a screen that closes and reopens is the same visit.
+- While a rotation or a return is settling, a screen that closes and reopens is the same visit. So is one
+  that I go back past and reopen in a rotation's settling time, though its draft is still discarded after
+  the half second.
 - A rotation goes on settling in the background, and after a return to the same process. But a screen
   that's closed at that return stays closed, unless the rotation was in the last half second.
-- A screen that a rotation rebuilds in the background doesn't close those above it, until the top screen
-  has been rebuilt and has closed. Nor does one that it closed and rebuilds in front, within its half second
-  or while the user's screen has yet to be rebuilt, unless a return is settling. Opening any other screen
+- A screen that a rotation rebuilds in the background doesn't close those above it. It's only going back if
+  the top screen has been rebuilt and then closes, before that `open` or less than half a second after it.
+- In front, a screen that a rotation closed doesn't close those above it if it's rebuilt within the half
+  second, or while the user's screen has yet to be, unless a return is settling. Opening any other screen
   beneath is going back to it.
 - A rotation is no longer waiting for the user's screen once one that's showing in front closes, as when it
   never tore the top screen down, or showed another in its place.
