@@ -149,7 +149,7 @@ pub fn Draft.rebuild(edit self, settled: Moment) {
 }
 
 // A rotation is rebuilding the screen while the user is away, so it has to put every field back.
-pub fn Draft.turn_in_background(edit self) {
+pub fn Draft.rotate_in_background(edit self) {
   if @awaited_until() is none { @turned_with = @left_behind() }
 }
 

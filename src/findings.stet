@@ -15,7 +15,8 @@ pub type Outcome =
   | elsewhere     // The user followed a link to something else.
   | finished      // The task was finished before the app had settled, and left no other draft.
 
-pub type Rotation = while_away | on_return
+// When the phone was rotated, if that has to be a step of the return's reproduction.
+pub type RotationTiming = while_away | on_return
 
 // A link to one of the user's drafts, beneath the screen that they left.
 pub data DraftLink { target: Place, was_opened: Bool = false }
@@ -39,7 +40,7 @@ pub data Return {
   // The releases that were running when the task was left, and from this launch.
   left_in: Text?,
   came_back_in: Text?,
-  rotation: Rotation? = none,
+  rotation: RotationTiming? = none,
   outcome: Outcome = :unseen,
 }
 

@@ -6,8 +6,8 @@ pub data Lock {
   since: Moment,
   // It went while the user was away. The return that they left still waits for their next launch.
   is_lifted: Bool = false,
-  // The user has turned the phone at it, so its `close` may be the first of the rotation's.
-  was_turned: Bool = false,
+  // The user has rotated the phone at it, so its `close` may be the first of the rotation's.
+  was_rotated: Bool = false,
 }
 
 // How long the user takes over a lock mustn't decide whether a `close` is a rotation's own. So in
@@ -22,7 +22,7 @@ fn Phone.follow_lock(edit self, event: Event) {
   (now, is_in_front) = (event.time, @away is none)
   match event.action {
     :open(place, _) => if not @settings.ignores(event) {
-      if is_in_front or not @is_rebuilt_by_turn(place, now) { @lift_lock(now) }
+      if is_in_front or not @is_rebuilt_by_rotation(place, now) { @lift_lock(now) }
     } else if @lock is not none or @is_settling(now) {
       @lock = Lock { screen: place.screen, since: now }
       if is_in_front { @rotated_at = none }
@@ -30,7 +30,7 @@ fn Phone.follow_lock(edit self, event: Event) {
     :close(place) => if @settings.ignores(event) and @lock?.screen == place.screen {
       if is_in_front or not @has_just_rotated(now) { @lift_lock(now) }
     }
-    :rotate => if edit @lock is some(lock) { lock.was_turned = is_in_front }
+    :rotate => if edit @lock is some(lock) { lock.was_rotated = is_in_front }
     else => {}
   }
 }
@@ -42,7 +42,7 @@ fn Phone.is_settling(self, now: Moment) -> Bool {
 
 fn Phone.lift_lock(edit self, now: Moment) {
   if @away is none and @lock is some(lock) {
-    @rotated_at = if lock.was_turned { now } else { none }
+    @rotated_at = if lock.was_rotated { now } else { none }
   }
 
   if @away is none or @arrival is none { @lock = none }

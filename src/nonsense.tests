@@ -72,7 +72,7 @@ fn Turns.note(edit self, event: Event, stack: Stack) {
 // A lock that comes or goes in front ends the half second, or starts it again if it was turned.
 fn Turns.note_lock(edit self, event: Event, before: Lock?, after: Lock?) {
   if @is_away or before == after or event.action is not :open(_, _) | :close(_) { return }
-  is_restarted = after is none and before?.was_turned == true
+  is_restarted = after is none and before?.was_rotated == true
   @tears_down_until = event.time + if is_restarted { 500ms } else { 0ms }
 }
 

@@ -17,7 +17,7 @@ data Reopening {
 }
 
 // Whether opening this screen is only the work of a rotation, and not a move back to it.
-fn Phone.is_rebuilt_by_turn(self, place: Place, now: Moment) -> Bool {
+fn Phone.is_rebuilt_by_rotation(self, place: Place, now: Moment) -> Bool {
   at = @stack.find(place) else return false
   is_torn_down = @stack.visits[at].is_torn_down
   TurnedScreen { is_rebuilt, is_left } = @turned_screen
@@ -44,10 +44,10 @@ fn Phone.reopen(edit self, at: Int, now: Moment) {
 
   place = copy @stack.visits[at].place
   is_torn_down = @stack.visits[at].is_torn_down
-  is_turned = @is_rebuilt_by_turn(place, now)
-  if is_turned { @stack.turn(at) } else { @go_back_to(at, now) }
-  if @away is not none and (is_turned or is_torn_down) {
-    @stack.visits[at].draft.turn_in_background()
+  is_rotated = @is_rebuilt_by_rotation(place, now)
+  if is_rotated { @stack.tear_down_twins_above(at) } else { @go_back_to(at, now) }
+  if @away is not none and (is_rotated or is_torn_down) {
+    @stack.visits[at].draft.rotate_in_background()
   }
 
   @stack.build(at)

@@ -1,5 +1,5 @@
 // Follows one phone through its events.
-part locking, passing, pledge, turning, updating
+part locking, passing, pledge, rotation_proof, updating
 
 import ./arrival { Arrival, glance, leads_elsewhere }
 import ./draft { Sent }
@@ -144,10 +144,10 @@ pub fn Phone.take_event(edit self, event: Event) {
 
   // The screens that are built outlast a rotation, and its settling time.
   claim if event.action is :rotate {
-    @is_turning_until(@settled(event.time)) and @stack.keeps_built(old @stack)
+    @is_rotating_until(@settled(event.time)) and @stack.keeps_built(old @stack)
   }
 
-  claim @keeps_turning(old self, event)
+  claim @keeps_rotating(old self, event)
 
   claim if (old @findings).excuses_links() { @findings.excuses_links() }
   claim every id in (old @findings.returns.size)..@findings.returns.size {
@@ -247,10 +247,10 @@ fn Settings.ignores(self, event: Event) -> Bool {
 fn Phone.apply(edit self, event: Event) {
   proved require not @settings.ignores(event)
   claim if event.action is :rotate {
-    @is_turning_until(@settled(event.time)) and @stack.keeps_built(old @stack)
+    @is_rotating_until(@settled(event.time)) and @stack.keeps_built(old @stack)
   }
 
-  claim @keeps_turning(old self, event)
+  claim @keeps_rotating(old self, event)
   claim if event.action is :launch(process, via, _) and old @process != process {
     @is_excused_by(via)
   }
@@ -300,8 +300,8 @@ fn Phone.apply(edit self, event: Event) {
 fn Phone.pass_time(edit self, now: Moment) {
   claim @stack.keeps_built(old @stack)
   claim every end: Moment {
-    if (old self).is_turning_until(end) and now <= end {
-      @is_turning_until(end) and @stack.covers(old @stack)
+    if (old self).is_rotating_until(end) and now <= end {
+      @is_rotating_until(end) and @stack.covers(old @stack)
     }
   }
 
@@ -320,7 +320,7 @@ fn Phone.pass_time(edit self, now: Moment) {
 
   if @lock?.since is some(since) { @restart_clocks(since, now) }
   prove every end: Moment {
-    if (old self).is_turning_until(end) { @is_turning_until(end) }
+    if (old self).is_rotating_until(end) { @is_rotating_until(end) }
   }
 
   if @reopening is some(latest) and now - latest.time >= glance { @end_reopening() }
@@ -786,7 +786,7 @@ fn Phone.leave_screen(edit self) {
 
 // The same, while a rotation may yet build upward. Whatever closes from now on, the screens beneath
 // the one that the user saw stay.
-fn Phone.leave_turning_screen(edit self) {
+fn Phone.leave_rotating_screen(edit self) {
   edit arrival = @arrival else return
   if @lock is not none or arrival.is_left or not arrival.has_shown_a_screen() { return }
   arrival.is_left = true
@@ -795,14 +795,14 @@ fn Phone.leave_turning_screen(edit self) {
 
 fn Phone.background(edit self, now: Moment) {
   claim every end: Moment {
-    if (old self).is_turning_until(end) { @is_turning_until(end) }
+    if (old self).is_rotating_until(end) { @is_rotating_until(end) }
   }
 
   @resume_screens()
   if @away?.has_opened_a_screen == true { @abandon_lock() }
 
-  // An app that's being turned around finishes that in the background.
-  if @rotating_until is none { @leave_screen() } else { @leave_turning_screen() }
+  // An app that's being rotated finishes that in the background.
+  if @rotating_until is none { @leave_screen() } else { @leave_rotating_screen() }
   @release_intact_drafts()
   if @away is some(away) {
     if not away.has_opened_a_screen { return }
@@ -853,7 +853,7 @@ fn Phone.end_rotation(edit self) {
 fn Phone.open(edit self, place: Place, now: Moment) {
   claim @stack.covers(old @stack)
   claim every end: Moment {
-    if (old self).is_turning_until(end) and end <= @settled(now) { @is_turning_until(end) }
+    if (old self).is_rotating_until(end) and end <= @settled(now) { @is_rotating_until(end) }
   }
 
   // Building a screen again isn't a new visit.
@@ -912,7 +912,7 @@ fn Phone.open(edit self, place: Place, now: Moment) {
   }
 }
 
-// It goes beneath the screens that may yet be restored or turned around.
+// It goes beneath the screens that may yet be restored, or rebuilt by a rotation.
 fn Phone.push(edit self, take visit: Visit) {
   proved require if visit.draft.watch is some(watch) { @findings.may_blame(watch.stake) }
   proved require not @stack.holds(visit.place) and not @strays.waiting.has(visit.place)

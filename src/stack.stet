@@ -224,7 +224,7 @@ pub fn Stack.displace_from(edit self, first: Int) {
 
 // A rotation is rebuilding this visit, so those above it stay. Any that are on the same screen have
 // yet to be rebuilt, and mustn't be given its counts.
-pub fn Stack.turn(edit self, at: Int) {
+pub fn Stack.tear_down_twins_above(edit self, at: Int) {
   screen = @visits[at].place.screen
   for edit visit in @visits[at + 1..] {
     if visit.place.screen == screen { visit.is_torn_down = true }
