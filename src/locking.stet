@@ -14,9 +14,10 @@ pub data Lock {
 // front, the lock's `close` always ends it, and a rotation's half second never runs across its
 // coming or going.
 fn Phone.follow_lock(edit self, event: Event) {
-  claim identical(self, Phone { ..old self, lock: @lock, rotated_at: @rotated_at })
+  claim identical(self, Phone { ..old self, lock: @lock, rotation: @rotation })
+    and @rotation.differs_only_in_teardown(old @rotation)
   claim if event.action is :close(_) and not @settings.ignores(event) {
-    @rotated_at == old @rotated_at
+    @rotation.teardown_began == old @rotation.teardown_began
   }
 
   (now, is_in_front) = (event.time, @away is none)
@@ -25,10 +26,10 @@ fn Phone.follow_lock(edit self, event: Event) {
       if is_in_front or not @is_rebuilt_by_rotation(place, now) { @lift_lock(now) }
     } else if @lock is not none or @is_settling(now) {
       @lock = Lock { screen: place.screen, since: now }
-      if is_in_front { @rotated_at = none }
+      if is_in_front { @rotation.end_teardown() }
     }
     :close(place) => if @settings.ignores(event) and @lock?.screen == place.screen {
-      if is_in_front or not @has_just_rotated(now) { @lift_lock(now) }
+      if is_in_front or not @rotation.is_tearing_down(now) { @lift_lock(now) }
     }
     :rotate => if edit @lock is some(lock) { lock.was_rotated = is_in_front }
     else => {}
@@ -42,7 +43,7 @@ fn Phone.is_settling(self, now: Moment) -> Bool {
 
 fn Phone.lift_lock(edit self, now: Moment) {
   if @away is none and @lock is some(lock) {
-    @rotated_at = if lock.was_rotated { now } else { none }
+    if lock.was_rotated { @rotation.restart_teardown(now) } else { @rotation.end_teardown() }
   }
 
   if @away is none or @arrival is none { @lock = none }
@@ -61,8 +62,7 @@ fn Phone.restart_clocks(edit self, since: Moment, now: Moment) {
     arrival.front_since = now
   }
 
-  if edit @rotating_until is some(end) { end = max(end, settled) }
-  if edit @reopening is some(latest) { latest.time = now }
+  @rotation.restart_clocks(now, settled)
   if edit @findings.returns.last() is some(latest) and since - latest.shown <= @settings.settle {
     latest.shown = now
   }

@@ -5,6 +5,7 @@ import ./arrival { Arrival, glance, leads_elsewhere }
 import ./draft { Sent }
 import ./events { Count, Event, Place, Via }
 import ./findings { DraftLink, Findings, Loss, Outcome, Return }
+import ./rotation { Rotation, Scene }
 import ./stack { Stack, Visit }
 import ./strays { Stray, Strays }
 import ./watch { Watch }
@@ -46,14 +47,7 @@ pub type Phone {
   // Nothing settles while there's one.
   pub readonly lock: Lock? = none,
   last_locked: Moment? = none,
-  // Until then, a screen that closes and opens again is only being turned around.
-  rotating_until: Moment? = none,
-  // For half a second from then, a screen that closes is only being torn down.
-  rotated_at: Moment? = none,
-  // The way to the front when the phone was last turned.
-  turned_path: List<Place> = [],
-  turned_screen: TurnedScreen = TurnedScreen {},
-  reopening: Reopening? = none,
+  rotation: Rotation = Rotation(),
 }
   // Only a return with no outcome is being judged.
   claim if @arrival?.return_id is some(id) {
@@ -171,7 +165,7 @@ pub fn Phone.take_event(edit self, event: Event) {
   claim if event.action is :quit { @stack.visits.is_empty() }
   claim if event.action is :close(place)
       and not (old self).is_rebuilding()
-      and not (old self).has_just_rotated(event.time)
+      and not (old @rotation).is_tearing_down(event.time)
       and not @settings.ignores(event)
       and not (old self).is_ambiguous(place, place) {
     not @stack.holds(place) and not @strays.waiting.has(place)
@@ -266,7 +260,7 @@ fn Phone.apply(edit self, event: Event) {
   }
 
   claim if event.action is :close(place)
-      and not (old self).has_just_rotated(event.time)
+      and not (old @rotation).is_tearing_down(event.time)
       and not (old self).is_ambiguous(place, place) {
     @is_rebuilding() == (old self).is_rebuilding() and @has_closed(place)
   }
@@ -323,8 +317,8 @@ fn Phone.pass_time(edit self, now: Moment) {
     if (old self).is_rotating_until(end) { @is_rotating_until(end) }
   }
 
-  if @reopening is some(latest) and now - latest.time >= glance { @end_reopening() }
-  if @rotating_until is some(end) and now > end { @end_rotation() }
+  if @rotation.is_upward_step_overdue(now) { @end_building_upward() }
+  if @rotation.is_settling_due(now) { @settle_rotation() }
   if @arrival is some(arrival) and arrival.is_over(now) { @end_arrival() }
 
   if @arrival is none { @settle_drafts(now) }
@@ -344,12 +338,7 @@ fn Phone.settled(self, now: Moment) -> Moment { now + @settings.settle }
 
 fn Phone.time_away(self, now: Moment) -> Duration { now - (@away?.since else now) }
 
-fn Phone.is_rebuilding(self) -> Bool { @rotating_until is not none or @arrival is not none }
-
-// A screen that closes this soon after a rotation is being torn down, and not left by the user.
-fn Phone.has_just_rotated(self, now: Moment) -> Bool {
-  @rotated_at is some(time) and now - time < glance
-}
+fn Phone.is_rebuilding(self) -> Bool { @rotation.is_settling() or @arrival is not none }
 
 fn Phone.tidy(edit self) {
   claim if not (old self).is_rebuilding() {
@@ -364,7 +353,7 @@ fn Phone.tidy(edit self) {
   claim @stack.is_within(old @stack)
 
   if @is_rebuilding() { return }
-  var closed = @stack.sweep(spares_torn_down: @reopening is not none)
+  var closed = @stack.sweep(spares_torn_down: @rotation.is_building_upward())
   for edit visit in closed { visit.conclude(edit @findings) }
 }
 
@@ -428,8 +417,8 @@ fn Phone.come_to_front(edit self, is_known: Bool, has_survived: Bool, via: Via, 
   @resume_screens()
 
   // A process that survived may be partway through a rotation, which goes on after the launch.
-  if has_survived and @has_just_rotated(launch.time) { @stack.reinstate(@turned_path) }
-  rotating_until = @rotating_until
+  if has_survived and @rotation.is_tearing_down(launch.time) { @stack.reinstate(@rotation.path) }
+  settles_at = @rotation.settles_at
 
   // A lock with no return to judge behind it has no task to hand on to a new process.
   if not has_survived and @arrival is some(arrival) and arrival.return_id is none {
@@ -438,7 +427,7 @@ fn Phone.come_to_front(edit self, is_known: Bool, has_survived: Bool, via: Via, 
 
   @leave_screen()
   if @arrival is none { @begin_arrival(is_known, via, launch) } else { @retry_return(via, launch) }
-  if has_survived { @rotating_until = rotating_until } else { @lose_process() }
+  if has_survived { @rotation.resume_settling(settles_at) } else { @lose_process() }
   @away = none
   if @lock is not none or @arrival?.was_left_locked == true { @return_to_lock(has_survived) }
   @watch_drafts(launch.time)
@@ -520,7 +509,7 @@ spec fn Phone.adds_return(self, before: Phone, via: Via, launch: Event) -> Bool 
 
 // Nothing is judged unless the log shows how the user got here.
 fn Phone.begin_arrival(edit self, is_known: Bool, via: Via, launch: Event) {
-  proved require @arrival is none and @rotating_until is none
+  proved require @arrival is none and not @rotation.is_settling()
   claim @adds_return(old self, via, launch)
   claim @arrival is some(arrival) and every goal in arrival.goals { (old @stack).holds(goal) }
   claim (old @stack).covers(@stack)
@@ -725,9 +714,9 @@ fn Phone.decide(edit self, outcome: Outcome) {
 }
 
 fn Phone.end_arrival(edit self) {
-  claim @arrival is none and @rotating_until == old @rotating_until
+  claim @arrival is none and @rotation.settles_at == old @rotation.settles_at
   claim @stack.keeps_built(old @stack)
-  claim if old @rotating_until is not none
+  claim if (old @rotation).is_settling()
       and old @arrival is some(arrival)
       and arrival.is_on_goal() {
     @stack.covers(old @stack)
@@ -780,7 +769,7 @@ fn Phone.leave_screen(edit self) {
     @arrival is none and every visit in @stack.visits { (old @stack).holds(visit.place) }
   }
 
-  @end_rotation()
+  @settle_rotation()
   if @lock is none and @arrival is some(arrival) and arrival.has_shown_a_screen() { @end_arrival() }
 }
 
@@ -802,7 +791,7 @@ fn Phone.background(edit self, now: Moment) {
   if @away?.has_opened_a_screen == true { @abandon_lock() }
 
   // An app that's being rotated finishes that in the background.
-  if @rotating_until is none { @leave_screen() } else { @leave_rotating_screen() }
+  if @rotation.is_settling() { @leave_rotating_screen() } else { @leave_screen() }
   @release_intact_drafts()
   if @away is some(away) {
     if not away.has_opened_a_screen { return }
@@ -823,18 +812,15 @@ fn Phone.quit(edit self) {
   claim not @is_rebuilding() and every visit in @stack.visits { visit.presence is :closed }
 
   @abandon_lock()
-  @end_rotation()
+  @settle_rotation()
   @end_arrival()
   @stack.close_all()
   @process = none
 }
 
 fn Phone.rotate(edit self, now: Moment) {
-  if not @has_just_rotated(now) { @turned_path = @stack.path() }
-  @turned_screen = TurnedScreen {}
   end = @settled(now)
-  @rotating_until = end
-  @rotated_at = now
+  @rotation.begin(@stack, now, end)
   if edit @arrival is some(arrival) { arrival.deadline = end }
   if edit @away is some(away) {
     away.was_rotated = true
@@ -846,8 +832,22 @@ fn Phone.rotate(edit self, now: Moment) {
   }
 }
 
-fn Phone.end_rotation(edit self) {
-  if @rotating_until.take() is not none { @tidy() }
+fn Phone.settle_rotation(edit self) {
+  if not @rotation.is_settling() { return }
+  @rotation.end_settling()
+  @tidy()
+}
+
+// Whether opening this screen is only the work of a rotation, and not a move back to it.
+fn Phone.is_rebuilt_by_rotation(self, place: Place, now: Moment) -> Bool {
+  at = @stack.find(place) else return false
+  @rotation.is_rebuilding(@stack.visits[at], @scene(), now)
+}
+
+fn Phone.scene(self) -> Scene {
+  is_blank = @stack.is_blank()
+  if @away is some(away) and (away.was_rotated or is_blank) { return :unseen }
+  if @arrival is not none { :arriving } else if is_blank { :blank } else { :showing }
 }
 
 fn Phone.open(edit self, place: Place, now: Moment) {
@@ -877,7 +877,7 @@ fn Phone.open(edit self, place: Place, now: Moment) {
 
   @start_afresh()
   settled = @settled(now)
-  if edit @away is some(away) and @rotating_until is none { away.has_opened_a_screen = true }
+  if edit @away is some(away) and not @rotation.is_settling() { away.has_opened_a_screen = true }
 
   // However long the app took to start, its time to settle runs from its first screen.
   if edit @arrival is some(arrival) and not arrival.has_shown_a_screen() {
@@ -900,7 +900,6 @@ fn Phone.open(edit self, place: Place, now: Moment) {
 
     @reopen(at, now)
     @stack.visits[at].draft.rebuild(settled)
-    if place == @turned_path.last() { @turned_screen = TurnedScreen { is_rebuilt: true } }
   } else {
     @findings.visits.increment(place.screen)
     if @run?.release is some(name) { @findings.usage_of(name).visits.increment(place.screen) }
@@ -937,18 +936,18 @@ spec fn Phone.has_closed(self, place: Place) -> Bool {
 }
 
 fn Phone.close(edit self, place: Place, now: Moment) {
-  claim if not (old self).is_ambiguous(place, place) and not (old self).has_just_rotated(now) {
+  claim if not (old self).is_ambiguous(place, place) and not (old @rotation).is_tearing_down(now) {
     @has_closed(place)
   }
 
   // A rotation's own close leaves every screen where it was, with its draft, and settles nothing.
-  claim if (old self).has_just_rotated(now) {
+  claim if (old @rotation).is_tearing_down(now) {
     @stack.is_arranged_as(old @stack)
       and (every at, was in old @stack.visits { identical(@stack.visits[at].draft, was.draft) })
       and identical(self, Phone { ..old self, stack: @stack })
   }
 
-  if @has_just_rotated(now) {
+  if @rotation.is_tearing_down(now) {
     if @stack.find_standing(place) is some(at) { @stack.visits[at].is_torn_down = true }
     return
   }
@@ -976,7 +975,7 @@ fn Phone.back_out_of(edit self, at: Int) {
 // Whether a return has shown the screen in front for long enough, with no rotation, that it's the
 // user who leaves it.
 fn Phone.is_front_steady(self, now: Moment) -> Bool {
-  @arrival is some(arrival) and arrival.is_steady(now) and not @has_just_rotated(now)
+  @arrival is some(arrival) and arrival.is_steady(now) and not @rotation.is_tearing_down(now)
 }
 
 // If the user has just gone back from one visit of a screen to another, it's the first that closes.

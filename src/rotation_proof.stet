@@ -3,7 +3,7 @@ part of replay
 
 // Until `end`, nothing is swept from the stack.
 spec fn Phone.is_rotating_until(self, end: Moment) -> Bool {
-  @rotating_until is some(until)
+  @rotation.settles_at is some(until)
     and end <= until
     and if @arrival is some(arrival) { end <= arrival.deadline }
 }
