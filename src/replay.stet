@@ -1,6 +1,6 @@
 // Follows one phone through its events.
-part replay/launching, replay/linking, replay/locking, replay/passing, replay/pledge
-part replay/rotation_proof, replay/updating
+part replay/judging, replay/launching, replay/leaving, replay/linking, replay/locking
+part replay/passing, replay/pledge, replay/rotating, replay/rotation_proof, replay/updating
 
 import ./arrival { Arrival, glance, leads_elsewhere }
 import ./draft { Sent }
@@ -16,15 +16,6 @@ pub data Settings {
   settle: Duration = 3s,
   // Screens that only stand in the way for a moment, such as a splash or a PIN lock.
   ignored: List<Text> = [],
-}
-
-// The time since the app went to the background.
-data Away {
-  since: Moment,
-  was_rotated: Bool = false,
-  has_opened_a_screen: Bool = false,
-  // A launch is missing before it, so the stack can't be trusted.
-  follows_gap: Bool = false,
 }
 
 // When a screen was closed, or the user went back to one beneath it.
@@ -199,18 +190,6 @@ pub fn Phone.take_event(edit self, event: Event) {
   if @arrival?.is_left != true or event.action is :open(_, _) { @observe_front(event.time) }
 }
 
-// A screen that's torn down shows nothing, but that can't undo what the user saw before they left.
-fn Phone.observe_front(edit self, now: Moment) {
-  claim identical(@stack, old @stack) and @arrival?.return_id == old @arrival?.return_id
-
-  edit arrival = @arrival else return
-  if not @stack.is_blank() {
-    arrival.observe(@stack.front_place(), now)
-  } else if @away is none {
-    arrival.observe_blank(@stack.front_place(), now)
-  }
-}
-
 pub fn Phone.end_log(edit self) {
   claim @findings.doubts.is_empty()
 
@@ -325,19 +304,7 @@ fn Phone.pass_time(edit self, now: Moment) {
   if @arrival is none { @settle_drafts(now) }
 }
 
-fn Phone.settle_drafts(edit self, now: Moment) {
-  proved require @arrival is none
-  claim @stack.keeps_built(old @stack)
-    and @stack.covers(old @stack)
-    and @stack.is_within(old @stack)
-
-  @conclude_watches(watch => watch.is_decided(now))
-  @findings.confirm_doubts(doubt => now > doubt.until)
-}
-
 fn Phone.settled(self, now: Moment) -> Moment { now + @settings.settle }
-
-fn Phone.time_away(self, now: Moment) -> Duration { now - (@away?.since else now) }
 
 fn Phone.is_rebuilding(self) -> Bool { @rotation.is_settling() or @arrival is not none }
 
@@ -356,170 +323,6 @@ fn Phone.tidy(edit self) {
   if @is_rebuilding() { return }
   var closed = @stack.sweep(spares_torn_down: @rotation.is_building_upward())
   for edit visit in closed { visit.conclude(edit @findings) }
-}
-
-fn Phone.conclude_watches(edit self, is_due: fn(Watch) -> Bool) {
-  claim @stack.keeps_built(old @stack)
-  claim @stack.covers(old @stack)
-  claim @stack.is_within(old @stack)
-
-  for edit visit in @stack.visits {
-    if visit.draft.watch is some(watch) and is_due(watch) { visit.conclude(edit @findings) }
-  }
-}
-
-// These drafts came through the last return, so it isn't to blame for what happens to them next.
-fn Phone.release_intact_drafts(edit self) {
-  if @arrival is some(arrival) and (@lock is not none or arrival.was_left_locked) { return }
-  @conclude_watches(watch => watch.fate() is :intact)
-}
-
-// Records the outcome of the return that's being judged, if there is one. The first outcome stands.
-fn Phone.decide(edit self, outcome: Outcome) {
-  proved require outcome is not :elsewhere
-
-  edit arrival = @arrival else return
-  id = arrival.return_id.take() else return
-  edit back = @findings.returns[id]
-  back.outcome = outcome
-  if edit back.link is some(link) { link.was_opened = arrival.front == link.target }
-}
-
-fn Phone.end_arrival(edit self) {
-  claim @arrival is none and @rotation.settles_at == old @rotation.settles_at
-  claim @stack.keeps_built(old @stack)
-  claim if (old @rotation).is_settling()
-      and old @arrival is some(arrival)
-      and arrival.is_on_goal() {
-    @stack.covers(old @stack)
-  }
-
-  claim @stack.is_within(old @stack)
-
-  arrival = @arrival else return
-  if not arrival.is_left { @stack.close_above_front() }
-  @stack.cover_drafts()
-  @decide(arrival.outcome())
-  @arrival = none
-  if arrival.outcome() is :wrong(_) and arrival.return_id is some(id) {
-    @strand_drafts(id, arrival.goals, arrival.left)
-  }
-
-  @tidy()
-}
-
-// The app closed these screens or never rebuilt them, so their drafts weren't discarded.
-fn Phone.strand_drafts(edit self, return_id: Int, goals: [Place], left: [Place]) {
-  proved require @arrival is none
-  proved require 0 <= return_id < @findings.returns.size
-    and @findings.returns[return_id].outcome is :wrong(_)
-  claim @stack.keeps_built(old @stack)
-  claim @stack.is_within(old @stack)
-
-  watched = @stack.visits.filter_map(visit => visit.draft.watch.map(_ => visit.place))
-  companions = watched + goals
-  var closed = @stack.sweep()
-  closed.retain(visit => visit.draft.watch is not none)
-  prove every pledge: Pledge {
-    if (old self).keeps(pledge) {
-      every visit in closed { visit.place != pledge.place }
-    }
-  }
-
-  for edit visit in closed {
-    // An older watch moves to this return, unless its screen was only opened after the launch.
-    was_open = @findings.returns[return_id].path.has(visit.place)
-    visit.draft.go_astray(if was_open { return_id } else { none }, left.has(visit.place))
-    (visit.presence, visit.is_torn_down) = (:live, false)
-    @strays.add(Stray { visit, companions })
-  }
-}
-
-// The user stops looking, so whatever is on the screen now is what they got, unless it's locked.
-fn Phone.leave_screen(edit self) {
-  claim if old @arrival is none {
-    @arrival is none and every visit in @stack.visits { (old @stack).holds(visit.place) }
-  }
-
-  @settle_rotation()
-  if @lock is none and @arrival is some(arrival) and arrival.has_shown_a_screen() { @end_arrival() }
-}
-
-// The same, while a rotation may yet build upward. Whatever closes from now on, the screens beneath
-// the one that the user saw stay.
-fn Phone.leave_rotating_screen(edit self) {
-  edit arrival = @arrival else return
-  if @lock is not none or arrival.is_left or not arrival.has_shown_a_screen() { return }
-  arrival.is_left = true
-  @stack.displace_from(@stack.depth())
-}
-
-fn Phone.background(edit self, now: Moment) {
-  claim every end: Moment {
-    if (old self).is_rotating_until(end) { @is_rotating_until(end) }
-  }
-
-  @resume_screens()
-  if @away?.has_opened_a_screen == true { @abandon_lock() }
-
-  // An app that's being rotated finishes that in the background.
-  if @rotation.is_settling() { @leave_rotating_screen() } else { @leave_screen() }
-  @release_intact_drafts()
-  if @away is some(away) {
-    if not away.has_opened_a_screen { return }
-
-    // The app has been in use since it last left, so a launch is missing from the log.
-    @findings.missing_launches += 1
-    if @run?.release is some(name) { @findings.usage_of(name).missing_launches += 1 }
-  }
-
-  @away = Away {
-    since: now,
-    was_rotated: @away?.was_rotated == true,
-    follows_gap: @away is not none,
-  }
-}
-
-fn Phone.quit(edit self) {
-  claim not @is_rebuilding() and every visit in @stack.visits { visit.presence is :closed }
-
-  @abandon_lock()
-  @settle_rotation()
-  @end_arrival()
-  @stack.close_all()
-  @process = none
-}
-
-fn Phone.rotate(edit self, now: Moment) {
-  end = @settled(now)
-  @rotation.begin(@stack, now, end)
-  if edit @arrival is some(arrival) { arrival.deadline = end }
-  if edit @away is some(away) {
-    away.was_rotated = true
-  } else if edit @findings.returns.last() is some(latest)
-      and now - latest.shown <= @settings.settle {
-    latest.rotation = latest.rotation else :on_return
-  } else if @arrival is none {
-    @release_intact_drafts()
-  }
-}
-
-fn Phone.settle_rotation(edit self) {
-  if not @rotation.is_settling() { return }
-  @rotation.end_settling()
-  @tidy()
-}
-
-// Whether opening this screen is only the work of a rotation, and not a move back to it.
-fn Phone.is_rebuilt_by_rotation(self, place: Place, now: Moment) -> Bool {
-  at = @stack.find(place) else return false
-  @rotation.is_rebuilding(@stack.visits[at], @scene(), now)
-}
-
-fn Phone.scene(self) -> Scene {
-  is_blank = @stack.is_blank()
-  if @away is some(away) and (away.was_rotated or is_blank) { return :unseen }
-  if @arrival is not none { :arriving } else if is_blank { :blank } else { :showing }
 }
 
 fn Phone.open(edit self, place: Place, now: Moment) {
