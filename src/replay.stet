@@ -1,6 +1,7 @@
-// Follows one phone through its events.
-part replay/judging, replay/launching, replay/leaving, replay/linking, replay/locking
-part replay/passing, replay/pledge, replay/rotating, replay/rotation_proof, replay/updating
+// Follows one phone through its events. `Phone.apply` hands each to the part that has its rule.
+part replay/closing, replay/counting, replay/finishing, replay/going_back, replay/judging
+part replay/launching, replay/leaving, replay/linking, replay/locking, replay/opening, replay/pledge
+part replay/rotating, replay/rotation_proof, replay/updating
 
 import ./arrival { Arrival, glance, leads_elsewhere }
 import ./draft { Sent }
@@ -17,9 +18,6 @@ pub data Settings {
   // Screens that only stand in the way for a moment, such as a splash or a PIN lock.
   ignored: List<Text> = [],
 }
-
-// When a screen was closed, or the user went back to one beneath it.
-data Departure { place: Place, time: Moment }
 
 pub type Phone {
   settings: Settings,
@@ -323,299 +321,4 @@ fn Phone.tidy(edit self) {
   if @is_rebuilding() { return }
   var closed = @stack.sweep(spares_torn_down: @rotation.is_building_upward())
   for edit visit in closed { visit.conclude(edit @findings) }
-}
-
-fn Phone.open(edit self, place: Place, now: Moment) {
-  claim @stack.covers(old @stack)
-  claim every end: Moment {
-    if (old self).is_rotating_until(end) and end <= @settled(now) { @is_rotating_until(end) }
-  }
-
-  // Building a screen again isn't a new visit.
-  claim if (old @stack.visits).any(visit => visit.place == place) {
-    identical(@findings.visits, old @findings.visits)
-  }
-
-  claim every pledge: Pledge {
-    if (old self).keeps(pledge) and place != pledge.place { @keeps(pledge) }
-  }
-
-  claim every pledge: Pledge {
-    if (old self).keeps(pledge) and place == pledge.place and (old @stack).holds(place) {
-      @keeps(pledge.rebuilt(@settled(now)))
-    }
-  }
-
-  claim if not (old @stack).holds(place) { @findings.counts_a_visit(old @findings, place) }
-
-  claim every visit in @stack.visits { visit.place == place or (old @stack).holds(visit.place) }
-
-  @start_afresh()
-  settled = @settled(now)
-  if edit @away is some(away) and not @rotation.is_settling() { away.has_opened_a_screen = true }
-
-  // However long the app took to start, its time to settle runs from its first screen.
-  if edit @arrival is some(arrival) and not arrival.has_shown_a_screen() {
-    arrival.deadline = settled
-    if arrival.return_id is some(id) { @findings.returns[id].shown = now }
-  }
-
-  is_steady = @is_front_steady(now)
-  if edit @arrival is some(arrival) { arrival.note_open(place, is_steady) }
-
-  left = @departures.swap_remove(place.screen)
-  if @stack.find(place) is some(at) {
-    // The user got their draft back and left it, so they're starting afresh.
-    if left is some(departure)
-        and departure.place == place
-        and now - departure.time >= glance
-        and @stack.visits[at].draft.watch?.was_seen_whole() == true {
-      @stack.visits[at].conclude(edit @findings)
-    }
-
-    @reopen(at, now)
-    @stack.visits[at].draft.rebuild(settled)
-  } else {
-    @findings.visits.increment(place.screen)
-    if @run?.release is some(name) { @findings.usage_of(name).visits.increment(place.screen) }
-
-    var visit = @strays.remove(place) else Visit { place }
-    visit.draft.forget_counts()
-    visit.draft.rebuild(settled)
-    @push(visit)
-  }
-}
-
-// It goes beneath the screens that may yet be restored, or rebuilt by a rotation.
-fn Phone.push(edit self, take visit: Visit) {
-  proved require if visit.draft.watch is some(watch) { @findings.may_blame(watch.stake) }
-  proved require not @stack.holds(visit.place) and not @strays.waiting.has(visit.place)
-
-  at = if @arrival?.is_left == false { @stack.depth() } else { @stack.height() }
-  @stack.visits.insert(at, visit)
-}
-
-// The closed visit that a line with no task is about, when its screen is no longer in the stack. If
-// the screen has a missing draft too, the line is about that, unless it comes at once.
-fn Phone.departed(self, named: Place, now: Moment) -> Place? {
-  if named.task is not none or @strays.waiting.has(named) { return none }
-  left = try @departures.get(named.screen)
-  if @strays.waiting.has(left.place) { return none }
-  if @strays.latest(named.screen) is not none and now - left.time >= glance { return none }
-  left.place
-}
-
-spec fn Phone.has_closed(self, place: Place) -> Bool {
-  not @strays.waiting.has(place)
-    and every visit in @stack.visits { visit.place != place or visit.presence is :closed }
-}
-
-fn Phone.close(edit self, place: Place, now: Moment) {
-  claim if not (old self).is_ambiguous(place, place) and not (old @rotation).is_tearing_down(now) {
-    @has_closed(place)
-  }
-
-  // A rotation's own close leaves every screen where it was, with its draft, and settles nothing.
-  claim if (old @rotation).is_tearing_down(now) {
-    @stack.is_arranged_as(old @stack)
-      and (every at, was in old @stack.visits { identical(@stack.visits[at].draft, was.draft) })
-      and identical(self, Phone { ..old self, stack: @stack })
-  }
-
-  if @rotation.is_tearing_down(now) {
-    if @stack.find_standing(place) is some(at) { @stack.visits[at].is_torn_down = true }
-    return
-  }
-
-  at = @find_closing(place, now) else return @close_missing(place, now)
-  was_left = @arrival is some(arrival) and arrival.left.has(@stack.visits[at].place)
-  is_front = @stack.front() == at
-  if was_left or (is_front and @is_front_steady(now)) { @back_out_of(at) }
-  if is_front { @leave_front(@stack.visits[at], now) }
-
-  edit visit = @stack.visits[at]
-  if visit.presence is :passed { visit.abandon(edit @findings) } else { visit.presence = :closed }
-  @departures[place.screen] = Departure { place: visit.place, time: now }
-}
-
-// The user has seen this screen and is leaving it, so its draft mustn't go astray. Those beneath it
-// have been hidden until now, and may yet be rebuilt.
-fn Phone.back_out_of(edit self, at: Int) {
-  claim @stack.is_arranged_as(old @stack) and @stack.is_within(old @stack)
-
-  @stack.cover_drafts()
-  @stack.visits[at].conclude(edit @findings)
-}
-
-// Whether a return has shown the screen in front for long enough, with no rotation, that it's the
-// user who leaves it.
-fn Phone.is_front_steady(self, now: Moment) -> Bool {
-  @arrival is some(arrival) and arrival.is_steady(now) and not @rotation.is_tearing_down(now)
-}
-
-// If the user has just gone back from one visit of a screen to another, it's the first that closes.
-fn Phone.find_closing(self, place: Place, now: Moment) -> Int? {
-  arrival = @arrival else return @stack.find_mentioned(place)
-  left = @stack.visits.find_last_where(visit => {
-    visit.presence is :displaced and place.refers_to(visit.place) and arrival.left.has(visit.place)
-  })
-
-  if left is none or arrival.is_steady(now) { @stack.find_mentioned(place) } else { left }
-}
-
-// This discards a missing draft, but doesn't undo a loss that the user saw before they left it.
-fn Phone.close_missing(edit self, place: Place, now: Moment) {
-  if @departed(place, now) is not none { return }
-  var visit = @strays.remove_mentioned(place) else return
-  if visit.draft.watch?.fate() is some(:lost(_)) { visit.conclude(edit @findings) }
-}
-
-fn Phone.count(edit self, place: Place, filled: Count, now: Moment) {
-  // A user who's away can't move to another screen.
-  claim if old @away is not none and (old @stack).front_place() is some(front) {
-    @stack.front_place() == front
-  }
-
-  claim @stack.covers(old @stack)
-  claim every pledge: Pledge {
-    if (old self).keeps(pledge) and not place.refers_to(pledge.place) { @keeps(pledge) }
-  }
-
-  claim every pledge: Pledge {
-    if (old self).keeps(pledge)
-        and place.refers_to(pledge.place)
-        and not (old self).is_ambiguous(place, pledge.place)
-        and pledge.counted(filled, now) is some(next) {
-      @keeps(next)
-    }
-  }
-
-  // A screen that had only been covered isn't opened again when the user goes back to it. While
-  // they're away, it's still covered.
-  if @stack.find_mentioned(place) is none {
-    if @departed(place, now) is not none { return }
-    var visit = @strays.remove_mentioned(place) else return
-    visit.draft.forget_counts()
-
-    // A lock can't restart every missing draft's settling time, so however brief it is, it ends
-    // them.
-    if @last_locked is some(time) { visit.draft.stop_clocks(@settled(time)) }
-    if @away is not none and @stack.front() is some(front) {
-      @stack.visits.insert(front, visit)
-    } else {
-      @push(visit)
-    }
-  }
-
-  // A return may show a torn-down screen by logging its count.
-  is_arriving = @away is none and @arrival is not none
-  found = if is_arriving { @stack.find_mentioned(place) } else { @stack.find_standing(place) }
-  at = found else return
-  settled = @settled(now)
-  task = @stack.visits[at].place.task
-  if @stack.visits[at].presence is :passed {
-    // The user has left it, so its count shows nothing about a return.
-    @stack.visits[at].conclude(edit @findings)
-  } else if @away is none {
-    @stack.visits[at].is_torn_down = false
-  }
-
-  edit draft = @stack.visits[at].draft
-  if task is some(name) and @finished_tasks.has(name) { draft.expect_finished(filled, now) }
-  if @away is none {
-    draft.count_in_front(filled, now, settled)
-  } else {
-    draft.count_in_background(filled, now, settled)
-  }
-
-  if task is some(name) and draft.unfinished() > 0 { _ = @finished_tasks.swap_remove(name) }
-}
-
-fn Phone.save(edit self, place: Place, filled: Count) {
-  at = @stack.find_mentioned(place) else return
-  @stack.visits[at].draft.save(filled)
-}
-
-fn Phone.finish(edit self, mentioned: Place, now: Moment) {
-  // Finishing work never records a loss.
-  claim every place: Place {
-    @findings.losses_on(place) <= (old @findings).losses_on(place)
-  }
-
-  claim every place: Place {
-    if (old self).is_ended_by(mentioned, place) {
-      not @strays.waiting.has(place) and every at, visit in @stack.visits {
-        if visit.place == place {
-          visit.draft.is_only(Sent {
-            shown: (old @stack).visits[at].draft.filled,
-            echo_until: @settled(now),
-          })
-        }
-      }
-    }
-  }
-
-  // It doesn't end the check on another task's draft, or the judging of a return that has one.
-  claim every at, was in old @stack.visits {
-    if was.place.task is some(one) and mentioned.task is some(other) and one != other {
-      identical(@stack.visits[at], was)
-    }
-  }
-
-  claim if old @arrival?.return_id is some(id) {
-    every visit in @stack.visits {
-      if visit.draft.watch is not none and (old @findings).returns[id].path.has(visit.place) {
-        @arrival?.return_id == id
-      }
-    }
-  }
-
-  claim @stack.visits.size == old @stack.visits.size
-  claim every pledge: Pledge {
-    if (old self).keeps(pledge)
-        and not (pledge.sent is some(sent) and @settled(now) < sent.echo_until) {
-      @keeps(pledge)
-    }
-  }
-
-  place = if @find_finishing(mentioned, now) is some(at) {
-    @stack.visits[at].place
-  } else {
-    @departed(mentioned, now) else mentioned
-  }
-
-  // A draft that has been seen whole came back, however soon it's finished.
-  for visit in @stack.visits {
-    if visit.place.may_share_task(place) and visit.draft.watch is some(watch) {
-      @findings.note_if_whole(visit.place, watch)
-    }
-  }
-
-  @stack.finish(place, @settled(now))
-  if place.task is some(name) { @finished_tasks.add(name) }
-  @findings.doubts.retain(doubt => now > doubt.until or not doubt.loss.place.may_share_task(place))
-  @strays.finish(place, @stack.path().filter(step => step.may_share_task(place)))
-
-  if @arrival is some(arrival) and arrival.is_ended_by(place) { @expect_other_draft() }
-}
-
-// A rotation keeps the visits that the user has left, but a line is still about the last to close.
-fn Phone.find_finishing(self, place: Place, now: Moment) -> Int? {
-  at = try @stack.find_mentioned(place)
-  if @arrival is not none or @stack.visits[at].presence.stays() { return at }
-  left = @departed(place, now) else return at
-  @stack.visits.find_where(visit => visit.place == left and place.refers_to(left)) else at
-}
-
-// The task that the app was coming back to is over. Unless that leaves another's draft, there's no
-// screen left to expect.
-fn Phone.expect_other_draft(edit self) {
-  edit arrival = @arrival else return
-  id = arrival.return_id else return
-  fallbacks = @stack.from_top_draft(@findings.returns[id].path)
-  if fallbacks.is_empty() {
-    @decide(if arrival.is_on_goal() { :right } else { :finished })
-  } else {
-    arrival.fallbacks = fallbacks
-  }
 }

@@ -1,24 +1,5 @@
-// Going back to a screen, past those above it, and telling that from the work of a rotation.
+// Going back to a screen, past those above it.
 part of replay
-
-fn Phone.reopen(edit self, at: Int, now: Moment) {
-  // Once a rotation is done, a user who opens a screen is on it, and has left every one above it.
-  claim if (old @rotation).is_done(now) and old @away is none and old @arrival is none {
-    @stack.visits[at].is_built()
-      and every above in @stack.visits[at + 1..] { above.presence is :passed | :closed }
-  }
-
-  place = copy @stack.visits[at].place
-  is_torn_down = @stack.visits[at].is_torn_down
-  is_rotated = @is_rebuilt_by_rotation(place, now)
-  if is_rotated { @stack.tear_down_twins_above(at) } else { @go_back_to(at, now) }
-  if @away is not none and (is_rotated or is_torn_down) {
-    @stack.visits[at].draft.rotate_in_background()
-  }
-
-  @stack.build(at)
-  @rotation.note_reopened(@stack, at, now)
-}
 
 fn Phone.go_back_to(edit self, at: Int, now: Moment) {
   claim if (old @rotation).is_done(now) and old @arrival is none {
