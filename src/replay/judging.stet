@@ -1,6 +1,19 @@
 // Judging a return by the screen that it settles on, and the drafts that came through it.
 part of replay
 
+fn Phone.note_open_on_arrival(edit self, place: Place, now: Moment) {
+  (settled, is_steady) = (@settled(now), @is_front_steady(now))
+  edit arrival = @arrival else return
+
+  // However long the app took to start, its time to settle runs from its first screen.
+  if not arrival.has_shown_a_screen() {
+    arrival.deadline = settled
+    if arrival.return_id is some(id) { @findings.returns[id].shown = now }
+  }
+
+  arrival.note_open(place, is_steady)
+}
+
 // A screen that's torn down shows nothing, but that can't undo what the user saw before they left.
 fn Phone.observe_front(edit self, now: Moment) {
   claim identical(@stack, old @stack) and @arrival?.return_id == old @arrival?.return_id

@@ -27,8 +27,7 @@ fn Phone.background(edit self, now: Moment) {
     if not away.has_opened_a_screen { return }
 
     // The app has been in use since it last left, so a launch is missing from the log.
-    @findings.missing_launches += 1
-    if @run?.release is some(name) { @findings.usage_of(name).missing_launches += 1 }
+    @record_missing_launch()
   }
 
   @away = Away {
@@ -36,6 +35,11 @@ fn Phone.background(edit self, now: Moment) {
     was_rotated: @away?.was_rotated == true,
     follows_gap: @away is not none,
   }
+}
+
+// With no rotation to explain it, a screen that opens shows that the app is in use.
+fn Phone.note_open_while_away(edit self) {
+  if edit @away is some(away) and not @rotation.is_settling() { away.has_opened_a_screen = true }
 }
 
 // The user stops looking, so whatever is on the screen now is what they got, unless it's locked.

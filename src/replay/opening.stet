@@ -27,48 +27,25 @@ fn Phone.open(edit self, place: Place, now: Moment) {
   claim every visit in @stack.visits { visit.place == place or (old @stack).holds(visit.place) }
 
   @start_afresh()
-  settled = @settled(now)
-  if edit @away is some(away) and not @rotation.is_settling() { away.has_opened_a_screen = true }
-
-  // However long the app took to start, its time to settle runs from its first screen.
-  if edit @arrival is some(arrival) and not arrival.has_shown_a_screen() {
-    arrival.deadline = settled
-    if arrival.return_id is some(id) { @findings.returns[id].shown = now }
-  }
-
-  is_steady = @is_front_steady(now)
-  if edit @arrival is some(arrival) { arrival.note_open(place, is_steady) }
-
-  left = @departures.swap_remove(place.screen)
+  @note_open_while_away()
+  @note_open_on_arrival(place, now)
+  departure = @departures.swap_remove(place.screen)
   if @stack.find(place) is some(at) {
-    // The user got their draft back and left it, so they're starting afresh.
-    if left is some(departure)
-        and departure.place == place
-        and now - departure.time >= glance
-        and @stack.visits[at].draft.watch?.was_seen_whole() == true {
-      @stack.visits[at].conclude(edit @findings)
-    }
-
+    if departure is some(last) { @end_check_if_left_whole(at, last, now) }
     @reopen(at, now)
-    @stack.visits[at].draft.rebuild(settled)
   } else {
-    @findings.visits.increment(place.screen)
-    if @run?.release is some(name) { @findings.usage_of(name).visits.increment(place.screen) }
-
-    var visit = @strays.remove(place) else Visit { place }
-    visit.draft.forget_counts()
-    visit.draft.rebuild(settled)
-    @push(visit)
+    @begin_visit(place, now)
   }
 }
 
-// It goes beneath the screens that may yet be restored, or rebuilt by a rotation.
-fn Phone.push(edit self, take visit: Visit) {
-  proved require if visit.draft.watch is some(watch) { @findings.may_blame(watch.stake) }
-  proved require not @stack.holds(visit.place) and not @strays.waiting.has(visit.place)
-
-  at = if @arrival?.is_left == false { @stack.depth() } else { @stack.height() }
-  @stack.visits.insert(at, visit)
+// The user got their draft back and left it, so they're starting afresh.
+fn Phone.end_check_if_left_whole(edit self, at: Int, departure: Departure, now: Moment) {
+  edit visit = @stack.visits[at]
+  if departure.place == visit.place
+      and now - departure.time >= glance
+      and visit.draft.watch?.was_seen_whole() == true {
+    visit.conclude(edit @findings)
+  }
 }
 
 fn Phone.reopen(edit self, at: Int, now: Moment) {
@@ -87,5 +64,27 @@ fn Phone.reopen(edit self, at: Int, now: Moment) {
   }
 
   @stack.build(at)
+  settled = @settled(now)
+  @stack.visits[at].draft.rebuild(settled)
   @rotation.note_reopened(@stack, at, now)
+}
+
+// If the screen's draft had gone missing, the new visit takes it up.
+fn Phone.begin_visit(edit self, place: Place, now: Moment) {
+  proved require not @stack.holds(place)
+
+  @record_visit(place.screen)
+  var visit = @strays.remove(place) else Visit { place }
+  visit.draft.forget_counts()
+  visit.draft.rebuild(@settled(now))
+  @push(visit)
+}
+
+// It goes beneath the screens that may yet be restored, or rebuilt by a rotation.
+fn Phone.push(edit self, take visit: Visit) {
+  proved require if visit.draft.watch is some(watch) { @findings.may_blame(watch.stake) }
+  proved require not @stack.holds(visit.place) and not @strays.waiting.has(visit.place)
+
+  at = if @arrival?.is_left == false { @stack.depth() } else { @stack.height() }
+  @stack.visits.insert(at, visit)
 }

@@ -22,3 +22,14 @@ fn Phone.follow_release(edit self, process: Str, has_died: Bool, launch: Event) 
 
   @run = Run { process, release }
 }
+
+// Each of these counts for the whole log, and for the release that's running.
+fn Phone.record_visit(edit self, screen: Str) {
+  @findings.visits.increment(screen)
+  if @run?.release is some(name) { @findings.usage_of(name).visits.increment(screen) }
+}
+
+fn Phone.record_missing_launch(edit self) {
+  @findings.missing_launches += 1
+  if @run?.release is some(name) { @findings.usage_of(name).missing_launches += 1 }
+}
