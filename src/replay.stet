@@ -70,7 +70,16 @@ pub type Phone {
   claim @stack.has_no_repeats()
   claim every visit in @stack.visits { not @strays.waiting.has(visit.place) }
   // Nothing but a count or a new visit can give a screen something to lose.
-  claim every method except [take_event, apply, open, begin_visit, push, count, finish] {
+  claim every method except [
+    take_event,
+    apply,
+    open,
+    begin_visit,
+    push,
+    count,
+    count_draft,
+    finish,
+  ] {
     every pledge: Pledge {
       if (old self).keeps(pledge) { @keeps(pledge) }
     }

@@ -21,36 +21,49 @@ fn Phone.count(edit self, place: Place, filled: Count, now: Moment) {
     }
   }
 
-  // A screen that had only been covered isn't opened again when the user goes back to it. While
-  // they're away, it's still covered.
-  if @stack.find_mentioned(place) is none {
-    if @departed(place, now) is not none { return }
-    var visit = @strays.remove_mentioned(place) else return
-    visit.draft.forget_counts()
+  if @stack.find_mentioned(place) is none { @uncover_missing(place, now) }
+  at = @find_counted(place) else return
+  @note_counted(at)
+  @count_draft(at, filled, now)
+}
 
-    // A lock can't restart every missing draft's settling time, so however brief it is, it ends
-    // them.
-    if @last_locked is some(time) { visit.draft.stop_clocks(@settled(time)) }
-    if @away is not none and @stack.front() is some(front) {
-      @stack.visits.insert(front, visit)
-    } else {
-      @push(visit)
-    }
+// A screen that had only been covered isn't opened again when the user goes back to it, so it's a
+// count that brings its missing draft back. While they're away, it's still covered.
+fn Phone.uncover_missing(edit self, place: Place, now: Moment) {
+  if @departed(place, now) is not none { return }
+  var visit = @strays.remove_mentioned(place) else return
+  visit.draft.forget_counts()
+
+  // A lock can't restart every missing draft's settling time, so however brief it is, it ends them.
+  if @last_locked is some(time) { visit.draft.stop_clocks(@settled(time)) }
+  if @away is not none and @stack.front() is some(front) {
+    @stack.visits.insert(front, visit)
+  } else {
+    @push(visit)
   }
+}
 
-  // A return may show a torn-down screen by logging its count.
+// A torn-down screen logs nothing, but a return may show one by logging its count.
+fn Phone.find_counted(self, place: Place) -> Int? {
   is_arriving = @away is none and @arrival is not none
-  found = if is_arriving { @stack.find_mentioned(place) } else { @stack.find_standing(place) }
-  at = found else return
+  if is_arriving { @stack.find_mentioned(place) } else { @stack.find_standing(place) }
+}
+
+// In front, a count shows that its screen is standing. But if the user has gone back past it, it
+// shows nothing about a return.
+fn Phone.note_counted(edit self, at: Int) {
+  edit visit = @stack.visits[at]
+  if visit.presence is :passed {
+    visit.conclude(edit @findings)
+  } else if @away is none {
+    visit.is_torn_down = false
+  }
+}
+
+// A finished task stays finished, even on a new visit, until a count shows new work.
+fn Phone.count_draft(edit self, at: Int, filled: Count, now: Moment) {
   settled = @settled(now)
   task = @stack.visits[at].place.task
-  if @stack.visits[at].presence is :passed {
-    // The user has left it, so its count shows nothing about a return.
-    @stack.visits[at].conclude(edit @findings)
-  } else if @away is none {
-    @stack.visits[at].is_torn_down = false
-  }
-
   edit draft = @stack.visits[at].draft
   if task is some(name) and @finished_tasks.has(name) { draft.expect_finished(filled, now) }
   if @away is none {
