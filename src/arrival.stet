@@ -12,11 +12,11 @@ pub data Arrival {
   is_in_new_process: Bool = false,
   // If it can't be judged, the screens that were built before it, which may still be there. There
   // are none once it has opened a screen.
-  in_doubt: List<Place> = [],
+  resumable: List<Place> = [],
   // The user left an earlier launch at a lock, and its drafts are still being watched.
   was_left_locked: Bool = false,
   // The user has left, and it only goes on so that a rotation can finish opening its screens.
-  is_left: Bool = false,
+  has_user_left_app: Bool = false,
   // The return that this will decide, if there's one to judge.
   return_id: Int?,
   // The screens that it would be right to come back to.
@@ -35,7 +35,7 @@ pub data Arrival {
   landing: Place? = none,
   // The screens that the user had time to act on before the next one opened. An app may log Back
   // that way, with the `close` still to come.
-  left: List<Place> = [],
+  back_candidates: List<Place> = [],
 }
 
 // A link with no known target can't be shown to lead back to the task, so it leads elsewhere.
@@ -61,8 +61,8 @@ pub fn Arrival.observe_blank(edit self, front: Place?, now: Moment) {
 }
 
 pub fn Arrival.note_open(edit self, place: Place, is_front_steady: Bool) {
-  if is_front_steady and @front is some(front) { @left.push(front) }
-  @left.retain(screen => screen != place)
+  if is_front_steady and @front is some(front) { @back_candidates.push(front) }
+  @back_candidates.retain(screen => screen != place)
 }
 
 pub fn Arrival.has_shown_a_screen(self) -> Bool { @front is not none or @landing is not none }
@@ -72,7 +72,7 @@ pub fn Arrival.is_on_goal(self) -> Bool {
 }
 
 // Whether finishing this screen's task may leave no screen to expect.
-pub fn Arrival.is_ended_by(self, finished: Place) -> Bool {
+pub fn Arrival.expects_task_of(self, finished: Place) -> Bool {
   if @fallbacks.any(place => place.may_share_task(finished)) { return true }
   if @linked is some(place) { return place.may_share_task(finished) }
   @goals.any(goal => goal.may_share_task(finished))

@@ -22,7 +22,7 @@ pub table Change  | label: Str {
 
 const fewest_trials = 10
 
-// The ticket's test, with numbers of any size.
+// Whether a of m and b of n are more than two standard errors apart, with numbers of any size.
 spec fn is_clear(a: Int, m: Int, b: Int, n: Int) -> Bool {
   (m + n) * (a * n - b * m) * (a * n - b * m) > 4 * m * n * (a + b) * (m + n - a - b)
 }

@@ -213,9 +213,9 @@ pub fn Draft.forget_counts(edit self) {
 }
 
 // If the user may have left it by Back, what they saw of it is kept, in case its `close` comes.
-pub fn Draft.go_astray(edit self, return_id: Int?, may_be_left: Bool) {
+pub fn Draft.go_astray(edit self, return_id: Int?, is_back_candidate: Bool) {
   edit watch = @watch else return
-  if not may_be_left { watch.forget_counts() }
+  if not is_back_candidate { watch.forget_counts() }
   if return_id is some(id) { watch.stake.return_id = id }
 }
 

@@ -39,7 +39,7 @@ test "a log with only one release has the same report for it" (lines: List<Line>
     == "Release one\n" + report.render(tally(made, none), none, ["log"])
 }
 
-// The release that's running at a line, as the ticket words it.
+// The release that's running at a line: the last that a launch has named in this process.
 fn release_at(made: [Event], line: Int) -> Text? {
   launches = made[..line].filter(event => event.action is :launch(_, _, _))
   :launch(process, _, _) = (try launches.last()).action else panic("it's a launch")

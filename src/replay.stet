@@ -49,7 +49,7 @@ pub type Phone {
   claim if @arrival is some(arrival) and arrival.return_id is some(id) {
     @findings.returns[id].absence is :survived or arrival.is_in_new_process
   }
-  claim if @is_in_doubt() { @arrival?.return_id is none }
+  claim if @may_resume_screens() { @arrival?.return_id is none }
   // No draft is lost to a link to something else, or is being watched for one.
   claim every visit in @stack.visits {
     if visit.draft.watch is some(watch) { @findings.may_blame(watch.stake) }
@@ -194,7 +194,9 @@ pub fn Phone.take_event(edit self, event: Event) {
   @follow_lock(event)
   if not @settings.ignores(event) { @apply(event) }
   @tidy()
-  if @arrival?.is_left != true or event.action is :open(_, _) { @observe_front(event.time) }
+  if @arrival?.has_user_left_app != true or event.action is :open(_, _) {
+    @observe_front(event.time)
+  }
 }
 
 pub fn Phone.end_log(edit self) {

@@ -9,9 +9,9 @@
 //    again as the lock goes.
 // 2. Awaiting the user's screen. Opening a torn-down screen beneath it isn't going back. This ends
 //    when the user's screen is rebuilt, or when one that's showing in front closes.
-// 3. Settling. No visit leaves the stack, so a screen that closes and opens again is the same
-//    visit. This ends after the settling time, at a `quit`, or at a launch that isn't a return to
-//    the same process. A lock starts its time again.
+// 3. Settling. A screen that closes and opens again is the same visit. This ends after the settling
+//    time, at a `quit`, or at a launch that starts a new process or follows a gap in the log. A
+//    lock starts its time again.
 // 4. Building upward. When a screen in the stack opens again, the torn-down ones above it are kept
 //    in case they're next. This begins at each such `open`, however long after the `rotate`, and
 //    ends after half a second. A lock starts its time again.
@@ -22,7 +22,7 @@ import ./stack { Stack, Visit }
 // What has become of the screen that the user was on.
 type UsersScreen =
   | awaited
-  | given_up  // The screen that was showing in front closed before it was rebuilt.
+  | given_up  // It wasn't rebuilt, and a screen that was showing in front has closed.
   | rebuilt
   | rebuilt_then_closed  // It was rebuilt, and the screen in front has closed since.
 
@@ -131,7 +131,7 @@ pub fn Rotation.end_building_upward(edit self) { @upward_step = none }
 
 // What's going on as a screen in the stack opens again.
 pub type Scene =
-  | unseen    // The user is away, and the phone was rotated there or left with nothing showing.
+  | unseen    // The user is away, and the phone has been rotated since or shows nothing.
   | arriving  // A launch is settling.
   | blank     // The screen in front is torn down.
   | showing
@@ -158,7 +158,7 @@ table unfinished(
 }
 
 // Whether opening this visit again is only the rotation's work, and not a move back to it.
-pub fn Rotation.is_rebuilding(self, visit: Visit, scene: Scene, now: Moment) -> Bool {
+pub fn Rotation.owns_reopening(self, visit: Visit, scene: Scene, now: Moment) -> Bool {
   match unfinished(scene, @users_screen, @is_tearing_down(now), @is_settling()) {
     :any_screen => true
     :torn_down_screens => visit.is_torn_down

@@ -300,8 +300,8 @@ fn World.leave(edit self, comeback: Comeback, trip: Trip) {
     }
 
     for edit screen in @stack {
-      is_in_doubt = screen.is_unchecked and screen.remembered > 0
-      if is_in_doubt and (screen.blame is none or outcome is :wrong(_)) {
+      is_at_stake = screen.is_unchecked and screen.remembered > 0
+      if is_at_stake and (screen.blame is none or outcome is :wrong(_)) {
         screen.blame = @returns.size
       }
     }

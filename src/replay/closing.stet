@@ -22,9 +22,10 @@ fn Phone.close(edit self, place: Place, now: Moment) {
   }
 
   at = @find_closing(place, now) else return @close_missing(place, now)
-  was_left = @arrival is some(arrival) and arrival.left.has(@stack.visits[at].place)
+  is_back_candidate =
+    @arrival is some(arrival) and arrival.back_candidates.has(@stack.visits[at].place)
   is_front = @stack.front() == at
-  if was_left or (is_front and @is_front_steady(now)) { @back_out_of(at) }
+  if is_back_candidate or (is_front and @is_front_steady(now)) { @back_out_of(at) }
   if is_front { @leave_front(@stack.visits[at], now) }
 
   edit visit = @stack.visits[at]
@@ -40,11 +41,13 @@ spec fn Phone.has_closed(self, place: Place) -> Bool {
 // If the user has just gone back from one visit of a screen to another, it's the first that closes.
 fn Phone.find_closing(self, place: Place, now: Moment) -> Int? {
   arrival = @arrival else return @stack.find_mentioned(place)
-  left = @stack.visits.find_last_where(visit => {
-    visit.presence is :displaced and place.refers_to(visit.place) and arrival.left.has(visit.place)
+  candidate = @stack.visits.find_last_where(visit => {
+    visit.presence is :displaced
+      and place.refers_to(visit.place)
+      and arrival.back_candidates.has(visit.place)
   })
 
-  if left is none or arrival.is_steady(now) { @stack.find_mentioned(place) } else { left }
+  if candidate is none or arrival.is_steady(now) { @stack.find_mentioned(place) } else { candidate }
 }
 
 // Whether a return has shown the screen in front for long enough, with no rotation, that it's the
@@ -73,8 +76,8 @@ fn Phone.close_missing(edit self, place: Place, now: Moment) {
 // the screen has a missing draft too, the line is about that, unless it comes at once.
 fn Phone.departed(self, named: Place, now: Moment) -> Place? {
   if named.task is not none or @strays.waiting.has(named) { return none }
-  left = try @departures.get(named.screen)
-  if @strays.waiting.has(left.place) { return none }
-  if @strays.latest(named.screen) is not none and now - left.time >= glance { return none }
-  left.place
+  departure = try @departures.get(named.screen)
+  if @strays.waiting.has(departure.place) { return none }
+  if @strays.latest(named.screen) is not none and now - departure.time >= glance { return none }
+  departure.place
 }

@@ -8,7 +8,7 @@ fn Phone.finish(edit self, mentioned: Place, now: Moment) {
   }
 
   claim every place: Place {
-    if (old self).is_ended_by(mentioned, place) {
+    if (old self).surely_finishes(mentioned, place) {
       not @strays.waiting.has(place) and every at, visit in @stack.visits {
         if visit.place == place {
           visit.draft.is_only(Sent {
@@ -61,15 +61,15 @@ fn Phone.finish(edit self, mentioned: Place, now: Moment) {
   @findings.doubts.retain(doubt => now > doubt.until or not doubt.loss.place.may_share_task(place))
   @strays.finish(place, @stack.path().filter(step => step.may_share_task(place)))
 
-  if @arrival is some(arrival) and arrival.is_ended_by(place) { @expect_other_draft() }
+  if @arrival is some(arrival) and arrival.expects_task_of(place) { @expect_other_draft() }
 }
 
 // A rotation keeps the visits that the user has left, but a line is still about the last to close.
 fn Phone.find_finishing(self, place: Place, now: Moment) -> Int? {
   at = try @stack.find_mentioned(place)
   if @arrival is not none or @stack.visits[at].presence.stays() { return at }
-  left = @departed(place, now) else return at
-  @stack.visits.find_where(visit => visit.place == left and place.refers_to(left)) else at
+  closed = @departed(place, now) else return at
+  @stack.visits.find_where(visit => visit.place == closed and place.refers_to(closed)) else at
 }
 
 // The task that the app was coming back to is over. Unless that leaves another's draft, there's no

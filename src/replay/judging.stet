@@ -38,12 +38,12 @@ fn Phone.end_arrival(edit self) {
   claim @stack.is_within(old @stack)
 
   arrival = @arrival else return
-  if not arrival.is_left { @stack.close_above_front() }
+  if not arrival.has_user_left_app { @stack.close_above_front() }
   @stack.cover_drafts()
   @decide(arrival.outcome())
   @arrival = none
   if arrival.outcome() is :wrong(_) and arrival.return_id is some(id) {
-    @strand_drafts(id, arrival.goals, arrival.left)
+    @strand_drafts(id, arrival.goals, arrival.back_candidates)
   }
 
   @tidy()
@@ -61,7 +61,7 @@ fn Phone.decide(edit self, outcome: Outcome) {
 }
 
 // The app closed these screens or never rebuilt them, so their drafts weren't discarded.
-fn Phone.strand_drafts(edit self, return_id: Int, goals: [Place], left: [Place]) {
+fn Phone.strand_drafts(edit self, return_id: Int, goals: [Place], back_candidates: [Place]) {
   proved require @arrival is none
   proved require 0 <= return_id < @findings.returns.size
     and @findings.returns[return_id].outcome is :wrong(_)
@@ -81,7 +81,7 @@ fn Phone.strand_drafts(edit self, return_id: Int, goals: [Place], left: [Place])
   for edit visit in closed {
     // An older watch moves to this return, unless its screen was only opened after the launch.
     was_open = @findings.returns[return_id].path.has(visit.place)
-    visit.draft.go_astray(if was_open { return_id } else { none }, left.has(visit.place))
+    visit.draft.go_astray(if was_open { return_id } else { none }, back_candidates.has(visit.place))
     (visit.presence, visit.is_torn_down) = (:live, false)
     @strays.add(Stray { visit, companions })
   }

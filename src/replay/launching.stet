@@ -134,7 +134,7 @@ fn Phone.begin_arrival(edit self, is_known: Bool, via: Via, launch: Event) {
 
   @arrival = Arrival {
     is_return: is_known,
-    in_doubt: if is_known { [] } else { @stack.live_places() },
+    resumable: if is_known { [] } else { @stack.live_places() },
     return_id,
     goals,
     deadline: @settled(now),
@@ -152,7 +152,8 @@ fn Phone.retry_return(edit self, via: Via, launch: Event) {
   came_back_in = @release_after(launch)
   time_away = @time_away(launch.time)
   edit arrival = @arrival else return
-  (arrival.front, arrival.landing, arrival.left, arrival.is_left) = (none, none, [], false)
+  (arrival.front, arrival.landing, arrival.back_candidates, arrival.has_user_left_app) =
+    (none, none, [], false)
   if @lock is not none { arrival.was_left_locked = true }
   earlier_id = arrival.return_id else return
   earlier = @findings.returns[earlier_id]
@@ -194,7 +195,7 @@ fn Phone.watch_drafts(edit self, now: Moment) {
   claim @stack.is_arranged_as(old @stack)
   claim identical(@arrival, old @arrival)
 
-  id = @arrival?.return_id else return @excuse_drafts(may_be_standing: @is_in_doubt())
+  id = @arrival?.return_id else return @excuse_drafts(may_be_standing: @may_resume_screens())
   if @arrival?.was_left_locked != true {
     @stack.begin_watches(id, @findings.returns[id].path, @settled(now))
   }
@@ -216,15 +217,15 @@ fn Phone.excuse_drafts(edit self, may_be_standing: Bool = false) {
   }
 }
 
-fn Phone.is_in_doubt(self) -> Bool {
-  @arrival is some(arrival) and not arrival.in_doubt.is_empty()
+fn Phone.may_resume_screens(self) -> Bool {
+  @arrival is some(arrival) and not arrival.resumable.is_empty()
 }
 
 // A launch that can't be judged has opened nothing, so it found the screens as they were left.
 fn Phone.resume_screens(edit self) {
   arrival = @arrival else return
-  if arrival.in_doubt.is_empty() { return }
-  @stack.resume(arrival.in_doubt)
+  if arrival.resumable.is_empty() { return }
+  @stack.resume(arrival.resumable)
   @arrival = none
 }
 
@@ -234,7 +235,7 @@ fn Phone.start_afresh(edit self) {
   claim @arrival?.deadline == old @arrival?.deadline
 
   edit arrival = @arrival else return
-  if arrival.in_doubt.is_empty() { return }
-  (arrival.in_doubt, arrival.goals) = ([], [])
+  if arrival.resumable.is_empty() { return }
+  (arrival.resumable, arrival.goals) = ([], [])
   @excuse_drafts()
 }

@@ -56,8 +56,8 @@ fn Phone.leave_screen(edit self) {
 // screens beneath the one that the user saw stay.
 fn Phone.leave_rotating_screen(edit self) {
   edit arrival = @arrival else return
-  if @lock is not none or arrival.is_left or not arrival.has_shown_a_screen() { return }
-  arrival.is_left = true
+  if @lock is not none or arrival.has_user_left_app or not arrival.has_shown_a_screen() { return }
+  arrival.has_user_left_app = true
   @stack.displace_from(@stack.depth())
 }
 

@@ -73,8 +73,9 @@ fn Phone.restart_clocks(edit self, since: Moment, now: Moment) {
 
   for edit visit in @stack.visits {
     visit.draft.restart_clocks(since, settled)
-    if edit @departures.get(visit.place.screen) is some(left) and since - left.time < glance {
-      left.time = now
+    if edit @departures.get(visit.place.screen) is some(departure)
+        and since - departure.time < glance {
+      departure.time = now
     }
   }
 }

@@ -85,6 +85,6 @@ fn Phone.push(edit self, take visit: Visit) {
   proved require if visit.draft.watch is some(watch) { @findings.may_blame(watch.stake) }
   proved require not @stack.holds(visit.place) and not @strays.waiting.has(visit.place)
 
-  at = if @arrival?.is_left == false { @stack.depth() } else { @stack.height() }
+  at = if @arrival?.has_user_left_app == false { @stack.depth() } else { @stack.height() }
   @stack.visits.insert(at, visit)
 }

@@ -48,11 +48,11 @@ fn Phone.leads_to_work(self, via: Via) -> Bool {
 }
 
 // Whether a submit or a discard that names one screen is certain to finish another.
-fn Phone.is_ended_by(self, named: Place, place: Place) -> Bool {
+fn Phone.surely_finishes(self, named: Place, place: Place) -> Bool {
   (named.task is not none and named.task == place.task)
     or (named.refers_to(place)
       and not @is_ambiguous(named, place)
-      and not (@may_be_missing(place) and @has_left_twin(place)))
+      and not (@may_be_missing(place) and @has_departed_twin(place)))
     or (place.task is none and not @may_be_missing(place))
 }
 
@@ -62,15 +62,15 @@ fn Phone.may_be_missing(self, place: Place) -> Bool {
 }
 
 // The screen was last closed for another task, so a line with no task may be about that one.
-fn Phone.has_left_twin(self, place: Place) -> Bool {
-  @departures.get(place.screen) is some(left) and left.place != place
+fn Phone.has_departed_twin(self, place: Place) -> Bool {
+  @departures.get(place.screen) is some(departure) and departure.place != place
 }
 
 // The event is a submit or a discard that finishes the work which the pledge's screen shows.
 fn Phone.is_pledged_by(self, event: Event, pledge: Pledge) -> Bool {
   event.action is :submit(named) | :discard(named)
     and not @settings.ignores(event)
-    and @is_ended_by(named, pledge.place)
+    and @surely_finishes(named, pledge.place)
     and pledge.sent is some(sent)
     and sent.echo_until == @settled(event.time)
     and @stack.visits.all(visit => visit.place != pledge.place or visit.draft.filled == sent.shown)
@@ -158,7 +158,7 @@ pub fn finished_work_stays_finished(
   claim result
 
   (:submit(named) | :discard(named)) = end.action else return true
-  if before.settings.ignores(end) or not before.is_ended_by(named, place) { return true }
+  if before.settings.ignores(end) or not before.surely_finishes(named, place) { return true }
   shown = before.stack.visits.first_where(visit => visit.place == place)?.draft.filled else 0
   sent = Sent { shown, echo_until: before.settled(end.time) }
 

@@ -24,7 +24,7 @@ fn Phone.settle_rotation(edit self) {
 // Whether opening this screen is only the work of a rotation, and not a move back to it.
 fn Phone.is_rebuilt_by_rotation(self, place: Place, now: Moment) -> Bool {
   at = @stack.find(place) else return false
-  @rotation.is_rebuilding(@stack.visits[at], @scene(), now)
+  @rotation.owns_reopening(@stack.visits[at], @scene(), now)
 }
 
 fn Phone.scene(self) -> Scene {
