@@ -23,10 +23,10 @@ pub type Phone {
   settings: Settings,
   pub readonly stack: Stack = Stack {},
   pub readonly findings: Findings = Findings {},
-  // None if it isn't known, or the user quit.
-  process: Text? = none,
-  // This outlasts a quit, which the process may too.
-  run: Run? = none,
+  // The process whose end would be a death. None if it isn't known, or the user quit.
+  live_process: Text? = none,
+  // This only decides the release. It outlasts a quit, which its process may too.
+  last_launch: Launch? = none,
   away: Away? = none,
   strays: Strays = Strays(),
   // The latest for each screen, unless it has been opened since.
@@ -116,16 +116,16 @@ pub fn Phone.take_event(edit self, event: Event) {
   // A death is a launch in a different process, and nothing else is.
   claim @findings.deaths
     == old @findings.deaths + match event.action {
-      :launch(process, _, _) if old @process is some(known) and known != process => 1
+      :launch(process, _, _) if old @live_process is some(known) and known != process => 1
       else => 0
     }
 
-  claim if event.action is :launch(process, _, _) { @process == process }
+  claim if event.action is :launch(process, _, _) { @live_process == process }
 
   // A launch runs the release that it names, or else keeps the last one's in the same process.
   claim @release() == match event.action {
     :launch(_, _, some(named)) => named
-    :launch(process, _, none) if old @run?.process != process => none
+    :launch(process, _, none) if old @last_launch?.process != process => none
     else => (old self).release()
   }
 
@@ -133,7 +133,7 @@ pub fn Phone.take_event(edit self, event: Event) {
   claim if event.action is not :open(_, _) { identical(@findings.visits, old @findings.visits) }
 
   // A rotation can't make the next launch look like a death either.
-  claim if event.action is :rotate { @process == old @process }
+  claim if event.action is :rotate { @live_process == old @live_process }
 
   // The screens that are built outlast a rotation, and its settling time.
   claim if event.action is :rotate {
@@ -149,7 +149,7 @@ pub fn Phone.take_event(edit self, event: Event) {
 
   // When the app comes to the front, it's that launch that gets judged, and never an earlier one.
   claim if event.action is :launch(process, _, _)
-      and (old @away is not none or old @process != process)
+      and (old @away is not none or old @live_process != process)
       and @arrival?.return_id is some(id) {
     @findings.returns[id].is_launched_by(event)
   }
@@ -171,13 +171,13 @@ pub fn Phone.take_event(edit self, event: Event) {
   }
 
   // A link to something else that starts a new process leaves no open screen with anything to lose.
-  claim if event.action is :launch(process, via, _) and old @process != process {
+  claim if event.action is :launch(process, via, _) and old @live_process != process {
     @is_excused_by(via)
   }
 
   // A link to something else that's delivered while a launch is settling belongs to that launch.
   claim if event.action is :launch(process, via, _)
-      and old @process == process
+      and old @live_process == process
       and old @away is none
       and old @arrival is some(arrival)
       and not arrival.is_over(event.time)
@@ -234,12 +234,12 @@ fn Phone.apply(edit self, event: Event) {
   }
 
   claim @keeps_rotating(old self, event)
-  claim if event.action is :launch(process, via, _) and old @process != process {
+  claim if event.action is :launch(process, via, _) and old @live_process != process {
     @is_excused_by(via)
   }
 
   claim if event.action is :launch(process, via, _)
-      and (old @away is not none or old @process != process)
+      and (old @away is not none or old @live_process != process)
       and @arrival?.return_id is some(id) {
     @findings.returns[id].via == via and @findings.returns[id].source == event.source
   }

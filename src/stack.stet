@@ -6,10 +6,11 @@ import ./findings { Findings }
 pub type Presence =
   | live     // It has been built in this process.
   | dormant  // It isn't built now, but may be built again.
-  // A screen beneath it was built. It's closed, unless the app goes on to build upward.
-  | displaced
-  // The same, but it's the user who has gone back, so the app only has half a second to do that.
-  | passed
+  // The app has built a screen beneath it, while a launch or a rotation is settling. It's closed,
+  // unless the app builds its way up to it in the settling time.
+  | passed_by_app
+  // The user has gone back to a screen beneath it, so the app only has half a second to build up.
+  | passed_by_user
   | closed  // It goes at the next sweep, unless it's built again first.
 
 pub fn Presence.stays(self) -> Bool { self is :live | :dormant }
@@ -26,7 +27,9 @@ pub data Visit {
 pub fn Visit.is_built(self) -> Bool { @presence is :live and not @is_torn_down }
 
 // A rotation closed it, and the app may be building its way up to it.
-fn Visit.may_be_built_up_to(self) -> Bool { @is_torn_down and @presence is :displaced | :passed }
+fn Visit.may_be_built_up_to(self) -> Bool {
+  @is_torn_down and @presence is :passed_by_app | :passed_by_user
+}
 
 // It holds work that the user hasn't left. One that the app has closed is still being watched.
 fn Visit.is_at_stake(self) -> Bool {
@@ -115,22 +118,22 @@ pub fn Stack.find_standing(self, place: Place) -> Int? {
 }
 
 // How many visits lie at or beneath the front.
-pub fn Stack.depth(self) -> Int {
+pub fn Stack.size_to_front(self) -> Int {
   if @front() is some(at) { at + 1 } else { 0 }
 }
 
 // The same, but counting the dormant visits above the front, which the user may be going back to.
-pub fn Stack.height(self) -> Int {
+pub fn Stack.size_with_dormant(self) -> Int {
   if @visits.find_last_where(visit => visit.presence.stays()) is some(at) { at + 1 } else { 0 }
 }
 
 // The way from the bottom of the stack to the front.
 pub fn Stack.path(self) -> List<Place> {
   claim if every visit in @visits { visit.presence is not :closed } {
-    result.size == @depth() and every at, step in result { step == @visits[at].place }
+    result.size == @size_to_front() and every at, step in result { step == @visits[at].place }
   }
 
-  @visits[..@depth()].filter_map(visit => if visit.presence is :closed {
+  @visits[..@size_to_front()].filter_map(visit => if visit.presence is :closed {
     none
   } else {
     visit.place
@@ -141,10 +144,10 @@ pub fn Stack.path(self) -> List<Place> {
 // finished ones above it. There are none if the user had just finished, and left no other draft.
 pub fn Stack.goals(self) -> List<Place> {
   claim every goal in result { @holds(goal) }
-  claim result.size <= @depth()
-  claim every at, goal in result { goal == @visits[@depth() - result.size + at].place }
+  claim result.size <= @size_to_front()
+  claim every at, goal in result { goal == @visits[@size_to_front() - result.size + at].place }
 
-  shown = @visits[..@depth()]
+  shown = @visits[..@size_to_front()]
   top = shown.last() else return []
   if top.draft.is_finished and not shown.any(visit => visit.draft.holds_work()) { return [] }
   first = shown.find_last_where(visit => not visit.draft.is_finished) else return []
@@ -216,9 +219,9 @@ pub fn Stack.excuse_drafts_above(edit self, at: Int) {
 }
 
 // Clears the way back to a lower visit. These wait, since an app may rebuild from the bottom up.
-pub fn Stack.displace_from(edit self, first: Int) {
+pub fn Stack.pass_by_app_from(edit self, first: Int) {
   for edit visit in @visits[first..] {
-    if visit.presence.stays() { visit.presence = :displaced }
+    if visit.presence.stays() { visit.presence = :passed_by_app }
   }
 }
 
@@ -240,7 +243,7 @@ pub fn Stack.build(edit self, at: Int) {
     if position == at {
       visit.presence = :live
       visit.is_torn_down = false
-    } else if position < at and visit.presence is :displaced | :passed {
+    } else if position < at and visit.presence is :passed_by_app | :passed_by_user {
       visit.presence = :dormant
     }
   }
@@ -288,8 +291,8 @@ pub fn Stack.rewind(edit self, path: [Place]) {
 }
 
 pub fn Stack.close_above_front(edit self) {
-  depth = @depth()
-  for edit visit in @visits[depth..] { visit.presence = :closed }
+  above = @size_to_front()
+  for edit visit in @visits[above..] { visit.presence = :closed }
 }
 
 pub fn Stack.close_all(edit self) {

@@ -44,7 +44,7 @@ fn describe_via(via: Via) -> Text {
 fn describe_stack(stack: Stack) -> Text {
   labels = stack.visits.filter_map(visit => match visit.presence {
     :live if visit.is_built() => describe_visit(visit)
-    :live | :dormant | :displaced | :passed => "[{describe_visit(visit)}]"
+    :live | :dormant | :passed_by_app | :passed_by_user => "[{describe_visit(visit)}]"
     :closed => none
   })
 

@@ -29,7 +29,12 @@ fn Phone.close(edit self, place: Place, now: Moment) {
   if is_front { @leave_front(@stack.visits[at], now) }
 
   edit visit = @stack.visits[at]
-  if visit.presence is :passed { visit.abandon(edit @findings) } else { visit.presence = :closed }
+  if visit.presence is :passed_by_user {
+    visit.abandon(edit @findings)
+  } else {
+    visit.presence = :closed
+  }
+
   @departures[place.screen] = Departure { place: visit.place, time: now }
 }
 
@@ -42,7 +47,7 @@ spec fn Phone.has_closed(self, place: Place) -> Bool {
 fn Phone.find_closing(self, place: Place, now: Moment) -> Int? {
   arrival = @arrival else return @stack.find_mentioned(place)
   candidate = @stack.visits.find_last_where(visit => {
-    visit.presence is :displaced
+    visit.presence is :passed_by_app
       and place.refers_to(visit.place)
       and arrival.back_candidates.has(visit.place)
   })

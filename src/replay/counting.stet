@@ -53,7 +53,7 @@ fn Phone.find_counted(self, place: Place) -> Int? {
 // shows nothing about a return.
 fn Phone.note_counted(edit self, at: Int) {
   edit visit = @stack.visits[at]
-  if visit.presence is :passed {
+  if visit.presence is :passed_by_user {
     visit.conclude(edit @findings)
   } else if @away is none {
     visit.is_torn_down = false

@@ -3,7 +3,9 @@ part of replay
 
 fn Phone.go_back_to(edit self, at: Int, now: Moment) {
   claim if (old @rotation).is_done(now) and old @arrival is none {
-    every above in at + 1..@stack.visits.size { @stack.visits[above].presence is :passed | :closed }
+    every above in at + 1..@stack.visits.size {
+      @stack.visits[above].presence is :passed_by_user | :closed
+    }
   }
 
   for above in @stack.visits[at + 1..] {
@@ -14,11 +16,15 @@ fn Phone.go_back_to(edit self, at: Int, now: Moment) {
 
   // A return has its settling time to build upward, and so has a rotation that isn't yet done.
   if @arrival is not none or (@rotation.is_settling() and not @rotation.is_done(now)) {
-    return @stack.displace_from(at + 1)
+    return @stack.pass_by_app_from(at + 1)
   }
 
   for edit visit in @stack.visits[at + 1..] {
-    if visit.presence is :closed { visit.abandon(edit @findings) } else { visit.presence = :passed }
+    if visit.presence is :closed {
+      visit.abandon(edit @findings)
+    } else {
+      visit.presence = :passed_by_user
+    }
   }
 }
 
@@ -33,7 +39,7 @@ fn Phone.end_building_upward(edit self) {
   claim @stack.keeps_built(old @stack) and @stack.is_within(old @stack)
   claim if (old self).is_rebuilding() { @stack.covers(old @stack) }
   claim every was in old @stack.visits {
-    if was.presence is :passed {
+    if was.presence is :passed_by_user {
       every visit in @stack.visits {
         if visit.place == was.place {
           visit.presence is :closed and visit.draft.has_nothing_to_lose()
@@ -44,7 +50,7 @@ fn Phone.end_building_upward(edit self) {
 
   @rotation.end_building_upward()
   for edit visit in @stack.visits {
-    if visit.presence is :passed { visit.abandon(edit @findings) }
+    if visit.presence is :passed_by_user { visit.abandon(edit @findings) }
   }
 
   @tidy()

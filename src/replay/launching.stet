@@ -12,31 +12,33 @@ fn Phone.launch(edit self, process: Str, via: Via, event: Event) {
 
   claim if (old @findings).excuses_links() { @findings.excuses_links() }
 
-  claim if old @process != process { @is_excused_by(via) }
+  claim if old @live_process != process { @is_excused_by(via) }
 
-  claim @process == process
+  claim @live_process == process
   claim @release() == (old self).release_after(event)
   claim @findings.deaths
-    == old @findings.deaths + if old @process is some(known) and known != process { 1 } else { 0 }
+    == old @findings.deaths
+      + if old @live_process is some(known) and known != process { 1 } else { 0 }
   claim every id in (old @findings.returns.size)..@findings.returns.size {
     @findings.returns[id].via == via and @findings.returns[id].source == event.source
   }
 
-  claim if (old @away is not none or old @process != process) and @arrival?.return_id is some(id) {
+  claim if (old @away is not none or old @live_process != process)
+      and @arrival?.return_id is some(id) {
     id >= old @findings.returns.size
   }
 
-  claim if old @process == process
+  claim if old @live_process == process
       and old @away is none
       and old @arrival?.return_id is some(id)
       and (old self).is_led_elsewhere(via) {
     @findings.returns[id].outcome is :elsewhere
   }
 
-  is_known = @process is not none and @away?.follows_gap != true
-  has_died = @process is some(known) and known != process
+  is_known = @live_process is not none and @away?.follows_gap != true
+  has_died = @live_process is some(known) and known != process
   if has_died { @findings.deaths += 1 }
-  @process = process
+  @live_process = process
 
   if has_died or @away is not none or not is_known {
     @come_to_front(is_known, is_known and not has_died, via, event)

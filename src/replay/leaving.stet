@@ -58,7 +58,7 @@ fn Phone.leave_rotating_screen(edit self) {
   edit arrival = @arrival else return
   if @lock is not none or arrival.has_user_left_app or not arrival.has_shown_a_screen() { return }
   arrival.has_user_left_app = true
-  @stack.displace_from(@stack.depth())
+  @stack.pass_by_app_from(@stack.size_to_front())
 }
 
 fn Phone.quit(edit self) {
@@ -68,5 +68,5 @@ fn Phone.quit(edit self) {
   @settle_rotation()
   @end_arrival()
   @stack.close_all()
-  @process = none
+  @live_process = none
 }

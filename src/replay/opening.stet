@@ -52,7 +52,7 @@ fn Phone.reopen(edit self, at: Int, now: Moment) {
   // Once a rotation is done, a user who opens a screen is on it, and has left every one above it.
   claim if (old @rotation).is_done(now) and old @away is none and old @arrival is none {
     @stack.visits[at].is_built()
-      and every above in @stack.visits[at + 1..] { above.presence is :passed | :closed }
+      and every above in @stack.visits[at + 1..] { above.presence is :passed_by_user | :closed }
   }
 
   place = copy @stack.visits[at].place
@@ -85,6 +85,11 @@ fn Phone.push(edit self, take visit: Visit) {
   proved require if visit.draft.watch is some(watch) { @findings.may_blame(watch.stake) }
   proved require not @stack.holds(visit.place) and not @strays.waiting.has(visit.place)
 
-  at = if @arrival?.has_user_left_app == false { @stack.depth() } else { @stack.height() }
+  at = if @arrival?.has_user_left_app == false {
+    @stack.size_to_front()
+  } else {
+    @stack.size_with_dormant()
+  }
+
   @stack.visits.insert(at, visit)
 }

@@ -178,7 +178,7 @@ pub fn linked_work_stays_excused(
   claim result
 
   :launch(process, via, _) = link.action else return true
-  if before.process == process { return true }
+  if before.live_process == process { return true }
 
   var phone = before
   phone.take_event(link)
