@@ -11,6 +11,21 @@ data Fall {
   latest: Moment,
 }
 
+// The fields that the app has to put back, because of what it did while the user was away.
+data Owed {
+  // Those that it cleared.
+  wiped: Count = 0,
+  // Those that the form had when a rotation rebuilt it, until they're all back.
+  before_rotation: Count = 0,
+}
+
+fn Owed.fields(self) -> Count { max(@wiped, @before_rotation) }
+
+fn Owed.note_count(edit self, filled: Count) {
+  if filled > 0 { @wiped = 0 }
+  if filled >= @before_rotation { @before_rotation = 0 }
+}
+
 pub type Draft {
   // The latest count.
   pub readonly filled: Count = 0,
@@ -28,11 +43,8 @@ pub type Draft {
   emptied_from: Count? = none,
   // How many unfinished fields were in the last saved state.
   saved: Count? = none,
-  // The fields that the app cleared while it was in the background.
-  wiped: Count = 0,
+  owed: Owed = Owed {},
   fall: Fall? = none,
-  // The unfinished fields that it had when a rotation rebuilt it there, until they're all back.
-  turned_with: Count = 0,
   pub readonly watch: Watch? = none,
 }
   claim if @watch is some(watch) { watch.stake.fields >= 1 }
@@ -45,13 +57,13 @@ pub fn Draft.unfinished(self) -> Count {
 }
 
 // The number that the user expects to find, even if the app has cleared them while they were away.
-pub fn Draft.left_behind(self) -> Count { max(@unfinished(), max(@wiped, @turned_with)) }
+pub fn Draft.left_behind(self) -> Count { max(@unfinished(), @owed.fields()) }
 
 // The user has work here, even if the screen has come up empty and is yet to settle.
 pub fn Draft.holds_work(self) -> Bool { @left_behind() > 0 or @watch is not none }
 
 spec fn Draft.has_nothing_to_watch(self) -> Bool {
-  (@is_stale or @filled <= @finished) and @wiped == 0 and @turned_with == 0 and @watch is none
+  (@is_stale or @filled <= @finished) and @owed == Owed {} and @watch is none
 }
 
 pub spec fn Draft.has_nothing_to_lose(self) -> Bool {
@@ -77,8 +89,7 @@ fn Draft.is_settling(self, now: Moment) -> Bool { @echo_until is some(end) and n
 // `settled` is when the app will have had time to finish whatever it's doing now.
 pub fn Draft.count(edit self, filled: Count, now: Moment, settled: Moment) {
   if edit @watch is some(watch) { watch.count(filled, now, settled) }
-  if filled > 0 { @wiped = 0 }
-  if filled >= @turned_with { @turned_with = 0 }
+  @owed.note_count(filled)
   if @is_settling(now) {
     if @is_finished { @finished = max(@finished, filled) }
   } else if @emptied_from.take() is not none {
@@ -113,7 +124,7 @@ pub fn Draft.count_in_background(edit self, filled: Count, now: Moment, settled:
       else Fall { fields: @unfinished(), awaited_until: @awaited_until(), latest: now }
 
     // A watch that's waiting for its first count will report this one, so the next return mustn't.
-    if is_wipe(fall.fields, filled) and @awaited_until() is none { @wiped = fall.fields }
+    if is_wipe(fall.fields, filled) and @awaited_until() is none { @owed.wiped = fall.fields }
     @fall = fall
   }
 
@@ -150,13 +161,13 @@ pub fn Draft.rebuild(edit self, settled: Moment) {
 
 // A rotation is rebuilding the screen while the user is away, so it has to put every field back.
 pub fn Draft.rotate_in_background(edit self) {
-  if @awaited_until() is none { @turned_with = @left_behind() }
+  if @awaited_until() is none { @owed.before_rotation = @left_behind() }
 }
 
 // Returns whether the app took any fields while the user was away.
 fn Draft.end_absence(edit self) -> Bool {
-  has_shrunk = @wiped > 0 or @filled < @turned_with
-  (@wiped, @turned_with) = (0, 0)
+  has_shrunk = @owed.wiped > 0 or @filled < @owed.before_rotation
+  @owed = Owed {}
   has_shrunk
 }
 
@@ -239,7 +250,7 @@ pub fn Draft.end_watch(edit self) -> Watch? { @watch.take() }
 // count is no longer trusted, so that a later return isn't blamed for it.
 pub fn Draft.excuse(edit self, has_survived: Bool) {
   @watch = none
-  (@wiped, @turned_with) = (0, 0)
+  @owed = Owed {}
   @fall = none
   if not has_survived { @is_stale = true }
 }
@@ -259,7 +270,7 @@ pub fn Draft.finish(edit self, settled: Moment) {
   @is_finished = true
   @emptied_from = none
   @saved = none
-  (@wiped, @turned_with) = (0, 0)
+  @owed = Owed {}
   @fall = none
   @watch = none
   @echo_until = settled
