@@ -33,6 +33,8 @@ fn Phone.open(edit self, place: Place, now: Moment) {
   if @stack.find(place) is some(at) {
     if departure is some(last) { @end_check_if_left_whole(at, last, now) }
     @reopen(at, now)
+    settled = @settled(now)
+    @stack.visits[at].draft.rebuild(settled)
   } else {
     @begin_visit(place, now)
   }
@@ -64,14 +66,16 @@ fn Phone.reopen(edit self, at: Int, now: Moment) {
   }
 
   @stack.build(at)
-  settled = @settled(now)
-  @stack.visits[at].draft.rebuild(settled)
   @rotation.note_reopened(@stack, at, now)
 }
 
 // If the screen's draft had gone missing, the new visit takes it up.
 fn Phone.begin_visit(edit self, place: Place, now: Moment) {
   proved require not @stack.holds(place)
+  claim every visit in @stack.visits { visit.place == place or (old @stack).holds(visit.place) }
+  claim every pledge: Pledge {
+    if (old self).keeps(pledge) and place != pledge.place { @keeps(pledge) }
+  }
 
   @record_visit(place.screen)
   var visit = @strays.remove(place) else Visit { place }
