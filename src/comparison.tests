@@ -1,6 +1,6 @@
 import ./events { History }
 import ./replay { Settings }
-import ./shorthand { events_of }
+import ./tests/support/shorthand { events_of }
 
 // Each script is one device.
 fn rows(scripts: [Text]) -> List<Text> {

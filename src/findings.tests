@@ -1,5 +1,5 @@
 import ./replay { Settings }
-import ./shorthand { events_of }
+import ./tests/support/shorthand { events_of }
 
 const typed = "launch 1 icon; open home; open form#a 4"
 const killed = "{typed}; background; launch 2 icon"

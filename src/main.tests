@@ -1,10 +1,10 @@
 // These tests run the real main on a simulated machine.
 import json
 import server/scenarios { CommandResult, run_command }
-import ./arbitrary { Line, events_from, line_of }
-import ./expected { Failure, failures_of }
-import ./shorthand { log_of }
-import ./simulation { App, Step, Trip, simulate_app }
+import ./tests/support/arbitrary { Line, events_from, line_of }
+import ./tests/support/expected_report { Failure, failures_of }
+import ./tests/support/shorthand { log_of }
+import ./tests/simulation { App, Step, Trip, simulate_app }
 
 const quit = `{"time":0,"device":"a","event":"quit"}`
 
@@ -225,7 +225,7 @@ test "each screen's numbers are real, and its steps, counts and line are one rea
   scenarios.run(main, autostart: false, files: [("log0", files[0]), ("log1", files[1])], () => {
     text = run_command("--ignore pin log0 log1").stdout
     report = json.parse(run_command("--ignore pin --json log0 log1").stdout)
-    expected.check_report(text, report.at("screens"), failures)
+    expected_report.check_report(text, report.at("screens"), failures)
   })
 }
 
@@ -907,7 +907,13 @@ test "a comparison's counts are what really happened in each release" (
       for limit in ["", "--max-away 30m"] {
         args = "--ignore pin --json --release {release} --against {against} {limit}"
         report = json.parse(run_command(args, input: log_of(world.script)).stdout)
-        expected.check_comparison(report.root(), world, release, against, has_limit: limit != "")
+        expected_report.check_comparison(
+          report.root(),
+          world,
+          release,
+          against,
+          has_limit: limit != "",
+        )
       }
     }
   })

@@ -1,5 +1,5 @@
 import ./replay { Settings }
-import ./shorthand { events_of }
+import ./tests/support/shorthand { events_of }
 
 // Each script is one device.
 fn tally_of(scripts: [Str]) -> Tally {

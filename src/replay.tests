@@ -1,4 +1,4 @@
-import ./shorthand { events_of }
+import ./tests/support/shorthand { events_of }
 
 const start = "launch 1 icon; open home; open list; open form 0"
 

@@ -1,6 +1,6 @@
 import ./ranking { Tally }
 import ./replay { Settings }
-import ./shorthand { events_of }
+import ./tests/support/shorthand { events_of }
 
 // Each script is one device, which is named by its position.
 fn chosen(scripts: [Str]) -> Incident {

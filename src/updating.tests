@@ -1,7 +1,7 @@
 // What each release is given of one phone's findings.
 import ./findings { Findings }
 import ./replay { Settings }
-import ./shorthand { events_of }
+import ./tests/support/shorthand { events_of }
 
 fn found(script: Str) -> Findings {
   replay.replay(events_of(script), Settings { ignored: ["pin"] })

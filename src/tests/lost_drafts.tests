@@ -1,6 +1,6 @@
 // However the user comes back to an emptied form, it's reported, once, against that return.
-import ./replay { Settings }
-import ./shorthand { events_of }
+import ../replay { Settings }
+import ./support/shorthand { events_of }
 
 type Fields = Int where 2 <= it <= 9
 type Pause = Int where 0 <= it <= 600_000  // in milliseconds

@@ -1,9 +1,9 @@
 // However an app tears its screens down for a rotation in front, and wherever that's interrupted,
 // the user's forms are still theirs to come back to.
-import ./events { Place }
-import ./findings { Absence, Outcome }
-import ./replay { Settings }
-import ./shorthand { events_of }
+import ../../events { Place }
+import ../../findings { Absence, Outcome }
+import ../../replay { Settings }
+import ../support/shorthand { events_of }
 
 type Fields = Int where 0 <= it <= 3
 type Pause = Int where 0 <= it <= 600_000  // in milliseconds

@@ -2,7 +2,7 @@
 // seconds apart, unless one begins with its delay in milliseconds. A launch names its release as
 // in "launch 1 icon @4.1".
 import json
-import ./events { Event, Source }
+import ../../events { Event, Source }
 
 pub fn log_of(script: Str, device: Str = "a") -> Text {
   var log = "", now = 0

@@ -1,7 +1,7 @@
 // Finishing one task never hides the loss of another's draft, however soon after a return it comes.
-import ./findings { Outcome }
-import ./replay { Settings }
-import ./shorthand { events_of }
+import ../findings { Outcome }
+import ../replay { Settings }
+import ./support/shorthand { events_of }
 
 type Fields = Int where 0 <= it <= 2
 type Depth = Int where 0 <= it <= 4

@@ -1,8 +1,8 @@
 // Only an `open` has to name its task. So a log that leaves it out everywhere else has to give the
 // same findings as one that doesn't.
-import ./findings { Findings }
-import ./replay { Settings }
-import ./shorthand { events_of }
+import ../findings { Findings }
+import ../replay { Settings }
+import ./support/shorthand { events_of }
 
 type Screen = form | code
 type Ending = submit | discard | clear

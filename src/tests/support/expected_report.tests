@@ -1,8 +1,8 @@
 // What the report should say about a simulated app. It's worked out from the app's own record, and
 // shares no code with the report.
 import json
-import ./findings { Absence }
-import ./simulation { RealLoss, RealReturn, World }
+import ../../findings { Absence }
+import ../simulation { RealLoss, RealReturn, World }
 
 pub data Failure {
   screen: Text,

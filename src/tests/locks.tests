@@ -1,10 +1,10 @@
 // A return is judged by what the user gets once they're past an ignored lock, however long that
 // takes.
-import ./arbitrary { Line, events_from, settings }
-import ./events { Action, Event, Place }
-import ./findings { Outcome }
-import ./replay
-import ./shorthand { events_of }
+import ./support/arbitrary { Line, events_from, settings }
+import ../events { Action, Event, Place }
+import ../findings { Outcome }
+import ../replay
+import ./support/shorthand { events_of }
 
 type Pause = Int where 0 <= it <= 600_000  // in milliseconds
 type Glance = Int where 0 <= it <= 499

@@ -1,7 +1,7 @@
 // What the user leaves by Back after a wrong return is theirs to leave, whether the app logs its
 // `close` before or after the next screen's `open`.
-import ./replay { Settings }
-import ./shorthand { events_of }
+import ../replay { Settings }
+import ./support/shorthand { events_of }
 
 type Fields = Int where 0 <= it <= 3
 type Depth = Int where 0 <= it <= 2

@@ -1,9 +1,9 @@
 // Which returns come after too long away, and what a limit may change for any events at all.
-import ./arbitrary { Line, events_from, settings }
-import ./events { Event, History }
-import ./ranking { Incident, Tally, Totals }
-import ./replay
-import ./shorthand { events_of }
+import ./support/arbitrary { Line, events_from, settings }
+import ../events { Event, History }
+import ../ranking { Incident, Tally, Totals }
+import ../replay
+import ./support/shorthand { events_of }
 
 const limit = 30m
 const idle = "launch 1 icon; open home; open help"

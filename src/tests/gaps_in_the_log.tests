@@ -1,8 +1,8 @@
 // A log may start partway through a process, or lack a launch. Only the next launch goes unjudged.
-import ./arbitrary { Line, events_from, settings }
-import ./events { Action, Event, Place, Source, Via }
-import ./findings { Findings }
-import ./replay
+import ./support/arbitrary { Line, events_from, settings }
+import ../events { Action, Event, Place, Source, Via }
+import ../findings { Findings }
+import ../replay
 
 type Fields = Int where 0 <= it <= 3
 

@@ -1,9 +1,9 @@
 // A simulated user and app write a log, and keep their own record of what really happened. The
 // replay, which sees only the log, has to arrive at the same record.
-import ./events { Place }
-import ./findings { Absence, Outcome }
-import ./replay { Settings }
-import ./shorthand { events_of }
+import ../events { Place }
+import ../findings { Absence, Outcome }
+import ../replay { Settings }
+import ./support/shorthand { events_of }
 
 pub type Step =
   | go_deeper

@@ -1,10 +1,10 @@
 // A link may name any screen in the stack. The user's own work is judged, and nothing else is.
-import ./events { Place }
-import ./findings { Outcome }
-import ./ranking { Tally }
-import ./replay { Settings }
-import ./reproduction
-import ./shorthand { events_of }
+import ../events { Place }
+import ../findings { Outcome }
+import ../ranking { Tally }
+import ../replay { Settings }
+import ../reproduction
+import ./support/shorthand { events_of }
 
 type Fields = Int where 0 <= it <= 3
 type Position = Int where 0 <= it <= 3

@@ -1,11 +1,11 @@
 // Real logs have lines missing, doubled and out of order. These rules hold for any events at all.
-import ./arbitrary { Line, PlaceIndex, events_from, settings }
-import ./events { Action, Event, Place, Via }
-import ./findings { Findings }
-import ./ranking { Tally }
-import ./replay { Lock, Phone }
-import ./reproduction
-import ./stack { Stack }
+import ./support/arbitrary { Line, PlaceIndex, events_from, settings }
+import ../events { Action, Event, Place, Via }
+import ../findings { Findings }
+import ../ranking { Tally }
+import ../replay { Lock, Phone }
+import ../reproduction
+import ../stack { Stack }
 
 fn found(made: [Event]) -> Findings { replay.replay(made, settings) }
 

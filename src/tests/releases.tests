@@ -1,9 +1,9 @@
 // The rules on releases hold for any events at all, whichever releases the launches name.
-import ./arbitrary { Line, events_from, settings }
-import ./events { Event, History }
-import ./ranking { Incident, Tally, Totals }
-import ./report
-import ./replay
+import ./support/arbitrary { Line, events_from, settings }
+import ../events { Event, History }
+import ../ranking { Incident, Tally, Totals }
+import ../report
+import ../replay
 
 type Named = one | two | nothing
 

@@ -1,8 +1,8 @@
 // Arbitrary events, for generated tests. There are few screens, processes and delays, so that they
 // often concern each other.
 import json
-import ./events { Action, Event, Place, Source }
-import ./replay { Settings }
+import ../../events { Action, Event, Place, Source }
+import ../../replay { Settings }
 
 pub const settings = Settings { ignored: ["pin"] }
 
