@@ -2,7 +2,7 @@
 // often concern each other.
 import json
 import ../../events { Action, Event, Place, Source }
-import ../../replay { Settings }
+import ../../replay { Phone, Settings }
 
 pub const settings = Settings { ignored: ["pin"] }
 
@@ -123,4 +123,8 @@ test "an arbitrary event reads back from its line" (lines: List<Line>) {
   for event in events_from(lines) {
     expect events.parse(line_of("a", event), event.source, reads_release: true) == ("a", event)
   }
+}
+
+pub fn open_screens(phone: Phone) -> List<Place> {
+  phone.stack.visits.filter(visit => visit.presence is :live | :dormant).map(visit => visit.place)
 }
