@@ -1,15 +1,28 @@
 // These tests run the real main on a simulated machine.
 import json
 import server/scenarios { CommandResult, run_command }
+import ./tests/simulation { App, Step, Trip, simulate_app }
 import ./tests/support/arbitrary { Line, events_from, line_of }
+import ./tests/support/cases { on_code, six_fields, six_fields_in }
 import ./tests/support/expected_report { Failure, failures_of }
 import ./tests/support/shorthand { log_of }
-import ./tests/simulation { App, Step, Trip, simulate_app }
 
 const quit = `{"time":0,"device":"a","event":"quit"}`
 
-fn with_tool(scene: fn()) {
+pub fn with_tool(scene: fn()) {
   scenarios.run(main, autostart: false, files: [("good", quit), ("cut", quit + "\n\{\"ti")], scene)
+}
+
+// Each phone's script is given in pieces. The phones are named a, b, c and so on.
+pub fn expect_report(args: Str, phones: [List<Text>], report: Str) {
+  var log = ""
+  for index, pieces in phones {
+    log.add(log_of(pieces.join("; "), "abcdef"[index..index + 1]))
+  }
+
+  with_tool(() => {
+    expect run_command(args, input: log) == CommandResult { stdout: report }
+  })
 }
 
 test "logs are read from files or standard input" with scenarios {
@@ -66,15 +79,15 @@ test "a timeline shows the stack after each event" with scenarios {
   })
 }
 
-const typed = "launch 1 icon; open home; open form 0; fields form 4"
+const on_form = "launch 1 icon; open home; open form 0; fields form 4"
 
 test "the report counts every kind of return, and ranks the screens" with scenarios {
   with_tool(() => {
-    log = log_of("{typed}; background; launch 2 icon; open form 1", "a")
-      + log_of("{typed}; background; launch 2 icon; open home", "b")
-      + log_of("{typed}; background; launch 2 link offer; open offer", "c")
-      + log_of("{typed}; background; launch 2 icon", "d")
-      + log_of("{typed}; background; open home; background", "e")
+    log = log_of("{on_form}; background; launch 2 icon; open form 1", "a")
+      + log_of("{on_form}; background; launch 2 icon; open home", "b")
+      + log_of("{on_form}; background; launch 2 link offer; open offer", "c")
+      + log_of("{on_form}; background; launch 2 icon", "d")
+      + log_of("{on_form}; background; open home; background", "e")
     expect run_command("", input: log).stdout.starts_with("""
       5 devices, 4 process deaths inferred
       Returns: 1 to the right screen, 1 to the wrong one, 1 by a link to something else, 1 not judged
@@ -91,7 +104,7 @@ test "the report counts every kind of return, and ranks the screens" with scenar
 
 test "each screen has a path to reproduce it" with scenarios {
   with_tool(() => {
-    log = log_of("{typed}; save form 4; background; +95500 launch 2 recents; open form 0")
+    log = log_of("{on_form}; save form 4; background; +95500 launch 2 recents; open form 0")
     expect run_command("", input: log).stdout.ends_with("""
       #1 form
         1. Open home > form.
@@ -119,7 +132,7 @@ test "a name in the logs can't drive the terminal" with scenarios {
 
 test "--json gives the same report" with scenarios {
   with_tool(() => {
-    log = log_of("{typed}; background; launch 2 icon; open home")
+    log = log_of("{on_form}; background; launch 2 icon; open home")
     report = json.parse(run_command("--json", input: log).stdout)
     expect report.at("totals").at("process_deaths").int() == 1
     expect report.at("screens").json()
@@ -137,8 +150,8 @@ test "--json gives the same report" with scenarios {
 test "phones don't affect each other, however their lines are mixed" with scenarios {
   with_tool(() => {
     first =
-      log_of("{typed}; background; launch 2 icon; open home", "a").lines().map(line => "{line}\n")
-    second = log_of("{typed}; submit form; background; launch 1 link; quit", "b")
+      log_of("{on_form}; background; launch 2 icon; open home", "a").lines().map(line => "{line}\n")
+    second = log_of("{on_form}; submit form; background; launch 1 link; quit", "b")
       .lines()
       .map(line => "{line}\n")
     mixed = (first + second).sorted().reversed().join("")
@@ -245,20 +258,6 @@ test "the README's comparison" with scenarios {
   scenarios.run(main, autostart: false, files: [("examples/releases.jsonl", releases_log)], () => {
     expect run_command("--release 4.2 --against 4.1 examples/releases.jsonl").stdout.bytes
       == releases_report
-  })
-}
-
-const six_fields = "launch 1 icon; +400 open home; +5000 open form#a 0; +5000 fields form 6"
-
-// Each phone's script is given in pieces. The phones are named a, b, c and so on.
-fn expect_report(args: Str, phones: [List<Text>], report: Str) {
-  var log = ""
-  for index, pieces in phones {
-    log.add(log_of(pieces.join("; "), "abcdef"[index..index + 1]))
-  }
-
-  with_tool(() => {
-    expect run_command(args, input: log) == CommandResult { stdout: report }
   })
 }
 
@@ -488,10 +487,6 @@ test "a form that's closed by a rotation in the background is still expected bac
       Seen:     on a after 1m0s away, at -:8
 
     """)
-}
-
-fn six_fields_in(release: Str) -> Text {
-  "launch 1 icon @{release}; +400 open home; +5000 open form#a 0; +5000 fields form 6"
 }
 
 test "a release's report has its own returns, and none that came back in no release"
@@ -1108,8 +1103,6 @@ test "--max-away needs a time above zero, and no timeline" with scenarios {
     }
   })
 }
-
-const on_code = "{six_fields}; +5000 open code#b 0"
 
 test "a form that a rotation closes beneath the code screen keeps its draft and its visit"
     with scenarios {

@@ -1,16 +1,8 @@
-import ./tests/support/shorthand { events_of }
-
-const start = "launch 1 icon; open home; open list; open form 0"
-
-fn found(script: Str) -> Findings { replay(events_of(script), Settings { ignored: ["pin"] }) }
-
-fn stack_after(script: Str) -> Text {
-  var phone = Phone(Settings { ignored: ["pin"] })
-  for event in events_of(script) { phone.take_event(event) }
-  phone.stack.path().map(place => place.label()).join(" ")
+import ./tests/support/cases {
+  continued, drafts_after, findings_of, home, killed, login, losses, outcomes, restarted, resumed,
+  stack_after, start, typed, visits_to,
 }
-
-fn visits_to(screen: Str, script: Str) -> Int { found(script).visits.get(screen) else 0 }
+import ./tests/support/shorthand { events_of }
 
 test "screens are pushed and popped" {
   expect stack_after(start) == "home list form"
@@ -75,7 +67,7 @@ const rotations: List<Text> = [
 test "a rotation isn't a death or a new visit" {
   script = "{start}; {rotations[each(0..rotations.size)]}; background"
   expect stack_after(script) == "home list form"
-  expect found(script) == found("{start}; background")
+  expect findings_of(script) == findings_of("{start}; background")
 }
 
 test "nor is one that overlaps leaving the app or coming back, and it's no wrong screen" {
@@ -148,8 +140,8 @@ test "a torn-down screen that went missing is seen when it's opened again" {
 test "a draft that turns up while a torn-down screen is awaited isn't at stake in that return" {
   awaited = "{continued}; +80 open home; background; rotate; +5 close home; launch 1 icon"
   back = "{awaited}; background; fields form 4; background; launch 2 icon; open form 0"
-  expect found(back).losses
-    .all(loss => found(back).returns[loss.stake.return_id].path.has(loss.place))
+  expect findings_of(back).losses
+    .all(loss => findings_of(back).returns[loss.stake.return_id].path.has(loss.place))
 }
 
 test "a rotation's own close is still its own across a gap in the log" {
@@ -352,25 +344,18 @@ test "a screen that's left after a rotation doesn't stay beneath the next one" {
   expect losses("{away}; launch 2 icon; open home") == ""
 }
 
-const killed = "{start}; background; launch 2 recents"
-const resumed = "{start}; background; launch 1 icon"
-const home = Outcome.wrong(Place { screen: "home" })
-const login = Outcome.wrong(Place { screen: "login" })
-
-fn outcomes(script: Str) -> List<Outcome> { found(script).returns.map(back => back.outcome) }
-
 test "a death is inferred from a launch in another process" {
-  expect found(start).deaths == 0
-  expect found(resumed).deaths == 0
-  expect found(killed).deaths == 1
-  expect found("{start}; background; quit; launch 2 icon").deaths == 0
-  expect found(resumed).returns[0].absence == :survived
-  expect found(killed).returns[0].absence == :killed
-  expect found("{start}; launch 2 icon").returns[0].absence == :crashed
+  expect findings_of(start).deaths == 0
+  expect findings_of(resumed).deaths == 0
+  expect findings_of(killed).deaths == 1
+  expect findings_of("{start}; background; quit; launch 2 icon").deaths == 0
+  expect findings_of(resumed).returns[0].absence == :survived
+  expect findings_of(killed).returns[0].absence == :killed
+  expect findings_of("{start}; launch 2 icon").returns[0].absence == :crashed
 }
 
 test "a return is joined to the stack that was left" {
-  [back] = found("{killed}; open home").returns else panic("not one return")
+  [back] = findings_of("{killed}; open home").returns else panic("not one return")
   expect back.path.map(place => place.screen) == ["home", "list", "form"]
   expect (back.screen, back.away, back.source.line, back.outcome) == ("form", 10s, 6, home)
 }
@@ -441,7 +426,7 @@ test "a link to the interrupted screen is a return like any other" {
 
 test "a return isn't judged across a gap in the log" {
   expect outcomes("open form; background; launch 2 icon; open home") == []
-  gap = found("{start}; background; open home; open other; background; launch 2 icon")
+  gap = findings_of("{start}; background; open home; open other; background; launch 2 icon")
   expect (gap.missing_launches, gap.deaths, gap.returns.size) == (1, 1, 0)
 }
 
@@ -466,19 +451,14 @@ test "nothing is put down to it, and a draft that's unseen since a death is stil
 
   gap = "{typed}; open code; background; launch 2 icon; open code; background; open help"
   back = "{gap}; background; launch 2 icon; fields help 1; close help; close code; open form 0"
-  expect found(back).losses.map(loss => loss.stake.return_id) == [0]
+  expect findings_of(back).losses.map(loss => loss.stake.return_id) == [0]
 }
 
 test "a rotation around a return is remembered" {
-  expect found("{start}; background; rotate; launch 1 icon").returns[0].rotation == :while_away
-  expect found("{resumed}; +900 rotate").returns[0].rotation == :on_return
-  expect found("{resumed}; rotate").returns[0].rotation is none
-}
-
-fn drafts_after(script: Str) -> List<Int> {
-  var phone = Phone(Settings { ignored: ["pin"] })
-  for event in events_of(script) { phone.take_event(event) }
-  phone.stack.visits.map(visit => Int(visit.draft.unfinished()))
+  expect findings_of("{start}; background; rotate; launch 1 icon").returns[0].rotation
+    == :while_away
+  expect findings_of("{resumed}; +900 rotate").returns[0].rotation == :on_return
+  expect findings_of("{resumed}; rotate").returns[0].rotation is none
 }
 
 test "finishing a task finishes all of its steps, and no other task's" {
@@ -526,16 +506,6 @@ test "the same, if the screen that's finished was a linked draft, or had been fi
   expect (outcomes(again), losses(again)) == ([home], "one#a 3/3, two#b 2/2")
 }
 
-const typed = "{start}; fields form 4"
-const restarted = "{typed}; background; launch 2 recents"
-const continued = "{typed}; background; launch 1 recents"
-
-fn losses(script: Str) -> Text {
-  found(script).losses
-    .map(loss => "{loss.place.label()} {loss.fields}/{loss.stake.fields}")
-    .join(", ")
-}
-
 test "a rebuilt screen is compared with the draft that was left" {
   back = each(restarted, continued)
   expect losses("{back}; +50 open form 0") == "form 4/4"
@@ -565,7 +535,7 @@ test "a restored form that the user empties or leaves isn't" {
 }
 
 test "a rotation is part of a return for as long after its first screen as after its launch" {
-  lost = found("{restarted}; +2500 open form 4; +1000 rotate; +50 open form 0")
+  lost = findings_of("{restarted}; +2500 open form 4; +1000 rotate; +50 open form 0")
   expect (lost.losses.size, lost.returns[0].rotation) == (1, :on_return)
   expect losses("{restarted}; +2500 open form 4; +3001 rotate; +50 open form 0") == ""
 }
@@ -574,8 +544,8 @@ test "a screen that logs no count when it's rebuilt is judged by the first edit"
   expect losses("{restarted}; open form; fields form 1") == "form 3/4"
   expect losses("{restarted}; open form; fields form 3") == ""
   expect losses("{restarted}; open form") == ""
-  expect found("{restarted}; open form").unchecked_drafts.size == 1
-  expect found(continued).unchecked_drafts.size == 0
+  expect findings_of("{restarted}; open form").unchecked_drafts.size == 1
+  expect findings_of(continued).unchecked_drafts.size == 0
 }
 
 test "a form that survived is only lost if it's wiped" {
@@ -620,9 +590,9 @@ test "the same, if the process survived and the form is rebuilt" {
   expect losses("{back}; close code; +5 open form 4") == ""
   expect losses("{back}; close code; fields form 0") == ""
   expect losses("{back}; rotate; +5 open code; close code; +5 open form 0") == ""
-  expect found(back).unchecked_drafts.size == 0
+  expect findings_of(back).unchecked_drafts.size == 0
 
-  later = found("{back}; background; fields form 0; launch 1 icon")
+  later = findings_of("{back}; background; fields form 0; launch 1 icon")
   expect later.losses.map(loss => loss.stake.return_id) == [1]
 }
 
@@ -733,7 +703,7 @@ test "a link still excuses a draft that has been through no death, or has been s
 }
 
 test "a loss remembers the state that was saved" {
-  lost = found(
+  lost = findings_of(
     "{start}; fields form 2; save form 2; fields form 4; background; launch 2 icon; open form 2"
   )
   expect lost.losses[0].stake.saved == 2
@@ -742,9 +712,10 @@ test "a loss remembers the state that was saved" {
 test "the saved state of finished work isn't taken for a new draft's" {
   sent = "{typed}; save form 4; submit form"
   lost = "background; launch 2 icon; open form 0"
-  expect found("{sent}; fields form 0; fields form 3; {lost}").losses[0].stake.saved is none
-  expect found("{sent}; fields form 5; save form 5; fields form 7; {lost}").losses[0].stake.saved
-    == 1
+  expect findings_of("{sent}; fields form 0; fields form 3; {lost}").losses[0].stake.saved is none
+  expect findings_of(
+    "{sent}; fields form 5; save form 5; fields form 7; {lost}"
+  ).losses[0].stake.saved == 1
 }
 
 test "a draft that went missing with its screen is lost, unless the user finds it again" {
@@ -754,9 +725,9 @@ test "a draft that went missing with its screen is lost, unless the user finds i
     "{restarted}; open form 4; +50 close form; +5 open home",
   )
   expect losses(astray) == "form 4/4"
-  expect not found(astray).losses[0].was_seen
+  expect not findings_of(astray).losses[0].was_seen
   expect losses("{astray}; open form 0") == "form 4/4"
-  expect found("{astray}; open form 0").losses[0].was_seen
+  expect findings_of("{astray}; open form 0").losses[0].was_seen
   expect losses("{astray}; open form 0; +900 fields form 4") == ""
   expect losses("{astray}; background; launch 3 icon; open home; open form 4") == ""
   expect losses("{astray}; background; launch 3 icon; open home; open form 0") == "form 4/4"
@@ -826,7 +797,7 @@ test "a close with no task is about the visit that the user has just gone back f
 }
 
 test "a buried draft is blamed on the return that lost it" {
-  lost = found(
+  lost = findings_of(
     "{typed}; open code; background; launch 2 icon; open code; background; launch 3 icon; open home"
   )
   expect lost.losses.map(loss => loss.stake.return_id) == [1]
@@ -834,8 +805,9 @@ test "a buried draft is blamed on the return that lost it" {
 
 test "a rotation in the background doesn't change the count of deaths" {
   rotation = each("", "rotate;")
-  expect found("{start}; background; {rotation} +5 open home; background; launch 2 icon").deaths
-    == 1
+  expect findings_of(
+    "{start}; background; {rotation} +5 open home; background; launch 2 icon"
+  ).deaths == 1
 }
 
 test "the settling time and the half second start again after a lock" {
@@ -892,7 +864,7 @@ test "a draft that's left at a lock waits too, though its return has settled" {
 
   back = each("launch 2 icon; close pin", "launch 3 icon; open form 0")
   expect losses("{left}; {back}; +3000 fields form 4") == ""
-  expect found("{left}; {back}; background").losses.map(loss => loss.stake.return_id) == [0]
+  expect findings_of("{left}; {back}; background").losses.map(loss => loss.stake.return_id) == [0]
 }
 
 test "a form that's wiped while the user is away from its lock is lost once" {

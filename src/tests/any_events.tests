@@ -1,10 +1,10 @@
 // Real logs have lines missing, doubled and out of order. These rules hold for any events at all.
-import ./support/arbitrary { Line, PlaceIndex, events_from, open_screens, settings }
 import ../events { Action, Event, Place, Via }
 import ../findings { Findings }
 import ../ranking { Tally }
 import ../replay { Phone }
 import ../reproduction
+import ./support/arbitrary { Line, PlaceIndex, events_from, open_screens, settings }
 
 fn found(made: [Event]) -> Findings { replay.replay(made, settings) }
 
