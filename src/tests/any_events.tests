@@ -5,6 +5,7 @@ import ../ranking { Tally }
 import ../replay { Phone }
 import ../reproduction
 import ./support/arbitrary { Line, PlaceIndex, events_from, open_screens, settings }
+import ./support/drawing { Fields }
 
 fn found(made: [Event]) -> Findings { replay.replay(made, settings) }
 
@@ -146,14 +147,12 @@ fn found_after_an_hour(phone: Phone, last: Event, away: [Action], back: [Action]
   returned.findings
 }
 
-type Number = Int where 0 <= it <= 3
-
 test "a rotation while the user is away changes nothing, whenever its screens are rebuilt" (
   lines: List<Line>,
   tears_down: Bool,
   rebuilds_all: Bool,
   is_killed: Bool,
-  filled: Number,
+  filled: Fields,
 ) {
   made = events_from(lines)
   last = made[made.size - 1]

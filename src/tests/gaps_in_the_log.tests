@@ -1,10 +1,9 @@
 // A log may start partway through a process, or lack a launch. Only the next launch goes unjudged.
-import ./support/arbitrary { Line, events_from, settings }
 import ../events { Action, Event, Place, Source, Via }
 import ../findings { Findings }
 import ../replay
-
-type Fields = Int where 0 <= it <= 3
+import ./support/arbitrary { Line, events_from, settings }
+import ./support/drawing { Fields }
 
 type Hole = first_launch | later_launch
 type WayBack = icon | link_to_top
@@ -22,14 +21,14 @@ const pin = Place { screen: "pin" }
 fn Trip.before(self, is_whole: Bool) -> List<Action> {
   launch = Action.launch("0", :icon, none)
   hole: List<Action> = if is_whole { [launch] } else { [] }
-  home = Action.open(Place { screen: "home" }, none)
-  start: List<Action> = match @hole {
-    :first_launch => hole + [home]
-    :later_launch => [launch, home, :background] + hole
+  open_home = Action.open(Place { screen: "home" }, none)
+  opening: List<Action> = match @hole {
+    :first_launch => hole + [open_home]
+    :later_launch => [launch, open_home, :background] + hole
   }
 
   via: Via = if @way_back is :icon { :icon } else { :link(code) }
-  start + [:open(form, @form), :open(code, @code), :background, :launch("0", via, none)]
+  opening + [:open(form, @form), :open(code, @code), :background, :launch("0", via, none)]
 }
 
 fn Trip.after(self) -> List<Action> {

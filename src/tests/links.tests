@@ -2,19 +2,22 @@
 import ../events { Place }
 import ../findings { Outcome }
 import ../ranking { Tally }
-import ../replay { Settings }
 import ../reproduction
-import ./support/shorthand { events_of }
+import ./support/cases { findings_of }
+import ./support/drawing { WholeOrEmpty, form_at, open_line, process_after }
 
-type Fields = Int where 0 <= it <= 3
 type Position = Int where 0 <= it <= 3
-
-data Form { had: Fields, comes_back_empty: Bool }
 
 type Landing = linked_screen | interrupted_screen | home
 
 // The user leaves with four forms open over home, and comes back by a link to one of them.
-data Trip { forms: [Form; 4], target: Position, is_killed: Bool, is_late: Bool, landing: Landing }
+data Trip {
+  forms: [WholeOrEmpty; 4],
+  target: Position,
+  is_killed: Bool,
+  is_late: Bool,
+  landing: Landing,
+}
 
 const top = 3
 
@@ -31,24 +34,23 @@ fn Trip.seen(self) -> List<Int> {
 
 fn Trip.script(self) -> Text {
   var script = "launch 1 icon; open home"
-  for at, form in @forms { script.add("; open form{at}#{at} {form.had}") }
+  for at, form in @forms { script.add("; {open_line(form_at(at), form.had)}") }
 
-  launch = "launch {if @is_killed { 2 } else { 1 }}"
+  launch = "launch {process_after(@is_killed)}"
   script.add("; background")
   if @is_late { script.add("; {launch} icon") }
-  script.add("; +50 {launch} link form{@target}#{@target}")
+  script.add("; +50 {launch} link {form_at(@target).label()}")
   if @landing is :home { script.add("; +50 open home") }
   for at in @seen() {
-    form = @forms[at]
-    filled = if form.comes_back_empty { 0 } else { form.had }
-    script.add("; +50 open form{at}#{at} {filled}; close form{at}")
+    place = form_at(at)
+    script.add("; +50 {open_line(place, @forms[at].comes_back_with())}; close {place.screen}")
   }
 
   script
 }
 
 test "a link to the top screen or to a draft is judged, down from that screen" (trip: Trip) {
-  found = replay.replay(events_of(trip.script()), Settings {})
+  found = findings_of(trip.script())
   if trip.target < top and trip.forms[trip.target].had == 0 {
     expect found.returns.map(back => back.outcome) == [:elsewhere] and found.losses.is_empty()
     return
@@ -61,7 +63,7 @@ test "a link to the top screen or to a draft is judged, down from that screen" (
   var tally = Tally {}
   tally.add("a", found)
   for at, form in trip.forms {
-    screen = tally.screens["form{at}"]
+    screen = tally.screens[form_at(at).screen]
     is_lost = at <= trip.target and (is_wrong or form.comes_back_empty)
     expect screen.fields_lost == if is_lost { form.had } else { 0 }
     expect screen.wrong_screens == if is_wrong and at == trip.target { 1 } else { 0 }
@@ -101,7 +103,7 @@ test "an emptied form is put down to the first death, unless a link started a pr
   }
 
   script.add("; close code; +50 open form#7 0")
-  found = replay.replay(events_of(script), Settings { ignored: ["pin"] })
+  found = findings_of(script)
   expect found.losses.map(loss => (loss.stake.return_id, Int(loss.fields)))
     == if errands.has(:link_restarts) { [] } else { [(0, 4)] }
 }

@@ -1,13 +1,11 @@
 // A return is judged by what the user gets once they're past an ignored lock, however long that
 // takes.
-import ./support/arbitrary { Line, events_from, settings }
 import ../events { Action, Event, Place }
 import ../findings { Outcome }
 import ../replay
-import ./support/shorthand { events_of }
-
-type Pause = Int where 0 <= it <= 600_000  // in milliseconds
-type Glance = Int where 0 <= it <= 499
+import ./support/arbitrary { Line, events_from, settings }
+import ./support/cases { findings_of }
+import ./support/drawing { Glance, Pause }
 
 type View = home | empty_form | whole_form
 
@@ -41,7 +39,7 @@ test "only what's shown after the lock is judged" (
   delay: Glance,
 ) {
   script = "{script_of(given_up + [last])} close pin; +{delay} {shown.script()}"
-  found = replay.replay(events_of(script), settings)
+  found = findings_of(script)
   verdict: Outcome = if shown is :home { :wrong(Place { screen: "home" }) } else { :right }
   expect found.returns.map(back => back.outcome) == given_up.map(_ => Outcome.unseen) + [verdict]
   expect found.losses.map(loss => (loss.stake.return_id, Int(loss.fields)))
@@ -51,7 +49,7 @@ test "only what's shown after the lock is judged" (
 
 test "if the user never gets past the lock, nothing is judged" (attempts: List<Attempt>) {
   end = each("background", "quit", "save pin 0")
-  found = replay.replay(events_of("{script_of(attempts)} {end}"), settings)
+  found = findings_of("{script_of(attempts)} {end}")
   expect found.losses.is_empty()
   expect found.returns.map(back => back.outcome) == attempts.map(_ => Outcome.unseen)
 }

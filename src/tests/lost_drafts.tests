@@ -1,21 +1,20 @@
 // However the user comes back to an emptied form, it's reported, once, against that return.
-import ../replay { Settings }
-import ./support/shorthand { events_of }
+import ./support/cases { findings_of, typed }
+import ./support/drawing { Glance, Pause, process_after }
 
-type Fields = Int where 2 <= it <= 9
-type Pause = Int where 0 <= it <= 600_000  // in milliseconds
-type Glance = Int where 0 <= it <= 499
-type Settling = Int where 0 <= it <= 3000
+// It takes two fields to tell a wipe from an edit.
+type Several = Int where 2 <= it <= 9
+type Settling = Int where 0 <= it <= 3000  // in milliseconds
 
 // What's on top of the form when the user leaves.
 type Cover = nothing | code_screen | submitted_code
 
 type Fault =
-  | rebuilds_with_fewer(missing: Fields)
+  | rebuilds_with_fewer(missing: Several)
   | restores_then_wipes(after: Settling, by_rebuilding: Bool)
   | wipes_in_background(field_by_field: Glance?)
 
-data Trip { had: Fields, cover: Cover, is_killed: Bool, time_on_cover: Pause, fault: Fault }
+data Trip { had: Several, cover: Cover, is_killed: Bool, time_on_cover: Pause, fault: Fault }
 
 fn Trip.fields_lost(self) -> Int {
   match @fault {
@@ -37,7 +36,7 @@ fn Trip.script(self) -> Text {
     }
   }
 
-  script.add("; launch {if @is_killed { 2 } else { 1 }} recents")
+  script.add("; launch {process_after(@is_killed)} recents")
   if @cover is not :nothing {
     script.add("; +50 open code#c 0; +{@time_on_cover} close code")
   }
@@ -51,7 +50,7 @@ fn Trip.script(self) -> Text {
 }
 
 test "the fields that didn't come back are found" (trip: Trip) {
-  found = replay.replay(events_of(trip.script()), Settings {})
+  found = findings_of(trip.script())
   expect found.losses.map(loss => (loss.place.label(), loss.stake.return_id, Int(loss.fields)))
     == [("form#7", 0, trip.fields_lost())]
 }
@@ -86,37 +85,7 @@ test "counts that fall at once in the background are judged as one drop" (
   back = "launch {process} icon; +50 open form#7 {last}; background"
 
   steps = falling.map(count => "+{gap} fields form {count}").join("; ")
-  by_steps = replay.replay(events_of("{left}; {steps}; {back}"), Settings {})
-  at_once = replay.replay(events_of("{left}; +{gap} fields form {last}; {back}"), Settings {})
+  by_steps = findings_of("{left}; {steps}; {back}")
+  at_once = findings_of("{left}; +{gap} fields form {last}; {back}")
   expect by_steps.losses == at_once.losses
-}
-
-type Some = Int where 0 <= it <= 4
-
-test "a form that a rotation tears down in the background loses what doesn't come back" (
-  had: Some,
-  left: Some,
-  closes_after: Glance,
-  is_rebuilt_away: Bool,
-  fills_in_late: Bool,
-  is_killed: Bool,
-  time_away: Pause,
-  time_to_build: Pause,
-) {
-  rebuild = if fills_in_late {
-    "open form#7 0; +200 fields form {left}"
-  } else {
-    "open form#7 {left}"
-  }
-
-  var script = "launch 1 icon; open home; open form#7 {had}; background"
-  script.add("; rotate; +{closes_after} close form")
-  if is_rebuilt_away { script.add("; +5 {rebuild}") }
-  script.add("; +{time_away} launch {if is_killed { 2 } else { 1 }} recents")
-  if is_killed or not is_rebuilt_away { script.add("; +{time_to_build} {rebuild}") }
-
-  found = replay.replay(events_of(script), Settings {})
-  expect found.returns.map(back => (back.screen, back.outcome)) == [("form", :right)]
-  expect found.visits.get("form") == 1
-  expect found.losses.map(loss => Int(loss.fields)) == if left < had { [had - left] } else { [] }
 }

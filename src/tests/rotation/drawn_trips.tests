@@ -2,15 +2,13 @@
 // the user's forms are still theirs to come back to.
 import ../../events { Place }
 import ../../findings { Absence, Outcome }
-import ../../replay { Settings }
-import ../support/shorthand { events_of }
+import ../support/cases { findings_of }
+import ../support/drawing {
+  Fields, Form, Glance, Pause, losses_on, open_line, place_at, process_after,
+}
 
-type Fields = Int where 0 <= it <= 3
-type Pause = Int where 0 <= it <= 600_000  // in milliseconds
-type Gap = Int where 0 <= it <= 55         // so that nine lines take under half a second
+type Gap = Int where 0 <= it <= 55  // so that nine lines take under half a second
 type LineCount = Int where 0 <= it <= 8
-
-data Form { had: Fields, comes_back_with: Fields }
 
 // The screens that the app closes and opens, and in what order.
 type Style = top_only | all_then_top | all_then_all | each_upward | each_downward
@@ -35,14 +33,18 @@ data Trip {
 const depths: List<Int> = [0, 1, 2, 3]
 const top = 3
 
-fn Trip.screen(self, depth: Int) -> Text {
-  if depth == 0 { "home" } else if @are_twins { "form" } else { "form{depth}" }
-}
+fn Trip.place(self, depth: Int) -> Place { place_at(depth, @are_twins) }
 
-fn Trip.label(self, depth: Int) -> Text { "{@screen(depth)}#{depth}" }
+fn Trip.screen(self, depth: Int) -> Text { @place(depth).screen }
+
+fn Trip.label(self, depth: Int) -> Text { @place(depth).label() }
 
 fn Trip.open(self, depth: Int) -> Text {
-  "open {@label(depth)} {if depth == 0 { 0 } else { @forms[depth - 1].had }}"
+  open_line(@place(depth), @forms.get(depth - 1)?.had else 0)
+}
+
+fn Trip.reopen(self, depth: Int) -> Text {
+  open_line(@place(depth), @forms[depth - 1].comes_back_with)
 }
 
 fn Trip.rotation(self) -> List<Text> {
@@ -66,12 +68,12 @@ fn Trip.script(self) -> Text {
 
   var lines: List<Text> = ["launch 1 icon"] + depths.map(depth => @open(depth))
   lines += ["rotate"] + turn
-  lines.push("+{500 + @time_away} launch {if @absence is :survived { 1 } else { 2 }} recents")
+  lines.push("+{500 + @time_away} launch {process_after(@absence is not :survived)} recents")
   if @lands_on_home { lines += ["+50 {@open(0)}", "save home 0"] }
 
   // The user goes back through the forms, or opens each from home.
   for depth in reverse 1..=top {
-    lines.push("+50 open {@label(depth)} {@forms[depth - 1].comes_back_with}")
+    lines.push("+50 {@reopen(depth)}")
     lines.push("close {@screen(depth)}")
   }
 
@@ -81,12 +83,8 @@ fn Trip.script(self) -> Text {
 test "the screens that a rotation closes keep their places, their drafts and their visits" (
   trip: Trip,
 ) {
-  found = replay.replay(events_of(trip.script()), Settings {})
-  verdict: Outcome = if trip.lands_on_home {
-    :wrong(Place { screen: "home", task: "0" })
-  } else {
-    :right
-  }
+  found = findings_of(trip.script())
+  verdict: Outcome = if trip.lands_on_home { :wrong(trip.place(0)) } else { :right }
 
   [back] = found.returns else panic("not one return")
   expect back.path.map(place => place.label()) == depths.map(depth => trip.label(depth))
@@ -95,8 +93,7 @@ test "the screens that a rotation closes keep their places, their drafts and the
   // Only a form that the user has to open again from home has a second visit.
   expect found.visits.values().sum() == depths.size + if trip.lands_on_home { top } else { 0 }
   for at, form in trip.forms {
-    lost = found.losses.filter(loss => loss.place.label() == trip.label(at + 1))
-    expect lost.map(loss => Int(loss.fields))
+    expect losses_on(trip.place(at + 1), found)
       == if form.comes_back_with < form.had { [form.had - form.comes_back_with] } else { [] }
   }
 }
@@ -108,11 +105,11 @@ test "with no return, they're the same visits whenever they're rebuilt, and noth
   var lines: List<Text> = ["launch 1 icon"] + depths.map(depth => trip.open(depth))
   lines += ["rotate"] + trip.rotation().first_items(trip.lines_logged).map(line => "+5 {line}")
   for depth in reverse 1..=top {
-    lines.push("+{time_to_build} open {trip.label(depth)} {trip.forms[depth - 1].comes_back_with}")
+    lines.push("+{time_to_build} {trip.reopen(depth)}")
     lines.push("close {trip.screen(depth)}")
   }
 
-  found = replay.replay(events_of(lines.join("; ")), Settings {})
+  found = findings_of(lines.join("; "))
   expect found.visits.values().sum() == depths.size and found.losses.is_empty()
 }
 
@@ -127,11 +124,42 @@ test "a rotation that's interrupted just after a return hides nothing that eithe
   back = "{if is_left { "+{gap} background;" } else { "" }} launch 3 icon; open form#7 {second}"
   turned = "{shown}; +{gap} rotate; +{gap} close form; {back}"
 
-  found = replay.replay(events_of(turned), Settings {})
+  found = findings_of(turned)
   expect found.returns.map(one => (one.screen, one.outcome)) == [("form", :right), ("form", :right)]
   expect found.visits.get("form") == 1
   expect found.losses.map(loss => Int(loss.fields))
     == [had - first, first - second].filter(fields => fields > 0)
+}
+
+// One more than `Fields`, so that more forms come back with only some of theirs.
+type Some = Int where 0 <= it <= 4
+
+test "a form that a rotation tears down in the background loses what doesn't come back" (
+  had: Some,
+  left: Some,
+  closes_after: Glance,
+  is_rebuilt_away: Bool,
+  fills_in_late: Bool,
+  is_killed: Bool,
+  time_away: Pause,
+  time_to_build: Pause,
+) {
+  rebuild = if fills_in_late {
+    "open form#7 0; +200 fields form {left}"
+  } else {
+    "open form#7 {left}"
+  }
+
+  var script = "launch 1 icon; open home; open form#7 {had}; background"
+  script.add("; rotate; +{closes_after} close form")
+  if is_rebuilt_away { script.add("; +5 {rebuild}") }
+  script.add("; +{time_away} launch {process_after(is_killed)} recents")
+  if is_killed or not is_rebuilt_away { script.add("; +{time_to_build} {rebuild}") }
+
+  found = findings_of(script)
+  expect found.returns.map(back => (back.screen, back.outcome)) == [("form", :right)]
+  expect found.visits.get("form") == 1
+  expect found.losses.map(loss => Int(loss.fields)) == if left < had { [had - left] } else { [] }
 }
 
 type Depth = Int where 0 <= it <= 2
@@ -172,14 +200,14 @@ test "the forms that the user goes back past after a rotation are closed, and ne
   (trip, depth) = (retreat.trip, retreat.depth)
   var lines = retreat.lines()
   if retreat.setting is not :all_while_away { lines.push("+{time_to_leave} background") }
-  lines.push("+{trip.time_away} launch {if trip.absence is :survived { 1 } else { 2 }} recents")
+  lines.push("+{trip.time_away} launch {process_after(trip.absence is not :survived)} recents")
 
   // Every form is empty now, but only those that were still open have lost anything.
   lines.push("+50 open {trip.label(depth)} 0")
   lines += depths.reversed().filter(at => at < depth).map(at => "open {trip.label(at)} 0")
   lines += depths.filter(at => at > depth).map(at => "open {trip.label(at)} 0")
 
-  found = replay.replay(events_of(lines.join("; ")), Settings {})
+  found = findings_of(lines.join("; "))
   back = found.returns.last() else panic("no return")
   expect back.path.map(place => place.label()) == depths[..=depth].map(at => trip.label(at))
   expect found.returns.all(one => one.outcome is :right)
@@ -198,7 +226,7 @@ test "a form that the user goes back past and opens again has no draft, however 
   lines =
     retreat.lines() + ["+{500 + time_to_reopen} open {reopened}", "launch 2 icon", "open menu"]
 
-  found = replay.replay(events_of(lines.join("; ")), Settings {})
+  found = findings_of(lines.join("; "))
   back = found.returns.last() else panic("no return")
   expect back.path.map(place => place.label())
     == depths[..=depth].map(at => trip.label(at)) + [reopened]
@@ -221,7 +249,7 @@ test "an app may build its way up to a form that a rotation closed, at under hal
   lines += ["launch 2 icon", "open menu"]
 
   kept = steps.find_where(step => step >= 500) else steps.size
-  found = replay.replay(events_of(lines.join("; ")), Settings {})
+  found = findings_of(lines.join("; "))
   expect found.visits.values().sum() == depths.size + (steps.size - kept) + 1
   expect found.losses.sum(loss => Int(loss.fields)) == trip.forms[..kept].sum(form => Int(form.had))
 }
