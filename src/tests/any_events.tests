@@ -4,13 +4,11 @@ import ../findings { Findings }
 import ../ranking { Tally }
 import ../replay { Phone }
 import ../reproduction
-import ./support/arbitrary { Line, PlaceIndex, events_from, open_screens, settings }
+import ./support/arbitrary { Line, PlaceIndex, events_from, open_screens, replayed, settings }
 import ./support/drawing { Fields }
 
-fn found(made: [Event]) -> Findings { replay.replay(made, settings) }
-
 test "any log can be reported, and no draft is lost twice" (lines: List<Line>) {
-  result = found(events_from(lines))
+  result = replayed(events_from(lines))
   expect Set.of(result.losses.map(loss => (loss.stake.return_id, loss.place))).size
     == result.losses.size
   expect result.losses.all(loss => 1 <= loss.fields <= loss.stake.fields <= 3)
@@ -26,7 +24,7 @@ test "any log can be reported, and no draft is lost twice" (lines: List<Line>) {
 
 test "rotations change no count of deaths" (lines: List<Line>) {
   made = events_from(lines)
-  expect found(made).deaths == found(made.filter(event => event.action is not :rotate)).deaths
+  expect replayed(made).deaths == replayed(made.filter(event => event.action is not :rotate)).deaths
 }
 
 fn rotation_of(phone: Phone, tears_down: Bool, rebuilds_all: Bool) -> List<Action> {
@@ -183,7 +181,7 @@ test "if every launch is a link to something else, nothing has failed" (lines: L
     if edit event.action is :launch(_, via, _) { via = Via.link(Place { screen: "offer" }) }
   }
 
-  result = found(made)
+  result = replayed(made)
   expect result.losses.is_empty() and result.returns.all(back => back.outcome is :elsewhere)
 }
 
@@ -196,7 +194,7 @@ test "if every count is submitted at once, nothing is lost" (lines: List<Line>) 
     }
   }
 
-  expect found(made).losses.is_empty()
+  expect replayed(made).losses.is_empty()
 }
 
 test "a finished task loses nothing more, wherever the user goes, unless they type in it" (
@@ -213,8 +211,8 @@ test "a finished task loses nothing more, wherever the user goes, unless they ty
     event => not (event.action is :fields(place, _) and place.may_share_task(form))
   )
 
-  expect found(finished + untyped).losses.count(loss => loss.place.task == form.task)
-    == found(finished).losses.count(loss => loss.place.task == form.task)
+  expect replayed(finished + untyped).losses.count(loss => loss.place.task == form.task)
+    == replayed(finished).losses.count(loss => loss.place.task == form.task)
 }
 
 test "a screen that the user has looked at and backed out of never goes missing" (
@@ -242,12 +240,12 @@ test "a screen that the user has looked at and backed out of never goes missing"
     }
   }
 
-  expect found(made).losses.all(loss => loss.place != place or loss.was_seen)
+  expect replayed(made).losses.all(loss => loss.place != place or loss.was_seen)
 }
 
 test "a screen never loses more fields than were filled in on it" (lines: List<Line>) {
   made = events_from(lines)
-  losses = found(made).losses
+  losses = replayed(made).losses
   for place in arbitrary.places {
     // A rise in the count may be typing, and so may a screen's whole count once it's been built
     // anew.

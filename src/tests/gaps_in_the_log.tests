@@ -1,8 +1,7 @@
 // A log may start partway through a process, or lack a launch. Only the next launch goes unjudged.
 import ../events { Action, Event, Place, Source, Via }
 import ../findings { Findings }
-import ../replay
-import ./support/arbitrary { Line, events_from, settings }
+import ./support/arbitrary { Line, events_from, replayed }
 import ./support/drawing { Fields }
 
 type Hole = first_launch | later_launch
@@ -56,7 +55,7 @@ fn Trip.found(self, is_whole: Bool, later: [Line]) -> Findings {
     made.push(Event { ..event, time: event.time + 1h })
   }
 
-  replay.replay(made, settings)
+  replayed(made)
 }
 
 // Each return after line 0, with its verdict and what it lost.

@@ -1,9 +1,8 @@
 // Which returns come after too long away, and what a limit may change for any events at all.
-import ./support/arbitrary { Line, events_from, settings }
-import ../events { Event, History }
-import ../ranking { Incident, Tally, Totals }
-import ../replay
-import ./support/shorthand { events_of }
+import ../events { Event }
+import ../ranking { Totals }
+import ./support/arbitrary { Line, events_from, failures, replayed, tally }
+import ./support/cases { findings_of }
 
 const limit = 30m
 const idle = "launch 1 icon; open home; open help"
@@ -12,7 +11,7 @@ const next_day = "+86400000"
 
 // Whether the log's last return is late.
 fn is_late(script: Str) -> Bool {
-  returns = replay.replay(events_of(script), settings).returns
+  returns = findings_of(script).returns
   returns[returns.size - 1].is_late(limit)
 }
 
@@ -108,20 +107,12 @@ fn absences_from(lines: [Line], is_idle: Bool) -> List<Event> {
   made
 }
 
-fn tally(made: [Event], max_away: Duration?) -> Tally {
-  Tally.of([History { device: "a", events: made }], settings, none, max_away)
-}
-
-fn failures(counted: Tally) -> List<Incident> {
-  counted.screens.values().flat_map(screen => screen.incidents)
-}
-
 test "a limit only moves right and wrong returns, and changes no other total" (
   lines: List<Line>,
   is_idle: Bool,
 ) {
   made = absences_from(lines, is_idle)
-  (all, limited) = (tally(made, none).totals, tally(made, each(short_limits)).totals)
+  (all, limited) = (tally(made).totals, tally(made, max_away: each(short_limits)).totals)
   expect limited == Totals {
     ..all,
     right_screen: limited.right_screen,
@@ -138,7 +129,7 @@ test "a limit hides no loss and no failure within it, and a late return gives no
   is_idle: Bool,
 ) {
   (made, max_away) = (absences_from(lines, is_idle), each(short_limits))
-  (all, kept) = (failures(tally(made, none)), failures(tally(made, max_away)))
+  (all, kept) = (failures(tally(made)), failures(tally(made, max_away: max_away)))
   expect kept.all(incident => all.has(incident) and not incident.back.is_late(max_away))
   for incident in all {
     back = incident.back
@@ -154,6 +145,6 @@ test "a limit that no absence is over changes nothing on any screen" (
   is_idle: Bool,
 ) {
   made = absences_from(lines, is_idle)
-  longest = replay.replay(made, settings).returns.map(back => back.away).max() else return
-  expect tally(made, longest).screens == tally(made, none).screens
+  longest = replayed(made).returns.map(back => back.away).max() else return
+  expect tally(made, max_away: longest).screens == tally(made).screens
 }

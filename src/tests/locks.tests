@@ -2,8 +2,7 @@
 // takes.
 import ../events { Action, Event, Place }
 import ../findings { Outcome }
-import ../replay
-import ./support/arbitrary { Line, events_from, settings }
+import ./support/arbitrary { Line, events_from, replayed }
 import ./support/cases { findings_of }
 import ./support/drawing { Glance, Pause }
 
@@ -92,7 +91,7 @@ test "whatever the app does before, beneath and after the lock, its length chang
         time: end + (event.time - made[unlocked - 1].time),
       })
 
-    found = replay.replay(log, settings)
+    found = replayed(log)
     (found.returns.map(back => (back.outcome, back.rotation)), found.losses, found.visits)
   })
 

@@ -1,9 +1,8 @@
 // The rules on releases hold for any events at all, whichever releases the launches name.
-import ./support/arbitrary { Line, events_from, settings }
-import ../events { Event, History }
-import ../ranking { Incident, Tally, Totals }
+import ../events { Event }
+import ../ranking { Totals }
 import ../report
-import ../replay
+import ./support/arbitrary { Line, events_from, failures, replayed, tally }
 
 type Named = one | two | nothing
 
@@ -21,22 +20,18 @@ fn labeled(lines: [Line], names: [Named]) -> List<Event> {
   made
 }
 
-fn tally(made: [Event], release: Text?) -> Tally {
-  Tally.of([History { device: "a", events: made }], settings, release)
-}
-
 test "naming releases changes nothing in the whole log's report" (
   lines: List<Line>,
   names: List<Named>,
 ) {
-  expect report.render(tally(labeled(lines, names), none), none, ["log"])
-    == report.render(tally(events_from(lines), none), none, ["log"])
+  expect report.render(tally(labeled(lines, names)), none, ["log"])
+    == report.render(tally(events_from(lines)), none, ["log"])
 }
 
 test "a log with only one release has the same report for it" (lines: List<Line>) {
   made = labeled(lines, [:one])
   expect report.render(tally(made, "one"), none, ["log"])
-    == "Release one\n" + report.render(tally(made, none), none, ["log"])
+    == "Release one\n" + report.render(tally(made), none, ["log"])
 }
 
 // The release that's running at a line: the last that a launch has named in this process.
@@ -57,7 +52,7 @@ test "a return has the releases on either side of its launch" (
   names: List<Named>,
 ) {
   made = labeled(lines, names)
-  returns = replay.replay(made, settings).returns
+  returns = replayed(made).returns
   for id, back in returns {
     expect back.came_back_in == release_at(made, back.source.line)
 
@@ -68,16 +63,12 @@ test "a return has the releases on either side of its launch" (
   }
 }
 
-fn failures(counted: Tally) -> List<Incident> {
-  counted.ranked().flat_map(screen => screen.incidents)
-}
-
 test "a failure is in one release's report once, unless it's across an update or in no release" (
   lines: List<Line>,
   names: List<Named>,
 ) {
   made = labeled(lines, names)
-  all = failures(tally(made, none))
+  all = failures(tally(made))
   for release in ["one", "two"] {
     own = failures(tally(made, release))
     expect own.all(incident => all.has(incident))
@@ -98,7 +89,7 @@ test "each return to a release is either counted or left out" (
   names: List<Named>,
 ) {
   made = labeled(lines, names)
-  returns = replay.replay(made, settings).returns
+  returns = replayed(made).returns
   for release in ["one", "two"] {
     totals = tally(made, release).totals
     expect totals.across_updates
@@ -107,7 +98,7 @@ test "each return to a release is either counted or left out" (
 }
 
 test "no draft is found whole twice for one death, or both whole and lost" (lines: List<Line>) {
-  found = replay.replay(events_from(lines), settings)
+  found = replayed(events_from(lines))
   survivors = found.survivors()
   expect Set.of(survivors.map(draft => (draft.death_id, draft.place))).size == survivors.size
   expect Set.of(survivors.map(draft => draft.death_id)).size <= found.deaths
@@ -131,5 +122,5 @@ test "if no form logs any fields once its process has died, no draft is found wh
     }
   }
 
-  expect replay.replay(made, settings).survivors().is_empty()
+  expect replayed(made).survivors().is_empty()
 }

@@ -1,7 +1,9 @@
 // Arbitrary events, for generated tests. There are few screens, processes and delays, so that they
 // often concern each other.
 import json
-import ../../events { Action, Event, Place, Source }
+import ../../events { Action, Event, History, Place, Source }
+import ../../findings { Findings }
+import ../../ranking { Incident, Tally }
 import ../../replay { Phone, Settings }
 
 pub const settings = Settings { ignored: ["pin"] }
@@ -119,12 +121,22 @@ pub fn line_of(device: Str, event: Event) -> Text {
   "{line.put("filled", filled).finish()}\n"
 }
 
+pub fn open_screens(phone: Phone) -> List<Place> {
+  phone.stack.visits.filter(visit => visit.presence is :live | :dormant).map(visit => visit.place)
+}
+
+pub fn replayed(made: [Event]) -> Findings { replay.replay(made, settings) }
+
+pub fn tally(made: [Event], release: Text? = none, max_away: Duration? = none) -> Tally {
+  Tally.of([History { device: "a", events: made }], settings, release, max_away)
+}
+
+pub fn failures(counted: Tally) -> List<Incident> {
+  counted.ranked().flat_map(screen => screen.incidents)
+}
+
 test "an arbitrary event reads back from its line" (lines: List<Line>) {
   for event in events_from(lines) {
     expect events.parse(line_of("a", event), event.source, reads_release: true) == ("a", event)
   }
-}
-
-pub fn open_screens(phone: Phone) -> List<Place> {
-  phone.stack.visits.filter(visit => visit.presence is :live | :dormant).map(visit => visit.place)
 }
