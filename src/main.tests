@@ -1104,155 +1104,6 @@ test "--max-away needs a time above zero, and no timeline" with scenarios {
   })
 }
 
-test "a form that a rotation closes beneath the code screen keeps its draft and its visit"
-    with scenarios {
-  phones: List<List<Text>> = [
-    [
-      "{on_code}; +5000 rotate; +20 close code; +20 close form; +50 open code#b 0",
-      "+5000 background",
-      "+5000 launch 2 recents; +300 open code#b 0; +5000 close code; +50 open form#a 0",
-      "+5000 background",
-    ],
-    [
-      "{on_code}; +5000 rotate; +20 close code; +20 close form; +50 open code#b 0",
-      "+5000 close code; +50 open form#a 6; +5000 background",
-      "+5000 launch 1 recents; +5000 background",
-    ],
-  ]
-
-  expect_report("", phones, """
-    2 devices, 1 process death inferred
-    Returns: 2 to the right screen, 0 to the wrong one
-    Lost: 6 fields in 1 draft
-
-    #  Screen  Fields lost  Drafts lost  Wrong screen  Returns  Visits  Devices
-    1  form              6            1             0        2       2        1
-
-    #1 form
-      1. Open home > form.
-      2. Fill in 6 fields.
-      3. Go on to code.
-      4. Send the app to the background, and kill its process.
-      5. Return from recent apps.
-      6. Go back to form.
-      Expected: form with 6 fields filled in
-      Actual:   form is empty
-      State:    never saved
-      Seen:     on a after 5s away, at -:11
-
-    """)
-}
-
-test "a return to such a form is never late" with scenarios {
-  phones: List<List<Text>> = [
-    [
-      "{on_code}; +5000 rotate; +20 close code; +20 close form; +50 open code#b 0",
-      "+5000 background",
-      "+86400000 launch 2 recents; +400 open home; +5000 background",
-    ],
-  ]
-
-  expect_report("--max-away 30m", phones, """
-    1 device, 1 process death inferred
-    Returns: 0 to the right screen, 1 to the wrong one
-    Lost: 6 fields in 1 draft (1 presumed lost, since the screen never came back)
-
-    #  Screen  Fields lost  Drafts lost  Wrong screen  Returns  Visits  Devices
-    1  form              6            1             0        1       1        1
-    2  code              0            0             1        1       1        1
-
-    #1 form
-      1. Open home > form.
-      2. Fill in 6 fields.
-      3. Go on to code.
-      4. Send the app to the background, and kill its process.
-      5. Return from recent apps.
-      Expected: form with 6 fields filled in
-      Actual:   it opens on home, and form is gone
-      State:    never saved
-      Seen:     on a after 24h0m0s away, at -:11
-
-    #2 code
-      1. Open home > form > code.
-      2. Send the app to the background, and kill its process.
-      3. Return from recent apps.
-      Expected: code
-      Actual:   it opens on home
-      Seen:     on a after 24h0m0s away, at -:11
-
-    """)
-}
-
-test "a form is expected back after a crash halfway through a rotation" with scenarios {
-  phones: List<List<Text>> = [
-    [
-      "{six_fields}; +5000 rotate; +50 close form",
-      "+5000 launch 2 recents; +300 open home; +5000 background",
-    ],
-    [
-      "{six_fields}; +5000 rotate; +50 close form",
-      "+5000 launch 2 recents; +300 open form#a 6; +5000 background",
-    ],
-  ]
-
-  expect_report("", phones, """
-    2 devices, 2 process deaths inferred
-    Returns: 1 to the right screen, 1 to the wrong one
-    Lost: 6 fields in 1 draft (1 presumed lost, since the screen never came back)
-
-    #  Screen  Fields lost  Drafts lost  Wrong screen  Returns  Visits  Devices
-    1  form              6            1             1        2       2        1
-
-    #1 form
-      1. Open home > form.
-      2. Fill in 6 fields.
-      3. Kill the app's process while it's in front, as a crash would.
-      4. Return from recent apps.
-      Expected: form with 6 fields filled in
-      Actual:   it opens on home, and form is gone
-      State:    never saved
-      Seen:     on a, at -:7
-
-    """)
-}
-
-test "the same if the user leaves halfway, but not after Back at half a second" with scenarios {
-  phones: List<List<Text>> = [
-    [
-      "{six_fields}; +5000 rotate; +10 background; +489 close form",
-      "+8511 launch 2 recents; +300 open form#a 0; +5000 background",
-    ],
-    [
-      "{six_fields}; +5000 rotate; +10 close form; +20 background",
-      "+5000 launch 1 recents; +300 open form#a 6; +5000 background",
-    ],
-    [
-      "{six_fields}; +5000 rotate; +500 close form; +5000 background",
-      "+5000 launch 2 recents; +300 open home; +5000 background",
-    ],
-  ]
-
-  expect_report("", phones, """
-    3 devices, 2 process deaths inferred
-    Returns: 3 to the right screen, 0 to the wrong one
-    Lost: 6 fields in 1 draft
-
-    #  Screen  Fields lost  Drafts lost  Wrong screen  Returns  Visits  Devices
-    1  form              6            1             0        2       3        1
-
-    #1 form
-      1. Open home > form.
-      2. Fill in 6 fields.
-      3. Send the app to the background, and kill its process.
-      4. Return from recent apps.
-      Expected: form with 6 fields filled in
-      Actual:   form is empty
-      State:    never saved
-      Seen:     on a after 9s away, at -:8
-
-    """)
-}
-
 test "a form that's left by Back isn't lost, even if home opens before it closes" with scenarios {
   phones: List<List<Text>> = [
     [

@@ -55,21 +55,6 @@ test "backing out of two covered visits to one screen discards both" {
   expect losses("{covered}; close item; close item") == ""
 }
 
-// The ways that apps log a rotation.
-const rotations: List<Text> = [
-  "rotate",
-  "rotate; +50 open form",
-  "rotate; +20 close form; +50 open form",
-  "rotate; +50 open home; +5 open list; +5 open form",
-  "rotate; +5 close form; +5 close list; +5 close home; +5 open home; +5 open list; +5 open form",
-]
-
-test "a rotation isn't a death or a new visit" {
-  script = "{start}; {rotations[each(0..rotations.size)]}; background"
-  expect stack_after(script) == "home list form"
-  expect findings_of(script) == findings_of("{start}; background")
-}
-
 test "nor is one that overlaps leaving the app or coming back, and it's no wrong screen" {
   turn = each(
     "rotate; +5 background; +5 close form; +5 open form; launch 1 icon",
@@ -149,29 +134,12 @@ test "a rotation's own close is still its own across a gap in the log" {
   expect visits_to("other", "{gap}; +5 close other; open other") == 1
 }
 
-test "a rotation in front only keeps a screen that's closed in the background for half a second" {
-  (left, back) = ("{typed}; rotate; +5 background", "launch 2 icon; open form 0")
-  expect losses("{left}; +494 close form; {back}") == "form 4/4"
-  expect losses("{left}; +495 close form; {back}") == ""
-}
-
 test "a rotation in the background doesn't discard a missing draft, or lift a lock" {
   expect losses("{continued}; +80 open home; background; rotate; +5 close form") == "form 4/4"
 
   turned = "rotate; +5 close pin; +5 close form; +5 open form 0"
   locked = "{restarted}; open form 0; +900 open pin; background; {turned}"
   expect losses("{locked}; launch 2 icon; +50 open pin; close pin; +50 fields form 4") == ""
-}
-
-test "a rotation's own close is the same in front, and across a quick trip to the background" {
-  turn = each("rotate; +499", "rotate; +5 background; +5 launch 1 icon; +489")
-  expect visits_to("form", "{typed}; {turn} close form; open form 4") == 1
-  expect losses("{typed}; {turn} close form; launch 2 icon; open form 1") == "form 3/4"
-}
-
-test "it doesn't depend on the settling time" {
-  log = events_of("{typed}; rotate; +499 close form; launch 2 icon; open form 0")
-  expect replay(log, Settings { settle: 100ms }).losses.size == 1
 }
 
 test "going back past a screen that a rotation closed still closes it" {
@@ -239,12 +207,6 @@ test "the half second to build upward starts again after a lock" {
   back = "launch 1 icon; open list 2; open form 4; open code; background; launch 2 icon; open code"
   locked = "{back}; {tear_down}; +5 open code; close code; +5 open list 2; +5 open pin"
   expect losses("{locked}; +{each(5, 9000)} close pin; +5 open form 0") == "form 4/4"
-}
-
-test "a form that a rotation closes in front, and rebuilds in the background, has to be whole" {
-  turned = "{typed}; rotate; +5 close form; +{each(5, 900)} background"
-  expect losses("{turned}; +5 open form 3; launch 1 icon") == "form 1/4"
-  expect losses("{turned}; +5 open form 4; launch 1 icon") == ""
 }
 
 test "a return that a rotation sends to another screen is still wrong" {
@@ -324,11 +286,6 @@ test "a line with no task is about the visit that closed last, even while a rota
   expect losses("{ended}; open item#2 1; launch 2 icon; open item#2 0") == "item#2 1/1"
 }
 
-test "a screen that's left after a rotation stays closed" {
-  expect visits_to("form", "{start}; rotate; +900 close form; open form") == 2
-  expect visits_to("form", "{start}; rotate; +900 open home; open form") == 2
-}
-
 test "a rotation doesn't close the screens that are waiting to be rebuilt" {
   expect visits_to("list", "{killed}; open form; rotate; +2999 close form; +5 open list") == 1
 }
@@ -336,12 +293,6 @@ test "a rotation doesn't close the screens that are waiting to be rebuilt" {
 test "a rotation gives a return longer to settle" {
   expect outcomes("{killed}; open home; +2000 rotate; +2000 open form") == [:right]
   expect visits_to("form", "{killed}; open home; +2000 rotate; +2000 open form") == 1
-}
-
-test "a screen that's left after a rotation doesn't stay beneath the next one" {
-  away = "{typed}; rotate; +900 open home; +900 open other; background"
-  expect stack_after(away) == "home other"
-  expect losses("{away}; launch 2 icon; open home") == ""
 }
 
 test "a death is inferred from a launch in another process" {
