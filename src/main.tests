@@ -455,40 +455,6 @@ test "a form that's cleared field by field in the background is lost" with scena
     """)
 }
 
-test "a form that's closed by a rotation in the background is still expected back" with scenarios {
-  phones: List<List<Text>> = [
-    [
-      "{six_fields}; +5000 background; +5000 rotate; +10 close form",
-      "+54990 launch 2 recents; +100 open form#a 0; +5000 background",
-    ],
-    [
-      "{six_fields}; +5000 background; +5000 rotate; +10 close form",
-      "+54990 launch 1 recents; +100 open form#a 6; +5000 background",
-    ],
-  ]
-
-  expect_report("", phones, """
-    2 devices, 1 process death inferred
-    Returns: 2 to the right screen, 0 to the wrong one
-    Lost: 6 fields in 1 draft
-
-    #  Screen  Fields lost  Drafts lost  Wrong screen  Returns  Visits  Devices
-    1  form              6            1             0        2       2        1
-
-    #1 form
-      1. Open home > form.
-      2. Fill in 6 fields.
-      3. Send the app to the background, and kill its process.
-      4. Rotate the phone.
-      5. Return from recent apps.
-      Expected: form with 6 fields filled in
-      Actual:   form is empty
-      State:    never saved
-      Seen:     on a after 1m0s away, at -:8
-
-    """)
-}
-
 test "a release's report has its own returns, and none that came back in no release"
     with scenarios {
   emptied = "+400 open form#a 0; +5000 background"

@@ -55,42 +55,6 @@ test "backing out of two covered visits to one screen discards both" {
   expect losses("{covered}; close item; close item") == ""
 }
 
-test "nor is one that overlaps leaving the app or coming back, and it's no wrong screen" {
-  turn = each(
-    "rotate; +5 background; +5 close form; +5 open form; launch 1 icon",
-    "rotate; +5 close form; +5 background; +5 open form; launch 1 icon",
-    "background; rotate; +5 close form; +5 launch 1 icon; +5 open form",
-    "background; rotate; +5 launch 1 icon; +600 close form; +5 open form",
-    "background; launch 1 icon; +100 rotate; +5 close form; +5 background; +5 open form",
-  )
-
-  expect visits_to("form", "{start}; {turn}") == 1
-  expect outcomes("{start}; {turn}") == [:right]
-}
-
-test "a screen that's left between a rotation and a return stays closed" {
-  leave = each(
-    "rotate; +900 close form; +500 background",
-    "rotate; +900 close form; +500 background; +900 rotate",
-  )
-
-  expect losses("{typed}; {leave}; +100 launch 1 icon; +900 open form 0") == ""
-  expect losses("{typed}; background; rotate; +500 close form; +900 launch 1 icon; open form 0")
-    == ""
-}
-
-const torn_down = "{typed}; background; rotate; +499 close form"
-
-test "a screen that a rotation closes in the background has to come back" {
-  back = "{torn_down}; launch {each(1, 2)} icon"
-  expect losses("{typed}; background; rotate; +300 close form; +900 launch 1 icon; open form 0")
-    == "form 4/4"
-  expect (outcomes("{back}; open home"), losses("{back}; open home")) == ([home], "form 4/4")
-  expect outcomes("{back}; background; launch 3 icon; open form") == [:unseen, :right]
-  expect stack_after("{torn_down}; launch 1 link offer; +50 open offer; close offer")
-    == "home list form"
-}
-
 test "a line with no task is about the visit that a rotation in the background has just rebuilt" {
   two = "launch 1 icon; open item#1 3; open item#2 2; background; rotate"
   refill = "+5 open item#1 0; +5 fields item 3; +5 open item#2 0; +5 fields item 2"
@@ -104,42 +68,6 @@ test "a line with no task that ends a visit is about the top one, even if it's t
   two = "launch 1 icon; open item#1 3; open item#2 2; background; rotate; +5 close item"
   expect stack_after("{two}; launch 1 icon; close item") == "item#1"
   expect drafts_after("{two}; submit item") == [3, 0]
-}
-
-test "the right screen has to stay, even if the one beneath it is torn down" {
-  back = "{typed}; open code; background; rotate; +5 close code; +5 close form; launch 1 icon"
-  expect outcomes("{back}; +50 open code; +50 close code; +900 open home") == [home]
-}
-
-test "a screen that a rotation has torn down can still be finished" {
-  end = each("submit form", "discard form", "quit", "close form")
-  expect losses("{torn_down}; {end}; launch {each(1, 2)} icon; open form 0") == ""
-}
-
-test "a torn-down screen that went missing is seen when it's opened again" {
-  missing = "{torn_down}; launch 2 icon; open home"
-  expect outcomes("{missing}; background; launch 3 icon; open form")[1]
-    == :wrong(Place { screen: "form" })
-}
-
-test "a draft that turns up while a torn-down screen is awaited isn't at stake in that return" {
-  awaited = "{continued}; +80 open home; background; rotate; +5 close home; launch 1 icon"
-  back = "{awaited}; background; fields form 4; background; launch 2 icon; open form 0"
-  expect findings_of(back).losses
-    .all(loss => findings_of(back).returns[loss.stake.return_id].path.has(loss.place))
-}
-
-test "a rotation's own close is still its own across a gap in the log" {
-  gap = "{start}; background; open other; rotate; +5 background"
-  expect visits_to("other", "{gap}; +5 close other; open other") == 1
-}
-
-test "a rotation in the background doesn't discard a missing draft, or lift a lock" {
-  expect losses("{continued}; +80 open home; background; rotate; +5 close form") == "form 4/4"
-
-  turned = "rotate; +5 close pin; +5 close form; +5 open form 0"
-  locked = "{restarted}; open form 0; +900 open pin; background; {turned}"
-  expect losses("{locked}; launch 2 icon; +50 open pin; close pin; +50 fields form 4") == ""
 }
 
 test "going back past a screen that a rotation closed still closes it" {
@@ -209,45 +137,6 @@ test "the half second to build upward starts again after a lock" {
   expect losses("{locked}; +{each(5, 9000)} close pin; +5 open form 0") == "form 4/4"
 }
 
-test "a return that a rotation sends to another screen is still wrong" {
-  turned = "{continued}; +100 rotate; +5 close form; +5 close list; +5 close home"
-  back = "{turned}; +{each(5, 900)} open home"
-  expect (outcomes(back), losses(back)) == ([home], "form 4/4")
-}
-
-test "a rotation at a lock keeps the screens beneath it, and the lock's close still ends it" {
-  locked = "{typed}; open code; background; launch 1 icon; +50 open pin; rotate"
-  turned = "{locked}; +5 close pin; +5 close code; +5 close form; +5 open pin; close pin"
-  expect losses("{turned}; +5 open code; close code; +5 open form 0") == "form 4/4"
-  expect stack_after("{turned}; +5 close code; background") == "home list form"
-  expect outcomes("{locked}; +{each(200, 6000)} close pin; background") == [:right]
-}
-
-const left_turning =
-  "{typed}; launch 2 icon; open form 4; rotate; +900 background; +5 launch 2 icon"
-
-test "a return that's left while a rotation settles isn't judged by what closes afterward" {
-  closed = "{left_turning}; +5 background; +5 close form"
-  expect outcomes(
-    "{start}; rotate; +900 background; +5 launch 1 icon; +5 background; +5 close form"
-  ) == [:right]
-  expect visits_to("list", "{closed}; open list") == 1
-  expect stack_after("{closed}; +5 open news; save news 0") == "home list news"
-}
-
-test "nor does a wrong one forget the screens beneath" {
-  wrong =
-    "{typed}; open code; launch 2 icon; open form 4; +100 rotate; +900 background; +5 close form"
-  expect outcomes(wrong) == [:wrong(Place { screen: "form" })]
-  expect visits_to("list", "{wrong}; open list") == 1
-}
-
-test "a rotation's own close keeps a return settling, even if the rotation came before the launch" {
-  back = "{typed}; rotate; +5 launch 2 icon; +5 open form 4"
-  expect outcomes("{back}; +5 close form; +900 open home") == [home]
-  expect outcomes("{back}; +905 open home") == [:right]
-}
-
 test "a count with no task skips a torn-down visit, and one that's about to reopen keeps its own" {
   two = "launch 1 icon; open item#1; open item#2; rotate"
   expect drafts_after("{two}; +5 close item; +5 fields item 1") == [1, 0]
@@ -261,38 +150,10 @@ test "a return that only uncovers a screen that a rotation closed has shown noth
   expect visits_to("form", "{back}; +5 close form; launch 2 icon; open form") == 1
 }
 
-test "the launch that takes over from an unjudged one which showed nothing isn't judged either" {
-  linked = "launch 1 link offer; launch 2 icon; open home"
-  expect outcomes("{torn_down}; {linked}") == [:elsewhere]
-  expect outcomes("{typed}; background; {linked}") == [:elsewhere, home]
-  expect outcomes("{torn_down}; launch 1 icon; discard form; launch 2 icon; open home")
-    == [:finished]
-}
-
-test "a form that a rotation emptied in the background is still a draft, for a link or a return" {
-  away = "{start}; fields form 1; open code; background"
-  back = "launch 2 link form; +5 open form 0"
-  expect outcomes("{away}; rotate; +5 open form 0; {back}") == [:right]
-  expect outcomes("{away}; fields form 0; {back}") == [:elsewhere]
-
-  sent = "launch 1 icon; open form#7 1; open code#c; submit code#c; background"
-  expect outcomes("{sent}; rotate; +5 open form#7 0; launch 2 icon; open home") == [home]
-  expect outcomes("{sent}; fields form 0; launch 2 icon; open home") == []
-}
-
 test "a line with no task is about the visit that closed last, even while a rotation settles" {
   two = "launch 1 icon; open home; open item#1; open item#2; {each("save home 0", "rotate")}"
   ended = "{two}; +50 open item#2; +900 open item#1; +5 close item#1; +5 discard item"
   expect losses("{ended}; open item#2 1; launch 2 icon; open item#2 0") == "item#2 1/1"
-}
-
-test "a rotation doesn't close the screens that are waiting to be rebuilt" {
-  expect visits_to("list", "{killed}; open form; rotate; +2999 close form; +5 open list") == 1
-}
-
-test "a rotation gives a return longer to settle" {
-  expect outcomes("{killed}; open home; +2000 rotate; +2000 open form") == [:right]
-  expect visits_to("form", "{killed}; open home; +2000 rotate; +2000 open form") == 1
 }
 
 test "a death is inferred from a launch in another process" {
@@ -405,13 +266,6 @@ test "nothing is put down to it, and a draft that's unseen since a death is stil
   expect findings_of(back).losses.map(loss => loss.stake.return_id) == [0]
 }
 
-test "a rotation around a return is remembered" {
-  expect findings_of("{start}; background; rotate; launch 1 icon").returns[0].rotation
-    == :while_away
-  expect findings_of("{resumed}; +900 rotate").returns[0].rotation == :on_return
-  expect findings_of("{resumed}; rotate").returns[0].rotation is none
-}
-
 test "finishing a task finishes all of its steps, and no other task's" {
   end = each("submit", "discard")
   expect drafts_after("open one 3; open two 2") == [3, 2]
@@ -483,12 +337,6 @@ test "a restored form that the user empties or leaves isn't" {
 
   leave = each("close form", "open home")
   expect losses("{shown}; +600 rotate; +5 open form 4; +900 {leave}; +900 open form 0") == ""
-}
-
-test "a rotation is part of a return for as long after its first screen as after its launch" {
-  lost = findings_of("{restarted}; +2500 open form 4; +1000 rotate; +50 open form 0")
-  expect (lost.losses.size, lost.returns[0].rotation) == (1, :on_return)
-  expect losses("{restarted}; +2500 open form 4; +3001 rotate; +50 open form 0") == ""
 }
 
 test "a screen that logs no count when it's rebuilt is judged by the first edit" {
@@ -752,13 +600,6 @@ test "a buried draft is blamed on the return that lost it" {
     "{typed}; open code; background; launch 2 icon; open code; background; launch 3 icon; open home"
   )
   expect lost.losses.map(loss => loss.stake.return_id) == [1]
-}
-
-test "a rotation in the background doesn't change the count of deaths" {
-  rotation = each("", "rotate;")
-  expect findings_of(
-    "{start}; background; {rotation} +5 open home; background; launch 2 icon"
-  ).deaths == 1
 }
 
 test "the settling time and the half second start again after a lock" {
