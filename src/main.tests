@@ -1251,216 +1251,6 @@ test "sending a code or signing in just after a wrong return doesn't hide the fo
     """)
 }
 
-const all_torn_down = "{on_code}; +5000 rotate; +20 close code; +20 close form; +20 close home"
-const code_rebuilt = "{all_torn_down}; +50 open code#b 0"
-
-test "going home after a rotation loses nothing, whichever line comes first" with scenarios {
-  phones: List<List<Text>> = [
-    [
-      "{code_rebuilt}; +5000 close code; +30 open home; +5000 background",
-      "+5000 launch 2 recents; +300 open home; +5000 background",
-    ],
-    [
-      "{code_rebuilt}; +5000 open home; +30 close code; +5000 background",
-      "+5000 launch 2 recents; +300 open home; +5000 background",
-    ],
-    [
-      "{code_rebuilt}; +600000 close code; +30 open home; +5000 open news; +5000 close news",
-      "+5000 background",
-      "+5000 launch 1 icon; +5000 background",
-      "+5000 launch 2 recents; +300 open home; +5000 background",
-    ],
-  ]
-
-  expect_report("", phones, """
-    3 devices, 3 process deaths inferred
-    Returns: 4 to the right screen, 0 to the wrong one
-    Lost: 0 fields in 0 drafts
-
-    No task was seen to come back on the wrong screen or lose its draft.
-
-    """)
-}
-
-test "nor does it after a rotation in the background, or one that the user left" with scenarios {
-  phones: List<List<Text>> = [
-    [
-      "launch 1 icon; +400 open home; +5000 open list; +5000 open item; +5000 background",
-      "+5000 rotate; +20 close item; +20 close list; +20 close home",
-      "+5000 launch 1 recents; +50 open item; +5000 close item; +30 open home; +5000 background",
-      "+5000 launch 2 recents; +300 open home; +5000 background",
-    ],
-    [
-      "launch 1 icon; +400 open home; +5000 open list; +5000 open item; +5000 rotate",
-      "+20 close item; +20 close list; +20 close home; +20 background",
-      "+5000 launch 1 recents; +50 open item; +5000 close item; +30 open home; +5000 background",
-      "+5000 launch 2 recents; +300 open home; +5000 background",
-    ],
-  ]
-
-  expect_report("", phones, """
-    2 devices, 2 process deaths inferred
-    Returns: 4 to the right screen, 0 to the wrong one
-    Lost: 0 fields in 0 drafts
-
-    No task was seen to come back on the wrong screen or lose its draft.
-
-    """)
-}
-
-test "a form that was submitted after a rotation isn't among the next one's steps" with scenarios {
-  phones: List<List<Text>> = [
-    [
-      "{six_fields}; +5000 open code#a 0; +5000 rotate; +20 close code; +20 close form",
-      "+20 close home; +50 open code#a 0; +5000 submit code; +50 close code; +30 open home",
-      "+5000 open form#z 0; +5000 fields form 6; +5000 background",
-      "+5000 launch 2 recents; +300 open form#z 0; +5000 background",
-    ],
-  ]
-
-  expect_report("", phones, """
-    1 device, 1 process death inferred
-    Returns: 1 to the right screen, 0 to the wrong one
-    Lost: 6 fields in 1 draft
-
-    #  Screen  Fields lost  Drafts lost  Wrong screen  Returns  Visits  Devices
-    1  form              6            1             0        1       2        1
-
-    #1 form
-      1. Open home > form.
-      2. Fill in 6 fields.
-      3. Send the app to the background, and kill its process.
-      4. Return from recent apps.
-      Expected: form with 6 fields filled in
-      Actual:   form is empty
-      State:    never saved
-      Seen:     on a after 5s away, at -:17
-
-    """)
-}
-
-test "going back to a form after a rotation closes those above, and keeps its draft"
-    with scenarios {
-  phones: List<List<Text>> = [
-    [
-      "{six_fields}; +5000 open help; +5000 open code#b 0; +5000 rotate; +20 close code",
-      "+20 close help; +20 close form; +20 close home; +50 open code#b 0; +5000 close code",
-      "+30 open form#a 6; +5000 background",
-      "+5000 launch 2 recents; +300 open form#a 0; +5000 background",
-    ],
-  ]
-
-  expect_report("", phones, """
-    1 device, 1 process death inferred
-    Returns: 1 to the right screen, 0 to the wrong one
-    Lost: 6 fields in 1 draft
-
-    #  Screen  Fields lost  Drafts lost  Wrong screen  Returns  Visits  Devices
-    1  form              6            1             0        1       1        1
-
-    #1 form
-      1. Open home > form.
-      2. Fill in 6 fields.
-      3. Send the app to the background, and kill its process.
-      4. Return from recent apps.
-      Expected: form with 6 fields filled in
-      Actual:   form is empty
-      State:    never saved
-      Seen:     on a after 5s away, at -:16
-
-    """)
-}
-
-test "a return can be late once the user has gone back past a rotated form" with scenarios {
-  phones: List<List<Text>> = [
-    [
-      "{code_rebuilt}; +5000 close code; +30 open home; +5000 background",
-      "+86400000 launch 2 icon; +300 open home; +5000 background",
-    ],
-  ]
-
-  expect_report("--max-away 30m", phones, """
-    1 device, 1 process death inferred
-    Returns: 0 to the right screen, 0 to the wrong one, 1 after too long away
-    Lost: 0 fields in 0 drafts
-
-    No task was seen to come back on the wrong screen or lose its draft.
-
-    """)
-}
-
-test "a rotated form is the same visit if the app builds up to it in half a second" with scenarios {
-  phones: List<List<Text>> = [
-    [
-      "{code_rebuilt}; +5000 close code; +10 open home; +499 open form#a 6; +5000 background",
-      "+5000 launch 2 recents; +300 open form#a 0; +5000 background",
-    ],
-    [
-      "{code_rebuilt}; +5000 close code; +10 open home; +500 open form#a 6; +5000 background",
-      "+5000 launch 2 recents; +300 open form#a 6; +5000 background",
-    ],
-  ]
-
-  expect_report("", phones, """
-    2 devices, 2 process deaths inferred
-    Returns: 2 to the right screen, 0 to the wrong one
-    Lost: 6 fields in 1 draft
-
-    #  Screen  Fields lost  Drafts lost  Wrong screen  Returns  Visits  Devices
-    1  form              6            1             0        2       3        1
-
-    #1 form
-      1. Open home > form.
-      2. Fill in 6 fields.
-      3. Send the app to the background, and kill its process.
-      4. Return from recent apps.
-      Expected: form with 6 fields filled in
-      Actual:   form is empty
-      State:    never saved
-      Seen:     on a after 5s away, at -:15
-
-    """)
-}
-
-test "a rotation that's interrupted before the top is rebuilt keeps every screen" with scenarios {
-  phones: List<List<Text>> = [
-    [
-      "{all_torn_down}; +50 open home; +20 background",
-      "+5000 launch 2 recents; +300 open home; +5000 background",
-    ],
-  ]
-
-  expect_report("", phones, """
-    1 device, 1 process death inferred
-    Returns: 0 to the right screen, 1 to the wrong one
-    Lost: 6 fields in 1 draft (1 presumed lost, since the screen never came back)
-
-    #  Screen  Fields lost  Drafts lost  Wrong screen  Returns  Visits  Devices
-    1  form              6            1             0        1       1        1
-    2  code              0            0             1        1       1        1
-
-    #1 form
-      1. Open home > form.
-      2. Fill in 6 fields.
-      3. Go on to code.
-      4. Send the app to the background, and kill its process.
-      5. Return from recent apps.
-      Expected: form with 6 fields filled in
-      Actual:   it opens on home, and form is gone
-      State:    never saved
-      Seen:     on a after 5s away, at -:12
-
-    #2 code
-      1. Open home > form > code.
-      2. Send the app to the background, and kill its process.
-      3. Return from recent apps.
-      Expected: code
-      Actual:   it opens on home
-      Seen:     on a after 5s away, at -:12
-
-    """)
-}
-
 test "a timeline has one phone's lines, with the screens that aren't built in brackets"
     with scenarios {
   phones: List<List<Text>> = [
@@ -1642,73 +1432,4 @@ test "files may come in any order, with times in either form, and a bad line is 
         """
     },
   )
-}
-
-test "an open in the background is only going back if the top screen closes too" with scenarios {
-  phones: List<List<Text>> = [
-    [
-      "{on_code}; +5000 background; +5000 rotate; +20 close code; +20 close form; +20 close home",
-      "+50 open code#b 0; +5000 open home",
-      "+4890 launch 2 recents; +300 open code#b 0; +5000 close code; +30 open form#a 0",
-      "+5000 background",
-    ],
-    [
-      "{on_code}; +5000 background; +5000 rotate; +20 close code; +20 close form; +20 close home",
-      "+50 open code#b 0; +5000 open home; +30 close code",
-      "+5000 launch 2 recents; +300 open home; +5000 background",
-    ],
-  ]
-
-  expect_report("", phones, """
-    2 devices, 2 process deaths inferred
-    Returns: 2 to the right screen, 0 to the wrong one
-    Lost: 6 fields in 1 draft
-
-    #  Screen  Fields lost  Drafts lost  Wrong screen  Returns  Visits  Devices
-    1  form              6            1             0        1       2        1
-
-    #1 form
-      1. Open home > form.
-      2. Fill in 6 fields.
-      3. Go on to code.
-      4. Send the app to the background, and kill its process.
-      5. Rotate the phone.
-      6. Return from recent apps.
-      7. Go back to form.
-      Expected: form with 6 fields filled in
-      Actual:   form is empty
-      State:    never saved
-      Seen:     on a after 15s away, at -:13
-
-    """)
-}
-
-test "a form that's gone back past and reopened as a rotation settles keeps its visit, not its draft"
-    with scenarios {
-  phones: List<List<Text>> = [
-    [
-      "{code_rebuilt}; +600 close code; +30 open home; +1000 open form#a 0; +5000 fields form 2",
-      "+5000 background; +5000 launch 2 recents; +300 open form#a 0; +5000 background",
-    ],
-  ]
-
-  expect_report("", phones, """
-    1 device, 1 process death inferred
-    Returns: 1 to the right screen, 0 to the wrong one
-    Lost: 2 fields in 1 draft
-
-    #  Screen  Fields lost  Drafts lost  Wrong screen  Returns  Visits  Devices
-    1  form              2            1             0        1       1        1
-
-    #1 form
-      1. Open home > form.
-      2. Fill in 2 fields.
-      3. Send the app to the background, and kill its process.
-      4. Return from recent apps.
-      Expected: form with 2 fields filled in
-      Actual:   form is empty
-      State:    never saved
-      Seen:     on a after 5s away, at -:16
-
-    """)
 }

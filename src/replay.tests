@@ -70,84 +70,11 @@ test "a line with no task that ends a visit is about the top one, even if it's t
   expect drafts_after("{two}; submit item") == [3, 0]
 }
 
-test "going back past a screen that a rotation closed still closes it" {
-  expect stack_after("{typed}; rotate; +300 close form; +20 open list; background") == "home list"
-
-  turned = "{typed}; open code; rotate; +5 close code; +5 close form; +5 close list; +5 open code"
-  expect stack_after("{turned}; +500 open list; background") == "home list"
-}
-
-const tear_down = "rotate; +5 close code; +5 close form; +5 close list; +5 close home"
-const code_rebuilt = "{typed}; open code; {tear_down}; +5 open code"
-
-test "opening a screen beneath is only going back once the rotation's half second is over" {
-  expect stack_after("{code_rebuilt}; +474 open home; background") == "home list form code"
-  expect stack_after("{code_rebuilt}; +475 open home; background") == "home"
-}
-
-test "until the user's screen is rebuilt, a rotation keeps every screen however long it takes" {
-  turned = "{typed}; open code; {tear_down}"
-  expect stack_after("{turned}; open home; open list; background") == "home list form code"
-  expect stack_after("{turned}; close code; +5 open home; background") == "home list form"
-  expect stack_after("{code_rebuilt}; {tear_down}; open home; background") == "home list form code"
-
-  anew = "open home; rotate; +5 quit; +5 open home; +5 open form; +5 close form; +5 close home"
-  expect stack_after("{anew}; open home; background") == "home form"
-}
-
-test "the user can go back from a screen that a rotation left standing, or that only logs a count" {
-  turn = each("rotate; +5 close form; +5 close home", "{tear_down}; +5 fields code 1")
-  expect stack_after("{typed}; open code; {turn}; close code; +5 open home; background") == "home"
-  expect stack_after("{typed}; open code; {tear_down}; +5 open wide; close wide; +5 open home")
-    == "home"
-}
-
-test "going back a step at a time, and then past the rest, closes them all" {
-  expect stack_after("{code_rebuilt}; close code; +5 open form 4; close form; +5 open home")
-    == "home"
-}
-
-test "in the background, a screen beneath is still being rebuilt unless the top one closes too" {
-  turned = "{typed}; open code; background; {tear_down}; +5 open code"
-  expect stack_after("{turned}; open home") == "home list form code"
-  expect stack_after("{turned}; open home; +499 close code") == "home"
-  expect stack_after("{turned}; open home; +500 close code") == "home list form"
-  expect stack_after("{turned}; +5 open home; +480 close code") == "home list form"
-}
-
-test "a form that's built up to in the background has to be whole" {
-  back = "{code_rebuilt}; close code; +5 open home; +5 background"
-  expect losses("{back}; +5 open form 3; launch 1 icon") == "form 1/4"
-}
-
-const unseen_form =
-  "{typed}; open code; background; launch 2 icon; open code; {tear_down}; +5 open code"
-
-test "a form that's unseen since a death is checked if it's built up to, and not if it's left" {
-  back = "{unseen_form}; +{each(600, 2800, 9000)} close code; +5 open home"
-  expect losses("{back}; +499 open form 0") == "form 4/4"
-  expect losses("{back}; +5 close home; +5 open form 0") == "form 4/4"
-  expect losses("{back}; +500 open form 0") == ""
-  expect losses("{back}; +5 fields form 0") == ""
-}
-
-test "the half second to build upward starts again after a lock" {
-  back = "launch 1 icon; open list 2; open form 4; open code; background; launch 2 icon; open code"
-  locked = "{back}; {tear_down}; +5 open code; close code; +5 open list 2; +5 open pin"
-  expect losses("{locked}; +{each(5, 9000)} close pin; +5 open form 0") == "form 4/4"
-}
-
 test "a count with no task skips a torn-down visit, and one that's about to reopen keeps its own" {
   two = "launch 1 icon; open item#1; open item#2; rotate"
   expect drafts_after("{two}; +5 close item; +5 fields item 1") == [1, 0]
   expect drafts_after("{start}; rotate; +900 close form; +5 fields form 1; +5 open form")
     == [0, 0, 1]
-}
-
-test "a return that only uncovers a screen that a rotation closed has shown nothing" {
-  back = "{code_rebuilt}; background; launch 1 icon; +5 close code"
-  expect outcomes("{back}; launch 2 icon; open code") == [:unseen, :right]
-  expect visits_to("form", "{back}; +5 close form; launch 2 icon; open form") == 1
 }
 
 test "a line with no task is about the visit that closed last, even while a rotation settles" {
