@@ -1,4 +1,4 @@
-// However an app tears its screens down for a rotation in front, and wherever that's interrupted,
+// However an app tears its screens down for a rotation, and wherever that's interrupted,
 // the user's forms are still theirs to come back to.
 import ../../events { Place }
 import ../../findings { Absence, Outcome }
@@ -98,7 +98,7 @@ test "the screens that a rotation closes keep their places, their drafts and the
   }
 }
 
-test "with no return, they're the same visits whenever they're rebuilt, and nothing is lost" (
+test "with no return, a rotation's screens are the same visits however late, and lose nothing" (
   trip: Trip,
   time_to_build: Pause,
 ) {
