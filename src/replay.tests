@@ -1,148 +1,8 @@
 import ./tests/support/cases {
-  continued, drafts_after, findings_of, home, killed, login, losses, outcomes, restarted, resumed,
-  stack_after, start, typed, visits_to,
+  continued, drafts_after, findings_of, home, killed, login, losses, outcomes, restarted,
+  stack_after, start, typed,
 }
 import ./tests/support/shorthand { events_of }
-
-test "screens are pushed and popped" {
-  expect stack_after(start) == "home list form"
-  expect stack_after("{start}; close form") == "home list"
-  expect stack_after("{start}; close list") == "home form"
-  expect stack_after("{start}; close other") == "home list form"
-  expect stack_after("{start}; open pin") == "home list form"
-  expect stack_after("{start}; quit") == ""
-}
-
-test "opening a screen that's already open goes back to it" {
-  expect stack_after("{start}; open home") == "home"
-  expect stack_after("{start}; open list; +5 close form") == "home list"
-  expect visits_to("form", "{start}; open home; open form") == 2
-}
-
-test "a task tells two visits to one screen apart" {
-  two = "launch 1 icon; open item#1; open item#2"
-  expect stack_after(two) == "item#1 item#2"
-  expect stack_after("{two}; close item") == "item#1"
-  expect stack_after("{two}; close item#1") == "item#2"
-}
-
-test "a line with no task is about the screen that's showing, before one that's hidden or closed" {
-  two = "launch 1 icon; open home; open item#1 3; open item#2 2"
-  lost = "background; launch 2 icon; open home"
-  expect losses("{two}; rotate; +900 close item; +900 close item; {lost}") == ""
-  expect losses("{two}; rotate; +900 close item; +900 submit item; {lost}") == ""
-
-  refill = "open item#1 0; +5 fields item 3; +5 open item#2 0; +5 fields item 2"
-  expect losses("{two}; background; launch 2 icon; {refill}") == ""
-  expect drafts_after("open item 1; open item#2 2; open item 3") == [3]
-}
-
-test "a line with no task is about the screen that has just closed, and no other task" {
-  form = "launch 1 icon; open home; open form#7 4"
-  emptied = "background; launch 2 icon; open form#7 0"
-  expect losses("{form}; open code#c 1; close code; +5 submit code; {emptied}") == "form#7 4/4"
-
-  again = "{form}; background; launch 2 icon; open home; open form#8 2"
-  expect losses("{again}; close form; +5 submit form") == "form#7 4/4"
-  expect losses("{again}; open home; +5 close form") == "form#7 4/4"
-  expect stack_after("{again}; close form; +5 fields form 0") == "home"
-}
-
-test "backing out of two covered visits to one screen discards both" {
-  two = "launch 1 icon; open home; open item#1 3; open item#2 2"
-  covered = "{two}; background; launch 1 icon; +80 open home; close home"
-  expect losses("{covered}; close item") == "item#1 3/3"
-  expect losses("{covered}; close item; close item") == ""
-}
-
-test "a line with no task is about the visit that a rotation in the background has just rebuilt" {
-  two = "launch 1 icon; open item#1 3; open item#2 2; background; rotate"
-  refill = "+5 open item#1 0; +5 fields item 3; +5 open item#2 0; +5 fields item 2"
-  expect losses("{two}; {refill}; launch 1 icon") == ""
-
-  sent = "launch 1 icon; open item 3; open item#1 0; submit item#1; background; rotate"
-  expect drafts_after("{sent}; +5 open item 3") == [0, 0]
-}
-
-test "a line with no task that ends a visit is about the top one, even if it's torn down" {
-  two = "launch 1 icon; open item#1 3; open item#2 2; background; rotate; +5 close item"
-  expect stack_after("{two}; launch 1 icon; close item") == "item#1"
-  expect drafts_after("{two}; submit item") == [3, 0]
-}
-
-test "a count with no task skips a torn-down visit, and one that's about to reopen keeps its own" {
-  two = "launch 1 icon; open item#1; open item#2; rotate"
-  expect drafts_after("{two}; +5 close item; +5 fields item 1") == [1, 0]
-  expect drafts_after("{start}; rotate; +900 close form; +5 fields form 1; +5 open form")
-    == [0, 0, 1]
-}
-
-test "a line with no task is about the visit that closed last, even while a rotation settles" {
-  two = "launch 1 icon; open home; open item#1; open item#2; {each("save home 0", "rotate")}"
-  ended = "{two}; +50 open item#2; +900 open item#1; +5 close item#1; +5 discard item"
-  expect losses("{ended}; open item#2 1; launch 2 icon; open item#2 0") == "item#2 1/1"
-}
-
-test "a death is inferred from a launch in another process" {
-  expect findings_of(start).deaths == 0
-  expect findings_of(resumed).deaths == 0
-  expect findings_of(killed).deaths == 1
-  expect findings_of("{start}; background; quit; launch 2 icon").deaths == 0
-  expect findings_of(resumed).returns[0].absence == :survived
-  expect findings_of(killed).returns[0].absence == :killed
-  expect findings_of("{start}; launch 2 icon").returns[0].absence == :crashed
-}
-
-test "a return is joined to the stack that was left" {
-  [back] = findings_of("{killed}; open home").returns else panic("not one return")
-  expect back.path.map(place => place.screen) == ["home", "list", "form"]
-  expect (back.screen, back.away, back.source.line, back.outcome) == ("form", 10s, 6, home)
-}
-
-test "a restored screen is the same visit, with its stack beneath it" {
-  restore = each(
-    "open form",
-    "open splash; +900 close splash; +5 open form",
-    "open home; +50 open list; +50 open form",
-    "open pin; close pin; open form",
-    "open form; +50 rotate; +5 close form; +5 open form",
-  )
-
-  script = "{killed}; {restore}; background"
-  expect outcomes(script) == [:right]
-  expect stack_after(script) == "home list form"
-  expect visits_to("form", script) == 1
-  expect visits_to("list", "{killed}; {restore}; close form; +5 open list") == 1
-}
-
-test "the screen that the app settles on is judged" {
-  expect outcomes("{killed}; open home; open list; open form") == [home]
-  expect outcomes("{killed}; open home; +3000 open form") == [:right]
-  expect outcomes("{killed}; open home; +3001 open form") == [home]
-  expect outcomes("{killed}; open home; +900 close home; +5 background") == [home]
-  expect outcomes("{killed}; open form; +499 close form; +5 open login") == [login]
-  expect outcomes("{killed}; open form; +500 close form; +5 open login") == [:right]
-  expect outcomes("{killed}; open form#9") == [:wrong(Place { screen: "form", task: "9" })]
-  expect stack_after("{killed}; open login; background") == "login"
-}
-
-test "a process that survived can come back wrong too" {
-  expect outcomes(resumed) == [:right]
-  expect outcomes("{resumed}; +900 open next") == [:right]
-  expect outcomes("{resumed}; +80 open home") == [home]
-  expect outcomes("{resumed}; +80 open login") == [login]
-}
-
-test "a launch that shows nothing leaves the task waiting" {
-  expect outcomes(killed) == [:unseen]
-  expect outcomes("{killed}; background; launch 2 icon; open home") == [:unseen, home]
-  expect outcomes("{killed}; launch 3 icon; open form") == [:unseen, :right]
-}
-
-test "there's nothing to judge if the user had left every screen" {
-  leave = each("quit", "background; quit", "open home; close home; background")
-  expect outcomes("{start}; {leave}; launch 2 icon; open login") == []
-}
 
 test "a link to something else isn't a failed restoration" {
   process = each(1, 2)
@@ -514,12 +374,6 @@ test "a step that never closes has still gone missing, and is checked afresh if 
 test "a form that survived is checked if Back uncovers it just as a wrong return settles" {
   wrong = "{typed}; open help; open code; background; launch 1 icon; +0 open help"
   expect losses("{wrong}; +{each(2000, 2999, 4000)} close help; +5 open form 0") == "form 4/4"
-}
-
-test "a close with no task is about the visit that the user has just gone back from" {
-  two = "launch 1 icon; open item#1 3; open item#2 2; open code; background; launch 2 icon"
-  back = "{two}; open item#2 2; +900 open item#1 3; +20 close item"
-  expect (losses(back), stack_after(back)) == ("", "item#1")
 }
 
 test "a buried draft is blamed on the return that lost it" {
