@@ -1115,81 +1115,6 @@ test "a form that's left by Back isn't lost, even if home opens before it closes
     """)
 }
 
-test "a log that starts partway through a process only leaves its first launch unjudged"
-    with scenarios {
-  phones: List<List<Text>> = [
-    [
-      "open home; +5000 open form#a 0; +5000 background",
-      "+5000 launch 1 icon; +5000 fields form 6; +5000 background",
-      "+5000 launch 2 recents; +50 open form#a 0; +5000 background",
-    ],
-    [
-      "open home; +5000 open form#a 0; +5000 fields form 6; +5000 background",
-      "+5000 launch 1 icon; +5000 background",
-      "+5000 launch 2 recents; +50 open form#a 6; +5000 background",
-    ],
-    [
-      "open home; +5000 open form#a 0; +5000 fields form 6; +5000 background",
-      "+5000 launch 1 icon; +400 open home; +5000 background",
-      "+5000 launch 2 recents; +400 open home; +5000 background",
-    ],
-  ]
-
-  expect_report("", phones, """
-    3 devices, 3 process deaths inferred
-    Returns: 3 to the right screen, 0 to the wrong one
-    Lost: 6 fields in 1 draft
-
-    #  Screen  Fields lost  Drafts lost  Wrong screen  Returns  Visits  Devices
-    1  form              6            1             0        2       3        1
-
-    #1 form
-      1. Open home > form.
-      2. Fill in 6 fields.
-      3. Send the app to the background, and kill its process.
-      4. Return from recent apps.
-      Expected: form with 6 fields filled in
-      Actual:   form is empty
-      State:    never saved
-      Seen:     on a after 5s away, at -:7
-
-    """)
-}
-
-test "so does one with a missing launch" with scenarios {
-  phones: List<List<Text>> = [
-    [
-      "launch 1 icon; +400 open home; +5000 background; +5000 open form#a 0; +5000 background",
-      "+5000 launch 1 icon; +5000 fields form 6; +5000 open code#b 0; +5000 background",
-      "+5000 launch 2 recents; +50 open code#b 0; +5000 close code; +30 open form#a 0",
-      "+5000 background",
-    ],
-  ]
-
-  expect_report("", phones, """
-    1 device, 1 process death inferred
-    Returns: 1 to the right screen, 0 to the wrong one
-    Lost: 6 fields in 1 draft
-    Missing from the logs: 1 launch
-
-    #  Screen  Fields lost  Drafts lost  Wrong screen  Returns  Visits  Devices
-    1  form              6            1             0        1       1        1
-
-    #1 form
-      1. Open home > form.
-      2. Fill in 6 fields.
-      3. Go on to code.
-      4. Send the app to the background, and kill its process.
-      5. Return from recent apps.
-      6. Go back to form.
-      Expected: form with 6 fields filled in
-      Actual:   form is empty
-      State:    never saved
-      Seen:     on a after 5s away, at -:10
-
-    """)
-}
-
 test "sending a code or signing in just after a wrong return doesn't hide the form's loss"
     with scenarios {
   phones: List<List<Text>> = [

@@ -23,36 +23,6 @@ test "a link to the interrupted screen is a return like any other" {
   expect outcomes("{start}; background; launch 2 link form; open home") == [home]
 }
 
-test "a return isn't judged across a gap in the log" {
-  expect outcomes("open form; background; launch 2 icon; open home") == []
-  gap = findings_of("{start}; background; open home; open other; background; launch 2 icon")
-  expect (gap.missing_launches, gap.deaths, gap.returns.size) == (1, 1, 0)
-}
-
-const partway = "open home; open form 4; open code; background; launch 1"
-const emptied_later = "background; launch 2 icon; open code; close code; +5 open form 0"
-
-test "the launch after a gap is a fresh start if it opens a screen before the user types" {
-  expect losses("{partway} icon; fields code 1; open code; {emptied_later}") == "form 4/4"
-  expect losses("{partway} icon; open code 1; {emptied_later}") == ""
-  expect outcomes("{partway} icon; open code 1; {emptied_later}") == [:right]
-}
-
-test "it still excuses the drafts if it's a link to something else, but not their screens" {
-  expect losses("{partway} link {each("code", "form")}; {emptied_later}") == "form 4/4"
-  expect losses("{partway} link offer; {emptied_later}") == ""
-  expect outcomes("{partway} link offer; {emptied_later}") == [:right]
-}
-
-test "nothing is put down to it, and a draft that's unseen since a death is still checked" {
-  expect losses("open form 4; background; fields form 0; launch 1 icon; background; launch 1 icon")
-    == ""
-
-  gap = "{typed}; open code; background; launch 2 icon; open code; background; open help"
-  back = "{gap}; background; launch 2 icon; fields help 1; close help; close code; open form 0"
-  expect findings_of(back).losses.map(loss => loss.stake.return_id) == [0]
-}
-
 test "finishing a task finishes all of its steps, and no other task's" {
   end = each("submit", "discard")
   expect drafts_after("open one 3; open two 2") == [3, 2]

@@ -1,8 +1,118 @@
 // A log may start partway through a process, or lack a launch. Only the next launch goes unjudged.
+import server/scenarios
 import ../events { Action, Event, Place, Source, Via }
 import ../findings { Findings }
+import ../main { expect_report }
 import ./support/arbitrary { Line, events_from, replayed }
+import ./support/cases { findings_of, losses, outcomes, start, typed }
 import ./support/drawing { Fields }
+
+test "a return isn't judged across a gap in the log" {
+  expect outcomes("open form; background; launch 2 icon; open home") == []
+  gap = findings_of("{start}; background; open home; open other; background; launch 2 icon")
+  expect (gap.missing_launches, gap.deaths, gap.returns.size) == (1, 1, 0)
+}
+
+const partway = "open home; open form 4; open code; background; launch 1"
+const emptied_later = "background; launch 2 icon; open code; close code; +5 open form 0"
+
+test "the launch after a gap is a fresh start if it opens a screen before the user types" {
+  expect losses("{partway} icon; fields code 1; open code; {emptied_later}") == "form 4/4"
+  expect losses("{partway} icon; open code 1; {emptied_later}") == ""
+  expect outcomes("{partway} icon; open code 1; {emptied_later}") == [:right]
+}
+
+test "a link to something else after a gap excuses the drafts, but not their screens" {
+  expect losses("{partway} link {each("code", "form")}; {emptied_later}") == "form 4/4"
+  expect losses("{partway} link offer; {emptied_later}") == ""
+  expect outcomes("{partway} link offer; {emptied_later}") == [:right]
+}
+
+test "the launch after a gap is blamed for nothing, and leaves an earlier death's draft checked" {
+  expect losses("open form 4; background; fields form 0; launch 1 icon; background; launch 1 icon")
+    == ""
+
+  gap = "{typed}; open code; background; launch 2 icon; open code; background; open help"
+  back = "{gap}; background; launch 2 icon; fields help 1; close help; close code; open form 0"
+  expect findings_of(back).losses.map(loss => loss.stake.return_id) == [0]
+}
+
+test "a log that starts partway through a process only leaves its first launch unjudged"
+    with scenarios {
+  phones: List<List<Text>> = [
+    [
+      "open home; +5000 open form#a 0; +5000 background",
+      "+5000 launch 1 icon; +5000 fields form 6; +5000 background",
+      "+5000 launch 2 recents; +50 open form#a 0; +5000 background",
+    ],
+    [
+      "open home; +5000 open form#a 0; +5000 fields form 6; +5000 background",
+      "+5000 launch 1 icon; +5000 background",
+      "+5000 launch 2 recents; +50 open form#a 6; +5000 background",
+    ],
+    [
+      "open home; +5000 open form#a 0; +5000 fields form 6; +5000 background",
+      "+5000 launch 1 icon; +400 open home; +5000 background",
+      "+5000 launch 2 recents; +400 open home; +5000 background",
+    ],
+  ]
+
+  expect_report("", phones, """
+    3 devices, 3 process deaths inferred
+    Returns: 3 to the right screen, 0 to the wrong one
+    Lost: 6 fields in 1 draft
+
+    #  Screen  Fields lost  Drafts lost  Wrong screen  Returns  Visits  Devices
+    1  form              6            1             0        2       3        1
+
+    #1 form
+      1. Open home > form.
+      2. Fill in 6 fields.
+      3. Send the app to the background, and kill its process.
+      4. Return from recent apps.
+      Expected: form with 6 fields filled in
+      Actual:   form is empty
+      State:    never saved
+      Seen:     on a after 5s away, at -:7
+
+    """)
+}
+
+test "a missing launch only leaves the next one unjudged" with scenarios {
+  phones: List<List<Text>> = [
+    [
+      "launch 1 icon; +400 open home; +5000 background; +5000 open form#a 0; +5000 background",
+      "+5000 launch 1 icon; +5000 fields form 6; +5000 open code#b 0; +5000 background",
+      "+5000 launch 2 recents; +50 open code#b 0; +5000 close code; +30 open form#a 0",
+      "+5000 background",
+    ],
+  ]
+
+  expect_report("", phones, """
+    1 device, 1 process death inferred
+    Returns: 1 to the right screen, 0 to the wrong one
+    Lost: 6 fields in 1 draft
+    Missing from the logs: 1 launch
+
+    #  Screen  Fields lost  Drafts lost  Wrong screen  Returns  Visits  Devices
+    1  form              6            1             0        1       1        1
+
+    #1 form
+      1. Open home > form.
+      2. Fill in 6 fields.
+      3. Go on to code.
+      4. Send the app to the background, and kill its process.
+      5. Return from recent apps.
+      6. Go back to form.
+      Expected: form with 6 fields filled in
+      Actual:   form is empty
+      State:    never saved
+      Seen:     on a after 5s away, at -:10
+
+    """)
+}
+
+// Drawn logs, each beside the same log with no gap.
 
 type Hole = first_launch | later_launch
 type WayBack = icon | link_to_top
@@ -70,7 +180,7 @@ fn verdicts(found: Findings) -> List<Text> {
   listed
 }
 
-test "unless that launch opens a screen first, later returns are judged as in the whole log" (
+test "unless the launch after a gap opens a screen first, later returns are judged as with no gap" (
   trip: Trip,
   later: List<Line>,
 ) {
