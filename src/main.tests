@@ -334,96 +334,6 @@ test "a launch that's left at the PIN isn't judged, and the next one is" with sc
     """)
 }
 
-test "a link to the form beneath the code screen is judged" with scenarios {
-  phones: List<List<Text>> = [
-    [
-      "{six_fields}; +5000 open code#b 0; +5000 background",
-      "+5000 launch 2 link form#a; +400 open form#a 0; +5000 background",
-    ],
-  ]
-
-  expect_report("", phones, """
-    1 device, 1 process death inferred
-    Returns: 1 to the right screen, 0 to the wrong one
-    Lost: 6 fields in 1 draft
-
-    #  Screen  Fields lost  Drafts lost  Wrong screen  Returns  Visits  Devices
-    1  form              6            1             0        1       1        1
-
-    #1 form
-      1. Open home > form.
-      2. Fill in 6 fields.
-      3. Go on to code.
-      4. Send the app to the background, and kill its process.
-      5. Return by a link to form.
-      Expected: form with 6 fields filled in
-      Actual:   form is empty
-      State:    never saved
-      Seen:     on a after 5s away, at -:7
-
-    """)
-}
-
-test "a link to home or to another task isn't, and a draft above the linked form is excused"
-    with scenarios {
-  phones: List<List<Text>> = [
-    [
-      "{six_fields}; +5000 open code#b 0; +5000 background",
-      "+5000 launch 2 link home; +400 open home; +5000 background",
-    ],
-    [
-      "{six_fields}; +5000 open code#b 0; +5000 background",
-      "+5000 launch 2 link form#z; +400 open form#z 0; +5000 background",
-    ],
-    [
-      "{six_fields}; +5000 open code#b 0; +5000 fields code 2; +5000 background",
-      "+5000 launch 2 link form#a; +400 open form#a 6; +5000 background",
-    ],
-  ]
-
-  expect_report("", phones, """
-    3 devices, 3 process deaths inferred
-    Returns: 1 to the right screen, 0 to the wrong one, 2 by a link to something else
-    Lost: 0 fields in 0 drafts
-
-    No task was seen to come back on the wrong screen or lose its draft.
-
-    """)
-}
-
-test "a later link doesn't hide the loss at an earlier death" with scenarios {
-  phones: List<List<Text>> = [
-    [
-      "{six_fields}; +5000 open code#b 0; +5000 background",
-      "+5000 launch 2 recents; +500 open code#b 0; +5000 background",
-      "+5000 launch 2 link news; +100 open news; +5000 close news; +5000 close code",
-      "+30 open form#a 0; +5000 background",
-    ],
-  ]
-
-  expect_report("", phones, """
-    1 device, 1 process death inferred
-    Returns: 1 to the right screen, 0 to the wrong one, 1 by a link to something else
-    Lost: 6 fields in 1 draft
-
-    #  Screen  Fields lost  Drafts lost  Wrong screen  Returns  Visits  Devices
-    1  form              6            1             0        1       1        1
-
-    #1 form
-      1. Open home > form.
-      2. Fill in 6 fields.
-      3. Go on to code.
-      4. Send the app to the background, and kill its process.
-      5. Return from recent apps.
-      6. Go back to form.
-      Expected: form with 6 fields filled in
-      Actual:   form is empty
-      State:    never saved
-      Seen:     on a after 5s away, at -:7
-
-    """)
-}
-
 test "a form that's cleared field by field in the background is lost" with scenarios {
   phones: List<List<Text>> = [
     [

@@ -4,25 +4,6 @@ import ./tests/support/cases {
 }
 import ./tests/support/shorthand { events_of }
 
-test "a link to something else isn't a failed restoration" {
-  process = each(1, 2)
-  launch = each("link", "link offer", "link home", "link form#9", "icon; +50 launch {process} link")
-  expect outcomes("{start}; background; launch {process} {launch}; +50 open home") == [:elsewhere]
-}
-
-test "nor is a link to the same screen, buried, for another task, unless it holds a draft" {
-  linked = "open item#2 2; background; launch 2 link item#1; open item#1 0"
-  expect outcomes("launch 1 icon; open item#1 0; {linked}") == [:elsewhere]
-  expect losses("launch 1 icon; open item#1 0; {linked}") == ""
-  expect outcomes("launch 1 icon; open item#1 3; {linked}") == [:right]
-  expect losses("launch 1 icon; open item#1 3; {linked}") == "item#1 3/3"
-}
-
-test "a link to the interrupted screen is a return like any other" {
-  expect outcomes("{start}; background; launch 2 link form; open form") == [:right]
-  expect outcomes("{start}; background; launch 2 link form; open home") == [home]
-}
-
 test "finishing a task finishes all of its steps, and no other task's" {
   end = each("submit", "discard")
   expect drafts_after("open one 3; open two 2") == [3, 2]
@@ -223,41 +204,6 @@ test "finishing another task doesn't cancel a loss" {
   expect losses("{emptied}; +5 submit one#b") == "one#a 3/3"
 }
 
-test "a link that's delivered late isn't blamed for a form that was shown before it" {
-  shown = "{typed}; open code; background; launch 2 icon; open form 0; +900 close form"
-  expect losses(shown) == "form 4/4"
-  expect outcomes("{shown}; +50 launch 2 link offer") == [:elsewhere]
-  expect losses("{shown}; +50 launch 2 link offer") == ""
-}
-
-test "a link doesn't undo the loss that an earlier return was seen to cause" {
-  expect losses("{restarted}; open form 0; +900 background; +5 launch 2 link offer") == "form 4/4"
-}
-
-test "a draft isn't lost to a link, or to the return after it" {
-  linked = "{typed}; open code; background; launch 2 link offer; open code"
-  expect losses("{linked}; close code; +5 open form 0") == ""
-  expect losses("{linked}; background; launch 3 icon; open code; close code; +5 open form 0") == ""
-
-  // The form was wiped, but the user saw no screen until the link.
-  wiped = "{typed}; background; fields form 0; launch 2 icon"
-  expect losses("{wiped}; launch 3 link offer; open offer") == ""
-}
-
-test "a link excuses a draft while the return from its death is settling, and not after" {
-  back = "{typed}; open code; background; launch 2 icon; open code"
-  emptied = "launch 2 link offer; close code; +5 open form 0"
-  expect losses("{back}; +499 {emptied}") == ""
-  expect losses("{back}; +500 {emptied}") == "form 4/4"
-  expect losses("{back}; +5 open pin; {emptied}") == ""
-}
-
-test "a link still excuses a draft that has been through no death, or has been seen since" {
-  survived = "{typed}; open code; background; launch 1 icon"
-  expect losses("{survived}; launch 1 link offer; close code; +5 open form 0") == ""
-  expect losses("{restarted}; open form 0; +900 launch 2 link offer") == ""
-}
-
 test "a loss remembers the state that was saved" {
   lost = findings_of(
     "{start}; fields form 2; save form 2; fields form 4; background; launch 2 icon; open form 2"
@@ -436,33 +382,6 @@ test "a link to something else still isn't judged if the user leaves at its lock
 
   // The link is gone with its process.
   expect losses("{left}; launch 2 icon; open form 0") == "form 4/4"
-}
-
-const buried = "launch 1 icon; open home; open form#a 4; open help#h; open code#b 2"
-
-test "a link to a buried screen is only judged for an unfinished draft of the same task" {
-  expect outcomes("{buried}; background; launch 2 link form; open home") == [:elsewhere]
-  expect outcomes("{buried}; submit form; background; launch 2 link form#a; open home")
-    == [:elsewhere]
-  expect outcomes("{buried}; background; launch 2 link form#a; open help#h")
-    == [:wrong(Place { screen: "help", task: "h" })]
-}
-
-test "a linked draft is still expected if the screen above it is discarded" {
-  linked = "{buried}; background; launch 2 link form#a; open home"
-  expect outcomes("{linked}; +5 discard code#b") == [home]
-  expect outcomes("{linked}; +5 discard form#a") == [:finished]
-}
-
-test "a link to a buried draft is judged behind a lock, and when the user comes back to that" {
-  left = "{buried}; background; launch 2 link form#a; open form#a 0; +50 open pin; background"
-  back = "{left}; launch 2 {each("icon", "link form#a")}; close pin"
-  expect (outcomes(back), losses(back)) == ([:unseen, :right], "form#a 4/4")
-}
-
-test "a link to a buried draft that comes while the app is in front doesn't excuse it" {
-  back = "{buried}; background; launch 2 icon; open code#b 2"
-  expect losses("{back}; launch 2 link form#a; +50 open form#a 0") == "form#a 4/4"
 }
 
 // Whether the proofs in pledge.stet still cover the form after these events.

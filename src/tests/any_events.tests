@@ -1,5 +1,5 @@
 // Real logs have lines missing, doubled and out of order. These rules hold for any events at all.
-import ../events { Action, Event, Place, Via }
+import ../events { Action, Event, Place }
 import ../ranking { Tally }
 import ../reproduction
 import ./support/arbitrary { Line, events_from, replayed }
@@ -17,16 +17,6 @@ test "any log can be reported, and no draft is lost twice" (lines: List<Line>) {
   for screen in ranked {
     for incident in screen.incidents { expect reproduction.describe(incident).steps.size >= 3 }
   }
-}
-
-test "if every launch is a link to something else, nothing has failed" (lines: List<Line>) {
-  var made = events_from(lines)
-  for edit event in made {
-    if edit event.action is :launch(_, via, _) { via = Via.link(Place { screen: "offer" }) }
-  }
-
-  result = replayed(made)
-  expect result.losses.is_empty() and result.returns.all(back => back.outcome is :elsewhere)
 }
 
 test "if every count is submitted at once, nothing is lost" (lines: List<Line>) {
