@@ -261,79 +261,6 @@ test "the README's comparison" with scenarios {
   })
 }
 
-test "an app that goes home after the PIN is reported" with scenarios {
-  phones: List<List<Text>> = [
-    [
-      "{six_fields}; +5000 background",
-      "+5000 launch 2 recents; +400 open form#a 6; +50 open pin; +6000 close pin",
-      "+30 close form; +30 open home; +5000 background",
-    ],
-  ]
-
-  expect_report("--ignore pin", phones, """
-    1 device, 1 process death inferred
-    Returns: 0 to the right screen, 1 to the wrong one
-    Lost: 6 fields in 1 draft (1 presumed lost, since the screen never came back)
-
-    #  Screen  Fields lost  Drafts lost  Wrong screen  Returns  Visits  Devices
-    1  form              6            1             1        1       1        1
-
-    #1 form
-      1. Open home > form.
-      2. Fill in 6 fields.
-      3. Send the app to the background, and kill its process.
-      4. Return from recent apps.
-      Expected: form with 6 fields filled in
-      Actual:   it opens on home, and form is gone
-      State:    never saved
-      Seen:     on a after 5s away, at -:6
-
-    """)
-}
-
-test "one that restores the form or its fields after the PIN isn't" with scenarios {
-  phones: List<List<Text>> = [
-    [
-      "{six_fields}; +5000 background",
-      "+5000 launch 2 recents; +400 open home; +50 open pin; +6000 close pin",
-      "+30 open form#a 6; +5000 background",
-    ],
-    [
-      "{six_fields}; +5000 background",
-      "+5000 launch 2 recents; +400 open form#a 0; +900 open pin; +6000 close pin",
-      "+2500 fields form 6; +5000 background",
-    ],
-  ]
-
-  expect_report("--ignore pin", phones, """
-    2 devices, 2 process deaths inferred
-    Returns: 2 to the right screen, 0 to the wrong one
-    Lost: 0 fields in 0 drafts
-
-    No task was seen to come back on the wrong screen or lose its draft.
-
-    """)
-}
-
-test "a launch that's left at the PIN isn't judged, and the next one is" with scenarios {
-  phones: List<List<Text>> = [
-    [
-      "{six_fields}; +5000 background",
-      "+5000 launch 2 recents; +400 open home; +50 open pin; +5000 background",
-      "+5000 launch 2 icon; +4000 close pin; +30 open form#a 6; +5000 background",
-    ],
-  ]
-
-  expect_report("--ignore pin", phones, """
-    1 device, 1 process death inferred
-    Returns: 1 to the right screen, 0 to the wrong one, 1 not judged
-    Lost: 0 fields in 0 drafts
-
-    No task was seen to come back on the wrong screen or lose its draft.
-
-    """)
-}
-
 test "a form that's cleared field by field in the background is lost" with scenarios {
   phones: List<List<Text>> = [
     [

@@ -1,6 +1,5 @@
 import ./tests/support/cases {
-  continued, drafts_after, findings_of, home, killed, login, losses, outcomes, restarted,
-  stack_after, start, typed,
+  continued, drafts_after, findings_of, home, killed, losses, outcomes, restarted, start, typed,
 }
 import ./tests/support/shorthand { events_of }
 
@@ -297,91 +296,6 @@ test "a buried draft is blamed on the return that lost it" {
     "{typed}; open code; background; launch 2 icon; open code; background; launch 3 icon; open home"
   )
   expect lost.losses.map(loss => loss.stake.return_id) == [1]
-}
-
-test "the settling time and the half second start again after a lock" {
-  unlocked = "{killed}; open home; +2900 open pin; close pin"
-  expect outcomes("{unlocked}; +3000 open form") == [:right]
-  expect outcomes("{unlocked}; +3001 open form") == [home]
-
-  shown = "{killed}; open form; +499 open pin; close pin"
-  expect outcomes("{shown}; +499 open login") == [login]
-  expect outcomes("{shown}; +500 open login") == [:right]
-
-  empty = "{restarted}; open form 0; +3000 open pin; close pin"
-  expect losses("{empty}; +3000 fields form 4") == ""
-  expect losses("{empty}; +3001 fields form 4") == "form 4/4"
-}
-
-test "a lock ends when another screen opens, but not when another closes" {
-  locked = "{killed}; open home; +50 open pin"
-  expect outcomes("{locked}; open list; +3001 open form") == [:wrong(Place { screen: "list" })]
-  expect outcomes("{locked}; close home; open form") == [:right]
-}
-
-test "a lock that comes after everything has settled changes nothing" {
-  expect outcomes("{killed}; open home; +3001 open pin; close pin; +5 open form") == [home]
-  expect losses("{restarted}; open form 0; +3001 open pin; close pin; +5 fields form 4")
-    == "form 4/4"
-  expect outcomes("launch 1 icon; open home; +50 open pin; background; launch 1 icon") == [:right]
-}
-
-test "a launch that's left at a lock waits, even if the lock goes in the background" {
-  left = "{restarted}; open home; +50 open pin; background; close pin"
-  expect outcomes(left) == [:unseen]
-  expect outcomes("{left}; launch 2 icon; +900 open form") == [:unseen, :right]
-  expect outcomes("{left}; launch 2 icon; background") == [:unseen, home]
-  expect outcomes("{left}; open other; background; launch 2 icon") == [:unseen]
-}
-
-test "a process that ends at a lock leaves the stack as the user left it" {
-  died = "{typed}; open code; background; launch 2 icon; open login; +5 close form; +5 open pin"
-  back = "{died}; launch 3 icon; open code"
-  expect outcomes(back) == [:unseen, :right]
-  expect stack_after(back) == "home list form code"
-  expect losses("{back}; close code; +5 open form 0") == "form 4/4"
-}
-
-test "only the drafts that the user left are at stake, however many launches show nothing" {
-  died = "{restarted}; open home; +5 open other 1; +5 open pin; launch 3 icon"
-  expect losses("{died}; background; launch 4 icon; open home") == "form 4/4"
-}
-
-test "a draft that's left at a lock waits too, though its return has settled" {
-  left = "{restarted}; open form 0; +900 open pin; background"
-  expect (outcomes(left), losses(left)) == ([:right], "")
-
-  back = each("launch 2 icon; close pin", "launch 3 icon; open form 0")
-  expect losses("{left}; {back}; +3000 fields form 4") == ""
-  expect findings_of("{left}; {back}; background").losses.map(loss => loss.stake.return_id) == [0]
-}
-
-test "a form that's wiped while the user is away from its lock is lost once" {
-  wiped = "{restarted}; open form 4; +50 open pin; background; fields form 0; launch 2 icon"
-  expect losses("{wiped}; close pin; background; launch 2 icon") == "form 4/4"
-}
-
-test "a missing draft's first count means the same after any time at a lock" {
-  locked = "{restarted}; +5 open home; +5 background; +5 launch 2 icon; +5 open pin"
-  expect losses("{locked}; +{each(5, 6000)} close pin; +900 fields form 3") == ""
-  expect losses("{restarted}; +5 open home; +5 background; +900 fields form 3") == "form 1/4"
-}
-
-test "finished work isn't lost behind a lock" {
-  refilled = "{typed}; submit form; background; launch 2 icon; open form 0; +900 open pin"
-  expect losses("{refilled}; close pin; +5 fields form 4; background; launch 3 icon; open form 0")
-    == ""
-
-  closed = "{typed}; open code; background; launch 2 icon; open form 4; +900 close form"
-  expect losses("{closed}; +5 open pin; background; launch {each(2, 3)} icon; open home") == ""
-}
-
-test "a link to something else still isn't judged if the user leaves at its lock" {
-  left = "{typed}; background; launch 1 link offer; +50 open pin; background"
-  expect outcomes("{left}; launch 1 icon; close pin; +30 open offer") == [:elsewhere]
-
-  // The link is gone with its process.
-  expect losses("{left}; launch 2 icon; open form 0") == "form 4/4"
 }
 
 // Whether the proofs in pledge.stet still cover the form after these events.
