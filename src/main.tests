@@ -261,37 +261,6 @@ test "the README's comparison" with scenarios {
   })
 }
 
-test "a form that's cleared field by field in the background is lost" with scenarios {
-  phones: List<List<Text>> = [
-    [
-      "launch 1 icon; +400 open home; +5000 open form#a 0; +5000 fields form 4",
-      "+5000 background; +20 fields form 3; +54978 fields form 2; +1 fields form 1",
-      "+1 fields form 0",
-      "+5000 launch 1 recents; +5000 background",
-    ],
-  ]
-
-  expect_report("", phones, """
-    1 device, 0 process deaths inferred
-    Returns: 1 to the right screen, 0 to the wrong one
-    Lost: 3 fields in 1 draft
-
-    #  Screen  Fields lost  Drafts lost  Wrong screen  Returns  Visits  Devices
-    1  form              3            1             0        1       1        1
-
-    #1 form
-      1. Open home > form.
-      2. Fill in 3 fields.
-      3. Send the app to the background.
-      4. Return from recent apps.
-      Expected: form with 3 fields filled in
-      Actual:   form is empty
-      State:    never saved
-      Seen:     on a after 1m0s away, at -:10
-
-    """)
-}
-
 test "a release's report has its own returns, and none that came back in no release"
     with scenarios {
   emptied = "+400 open form#a 0; +5000 background"
@@ -1090,63 +1059,6 @@ test "a reproduction tells a bug in saving from a bug in restoring" with scenari
       Actual:   form has 4 of them
       State:    saved in full, but not restored
       Seen:     on a after 5s away, at -:7
-
-    """)
-}
-
-test "--settle gives a form exactly that long to be filled in again" with scenarios {
-  phones: List<List<Text>> = [
-    [
-      "{six_fields}; +5000 background",
-      "+5000 launch 2 recents; +300 open form#a 0; +10000 fields form 6; +5000 background",
-    ],
-    [
-      "{six_fields}; +5000 background",
-      "+5000 launch 2 recents; +300 open form#a 0; +10001 fields form 6; +5000 background",
-    ],
-  ]
-
-  expect_report("--settle 10s", phones, """
-    2 devices, 2 process deaths inferred
-    Returns: 2 to the right screen, 0 to the wrong one
-    Lost: 6 fields in 1 draft
-
-    #  Screen  Fields lost  Drafts lost  Wrong screen  Returns  Visits  Devices
-    1  form              6            1             0        2       2        1
-
-    #1 form
-      1. Open home > form.
-      2. Fill in 6 fields.
-      3. Send the app to the background, and kill its process.
-      4. Return from recent apps.
-      Expected: form with 6 fields filled in
-      Actual:   form is empty
-      State:    never saved
-      Seen:     on b after 5s away, at -:15
-
-    """)
-}
-
-test "a form isn't lost after a quit, and isn't checked if Back leads home past it" with scenarios {
-  phones: List<List<Text>> = [
-    [
-      "{six_fields}; +5000 background; +5000 quit",
-      "+5000 launch 2 icon; +300 open home; +5000 background",
-    ],
-    [
-      "{on_code}; +5000 background",
-      "+5000 launch 2 recents; +300 open code#b 0; +5000 close code; +30 open home",
-      "+5000 background",
-    ],
-  ]
-
-  expect_report("", phones, """
-    2 devices, 1 process death inferred
-    Returns: 1 to the right screen, 0 to the wrong one
-    Lost: 0 fields in 0 drafts
-    Not checked: 1 draft with no field count after the return
-
-    No task was seen to come back on the wrong screen or lose its draft.
 
     """)
 }

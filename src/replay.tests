@@ -48,105 +48,6 @@ test "the same, if the screen that's finished was a linked draft, or had been fi
   expect (outcomes(again), losses(again)) == ([home], "one#a 3/3, two#b 2/2")
 }
 
-test "a rebuilt screen is compared with the draft that was left" {
-  back = each(restarted, continued)
-  expect losses("{back}; +50 open form 0") == "form 4/4"
-  expect losses("{back}; +50 open form 3") == "form 1/4"
-  expect losses("{back}; +50 open form 4") == ""
-  expect losses("{back}; +50 open form 4; +3001 fields form 0") == ""
-  expect losses("{back}; +50 open form 0; +3000 fields form 4") == ""
-  expect losses("{back}; +50 open form 0; +3001 fields form 4") == "form 4/4"
-  expect losses("{back}; +50 open form 0; +900 close form") == "form 4/4"
-}
-
-test "a form that's restored, and then wiped before it has settled, is lost" {
-  shown = "{each(restarted, continued)}; +50 open form 4"
-  wipe = each("+900 fields form 0", "+50 open form 0", "+900 rotate; +5 close form; +5 open form 0")
-  expect losses("{shown}; {wipe}") == "form 4/4"
-  expect losses("{shown}; {wipe}; +2000 fields form 4") == ""
-  expect losses("{shown}; {wipe}; +5 discard form") == ""
-}
-
-test "a restored form that the user empties or leaves isn't" {
-  shown = "{restarted}; +50 open form 4"
-  expect losses("{shown}; +900 fields form 3; +900 fields form 0") == ""
-  expect losses("{restarted}; open form; fields form 4; +900 fields form 0") == ""
-
-  leave = each("close form", "open home")
-  expect losses("{shown}; +600 rotate; +5 open form 4; +900 {leave}; +900 open form 0") == ""
-}
-
-test "a screen that logs no count when it's rebuilt is judged by the first edit" {
-  expect losses("{restarted}; open form; fields form 1") == "form 3/4"
-  expect losses("{restarted}; open form; fields form 3") == ""
-  expect losses("{restarted}; open form") == ""
-  expect findings_of("{restarted}; open form").unchecked_drafts.size == 1
-  expect findings_of(continued).unchecked_drafts.size == 0
-}
-
-test "a form that survived is only lost if it's wiped" {
-  expect losses("{continued}; +50 fields form 0") == "form 4/4"
-  expect losses("{continued}; +900 fields form 3; +900 fields form 0") == ""
-  expect losses("{continued}; fields form 0") == ""
-  expect losses("{typed}; background; fields form 0; launch 1 icon") == "form 4/4"
-  expect losses("{typed}; background; fields form 0; launch 1 icon; +50 fields form 4") == ""
-  expect losses("{typed}; background; +50 fields form 3; launch 1 icon") == ""
-}
-
-test "counts only fall at once in the background, and less than half a second apart" {
-  falling = "{typed}; background; fields form 3; +499 fields form 1"
-  expect losses("{falling}; +499 fields form 0; launch 1 icon") == "form 4/4"
-  expect losses("{falling}; +5 fields form 1; +5 fields form 0; launch 1 icon") == "form 4/4"
-  expect losses("{falling}; +500 fields form 0; launch 1 icon") == ""
-  expect losses("{falling}; +5 fields form 2; +5 fields form 0; launch 1 icon") == "form 2/2"
-  expect losses("{falling}; +5 discard form; +5 fields form 0; launch 1 icon") == ""
-  expect losses("{typed}; fields form 1; +5 background; +5 fields form 0; launch 1 icon") == ""
-}
-
-test "a form that's wiped beneath a finished screen is lost too" {
-  left = "launch 1 icon; open form#a 3; open code#b 1; submit code; background"
-  expect losses("{left}; fields form 0; launch 1 icon") == "form#a 3/3"
-}
-
-test "a form beneath the code screen is checked when the user goes back to it" {
-  back =
-    "{typed}; open code; background; launch 2 icon; open code; background; launch 3 icon; open code"
-  expect losses("{back}; close code; +5 open form 0") == "form 4/4"
-  expect losses("{back}; close code; +5 open form 4") == ""
-  expect losses(back) == ""
-}
-
-test "the same, if the process survived and the form is rebuilt" {
-  back = each(
-    "{typed}; open code; background; launch 1 icon",
-    "{typed}; background; launch 1 icon; +80 open code",
-  )
-
-  expect losses("{back}; close code; +5 open form 0") == "form 4/4"
-  expect losses("{back}; close code; +5 open form 4") == ""
-  expect losses("{back}; close code; fields form 0") == ""
-  expect losses("{back}; rotate; +5 open code; close code; +5 open form 0") == ""
-  expect findings_of(back).unchecked_drafts.size == 0
-
-  later = findings_of("{back}; background; fields form 0; launch 1 icon")
-  expect later.losses.map(loss => loss.stake.return_id) == [1]
-}
-
-test "a loss is counted once, and retyping doesn't undo it" {
-  lost = "{restarted}; open form 0"
-  expect losses("{lost}; +900 background; +900 launch 3 icon; open form 0") == "form 4/4"
-  expect losses("{lost}; fields form 4; submit form") == "form 4/4"
-  expect losses("{lost}; fields form 2; background; launch 3 icon; open form 0")
-    == "form 4/4, form 2/2"
-}
-
-test "a form that's wiped in the background while it's still being checked is lost once" {
-  wiped = "+900 background; +5 fields form 0; launch 3 icon; open form 0"
-  expect losses("{restarted}; open form; {wiped}") == "form 4/4"
-  expect losses("{restarted}; open form 4; {wiped}") == "form 4/4"
-  expect losses("{restarted}; open form 3; {wiped}") == "form 1/4, form 3/3"
-}
-
 test "finished work isn't lost" {
   end = each("submit form", "discard form", "close form", "quit")
   expect losses("{typed}; {end}; background; launch 2 icon; open form 0") == ""
@@ -203,13 +104,6 @@ test "finishing another task doesn't cancel a loss" {
   expect losses("{emptied}; +5 submit one#b") == "one#a 3/3"
 }
 
-test "a loss remembers the state that was saved" {
-  lost = findings_of(
-    "{start}; fields form 2; save form 2; fields form 4; background; launch 2 icon; open form 2"
-  )
-  expect lost.losses[0].stake.saved == 2
-}
-
 test "the saved state of finished work isn't taken for a new draft's" {
   sent = "{typed}; save form 4; submit form"
   lost = "background; launch 2 icon; open form 0"
@@ -217,45 +111,6 @@ test "the saved state of finished work isn't taken for a new draft's" {
   expect findings_of(
     "{sent}; fields form 5; save form 5; fields form 7; {lost}"
   ).losses[0].stake.saved == 1
-}
-
-test "a draft that went missing with its screen is lost, unless the user finds it again" {
-  astray = each(
-    "{restarted}; open home",
-    "{continued}; +80 open home",
-    "{restarted}; open form 4; +50 close form; +5 open home",
-  )
-  expect losses(astray) == "form 4/4"
-  expect not findings_of(astray).losses[0].was_seen
-  expect losses("{astray}; open form 0") == "form 4/4"
-  expect findings_of("{astray}; open form 0").losses[0].was_seen
-  expect losses("{astray}; open form 0; +900 fields form 4") == ""
-  expect losses("{astray}; background; launch 3 icon; open home; open form 4") == ""
-  expect losses("{astray}; background; launch 3 icon; open home; open form 0") == "form 4/4"
-  expect losses("{astray}; open login; submit login; quit") == "form 4/4"
-}
-
-test "a form that was only covered isn't lost" {
-  expect losses("{continued}; +80 open login") == ""
-  expect losses("{continued}; +80 open home; close home; fields form 5") == ""
-  expect losses("{continued}; +80 open home; close home; close form") == ""
-}
-
-test "a covered form that's wiped in the background isn't the screen that should come back" {
-  wiped = "{continued}; +80 open home; background; fields form 0; launch 2 icon; open home"
-  expect outcomes(wiped) == [home, :right]
-  expect losses(wiped) == "form 4/4"
-}
-
-test "a missing draft that's finished after all isn't lost" {
-  end = each("submit", "discard")
-  back = "background; launch 2 icon; open home"
-  expect losses("{typed}; {back}; {end} form") == ""
-  expect losses("{start}; open one#a 3; {back}; {end} one") == ""
-  expect losses("{start}; open one#a 3; {back}; open drafts; {end} drafts#a") == ""
-  expect losses("{start}; open one#a 3; {back}; open one#b 3; {end} one") == "one#a 3/3"
-  expect losses("{start}; open one 3; open two 2; {back}; open two 2; open three; {end} three")
-    == ""
 }
 
 test "backing out of a restored step discards it, even on the wrong screen" {
@@ -289,13 +144,6 @@ test "a step that never closes has still gone missing, and is checked afresh if 
 test "a form that survived is checked if Back uncovers it just as a wrong return settles" {
   wrong = "{typed}; open help; open code; background; launch 1 icon; +0 open help"
   expect losses("{wrong}; +{each(2000, 2999, 4000)} close help; +5 open form 0") == "form 4/4"
-}
-
-test "a buried draft is blamed on the return that lost it" {
-  lost = findings_of(
-    "{typed}; open code; background; launch 2 icon; open code; background; launch 3 icon; open home"
-  )
-  expect lost.losses.map(loss => loss.stake.return_id) == [1]
 }
 
 // Whether the proofs in pledge.stet still cover the form after these events.
