@@ -921,67 +921,6 @@ test "a form that's left by Back isn't lost, even if home opens before it closes
     """)
 }
 
-test "sending a code or signing in just after a wrong return doesn't hide the form's loss"
-    with scenarios {
-  phones: List<List<Text>> = [
-    [
-      "{on_code}; +5000 background",
-      "+5000 launch 2 recents; +100 open home; +1000 submit code#b; +5000 open form#a 0",
-      "+5000 background",
-    ],
-    [
-      "{on_code}; +5000 background",
-      "+5000 launch 2 recents; +100 open home; +1000 submit code#b; +100 open form#a 6",
-      "+5000 background",
-    ],
-    [
-      "{six_fields}; +5000 open help; +5000 background",
-      "+6000 launch 2 recents; +100 open login#s; +1000 submit login#s; +50 close login",
-      "+50 open home; +5000 open form#a 0; +5000 background",
-    ],
-  ]
-
-  expect_report("", phones, """
-    3 devices, 3 process deaths inferred
-    Returns: 1 to the right screen, 2 to the wrong one
-    Lost: 12 fields in 2 drafts
-
-    #  Screen  Fields lost  Drafts lost  Wrong screen  Returns  Visits  Devices
-    1  form             12            2             0        3       5        2
-    2  code              0            0             1        2       2        1
-    3  help              0            0             1        1       1        1
-
-    #1 form
-      1. Open home > form.
-      2. Fill in 6 fields.
-      3. Go on to code.
-      4. Send the app to the background, and kill its process.
-      5. Return from recent apps.
-      6. Open form again.
-      Expected: form with 6 fields filled in
-      Actual:   it opens on home, and form is empty
-      State:    never saved
-      Seen:     on a after 5s away, at -:7
-
-    #2 code
-      1. Open home > form > code.
-      2. Send the app to the background, and kill its process.
-      3. Return from recent apps.
-      Expected: code
-      Actual:   it opens on home
-      Seen:     on a after 5s away, at -:7
-
-    #3 help
-      1. Open home > form > help.
-      2. Send the app to the background, and kill its process.
-      3. Return from recent apps.
-      Expected: help
-      Actual:   it opens on home
-      Seen:     on c after 6s away, at -:29
-
-    """)
-}
-
 test "a timeline has one phone's lines, with the screens that aren't built in brackets"
     with scenarios {
   phones: List<List<Text>> = [

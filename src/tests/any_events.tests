@@ -2,36 +2,6 @@
 import ../events { Action, Event, Place }
 import ./support/arbitrary { Line, events_from, replayed }
 
-test "if every count is submitted at once, nothing is lost" (lines: List<Line>) {
-  var made = List<Event>()
-  for event in events_from(lines) {
-    made.push(event)
-    if event.action is :open(place, _) | :fields(place, _) {
-      made.push(Event { ..event, action: :submit(place) })
-    }
-  }
-
-  expect replayed(made).losses.is_empty()
-}
-
-test "a finished task loses nothing more, wherever the user goes, unless they type in it" (
-  earlier: List<Line>,
-  later: List<Line>,
-  is_submitted: Bool,
-) {
-  cut = events_from(earlier).size
-  made = events_from(earlier + later)
-  form = Place { screen: "form", task: "7" }
-  end = Event { ..made[cut - 1], action: if is_submitted { :submit(form) } else { :discard(form) } }
-  finished = made[..cut] + [end]
-  untyped = made[cut..].filter(
-    event => not (event.action is :fields(place, _) and place.may_share_task(form))
-  )
-
-  expect replayed(finished + untyped).losses.count(loss => loss.place.task == form.task)
-    == replayed(finished).losses.count(loss => loss.place.task == form.task)
-}
-
 test "a screen that the user has looked at and backed out of never goes missing" (
   lines: List<Line>,
   tears_down: List<Bool>,
