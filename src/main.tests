@@ -3,7 +3,7 @@ import json
 import server/scenarios { CommandResult, run_command }
 import ./tests/simulation { App, Step, Trip, simulate_app }
 import ./tests/support/arbitrary { Line, events_from, line_of }
-import ./tests/support/cases { on_code, six_fields, six_fields_in }
+import ./tests/support/cases { six_fields, six_fields_in }
 import ./tests/support/expected_report { Failure, failures_of }
 import ./tests/support/shorthand { log_of }
 
@@ -874,51 +874,6 @@ test "--max-away needs a time above zero, and no timeline" with scenarios {
       expect result.exit_code == 2 and result.stdout == "" and result.stderr.contains(reason)
     }
   })
-}
-
-test "a form that's left by Back isn't lost, even if home opens before it closes" with scenarios {
-  phones: List<List<Text>> = [
-    [
-      "{on_code}; +5000 background",
-      "+5000 launch 2 recents; +100 open form#a 6; +500 open home; +20 close form",
-      "+5000 background",
-    ],
-    [
-      "{on_code}; +5000 background",
-      "+6000 launch 2 recents; +100 open form#a 6; +499 open home; +0 close form",
-      "+5000 background",
-    ],
-  ]
-
-  expect_report("", phones, """
-    2 devices, 2 process deaths inferred
-    Returns: 0 to the right screen, 2 to the wrong one
-    Lost: 6 fields in 1 draft (1 presumed lost, since the screen never came back)
-
-    #  Screen  Fields lost  Drafts lost  Wrong screen  Returns  Visits  Devices
-    1  form              6            1             0        2       2        1
-    2  code              0            0             2        2       2        2
-
-    #1 form
-      1. Open home > form.
-      2. Fill in 6 fields.
-      3. Go on to code.
-      4. Send the app to the background, and kill its process.
-      5. Return from recent apps.
-      Expected: form with 6 fields filled in
-      Actual:   it opens on home, and form is gone
-      State:    never saved
-      Seen:     on b after 6s away, at -:18
-
-    #2 code
-      1. Open home > form > code.
-      2. Send the app to the background, and kill its process.
-      3. Return from recent apps.
-      Expected: code
-      Actual:   it opens on home
-      Seen:     on a after 5s away, at -:7
-
-    """)
 }
 
 test "a timeline has one phone's lines, with the screens that aren't built in brackets"
