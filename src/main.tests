@@ -25,6 +25,10 @@ pub fn expect_report(args: Str, phones: [List<Text>], report: Str) {
   })
 }
 
+pub fn refusal(message: Str) -> CommandResult {
+  CommandResult { exit_code: 2, stderr: "forgot: {message}\n" }
+}
+
 test "logs are read from files or standard input" with scenarios {
   with_tool(() => {
     expect run_command("good") == CommandResult {
@@ -258,177 +262,6 @@ test "the README's comparison" with scenarios {
   scenarios.run(main, autostart: false, files: [("examples/releases.jsonl", releases_log)], () => {
     expect run_command("--release 4.2 --against 4.1 examples/releases.jsonl").stdout.bytes
       == releases_report
-  })
-}
-
-test "a release's report has its own returns, and none that came back in no release"
-    with scenarios {
-  emptied = "+400 open form#a 0; +5000 background"
-  phones: List<List<Text>> = [
-    [
-      "{six_fields_in("4.1")}; +5000 fields form 9; +5000 background",
-      "+5000 launch 2 recents @4.1; {emptied}",
-    ],
-    ["{six_fields_in("4.2")}; +5000 background", "+5000 launch 2 recents @4.2; {emptied}"],
-    [
-      "{six_fields_in("4.2")}; +5000 background; +5000 launch 1 recents; +5000 background",
-      "+5000 launch 2 recents; {emptied}",
-    ],
-  ]
-
-  expect_report("--release 4.2", phones, """
-    Release 4.2
-    2 devices, 1 process death inferred
-    Returns: 2 to the right screen, 0 to the wrong one
-    Lost: 6 fields in 1 draft
-
-    #  Screen  Fields lost  Drafts lost  Wrong screen  Returns  Visits  Devices
-    1  form              6            1             0        2       2        1
-
-    #1 form
-      1. Open home > form.
-      2. Fill in 6 fields.
-      3. Send the app to the background, and kill its process.
-      4. Return from recent apps.
-      Expected: form with 6 fields filled in
-      Actual:   form is empty
-      State:    never saved
-      Seen:     on b after 5s away, at -:15
-
-    """)
-}
-
-test "a return across an update is left out, even if it's retried after a lock" with scenarios {
-  updated = "{six_fields_in("4.1")}; +5000 background; +5000 launch 2 icon @4.2"
-  phones: List<List<Text>> = [
-    [updated, "+400 open home; +5000 background"],
-    [
-      updated,
-      "+300 open pin; +5000 background",
-      "+5000 launch 2 icon; +4000 close pin; +30 open form#a 0; +5000 background",
-    ],
-  ]
-
-  expect_report("--release 4.2 --ignore pin", phones, """
-    Release 4.2
-    2 devices, 0 process deaths inferred
-    Returns: 0 to the right screen, 0 to the wrong one
-    Lost: 0 fields in 0 drafts
-    Left out: 3 returns across an update
-
-    No task was seen to come back on the wrong screen or lose its draft.
-
-    """)
-}
-
-test "a draft goes with its return, though it's next seen in a later release" with scenarios {
-  phones: List<List<Text>> = [
-    [
-      "{six_fields_in("4.1")}; +5000 open code#b 0; +5000 background",
-      "+5000 launch 2 recents @4.1; +400 open code#b 0; +5000 background",
-      "+5000 launch 3 icon @4.2; +400 open code#b 0; +5000 close code",
-      "+30 open form#a 0; +5000 background",
-    ],
-    [
-      "{six_fields_in("4.1")}; +5000 background",
-      "+5000 launch 2 icon @4.1; +400 open home; +5000 background",
-      "+5000 launch 3 icon @4.2; +400 open home; +5000 open form#a 6; +5000 submit form",
-    ],
-  ]
-
-  expect_report("--release 4.1", phones, """
-    Release 4.1
-    2 devices, 2 process deaths inferred
-    Returns: 1 to the right screen, 1 to the wrong one
-    Lost: 6 fields in 1 draft
-
-    #  Screen  Fields lost  Drafts lost  Wrong screen  Returns  Visits  Devices
-    1  form              6            1             1        2       2        2
-
-    #1 form
-      1. Open home > form.
-      2. Fill in 6 fields.
-      3. Go on to code.
-      4. Send the app to the background, and kill its process.
-      5. Return from recent apps.
-      6. Go back to form.
-      Expected: form with 6 fields filled in
-      Actual:   form is empty
-      State:    never saved
-      Seen:     on a after 5s away, at -:7
-
-    """)
-}
-
-test "unchecked drafts and missing launches go to their own release" with scenarios {
-  phones: List<List<Text>> = [
-    [
-      "{six_fields_in("1")}; background; launch 2 icon @1; open form#a",
-      "background; launch 3 icon @2; open form#a; background; open home; background",
-    ],
-  ]
-
-  expect_report("--release 1", phones, """
-    Release 1
-    1 device, 1 process death inferred
-    Returns: 1 to the right screen, 0 to the wrong one
-    Lost: 0 fields in 0 drafts
-    Not checked: 1 draft with no field count after the return
-
-    No task was seen to come back on the wrong screen or lose its draft.
-
-    """)
-  expect_report("--release 2", phones, """
-    Release 2
-    1 device, 0 process deaths inferred
-    Returns: 0 to the right screen, 0 to the wrong one
-    Lost: 0 fields in 0 drafts
-    Missing from the logs: 1 launch
-    Left out: 1 return across an update
-
-    No task was seen to come back on the wrong screen or lose its draft.
-
-    """)
-}
-
-fn refusal(message: Str) -> CommandResult {
-  CommandResult { exit_code: 2, stderr: "forgot: {message}\n" }
-}
-
-test "a release that no launch names is refused, and the others are listed" with scenarios {
-  with_tool(() => {
-    log = log_of(six_fields_in("4.2"), "a") + log_of(six_fields_in("4.1"), "b")
-    expect run_command("--release 4.3", input: log)
-      == refusal("the logs have no release named 4.3; they have 4.1, 4.2")
-    expect run_command("--release 4.3 good")
-      == refusal("the logs have no release named 4.3; they have none")
-    expect run_command("--release 4.2 --timeline a", input: log).exit_code == 2
-
-    many = List.filled_by(500, build => "launch 1 icon @{1000 + build}").join("; ")
-    expect run_command("--release 1", input: log_of(many)).stderr.ends_with(", 1498, 1499\n")
-  })
-}
-
-test "--json names the release, and counts the returns across an update" with scenarios {
-  with_tool(() => {
-    log = log_of("{six_fields_in("1")}; background; launch 2 icon @2")
-    for (release, across) in [("1", 0), ("2", 1)] {
-      report = json.parse(run_command("--json --release {release}", input: log).stdout)
-      expect report.root().entries().map(entry => entry.name) == ["release", "totals", "screens"]
-      expect report.at("release").text() == release
-      expect report.at("totals").at("across_updates").int() == across
-    }
-
-    whole = run_command("--json", input: log).stdout
-    expect not whole.contains("release") and not whole.contains("across_updates")
-  })
-}
-
-test "a malformed release is a bad line, but only with --release" with scenarios {
-  with_tool(() => {
-    log = log_of(six_fields_in("4.1")).replace(`"4.1"`, "4.1")
-    expect run_command("", input: log) == run_command("", input: log_of(six_fields))
-    expect run_command("--release 4.1", input: log).exit_code == 1
   })
 }
 
