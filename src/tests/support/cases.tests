@@ -53,3 +53,27 @@ pub fn stack_after(script: Str) -> Text {
 pub fn drafts_after(script: Str) -> List<Int> {
   phone_after(script).stack.visits.map(visit => Int(visit.draft.unfinished()))
 }
+
+// A phone that opens a screen, and has its process killed before each of the comebacks.
+fn killed_often(release: Str, opening: Str, comebacks: [Text]) -> List<Text> {
+  var pieces: List<Text> = ["launch 0 icon @{release}; +400 open home; +5000 {opening}"]
+  for index, comeback in comebacks {
+    pieces.push("+5000 background; +5000 launch {index + 1} recents @{release}; +400 {comeback}")
+  }
+
+  pieces
+}
+
+// The form comes back empty at the first few deaths, and is filled in again.
+pub fn loses_drafts(release: Str, form: Str, failures: Int, deaths: Int) -> List<Text> {
+  emptied = List.filled(failures, "open {form} 0; +5000 fields {form} 6")
+  restored = List.filled(deaths - failures, "open {form} 6")
+  killed_often(release, "open {form} 0; +5000 fields {form} 6", emptied + restored)
+}
+
+pub fn goes_home(release: Str, screen: Str, failures: Int, deaths: Int) -> List<Text> {
+  wrong = List.filled(failures, "open home; +5000 open {screen}")
+  killed_often(release, "open {screen}", wrong + List.filled(deaths - failures, "open {screen}"))
+}
+
+pub const compared = "--release 4.2 --against 4.1"
