@@ -197,7 +197,7 @@ test "only a draft that's lost, or found whole after a death, is compared" with 
     """)
 }
 
-test "--json gives the same comparison" with scenarios {
+test "--json gives the comparison's rows" with scenarios {
   phones: List<List<Text>> = [
     [
       "{six_fields_in("41")}; +5000 background",

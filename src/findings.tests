@@ -33,7 +33,7 @@ test "a draft that's whole after a death counts once, whatever the user does nex
   expect survivors("{typed}; launch 2 icon; {restored}; {next}") == "form 0 0"
 }
 
-test "one that's lost, unchecked, excused or finished before it's seen doesn't" {
+test "a draft that's lost, unchecked, excused or finished before it's seen isn't found whole" {
   expect survivors("{killed}; open form#a 3") == ""
   expect survivors("{killed}; open form#a 4; +100 fields form 0") == ""
   expect survivors("{killed}; open form#a 4; +50 close form; +50 open home") == ""
@@ -50,7 +50,7 @@ test "one that's lost, unchecked, excused or finished before it's seen doesn't" 
   expect survivors("{typed}; open code#b; background; launch 2 icon; {closed}") == ""
 }
 
-test "nor does one that no death has put to the test" {
+test "a draft that no death has put to the test isn't found whole" {
   expect survivors("{typed}; background; launch 1 icon; +50 open form#a 4") == ""
   expect survivors("{typed}; background; launch 1 icon; fields form 5; launch 2 icon") == ""
   expect survivors("{typed}; quit; launch 2 icon; open form#a 4") == ""

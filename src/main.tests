@@ -64,6 +64,51 @@ test "a bad line stops the report, unless it may be skipped" with scenarios {
   })
 }
 
+test "files may come in any order, with times in either form, and a bad line is named by its file"
+    with scenarios {
+  early = log_of("+1799400005000 {six_fields}; +5000 background")
+  late = [
+    `{"time":"2027-01-08T10:21:20.700+01:00","device":"a","event":"open",`
+      + `"screen":"form","task":"a","filled":0}`,
+    "",
+    `{"time":"2027-01-08T09:21:20.500Z","device":"a","event":"sumbit","screen":"form"}`,
+    `{"time":"2027-01-08T09:21:20.400Z","device":"a","event":"launch","process":"2","via":"recents"}`,
+  ].join("\n")
+
+  scenarios.run(
+    main,
+    autostart: false,
+    files: [("early.jsonl", early), ("late.jsonl", late)],
+    () => {
+      stopped = run_command("late.jsonl early.jsonl")
+      expect stopped.exit_code == 1 and stopped.stdout == ""
+      expect stopped.stderr.contains("late.jsonl:3")
+
+      skipped = run_command("--skip-bad-lines late.jsonl early.jsonl")
+      expect skipped.exit_code == 0 and skipped.stderr.contains("skipped")
+      expect skipped.stdout == """
+        1 device, 1 process death inferred
+        Returns: 1 to the right screen, 0 to the wrong one
+        Lost: 6 fields in 1 draft
+
+        #  Screen  Fields lost  Drafts lost  Wrong screen  Returns  Visits  Devices
+        1  form              6            1             0        1       1        1
+
+        #1 form
+          1. Open home > form.
+          2. Fill in 6 fields.
+          3. Send the app to the background, and kill its process.
+          4. Return from recent apps.
+          Expected: form with 6 fields filled in
+          Actual:   form is empty
+          State:    never saved
+          Seen:     on a after 1m0s away, at late.jsonl:4
+
+        """
+    },
+  )
+}
+
 test "a timeline shows the stack after each event" with scenarios {
   with_tool(() => {
     log = log_of("launch 1 icon; open home; open splash; open form#7 0; rotate; +50 open form#7")
@@ -81,6 +126,40 @@ test "a timeline shows the stack after each event" with scenarios {
       == CommandResult { exit_code: 2, stderr: "forgot: the logs have no device named b\n" }
     expect run_command("--settle 0s", input: log).exit_code == 2
   })
+}
+
+test "a timeline has one phone's lines, with the screens that aren't built in brackets"
+    with scenarios {
+  phones: List<List<Text>> = [
+    [
+      "+1799400005000 launch 1 icon; +400 open home; +5000 open form#a 0; +5000 fields form 6",
+      "+5000 open code#b 0; +5000 rotate; +20 close code; +20 close form; +50 open code#b 0",
+      "+5000 background; +5000 launch 2 recents; +300 open code#b 0; +5000 close code",
+      "+30 open form#a 6; +5000 submit form; +5000 quit",
+    ],
+    ["{six_fields}"],
+  ]
+
+  expect_report("--timeline a", phones, """
+    Time                      Event                Stack
+    2027-01-08T09:20:05.000Z  launch from icon     -
+    2027-01-08T09:20:05.400Z  open home            home
+    2027-01-08T09:20:10.400Z  open form#a (0)      home > form#a
+    2027-01-08T09:20:15.400Z  fields form (6)      home > form#a (6)
+    2027-01-08T09:20:20.400Z  open code#b (0)      home > form#a (6) > code#b
+    2027-01-08T09:20:25.400Z  rotate               home > form#a (6) > code#b
+    2027-01-08T09:20:25.420Z  close code           home > form#a (6) > [code#b]
+    2027-01-08T09:20:25.440Z  close form           home > [form#a (6)] > [code#b]
+    2027-01-08T09:20:25.490Z  open code#b (0)      home > [form#a (6)] > code#b
+    2027-01-08T09:20:30.490Z  background           home > [form#a (6)] > code#b
+    2027-01-08T09:20:35.490Z  launch from recents  [home] > [form#a (6)] > [code#b]
+    2027-01-08T09:20:35.790Z  open code#b (0)      [home] > [form#a (6)] > code#b
+    2027-01-08T09:20:40.790Z  close code           [home] > [form#a (6)]
+    2027-01-08T09:20:40.820Z  open form#a (6)      [home] > form#a (6)
+    2027-01-08T09:20:45.820Z  submit form          [home] > form#a
+    2027-01-08T09:20:50.820Z  quit                 -
+
+    """)
 }
 
 const on_form = "launch 1 icon; open home; open form 0; fields form 4"
@@ -124,6 +203,53 @@ test "each screen has a path to reproduce it" with scenarios {
   })
 }
 
+test "a reproduction tells a bug in saving from a bug in restoring" with scenarios {
+  phones: List<List<Text>> = [
+    [
+      "{six_fields}; +5000 save form 6; +5000 background",
+      "+5000 launch 2 icon; +300 open form#a 4; +5000 background",
+    ],
+    [
+      "launch 1 icon; +400 open home; +5000 open address#c 0; +5000 fields address 2",
+      "+5000 save address 2; +5000 fields address 5; +5000 background",
+      "+5000 launch 2 recents; +300 open address#c 0; +100 rotate; +50 open address#c 0",
+      "+5000 background",
+    ],
+  ]
+
+  expect_report("", phones, """
+    2 devices, 2 process deaths inferred
+    Returns: 2 to the right screen, 0 to the wrong one
+    Lost: 7 fields in 2 drafts
+
+    #  Screen   Fields lost  Drafts lost  Wrong screen  Returns  Visits  Devices
+    1  address            5            1             0        1       1        1
+    2  form               2            1             0        1       1        1
+
+    #1 address
+      1. Open home > address.
+      2. Fill in 5 fields.
+      3. Send the app to the background, and kill its process.
+      4. Return from recent apps.
+      5. Rotate the phone at once.
+      Expected: address with 5 fields filled in
+      Actual:   address is empty
+      State:    last saved with only 2 of 5 filled in
+      Seen:     on b after 5s away, at -:17
+
+    #2 form
+      1. Open home > form.
+      2. Fill in 6 fields.
+      3. Send the app to the background, and kill its process.
+      4. Return by the app's icon.
+      Expected: form with 6 fields filled in
+      Actual:   form has 4 of them
+      State:    saved in full, but not restored
+      Seen:     on a after 5s away, at -:7
+
+    """)
+}
+
 test "a name in the logs can't drive the terminal" with scenarios {
   with_tool(() => {
     log = log_of(
@@ -134,7 +260,7 @@ test "a name in the logs can't drive the terminal" with scenarios {
   })
 }
 
-test "--json gives the same report" with scenarios {
+test "--json gives the report's totals, screens and reproductions" with scenarios {
   with_tool(() => {
     log = log_of("{on_form}; background; launch 2 icon; open home")
     report = json.parse(run_command("--json", input: log).stdout)
@@ -249,7 +375,7 @@ test "each screen's numbers are real, and its steps, counts and line are one rea
 const example_log: [u8] = embed "../examples/agency.jsonl"
 const example_report: [u8] = embed "../examples/agency.txt"
 
-test "the README's example" with scenarios {
+test "the README's example prints the report that it shows" with scenarios {
   scenarios.run(main, autostart: false, files: [("examples/agency.jsonl", example_log)], () => {
     expect run_command("examples/agency.jsonl").stdout.bytes == example_report
   })
@@ -258,135 +384,9 @@ test "the README's example" with scenarios {
 const releases_log: [u8] = embed "../examples/releases.jsonl"
 const releases_report: [u8] = embed "../examples/releases.txt"
 
-test "the README's comparison" with scenarios {
+test "the README's comparison prints the report that it shows" with scenarios {
   scenarios.run(main, autostart: false, files: [("examples/releases.jsonl", releases_log)], () => {
     expect run_command("--release 4.2 --against 4.1 examples/releases.jsonl").stdout.bytes
       == releases_report
   })
-}
-
-test "a timeline has one phone's lines, with the screens that aren't built in brackets"
-    with scenarios {
-  phones: List<List<Text>> = [
-    [
-      "+1799400005000 launch 1 icon; +400 open home; +5000 open form#a 0; +5000 fields form 6",
-      "+5000 open code#b 0; +5000 rotate; +20 close code; +20 close form; +50 open code#b 0",
-      "+5000 background; +5000 launch 2 recents; +300 open code#b 0; +5000 close code",
-      "+30 open form#a 6; +5000 submit form; +5000 quit",
-    ],
-    ["{six_fields}"],
-  ]
-
-  expect_report("--timeline a", phones, """
-    Time                      Event                Stack
-    2027-01-08T09:20:05.000Z  launch from icon     -
-    2027-01-08T09:20:05.400Z  open home            home
-    2027-01-08T09:20:10.400Z  open form#a (0)      home > form#a
-    2027-01-08T09:20:15.400Z  fields form (6)      home > form#a (6)
-    2027-01-08T09:20:20.400Z  open code#b (0)      home > form#a (6) > code#b
-    2027-01-08T09:20:25.400Z  rotate               home > form#a (6) > code#b
-    2027-01-08T09:20:25.420Z  close code           home > form#a (6) > [code#b]
-    2027-01-08T09:20:25.440Z  close form           home > [form#a (6)] > [code#b]
-    2027-01-08T09:20:25.490Z  open code#b (0)      home > [form#a (6)] > code#b
-    2027-01-08T09:20:30.490Z  background           home > [form#a (6)] > code#b
-    2027-01-08T09:20:35.490Z  launch from recents  [home] > [form#a (6)] > [code#b]
-    2027-01-08T09:20:35.790Z  open code#b (0)      [home] > [form#a (6)] > code#b
-    2027-01-08T09:20:40.790Z  close code           [home] > [form#a (6)]
-    2027-01-08T09:20:40.820Z  open form#a (6)      [home] > form#a (6)
-    2027-01-08T09:20:45.820Z  submit form          [home] > form#a
-    2027-01-08T09:20:50.820Z  quit                 -
-
-    """)
-}
-
-test "a reproduction tells a bug in saving from a bug in restoring" with scenarios {
-  phones: List<List<Text>> = [
-    [
-      "{six_fields}; +5000 save form 6; +5000 background",
-      "+5000 launch 2 icon; +300 open form#a 4; +5000 background",
-    ],
-    [
-      "launch 1 icon; +400 open home; +5000 open address#c 0; +5000 fields address 2",
-      "+5000 save address 2; +5000 fields address 5; +5000 background",
-      "+5000 launch 2 recents; +300 open address#c 0; +100 rotate; +50 open address#c 0",
-      "+5000 background",
-    ],
-  ]
-
-  expect_report("", phones, """
-    2 devices, 2 process deaths inferred
-    Returns: 2 to the right screen, 0 to the wrong one
-    Lost: 7 fields in 2 drafts
-
-    #  Screen   Fields lost  Drafts lost  Wrong screen  Returns  Visits  Devices
-    1  address            5            1             0        1       1        1
-    2  form               2            1             0        1       1        1
-
-    #1 address
-      1. Open home > address.
-      2. Fill in 5 fields.
-      3. Send the app to the background, and kill its process.
-      4. Return from recent apps.
-      5. Rotate the phone at once.
-      Expected: address with 5 fields filled in
-      Actual:   address is empty
-      State:    last saved with only 2 of 5 filled in
-      Seen:     on b after 5s away, at -:17
-
-    #2 form
-      1. Open home > form.
-      2. Fill in 6 fields.
-      3. Send the app to the background, and kill its process.
-      4. Return by the app's icon.
-      Expected: form with 6 fields filled in
-      Actual:   form has 4 of them
-      State:    saved in full, but not restored
-      Seen:     on a after 5s away, at -:7
-
-    """)
-}
-
-test "files may come in any order, with times in either form, and a bad line is named by its file"
-    with scenarios {
-  early = log_of("+1799400005000 {six_fields}; +5000 background")
-  late = [
-    `{"time":"2027-01-08T10:21:20.700+01:00","device":"a","event":"open",`
-      + `"screen":"form","task":"a","filled":0}`,
-    "",
-    `{"time":"2027-01-08T09:21:20.500Z","device":"a","event":"sumbit","screen":"form"}`,
-    `{"time":"2027-01-08T09:21:20.400Z","device":"a","event":"launch","process":"2","via":"recents"}`,
-  ].join("\n")
-
-  scenarios.run(
-    main,
-    autostart: false,
-    files: [("early.jsonl", early), ("late.jsonl", late)],
-    () => {
-      stopped = run_command("late.jsonl early.jsonl")
-      expect stopped.exit_code == 1 and stopped.stdout == ""
-      expect stopped.stderr.contains("late.jsonl:3")
-
-      skipped = run_command("--skip-bad-lines late.jsonl early.jsonl")
-      expect skipped.exit_code == 0 and skipped.stderr.contains("skipped")
-      expect skipped.stdout == """
-        1 device, 1 process death inferred
-        Returns: 1 to the right screen, 0 to the wrong one
-        Lost: 6 fields in 1 draft
-
-        #  Screen  Fields lost  Drafts lost  Wrong screen  Returns  Visits  Devices
-        1  form              6            1             0        1       1        1
-
-        #1 form
-          1. Open home > form.
-          2. Fill in 6 fields.
-          3. Send the app to the background, and kill its process.
-          4. Return from recent apps.
-          Expected: form with 6 fields filled in
-          Actual:   form is empty
-          State:    never saved
-          Seen:     on a after 1m0s away, at late.jsonl:4
-
-        """
-    },
-  )
 }

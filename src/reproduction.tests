@@ -36,7 +36,7 @@ test "there's no going back to a form that a link opened from beneath a submitte
   expect describe(chosen([script])).steps.last() == "Return by a link to form."
 }
 
-test "a wrong screen without a draft" {
+test "a wrong screen with no draft is reproduced by leaving it and coming back" {
   expect describe(chosen(["{start}; launch 2 link form#7; open form#8"])) == Reproduction {
     steps: [
       "Open home > form.",
@@ -48,7 +48,7 @@ test "a wrong screen without a draft" {
   }
 }
 
-test "a wrong screen with a draft" {
+test "a wrong screen's reproduction says what became of its draft" {
   astray = "{start} 1; save form 1; fields form 4; background; launch 2 icon; open home"
   gone = describe(chosen([astray]))
   expect gone.actual == "it opens on home, and form is gone"
@@ -77,7 +77,7 @@ test "the steps and the line are those of the launch that failed, not of one tha
   expect (incident.back.source.line, incident.back.away) == (7, 30s)
 }
 
-test "the example is the shortest of the most harmful kind" {
+test "a reproduction is the shortest failure of the most harmful kind" {
   long = "launch 1 icon; open home; open list; open form 9; background; launch 2 icon; open form 0"
   short = "launch 1 icon; open home; open form 1; background; launch 2 icon; open form 0"
   crash = "launch 1 icon; open form 2; launch 2 icon; open form 0"

@@ -183,7 +183,8 @@ test "unfinished work is expected back however long the user was away" with scen
     """)
 }
 
-test "a late return that wouldn't have been judged is counted as before" with scenarios {
+test "a late return that wouldn't have been judged is counted as it is with no limit"
+    with scenarios {
   phones: List<List<Text>> = [
     [left_help, "{next_day} launch 2 link news; +400 open news; +5000 background"],
     [left_help, "{next_day} launch 2 icon"],

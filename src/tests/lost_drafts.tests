@@ -252,7 +252,7 @@ fn Trip.script(self) -> Text {
   }
 }
 
-test "the fields that didn't come back are found" (trip: Trip) {
+test "however a form loses its fields, those that didn't come back are found" (trip: Trip) {
   found = findings_of(trip.script())
   expect found.losses.map(loss => (loss.place.label(), loss.stake.return_id, Int(loss.fields)))
     == [("form#7", 0, trip.fields_lost())]

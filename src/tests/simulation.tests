@@ -435,12 +435,15 @@ fn check(app: App, steps: [Step]) {
 
 test "the replay finds what really happened" (app: App, steps: List<Step>) { check(app, steps) }
 
-test "the same, from a stack with two drafts in it" (app: App, steps: List<Step>) {
+test "the replay finds what really happened, from a stack with two drafts in it" (
+  app: App,
+  steps: List<Step>,
+) {
   typed: List<Step> = [:go_deeper, :type_in(2), :go_deeper, :type_in(3), :go_deeper]
   check(app, typed + steps)
 }
 
-test "the same, for every pair of interruptions and what's done after each" {
+test "the replay finds what really happened, for every pair of interruptions and reactions" {
   app = each(App.all)
   trip = each(
     Trip {},
@@ -477,7 +480,7 @@ test "the same, for every pair of interruptions and what's done after each" {
   }
 }
 
-test "the same, for every way to go on with a form that was just finished" {
+test "the replay finds what really happened, however the user goes on with a finished form" {
   (app, aftermath) = (each(App.all), each(Aftermath.all))
   moves: List<Step> = [
     :type_in(1),

@@ -68,7 +68,7 @@ test "a form that a rotation emptied in the background is still a draft, for a l
   expect outcomes("{sent}; fields form 0; launch 2 icon; open home") == []
 }
 
-test "the launch that takes over from an unjudged one which showed nothing isn't judged either" {
+test "a launch isn't judged if it takes over from an unjudged one that a rotation left blank" {
   linked = "launch 1 link offer; launch 2 icon; open home"
   expect outcomes("{torn_down}; {linked}") == [:elsewhere]
   expect outcomes("{typed}; background; {linked}") == [:elsewhere, home]
